@@ -1,0 +1,19 @@
+# Notes
+
+## Open questions
+SPEC.md is silent on these. Each says what the library does today.
+
+- **What if a unit breaks down after its call, but before the start?** It's released only once. It has to stop and wait, and is later told to *carry on* when there's a safe place. If it never gets going, it's withdrawn, though it was released.
+- **Is it better to split a club, or to send a unit home?** No club is split to make room for another club's unit. So a band or horses with no safe place left are withdrawn. A club whose own units can't all go in one run is split, and not withdrawn.
+- **Who decides to stop waiting?** The marshals do, since the library has no clock. The closing float waits for missing units until they're withdrawn.
+- **What if a unit crosses the start uncalled, or drops out along the route?** Both reports are refused. The marshal at the start has to hold back anyone who wasn't called, and the distance between horses and bands is counted as they cross the start.
+- **What is the route's progress?** The reports of units past the start. A jam on the route stops those, and so stops the calls.
+- **May the closing float be withdrawn?** Yes, but only by name. The parade then ends without it.
+
+## Rules that must always hold
+1. A vehicle is never called while another blocks its way out, even one that has been withdrawn.
+2. Horses and bands always have the required number of units between them, whatever happens to the units that are on their way to the start.
+3. Nobody is released twice, and nobody is forgotten: when the parade is over, each unit has crossed the start once or is reported as withdrawn.
+4. The closing float goes last.
+5. Only units that are ready are called, and no more are on their way to the start than the plan allows.
+6. A club that's late goes later as a whole, and a latecomer never costs another unit its place in the parade.
