@@ -1,0 +1,173 @@
+// Keeps track of where each unit is, and decides whether it's safe to call one. The safety rules
+// are all here, so they hold whatever running order the rest of the library proposes.
+
+import ./plan { Kind, Plan, UnitId, clash }
+
+pub type Stage = waiting | moving | started | withdrawn
+
+pub type Gate {
+  // The last unit is the closing float.
+  pub readonly kinds: List<Kind>,
+  pub readonly horse_gap: Size,
+  pub readonly max_moving: Size,
+  pub readonly stages: List<Stage>,
+  // Whether each unit has had its order to move off.
+  pub readonly released: List<Bool>,
+  // The units on their way to the start, in the order that they were called.
+  pub readonly moving: List<UnitId> = [],
+  // The units past the start, in the order that they crossed it.
+  pub readonly route: List<UnitId> = [],
+  // The vehicles in each street, beginning at the way out. A withdrawn one stays until it's
+  // cleared.
+  pub readonly streets: List<List<UnitId>>,
+}
+  claim @stages.size == @kinds.size and @released.size == @kinds.size and @kinds.size > 0
+  claim every id in @moving { id < @kinds.size and @stages[id] is :moving }
+  claim every id in @route { id < @kinds.size and @stages[id] is :started }
+  claim every id, stage in @stages {
+    if stage is :moving { @moving.has(id) }
+  }
+  claim every id, stage in @stages {
+    if stage is :started { @route.has(id) }
+  }
+  // **Once.** Nobody crosses the start twice, or without having been released.
+  claim every j, id in @route { not @route[..j].has(id) }
+  claim every id, stage in @stages {
+    if stage is :moving | :started { @released[id] }
+  }
+  // **Way out.** No vehicle stands ahead of one that's been called.
+  claim every street in @streets {
+    every place in 1..street.size { not @moving.has(street[place]) }
+  }
+  // **Horses.** The gap holds on the route, and will hold whichever moving unit crosses next.
+  claim every j, behind in @route {
+    every i in 0..j {
+      if clash(@kinds[@route[i]], @kinds[behind]) { j - i > @horse_gap }
+    }
+  }
+  claim every id in @moving {
+    every i, ahead in @route {
+      if clash(@kinds[ahead], @kinds[id]) { @route.size - i > @horse_gap }
+    }
+  }
+  claim every a in @moving {
+    every b in @moving {
+      if clash(@kinds[a], @kinds[b]) { @horse_gap == 0 }
+    }
+  }
+  // **Closing float.** It moves only when everyone else is gone, and nobody follows it.
+  claim if @stages[@kinds.size - 1] is :moving | :started {
+    every id in 0..@kinds.size - 1 { @stages[id] is :started | :withdrawn }
+  }
+  claim every i, id in @route {
+    if id == @kinds.size - 1 { i == @route.size - 1 }
+  }
+  // **Pace.**
+  claim @moving.size <= @max_moving
+  // Nothing that has happened is ever undone.
+  claim every pub method {
+    @kinds == old @kinds and @horse_gap == old @horse_gap and @max_moving == old @max_moving
+  }
+  claim every pub method except [call] { @released == old @released }
+  claim every pub method except [cross_start] { @route == old @route }
+  claim every pub method {
+    every id, stage in old @stages {
+      if stage is :started | :withdrawn { @stages[id] == stage }
+    }
+  }
+
+pub fn Gate.new(plan: Plan) -> Gate {
+  require plan.units.size > 0
+  claim result.kinds == plan.units.map(unit => unit.kind)
+  claim result.horse_gap == plan.horse_gap and result.max_moving == plan.max_moving
+
+  Gate {
+    kinds: plan.units.map(unit => unit.kind),
+    horse_gap: plan.horse_gap,
+    max_moving: plan.max_moving,
+    stages: List.filled(plan.units.size, Stage.waiting),
+    released: List.filled(plan.units.size, false),
+    streets: plan.parking(),
+  }
+}
+
+pub fn Gate.closing(self) -> UnitId { @kinds.size - 1 }
+
+pub fn Gate.has_room(self) -> Bool { @moving.size < @max_moving }
+
+// Whether the unit has crossed the start or been withdrawn.
+pub fn Gate.is_done(self, id: UnitId) -> Bool { @stages[id] is :started | :withdrawn }
+
+fn Gate.has_way_out(self, id: UnitId) -> Bool {
+  claim result == every street in @streets {
+    every place in 1..street.size { street[place] != id }
+  }
+
+  @streets.all(street => street.is_empty() or not street[1..].has(id))
+}
+
+// Only units past the start count toward the gap, since one that's moving may still break down or
+// be overtaken.
+fn Gate.keeps_gap(self, id: UnitId) -> Bool {
+  if @horse_gap == 0 { return true }
+  if @moving.any(other => clash(@kinds[other], @kinds[id])) { return false }
+  every i in max(@route.size - @horse_gap, 0)..@route.size {
+    not clash(@kinds[@route[i]], @kinds[id])
+  }
+}
+
+pub fn Gate.may_call(self, id: UnitId) -> Bool {
+  @stages[id] is :waiting
+    and @has_room()
+    and @has_way_out(id)
+    and @keeps_gap(id)
+    and (id != @closing() or every other in 0..id { @is_done(other) })
+}
+
+// Sends a unit to the start.
+pub fn Gate.call(edit self, id: UnitId) {
+  proved require id < @kinds.size and @may_call(id)
+  claim @moving == old @moving + [id] and @streets == old @streets
+  claim every other, was in old @released { @released[other] == (was or other == id) }
+
+  @stages[id] = :moving
+  @released[id] = true
+  @moving.push(id)
+}
+
+// Records that a moving unit has crossed the start, and so has left its street.
+pub fn Gate.cross_start(edit self, id: UnitId) {
+  require id < @kinds.size and @stages[id] is :moving
+  claim @route == old @route + [id]
+
+  @stages[id] = :started
+  @moving.retain(other => other != id)
+  @route.push(id)
+  @clear(id)
+}
+
+// Takes a moving unit back into waiting. It's taken to be still in its street.
+pub fn Gate.halt(edit self, id: UnitId) {
+  require id < @kinds.size and @stages[id] is :moving
+  claim @stages[id] is :waiting and @streets == old @streets
+
+  @stages[id] = :waiting
+  @moving.retain(other => other != id)
+}
+
+// Takes a unit out of the parade for good. A vehicle still blocks its street.
+pub fn Gate.withdraw(edit self, id: UnitId) {
+  require id < @kinds.size and @stages[id] is not :started
+  claim @stages[id] is :withdrawn and @streets == old @streets
+
+  @stages[id] = :withdrawn
+  @moving.retain(other => other != id)
+}
+
+// Records that a vehicle isn't in any street.
+pub fn Gate.clear(edit self, id: UnitId) {
+  claim @stages == old @stages and @moving == old @moving
+  claim @streets == (old @streets).map(street => street.filter(other => other != id))
+
+  @streets = @streets.map(street => street.filter(other => other != id))
+}
