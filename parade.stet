@@ -1,6 +1,148 @@
 // Calls the units of a carnival parade out of their side streets.
 
-import ./core/plan { Plan, PlanError }
+import ./core/gate { Gate }
+import ./core/plan { Plan, PlanError, UnitId }
+import ./core/roll { Entry, Presence }
 
-// Refuses a plan that would break a rule even if everybody came on time.
-export fn check_plan(plan: Plan) fails PlanError { plan.check() }
+// What a marshal can radio in about a unit.
+pub type News =
+  | ready
+  // It isn't at its place. If it had been called, it has to wait for a new order.
+  | missing
+  // It can't move. If it had been called, it has to wait for a new order.
+  | broken_down
+  | past_start
+  // It won't take part. A vehicle still blocks its street until it's cleared.
+  | withdrawn
+  // The vehicle isn't in any side street: it has left, been towed away or not come yet.
+  | cleared
+
+// Why a report can't be right. A report that's refused changes nothing.
+pub type Refusal =
+  | unknown_unit(Int)
+  | not_called(UnitId)
+  | already_started(UnitId)
+  | already_withdrawn(UnitId)
+  | not_a_vehicle(UnitId)
+
+Refusal is Shown {
+  fn text(self) -> Text {
+    match self {
+      :unknown_unit(id) => "the plan has no unit {id}"
+      :not_called(id) => "unit {id} hasn't been called to the start"
+      :already_started(id) => "unit {id} is already past the start"
+      :already_withdrawn(id) => "unit {id} has been withdrawn"
+      :not_a_vehicle(id) => "unit {id} isn't a vehicle"
+    }
+  }
+}
+
+// An order to go to the start.
+pub data Call {
+  unit: UnitId,
+  // False when the unit is released. True when it was stopped on its way, and may now carry on.
+  is_resumed: Bool,
+}
+
+// What to radio out.
+pub data Advice {
+  // Who should move off now, in this order. A call isn't repeated in later advice.
+  move_off: List<Call>,
+  // Who is next. This replaces the list in earlier advice.
+  stand_by: List<UnitId>,
+}
+
+// Where everybody is. Each unit is in one of the lists.
+pub data Board {
+  // Past the start, in the order that they crossed it.
+  started: List<UnitId>,
+  // On their way to the start.
+  moving: List<UnitId>,
+  // Still to be called, in this order.
+  running_order: List<UnitId>,
+  withdrawn: List<UnitId>,
+  is_over: Bool,
+}
+
+pub type Parade { gate: Gate, roll: List<Entry>, stand_by: Size }
+
+export fn Parade.new(plan: Plan) -> Parade fails PlanError {
+  plan.check()
+  Parade { gate: Gate(plan), roll: roll.of_plan(plan), stand_by: plan.stand_by }
+}
+
+// Takes in news of a unit. It's harmless to give the same news twice in a row.
+export fn Parade.report(edit self, unit: Int, news: News) fails Refusal {
+  claim if fails { identical(self, old self) }
+
+  id = @known(unit)
+  stage = @gate.stages[id]
+  match news {
+    // This may be an old message that was overtaken by the one from the start.
+    :ready if stage is :started => {}
+    :ready => @note(id, :ready)
+    :missing => @note(id, :missing)
+    :broken_down => @note(id, :broken_down)
+    :past_start => match stage {
+      :waiting => fail :not_called(id)
+      :moving => @gate.cross_start(id)
+      :started => {}
+      :withdrawn => fail :already_withdrawn(id)
+    }
+    :withdrawn if stage is :started => fail :already_started(id)
+    :withdrawn => @gate.withdraw(id)
+    :cleared if not @gate.kinds[id].is_vehicle => fail :not_a_vehicle(id)
+    :cleared => @gate.clear(id)
+  }
+}
+
+fn Parade.known(self, unit: Int) -> UnitId fails Refusal {
+  if not 0 <= unit < @gate.kinds.size { fail :unknown_unit(unit) }
+  unit
+}
+
+fn Parade.note(edit self, id: UnitId, presence: Presence) fails Refusal {
+  match @gate.stages[id] {
+    :started => fail :already_started(id)
+    :withdrawn => fail :already_withdrawn(id)
+    :moving if presence is not :ready => @gate.halt(id)
+    :moving | :waiting => {}
+  }
+
+  @roll[id].presence = presence
+}
+
+// Calls everybody who can go now. The first advice opens the parade, and after that, ask again
+// after every report.
+export fn Parade.advise(edit self) -> Advice {
+  var move_off = List<Call>()
+  while @running_order().first() is some(id)
+      and @roll[id].presence is :ready
+      and @gate.may_call(id) {
+    move_off.push(Call { unit: id, is_resumed: @gate.released[id] })
+    @gate.call(id)
+  }
+
+  Advice { move_off, stand_by: @running_order().first_items(@stand_by) }
+}
+
+fn Parade.running_order(self) -> List<UnitId> { @gate.units_at(:waiting) }
+
+// Shows where everybody is, without calling anyone.
+export fn Parade.board(self) -> Board {
+  claim result.started == @gate.route and result.moving == @gate.moving
+
+  // **Nobody is forgotten.**
+  claim result.is_over
+    == every id in 0..@gate.kinds.size { result.started.has(id) or result.withdrawn.has(id) }
+
+  claim every id in result.withdrawn { not result.started.has(id) }
+
+  Board {
+    started: @gate.route,
+    moving: @gate.moving,
+    running_order: @running_order(),
+    withdrawn: @gate.units_at(:withdrawn),
+    is_over: @gate.stages.all(stage => stage is :started | :withdrawn),
+  }
+}

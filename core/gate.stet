@@ -98,6 +98,20 @@ pub fn Gate.has_room(self) -> Bool { @moving.size < @max_moving }
 // Whether the unit has crossed the start or been withdrawn.
 pub fn Gate.is_done(self, id: UnitId) -> Bool { @stages[id] is :started | :withdrawn }
 
+pub fn Gate.units_at(self, stage: Stage) -> List<UnitId> {
+  claim every id in result { id < @stages.size and @stages[id] == stage }
+  claim every id in 0..@stages.size {
+    if @stages[id] == stage { result.has(id) }
+  }
+
+  var ids = List<UnitId>()
+  for id in 0..@stages.size {
+    if @stages[id] == stage { ids.push(id) }
+  }
+
+  ids
+}
+
 fn Gate.has_way_out(self, id: UnitId) -> Bool {
   claim result == every street in @streets {
     every place in 1..street.size { street[place] != id }

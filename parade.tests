@@ -1,0 +1,96 @@
+import ./core/sketch { sketch }
+
+// Returns a parade in which everybody is ready, apart from the given units.
+fn lined_up(plan: Plan, absent: [Int] = []) -> Parade {
+  var parade = Parade(plan)
+  for id in 0..plan.units.size {
+    if not absent.has(id) { parade.report(id, :ready) }
+  }
+
+  parade
+}
+
+fn Parade.calls(edit self) -> List<UnitId> { @advise().move_off.map(call => call.unit) }
+
+// Lets up to `limit` more units cross the start, and returns them.
+fn Parade.march(edit self, limit: Int = 1_000_000) -> List<UnitId> {
+  var crossed = List<UnitId>()
+  while crossed.size < limit {
+    _ = @advise()
+    id = @gate.moving.first() else break
+    @report(id, :past_start)
+    crossed.push(id)
+  }
+
+  crossed
+}
+
+test "a parade with no mishaps goes as published" {
+  var parade = lined_up(sketch("RWF BF1 WC W MF", max_moving: each(1, 3, 99)))
+  expect not parade.board().is_over
+  expect parade.march() == [0, 1, 2, 3, 4, 5, 6, 7, 8, 9]
+  expect parade.board().is_over
+}
+
+test "a bad plan makes no parade" { expect Parade(sketch("R B F")) fails :too_close(0, 1) }
+
+test "calls keep pace with the units that cross the start" {
+  var parade = lined_up(sketch("W W W W W F", max_moving: 2, stand_by: 2))
+  first = parade.advise()
+  expect first.move_off.map(call => call.unit) == [0, 1] and first.stand_by == [2, 3]
+  expect parade.advise() == Advice { ..first, move_off: [] }
+
+  parade.report(0, :past_start)
+  next = parade.advise()
+  expect next.move_off == [Call { unit: 2, is_resumed: false }] and next.stand_by == [3, 4]
+}
+
+test "a unit that's stopped on its way carries on, and isn't released again" {
+  var parade = lined_up(sketch("W F"))
+  expect parade.calls() == [0]
+  parade.report(0, each(News.broken_down, News.missing))
+  expect parade.calls() == []
+  expect parade.report(0, :past_start) fails :not_called(0)
+
+  parade.report(0, :ready)
+  expect parade.advise().move_off == [Call { unit: 0, is_resumed: true }]
+}
+
+test "a wreck holds up the closing float until it's towed away" {
+  var parade = lined_up(sketch("F F"))
+  parade.report(0, :withdrawn)
+  expect parade.march() == []
+  parade.report(0, :cleared)
+  expect parade.march() == [1]
+  expect parade.board().withdrawn == [0] and parade.board().is_over
+}
+
+test "a report that can't be right is refused" {
+  var parade = lined_up(sketch("W W W F"))
+  _ = parade.march(1)
+  parade.report(1, :withdrawn)
+
+  expect parade.report(-1, :ready) fails :unknown_unit(-1)
+  expect parade.report(4, :ready) fails :unknown_unit(4)
+  expect parade.report(0, each(News.broken_down, News.withdrawn)) fails :already_started(0)
+  expect parade.report(1, each(News.ready, News.past_start)) fails :already_withdrawn(1)
+  expect parade.report(2, :past_start) fails :not_called(2)
+  expect parade.report(2, :cleared) fails :not_a_vehicle(2)
+}
+
+test "news that's repeated changes nothing" {
+  var parade = lined_up(sketch("F F F"))
+  _ = parade.advise()
+  news = each(News.all)
+  parade.report(0, news)
+  once = copy parade
+  parade.report(0, news)
+  expect parade == once
+}
+
+test "a late message that a unit is ready doesn't call it again" {
+  var parade = lined_up(sketch("W W F"))
+  _ = parade.march(1)
+  parade.report(0, :ready)
+  expect parade.march() == [1, 2]
+}
