@@ -146,3 +146,7 @@ export fn Parade.board(self) -> Board {
     is_over: @gate.stages.all(stage => stage is :started | :withdrawn),
   }
 }
+
+// A failure crosses to C as plain data, so these give a host its message.
+export fn plan_error_text(error: PlanError) -> Text { "{error}" }
+export fn refusal_text(refusal: Refusal) -> Text { "{refusal}" }

@@ -1,0 +1,160 @@
+// Package parade calls the units of a carnival parade out of their side streets.
+//
+// It only converts values. Every decision is made in the Stet library.
+package parade
+
+// #cgo LDFLAGS: ${SRCDIR}/built/libparade.a
+// #include "library.h"
+import "C"
+
+import (
+	_ "embed"
+	"fmt"
+	"runtime"
+	"sync"
+	"unsafe"
+)
+
+// Go's cache doesn't look at an archive in LDFLAGS, so this makes it notice each new build.
+//
+//go:embed built/libparade.a
+var _ string
+
+// Parade is one parade in progress. Several goroutines may use it at once.
+type Parade struct {
+	mutex  sync.Mutex
+	heap   *C.parade_Heap // Holds all of the library's memory for this parade. It's nil once closed.
+	handle C.parade_Parade
+}
+
+// New checks a plan, and returns a parade in which nobody is ready yet. Close it when it's over.
+func New(plan Plan) (*Parade, error) {
+	var pins runtime.Pinner
+	defer pins.Unpin()
+	input := planToC(&pins, plan)
+
+	// The library keeps pointers to its heap, so that has to be in C's memory.
+	p := &Parade{heap: (*C.parade_Heap)(C.calloc(1, C.sizeof_parade_Heap))}
+	err := p.locked(func() error {
+		var result C.parade_ParadeOrPlanError
+		status := C.parade_try_Parade_new(p.heap, &input, &result)
+		if status == C.parade_PANICKED {
+			// This is how the library refuses a negative count, an unknown kind or bad UTF-8.
+			return fmt.Errorf("%w: %s", ErrBadPlan, C.GoString(C.parade_stopped()))
+		}
+		if err := check(status); err != nil {
+			return err
+		}
+
+		value := unsafe.Pointer(&result.anon0)
+		if result.kind == C.parade_ParadeOrPlanError_failed {
+			var text C.parade_Text
+			status := C.parade_try_plan_error_text(p.heap, (*C.parade_PlanError)(value), &text)
+			return p.failure(ErrBadPlan, status, &text)
+		}
+		p.handle = *(*C.parade_Parade)(value)
+		return nil
+	})
+	if err != nil {
+		p.Close()
+		return nil, err
+	}
+	return p, nil
+}
+
+// Close frees the parade's memory. It's harmless to call it again.
+func (p *Parade) Close() {
+	p.mutex.Lock()
+	defer p.mutex.Unlock()
+	if p.heap != nil {
+		C.parade_free_heap(p.heap)
+		C.free(unsafe.Pointer(p.heap))
+		p.heap = nil
+	}
+}
+
+// Report takes in news of a unit. It's harmless to give the same news twice in a row.
+func (p *Parade) Report(unit UnitID, news News) error {
+	// The library would stop on a value that isn't a News, and the parade would be lost.
+	if news > lastNews {
+		return fmt.Errorf("%w: %d isn't a kind of news", ErrRefused, news)
+	}
+	return p.locked(func() error {
+		var result C.parade_NothingOrRefusal
+		status := C.parade_try_Parade_report(p.heap, &p.handle, C.int64_t(unit), C.parade_News(news), &result)
+		return p.refusal(status, &result)
+	})
+}
+
+// Advise calls everybody who can go now. The first advice opens the parade, and after that, ask
+// again after every report.
+func (p *Parade) Advise() (advice Advice, err error) {
+	err = p.locked(func() error {
+		var result C.parade_Advice
+		if err := check(C.parade_try_Parade_advise(p.heap, &p.handle, &result)); err != nil {
+			return err
+		}
+		advice = adviceFromC(result)
+		return check(C.parade_try_drop_Advice(p.heap, &result))
+	})
+	return advice, err
+}
+
+// Board shows where everybody is, without calling anyone.
+func (p *Parade) Board() (board Board, err error) {
+	err = p.locked(func() error {
+		var result C.parade_Board
+		if err := check(C.parade_try_Parade_board(p.heap, &p.handle, &result)); err != nil {
+			return err
+		}
+		board = boardFromC(result)
+		return check(C.parade_try_drop_Board(p.heap, &result))
+	})
+	return board, err
+}
+
+// locked runs calls with the parade to itself. It stays on one thread, since the reason why a call
+// stopped belongs to the thread.
+func (p *Parade) locked(calls func() error) error {
+	p.mutex.Lock()
+	defer p.mutex.Unlock()
+	if p.heap == nil {
+		return ErrClosed
+	}
+	runtime.LockOSThread()
+	defer runtime.UnlockOSThread()
+	return calls()
+}
+
+func check(status C.parade_TryStatus) error {
+	switch status {
+	case C.parade_RETURNED:
+		return nil
+	case C.parade_HEAP_LOST:
+		return fmt.Errorf("%w in an earlier call", ErrStopped)
+	default:
+		return fmt.Errorf("%w: %s", ErrStopped, C.GoString(C.parade_stopped()))
+	}
+}
+
+// refusal returns the error, if any, of a call that reported something.
+func (p *Parade) refusal(status C.parade_TryStatus, result *C.parade_NothingOrRefusal) error {
+	if err := check(status); err != nil || result.kind == C.parade_NothingOrRefusal_ok {
+		return err
+	}
+	var text C.parade_Text
+	status = C.parade_try_refusal_text(p.heap, (*C.parade_Refusal)(unsafe.Pointer(&result.anon0)), &text)
+	return p.failure(ErrRefused, status, &text)
+}
+
+// failure makes an error from the text that a call returned, and frees the text.
+func (p *Parade) failure(kind error, status C.parade_TryStatus, text *C.parade_Text) error {
+	if err := check(status); err != nil {
+		return err
+	}
+	message := C.GoStringN(text.data, C.int(text.size))
+	if err := check(C.parade_try_drop_Text(p.heap, text)); err != nil {
+		return err
+	}
+	return fmt.Errorf("%w: %s", kind, message)
+}

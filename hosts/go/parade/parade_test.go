@@ -1,0 +1,139 @@
+package parade
+
+import (
+	"errors"
+	"reflect"
+	"sync"
+	"testing"
+)
+
+func smallPlan() Plan {
+	return Plan{
+		Units: []Unit{
+			{Kind: Riders, Club: "Funken"},
+			{Kind: Float, Club: "Funken", Street: "Severinstraße"},
+			{Kind: Band},
+			{Kind: Float, Street: "Severinstraße"},
+		},
+		Streets:   []string{"Severinstraße"},
+		HorseGap:  1,
+		MaxMoving: 2,
+		StandBy:   1,
+	}
+}
+
+// must returns the value of a call that has no reason to fail.
+func must[T any](value T, err error) T {
+	if err != nil {
+		panic(err)
+	}
+	return value
+}
+
+func report(t *testing.T, p *Parade, news News, units ...UnitID) {
+	t.Helper()
+	for _, unit := range units {
+		if err := p.Report(unit, news); err != nil {
+			t.Error(err)
+		}
+	}
+}
+
+func expectEqual[T any](t *testing.T, got, want T) {
+	t.Helper()
+	if !reflect.DeepEqual(got, want) {
+		t.Errorf("got %+v, want %+v", got, want)
+	}
+}
+
+func expectError(t *testing.T, got, want error) {
+	t.Helper()
+	if !errors.Is(got, want) {
+		t.Errorf("got the error %v, want %v", got, want)
+	}
+}
+
+func TestAdviceAndBoard(t *testing.T) {
+	p := must(New(smallPlan()))
+	defer p.Close()
+	report(t, p, Ready, 0, 1, 2, 3)
+	expectEqual(t, must(p.Advise()), Advice{MoveOff: []Call{{Unit: 0}, {Unit: 1}}, StandBy: []UnitID{2}})
+
+	report(t, p, PastStart, 0)
+	report(t, p, BrokenDown, 1)
+	report(t, p, Ready, 1)
+	report(t, p, Withdrawn, 2)
+	expectEqual(t, must(p.Advise()).MoveOff, []Call{{Unit: 1, IsResumed: true}})
+	expectEqual(t, must(p.Board()), Board{
+		Started: []UnitID{0}, Moving: []UnitID{1}, RunningOrder: []UnitID{3}, Withdrawn: []UnitID{2},
+	})
+}
+
+func TestBadPlans(t *testing.T) {
+	for _, spoil := range []func(*Plan){
+		func(plan *Plan) { *plan = Plan{} },
+		func(plan *Plan) { plan.HorseGap = -1 },
+		func(plan *Plan) { plan.Units[0].Kind = 99 },
+		func(plan *Plan) { plan.Units[0].Club = "\xff" },
+	} {
+		plan := smallPlan()
+		spoil(&plan)
+		_, err := New(plan)
+		expectError(t, err, ErrBadPlan)
+	}
+
+	plan := smallPlan()
+	plan.Streets = append(plan.Streets, "Severinstraße")
+	_, err := New(plan)
+	expectEqual(t, err.Error(), "bad plan: the street Severinstraße is listed twice")
+}
+
+func TestBadReportsLeaveTheParadeUsable(t *testing.T) {
+	p := must(New(smallPlan()))
+	defer p.Close()
+	before := must(p.Board())
+	expectError(t, p.Report(-1, Ready), ErrRefused)
+	expectError(t, p.Report(0, lastNews+1), ErrRefused)
+	expectEqual(t, p.Report(2, PastStart).Error(), "report refused: unit 2 hasn't been called to the start")
+	expectEqual(t, must(p.Board()), before)
+}
+
+func TestClosed(t *testing.T) {
+	p := must(New(smallPlan()))
+	p.Close()
+	p.Close()
+	expectError(t, p.Report(0, Ready), ErrClosed)
+}
+
+func TestManyRadiosReleaseEachUnitOnce(t *testing.T) {
+	plan := Plan{Units: make([]Unit, 200), Streets: []string{"Ring"}, MaxMoving: 5}
+	plan.Units[199] = Unit{Kind: Float, Street: "Ring"}
+	p := must(New(plan))
+	defer p.Close()
+
+	const radioCount = 8
+	var radios sync.WaitGroup
+	var released sync.Map
+	for radio := range UnitID(radioCount) {
+		radios.Add(1)
+		go func() {
+			defer radios.Done()
+			for unit := radio; unit < 200; unit += radioCount {
+				report(t, p, Ready, unit)
+			}
+			for !must(p.Board()).IsOver && !t.Failed() {
+				for _, call := range must(p.Advise()).MoveOff {
+					if _, again := released.Swap(call.Unit, true); again {
+						t.Errorf("unit %d was released twice", call.Unit)
+					}
+					report(t, p, PastStart, call.Unit)
+				}
+			}
+		}()
+	}
+	radios.Wait()
+
+	started := must(p.Board()).Started
+	expectEqual(t, len(started), 200)
+	expectEqual(t, started[199], 199)
+}

@@ -1,0 +1,84 @@
+package parade
+
+// #include "library.h"
+import "C"
+
+import "errors"
+
+// UnitID is a unit's index in Plan.Units.
+type UnitID int
+
+// Kind says whether a unit is a vehicle, and whether it has horses or a band.
+type Kind uint8
+
+const (
+	Walkers    Kind = C.parade_Kind_walkers
+	Band       Kind = C.parade_Kind_band
+	Riders     Kind = C.parade_Kind_riders
+	Float      Kind = C.parade_Kind_float
+	MusicFloat Kind = C.parade_Kind_music_float // A vehicle with a band.
+	Carriage   Kind = C.parade_Kind_carriage    // A vehicle with horses.
+)
+
+// Unit is one float, band or group.
+type Unit struct {
+	Kind   Kind
+	Club   string // Empty for a unit that has none.
+	Street string // Where a vehicle is parked. It's ignored for other units.
+}
+
+// Plan is the parade as it was published.
+type Plan struct {
+	// The running order, which ends with the closing float. The vehicles in each street are
+	// parked in this order too.
+	Units     []Unit
+	Streets   []string
+	HorseGap  int // How many units have to be between horses and a band.
+	MaxMoving int // How many units may be on their way to the start at once.
+	StandBy   int // How many units are told to stand by.
+}
+
+// News is what a marshal can radio in about a unit.
+type News uint8
+
+const (
+	Ready      News = C.parade_News_ready
+	Missing    News = C.parade_News_missing     // If it was called, it must wait for a new call.
+	BrokenDown News = C.parade_News_broken_down // If it was called, it must wait for a new call.
+	PastStart  News = C.parade_News_past_start
+	Withdrawn  News = C.parade_News_withdrawn // A vehicle still blocks its street until it's Cleared.
+	Cleared    News = C.parade_News_cleared   // The vehicle isn't in any side street.
+
+	lastNews = Cleared
+)
+
+// Call is an order to go to the start.
+type Call struct {
+	Unit      UnitID
+	IsResumed bool // The unit was released earlier and stopped on its way. It may now carry on.
+}
+
+// Advice is what to radio out.
+type Advice struct {
+	MoveOff []Call   // In this order. A call isn't repeated in later advice.
+	StandBy []UnitID // This replaces the list in earlier advice.
+}
+
+// Board says where everybody is. Each unit is in one of its lists.
+type Board struct {
+	Started      []UnitID // In the order that they crossed the start.
+	Moving       []UnitID
+	RunningOrder []UnitID // Still to be called.
+	Withdrawn    []UnitID
+	IsOver       bool
+}
+
+// Test for these with errors.Is. The error's text has the details.
+var (
+	ErrBadPlan = errors.New("bad plan")
+	// ErrRefused is for a report that can't be right. Nothing has changed.
+	ErrRefused = errors.New("report refused")
+	ErrClosed  = errors.New("the parade has been closed")
+	// ErrStopped means that the library panicked or ran out of memory, and the Parade is lost.
+	ErrStopped = errors.New("the library stopped")
+)
