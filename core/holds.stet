@@ -1,0 +1,64 @@
+// Works out who can't go until the marshals have more news, and why.
+
+import ./gate { Gate }
+import ./plan { UnitId }
+import ./roll { Entry }
+
+// Why a unit has no place in the running order.
+pub type Reason =
+  | missing
+  | broken_down
+  // This vehicle is ahead of it in its street, and isn't about to leave.
+  | blocked_by(UnitId)
+  // Its club is waiting for this unit.
+  | waiting_for(UnitId)
+
+// Returns the reason for each unit that's held. `current_club` is the one that's being called,
+// which goes on without a unit that drops out, since waiting would stop the parade.
+pub fn find(gate: Gate, roll: [Entry], current_club: UnitId?) -> Map<UnitId, Reason> {
+  waiting = gate.units_at(:waiting)
+  var holds = Map<UnitId, Reason>()
+  for id in waiting {
+    match roll[id].presence {
+      :missing => holds[id] = :missing
+      :broken_down => holds[id] = :broken_down
+      :expected | :ready => {}
+    }
+  }
+
+  // A held vehicle holds those behind it, which hold their clubs, which may have other vehicles.
+  loop {
+    count = holds.size
+    hold_blocked(edit holds, gate)
+    hold_clubs(edit holds, waiting.filter(id => roll[id].club != current_club), roll)
+    if holds.size == count { return holds }
+  }
+}
+
+fn hold_blocked(edit holds: Map<UnitId, Reason>, gate: Gate) {
+  for street in gate.streets {
+    place = street.find_where(id => stays_put(id, gate, holds)) else continue
+    for id in street[place + 1..] {
+      if gate.stages[id] is :waiting and not holds.has(id) {
+        holds[id] = :blocked_by(street[place])
+      }
+    }
+  }
+}
+
+fn stays_put(vehicle: UnitId, gate: Gate, holds: Map<UnitId, Reason>) -> Bool {
+  holds.has(vehicle) or gate.stages[vehicle] is :withdrawn
+}
+
+fn hold_clubs(edit holds: Map<UnitId, Reason>, units: [UnitId], roll: [Entry]) {
+  var awaited = Map<UnitId, UnitId>()
+  for id in units {
+    if holds.has(id) { _ = awaited.get_or_insert(roll[id].club, id) }
+  }
+
+  for id in units {
+    if awaited.get(roll[id].club) is some(other) and not holds.has(id) {
+      holds[id] = :waiting_for(other)
+    }
+  }
+}
