@@ -2,6 +2,7 @@
 
 import ./core/gate { Gate }
 import ./core/plan { Plan, PlanError, UnitId }
+import ./core/repair { Hold, Lineup, Repair }
 import ./core/roll { Entry, Presence }
 
 // What a marshal can radio in about a unit.
@@ -60,15 +61,26 @@ pub data Board {
   moving: List<UnitId>,
   // Still to be called, in this order.
   running_order: List<UnitId>,
+  // Out of the running order for now.
+  held: List<Hold>,
   withdrawn: List<UnitId>,
   is_over: Bool,
 }
 
-pub type Parade { gate: Gate, roll: List<Entry>, stand_by: Size }
+pub type Parade {
+  gate: Gate,
+  roll: List<Entry>,
+  stand_by: Size,
+  // The running order as of the last advice.
+  order: List<UnitId>,
+  // Every call so far, oldest first.
+  called: List<UnitId> = [],
+}
 
 export fn Parade.new(plan: Plan) -> Parade fails PlanError {
   plan.check()
-  Parade { gate: Gate(plan), roll: roll.of_plan(plan), stand_by: plan.stand_by }
+  order = List<UnitId>.filled_by(plan.units.size, id => id)
+  Parade { gate: Gate(plan), roll: roll.of_plan(plan), stand_by: plan.stand_by, order }
 }
 
 // Takes in news of a unit. It's harmless to give the same news twice in a row.
@@ -116,17 +128,49 @@ fn Parade.note(edit self, id: UnitId, presence: Presence) fails Refusal {
 // after every report.
 export fn Parade.advise(edit self) -> Advice {
   var move_off = List<Call>()
-  while @running_order().first() is some(id)
-      and @roll[id].presence is :ready
-      and @gate.may_call(id) {
-    move_off.push(Call { unit: id, is_resumed: @gate.released[id] })
-    @gate.call(id)
+  loop {
+    lineup = @lineup()
+    @order = lineup.order
+
+    due = @due(lineup)
+    next = due.first() else break
+    if due.any(id => @roll[id].presence is :expected) {
+      // Their turn has come, so from now on they're missing, and the order is repaired again.
+      for id in due {
+        if @roll[id].presence is :expected { @roll[id].presence = :missing }
+      }
+    } else if @roll[next].presence is :ready and @gate.may_call(next) {
+      move_off.push(Call { unit: next, is_resumed: @gate.released[next] })
+      @gate.call(next)
+      @called.push(next)
+    } else {
+      break
+    }
   }
 
-  Advice { move_off, stand_by: @running_order().first_items(@stand_by) }
+  Advice { move_off, stand_by: @order.first_items(@stand_by) }
 }
 
-fn Parade.running_order(self) -> List<UnitId> { @gate.units_at(:waiting) }
+fn Parade.lineup(self) -> Lineup {
+  latest = @called.last_where(id => @gate.stages[id] is :moving | :started)
+  current_club = latest.map(id => @roll[id].club)
+  Repair { gate: @gate, roll: @roll, current_club, stand_by: @stand_by }.lineup(@order)
+}
+
+// Returns the units of the club whose turn it is, or nothing if it's nobody's turn.
+fn Parade.due(self, lineup: Lineup) -> List<UnitId> {
+  if not @gate.has_room() { return [] }
+  first = lineup.order.first() else return []
+  club = @roll[first].club
+  run = lineup.order[..lineup.order.find_where(id => @roll[id].club != club) else lineup.order.size]
+
+  // If the closing float's club set off now, a latecomer would have to go in the middle of it.
+  if run.has(@gate.closing()) and lineup.held.any(hold => @roll[hold.unit].club != club) {
+    return []
+  }
+
+  run
+}
 
 // Shows where everybody is, without calling anyone.
 export fn Parade.board(self) -> Board {
@@ -138,10 +182,12 @@ export fn Parade.board(self) -> Board {
 
   claim every id in result.withdrawn { not result.started.has(id) }
 
+  lineup = @lineup()
   Board {
     started: @gate.route,
     moving: @gate.moving,
-    running_order: @running_order(),
+    running_order: lineup.order,
+    held: lineup.held,
     withdrawn: @gate.units_at(:withdrawn),
     is_over: @gate.stages.all(stage => stage is :started | :withdrawn),
   }

@@ -94,3 +94,91 @@ test "a late message that a unit is ready doesn't call it again" {
   parade.report(0, :ready)
   expect parade.march() == [1, 2]
 }
+
+test "a club with a missing unit goes later as a whole, behind those who are standing by" {
+  var parade = lined_up(sketch("WW W W W W F", stand_by: 2), absent: [1])
+  expect parade.calls() == [2]
+  expect parade.board().held
+    == [Hold { unit: 0, reason: :waiting_for(1) }, Hold { unit: 1, reason: :missing }]
+
+  parade.report(1, :ready)
+  expect parade.march() == [2, 3, 4, 0, 1, 5, 6]
+}
+
+test "a unit isn't missing until its turn comes" {
+  var parade = lined_up(sketch("W W W F", stand_by: 2), absent: [1, 2])
+  expect parade.advise().stand_by == [1, 2] and parade.board().held == []
+}
+
+test "latecomers keep their published order, and none goes ahead of its own place" {
+  var parade = lined_up(sketch("W W W W W W F"), absent: [0, 1])
+  parade.report(5, :broken_down)
+  expect parade.calls() == [2]
+  for id in [5, 1, 0] { parade.report(id, :ready) }
+  expect parade.march() == [2, 0, 1, 3, 4, 5, 6]
+}
+
+test "a late band is placed away from the horses, and not inside a club" {
+  var parade = lined_up(sketch("B W RW WW W F", horse_gap: 1, stand_by: 0), absent: [0])
+  expect parade.march(2) == [1, 2]
+  parade.report(0, :ready)
+  expect parade.march() == [3, 0, 4, 5, 6, 7]
+}
+
+test "a band drops back when the group that kept it from the horses is missing" {
+  var parade = lined_up(sketch("R W B W F"), absent: [1])
+  expect parade.march() == [0, 3, 2]
+}
+
+test "a club changes its own order to stay together" {
+  var parade = lined_up(sketch("WRWB W F"))
+  parade.report(2, :withdrawn)
+  expect parade.march() == [1, 0, 3, 4, 5]
+}
+
+test "other streets go on while a float is stuck" {
+  var parade = lined_up(sketch("F0 WF0 F1 W F2"))
+  parade.report(0, :broken_down)
+  expect parade.march() == [3, 4]
+  parade.report(0, :ready)
+  expect parade.march() == [0, 1, 2, 5]
+}
+
+test "a club that has set off goes on without a broken float, which follows between two clubs" {
+  var parade = lined_up(sketch("WFW WW W F1"))
+  expect parade.march(1) == [0]
+  parade.report(1, :broken_down)
+  expect parade.march(2) == [2, 3]
+  parade.report(1, :ready)
+  expect parade.march() == [4, 1, 5, 6]
+}
+
+test "others are moved to make room for a latecomer" {
+  var parade = lined_up(sketch("B W R W R F"), absent: [0])
+  expect parade.march(1) == [1] and parade.calls() == [2]
+  parade.report(0, :ready)
+  expect parade.march() == [2, 4, 3, 0, 5]
+}
+
+test "a latecomer doesn't take the place of a unit that was on time" {
+  var parade = lined_up(sketch("BB W W R F"), absent: [0, 1])
+  parade.report(3, :withdrawn)
+  expect parade.calls() == [2]
+  for id in [0, 1] { parade.report(id, :ready) }
+  expect parade.board().running_order == [4, 5]
+}
+
+test "the closing float's club waits for latecomers, so that it stays together" {
+  var parade = lined_up(sketch("W W WF"), absent: [0])
+  expect parade.march() == [1]
+  parade.report(0, :ready)
+  expect parade.march() == [0, 2, 3]
+}
+
+test "room is kept for a closing carriage while it's being mended" {
+  var parade = lined_up(sketch("B W W C", stand_by: 1), absent: [0])
+  parade.report(3, :broken_down)
+  expect parade.calls() == [1]
+  parade.report(0, :ready)
+  expect parade.march() == [1, 0, 2]
+}

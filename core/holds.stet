@@ -12,6 +12,8 @@ pub type Reason =
   | blocked_by(UnitId)
   // Its club is waiting for this unit.
   | waiting_for(UnitId)
+  // No order was found that would keep horses and bands apart.
+  | no_safe_place
 
 // Returns the reason for each unit that's held. `current_club` is the one that's being called,
 // which goes on without a unit that drops out, since waiting would stop the parade.

@@ -60,11 +60,20 @@ func adviceFromC(advice C.parade_Advice) Advice {
 	}
 }
 
+func holdFromC(hold C.parade_Hold) Hold {
+	result := Hold{Unit: UnitID(hold.unit), Reason: Reason(hold.reason.kind), Cause: UnitID(hold.unit)}
+	if result.Reason == IsBlocked || result.Reason == ClubWaits {
+		result.Cause = UnitID(*(*C.int64_t)(unsafe.Pointer(&hold.reason.anon0)))
+	}
+	return result
+}
+
 func boardFromC(board C.parade_Board) Board {
 	return Board{
 		Started:      idsFromC(board.started),
 		Moving:       idsFromC(board.moving),
 		RunningOrder: idsFromC(board.running_order),
+		Held:         convert(unsafe.Slice(board.held.data, board.held.size), holdFromC),
 		Withdrawn:    idsFromC(board.withdrawn),
 		IsOver:       bool(board.is_over),
 	}

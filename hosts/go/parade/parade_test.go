@@ -69,6 +69,16 @@ func TestAdviceAndBoard(t *testing.T) {
 	})
 }
 
+func TestHolds(t *testing.T) {
+	p := must(New(smallPlan()))
+	defer p.Close()
+	report(t, p, BrokenDown, 1)
+	report(t, p, Missing, 2)
+	expectEqual(t, must(p.Board()).Held, []Hold{
+		{0, ClubWaits, 1}, {1, IsBrokenDown, 1}, {2, IsMissing, 2}, {3, IsBlocked, 1},
+	})
+}
+
 func TestBadPlans(t *testing.T) {
 	for _, spoil := range []func(*Plan){
 		func(plan *Plan) { *plan = Plan{} },

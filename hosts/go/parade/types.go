@@ -64,11 +64,30 @@ type Advice struct {
 	StandBy []UnitID // This replaces the list in earlier advice.
 }
 
+// Reason says why a unit is out of the running order.
+type Reason uint8
+
+const (
+	IsMissing    Reason = C.parade_Reason_missing
+	IsBrokenDown Reason = C.parade_Reason_broken_down
+	IsBlocked    Reason = C.parade_Reason_blocked_by    // Hold.Cause is ahead of it in its street.
+	ClubWaits    Reason = C.parade_Reason_waiting_for   // Its club is waiting for Hold.Cause.
+	NoSafePlace  Reason = C.parade_Reason_no_safe_place // It would put horses too close to a band.
+)
+
+// Hold is a unit that's out of the running order for now.
+type Hold struct {
+	Unit   UnitID
+	Reason Reason
+	Cause  UnitID // The unit that holds it up, or else the unit itself.
+}
+
 // Board says where everybody is. Each unit is in one of its lists.
 type Board struct {
 	Started      []UnitID // In the order that they crossed the start.
 	Moving       []UnitID
 	RunningOrder []UnitID // Still to be called.
+	Held         []Hold
 	Withdrawn    []UnitID
 	IsOver       bool
 }

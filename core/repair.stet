@@ -1,0 +1,149 @@
+// Repairs the running order. This only proposes, and the gate decides whether a call is safe.
+
+import ./draft { Draft }
+import ./gate { Gate }
+import ./holds { Reason }
+import ./plan { UnitId }
+import ./roll { Entry }
+import ./search { Block, best_order }
+
+pub data Hold { unit: UnitId, reason: Reason }
+
+// Each unit that's still to be called is in one of the lists.
+pub data Lineup { order: List<UnitId>, held: List<Hold> }
+
+pub data Repair {
+  gate: read Gate,
+  roll: [Entry],
+  // The club that's being called.
+  current_club: UnitId?,
+  stand_by: Size,
+}
+
+// Returns a lineup that's as close to the previous order as the news allows. A unit that hasn't
+// reported yet keeps its place, since most aren't due for hours.
+pub fn Repair.lineup(self, previous: [UnitId]) -> Lineup {
+  holds = holds.find(@gate, @roll, @current_club)
+  waiting = @gate.units_at(:waiting)
+
+  // Room is kept for the closing float even while it's held.
+  free = Set.of(waiting.filter(id => not holds.has(id) or id == @gate.closing()))
+  var order = @mended(previous.filter(id => free.has(id)))
+  loop {
+    unplaced = free.difference(Set.of(order)).keys().sorted()
+    order = @with_more(order, @blocks_of(unplaced)) else break
+  }
+
+  order.retain(id => not holds.has(id))
+  placed = Set.of(order)
+  held = waiting
+    .filter(id => not placed.has(id))
+    .map(id => Hold { unit: id, reason: holds.get(id) else :no_safe_place })
+
+  Lineup { order, held }
+}
+
+// Makes an order safe again after units have dropped out of it. That may leave more of them out.
+fn Repair.mended(self, order: [UnitId]) -> List<UnitId> {
+  (current, others) = @runs(order)
+  rest_of_current = best_order(Draft.after_calls(@gate), current.map(id => [id]))
+  @searched(rest_of_current, others.flat_map(run => @arranged(run)))
+}
+
+// Returns the order with more of the blocks in it, or none if there's no room. Nobody that's in it
+// is left out for them, unless it's for the closing float.
+fn Repair.with_more(self, order: [UnitId], blocks: [Block]) -> List<UnitId>? {
+  if blocks.is_empty() { return none }
+
+  var longer = copy order
+  for block in blocks {
+    if @inserted(longer, block) is some(found) { longer = found }
+  }
+
+  if longer.size > order.size { return longer }
+
+  (current, others) = @runs(order)
+  shuffled = @searched(current, others + blocks, owed: others.size)
+  if shuffled != order { shuffled } else { none }
+}
+
+// Returns `first`, which has to be safe, and then the best order of the blocks.
+fn Repair.searched(self, first: [UnitId], blocks: [Block], owed: Size = 0) -> List<UnitId> {
+  var draft = Draft.after_calls(@gate)
+  if not draft.place(first) { panic("the rest of the current club was found to be safe") }
+  first + best_order(draft, blocks, owed)
+}
+
+// Cuts an order between its clubs, into what's left of the current club and the other runs.
+fn Repair.runs(self, order: [UnitId]) -> (Block, List<Block>) {
+  var current = Block(), others = List<Block>()
+  for at, id in order {
+    if @is_between_clubs(order, at) { others.push([]) }
+    if others.is_empty() { current.push(id) } else { others[others.size - 1].push(id) }
+  }
+
+  (current, others)
+}
+
+// Whether another club's units could go just before `order[at]`.
+fn Repair.is_between_clubs(self, order: [UnitId], at: Size) -> Bool {
+  next = order.get(at) else return true
+
+  // Once its club is on its way, there's nowhere else for a unit that was stopped.
+  if next == @gate.closing() and @roll[next].club == @current_club { return true }
+  @roll[next].club != @club_before(order, at)
+}
+
+fn Repair.club_before(self, order: [UnitId], at: Size) -> UnitId? {
+  if at == 0 { @current_club } else { @roll[order[at - 1]].club }
+}
+
+// Makes blocks of units that are in the plan's order. The closing float comes first and alone, so
+// that the others are fitted around it.
+fn Repair.blocks_of(self, units: [UnitId]) -> List<Block> {
+  if units.last() == @gate.closing() {
+    return [[@gate.closing()]] + @blocks_of(units[..units.size - 1])
+  }
+
+  units.chunks_by(id => @roll[id].club).flat_map(club => @arranged(club))
+}
+
+// Returns a club's units as one block if some order of them is safe, and otherwise as several.
+fn Repair.arranged(self, club: [UnitId]) -> List<Block> {
+  var blocks = List<Block>(), rest = copy club
+  while not rest.is_empty() {
+    block = best_order(Draft.of_only(@gate, rest), rest.map(id => [id]))
+    rest.retain(id => not block.has(id))
+    blocks.push(block)
+  }
+
+  blocks
+}
+
+// Returns the order with the block in the best place that's safe, without moving anyone else.
+fn Repair.inserted(self, order: [UnitId], block: [UnitId]) -> List<UnitId>? {
+  var draft = Draft.after_calls(@gate)
+  for at in @places_for(order, block[0]) {
+    longer = order[..at] + block + order[at..]
+    if draft.place(longer) { return longer }
+  }
+
+  none
+}
+
+// Returns the places where a latecomer could go, best first. The best is beside its own club. Next
+// is ahead of those that were published behind it, but behind those who are standing by. After that
+// come the later places, and then the earlier ones.
+fn Repair.places_for(self, order: [UnitId], late: UnitId) -> List<Size> {
+  club = @roll[late].club
+  places = List<Size>.filled_by(order.size + 1, at => at).filter(at => @is_between_clubs(order, at))
+
+  beside_club = places.filter(at => {
+    @club_before(order, at) == club or (at < order.size and @roll[order[at]].club == club)
+  })
+
+  fair = places.find_where(at => at == order.size or (at >= @stand_by and order[at] > late))
+    else panic("the end of the order is a place")
+
+  beside_club + places[fair..] + places[..fair].reversed()
+}
