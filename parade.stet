@@ -51,6 +51,8 @@ pub data Advice {
   move_off: List<Call>,
   // Who is next. This replaces the list in earlier advice.
   stand_by: List<UnitId>,
+  // Who has just been withdrawn, because no safe place is left before the closing float.
+  withdrawn: List<UnitId>,
 }
 
 // Where everybody is. Each unit is in one of the lists.
@@ -127,28 +129,32 @@ fn Parade.note(edit self, id: UnitId, presence: Presence) fails Refusal {
 // Calls everybody who can go now. The first advice opens the parade, and after that, ask again
 // after every report.
 export fn Parade.advise(edit self) -> Advice {
-  var move_off = List<Call>()
+  var move_off = List<Call>(), withdrawn = List<UnitId>()
   loop {
     lineup = @lineup()
     @order = lineup.order
 
     due = @due(lineup)
-    next = due.first() else break
     if due.any(id => @roll[id].presence is :expected) {
       // Their turn has come, so from now on they're missing, and the order is repaired again.
       for id in due {
         if @roll[id].presence is :expected { @roll[id].presence = :missing }
       }
-    } else if @roll[next].presence is :ready and @gate.may_call(next) {
+    } else if due.first() is some(next)
+        and @roll[next].presence is :ready
+        and @gate.may_call(next) {
       move_off.push(Call { unit: next, is_resumed: @gate.released[next] })
       @gate.call(next)
       @called.push(next)
+    } else if @stranded(lineup) is some(id) {
+      @gate.withdraw(id)
+      withdrawn.push(id)
     } else {
       break
     }
   }
 
-  Advice { move_off, stand_by: @order.first_items(@stand_by) }
+  Advice { move_off, stand_by: @order.first_items(@stand_by), withdrawn }
 }
 
 fn Parade.lineup(self) -> Lineup {
@@ -170,6 +176,14 @@ fn Parade.due(self, lineup: Lineup) -> List<UnitId> {
   }
 
   run
+}
+
+// Returns a unit that has no safe place, once nothing is left that could give it one.
+fn Parade.stranded(self, lineup: Lineup) -> UnitId? {
+  closing = @gate.closing()
+  if lineup.awaits_news or not @gate.moving.is_empty() { return none }
+  if lineup.order.any(id => @roll[id].club != @roll[closing].club) { return none }
+  lineup.held.first_where(hold => hold.reason is :no_safe_place and hold.unit != closing)?.unit
 }
 
 // Shows where everybody is, without calling anyone.

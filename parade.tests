@@ -182,3 +182,45 @@ test "room is kept for a closing carriage while it's being mended" {
   parade.report(0, :ready)
   expect parade.march() == [1, 0, 2]
 }
+
+test "a band with no safe place is withdrawn, but only when no spacer can still come" {
+  var parade = lined_up(sketch("R W B F"), absent: [1])
+  expect parade.march() == [0]
+  expect parade.board().held
+    == [Hold { unit: 1, reason: :missing }, Hold { unit: 2, reason: :no_safe_place }]
+
+  parade.report(1, :withdrawn)
+  advice = parade.advise()
+  expect advice.withdrawn == [2] and advice.move_off == [Call { unit: 3, is_resumed: false }]
+}
+
+test "a club that doesn't fit whole is split, so that the rest of it can go" {
+  var parade = lined_up(sketch("R W W WB F", horse_gap: 3))
+  expect parade.march(1) == [0]
+  for id in [1, 2] { parade.report(id, :withdrawn) }
+  expect parade.march() == [3, 5] and parade.board().withdrawn == [1, 2, 4]
+}
+
+test "a club stays together behind a music float that has no place" {
+  var parade = lined_up(sketch("R WW M WF F1", horse_gap: 2))
+  expect parade.march(1) == [0]
+  for id in [1, 2] { parade.report(id, :withdrawn) }
+  expect parade.board().held == [
+    Hold { unit: 3, reason: :no_safe_place },
+    Hold { unit: 4, reason: :waiting_for(5) },
+    Hold { unit: 5, reason: :blocked_by(3) },
+  ]
+
+  expect parade.march() == [] and parade.board().withdrawn == [1, 2, 3]
+  parade.report(3, :cleared)
+  expect parade.march() == [4, 5, 6]
+}
+
+test "the closing float is left for the marshals to withdraw" {
+  var parade = lined_up(sketch("B W C"))
+  expect parade.march(1) == [0]
+  parade.report(1, :withdrawn)
+  expect parade.march() == [] and parade.board().held == [Hold { unit: 2, reason: :no_safe_place }]
+  parade.report(2, :withdrawn)
+  expect parade.board().is_over
+}

@@ -10,7 +10,12 @@ import ./search { Block, best_order }
 pub data Hold { unit: UnitId, reason: Reason }
 
 // Each unit that's still to be called is in one of the lists.
-pub data Lineup { order: List<UnitId>, held: List<Hold> }
+pub data Lineup {
+  order: List<UnitId>,
+  held: List<Hold>,
+  // Whether anyone is held until the marshals have more news.
+  awaits_news: Bool,
+}
 
 pub data Repair {
   gate: read Gate,
@@ -34,13 +39,12 @@ pub fn Repair.lineup(self, previous: [UnitId]) -> Lineup {
     order = @with_more(order, @blocks_of(unplaced)) else break
   }
 
-  order.retain(id => not holds.has(id))
-  placed = Set.of(order)
+  placed = Set.of(order.filter(id => not holds.has(id)))
   held = waiting
     .filter(id => not placed.has(id))
-    .map(id => Hold { unit: id, reason: holds.get(id) else :no_safe_place })
+    .map(id => Hold { unit: id, reason: holds.get(id) else @why_left_out(order, id) })
 
-  Lineup { order, held }
+  Lineup { order: order.filter(id => placed.has(id)), held, awaits_news: not holds.is_empty() }
 }
 
 // Makes an order safe again after units have dropped out of it. That may leave more of them out.
@@ -64,7 +68,44 @@ fn Repair.with_more(self, order: [UnitId], blocks: [Block]) -> List<UnitId>? {
 
   (current, others) = @runs(order)
   shuffled = @searched(current, others + blocks, owed: others.size)
-  if shuffled != order { shuffled } else { none }
+  if shuffled != order { shuffled } else { @with_part(order, blocks) }
+}
+
+// The last resort, for when no block fits whole. Returns the order with a part of one.
+fn Repair.with_part(self, order: [UnitId], blocks: [Block]) -> List<UnitId>? {
+  for block in blocks {
+    var part = Block()
+    for id in block {
+      if @inserted(order, part + [id]) is not none { part.push(id) }
+    }
+
+    // A club that's only waiting for its street isn't split, unless that frees a street for others.
+    frees_street = part.any(id => @gate.kinds[id].is_vehicle)
+    is_waiting = block.any(id => @is_behind_other_club(order, id))
+    if not part.is_empty() and (frees_street or not is_waiting) { return @inserted(order, part) }
+  }
+
+  none
+}
+
+// Returns the first vehicle that's ahead of this one in its street and won't leave before it.
+fn Repair.blocker(self, order: [UnitId], vehicle: UnitId) -> UnitId? {
+  street = try @gate.streets.first_where(street => street.has(vehicle))
+  first = try street.first_where(id => @gate.stages[id] is not :moving and not order.has(id))
+  if first == vehicle { none } else { first }
+}
+
+fn Repair.is_behind_other_club(self, order: [UnitId], id: UnitId) -> Bool {
+  @blocker(order, id) is some(other) and @roll[other].club != @roll[id].club
+}
+
+fn Repair.why_left_out(self, order: [UnitId], id: UnitId) -> Reason {
+  if @blocker(order, id) is some(vehicle) { return :blocked_by(vehicle) }
+  if @inserted(order, [id]) is none { return :no_safe_place }
+
+  mates = @gate.units_at(:waiting).filter(other => @roll[other].club == @roll[id].club)
+  blocked = mates.first_where(mate => not order.has(mate) and @is_behind_other_club(order, mate))
+  :waiting_for(blocked else panic("a unit that fits is only left out if its club is blocked"))
 }
 
 // Returns `first`, which has to be safe, and then the best order of the blocks.

@@ -56,7 +56,8 @@ func adviceFromC(advice C.parade_Advice) Advice {
 		MoveOff: convert(calls, func(call C.parade_Call) Call {
 			return Call{Unit: UnitID(call.unit), IsResumed: bool(call.is_resumed)}
 		}),
-		StandBy: idsFromC(advice.stand_by),
+		StandBy:   idsFromC(advice.stand_by),
+		Withdrawn: idsFromC(advice.withdrawn),
 	}
 }
 

@@ -79,6 +79,18 @@ func TestHolds(t *testing.T) {
 	})
 }
 
+func TestNoSafePlace(t *testing.T) {
+	p := must(New(smallPlan()))
+	defer p.Close()
+	report(t, p, Ready, 0, 1, 2, 3)
+	must(p.Advise())
+	report(t, p, Withdrawn, 1)
+	report(t, p, Cleared, 1)
+	report(t, p, PastStart, 0)
+	expectEqual(t, must(p.Board()).Held, []Hold{{2, NoSafePlace, 2}})
+	expectEqual(t, must(p.Advise()), Advice{MoveOff: []Call{{Unit: 3}}, Withdrawn: []UnitID{2}})
+}
+
 func TestBadPlans(t *testing.T) {
 	for _, spoil := range []func(*Plan){
 		func(plan *Plan) { *plan = Plan{} },

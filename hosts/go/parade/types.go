@@ -62,6 +62,8 @@ type Call struct {
 type Advice struct {
 	MoveOff []Call   // In this order. A call isn't repeated in later advice.
 	StandBy []UnitID // This replaces the list in earlier advice.
+	// Who has just been withdrawn, because no safe place is left before the closing float.
+	Withdrawn []UnitID
 }
 
 // Reason says why a unit is out of the running order.
