@@ -25,6 +25,10 @@ pub type Refusal =
   | already_started(UnitId)
   | already_withdrawn(UnitId)
   | not_a_vehicle(UnitId)
+  | unknown_street
+  | listed_twice(UnitId)
+  | left_out(UnitId)
+  | called_but_blocked(UnitId)
 
 Refusal is Shown {
   fn text(self) -> Text {
@@ -34,6 +38,10 @@ Refusal is Shown {
       :already_started(id) => "unit {id} is already past the start"
       :already_withdrawn(id) => "unit {id} has been withdrawn"
       :not_a_vehicle(id) => "unit {id} isn't a vehicle"
+      :unknown_street => "the plan has no such street"
+      :listed_twice(id) => "unit {id} is listed twice"
+      :left_out(id) => "unit {id} is in that street too, unless it's reported as cleared"
+      :called_but_blocked(id) => "unit {id} has been called, so report it as stuck first"
     }
   }
 }
@@ -72,6 +80,7 @@ pub data Board {
 pub type Parade {
   gate: Gate,
   roll: List<Entry>,
+  street_names: List<Text>,
   stand_by: Size,
   // The running order as of the last advice.
   order: List<UnitId>,
@@ -82,7 +91,13 @@ pub type Parade {
 export fn Parade.new(plan: Plan) -> Parade fails PlanError {
   plan.check()
   order = List<UnitId>.filled_by(plan.units.size, id => id)
-  Parade { gate: Gate(plan), roll: roll.of_plan(plan), stand_by: plan.stand_by, order }
+  Parade {
+    gate: Gate(plan),
+    roll: roll.of_plan(plan),
+    street_names: plan.streets,
+    stand_by: plan.stand_by,
+    order,
+  }
 }
 
 // Takes in news of a unit. It's harmless to give the same news twice in a row.
@@ -108,6 +123,27 @@ export fn Parade.report(edit self, unit: Int, news: News) fails Refusal {
     :cleared if not @gate.kinds[id].is_vehicle => fail :not_a_vehicle(id)
     :cleared => @gate.clear(id)
   }
+}
+
+// Takes in a street's vehicles as they really stand, beginning at the way out, after one has come
+// late or been moved. It lists the whole street so that it's harmless to repeat.
+export fn Parade.line_up(edit self, street: Str, vehicles: [Int]) fails Refusal {
+  claim if fails { identical(self, old self) }
+
+  at = @street_names.find_where(name => name == street) else fail :unknown_street
+  var ids = List<UnitId>()
+  for vehicle in vehicles {
+    id = @known(vehicle)
+    if not @gate.kinds[id].is_vehicle { fail :not_a_vehicle(id) }
+    if @gate.stages[id] is :started { fail :already_started(id) }
+    if @gate.stages[id] is :moving and not ids.is_empty() { fail :called_but_blocked(id) }
+    if ids.has(id) { fail :listed_twice(id) }
+    ids.push(id)
+  }
+
+  // A vehicle that was only forgotten would no longer hold back those behind it.
+  if @gate.streets[at].first_where(id => not ids.has(id)) is some(id) { fail :left_out(id) }
+  @gate.line_up(at, ids)
 }
 
 fn Parade.known(self, unit: Int) -> UnitId fails Refusal {

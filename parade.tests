@@ -224,3 +224,53 @@ test "the closing float is left for the marshals to withdraw" {
   parade.report(2, :withdrawn)
   expect parade.board().is_over
 }
+
+test "a late float parks at the back of its street, and goes from there" {
+  var parade = lined_up(sketch("WF F F F F1"), absent: [1])
+  parade.report(1, :cleared)
+  expect parade.march(1) == [2]
+
+  for _ in 0..2 { parade.line_up("0", [3, 4, 1]) }
+  parade.report(1, :ready)
+  expect parade.march() == [3, 4, 0, 1, 5]
+}
+
+test "a float that's towed into another street leaves its own" {
+  var parade = lined_up(sketch("F0 F0 F1 F2"))
+  parade.report(0, :withdrawn)
+  parade.line_up("1", [0, 2])
+  expect parade.march() == [1] and parade.board().held == [Hold { unit: 2, reason: :blocked_by(0) }]
+}
+
+test "a club that's parked on both sides of others is split, and they aren't" {
+  var parade = lined_up(sketch("FF WF WF F1"))
+  parade.line_up("0", [0, 3, 5, 1])
+  expect parade.march() == [0, 2, 3, 4, 5, 1, 6]
+}
+
+test "a float behind the closing float waits with its club until it's moved" {
+  var parade = lined_up(sketch("WF W F"))
+  parade.line_up("0", [3, 1])
+  expect parade.march() == [2]
+  parade.line_up("1", [1])
+  expect parade.march() == [0, 1, 3]
+}
+
+test "a float behind one of the closing club's goes between it and the closing float" {
+  var parade = lined_up(sketch("F F0F1"))
+  parade.line_up("0", [1, 0])
+  expect parade.march() == [1, 0, 2]
+}
+
+test "a street that can't be right is refused" {
+  var parade = lined_up(sketch("F F F W F1"))
+  expect parade.march(1) == [0] and parade.calls() == [1]
+
+  expect parade.line_up("Ring", []) fails :unknown_street
+  expect parade.line_up("0", [1, 2, 5]) fails :unknown_unit(5)
+  expect parade.line_up("0", [1, 2, 3]) fails :not_a_vehicle(3)
+  expect parade.line_up("0", [0, 1, 2]) fails :already_started(0)
+  expect parade.line_up("0", [2, 1]) fails :called_but_blocked(1)
+  expect parade.line_up("0", [1, 2, 2]) fails :listed_twice(2)
+  expect parade.line_up("0", [2]) fails :left_out(1)
+}

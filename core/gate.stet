@@ -185,3 +185,17 @@ pub fn Gate.clear(edit self, id: UnitId) {
 
   @streets = @streets.map(street => street.filter(other => other != id))
 }
+
+// Records which vehicles stand in a street, beginning at the way out.
+pub fn Gate.line_up(edit self, street: Size, vehicles: [UnitId]) {
+  require street < @streets.size
+  require every place in 1..vehicles.size { not @moving.has(vehicles[place]) }
+  claim @stages == old @stages and @moving == old @moving
+  claim @streets.size == (old @streets).size and @streets[street] == vehicles
+  claim every other, parked in old @streets {
+    if other != street { @streets[other] == parked.filter(id => not vehicles.has(id)) }
+  }
+
+  @streets = @streets.map(parked => parked.filter(id => not vehicles.has(id)))
+  @streets[street] = vehicles
+}

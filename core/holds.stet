@@ -49,7 +49,7 @@ fn hold_blocked(edit holds: Map<UnitId, Reason>, gate: Gate) {
 }
 
 fn stays_put(vehicle: UnitId, gate: Gate, holds: Map<UnitId, Reason>) -> Bool {
-  holds.has(vehicle) or gate.stages[vehicle] is :withdrawn
+  holds.has(vehicle) or gate.stages[vehicle] is :withdrawn or vehicle == gate.closing()
 }
 
 fn hold_clubs(edit holds: Map<UnitId, Reason>, units: [UnitId], roll: [Entry]) {

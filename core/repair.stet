@@ -130,9 +130,18 @@ fn Repair.runs(self, order: [UnitId]) -> (Block, List<Block>) {
 fn Repair.is_between_clubs(self, order: [UnitId], at: Size) -> Bool {
   next = order.get(at) else return true
 
-  // Once its club is on its way, there's nowhere else for a unit that was stopped.
-  if next == @gate.closing() and @roll[next].club == @current_club { return true }
-  @roll[next].club != @club_before(order, at)
+  @roll[next].club != @club_before(order, at) or (next == @gate.closing() and @parts_closing_club())
+}
+
+// Whether others may go between the closing float and its club. There's nowhere else for them once
+// that club is on its way, or if they're parked behind one of its vehicles.
+fn Repair.parts_closing_club(self) -> Bool {
+  club = @roll[@gate.closing()].club
+  club == @current_club or @gate.streets.any(street => {
+    first = street.find_where(id => @roll[id].club == club) else return false
+    street[first] != @gate.closing()
+      and street[first..].any(id => @roll[id].club != club and @gate.stages[id] is :waiting)
+  })
 }
 
 fn Repair.club_before(self, order: [UnitId], at: Size) -> UnitId? {

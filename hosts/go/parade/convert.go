@@ -24,6 +24,16 @@ func textToC(pins *runtime.Pinner, text string) C.parade_Text {
 	return C.parade_Text{data: (*C.char)(unsafe.Pointer(data)), size: size}
 }
 
+func strToC(pins *runtime.Pinner, text string) C.parade_Str {
+	owner := textToC(pins, text)
+	return C.parade_Str{data: owner.data, size: owner.size}
+}
+
+func idsToC(pins *runtime.Pinner, ids []UnitID) C.parade_IntSlice {
+	data, size := pinned(pins, convert(ids, func(id UnitID) C.int64_t { return C.int64_t(id) }))
+	return C.parade_IntSlice{data: data, size: size}
+}
+
 func planToC(pins *runtime.Pinner, plan Plan) C.parade_Plan {
 	units := convert(plan.Units, func(unit Unit) C.parade_Unit {
 		return C.parade_Unit{

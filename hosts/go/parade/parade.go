@@ -12,6 +12,7 @@ import (
 	"fmt"
 	"runtime"
 	"sync"
+	"unicode/utf8"
 	"unsafe"
 )
 
@@ -83,6 +84,22 @@ func (p *Parade) Report(unit UnitID, news News) error {
 		var result C.parade_NothingOrRefusal
 		status := C.parade_try_Parade_report(p.heap, &p.handle, C.int64_t(unit), C.parade_News(news), &result)
 		return p.refusal(status, &result)
+	})
+}
+
+// LineUp takes in all of a street's vehicles as they really stand, beginning at the way out.
+func (p *Parade) LineUp(street string, vehicles []UnitID) error {
+	// The library would stop on text that isn't UTF-8, and the parade would be lost.
+	if !utf8.ValidString(street) {
+		return fmt.Errorf("%w: the street's name isn't UTF-8", ErrRefused)
+	}
+	var pins runtime.Pinner
+	defer pins.Unpin()
+	name, ids := strToC(&pins, street), idsToC(&pins, vehicles)
+
+	return p.locked(func() error {
+		var result C.parade_NothingOrRefusal
+		return p.refusal(C.parade_try_Parade_line_up(p.heap, &p.handle, name, ids, &result), &result)
 	})
 }
 

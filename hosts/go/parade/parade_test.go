@@ -91,6 +91,16 @@ func TestNoSafePlace(t *testing.T) {
 	expectEqual(t, must(p.Advise()), Advice{MoveOff: []Call{{Unit: 3}}, Withdrawn: []UnitID{2}})
 }
 
+func TestLineUp(t *testing.T) {
+	p := must(New(smallPlan()))
+	defer p.Close()
+	expectError(t, p.LineUp("\xff", nil), ErrRefused)
+	expectError(t, p.LineUp("", nil), ErrRefused)
+	expectError(t, p.LineUp("Severinstraße", nil), ErrRefused)
+	expectError(t, p.LineUp("Severinstraße", []UnitID{3, 1}), nil)
+	expectEqual(t, must(p.Board()).Held, []Hold{{0, ClubWaits, 1}, {1, IsBlocked, 3}})
+}
+
 func TestBadPlans(t *testing.T) {
 	for _, spoil := range []func(*Plan){
 		func(plan *Plan) { *plan = Plan{} },
