@@ -15,7 +15,8 @@ pub type News =
   | past_start
   // It won't take part. A vehicle still blocks its street until it's cleared.
   | withdrawn
-  // The vehicle isn't in any side street: it has left, been towed away or not come yet.
+  // The vehicle isn't in any side street: it has left, been towed away or not come yet. It can't be
+  // called until it's lined up again.
   | cleared
 
 // Why a report can't be right. A report that's refused changes nothing.

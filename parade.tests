@@ -274,3 +274,19 @@ test "a street that can't be right is refused" {
   expect parade.line_up("0", [1, 2, 2]) fails :listed_twice(2)
   expect parade.line_up("0", [2]) fails :left_out(1)
 }
+
+test "a cleared float isn't called until it's known where it stands" {
+  var parade = lined_up(sketch("F F F1"))
+  parade.report(0, :cleared)
+  parade.report(1, :broken_down)
+  expect parade.march() == [] and parade.board().held[0] == Hold { unit: 0, reason: :not_parked }
+  parade.line_up("2", [0])
+  expect parade.march() == [0]
+}
+
+test "a called float that has left its street lets the next one out" {
+  var parade = lined_up(sketch("F F F", max_moving: 2))
+  expect parade.calls() == [0]
+  parade.report(0, :cleared)
+  expect parade.calls() == [1]
+}

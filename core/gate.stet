@@ -112,6 +112,11 @@ pub fn Gate.units_at(self, stage: Stage) -> List<UnitId> {
   ids
 }
 
+// Whether this is a vehicle that isn't in any street, so nobody knows what's in its way.
+pub fn Gate.is_unparked(self, id: UnitId) -> Bool {
+  @kinds[id].is_vehicle and not @streets.any(street => street.has(id))
+}
+
 fn Gate.has_way_out(self, id: UnitId) -> Bool {
   claim result == every street in @streets {
     every place in 1..street.size { street[place] != id }
@@ -133,6 +138,7 @@ fn Gate.keeps_gap(self, id: UnitId) -> Bool {
 pub fn Gate.may_call(self, id: UnitId) -> Bool {
   @stages[id] is :waiting
     and @has_room()
+    and not @is_unparked(id)
     and @has_way_out(id)
     and @keeps_gap(id)
     and (id != @closing() or every other in 0..id { @is_done(other) })

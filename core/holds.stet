@@ -8,6 +8,8 @@ import ./roll { Entry }
 pub type Reason =
   | missing
   | broken_down
+  // The vehicle has been cleared, and not yet lined up in a street again.
+  | not_parked
   // This vehicle is ahead of it in its street, and isn't about to leave.
   | blocked_by(UnitId)
   // Its club is waiting for this unit.
@@ -24,6 +26,7 @@ pub fn find(gate: Gate, roll: [Entry], current_club: UnitId?) -> Map<UnitId, Rea
     match roll[id].presence {
       :missing => holds[id] = :missing
       :broken_down => holds[id] = :broken_down
+      :expected | :ready if gate.is_unparked(id) => holds[id] = :not_parked
       :expected | :ready => {}
     }
   }

@@ -72,6 +72,7 @@ type Reason uint8
 const (
 	IsMissing    Reason = C.parade_Reason_missing
 	IsBrokenDown Reason = C.parade_Reason_broken_down
+	IsNotParked  Reason = C.parade_Reason_not_parked    // It was Cleared, and needs a LineUp.
 	IsBlocked    Reason = C.parade_Reason_blocked_by    // Hold.Cause is ahead of it in its street.
 	ClubWaits    Reason = C.parade_Reason_waiting_for   // Its club is waiting for Hold.Cause.
 	NoSafePlace  Reason = C.parade_Reason_no_safe_place // It would put horses too close to a band.
