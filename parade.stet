@@ -18,6 +18,8 @@ pub type News =
   // The vehicle isn't in any side street: it has left, been towed away or not come yet. It can't be
   // called until it's lined up again.
   | cleared
+  // Its club needn't wait for it. It may still follow later.
+  | excused
 
 // Why a report can't be right. A report that's refused changes nothing.
 pub type Refusal =
@@ -123,6 +125,7 @@ export fn Parade.report(edit self, unit: Int, news: News) fails Refusal {
     :withdrawn => @gate.withdraw(id)
     :cleared if not @gate.kinds[id].is_vehicle => fail :not_a_vehicle(id)
     :cleared => @gate.clear(id)
+    :excused => @roll[id].is_awaited = false
   }
 }
 

@@ -290,3 +290,21 @@ test "a called float that has left its street lets the next one out" {
   parade.report(0, :cleared)
   expect parade.calls() == [1]
 }
+
+test "a club goes without an excused unit, which follows later" {
+  var parade = lined_up(sketch("WWF F W F"), absent: [0])
+  parade.report(0, :excused)
+  expect parade.march(3) == [1, 2, 3]
+  parade.report(0, :ready)
+  expect parade.march() == [0, 4, 5]
+}
+
+test "an excused unit rejoins its club if it comes in time" {
+  var parade = lined_up(sketch("W W WW W F", stand_by: 4))
+  parade.report(3, :missing)
+  parade.report(3, :excused)
+  expect parade.march(each(1, 2, 3)).size > 0
+  parade.report(3, :ready)
+  _ = parade.march()
+  expect parade.board().started[..4].sorted() == [0, 1, 2, 3]
+}

@@ -58,7 +58,7 @@ fn stays_put(vehicle: UnitId, gate: Gate, holds: Map<UnitId, Reason>) -> Bool {
 fn hold_clubs(edit holds: Map<UnitId, Reason>, units: [UnitId], roll: [Entry]) {
   var awaited = Map<UnitId, UnitId>()
   for id in units {
-    if holds.has(id) { _ = awaited.get_or_insert(roll[id].club, id) }
+    if holds.has(id) and roll[id].is_awaited { _ = awaited.get_or_insert(roll[id].club, id) }
   }
 
   for id in units {

@@ -77,6 +77,9 @@ func TestHolds(t *testing.T) {
 	expectEqual(t, must(p.Board()).Held, []Hold{
 		{0, ClubWaits, 1}, {1, IsBrokenDown, 1}, {2, IsMissing, 2}, {3, IsBlocked, 1},
 	})
+
+	report(t, p, Excused, 1)
+	expectEqual(t, must(p.Board()).RunningOrder, []UnitID{0})
 }
 
 func TestNoSafePlace(t *testing.T) {

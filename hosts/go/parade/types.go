@@ -48,8 +48,9 @@ const (
 	PastStart  News = C.parade_News_past_start
 	Withdrawn  News = C.parade_News_withdrawn // A vehicle still blocks its street until it's Cleared.
 	Cleared    News = C.parade_News_cleared   // The vehicle isn't in any side street.
+	Excused    News = C.parade_News_excused   // Its club needn't wait for it. It may still follow later.
 
-	lastNews = Cleared
+	lastNews = Excused
 )
 
 // Call is an order to go to the start.
