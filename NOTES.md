@@ -16,4 +16,4 @@ SPEC.md is silent on these. Each says what the library does today.
 3. Nobody is released twice, and nobody is forgotten: when the parade is over, each unit has crossed the start once or is reported as withdrawn.
 4. The closing float goes last.
 5. Only units that are ready are called, and no more are on their way to the start than the plan allows.
-6. A club that's late goes later as a whole, and a latecomer never costs another unit its place in the parade.
+6. A club that's late goes later as a whole, and a latecomer never costs another unit its place in the parade, unless that makes room for the closing float.

@@ -85,8 +85,10 @@ pub type Parade {
   roll: List<Entry>,
   street_names: List<Text>,
   stand_by: Size,
-  // The running order as of the last advice.
-  order: List<UnitId>,
+  // How many units the last advice told to stand by.
+  standing_by: Size = 0,
+  // This is repaired after every change.
+  lineup: Lineup,
   // Every call so far, oldest first.
   called: List<UnitId> = [],
 }
@@ -99,7 +101,7 @@ export fn Parade.new(plan: Plan) -> Parade fails PlanError {
     roll: roll.of_plan(plan),
     street_names: plan.streets,
     stand_by: plan.stand_by,
-    order,
+    lineup: Lineup { order, held: [], awaits_news: false },
   }
 }
 
@@ -127,6 +129,8 @@ export fn Parade.report(edit self, unit: Int, news: News) fails Refusal {
     :cleared => @gate.clear(id)
     :excused => @roll[id].is_awaited = false
   }
+
+  @repair()
 }
 
 // Takes in a street's vehicles as they really stand, beginning at the way out, after one has come
@@ -148,6 +152,7 @@ export fn Parade.line_up(edit self, street: Str, vehicles: [Int]) fails Refusal 
   // A vehicle that was only forgotten would no longer hold back those behind it.
   if @gate.streets[at].first_where(id => not ids.has(id)) is some(id) { fail :left_out(id) }
   @gate.line_up(at, ids)
+  @repair()
 }
 
 fn Parade.known(self, unit: Int) -> UnitId fails Refusal {
@@ -171,12 +176,9 @@ fn Parade.note(edit self, id: UnitId, presence: Presence) fails Refusal {
 export fn Parade.advise(edit self) -> Advice {
   var move_off = List<Call>(), withdrawn = List<UnitId>()
   loop {
-    lineup = @lineup()
-    @order = lineup.order
-
-    due = @due(lineup)
+    due = @due()
     if due.any(id => @roll[id].presence is :expected) {
-      // Their turn has come, so from now on they're missing, and the order is repaired again.
+      // Their turn has come, so from now on they're missing.
       for id in due {
         if @roll[id].presence is :expected { @roll[id].presence = :missing }
       }
@@ -186,32 +188,37 @@ export fn Parade.advise(edit self) -> Advice {
       move_off.push(Call { unit: next, is_resumed: @gate.released[next] })
       @gate.call(next)
       @called.push(next)
-    } else if @stranded(lineup) is some(id) {
+    } else if @stranded() is some(id) {
       @gate.withdraw(id)
       withdrawn.push(id)
     } else {
       break
     }
+
+    @repair()
   }
 
-  Advice { move_off, stand_by: @order.first_items(@stand_by), withdrawn }
+  @standing_by = min(@stand_by, @lineup.order.size)
+  Advice { move_off, stand_by: @lineup.order[..@standing_by], withdrawn }
 }
 
-fn Parade.lineup(self) -> Lineup {
+fn Parade.repair(edit self) {
   latest = @called.last_where(id => @gate.stages[id] is :moving | :started)
   current_club = latest.map(id => @roll[id].club)
-  Repair { gate: @gate, roll: @roll, current_club, stand_by: @stand_by }.lineup(@order)
+  repair = Repair { gate: @gate, roll: @roll, current_club, standing_by: @standing_by }
+  @lineup = repair.lineup(@lineup.order)
 }
 
 // Returns the units of the club whose turn it is, or nothing if it's nobody's turn.
-fn Parade.due(self, lineup: Lineup) -> List<UnitId> {
+fn Parade.due(self) -> List<UnitId> {
   if not @gate.has_room() { return [] }
-  first = lineup.order.first() else return []
+  first = @lineup.order.first() else return []
   club = @roll[first].club
-  run = lineup.order[..lineup.order.find_where(id => @roll[id].club != club) else lineup.order.size]
+  end = @lineup.order.find_where(id => @roll[id].club != club) else @lineup.order.size
+  run = @lineup.order[..end]
 
   // If the closing float's club set off now, a latecomer would have to go in the middle of it.
-  if run.has(@gate.closing()) and lineup.held.any(hold => @roll[hold.unit].club != club) {
+  if run.has(@gate.closing()) and @lineup.held.any(hold => @roll[hold.unit].club != club) {
     return []
   }
 
@@ -219,11 +226,11 @@ fn Parade.due(self, lineup: Lineup) -> List<UnitId> {
 }
 
 // Returns a unit that has no safe place, once nothing is left that could give it one.
-fn Parade.stranded(self, lineup: Lineup) -> UnitId? {
+fn Parade.stranded(self) -> UnitId? {
   closing = @gate.closing()
-  if lineup.awaits_news or not @gate.moving.is_empty() { return none }
-  if lineup.order.any(id => @roll[id].club != @roll[closing].club) { return none }
-  lineup.held.first_where(hold => hold.reason is :no_safe_place and hold.unit != closing)?.unit
+  if @lineup.awaits_news or not @gate.moving.is_empty() { return none }
+  if @lineup.order.any(id => @roll[id].club != @roll[closing].club) { return none }
+  @lineup.held.first_where(hold => hold.reason is :no_safe_place and hold.unit != closing)?.unit
 }
 
 // Shows where everybody is, without calling anyone.
@@ -236,12 +243,11 @@ export fn Parade.board(self) -> Board {
 
   claim every id in result.withdrawn { not result.started.has(id) }
 
-  lineup = @lineup()
   Board {
     started: @gate.route,
     moving: @gate.moving,
-    running_order: lineup.order,
-    held: lineup.held,
+    running_order: @lineup.order,
+    held: @lineup.held,
     withdrawn: @gate.units_at(:withdrawn),
     is_over: @gate.stages.all(stage => stage is :started | :withdrawn),
   }

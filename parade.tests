@@ -308,3 +308,19 @@ test "an excused unit rejoins its club if it comes in time" {
   _ = parade.march()
   expect parade.board().started[..4].sorted() == [0, 1, 2, 3]
 }
+
+test "a place that the board has shown isn't taken back, even with no advice in between" {
+  var parade = lined_up(sketch("M1 W R F"))
+  parade.report(0, :missing)
+  parade.report(1, :withdrawn)
+  expect parade.board().running_order == [2, 3]
+  parade.report(0, :ready)
+  expect parade.board().running_order == [2, 3]
+}
+
+test "a unit that's mended before the parade opens gets its own place back" {
+  var parade = lined_up(sketch("F WF W F", stand_by: 3))
+  parade.report(0, :broken_down)
+  parade.report(0, :ready)
+  expect parade.march() == [0, 1, 2, 3, 4]
+}

@@ -195,7 +195,7 @@ pub fn Gate.clear(edit self, id: UnitId) {
 // Records which vehicles stand in a street, beginning at the way out.
 pub fn Gate.line_up(edit self, street: Size, vehicles: [UnitId]) {
   require street < @streets.size
-  require every place in 1..vehicles.size { not @moving.has(vehicles[place]) }
+  proved require every place in 1..vehicles.size { not @moving.has(vehicles[place]) }
   claim @stages == old @stages and @moving == old @moving
   claim @streets.size == (old @streets).size and @streets[street] == vehicles
   claim every other, parked in old @streets {

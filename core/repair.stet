@@ -22,7 +22,8 @@ pub data Repair {
   roll: [Entry],
   // The club that's being called.
   current_club: UnitId?,
-  stand_by: Size,
+  // How many units at the head of the order have been told to stand by.
+  standing_by: Size,
 }
 
 // Returns a lineup that's as close to the previous order as the news allows. A unit that hasn't
@@ -76,7 +77,8 @@ fn Repair.with_part(self, order: [UnitId], blocks: [Block]) -> List<UnitId>? {
   for block in blocks {
     var part = Block()
     for id in block {
-      if @inserted(order, part + [id]) is not none { part.push(id) }
+      part.push(id)
+      if @inserted(order, part) is none { _ = part.pop() }
     }
 
     // A club that's only waiting for its street isn't split, unless that frees a street for others.
@@ -192,7 +194,7 @@ fn Repair.places_for(self, order: [UnitId], late: UnitId) -> List<Size> {
     @club_before(order, at) == club or (at < order.size and @roll[order[at]].club == club)
   })
 
-  fair = places.find_where(at => at == order.size or (at >= @stand_by and order[at] > late))
+  fair = places.find_where(at => at == order.size or (at >= @standing_by and order[at] > late))
     else panic("the end of the order is a place")
 
   beside_club + places[fair..] + places[..fair].reversed()

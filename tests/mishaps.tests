@@ -1,0 +1,237 @@
+// Runs random parades through random mishaps. The tests keep their own picture of the streets, made
+// only from what was reported and advised, and check the rules against that.
+
+import random
+import ../core/plan { Kind, Plan, Unit, UnitId }
+import ../parade { News, Parade }
+
+const street_names: List<Text> = ["Ring", "Wall", "Gasse"]
+
+fn are_too_close(a: Kind, b: Kind) -> Bool {
+  horses = [Kind.riders, Kind.carriage]
+  bands = [Kind.band, Kind.music_float]
+  (horses.has(a) and bands.has(b)) or (bands.has(a) and horses.has(b))
+}
+
+fn pick<T: Copy + Owned>(edit rng: random.Rng, items: [T]) -> T { items[rng.below(items.size)] }
+
+fn random_plan(edit rng: random.Rng, horse_gap: Size) -> Plan {
+  size = 1 + rng.below(14)
+  var units = List<Unit>(), club = 0
+  while units.size < size {
+    kind = pick(edit rng, Kind.all)
+    if units.size == size - 1 and not kind.is_vehicle { continue }
+    if units.last_items(horse_gap).any(unit => are_too_close(unit.kind, kind)) { continue }
+    club += rng.below(2)
+    units.push(Unit { kind, club: "{club}", street: pick(edit rng, street_names) })
+  }
+
+  max_moving = 1 + rng.below(4)
+  Plan { units, streets: street_names, horse_gap, max_moving, stand_by: rng.below(4) }
+}
+
+type World {
+  plan: Plan,
+  parade: Parade,
+  streets: List<List<UnitId>>,
+  ready: Set<UnitId> = Set(),
+  released: Set<UnitId> = Set(),
+  withdrawn: Set<UnitId> = Set(),
+  moving: List<UnitId> = [],
+  route: List<UnitId> = [],
+}
+
+fn World.new(plan: Plan) -> World {
+  vehicles = ids_of(plan).filter(id => plan.units[id].kind.is_vehicle)
+  streets = street_names.map(name => vehicles.filter(id => plan.units[id].street == name))
+  World { plan, parade: Parade(plan), streets }
+}
+
+fn ids_of(plan: Plan) -> List<UnitId> { List.filled_by(plan.units.size, id => id) }
+fn World.is_gone(self, id: UnitId) -> Bool { @route.has(id) or @withdrawn.has(id) }
+fn World.is_vehicle(self, id: UnitId) -> Bool { @plan.units[id].kind.is_vehicle }
+
+fn World.leave_street(edit self, id: UnitId) {
+  for edit street in @streets { street.retain(other => other != id) }
+}
+
+// Reports something that has really happened, so it mustn't be refused.
+fn World.happen(edit self, id: UnitId, news: News) {
+  @parade.report(id, news)
+  if news is :missing | :broken_down | :past_start | :withdrawn {
+    @moving.retain(other => other != id)
+  }
+
+  match news {
+    :ready => @ready.add(id)
+    :missing | :broken_down => _ = @ready.swap_remove(id)
+    :withdrawn => @withdrawn.add(id)
+    :cleared => @leave_street(id)
+    :excused => {}
+    :past_start => {
+      kind = @plan.units[id].kind
+      near = @route.last_items(@plan.horse_gap)
+      expect not near.any(other => are_too_close(@plan.units[other].kind, kind))
+      @route.push(id)
+      @leave_street(id)
+    }
+  }
+}
+
+fn World.park(edit self, id: UnitId, street: Size, place: Size) {
+  @leave_street(id)
+  @streets[street].insert(min(place, @streets[street].size), id)
+  @parade.line_up(street_names[street], @streets[street].map(vehicle => Int(vehicle)))
+}
+
+fn World.follow_advice(edit self) {
+  advice = @parade.advise()
+  for id in advice.withdrawn {
+    expect not @is_gone(id) and @plan.units[id].kind is not :walkers | :float
+    @withdrawn.add(id)
+  }
+
+  for call in advice.move_off {
+    id = call.unit
+    expect @ready.has(id) and not @is_gone(id) and not @moving.has(id)
+    expect call.is_resumed == @released.has(id)
+    if @is_vehicle(id) { expect @streets.any(street => street.first() == id) }
+    if id == @plan.units.size - 1 { expect ids_of(@plan)[..id].all(other => @is_gone(other)) }
+    @released.add(id)
+    @moving.push(id)
+  }
+
+  expect @moving.size <= @plan.max_moving
+
+  board = @parade.board()
+  expect board.started == @route
+    and board.moving == @moving
+    and Set.of(board.withdrawn) == @withdrawn
+  listed =
+    @route + @moving + board.running_order + board.held.map(hold => hold.unit) + board.withdrawn
+  expect listed.sorted() == ids_of(@plan)
+  expect advice.stand_by == board.running_order.first_items(@plan.stand_by)
+
+  // A service only asks after a report, so one advice has to say everything.
+  again = @parade.advise()
+  expect again.move_off == [] and again.withdrawn == [] and again.stand_by == advice.stand_by
+
+  // The parade never stands still unless the board says who it's waiting for.
+  expect board.is_over or not @moving.is_empty() or not board.held.is_empty()
+}
+
+// Has a late unit turn up, which mustn't cost anyone a place.
+fn World.arrive(edit self, id: UnitId) {
+  before = @parade.board().running_order
+  @happen(id, :ready)
+  after = @parade.board()
+
+  // The exception is when it makes room for a closing float with horses or a band, which had none.
+  // The board doesn't show that room while the closing float is held for another reason.
+  closing = @plan.units.size - 1
+  may_be_for_closing = @plan.units[closing].kind is not :float
+    and not before.has(closing)
+    and not @is_gone(closing)
+    and not after.held.any(hold => hold.unit == closing and hold.reason is :no_safe_place)
+
+  expect before.all(other => after.running_order.has(other)) or may_be_for_closing
+}
+
+fn World.suffer_mishap(edit self, edit rng: random.Rng) {
+  id = rng.below(@plan.units.size)
+  if @route.has(id) { return }
+  match rng.below(10) {
+    0 if @is_vehicle(id) => @happen(id, :cleared)
+    1 if @is_vehicle(id) and not @moving.has(id) => {
+      street = rng.below(street_names.size)
+      first_free = @streets[street].count(vehicle => @moving.has(vehicle))
+      @park(id, street, first_free + rng.below(4))
+    }
+    _ if @withdrawn.has(id) => {}
+    2 => @happen(id, :withdrawn)
+    3 => @happen(id, :excused)
+    4 => @happen(id, :missing)
+    5 => @happen(id, :broken_down)
+    else => @arrive(id)
+  }
+}
+
+// Does what the board asks of the marshals, one thing at a time, until the parade is over.
+fn World.finish(edit self) {
+  closing = @plan.units.size - 1
+  for _ in 0..10 * @plan.units.size {
+    @follow_advice()
+    board = @parade.board()
+    if board.is_over { break }
+
+    if @moving.first() is some(id) {
+      @happen(id, :past_start)
+    } else if board.held.first_where(hold => hold.reason is :missing | :broken_down) is some(hold) {
+      @arrive(hold.unit)
+    } else if board.held.first_where(hold => hold.reason is :not_parked) is some(hold) {
+      @park(hold.unit, 0, 0)
+    } else if @streets.flat_map(street => street).first_where(id => @withdrawn.has(id))
+        is some(id) {
+      @happen(id, :cleared)
+    } else if board.held.first_where(hold => hold.reason == :blocked_by(closing)) is some(hold) {
+      @park(hold.unit, 0, 0)
+    } else {
+      expect board.held.any(hold => hold.unit == closing and hold.reason is :no_safe_place)
+      @happen(closing, :withdrawn)
+    }
+  }
+
+  expect @parade.board().is_over
+  expect (@route + @withdrawn.keys()).sorted() == ids_of(@plan)
+}
+
+test "whatever goes wrong, the rules hold and the parade ends" (seed: u32) {
+  var rng = random.new(seed)
+  horse_gap = rng.below(4)
+  var world = World(random_plan(edit rng, horse_gap))
+  for id in ids_of(world.plan) {
+    if rng.below(5) > 0 { world.happen(id, :ready) }
+  }
+
+  for _ in 0..rng.below(60) {
+    if rng.below(3) > 0 { world.follow_advice() }
+    if rng.below(4) == 0 and not world.moving.is_empty() {
+      world.happen(pick(edit rng, world.moving), :past_start)
+    } else {
+      world.suffer_mishap(edit rng)
+    }
+  }
+
+  world.finish()
+}
+
+// With a gap, a club may be split as a last resort, so this has none.
+test "however late their units are, clubs stay together and everybody goes" (seed: u32) {
+  var rng = random.new(seed)
+  var world = World(random_plan(edit rng, 0))
+  var arrivals = ids_of(world.plan)
+  rng.shuffle(edit arrivals)
+  for id in arrivals {
+    world.arrive(id)
+    world.follow_advice()
+    while rng.below(2) == 0 and world.moving.first() is some(first) {
+      world.happen(first, :past_start)
+      world.follow_advice()
+    }
+  }
+
+  world.finish()
+  expect world.withdrawn.is_empty()
+  var clubs = world.route.map(id => world.plan.units[id].club)
+  clubs.dedup()
+  expect clubs.size == Set.of(clubs).size
+}
+
+test "if everybody is on time, the order is the published one" (seed: u32) {
+  var rng = random.new(seed)
+  horse_gap = rng.below(4)
+  var world = World(random_plan(edit rng, horse_gap))
+  for id in ids_of(world.plan) { world.happen(id, :ready) }
+  world.finish()
+  expect world.route == ids_of(world.plan)
+}
