@@ -92,8 +92,16 @@ pub type Parade {
   // Every call so far, oldest first.
   called: List<UnitId> = [],
 }
+  // **Once.** Only advice releases a unit.
+  claim every pub method except [advise] { @gate.released == old @gate.released }
 
 export fn Parade.new(plan: Plan) -> Parade fails PlanError {
+  claim if succeeds {
+    result.gate.kinds == plan.units.map(unit => unit.kind)
+      and result.gate.horse_gap == plan.horse_gap
+      and result.gate.max_moving == plan.max_moving
+  }
+
   plan.check()
   order = List<UnitId>.filled_by(plan.units.size, id => id)
   Parade {
@@ -108,6 +116,15 @@ export fn Parade.new(plan: Plan) -> Parade fails PlanError {
 // Takes in news of a unit. It's harmless to give the same news twice in a row.
 export fn Parade.report(edit self, unit: Int, news: News) fails Refusal {
   claim if fails { identical(self, old self) }
+  claim every id in @gate.moving { (old @gate.moving).has(id) }
+
+  // The route is what was reported, and a vehicle leaves its street only when it's reported to.
+  claim if succeeds and news is :past_start { @gate.route.has(unit) }
+  claim @gate.route == old @gate.route
+    or (news is :past_start and @gate.route == old @gate.route + [unit])
+  claim @gate.streets == old @gate.streets
+    or (news is :past_start | :cleared
+      and @gate.streets == (old @gate.streets).map(street => street.filter(id => id != unit)))
 
   id = @known(unit)
   stage = @gate.stages[id]
@@ -137,6 +154,7 @@ export fn Parade.report(edit self, unit: Int, news: News) fails Refusal {
 // late or been moved. It lists the whole street so that it's harmless to repeat.
 export fn Parade.line_up(edit self, street: Str, vehicles: [Int]) fails Refusal {
   claim if fails { identical(self, old self) }
+  claim @gate.route == old @gate.route and @gate.moving == old @gate.moving
 
   at = @street_names.find_where(name => name == street) else fail :unknown_street
   var ids = List<UnitId>()
@@ -174,8 +192,48 @@ fn Parade.note(edit self, id: UnitId, presence: Presence) fails Refusal {
 // Calls everybody who can go now. The first advice opens the parade, and after that, ask again
 // after every report.
 export fn Parade.advise(edit self) -> Advice {
+  // The calls are the ones that the gate allowed, so its rules hold for them.
+  claim @gate.moving == old @gate.moving + result.move_off.map(call => call.unit)
+  claim @gate.route == old @gate.route and @gate.streets == old @gate.streets
+
+  // **Once.** A unit is released by its first call, and never again.
+  claim every call in result.move_off {
+    call.is_resumed == (old @gate.released)[call.unit] and @gate.released[call.unit]
+  }
+
+  claim every id, was in old @gate.released {
+    if was { @gate.released[id] }
+  }
+
+  claim every at, call in result.move_off {
+    every earlier in result.move_off[..at] { earlier.unit != call.unit }
+  }
+
+  // **Ready.**
+  claim every call in result.move_off { (old @roll)[call.unit].presence is :ready }
+
+  // **Way out.** A vehicle that's called is the first in its street.
+  claim every call in result.move_off {
+    if @gate.kinds[call.unit].is_vehicle {
+      any street in @gate.streets { street.first() == call.unit }
+    }
+  }
+
   var move_off = List<Call>(), withdrawn = List<UnitId>()
   loop {
+    invariant @gate.released.size == (old @gate.released).size and @roll.size == (old @roll).size
+    invariant every id, was in old @gate.released {
+      if @gate.stages[id] is :waiting { @gate.released[id] == was }
+    }
+
+    invariant every id, entry in @roll {
+      if entry.presence is :ready { (old @roll)[id].presence is :ready }
+    }
+
+    invariant every call in move_off {
+      call.unit < @roll.size and (old @roll)[call.unit].presence is :ready
+    }
+
     due = @due()
     if due.any(id => @roll[id].presence is :expected) {
       // Their turn has come, so from now on they're missing.

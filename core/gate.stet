@@ -159,6 +159,7 @@ pub fn Gate.call(edit self, id: UnitId) {
 pub fn Gate.cross_start(edit self, id: UnitId) {
   require id < @kinds.size and @stages[id] is :moving
   claim @route == old @route + [id]
+  claim @streets == (old @streets).map(street => street.filter(other => other != id))
 
   @stages[id] = :started
   @moving.retain(other => other != id)
