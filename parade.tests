@@ -324,3 +324,16 @@ test "a unit that's mended before the parade opens gets its own place back" {
   parade.report(0, :ready)
   expect parade.march() == [0, 1, 2, 3, 4]
 }
+
+test "a club isn't split while a spacer may still come" {
+  var parade = lined_up(sketch("B W W WR F", horse_gap: 2), absent: [1, 2])
+  expect parade.march() == [0]
+  parade.report(1, :ready)
+  expect parade.march() == [1, 3, 4]
+}
+
+test "a deadlock between clubs is ended even while others are missing" {
+  var parade = lined_up(sketch("W FF F F1"), absent: [0])
+  parade.line_up("0", [1, 3, 2])
+  expect parade.march() == [1, 3, 2]
+}

@@ -30,14 +30,15 @@ pub data Repair {
 // reported yet keeps its place, since most aren't due for hours.
 pub fn Repair.lineup(self, previous: [UnitId]) -> Lineup {
   holds = holds.find(@gate, @roll, @current_club)
+  awaits_news = not holds.is_empty()
   waiting = @gate.units_at(:waiting)
 
   // Room is kept for the closing float even while it's held.
   free = Set.of(waiting.filter(id => not holds.has(id) or id == @gate.closing()))
   var order = @mended(previous.filter(id => free.has(id)))
   loop {
-    unplaced = free.difference(Set.of(order)).keys().sorted()
-    order = @with_more(order, @blocks_of(unplaced)) else break
+    blocks = @blocks_of(free.difference(Set.of(order)).keys().sorted())
+    order = (@with_more(order, blocks) else @with_part(order, blocks, awaits_news)) else break
   }
 
   placed = Set.of(order.filter(id => not holds.has(id)))
@@ -45,7 +46,7 @@ pub fn Repair.lineup(self, previous: [UnitId]) -> Lineup {
     .filter(id => not placed.has(id))
     .map(id => Hold { unit: id, reason: holds.get(id) else @why_left_out(order, id) })
 
-  Lineup { order: order.filter(id => placed.has(id)), held, awaits_news: not holds.is_empty() }
+  Lineup { order: order.filter(id => placed.has(id)), held, awaits_news }
 }
 
 // Makes an order safe again after units have dropped out of it. That may leave more of them out.
@@ -69,45 +70,76 @@ fn Repair.with_more(self, order: [UnitId], blocks: [Block]) -> List<UnitId>? {
 
   (current, others) = @runs(order)
   shuffled = @searched(current, others + blocks, owed: others.size)
-  if shuffled != order { shuffled } else { @with_part(order, blocks) }
+  if shuffled != order { shuffled } else { none }
 }
 
-// The last resort, for when no block fits whole. Returns the order with a part of one.
-fn Repair.with_part(self, order: [UnitId], blocks: [Block]) -> List<UnitId>? {
+// The last resort, for when no block fits whole. Returns the order with a part of one. That's only
+// done once waiting can't help: no spacer is still to come, or clubs block one another's way out.
+fn Repair.with_part(self, order: [UnitId], blocks: [Block], awaits_news: Bool) -> List<UnitId>? {
   for block in blocks {
+    club = @roll[block[0]].club
+    ahead = @clubs_ahead(order, club)
+    is_deadlocked = ahead.has(club)
+    if not is_deadlocked and (awaits_news or not ahead.is_empty()) { continue }
+
     var part = Block()
     for id in block {
       part.push(id)
       if @inserted(order, part) is none { _ = part.pop() }
     }
 
-    // A club that's only waiting for its street isn't split, unless that frees a street for others.
-    frees_street = part.any(id => @gate.kinds[id].is_vehicle)
-    is_waiting = block.any(id => @is_behind_other_club(order, id))
-    if not part.is_empty() and (frees_street or not is_waiting) { return @inserted(order, part) }
+    // Only a vehicle can end a deadlock.
+    if part.any(id => not is_deadlocked or @gate.kinds[id].is_vehicle) {
+      return @inserted(order, part)
+    }
   }
 
   none
 }
 
-// Returns the first vehicle that's ahead of this one in its street and won't leave before it.
-fn Repair.blocker(self, order: [UnitId], vehicle: UnitId) -> UnitId? {
-  street = try @gate.streets.first_where(street => street.has(vehicle))
-  first = try street.first_where(id => @gate.stages[id] is not :moving and not order.has(id))
-  if first == vehicle { none } else { first }
+// Returns the clubs that have to leave before this one can, directly or through others.
+fn Repair.clubs_ahead(self, order: [UnitId], club: UnitId) -> Set<UnitId> {
+  var ahead = Set<UnitId>(), to_visit: List<UnitId> = [club]
+  while to_visit.pop() is some(behind) {
+    for id in @left_out_of(order, behind) {
+      for other in @blockers(order, id).map(vehicle => @roll[vehicle].club) {
+        if other == behind or ahead.has(other) { continue }
+        ahead.add(other)
+        to_visit.push(other)
+      }
+    }
+  }
+
+  ahead
 }
 
-fn Repair.is_behind_other_club(self, order: [UnitId], id: UnitId) -> Bool {
-  @blocker(order, id) is some(other) and @roll[other].club != @roll[id].club
+fn Repair.left_out_of(self, order: [UnitId], club: UnitId) -> List<UnitId> {
+  @gate.units_at(:waiting).filter(id => @roll[id].club == club and not order.has(id))
+}
+
+// Returns the vehicles that are ahead of this unit in its street and have no place in the order.
+fn Repair.blockers(self, order: [UnitId], id: UnitId) -> List<UnitId> {
+  for street in @gate.streets {
+    place = street.find(id) else continue
+    return street[..place].filter(
+      other => @gate.stages[other] is not :moving and not order.has(other)
+    )
+  }
+
+  []
 }
 
 fn Repair.why_left_out(self, order: [UnitId], id: UnitId) -> Reason {
-  if @blocker(order, id) is some(vehicle) { return :blocked_by(vehicle) }
+  if @blockers(order, id).first() is some(vehicle) { return :blocked_by(vehicle) }
   if @inserted(order, [id]) is none { return :no_safe_place }
 
-  mates = @gate.units_at(:waiting).filter(other => @roll[other].club == @roll[id].club)
-  blocked = mates.first_where(mate => not order.has(mate) and @is_behind_other_club(order, mate))
-  :waiting_for(blocked else panic("a unit that fits is only left out if its club is blocked"))
+  club = @roll[id].club
+  for mate in @left_out_of(order, club) {
+    if @blockers(order, mate).any(other => @roll[other].club != club) { return :waiting_for(mate) }
+  }
+
+  // It would fit alone, but not with its club.
+  :no_safe_place
 }
 
 // Returns `first`, which has to be safe, and then the best order of the blocks.

@@ -1,8 +1,13 @@
 #!/bin/sh
-# Builds the library for Go, and runs the Go tests.
+# Builds the library for Go, and runs the Go tests and the demo.
 set -eu
 
 stet build parade.stet --lib c -o hosts/go/parade/built
 cd hosts/go
 go vet ./...
 go test -race -count=1 ./...
+
+output=$(go run ./demo)
+[ "$(echo "$output" | tail -n 2)" = "Marched: Blue riders, Blue float, Clowns, Red dancers, Red band, \
+Bakers' float, Brewers' dray, Prince's guard, Prince's float
+Withdrawn: School" ]

@@ -1,0 +1,109 @@
+package parade
+
+import (
+	"flag"
+	"fmt"
+	"math/rand"
+	"slices"
+	"testing"
+	"time"
+)
+
+var size = flag.Int("units", 300, "the size of the large parades, by default about that of Rose Monday")
+
+func tooClose(a, b Unit) bool {
+	horses := func(unit Unit) bool { return unit.Kind == Riders || unit.Kind == Carriage }
+	band := func(unit Unit) bool { return unit.Kind == Band || unit.Kind == MusicFloat }
+	return horses(a) && band(b) || band(a) && horses(b)
+}
+
+func largePlan(rng *rand.Rand) Plan {
+	plan := Plan{HorseGap: 3, MaxMoving: 4, StandBy: 6}
+	for street := range 8 {
+		plan.Streets = append(plan.Streets, fmt.Sprint("street ", street))
+	}
+	kinds := []Kind{Walkers, Walkers, Walkers, Float, Float, Band, Band, Riders, Carriage, MusicFloat}
+	club := 0
+	for len(plan.Units) < *size-1 {
+		unit := Unit{kinds[rng.Intn(len(kinds))], fmt.Sprint(club), plan.Streets[club%8]}
+		near := plan.Units[max(len(plan.Units)-plan.HorseGap, 0):]
+		if !slices.ContainsFunc(near, func(other Unit) bool { return tooClose(unit, other) }) {
+			plan.Units = append(plan.Units, unit)
+			club += rng.Intn(4) / 3
+		}
+	}
+	plan.Units = append(plan.Units, Unit{Kind: Float, Street: plan.Streets[0]})
+	return plan
+}
+
+// One unit in ten is late, and comes at any time in the day. One in five of those never comes.
+func TestLargeParades(t *testing.T) {
+	for seed := range int64(5) {
+		rng := rand.New(rand.NewSource(seed))
+		plan := largePlan(rng)
+		p := must(New(plan))
+		defer p.Close()
+
+		arrivals := make([][]UnitID, *size)
+		for id := range UnitID(*size) {
+			if rng.Intn(10) > 0 || id == UnitID(*size-1) {
+				report(t, p, Ready, id)
+			} else {
+				at := rng.Intn(*size)
+				arrivals[at] = append(arrivals[at], id)
+			}
+		}
+
+		var slowest time.Duration
+		hear := func(id UnitID, news News) {
+			began := time.Now()
+			report(t, p, news, id)
+			expectEqual(t, must(p.Advise()).Withdrawn, nil)
+			slowest = max(slowest, time.Since(began))
+		}
+		for tick := range 2 * *size {
+			if moving := must(p.Board()).Moving; len(moving) > 0 {
+				hear(moving[0], PastStart)
+			}
+			if tick >= *size {
+				continue
+			}
+			for _, id := range arrivals[tick] {
+				if rng.Intn(5) > 0 {
+					hear(id, Ready)
+					continue
+				}
+				hear(id, Withdrawn)
+				if slices.Contains([]Kind{Float, MusicFloat, Carriage}, plan.Units[id].Kind) {
+					hear(id, Cleared)
+				}
+			}
+		}
+
+		board := must(p.Board())
+		if !board.IsOver {
+			t.Fatalf("seed %d: the parade is held up: %+v", seed, board.Held)
+		}
+		expectEqual(t, len(board.Started)+len(board.Withdrawn), *size)
+		expectEqual(t, board.Started[len(board.Started)-1], UnitID(*size-1))
+
+		// A club that has lost a unit may no longer be able to keep its own horses from its own band.
+		hasLostUnit, hasGone := map[string]bool{}, map[string]bool{}
+		for _, id := range board.Withdrawn {
+			hasLostUnit[plan.Units[id].Club] = true
+		}
+		for at, id := range board.Started {
+			for _, ahead := range board.Started[max(at-plan.HorseGap, 0):at] {
+				if tooClose(plan.Units[ahead], plan.Units[id]) {
+					t.Errorf("seed %d: units %d and %d are too close", seed, ahead, id)
+				}
+			}
+			club := plan.Units[id].Club
+			if hasGone[club] && plan.Units[board.Started[at-1]].Club != club && !hasLostUnit[club] {
+				t.Errorf("seed %d: club %s is split at unit %d", seed, club, id)
+			}
+			hasGone[club] = true
+		}
+		t.Logf("seed %d: %d withdrawn, slowest %v", seed, len(board.Withdrawn), slowest)
+	}
+}
