@@ -17,3 +17,16 @@ SPEC.md is silent on these. Each says what the library does today.
 4. The closing float goes last.
 5. Only units that are ready are called, and no more are on their way to the start than the plan allows.
 6. A club that's late goes later as a whole, and a latecomer never costs another unit its place in the parade, unless that makes room for the closing float.
+
+## Other rules
+- A plan is refused unless it ends with a vehicle, lists each club in one run, keeps horses and bands apart, parks each vehicle in a listed street and lets at least one unit move. Names of clubs and streets are compared exactly.
+- Every band counts as loud, and so does a music float. A carriage counts as horses. Walking groups, bands and riders can pass a stuck vehicle.
+- A band or horses are called only once the units that keep them apart are past the start.
+- A vehicle that's missing, or stopped on its way, blocks its street until it's cleared. One that's stuck between its street and the start doesn't block other streets.
+- A club waits for all of its units that aren't excused or withdrawn. The club that's being called goes on without one that drops out, which follows between two later clubs.
+- A latecomer goes beside its own club if it can. Otherwise it goes behind those who are standing by, and no earlier than its published place. If that isn't safe it goes later, or else earlier, or else other clubs are moved.
+- A club's own order changes only if it's no longer safe, or when a unit rejoins it.
+- A club that can't keep its own horses from its own band is split at once, and so is one that's parked on both sides of another. One that fits nowhere as a whole is split only when nobody is missing or stuck any more.
+- The closing float's club waits until no other club's unit is held. Another unit goes between it and the closing float only if that unit was stopped on its way, or if a vehicle is parked behind one of the club's.
+- A vehicle behind the closing float is held until it's moved or withdrawn.
+- `Ready` for a unit that's past the start is ignored. Withdrawal is final.
