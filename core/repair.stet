@@ -185,11 +185,11 @@ fn Repair.club_before(self, order: [UnitId], at: Size) -> UnitId? {
 // Makes blocks of units that are in the plan's order. The closing float comes first and alone, so
 // that the others are fitted around it.
 fn Repair.blocks_of(self, units: [UnitId]) -> List<Block> {
-  if units.last() == @gate.closing() {
-    return [[@gate.closing()]] + @blocks_of(units[..units.size - 1])
-  }
-
-  units.chunks_by(id => @roll[id].club).flat_map(club => @arranged(club))
+  closing = @gate.closing()
+  others = units.filter(id => id != closing)
+  var blocks = others.chunks_by(id => @roll[id].club).flat_map(club => @arranged(club))
+  if units.has(closing) { blocks.insert(0, [closing]) }
+  blocks
 }
 
 // Returns a club's units as one block if some order of them is safe, and otherwise as several.
