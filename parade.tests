@@ -337,3 +337,42 @@ test "a deadlock between clubs is ended even while others are missing" {
   parade.line_up("0", [1, 3, 2])
   expect parade.march() == [1, 3, 2]
 }
+
+// Returns a parade in which the given units have been withdrawn and towed away, and the rest are
+// ready.
+fn thinned(plan: Plan, gone: [Int]) -> Parade {
+  var parade = lined_up(plan, absent: gone)
+  for id in gone {
+    parade.report(id, :withdrawn)
+    if plan.units[id].kind.is_vehicle { parade.report(id, :cleared) }
+  }
+
+  parade
+}
+
+test "nobody is sent home while a moving unit may still make room" {
+  var parade = thinned(sketch("CW MWMWF", stand_by: 1), gone: [1, 4])
+  expect parade.march() == [0, 3, 5, 2, 6] and parade.board().withdrawn == [1, 4]
+}
+
+test "a dead end close behind a band doesn't rule out the same clubs in another order" {
+  plan = sketch("W W BMMW W C F", horse_gap: 2, max_moving: 3, stand_by: 1)
+  var parade = thinned(plan, gone: [5])
+  expect parade.march() == [0, 2, 3, 4, 1, 6, 7, 8] and parade.board().withdrawn == [5]
+}
+
+test "an order that's only found after many dead ends lets everybody march" {
+  plan = sketch("B F WR WFW MMM F", horse_gap: 2, max_moving: 2, stand_by: 1)
+  var parade = thinned(plan, gone: [6, 4])
+  expect parade.march().sorted() == [0, 1, 2, 3, 5, 7, 8, 9, 10]
+  expect parade.board().withdrawn == [4, 6]
+}
+
+test "a club whose only called unit was stopped hasn't set off" {
+  var parade = thinned(sketch("CFBWCF", stand_by: 1), gone: [3, 4])
+  expect parade.calls() == [0]
+  parade.report(0, :broken_down)
+  expect parade.calls() == []
+  parade.report(0, :ready)
+  expect parade.march() == [0, 1, 2, 5] and parade.board().withdrawn == [3, 4]
+}
