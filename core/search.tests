@@ -1,14 +1,20 @@
+import random
 import ./gate { Gate }
+import ./plan { Plan }
+import ./rulebook { is_safe }
 import ./sketch { sketch }
+
+fn blocks_of(plan: Plan) -> List<Block> {
+  clubs = plan.clubs()
+  ids = List<UnitId>.filled_by(clubs.size, id => id)
+  ids.chunks_by(id => clubs[id]).map(run => copy run)
+}
 
 // Searches a sketch whose words are the blocks.
 fn best(text: Str, horse_gap: Size = 1, owed: Size = 0) -> List<UnitId> {
   plan = sketch(text, horse_gap)
-  clubs = plan.clubs()
-  ids = List<UnitId>.filled_by(clubs.size, id => id)
-  blocks: List<Block> = ids.chunks_by(id => clubs[id]).map(run => copy run)
   gate = Gate(plan)
-  best_order(Draft.after_calls(gate), blocks, owed)
+  best_order(Draft.after_calls(gate), blocks_of(plan), owed)
 }
 
 test "an order that's safe stays as it is" { expect best("RW BF W C F") == [0, 1, 2, 3, 4, 5, 6] }
@@ -35,4 +41,44 @@ test "nobody is placed at the cost of the closing float" { expect best("BB C", o
 test "a search that can't place everybody ends with its first good order" {
   text = "R B ".repeat(30) + "F"
   expect best(text) == List.filled_by(31, at => 2 * at)
+}
+
+// Every group is needed as a spacer, which is the last thing that the search tries.
+test "an order is found after more than 10,000 dead ends" {
+  text = "W ".repeat(9) + "R B F"
+  expect best(text, horse_gap: 9) == [9, 0, 1, 2, 3, 4, 5, 6, 7, 8, 10, 11]
+}
+
+// Does what `best_order` says by trying every order, with no limit and no memory of dead ends.
+fn best_of_all(plan: Plan, blocks: [Block], owed: [UnitId], line: [UnitId]) -> List<UnitId> {
+  var found = copy line
+  for block in blocks {
+    if not is_safe(plan, plan.parking(), line, block) { continue }
+    longer = best_of_all(plan, blocks, owed, line + block)
+    if worth(plan, owed, longer) > worth(plan, owed, found) { found = longer }
+  }
+
+  found
+}
+
+fn worth(plan: Plan, owed: [UnitId], order: [UnitId]) -> (Bool, Int, Int) {
+  (order.has(plan.units.size - 1), order.count(id => owed.has(id)), order.size)
+}
+
+test "the search finds what trying every order finds" (seed: u32) {
+  var rng = random.new(seed)
+  letters = ["W", "W", "B", "B", "R", "R", "F0", "F1", "M0", "M1", "C0", "C1"]
+  var text = ""
+  for _ in 0..2 + rng.below(5) {
+    for _ in 0..=rng.below(2) { text.add(letters[rng.below(letters.size)]) }
+    text.add(" ")
+  }
+
+  text.add(["F", "M", "C"][rng.below(3)])
+  horse_gap = 1 + rng.below(3)
+  plan = sketch(text, horse_gap)
+  blocks = blocks_of(plan)
+  owed = rng.below(blocks.size)
+  owed_units = blocks[..owed].flat_map(block => block)
+  expect best(text, horse_gap, owed) == best_of_all(plan, blocks, owed_units, [])
 }

@@ -3,15 +3,10 @@
 
 import random
 import ../core/plan { Kind, Plan, Unit, UnitId }
+import ../core/rulebook { are_too_close }
 import ../parade { News, Parade }
 
 const street_names: List<Text> = ["Ring", "Wall", "Gasse"]
-
-fn are_too_close(a: Kind, b: Kind) -> Bool {
-  horses = [Kind.riders, Kind.carriage]
-  bands = [Kind.band, Kind.music_float]
-  (horses.has(a) and bands.has(b)) or (bands.has(a) and horses.has(b))
-}
 
 fn pick<T: Copy + Owned>(edit rng: random.Rng, items: [T]) -> T { items[rng.below(items.size)] }
 
