@@ -376,3 +376,26 @@ test "a club whose only called unit was stopped hasn't set off" {
   parade.report(0, :ready)
   expect parade.march() == [0, 1, 2, 5] and parade.board().withdrawn == [3, 4]
 }
+
+test "a club goes without an excused float that's behind a music float with no place" {
+  var parade = lined_up(sketch("R WW M WF F1", horse_gap: 2))
+  expect parade.march(1) == [0]
+  for id in [1, 2] { parade.report(id, :withdrawn) }
+  parade.report(5, :excused)
+  expect parade.board().running_order == [4, 6]
+  expect parade.board().held
+    == [Hold { unit: 3, reason: :no_safe_place }, Hold { unit: 5, reason: :blocked_by(3) }]
+}
+
+test "a club that's parked on both sides of an excused float is split" {
+  var parade = lined_up(sketch("W FF F F1"), absent: [0])
+  parade.report(3, :excused)
+  parade.line_up("0", [1, 3, 2])
+  expect parade.march() == [1, 3, 2]
+}
+
+test "a late float of the closing club goes between its own floats and the closing float" {
+  var parade = lined_up(sketch("W F0F0F1"))
+  for news in [News.missing, :excused, :ready] { parade.report(2, news) }
+  expect parade.board().running_order == [0, 1, 2, 3]
+}

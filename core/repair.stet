@@ -37,7 +37,7 @@ pub fn Repair.lineup(self, previous: [UnitId]) -> Lineup {
   free = Set.of(waiting.filter(id => not holds.has(id) or id == @gate.closing()))
   var order = @mended(previous.filter(id => free.has(id)))
   loop {
-    blocks = @blocks_of(free.difference(Set.of(order)).keys().sorted())
+    blocks = @blocks_of(order, free.difference(Set.of(order)).keys().sorted())
     order = (@with_more(order, blocks) else @with_part(order, blocks, awaits_news)) else break
   }
 
@@ -102,6 +102,7 @@ fn Repair.clubs_ahead(self, order: [UnitId], club: UnitId) -> Set<UnitId> {
   var ahead = Set<UnitId>(), to_visit: List<UnitId> = [club]
   while to_visit.pop() is some(behind) {
     for id in @left_out_of(order, behind) {
+      if behind == club and @is_left_behind(order, id) { continue }
       for other in @blockers(order, id).map(vehicle => @roll[vehicle].club) {
         if other == behind or ahead.has(other) { continue }
         ahead.add(other)
@@ -115,6 +116,15 @@ fn Repair.clubs_ahead(self, order: [UnitId], club: UnitId) -> Set<UnitId> {
 
 fn Repair.left_out_of(self, order: [UnitId], club: UnitId) -> List<UnitId> {
   @gate.units_at(:waiting).filter(id => @roll[id].club == club and not order.has(id))
+}
+
+// Whether the unit's club goes without it, because it's excused and can't get out of its street.
+fn Repair.is_left_behind(self, order: [UnitId], id: UnitId) -> Bool {
+  not @roll[id].is_awaited and @is_behind_other_club(order, id)
+}
+
+fn Repair.is_behind_other_club(self, order: [UnitId], id: UnitId) -> Bool {
+  @blockers(order, id).any(other => @roll[other].club != @roll[id].club)
 }
 
 // Returns the vehicles that are ahead of this unit in its street and have no place in the order.
@@ -133,9 +143,8 @@ fn Repair.why_left_out(self, order: [UnitId], id: UnitId) -> Reason {
   if @blockers(order, id).first() is some(vehicle) { return :blocked_by(vehicle) }
   if @inserted(order, [id]) is none { return :no_safe_place }
 
-  club = @roll[id].club
-  for mate in @left_out_of(order, club) {
-    if @blockers(order, mate).any(other => @roll[other].club != club) { return :waiting_for(mate) }
+  for mate in @left_out_of(order, @roll[id].club) {
+    if @roll[mate].is_awaited and @is_behind_other_club(order, mate) { return :waiting_for(mate) }
   }
 
   // It would fit alone, but not with its club.
@@ -183,13 +192,14 @@ fn Repair.club_before(self, order: [UnitId], at: Size) -> UnitId? {
 }
 
 // Makes blocks of units that are in the plan's order. The closing float comes first and alone, so
-// that the others are fitted around it.
-fn Repair.blocks_of(self, units: [UnitId]) -> List<Block> {
+// that the others are fitted around it. Those that their clubs go without come last.
+fn Repair.blocks_of(self, order: [UnitId], units: [UnitId]) -> List<Block> {
   closing = @gate.closing()
-  others = units.filter(id => id != closing)
+  stragglers = units.filter(id => id != closing and @is_left_behind(order, id))
+  others = units.filter(id => id != closing and not stragglers.has(id))
   var blocks = others.chunks_by(id => @roll[id].club).flat_map(club => @arranged(club))
   if units.has(closing) { blocks.insert(0, [closing]) }
-  blocks
+  blocks + stragglers.map(id => [id])
 }
 
 // Returns a club's units as one block if some order of them is safe, and otherwise as several.
@@ -220,7 +230,10 @@ fn Repair.inserted(self, order: [UnitId], block: [UnitId]) -> List<UnitId>? {
 // come the later places, and then the earlier ones.
 fn Repair.places_for(self, order: [UnitId], late: UnitId) -> List<Size> {
   club = @roll[late].club
-  places = List<Size>.filled_by(order.size + 1, at => at).filter(at => @is_between_clubs(order, at))
+  places = List<Size>.filled_by(order.size + 1, at => at).filter(at => {
+    // Nothing can follow the closing float, so its club's run ends just before it.
+    @is_between_clubs(order, at) or (order[at] == @gate.closing() and @roll[order[at]].club == club)
+  })
 
   beside_club = places.filter(at => {
     @club_before(order, at) == club or (at < order.size and @roll[order[at]].club == club)

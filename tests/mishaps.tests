@@ -3,8 +3,9 @@
 
 import random
 import ../core/plan { Kind, Plan, Unit, UnitId }
-import ../core/rulebook { are_too_close }
-import ../parade { News, Parade }
+import ../core/rulebook { are_too_close, is_safe }
+import ../core/repair { Hold }
+import ../parade { Board, News, Parade }
 
 const street_names: List<Text> = ["Ring", "Wall", "Gasse"]
 
@@ -29,14 +30,20 @@ type World {
   plan: Plan,
   parade: Parade,
   streets: List<List<UnitId>>,
-  ready: Set<UnitId> = Set(),
+  // The last word on whether each unit can go.
+  presence: Map<UnitId, News> = Map(),
+  excused: Set<UnitId> = Set(),
   released: Set<UnitId> = Set(),
   withdrawn: Set<UnitId> = Set(),
   moving: List<UnitId> = [],
   route: List<UnitId> = [],
+  is_open: Bool = false,
 }
 
+// Each step is logged, so that a parade that fails can be written out as a plain test.
 fn World.new(plan: Plan) -> World {
+  units = plan.units.map(unit => "{unit.club}:{unit.kind}:{unit.street}")
+  Log.line("gap {plan.horse_gap}, {plan.max_moving} moving, {plan.stand_by} by: {units}")
   vehicles = ids_of(plan).filter(id => plan.units[id].kind.is_vehicle)
   streets = street_names.map(name => vehicles.filter(id => plan.units[id].street == name))
   World { plan, parade: Parade(plan), streets }
@@ -45,6 +52,13 @@ fn World.new(plan: Plan) -> World {
 fn ids_of(plan: Plan) -> List<UnitId> { List.filled_by(plan.units.size, id => id) }
 fn World.is_gone(self, id: UnitId) -> Bool { @route.has(id) or @withdrawn.has(id) }
 fn World.is_vehicle(self, id: UnitId) -> Bool { @plan.units[id].kind.is_vehicle }
+fn World.is_stuck(self, id: UnitId) -> Bool { @presence.get(id) is some(:missing | :broken_down) }
+fn World.club(self, id: UnitId) -> Str { @plan.units[id].club }
+fn World.closing(self) -> UnitId { @plan.units.size - 1 }
+
+fn World.is_unparked(self, id: UnitId) -> Bool {
+  @is_vehicle(id) and not @streets.any(street => street.has(id))
+}
 
 fn World.leave_street(edit self, id: UnitId) {
   for edit street in @streets { street.retain(other => other != id) }
@@ -52,17 +66,17 @@ fn World.leave_street(edit self, id: UnitId) {
 
 // Reports something that has really happened, so it mustn't be refused.
 fn World.happen(edit self, id: UnitId, news: News) {
+  Log.line("{id} {news}")
   @parade.report(id, news)
   if news is :missing | :broken_down | :past_start | :withdrawn {
     @moving.retain(other => other != id)
   }
 
   match news {
-    :ready => @ready.add(id)
-    :missing | :broken_down => _ = @ready.swap_remove(id)
+    :ready | :missing | :broken_down => @presence[id] = news
     :withdrawn => @withdrawn.add(id)
     :cleared => @leave_street(id)
-    :excused => {}
+    :excused => @excused.add(id)
     :past_start => {
       kind = @plan.units[id].kind
       near = @route.last_items(@plan.horse_gap)
@@ -71,16 +85,22 @@ fn World.happen(edit self, id: UnitId, news: News) {
       @leave_street(id)
     }
   }
+
+  @check_board()
 }
 
 fn World.park(edit self, id: UnitId, street: Size, place: Size) {
   @leave_street(id)
   @streets[street].insert(min(place, @streets[street].size), id)
+  Log.line("{street_names[street]} is {@streets[street]}")
   @parade.line_up(street_names[street], @streets[street].map(vehicle => Int(vehicle)))
+  @check_board()
 }
 
 fn World.follow_advice(edit self) {
   advice = @parade.advise()
+  Log.line("{advice}")
+  @is_open = true
   for id in advice.withdrawn {
     expect not @is_gone(id) and @plan.units[id].kind is not :walkers | :float
     @withdrawn.add(id)
@@ -88,23 +108,18 @@ fn World.follow_advice(edit self) {
 
   for call in advice.move_off {
     id = call.unit
-    expect @ready.has(id) and not @is_gone(id) and not @moving.has(id)
+    expect @presence.get(id) == :ready and not @is_gone(id) and not @moving.has(id)
     expect call.is_resumed == @released.has(id)
     if @is_vehicle(id) { expect @streets.any(street => street.first() == id) }
-    if id == @plan.units.size - 1 { expect ids_of(@plan)[..id].all(other => @is_gone(other)) }
+    if id == @closing() { expect ids_of(@plan)[..id].all(other => @is_gone(other)) }
     @released.add(id)
     @moving.push(id)
   }
 
   expect @moving.size <= @plan.max_moving
 
+  @check_board()
   board = @parade.board()
-  expect board.started == @route
-    and board.moving == @moving
-    and Set.of(board.withdrawn) == @withdrawn
-  listed =
-    @route + @moving + board.running_order + board.held.map(hold => hold.unit) + board.withdrawn
-  expect listed.sorted() == ids_of(@plan)
   expect advice.stand_by == board.running_order.first_items(@plan.stand_by)
 
   // A service only asks after a report, so one advice has to say everything.
@@ -115,6 +130,58 @@ fn World.follow_advice(edit self) {
   expect board.is_over or not @moving.is_empty() or not board.held.is_empty()
 }
 
+fn World.check_board(self) {
+  board = @parade.board()
+  Log.line("  order {board.running_order}, held {board.held.map(hold => (hold.unit, hold.reason))}")
+  expect board.started == @route
+    and board.moving == @moving
+    and Set.of(board.withdrawn) == @withdrawn
+  listed =
+    @route + @moving + board.running_order + board.held.map(hold => hold.unit) + board.withdrawn
+  expect listed.sorted() == ids_of(@plan)
+
+  expect is_safe(@plan, @streets, @route + @moving, board.running_order)
+  for id in board.running_order { expect not @is_stuck(id) and not @is_unparked(id) }
+  for hold in board.held {
+    expect @is_true(hold, board)
+    expect @first_cause(hold, board) is not none
+  }
+}
+
+fn World.is_true(self, hold: Hold, board: Board) -> Bool {
+  id = hold.unit
+  match hold.reason {
+    :missing => @presence.get(id) == :missing or (@is_open and not @presence.has(id))
+    :broken_down => @presence.get(id) == :broken_down
+    // The marshals have to be told of a unit's own trouble before any other.
+    _ if @is_stuck(id) => false
+    :not_parked => @is_unparked(id)
+    _ if @is_unparked(id) => false
+    :blocked_by(vehicle) => {
+      is_leaving = @moving.has(vehicle) or board.running_order.has(vehicle)
+      @streets.any(street => street[..street.find(id) else 0].has(vehicle))
+        and (not is_leaving or vehicle == @closing())
+    }
+    :waiting_for(mate) => @club(mate) == @club(id)
+      and board.held.any(other => other.unit == mate)
+      and not @excused.has(mate)
+    :no_safe_place => @plan.horse_gap > 0
+  }
+}
+
+// Follows a hold from unit to unit, and returns the last one, or none if they go round in a circle.
+// A vehicle behind the closing float is a cause in itself, since only the marshals can move it.
+fn World.first_cause(self, hold: Hold, board: Board) -> Hold? {
+  var cause = copy hold
+  for _ in board.held {
+    :blocked_by(next) | :waiting_for(next) = cause.reason else return cause
+    if cause.reason == :blocked_by(@closing()) { return cause }
+    cause = board.held.first_where(other => other.unit == next) else return cause
+  }
+
+  none
+}
+
 // Has a late unit turn up, which mustn't cost anyone a place.
 fn World.arrive(edit self, id: UnitId) {
   before = @parade.board().running_order
@@ -123,7 +190,7 @@ fn World.arrive(edit self, id: UnitId) {
 
   // The exception is when it makes room for a closing float with horses or a band, which had none.
   // The board doesn't show that room while the closing float is held for another reason.
-  closing = @plan.units.size - 1
+  closing = @closing()
   may_be_for_closing = @plan.units[closing].kind is not :float
     and not before.has(closing)
     and not @is_gone(closing)
@@ -153,7 +220,7 @@ fn World.suffer_mishap(edit self, edit rng: random.Rng) {
 
 // Does what the board asks of the marshals, one thing at a time, until the parade is over.
 fn World.finish(edit self) {
-  closing = @plan.units.size - 1
+  closing = @closing()
   for _ in 0..10 * @plan.units.size {
     @follow_advice()
     board = @parade.board()
