@@ -288,7 +288,13 @@ fn Parade.stranded(self) -> UnitId? {
   closing = @gate.closing()
   if @lineup.awaits_news or not @gate.moving.is_empty() { return none }
   if @lineup.order.any(id => @roll[id].club != @roll[closing].club) { return none }
-  @lineup.held.first_where(hold => hold.reason is :no_safe_place and hold.unit != closing)?.unit
+  unplaced = @lineup.held
+    .filter(hold => hold.reason is :no_safe_place and hold.unit != closing)
+    .map(hold => hold.unit)
+
+  // One that blocks a street goes first, since those behind it may make room for the rest.
+  unplaced.first_where(id => @lineup.held.any(hold => hold.reason == :blocked_by(id)))
+    else unplaced.first()
 }
 
 // Shows where everybody is, without calling anyone.

@@ -399,3 +399,27 @@ test "a late float of the closing club goes between its own floats and the closi
   for news in [News.missing, :excused, :ready] { parade.report(2, news) }
   expect parade.board().running_order == [0, 1, 2, 3]
 }
+
+test "a band isn't sent home while a spacer is stuck behind a music float that has to go" {
+  var parade = lined_up(sketch("R W B M F F1"))
+  expect parade.march(1) == [0]
+  parade.report(1, :withdrawn)
+  expect parade.advise().withdrawn == [3]
+  parade.report(3, :cleared)
+  expect parade.march() == [4, 2, 5]
+}
+
+test "a club's music float isn't sent home while the club is waiting for its spacer" {
+  var parade = lined_up(sketch("R W M1F0 F1 M0 F2"))
+  parade.line_up("0", [5, 3])
+  expect parade.march(1) == [0]
+  parade.report(1, :withdrawn)
+  expect parade.advise().withdrawn == [5]
+  parade.report(5, :cleared)
+  expect parade.march() == [3, 2, 4, 6]
+}
+
+test "a music float isn't sent home if it fits together with the float behind it" {
+  var parade = thinned(sketch("C1WWM1F1B W W C", horse_gap: 2), gone: [7])
+  expect parade.march().sorted() == [0, 1, 2, 3, 4, 5, 6, 8] and parade.board().withdrawn == [7]
+}

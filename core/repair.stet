@@ -66,8 +66,11 @@ fn Repair.with_more(self, order: [UnitId], blocks: [Block]) -> List<UnitId>? {
     if @inserted(longer, block) is some(found) { longer = found }
   }
 
-  if longer.size > order.size { return longer }
+  if longer.size > order.size { longer } else { @reordered(order, blocks) }
+}
 
+// Returns the order with more of the blocks in it, if moving its clubs makes room for them.
+fn Repair.reordered(self, order: [UnitId], blocks: [Block]) -> List<UnitId>? {
   (current, others) = @runs(order)
   shuffled = @searched(current, others + blocks, owed: others.size)
   if shuffled != order { shuffled } else { none }
@@ -76,14 +79,19 @@ fn Repair.with_more(self, order: [UnitId], blocks: [Block]) -> List<UnitId>? {
 // The last resort, for when no block fits whole. Returns the order with a part of one. That's only
 // done once waiting can't help: no spacer is still to come, or clubs block one another's way out.
 fn Repair.with_part(self, order: [UnitId], blocks: [Block], awaits_news: Bool) -> List<UnitId>? {
+  var pieces = List<Block>()
   for block in blocks {
     club = @roll[block[0]].club
     ahead = @clubs_ahead(order, club)
     is_deadlocked = ahead.has(club)
-    if not is_deadlocked and (awaits_news or not ahead.is_empty()) { continue }
+    if not is_deadlocked and (awaits_news or not ahead.is_empty()) {
+      pieces.push(block)
+      continue
+    }
 
     var part = Block()
     for id in block {
+      pieces.push([id])
       part.push(id)
       if @inserted(order, part) is none { _ = part.pop() }
     }
@@ -94,7 +102,8 @@ fn Repair.with_part(self, order: [UnitId], blocks: [Block], awaits_news: Bool) -
     }
   }
 
-  none
+  // A unit may still fit with a spacer from further back in its club, or if others are moved.
+  if awaits_news or pieces.size == blocks.size { none } else { @reordered(order, pieces) }
 }
 
 // Returns the clubs that have to leave before this one can, directly or through others.
@@ -141,14 +150,18 @@ fn Repair.blockers(self, order: [UnitId], id: UnitId) -> List<UnitId> {
 
 fn Repair.why_left_out(self, order: [UnitId], id: UnitId) -> Reason {
   if @blockers(order, id).first() is some(vehicle) { return :blocked_by(vehicle) }
-  if @inserted(order, [id]) is none { return :no_safe_place }
 
-  for mate in @left_out_of(order, @roll[id].club) {
-    if @roll[mate].is_awaited and @is_behind_other_club(order, mate) { return :waiting_for(mate) }
+  club = @roll[id].club
+  awaited = @left_out_of(order, club)
+      .first_where(mate => @roll[mate].is_awaited and @is_behind_other_club(order, mate))
+    else return :no_safe_place
+
+  // Waiting won't end a deadlock.
+  if @clubs_ahead(order, club).has(club) and @inserted(order, [id]) is none {
+    return :no_safe_place
   }
 
-  // It would fit alone, but not with its club.
-  :no_safe_place
+  :waiting_for(awaited)
 }
 
 // Returns `first`, which has to be safe, and then the best order of the blocks.

@@ -25,3 +25,28 @@ pub fn may_follow(plan: Plan, streets: [List<UnitId>], line: [UnitId], id: UnitI
 pub fn is_safe(plan: Plan, streets: [List<UnitId>], line: [UnitId], units: [UnitId]) -> Bool {
   every at, id in units { may_follow(plan, streets, line + units[..at], id) }
 }
+
+// Whether some safe order has all of the `needed` blocks, with the help of any of the `spare` ones.
+pub fn has_order(
+  plan: Plan,
+  streets: [List<UnitId>],
+  line: [UnitId],
+  needed: [List<UnitId>],
+  spare: [List<UnitId>],
+) -> Bool {
+  var lines: List<List<UnitId>> = [copy line], seen = Set<(List<UnitId>, List<UnitId>)>()
+  while lines.pop() is some(next) {
+    if needed.all(block => next.has(block[0])) { return true }
+    for block in spare + needed {
+      if not is_safe(plan, streets, next, block) { continue }
+
+      // All that matters for the rest is who has gone, and who went last.
+      longer = next + block
+      key = (longer.sorted(), copy longer.last_items(plan.horse_gap))
+      if not seen.has(key) { lines.push(longer) }
+      seen.add(key)
+    }
+  }
+
+  false
+}

@@ -3,7 +3,7 @@
 
 import random
 import ../core/plan { Kind, Plan, Unit, UnitId }
-import ../core/rulebook { are_too_close, is_safe }
+import ../core/rulebook { are_too_close, has_order, is_safe }
 import ../core/repair { Hold }
 import ../parade { Board, News, Parade }
 
@@ -33,8 +33,9 @@ type World {
   // The last word on whether each unit can go.
   presence: Map<UnitId, News> = Map(),
   excused: Set<UnitId> = Set(),
-  released: Set<UnitId> = Set(),
   withdrawn: Set<UnitId> = Set(),
+  // Every call so far, oldest first.
+  calls: List<UnitId> = [],
   moving: List<UnitId> = [],
   route: List<UnitId> = [],
   is_open: Bool = false,
@@ -52,6 +53,7 @@ fn World.new(plan: Plan) -> World {
 fn ids_of(plan: Plan) -> List<UnitId> { List.filled_by(plan.units.size, id => id) }
 fn World.is_gone(self, id: UnitId) -> Bool { @route.has(id) or @withdrawn.has(id) }
 fn World.is_vehicle(self, id: UnitId) -> Bool { @plan.units[id].kind.is_vehicle }
+fn World.is_spacer(self, id: UnitId) -> Bool { @plan.units[id].kind is :walkers | :float }
 fn World.is_stuck(self, id: UnitId) -> Bool { @presence.get(id) is some(:missing | :broken_down) }
 fn World.club(self, id: UnitId) -> Str { @plan.units[id].club }
 fn World.closing(self) -> UnitId { @plan.units.size - 1 }
@@ -98,21 +100,34 @@ fn World.park(edit self, id: UnitId, street: Size, place: Size) {
 }
 
 fn World.follow_advice(edit self) {
+  before = @parade.board()
   advice = @parade.advise()
   Log.line("{advice}")
   @is_open = true
   for id in advice.withdrawn {
-    expect not @is_gone(id) and @plan.units[id].kind is not :walkers | :float
+    expect not @is_gone(id) and not @is_spacer(id)
+    expect before.held.has(Hold { unit: id, reason: :no_safe_place })
+
+    // Nothing may be left that could still make room for it.
+    expect @moving.is_empty() and before.held.all(hold => @lacks_only_room(hold, before))
+    expect before.running_order.all(other => @club(other) == @club(@closing()))
+    blockers = before.held.filter_map(hold => if hold.reason is :blocked_by(other) {
+      some(other)
+    } else {
+      none
+    })
+
+    expect blockers.is_empty() or blockers.has(id)
     @withdrawn.add(id)
   }
 
   for call in advice.move_off {
     id = call.unit
     expect @presence.get(id) == :ready and not @is_gone(id) and not @moving.has(id)
-    expect call.is_resumed == @released.has(id)
+    expect call.is_resumed == @calls.has(id)
     if @is_vehicle(id) { expect @streets.any(street => street.first() == id) }
     if id == @closing() { expect ids_of(@plan)[..id].all(other => @is_gone(other)) }
-    @released.add(id)
+    @calls.push(id)
     @moving.push(id)
   }
 
@@ -165,8 +180,44 @@ fn World.is_true(self, hold: Hold, board: Board) -> Bool {
     :waiting_for(mate) => @club(mate) == @club(id)
       and board.held.any(other => other.unit == mate)
       and not @excused.has(mate)
-    :no_safe_place => @plan.horse_gap > 0
+    :no_safe_place => @plan.horse_gap > 0 and not @has_place(id, board)
   }
+}
+
+// Whether some order has room for a unit that's held, beside everybody who has a place now. Until
+// waiting can't help any more, that has to be with its club.
+fn World.has_place(self, id: UnitId, board: Board) -> Bool {
+  unplaced = board.held.filter(hold => @lacks_only_room(hold, board)).map(hold => hold.unit)
+  club = unplaced.filter(other => @club(other) == @club(id))
+  if unplaced.size < board.held.size { return @has_room_for(club, board.running_order) }
+
+  others = @runs(unplaced.filter(other => not club.has(other)))
+  @has_room_for([id], board.running_order, spare: club.map(mate => [mate]) + others)
+}
+
+fn World.runs(self, units: [UnitId]) -> List<List<UnitId>> {
+  units.chunks_by(id => @club(id)).map(run => copy run)
+}
+
+fn World.lacks_only_room(self, hold: Hold, board: Board) -> Bool {
+  @first_cause(hold, board)?.reason == :no_safe_place
+}
+
+// Clubs may be moved to make room, but not split or put in another order. The one that's being
+// called goes first, and room is kept for the closing float even while it's held.
+fn World.has_room_for(self, block: [UnitId], order: [UnitId], spare: [List<UnitId>] = []) -> Bool {
+  closing = @closing()
+  others = order.filter(id => id != closing)
+  current = others[..others.find_where(id => not @is_being_called(id)) else others.size]
+
+  var later = copy others[current.size..]
+  if not @is_gone(closing) and not block.has(closing) { later.push(closing) }
+  has_order(@plan, @streets, @route + @moving + current, @runs(later) + [copy block], spare)
+}
+
+fn World.is_being_called(self, id: UnitId) -> Bool {
+  latest = @calls.last_where(other => @moving.has(other) or @route.has(other)) else return false
+  @club(latest) == @club(id)
 }
 
 // Follows a hold from unit to unit, and returns the last one, or none if they go round in a circle.
@@ -296,4 +347,25 @@ test "if everybody is on time, the order is the published one" (seed: u32) {
   for id in ids_of(world.plan) { world.happen(id, :ready) }
   world.finish()
   expect world.route == ids_of(world.plan)
+}
+
+// Mishaps seldom leave a parade short of room, so this one takes out the units that make it.
+test "when spacers drop out, nobody is held or sent home who has a safe place" (seed: u32) {
+  var rng = random.new(seed)
+  for _ in 0..10 {
+    horse_gap = 1 + rng.below(3)
+    var world = World(random_plan(edit rng, horse_gap))
+    for id in ids_of(world.plan) { world.happen(id, :ready) }
+    for id in reverse ids_of(world.plan) {
+      if world.is_gone(id) or not world.is_spacer(id) or rng.below(2) == 0 { continue }
+      world.happen(id, :withdrawn)
+      if world.is_vehicle(id) { world.happen(id, :cleared) }
+      while rng.below(2) == 0 {
+        world.follow_advice()
+        if world.moving.first() is some(first) { world.happen(first, :past_start) }
+      }
+    }
+
+    world.finish()
+  }
 }
