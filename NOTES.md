@@ -4,7 +4,7 @@
 SPEC.md is silent on these. Each says what the library does today.
 
 - **What if a unit breaks down after its call, but before the start?** It's released only once. It has to stop and wait, and is later told to *carry on* when there's a safe place. If it never gets going, it's withdrawn, though it was released.
-- **Is it better to split a club, or to send a unit home?** No club is split to make room for another club's unit. So a band or horses with no safe place left are withdrawn. A club whose own units can't all go in one run is split, and not withdrawn.
+- **Is it better to split a club, or to send a unit home?** No club is split, or put in another order, to make room for another club's unit. So a band or horses with no safe place left are withdrawn. A club whose own units can't all go in one run is split, and not withdrawn.
 - **Who decides to stop waiting?** The marshals do, since the library has no clock. The closing float waits for missing units until they're withdrawn.
 - **What if a unit crosses the start uncalled, or drops out along the route?** Both reports are refused. The marshal at the start has to hold back anyone who wasn't called, and the distance between horses and bands is counted as they cross the start.
 - **What is the route's progress?** The reports of units past the start. A jam on the route stops those, and so stops the calls.
@@ -26,8 +26,8 @@ SPEC.md is silent on these. Each says what the library does today.
 - A club waits for all of its units that aren't excused or withdrawn. The club that's being called goes on without one that drops out, which follows between two later clubs.
 - A latecomer goes beside its own club if it can. Otherwise it goes behind those who are standing by, and no earlier than its published place. If that isn't safe it goes later, or else earlier, or else other clubs are moved.
 - A club's own order changes only if it's no longer safe, or when a unit rejoins it.
-- A club that can't keep its own horses from its own band is split at once, and so is one that's parked on both sides of another. One that fits nowhere as a whole is split only when nobody is missing or stuck any more.
+- A club that can't keep its own horses from its own band is split at once, and so is one that's parked on both sides of another. One that fits nowhere as a whole, in its own order, is split only when nobody is missing or stuck any more.
 - Units with no safe place are withdrawn one at a time, beginning with one that blocks a street. The rest wait until it's cleared, since a vehicle behind it may make room for them.
-- The closing float's club waits until no other club's unit is held. Another unit goes between it and the closing float only if that unit was stopped on its way, or if a vehicle is parked behind one of the club's.
+- The closing float's club waits until no other club's unit is held. Another unit goes between it and the closing float only if the club has set off or had to be split, or if a vehicle is parked behind one of the club's that's still taking part.
 - A vehicle behind the closing float is held until it's moved or withdrawn.
 - `Ready` for a unit that's past the start is ignored. Withdrawal is final.

@@ -423,3 +423,45 @@ test "a music float isn't sent home if it fits together with the float behind it
   var parade = thinned(sketch("C1WWM1F1B W W C", horse_gap: 2), gone: [7])
   expect parade.march().sorted() == [0, 1, 2, 3, 4, 5, 6, 8] and parade.board().withdrawn == [7]
 }
+
+test "other clubs are moved to keep the closing float's club together" {
+  var parade = lined_up(sketch("W R W BF"))
+  parade.report(3, :missing)
+  parade.report(2, :withdrawn)
+  parade.report(3, :ready)
+  expect parade.march() == [1, 0, 3, 4]
+}
+
+test "the closing float's club isn't split while a spacer may still come" {
+  var parade = lined_up(sketch("WWR W W BF", horse_gap: 2))
+  for id in [5, 3, 4] { parade.report(id, :missing) }
+  parade.report(5, :ready)
+  expect parade.march() == [0, 1, 2]
+  for id in [3, 4] { parade.report(id, :ready) }
+  expect parade.march() == [3, 4, 5, 6]
+}
+
+test "a club stays whole if the closing float's club is its spacer, and is parked behind it" {
+  var parade = lined_up(sketch("CF1 F0M2", horse_gap: 2))
+  parade.report(0, :missing)
+  parade.report(0, :ready)
+  expect parade.board().running_order == [0, 1, 2, 3]
+}
+
+test "a float behind the closing club's wreck doesn't let others go in the middle of that club" {
+  var parade = lined_up(sketch("W F FWF1", stand_by: 3), absent: [0])
+  parade.report(0, :missing)
+  parade.line_up("0", [2, 1])
+  parade.report(2, :withdrawn)
+  parade.report(1, :broken_down)
+  _ = parade.advise()
+  parade.report(0, :ready)
+  expect parade.board().running_order == [0, 3, 4]
+}
+
+test "an excused float stays with its club if another of the club's is parked behind it" {
+  var parade = lined_up(sketch("C FFM M1", horse_gap: 2))
+  parade.report(2, :excused)
+  for news in [News.missing, :ready] { parade.report(0, news) }
+  expect parade.board().running_order == [0, 1, 2, 3, 4]
+}

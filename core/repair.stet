@@ -59,18 +59,50 @@ fn Repair.mended(self, order: [UnitId]) -> List<UnitId> {
 // Returns the order with more of the blocks in it, or none if there's no room. Nobody that's in it
 // is left out for them, unless it's for the closing float.
 fn Repair.with_more(self, order: [UnitId], blocks: [Block]) -> List<UnitId>? {
-  if blocks.is_empty() { return none }
-
+  last = blocks.first_where(block => @belongs_at_end(order, block))
+  others = blocks.filter(block => block != last)
   var longer = copy order
-  for block in blocks {
+  for block in others {
     if @inserted(longer, block) is some(found) { longer = found }
   }
 
-  if longer.size > order.size { longer } else { @reordered(order, blocks) }
+  if longer.size > order.size { return longer }
+  if last is some(block) and @with_closing_club(order, block, others) is some(found) {
+    return found
+  }
+
+  @reordered(order, others)
+}
+
+// Whether this is the rest of the closing float's club, which any other place would split.
+fn Repair.belongs_at_end(self, order: [UnitId], block: [UnitId]) -> Bool {
+  closing = @gate.closing()
+  club = @roll[closing].club
+  @roll[block[0]].club == club
+    and block[0] != closing
+    and @gate.stages[closing] is :waiting
+    and not @parts_closing_club()
+    and order.all(id => id == closing or @roll[id].club != club)
+}
+
+// Returns the order with the club and its closing float at the end, if that leaves nobody out. Any
+// of the other blocks may be added too.
+fn Repair.with_closing_club(
+  self,
+  order: [UnitId],
+  club: [UnitId],
+  blocks: [Block],
+) -> List<UnitId>? {
+  closing = @gate.closing()
+  (current, others) = @runs(order.filter(id => id != closing))
+  owed = others + [club + [closing]]
+  shuffled = @searched(current, owed + blocks.filter(block => block != [closing]), owed.size)
+  if Set.of(shuffled).has_all(Set.of(order + club)) { shuffled } else { none }
 }
 
 // Returns the order with more of the blocks in it, if moving its clubs makes room for them.
 fn Repair.reordered(self, order: [UnitId], blocks: [Block]) -> List<UnitId>? {
+  if blocks.is_empty() { return none }
   (current, others) = @runs(order)
   shuffled = @searched(current, others + blocks, owed: others.size)
   if shuffled != order { shuffled } else { none }
@@ -103,7 +135,8 @@ fn Repair.with_part(self, order: [UnitId], blocks: [Block], awaits_news: Bool) -
   }
 
   // A unit may still fit with a spacer from further back in its club, or if others are moved.
-  if awaits_news or pieces.size == blocks.size { none } else { @reordered(order, pieces) }
+  is_untried = pieces.size > blocks.size or blocks.any(block => @belongs_at_end(order, block))
+  if is_untried and not awaits_news { @reordered(order, pieces) } else { none }
 }
 
 // Returns the clubs that have to leave before this one can, directly or through others.
@@ -129,7 +162,15 @@ fn Repair.left_out_of(self, order: [UnitId], club: UnitId) -> List<UnitId> {
 
 // Whether the unit's club goes without it, because it's excused and can't get out of its street.
 fn Repair.is_left_behind(self, order: [UnitId], id: UnitId) -> Bool {
-  not @roll[id].is_awaited and @is_behind_other_club(order, id)
+  not @roll[id].is_awaited
+    and @is_behind_other_club(order, id)
+    and @awaited_by(order, @roll[id].club) is none
+}
+
+// Returns a vehicle that the club has to wait for, because another club's is in its way.
+fn Repair.awaited_by(self, order: [UnitId], club: UnitId) -> UnitId? {
+  @left_out_of(order, club)
+    .first_where(id => @roll[id].is_awaited and @is_behind_other_club(order, id))
 }
 
 fn Repair.is_behind_other_club(self, order: [UnitId], id: UnitId) -> Bool {
@@ -152,12 +193,10 @@ fn Repair.why_left_out(self, order: [UnitId], id: UnitId) -> Reason {
   if @blockers(order, id).first() is some(vehicle) { return :blocked_by(vehicle) }
 
   club = @roll[id].club
-  awaited = @left_out_of(order, club)
-      .first_where(mate => @roll[mate].is_awaited and @is_behind_other_club(order, mate))
-    else return :no_safe_place
+  awaited = @awaited_by(order, club) else return :no_safe_place
 
   // Waiting won't end a deadlock.
-  if @clubs_ahead(order, club).has(club) and @inserted(order, [id]) is none {
+  if @inserted(order, [id]) is none and @clubs_ahead(order, club).has(club) {
     return :no_safe_place
   }
 
@@ -194,7 +233,8 @@ fn Repair.is_between_clubs(self, order: [UnitId], at: Size) -> Bool {
 fn Repair.parts_closing_club(self) -> Bool {
   club = @roll[@gate.closing()].club
   club == @current_club or @gate.streets.any(street => {
-    first = street.find_where(id => @roll[id].club == club) else return false
+    first =
+      street.find_where(id => @roll[id].club == club and not @gate.is_done(id)) else return false
     street[first] != @gate.closing()
       and street[first..].any(id => @roll[id].club != club and @gate.stages[id] is :waiting)
   })

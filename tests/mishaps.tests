@@ -3,8 +3,8 @@
 
 import random
 import ../core/plan { Kind, Plan, Unit, UnitId }
-import ../core/rulebook { are_too_close, has_order, is_safe }
 import ../core/repair { Hold }
+import ../core/rulebook { are_too_close, has_order, is_safe }
 import ../parade { Board, News, Parade }
 
 const street_names: List<Text> = ["Ring", "Wall", "Gasse"]
@@ -39,6 +39,8 @@ type World {
   moving: List<UnitId> = [],
   route: List<UnitId> = [],
   is_open: Bool = false,
+  // The clubs that the last board showed as split.
+  split: List<Text> = [],
 }
 
 // Each step is logged, so that a parade that fails can be written out as a plain test.
@@ -111,13 +113,8 @@ fn World.follow_advice(edit self) {
     // Nothing may be left that could still make room for it.
     expect @moving.is_empty() and before.held.all(hold => @lacks_only_room(hold, before))
     expect before.running_order.all(other => @club(other) == @club(@closing()))
-    blockers = before.held.filter_map(hold => if hold.reason is :blocked_by(other) {
-      some(other)
-    } else {
-      none
-    })
-
-    expect blockers.is_empty() or blockers.has(id)
+    expect before.held.any(hold => hold.reason == :blocked_by(id))
+      or not before.held.any(hold => hold.reason is :blocked_by(_))
     @withdrawn.add(id)
   }
 
@@ -145,7 +142,7 @@ fn World.follow_advice(edit self) {
   expect board.is_over or not @moving.is_empty() or not board.held.is_empty()
 }
 
-fn World.check_board(self) {
+fn World.check_board(edit self) {
   board = @parade.board()
   Log.line("  order {board.running_order}, held {board.held.map(hold => (hold.unit, hold.reason))}")
   expect board.started == @route
@@ -161,6 +158,44 @@ fn World.check_board(self) {
     expect @is_true(hold, board)
     expect @first_cause(hold, board) is not none
   }
+
+  split = Set.of(@plan.units.map(unit => unit.club)).keys().filter(club => @is_split(club, board))
+  if split.filter(club => not @split.has(club)) is [club] { expect @may_be_split(club, board) }
+  @split = split
+}
+
+fn World.members(self, club: Str) -> List<UnitId> {
+  ids_of(@plan).filter(id => @club(id) == club and not @withdrawn.has(id))
+}
+
+fn World.is_split(self, club: Str, board: Board) -> Bool {
+  members = @members(club)
+  line = @route + @moving + board.running_order
+  runs = @runs(line).filter(run => @club(run[0]) == club)
+  runs.size > 1 or (runs is [run] and run.size < members.size and run != [@closing()])
+}
+
+// Whether NOTES.md allows a club to be split now.
+fn World.may_be_split(self, club: Str, board: Board) -> Bool {
+  members = @members(club)
+  if members.any(id => @calls.has(id) or @excused.has(id)) { return true }
+  if @is_parked_apart(club) or not is_safe(@plan, [], [], members) { return true }
+
+  may_be_deadlocked = @streets.any(street => not street.is_sorted())
+  can_wait = board.held.any(hold => not @lacks_only_room(hold, board))
+  if can_wait and not may_be_deadlocked { return false }
+
+  // Room that another club made by changing its own order may have come too late.
+  others = board.running_order.filter(id => not members.has(id))
+  @runs(others).any(run => not run.is_sorted()) or not @has_room_for(members, others)
+}
+
+// Whether another club's vehicle has to leave between two of this club's.
+fn World.is_parked_apart(self, club: Str) -> Bool {
+  @streets.any(street => {
+    leaving = (street + [@closing()]).filter(id => not @withdrawn.has(id))
+    @runs(leaving).count(run => @club(run[0]) == club) > 1
+  })
 }
 
 fn World.is_true(self, hold: Hold, board: Board) -> Bool {
@@ -189,7 +224,11 @@ fn World.is_true(self, hold: Hold, board: Board) -> Bool {
 fn World.has_place(self, id: UnitId, board: Board) -> Bool {
   unplaced = board.held.filter(hold => @lacks_only_room(hold, board)).map(hold => hold.unit)
   club = unplaced.filter(other => @club(other) == @club(id))
-  if unplaced.size < board.held.size { return @has_room_for(club, board.running_order) }
+  if unplaced.size < board.held.size {
+    var block = copy club
+    if @members(@club(id)).has(@closing()) { block.push_unique(@closing()) }
+    return @has_room_for(block, board.running_order)
+  }
 
   others = @runs(unplaced.filter(other => not club.has(other)))
   @has_room_for([id], board.running_order, spare: club.map(mate => [mate]) + others)
@@ -212,7 +251,8 @@ fn World.has_room_for(self, block: [UnitId], order: [UnitId], spare: [List<UnitI
 
   var later = copy others[current.size..]
   if not @is_gone(closing) and not block.has(closing) { later.push(closing) }
-  has_order(@plan, @streets, @route + @moving + current, @runs(later) + [copy block], spare)
+  is_safe(@plan, @streets, @route + @moving, current)
+    and has_order(@plan, @streets, @route + @moving + current, @runs(later) + [copy block], spare)
 }
 
 fn World.is_being_called(self, id: UnitId) -> Bool {
@@ -318,14 +358,13 @@ test "whatever goes wrong, the rules hold and the parade ends" (seed: u32) {
   world.finish()
 }
 
-// With a gap, a club may be split as a last resort, so this has none.
-test "however late their units are, clubs stay together and everybody goes" (seed: u32) {
-  var rng = random.new(seed)
-  var world = World(random_plan(edit rng, 0))
+// Runs a parade whose units all come, but in any order.
+fn run_late(edit rng: random.Rng, horse_gap: Size) -> World {
+  var world = World(random_plan(edit rng, horse_gap))
   var arrivals = ids_of(world.plan)
   rng.shuffle(edit arrivals)
   for id in arrivals {
-    world.arrive(id)
+    if not world.is_gone(id) { world.arrive(id) }
     world.follow_advice()
     while rng.below(2) == 0 and world.moving.first() is some(first) {
       world.happen(first, :past_start)
@@ -334,6 +373,25 @@ test "however late their units are, clubs stay together and everybody goes" (see
   }
 
   world.finish()
+  world
+}
+
+// Any other club may be split as a last resort, which `check_board` judges when it happens.
+test "with a gap, a club that has no horses or band stays together" (seed: u32) {
+  var rng = random.new(seed)
+  for _ in 0..10 {
+    horse_gap = 1 + rng.below(3)
+    world = run_late(edit rng, horse_gap)
+    for run in world.runs(world.route) {
+      club = ids_of(world.plan).filter(id => world.club(id) == world.club(run[0]))
+      if club.all(id => world.is_spacer(id)) { expect run == club }
+    }
+  }
+}
+
+test "with no gap, clubs stay together and everybody goes, however late they are" (seed: u32) {
+  var rng = random.new(seed)
+  world = run_late(edit rng, 0)
   expect world.withdrawn.is_empty()
   var clubs = world.route.map(id => world.plan.units[id].club)
   clubs.dedup()
