@@ -92,6 +92,8 @@ pub type Parade {
   // Every call so far, oldest first.
   called: List<UnitId> = [],
 }
+  claim @roll.size == @gate.kinds.size and @street_names.size == @gate.streets.size
+  claim every pub method { @street_names == old @street_names }
   // **Once.** Only advice releases a unit.
   claim every pub method except [advise] { @gate.released == old @gate.released }
 
@@ -100,6 +102,18 @@ export fn Parade.new(plan: Plan) -> Parade fails PlanError {
     result.gate.kinds == plan.units.map(unit => unit.kind)
       and result.gate.horse_gap == plan.horse_gap
       and result.gate.max_moving == plan.max_moving
+  }
+
+  // **Way out.** The streets begin as the plan has them.
+  claim if succeeds {
+    result.street_names == plan.streets and plan.is_parked_as(result.gate.streets)
+  }
+
+  // Nobody is ready, released or withdrawn yet.
+  claim if succeeds {
+    every id, stage in result.gate.stages {
+      stage is :waiting and not result.gate.released[id] and result.roll[id].presence is :expected
+    }
   }
 
   plan.check()
@@ -125,6 +139,12 @@ export fn Parade.report(edit self, unit: Int, news: News) fails Refusal {
   claim @gate.streets == old @gate.streets
     or (news is :past_start | :cleared
       and @gate.streets == (old @gate.streets).map(street => street.filter(id => id != unit)))
+
+  claim if succeeds
+      and news is :past_start | :cleared
+      and (old @gate.stages)[unit] is not :started {
+    every street in @gate.streets { not street.has(unit) }
+  }
 
   id = @known(unit)
   stage = @gate.stages[id]
@@ -155,10 +175,25 @@ export fn Parade.report(edit self, unit: Int, news: News) fails Refusal {
 export fn Parade.line_up(edit self, street: Str, vehicles: [Int]) fails Refusal {
   claim if fails { identical(self, old self) }
   claim @gate.route == old @gate.route and @gate.moving == old @gate.moving
+  claim @gate.stages == old @gate.stages and @roll == old @roll
+
+  // **Way out.** The street stands as it was given, and the others only lose those vehicles.
+  claim if succeeds { @street_names.has(street) }
+  claim if succeeds and @street_names.find_where(name => name == street) is some(given) {
+    every at, before in old @gate.streets {
+      if at == given {
+        @gate.streets[at] == vehicles and every id in before { vehicles.has(id) }
+      } else {
+        @gate.streets[at] == before.filter(id => not vehicles.has(id))
+      }
+    }
+  }
 
   at = @street_names.find_where(name => name == street) else fail :unknown_street
   var ids = List<UnitId>()
-  for vehicle in vehicles {
+  for place, vehicle in vehicles {
+    invariant ids == vehicles[..place]
+
     id = @known(vehicle)
     if not @gate.kinds[id].is_vehicle { fail :not_a_vehicle(id) }
     if @gate.stages[id] is :started { fail :already_started(id) }

@@ -80,6 +80,8 @@ pub fn Gate.new(plan: Plan) -> Gate {
   require plan.units.size > 0
   claim result.kinds == plan.units.map(unit => unit.kind)
   claim result.horse_gap == plan.horse_gap and result.max_moving == plan.max_moving
+  claim plan.is_parked_as(result.streets)
+  claim every id, stage in result.stages { stage is :waiting and not result.released[id] }
 
   Gate {
     kinds: plan.units.map(unit => unit.kind),

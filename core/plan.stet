@@ -94,9 +94,28 @@ pub fn Plan.clubs(self) -> List<UnitId> {
 }
 
 // Returns the vehicles in each street, beginning at the way out.
-pub fn Plan.parking(self) -> List<List<UnitId>> { @streets.map(name => @parked_in(name)) }
+pub fn Plan.parking(self) -> List<List<UnitId>> {
+  claim @is_parked_as(result)
+
+  @streets.map(name => @parked_in(name))
+}
+
+// Whether each street has just the vehicles that the plan puts there, in running order.
+pub spec fn Plan.is_parked_as(self, streets: [List<UnitId>]) -> Bool {
+  streets.size == @streets.size and every at, name in @streets { @is_street(name, streets[at]) }
+}
+
+spec fn Plan.is_street(self, name: Str, vehicles: [UnitId]) -> Bool {
+  (every id in vehicles { id < @units.size })
+    and (every id, unit in @units {
+      vehicles.has(id) == (unit.kind.is_vehicle and unit.street == name)
+    })
+    and (every place in 1..vehicles.size { vehicles[place - 1] < vehicles[place] })
+}
 
 fn Plan.parked_in(self, street: Str) -> List<UnitId> {
+  claim @is_street(street, result)
+
   var vehicles = List<UnitId>()
   for id, unit in @units {
     if unit.kind.is_vehicle and unit.street == street { vehicles.push(id) }
