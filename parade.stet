@@ -2,7 +2,7 @@
 
 import ./core/gate { Gate }
 import ./core/plan { Plan, PlanError, UnitId }
-import ./core/repair { Hold, Lineup, Repair }
+import ./core/repair { Hold, Lineup }
 import ./core/roll { Entry, Presence }
 
 // What a marshal can radio in about a unit.
@@ -93,9 +93,16 @@ pub type Parade {
   called: List<UnitId> = [],
 }
   claim @roll.size == @gate.kinds.size and @street_names.size == @gate.streets.size
+  claim @lineup.accounts_for(@gate)
   claim every pub method { @street_names == old @street_names }
   // **Once.** Only advice releases a unit.
   claim every pub method except [advise] { @gate.released == old @gate.released }
+  // **Ready.** Only a report marks a unit as ready.
+  claim every pub method except [report] {
+    every id, entry in @roll {
+      if entry.presence is :ready { (old @roll)[id].presence is :ready }
+    }
+  }
 
 export fn Parade.new(plan: Plan) -> Parade fails PlanError {
   claim if succeeds {
@@ -130,7 +137,30 @@ export fn Parade.new(plan: Plan) -> Parade fails PlanError {
 // Takes in news of a unit. It's harmless to give the same news twice in a row.
 export fn Parade.report(edit self, unit: Int, news: News) fails Refusal {
   claim if fails { identical(self, old self) }
+  claim fails == not (old self).accepts(unit, news)
   claim every id in @gate.moving { (old @gate.moving).has(id) }
+
+  // A report is about one unit, and leaves the others as they were.
+  claim every id, stage in old @gate.stages {
+    if id != unit { @gate.stages[id] == stage and @roll[id] == (old @roll)[id] }
+  }
+
+  // **Ready.** A unit is ready from a report that it is, until one that it can't go.
+  claim if succeeds and @gate.stages[unit] is not :started {
+    (@roll[unit].presence is :ready) == match news {
+      :ready => true
+      :missing | :broken_down => false
+      :past_start | :withdrawn | :cleared | :excused => (old @roll)[unit].presence is :ready
+    }
+  }
+
+  claim if succeeds and news is :missing | :broken_down { @gate.stages[unit] is :waiting }
+
+  // **Withdrawn.**
+  claim if succeeds {
+    (@gate.stages[unit] is :withdrawn)
+      == (news is :withdrawn or (old @gate.stages)[unit] is :withdrawn)
+  }
 
   // The route is what was reported, and a vehicle leaves its street only when it's reported to.
   claim if succeeds and news is :past_start { @gate.route.has(unit) }
@@ -151,9 +181,9 @@ export fn Parade.report(edit self, unit: Int, news: News) fails Refusal {
   match news {
     // This may be an old message that was overtaken by the one from the start.
     :ready if stage is :started => {}
-    :ready => @note(id, :ready)
-    :missing => @note(id, :missing)
-    :broken_down => @note(id, :broken_down)
+    :ready => note(edit @gate, edit @roll[id], id, :ready)
+    :missing => note(edit @gate, edit @roll[id], id, :missing)
+    :broken_down => note(edit @gate, edit @roll[id], id, :broken_down)
     :past_start => match stage {
       :waiting => fail :not_called(id)
       :moving => @gate.cross_start(id)
@@ -167,7 +197,20 @@ export fn Parade.report(edit self, unit: Int, news: News) fails Refusal {
     :excused => @roll[id].is_awaited = false
   }
 
-  @repair()
+  @lineup.repair(@gate, @roll, @called, @standing_by)
+}
+
+// Whether a report could be right.
+spec fn Parade.accepts(self, unit: Int, news: News) -> Bool {
+  stage = @gate.stages.get(unit) else return false
+  match news {
+    :ready => stage is not :withdrawn
+    :missing | :broken_down => stage is :waiting | :moving
+    :past_start => stage is :moving | :started
+    :withdrawn => stage is not :started
+    :cleared => @gate.kinds[unit] is :float | :music_float | :carriage
+    :excused => true
+  }
 }
 
 // Takes in a street's vehicles as they really stand, beginning at the way out, after one has come
@@ -175,10 +218,10 @@ export fn Parade.report(edit self, unit: Int, news: News) fails Refusal {
 export fn Parade.line_up(edit self, street: Str, vehicles: [Int]) fails Refusal {
   claim if fails { identical(self, old self) }
   claim @gate.route == old @gate.route and @gate.moving == old @gate.moving
+  claim fails == not (old self).accepts_street(street, vehicles)
   claim @gate.stages == old @gate.stages and @roll == old @roll
 
   // **Way out.** The street stands as it was given, and the others only lose those vehicles.
-  claim if succeeds { @street_names.has(street) }
   claim if succeeds and @street_names.find_where(name => name == street) is some(given) {
     every at, before in old @gate.streets {
       if at == given {
@@ -205,7 +248,19 @@ export fn Parade.line_up(edit self, street: Str, vehicles: [Int]) fails Refusal 
   // A vehicle that was only forgotten would no longer hold back those behind it.
   if @gate.streets[at].first_where(id => not ids.has(id)) is some(id) { fail :left_out(id) }
   @gate.line_up(at, ids)
-  @repair()
+  @lineup.repair(@gate, @roll, @called, @standing_by)
+}
+
+// Whether a street could really stand like this.
+spec fn Parade.accepts_street(self, street: Str, vehicles: [Int]) -> Bool {
+  at = @street_names.find_where(name => name == street) else return false
+  (every id in @gate.streets[at] { vehicles.has(id) }) and every place, id in vehicles {
+    0 <= id < @gate.kinds.size
+      and @gate.kinds[id] is :float | :music_float | :carriage
+      and @gate.stages[id] is not :started
+      and (place == 0 or @gate.stages[id] is not :moving)
+      and not vehicles[..place].has(id)
+  }
 }
 
 fn Parade.known(self, unit: Int) -> UnitId fails Refusal {
@@ -213,15 +268,15 @@ fn Parade.known(self, unit: Int) -> UnitId fails Refusal {
   unit
 }
 
-fn Parade.note(edit self, id: UnitId, presence: Presence) fails Refusal {
-  match @gate.stages[id] {
+fn note(edit gate: Gate, edit entry: Entry, id: UnitId, presence: Presence) fails Refusal {
+  match gate.stages[id] {
     :started => fail :already_started(id)
     :withdrawn => fail :already_withdrawn(id)
-    :moving if presence is not :ready => @gate.halt(id)
+    :moving if presence is not :ready => gate.halt(id)
     :moving | :waiting => {}
   }
 
-  @roll[id].presence = presence
+  entry.presence = presence
 }
 
 // Calls everybody who can go now. The first advice opens the parade, and after that, ask again
@@ -254,6 +309,21 @@ export fn Parade.advise(edit self) -> Advice {
     }
   }
 
+  // **Withdrawn.** The list is just those that this advice withdrew, each once. The closing float
+  // is left to the marshals.
+  claim every id, stage in @gate.stages {
+    result.withdrawn.has(id) == (stage is :withdrawn and (old @gate.stages)[id] is not :withdrawn)
+  }
+
+  claim every at, id in result.withdrawn {
+    id < @gate.kinds.size - 1
+      and (old @gate.stages)[id] is :waiting
+      and not result.withdrawn[..at].has(id)
+  }
+
+  // While anyone is on their way, there may yet be room.
+  claim result.withdrawn.is_empty() or (old @gate.moving).is_empty()
+
   var move_off = List<Call>(), withdrawn = List<UnitId>()
   loop {
     invariant @gate.released.size == (old @gate.released).size and @roll.size == (old @roll).size
@@ -267,6 +337,20 @@ export fn Parade.advise(edit self) -> Advice {
 
     invariant every call in move_off {
       call.unit < @roll.size and (old @roll)[call.unit].presence is :ready
+    }
+
+    invariant every id, stage in @gate.stages {
+      withdrawn.has(id) == (stage is :withdrawn and (old @gate.stages)[id] is not :withdrawn)
+    }
+
+    invariant every id, stage in @gate.stages {
+      if stage is :waiting { (old @gate.stages)[id] is :waiting }
+    }
+
+    invariant every at, id in withdrawn {
+      id < @gate.kinds.size - 1
+        and (old @gate.stages)[id] is :waiting
+        and not withdrawn[..at].has(id)
     }
 
     due = @due()
@@ -288,18 +372,11 @@ export fn Parade.advise(edit self) -> Advice {
       break
     }
 
-    @repair()
+    @lineup.repair(@gate, @roll, @called, @standing_by)
   }
 
   @standing_by = min(@stand_by, @lineup.order.size)
   Advice { move_off, stand_by: @lineup.order[..@standing_by], withdrawn }
-}
-
-fn Parade.repair(edit self) {
-  latest = @called.last_where(id => @gate.stages[id] is :moving | :started)
-  current_club = latest.map(id => @roll[id].club)
-  repair = Repair { gate: @gate, roll: @roll, current_club, standing_by: @standing_by }
-  @lineup = repair.lineup(@lineup.order)
 }
 
 // Returns the units of the club whose turn it is, or nothing if it's nobody's turn.
@@ -320,6 +397,8 @@ fn Parade.due(self) -> List<UnitId> {
 
 // Returns a unit that has no safe place, once nothing is left that could give it one.
 fn Parade.stranded(self) -> UnitId? {
+  claim if result is some(id) { id < @gate.kinds.size - 1 and @gate.stages[id] is :waiting }
+
   closing = @gate.closing()
   if @lineup.awaits_news or not @gate.moving.is_empty() { return none }
   if @lineup.order.any(id => @roll[id].club != @roll[closing].club) { return none }
@@ -341,6 +420,14 @@ export fn Parade.board(self) -> Board {
     == every id in 0..@gate.kinds.size { result.started.has(id) or result.withdrawn.has(id) }
 
   claim every id in result.withdrawn { not result.started.has(id) }
+  claim every id, stage in @gate.stages { result.withdrawn.has(id) == (stage is :withdrawn) }
+  claim every id in 0..@gate.kinds.size {
+    result.started.has(id)
+      or result.moving.has(id)
+      or result.running_order.has(id)
+      or result.held.any(hold => hold.unit == id)
+      or result.withdrawn.has(id)
+  }
 
   Board {
     started: @gate.route,

@@ -17,7 +17,24 @@ pub data Lineup {
   awaits_news: Bool,
 }
 
-pub data Repair {
+// Whether each unit that's still to be called is listed, and only such units are held.
+pub spec fn Lineup.accounts_for(self, gate: Gate) -> Bool {
+  (every hold in @held { gate.stages.get(hold.unit) == :waiting })
+    and every id, stage in gate.stages {
+      if stage is :waiting { @order.has(id) or @held.any(hold => hold.unit == id) }
+    }
+}
+
+// Brings the lineup up to date. `called` is every call so far, oldest first.
+pub fn Lineup.repair(edit self, gate: Gate, roll: [Entry], called: [UnitId], standing_by: Size) {
+  claim @accounts_for(gate)
+
+  latest = called.last_where(id => gate.stages[id] is :moving | :started)
+  current_club = latest.map(id => roll[id].club)
+  self = Repair { gate, roll, current_club, standing_by }.lineup(@order)
+}
+
+data Repair {
   gate: read Gate,
   roll: [Entry],
   // The club that's being called.
@@ -28,7 +45,9 @@ pub data Repair {
 
 // Returns a lineup that's as close to the previous order as the news allows. A unit that hasn't
 // reported yet keeps its place, since most aren't due for hours.
-pub fn Repair.lineup(self, previous: [UnitId]) -> Lineup {
+fn Repair.lineup(self, previous: [UnitId]) -> Lineup {
+  claim result.accounts_for(@gate)
+
   holds = holds.find(@gate, @roll, @current_club)
   awaits_news = not holds.is_empty()
   waiting = @gate.units_at(:waiting)
