@@ -24,6 +24,9 @@ pub type Gate {
   claim @stages.size == @kinds.size and @released.size == @kinds.size and @kinds.size > 0
   claim every id in @moving { id < @kinds.size and @stages[id] is :moving }
   claim every id in @route { id < @kinds.size and @stages[id] is :started }
+  claim every street in @streets {
+    every id in street { id < @kinds.size }
+  }
   claim every id, stage in @stages {
     if stage is :moving { @moving.has(id) }
   }
@@ -198,6 +201,7 @@ pub fn Gate.clear(edit self, id: UnitId) {
 // Records which vehicles stand in a street, beginning at the way out.
 pub fn Gate.line_up(edit self, street: Size, vehicles: [UnitId]) {
   require street < @streets.size
+  proved require every id in vehicles { id < @kinds.size }
   proved require every place in 1..vehicles.size { not @moving.has(vehicles[place]) }
   claim @stages == old @stages and @moving == old @moving
   claim @streets.size == (old @streets).size and @streets[street] == vehicles

@@ -1,6 +1,6 @@
 // Repairs the running order. This only proposes, and the gate decides whether a call is safe.
 
-import ./draft { Draft }
+import ./draft { Draft, Limits }
 import ./gate { Gate }
 import ./holds { Reason }
 import ./plan { UnitId }
@@ -31,12 +31,14 @@ pub fn Lineup.repair(edit self, gate: Gate, roll: [Entry], called: [UnitId], sta
 
   latest = called.last_where(id => gate.stages[id] is :moving | :started)
   current_club = latest.map(id => roll[id].club)
-  self = Repair { gate, roll, current_club, standing_by }.lineup(@order)
+  limits = Limits.after_calls(gate)
+  self = Repair { gate, roll, limits, current_club, standing_by }.lineup(@order)
 }
 
 data Repair {
   gate: read Gate,
   roll: [Entry],
+  limits: Limits,
   // The club that's being called.
   current_club: UnitId?,
   // How many units at the head of the order have been told to stand by.
@@ -71,7 +73,7 @@ fn Repair.lineup(self, previous: [UnitId]) -> Lineup {
 // Makes an order safe again after units have dropped out of it. That may leave more of them out.
 fn Repair.mended(self, order: [UnitId]) -> List<UnitId> {
   (current, others) = @runs(order)
-  rest_of_current = best_order(Draft.after_calls(@gate), current.map(id => [id]))
+  rest_of_current = best_order(Draft(@limits), current.map(id => [id]))
   @searched(rest_of_current, others.flat_map(run => @arranged(run)))
 }
 
@@ -224,9 +226,9 @@ fn Repair.why_left_out(self, order: [UnitId], id: UnitId) -> Reason {
 
 // Returns `first`, which has to be safe, and then the best order of the blocks.
 fn Repair.searched(self, first: [UnitId], blocks: [Block], owed: Size = 0) -> List<UnitId> {
-  var draft = Draft.after_calls(@gate)
+  var draft = Draft(@limits)
   if not draft.place(first) { panic("the rest of the current club was found to be safe") }
-  first + best_order(draft, blocks, owed)
+  best_order(draft, blocks, owed)
 }
 
 // Cuts an order between its clubs, into what's left of the current club and the other runs.
@@ -278,7 +280,8 @@ fn Repair.blocks_of(self, order: [UnitId], units: [UnitId]) -> List<Block> {
 fn Repair.arranged(self, club: [UnitId]) -> List<Block> {
   var blocks = List<Block>(), rest = copy club
   while not rest.is_empty() {
-    block = best_order(Draft.of_only(@gate, rest), rest.map(id => [id]))
+    limits = Limits.of_only(@gate, rest)
+    block = best_order(Draft(limits), rest.map(id => [id]))
     rest.retain(id => not block.has(id))
     blocks.push(block)
   }
@@ -288,7 +291,7 @@ fn Repair.arranged(self, club: [UnitId]) -> List<Block> {
 
 // Returns the order with the block in the best place that's safe, without moving anyone else.
 fn Repair.inserted(self, order: [UnitId], block: [UnitId]) -> List<UnitId>? {
-  var draft = Draft.after_calls(@gate)
+  var draft = Draft(@limits)
   for at in @places_for(order, block[0]) {
     longer = order[..at] + block + order[at..]
     if draft.place(longer) { return longer }

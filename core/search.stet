@@ -10,12 +10,14 @@ pub type Block = List<UnitId>
 // to try every order of the last ten blocks or so. A search that runs out returns its best so far.
 const max_dead_ends = 20_000
 
-// Returns the units of the best order that can follow the draft. Best means that it has the closing
-// float, then the most units from the first `owed` blocks, and then the most units. Among equals,
-// it's the one that keeps to the given order for longest.
+// Returns the best order that begins with the draft's. Best means that it has the closing float,
+// then the most units from the first `owed` blocks, and then the most units. Among equals, it's the
+// one that keeps to the given order for longest.
 pub fn best_order(take draft: Draft, blocks: [Block], owed: Size = 0) -> List<UnitId> {
+  claim draft.limits.allow(result)
+
   var walk = Walk { draft, blocks, left: List.filled_by(blocks.size, at => at) }
-  var best = List<Step>(), best_score = walk.score(owed), from = 0
+  var best = copy walk.draft.order, best_score = walk.score(owed), from = 0
 
   while not walk.left.is_empty() {
     if walk.advance(from) {
@@ -24,16 +26,16 @@ pub fn best_order(take draft: Draft, blocks: [Block], owed: Size = 0) -> List<Un
     }
 
     score = walk.score(owed)
-    if score > best_score { (best, best_score) = (walk.path, score) }
-    if walk.dead_ends.size >= max_dead_ends { return units_of(best, blocks) }
-    from = walk.retreat() else return units_of(best, blocks)
+    if score > best_score { (best, best_score) = (walk.draft.order, score) }
+    if walk.dead_ends.size >= max_dead_ends { return best }
+    from = walk.retreat() else return best
   }
 
-  units_of(walk.path, blocks)
+  walk.draft.order
 }
 
-// A block that has been placed, and where it was among those that were left.
-data Step { block: Size, at: Size }
+// A block that has been placed, where it was among those that were left, and where it is now.
+data Step { block: Size, at: Size, start: Size }
 
 // A depth-first search. It keeps its own stack, since a host's may be small.
 type Walk {
@@ -46,9 +48,10 @@ type Walk {
 
 // Places the first block of `left[from..]` that fits, and doesn't lead to a known dead end.
 fn Walk.advance(edit self, from: Size) -> Bool {
+  start = @draft.order.size
   for at in from..@left.size {
     if not @draft.place(@blocks[@left[at]]) { continue }
-    @path.push(Step { block: @left.remove(at), at })
+    @path.push(Step { block: @left.remove(at), at, start })
     if @dead_ends.is_empty() or not @dead_ends.has((copy @left, @draft.tail())) { return true }
     _ = @undo()
   }
@@ -64,7 +67,7 @@ fn Walk.retreat(edit self) -> Size? {
 
 fn Walk.undo(edit self) -> Step? {
   step = try @path.pop()
-  @draft.take_back(@blocks[step.block].size)
+  @draft.cut_to(step.start)
   @left.insert(step.at, step.block)
   step
 }
@@ -74,8 +77,4 @@ fn Walk.score(self, owed: Size) -> (Bool, Int, Int) {
   lost = @left.sum(block => @blocks[block].size)
   lost_owed = @left.sum(block => if block < owed { @blocks[block].size } else { 0 })
   (@draft.is_closed(), -lost_owed, -lost)
-}
-
-fn units_of(path: [Step], blocks: [Block]) -> List<UnitId> {
-  path.flat_map(step => blocks[step.block])
 }

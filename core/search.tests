@@ -1,4 +1,5 @@
 import random
+import ./draft { Limits }
 import ./gate { Gate }
 import ./plan { Plan }
 import ./rulebook { is_safe }
@@ -14,7 +15,8 @@ fn blocks_of(plan: Plan) -> List<Block> {
 fn best(text: Str, horse_gap: Size = 1, owed: Size = 0) -> List<UnitId> {
   plan = sketch(text, horse_gap)
   gate = Gate(plan)
-  best_order(Draft.after_calls(gate), blocks_of(plan), owed)
+  limits = Limits.after_calls(gate)
+  best_order(Draft(limits), blocks_of(plan), owed)
 }
 
 test "an order that's safe stays as it is" { expect best("RW BF W C F") == [0, 1, 2, 3, 4, 5, 6] }
