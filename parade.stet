@@ -93,6 +93,7 @@ pub type Parade {
   called: List<UnitId> = [],
 }
   claim @roll.size == @gate.kinds.size and @street_names.size == @gate.streets.size
+  claim every id in @called { id < @gate.kinds.size }
   claim @lineup.accounts_for(@gate)
   claim every pub method { @street_names == old @street_names }
   // **Once.** Only advice releases a unit.
@@ -105,6 +106,7 @@ pub type Parade {
   }
 
 export fn Parade.new(plan: Plan) -> Parade fails PlanError {
+  claim never panics
   claim if succeeds {
     result.gate.kinds == plan.units.map(unit => unit.kind)
       and result.gate.horse_gap == plan.horse_gap
@@ -136,6 +138,7 @@ export fn Parade.new(plan: Plan) -> Parade fails PlanError {
 
 // Takes in news of a unit. It's harmless to give the same news twice in a row.
 export fn Parade.report(edit self, unit: Int, news: News) fails Refusal {
+  claim never panics
   claim if fails { identical(self, old self) }
   claim fails == not (old self).accepts(unit, news)
   claim every id in @gate.moving { (old @gate.moving).has(id) }
@@ -216,6 +219,7 @@ spec fn Parade.accepts(self, unit: Int, news: News) -> Bool {
 // Takes in a street's vehicles as they really stand, beginning at the way out, after one has come
 // late or been moved. It lists the whole street so that it's harmless to repeat.
 export fn Parade.line_up(edit self, street: Str, vehicles: [Int]) fails Refusal {
+  claim never panics
   claim if fails { identical(self, old self) }
   claim @gate.route == old @gate.route and @gate.moving == old @gate.moving
   claim fails == not (old self).accepts_street(street, vehicles)
@@ -282,6 +286,8 @@ fn note(edit gate: Gate, edit entry: Entry, id: UnitId, presence: Presence) fail
 // Calls everybody who can go now. The first advice opens the parade, and after that, ask again
 // after every report.
 export fn Parade.advise(edit self) -> Advice {
+  claim never panics
+
   // The calls are the ones that the gate allowed, so its rules hold for them.
   claim @gate.moving == old @gate.moving + result.move_off.map(call => call.unit)
   claim @gate.route == old @gate.route and @gate.streets == old @gate.streets
@@ -413,6 +419,7 @@ fn Parade.stranded(self) -> UnitId? {
 
 // Shows where everybody is, without calling anyone.
 export fn Parade.board(self) -> Board {
+  claim never panics
   claim result.started == @gate.route and result.moving == @gate.moving
 
   // **Nobody is forgotten.**

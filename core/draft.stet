@@ -21,21 +21,40 @@ pub type Limits {
 pub fn Limits.after_calls(gate: Gate) -> Limits {
   claim result.kinds == gate.kinds
 
-  ahead = vehicles_ahead(gate, id => gate.stages[id] is not :moving)
+  ahead = vehicles_ahead(gate, id => gate.stages.get(id) != :moving)
   Limits { kinds: gate.kinds, horse_gap: gate.horse_gap, ahead, called: gate.route + gate.moving }
 }
 
 // The limits in a parade that has no other units than these.
 pub fn Limits.of_only(gate: Gate, units: [UnitId]) -> Limits {
+  proved require every id in units { id < gate.kinds.size }
   claim result.kinds == gate.kinds
 
+  // Somebody can go first: any unit that isn't parked, or else the first of them in its street.
+  claim units.is_empty() or any id in units { result.allow([id]) }
+
   ahead = vehicles_ahead(gate, id => units.has(id))
+  prove units.is_empty() or any id in units { ahead[id] is none } by {
+    if units.first() is some(unit)
+        and gate.streets.first_where(street => street.has(unit)) is some(street)
+        and street.first_where(id => units.has(id)) is some(front) {
+      prove ahead[front] is none
+    }
+  }
+
   Limits { kinds: gate.kinds, horse_gap: gate.horse_gap, ahead, called: [] }
 }
 
 fn vehicles_ahead(gate: Gate, is_in_the_way: fn(UnitId) -> Bool) -> List<UnitId?> {
   claim result.size == gate.kinds.size
   claim every vehicle in result { (vehicle else 0) < gate.kinds.size }
+  claim every id, vehicle in result {
+    if vehicle is some(other) {
+      is_in_the_way(other) and any street in gate.streets {
+        any place, behind in street { behind == id and street[..place].has(other) }
+      }
+    }
+  }
 
   var ahead = List<UnitId?>.filled(gate.kinds.size, none)
   for street in gate.streets {
@@ -51,6 +70,11 @@ fn vehicles_ahead(gate: Gate, is_in_the_way: fn(UnitId) -> Bool) -> List<UnitId?
 // Whether each unit of the order may go behind those before it.
 pub spec fn Limits.allow(self, order: [UnitId]) -> Bool {
   every at, id in order { @admit(order[..at], id) }
+}
+
+// Whether these are all units of the plan.
+pub spec fn Limits.know(self, units: [UnitId]) -> Bool {
+  every id in units { id < @kinds.size }
 }
 
 spec fn Limits.admit(self, before: [UnitId], id: UnitId) -> Bool {
@@ -107,6 +131,8 @@ fn Limits.has_clash(self, line: [UnitId], count: Size, id: UnitId) -> Bool {
 
 // Adds all of the units in this order, or else none of them and returns false.
 pub fn Draft.place(edit self, units: [UnitId]) -> Bool {
+  proved require @limits.know(units)
+  claim never panics
   claim result == @limits.allow(old @order + units)
   claim @order == if result { old @order + units } else { old @order }
 
@@ -128,6 +154,7 @@ pub fn Draft.place(edit self, units: [UnitId]) -> Bool {
 
 // Keeps at most the first `size` units.
 pub fn Draft.cut_to(edit self, size: Size) {
+  claim never panics
   claim @order == (old @order)[..min(size, (old @order).size)]
 
   while @order.size > size and @order.pop() is some(id) { @is_placed[id] = false }
@@ -138,6 +165,8 @@ pub fn Draft.cut_to(edit self, size: Size) {
 pub data Tail { horses: Size?, band: Size? }
 
 pub fn Draft.tail(self) -> Tail {
+  claim never panics
+
   kinds = @limits.kinds
   near = @order.last_items(@limits.horse_gap)
   Tail {

@@ -38,6 +38,15 @@ pub type Gate {
   claim every id, stage in @stages {
     if stage is :moving | :started { @released[id] }
   }
+  // No vehicle stands in two places.
+  claim every street in @streets {
+    every place, id in street { not street[..place].has(id) }
+  }
+  claim every at, street in @streets {
+    every other in 0..at {
+      every id in street { not @streets[other].has(id) }
+    }
+  }
   // **Way out.** No vehicle stands ahead of one that's been called.
   claim every street in @streets {
     every place in 1..street.size { not @moving.has(street[place]) }
@@ -80,6 +89,7 @@ pub type Gate {
   }
 
 pub fn Gate.new(plan: Plan) -> Gate {
+  proved require every at, name in plan.streets { not plan.streets[..at].has(name) }
   require plan.units.size > 0
   claim result.kinds == plan.units.map(unit => unit.kind)
   claim result.horse_gap == plan.horse_gap and result.max_moving == plan.max_moving
@@ -133,6 +143,9 @@ fn Gate.has_way_out(self, id: UnitId) -> Bool {
 // Only units past the start count toward the gap, since one that's moving may still break down or
 // be overtaken.
 fn Gate.keeps_gap(self, id: UnitId) -> Bool {
+  proved require id < @kinds.size
+  claim never panics
+
   if @horse_gap == 0 { return true }
   if @moving.any(other => clash(@kinds[other], @kinds[id])) { return false }
   every i in max(@route.size - @horse_gap, 0)..@route.size {
@@ -201,7 +214,7 @@ pub fn Gate.clear(edit self, id: UnitId) {
 // Records which vehicles stand in a street, beginning at the way out.
 pub fn Gate.line_up(edit self, street: Size, vehicles: [UnitId]) {
   require street < @streets.size
-  proved require every id in vehicles { id < @kinds.size }
+  proved require every place, id in vehicles { id < @kinds.size and not vehicles[..place].has(id) }
   proved require every place in 1..vehicles.size { not @moving.has(vehicles[place]) }
   claim @stages == old @stages and @moving == old @moving
   claim @streets.size == (old @streets).size and @streets[street] == vehicles

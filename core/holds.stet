@@ -20,6 +20,9 @@ pub type Reason =
 // Returns the reason for each unit that's held. `current_club` is the one that's being called,
 // which goes on without a unit that drops out, since waiting would stop the parade.
 pub fn find(gate: Gate, roll: [Entry], current_club: UnitId?) -> Map<UnitId, Reason> {
+  proved require roll.size == gate.kinds.size
+  claim never panics
+
   waiting = gate.units_at(:waiting)
   var holds = Map<UnitId, Reason>()
   for id in waiting {

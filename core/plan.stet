@@ -65,6 +65,10 @@ pub fn clash(a: Kind, b: Kind) -> Bool {
 
 // Refuses a plan that would break a rule even if everybody came on time.
 pub fn Plan.check(self) fails PlanError {
+  claim if succeeds {
+    @units.size > 0 and every at, name in @streets { not @streets[..at].has(name) }
+  }
+
   closing = @units.last() else fail :no_closing_float
   if not closing.kind.is_vehicle { fail :no_closing_float }
   if @max_moving == 0 { fail :nobody_may_move }
@@ -85,6 +89,9 @@ pub fn Plan.check(self) fails PlanError {
 
 // Returns each unit's club, as the id of the club's first unit. A unit with no club is its own.
 pub fn Plan.clubs(self) -> List<UnitId> {
+  claim result.size == @units.size
+  claim every id, club in result { club <= id }
+
   var leaders = Map<Text, UnitId>(), clubs = List<UnitId>()
   for id, unit in @units {
     clubs.push(if unit.club.is_empty() { id } else { leaders.get_or_insert(unit.club, id) })

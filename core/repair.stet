@@ -5,7 +5,7 @@ import ./gate { Gate }
 import ./holds { Reason }
 import ./plan { UnitId }
 import ./roll { Entry }
-import ./search { Block, best_order }
+import ./search { Block, are_blocks, best_order }
 
 pub data Hold { unit: UnitId, reason: Reason }
 
@@ -19,7 +19,8 @@ pub data Lineup {
 
 // Whether each unit that's still to be called is listed, and only such units are held.
 pub spec fn Lineup.accounts_for(self, gate: Gate) -> Bool {
-  (every hold in @held { gate.stages.get(hold.unit) == :waiting })
+  (every id in @order { id < gate.kinds.size })
+    and (every hold in @held { gate.stages.get(hold.unit) == :waiting })
     and every id, stage in gate.stages {
       if stage is :waiting { @order.has(id) or @held.any(hold => hold.unit == id) }
     }
@@ -27,7 +28,10 @@ pub spec fn Lineup.accounts_for(self, gate: Gate) -> Bool {
 
 // Brings the lineup up to date. `called` is every call so far, oldest first.
 pub fn Lineup.repair(edit self, gate: Gate, roll: [Entry], called: [UnitId], standing_by: Size) {
+  proved require roll.size == gate.kinds.size
+  proved require every id in called { id < gate.kinds.size }
   claim @accounts_for(gate)
+  claim never panics
 
   latest = called.last_where(id => gate.stages[id] is :moving | :started)
   current_club = latest.map(id => roll[id].club)
@@ -35,7 +39,7 @@ pub fn Lineup.repair(edit self, gate: Gate, roll: [Entry], called: [UnitId], sta
   self = Repair { gate, roll, limits, current_club, standing_by }.lineup(@order)
 }
 
-data Repair {
+type Repair {
   gate: read Gate,
   roll: [Entry],
   limits: Limits,
@@ -44,10 +48,12 @@ data Repair {
   // How many units at the head of the order have been told to stand by.
   standing_by: Size,
 }
+  claim @roll.size == @gate.kinds.size and @limits.kinds == @gate.kinds
 
 // Returns a lineup that's as close to the previous order as the news allows. A unit that hasn't
 // reported yet keeps its place, since most aren't due for hours.
 fn Repair.lineup(self, previous: [UnitId]) -> Lineup {
+  claim never panics
   claim result.accounts_for(@gate)
 
   holds = holds.find(@gate, @roll, @current_club)
@@ -62,16 +68,29 @@ fn Repair.lineup(self, previous: [UnitId]) -> Lineup {
     order = (@with_more(order, blocks) else @with_part(order, blocks, awaits_news)) else break
   }
 
+  @listed(order, holds)
+}
+
+// Sorts the waiting units into those that have a place and those that are held.
+fn Repair.listed(self, order: [UnitId], holds: Map<UnitId, Reason>) -> Lineup {
+  proved require @limits.know(order)
+  claim never panics
+  claim result.accounts_for(@gate)
+
   placed = Set.of(order.filter(id => not holds.has(id)))
-  held = waiting
+  held = @gate.units_at(:waiting)
     .filter(id => not placed.has(id))
     .map(id => Hold { unit: id, reason: holds.get(id) else @why_left_out(order, id) })
 
-  Lineup { order: order.filter(id => placed.has(id)), held, awaits_news }
+  Lineup { order: order.filter(id => placed.has(id)), held, awaits_news: not holds.is_empty() }
 }
 
 // Makes an order safe again after units have dropped out of it. That may leave more of them out.
 fn Repair.mended(self, order: [UnitId]) -> List<UnitId> {
+  proved require @limits.know(order)
+  claim never panics
+  claim @limits.allow(result)
+
   (current, others) = @runs(order)
   rest_of_current = best_order(Draft(@limits), current.map(id => [id]))
   @searched(rest_of_current, others.flat_map(run => @arranged(run)))
@@ -80,6 +99,11 @@ fn Repair.mended(self, order: [UnitId]) -> List<UnitId> {
 // Returns the order with more of the blocks in it, or none if there's no room. Nobody that's in it
 // is left out for them, unless it's for the closing float.
 fn Repair.with_more(self, order: [UnitId], blocks: [Block]) -> List<UnitId>? {
+  proved require are_blocks(blocks, @limits)
+  proved require @limits.allow(order)
+  claim never panics
+  claim if result is some(found) { @limits.allow(found) }
+
   last = blocks.first_where(block => @belongs_at_end(order, block))
   others = blocks.filter(block => block != last)
   var longer = copy order
@@ -114,8 +138,14 @@ fn Repair.with_closing_club(
   club: [UnitId],
   blocks: [Block],
 ) -> List<UnitId>? {
+  proved require are_blocks(blocks, @limits)
+  proved require @limits.know(club)
+  proved require @limits.allow(order)
+  claim never panics
+  claim if result is some(found) { @limits.allow(found) }
+
   closing = @gate.closing()
-  (current, others) = @runs(order.filter(id => id != closing))
+  (current, others) = @runs(order[..order.find(closing) else order.size])
   owed = others + [club + [closing]]
   shuffled = @searched(current, owed + blocks.filter(block => block != [closing]), owed.size)
   if Set.of(shuffled).has_all(Set.of(order + club)) { shuffled } else { none }
@@ -123,6 +153,11 @@ fn Repair.with_closing_club(
 
 // Returns the order with more of the blocks in it, if moving its clubs makes room for them.
 fn Repair.reordered(self, order: [UnitId], blocks: [Block]) -> List<UnitId>? {
+  proved require are_blocks(blocks, @limits)
+  proved require @limits.allow(order)
+  claim never panics
+  claim if result is some(found) { @limits.allow(found) }
+
   if blocks.is_empty() { return none }
   (current, others) = @runs(order)
   shuffled = @searched(current, others + blocks, owed: others.size)
@@ -132,6 +167,11 @@ fn Repair.reordered(self, order: [UnitId], blocks: [Block]) -> List<UnitId>? {
 // The last resort, for when no block fits whole. Returns the order with a part of one. That's only
 // done once waiting can't help: no spacer is still to come, or clubs block one another's way out.
 fn Repair.with_part(self, order: [UnitId], blocks: [Block], awaits_news: Bool) -> List<UnitId>? {
+  proved require are_blocks(blocks, @limits)
+  proved require @limits.allow(order)
+  claim never panics
+  claim if result is some(found) { @limits.allow(found) }
+
   var pieces = List<Block>()
   for block in blocks {
     club = @roll[block[0]].club
@@ -162,6 +202,8 @@ fn Repair.with_part(self, order: [UnitId], blocks: [Block], awaits_news: Bool) -
 
 // Returns the clubs that have to leave before this one can, directly or through others.
 fn Repair.clubs_ahead(self, order: [UnitId], club: UnitId) -> Set<UnitId> {
+  claim never panics
+
   var ahead = Set<UnitId>(), to_visit: List<UnitId> = [club]
   while to_visit.pop() is some(behind) {
     for id in @left_out_of(order, behind) {
@@ -211,6 +253,10 @@ fn Repair.blockers(self, order: [UnitId], id: UnitId) -> List<UnitId> {
 }
 
 fn Repair.why_left_out(self, order: [UnitId], id: UnitId) -> Reason {
+  proved require @limits.know(order)
+  proved require id < @roll.size
+  claim never panics
+
   if @blockers(order, id).first() is some(vehicle) { return :blocked_by(vehicle) }
 
   club = @roll[id].club
@@ -226,6 +272,11 @@ fn Repair.why_left_out(self, order: [UnitId], id: UnitId) -> Reason {
 
 // Returns `first`, which has to be safe, and then the best order of the blocks.
 fn Repair.searched(self, first: [UnitId], blocks: [Block], owed: Size = 0) -> List<UnitId> {
+  proved require are_blocks(blocks, @limits)
+  proved require @limits.allow(first)
+  claim never panics
+  claim @limits.allow(result)
+
   var draft = Draft(@limits)
   if not draft.place(first) { panic("the rest of the current club was found to be safe") }
   best_order(draft, blocks, owed)
@@ -233,8 +284,15 @@ fn Repair.searched(self, first: [UnitId], blocks: [Block], owed: Size = 0) -> Li
 
 // Cuts an order between its clubs, into what's left of the current club and the other runs.
 fn Repair.runs(self, order: [UnitId]) -> (Block, List<Block>) {
+  proved require @limits.know(order)
+  claim are_blocks(result.1, @limits)
+  claim never panics
+  claim result.0.is_prefix_of(order)
+
   var current = Block(), others = List<Block>()
   for at, id in order {
+    invariant current.is_prefix_of(order) and (current.size == at or not others.is_empty())
+
     if @is_between_clubs(order, at) { others.push([]) }
     if others.is_empty() { current.push(id) } else { others[others.size - 1].push(id) }
   }
@@ -268,6 +326,10 @@ fn Repair.club_before(self, order: [UnitId], at: Size) -> UnitId? {
 // Makes blocks of units that are in the plan's order. The closing float comes first and alone, so
 // that the others are fitted around it. Those that their clubs go without come last.
 fn Repair.blocks_of(self, order: [UnitId], units: [UnitId]) -> List<Block> {
+  proved require @limits.know(units)
+  claim are_blocks(result, @limits)
+  claim never panics
+
   closing = @gate.closing()
   stragglers = units.filter(id => id != closing and @is_left_behind(order, id))
   others = units.filter(id => id != closing and not stragglers.has(id))
@@ -278,8 +340,14 @@ fn Repair.blocks_of(self, order: [UnitId], units: [UnitId]) -> List<Block> {
 
 // Returns a club's units as one block if some order of them is safe, and otherwise as several.
 fn Repair.arranged(self, club: [UnitId]) -> List<Block> {
+  proved require @limits.know(club)
+  claim are_blocks(result, @limits)
+  claim never panics
+
   var blocks = List<Block>(), rest = copy club
   while not rest.is_empty() {
+    invariant are_blocks(blocks, @limits) and @limits.know(rest)
+
     limits = Limits.of_only(@gate, rest)
     block = best_order(Draft(limits), rest.map(id => [id]))
     rest.retain(id => not block.has(id))
@@ -291,6 +359,11 @@ fn Repair.arranged(self, club: [UnitId]) -> List<Block> {
 
 // Returns the order with the block in the best place that's safe, without moving anyone else.
 fn Repair.inserted(self, order: [UnitId], block: [UnitId]) -> List<UnitId>? {
+  proved require @limits.know(order)
+  proved require not block.is_empty() and @limits.know(block)
+  claim never panics
+  claim if result is some(found) { @limits.allow(found) }
+
   var draft = Draft(@limits)
   for at in @places_for(order, block[0]) {
     longer = order[..at] + block + order[at..]
@@ -304,6 +377,11 @@ fn Repair.inserted(self, order: [UnitId], block: [UnitId]) -> List<UnitId>? {
 // is ahead of those that were published behind it, but behind those who are standing by. After that
 // come the later places, and then the earlier ones.
 fn Repair.places_for(self, order: [UnitId], late: UnitId) -> List<Size> {
+  proved require @limits.know(order)
+  proved require late < @roll.size
+  claim every at in result { at <= order.size }
+  claim never panics
+
   club = @roll[late].club
   places = List<Size>.filled_by(order.size + 1, at => at).filter(at => {
     // Nothing can follow the closing float, so its club's run ends just before it.

@@ -1,10 +1,15 @@
 // Searches for a safe order of blocks, which stays as close to the given one as it can.
 
-import ./draft { Draft, Tail }
+import ./draft { Draft, Limits, Tail }
 import ./plan { UnitId }
 
 // Units that go in one run, in this order.
 pub type Block = List<UnitId>
+
+// Whether each block has some units, and only ones of the plan.
+pub spec fn are_blocks(blocks: [Block], limits: Limits) -> Bool {
+  every block in blocks { not block.is_empty() and limits.know(block) }
+}
 
 // The number of orders grows exponentially, and the marshals need an answer at once. This is enough
 // to try every order of the last ten blocks or so. A search that runs out returns its best so far.
@@ -14,12 +19,28 @@ const max_dead_ends = 20_000
 // then the most units from the first `owed` blocks, and then the most units. Among equals, it's the
 // one that keeps to the given order for longest.
 pub fn best_order(take draft: Draft, blocks: [Block], owed: Size = 0) -> List<UnitId> {
+  spec can_start = owed == 0
+    and (old draft).order.is_empty()
+    and any block in blocks { (old draft).limits.allow(block) }
+
+  proved require are_blocks(blocks, draft.limits)
+  claim never panics
   claim draft.limits.allow(result)
+  claim if can_start { not result.is_empty() }
 
   var walk = Walk { draft, blocks, left: List.filled_by(blocks.size, at => at) }
   var best = copy walk.draft.order, best_score = walk.score(owed), from = 0
 
   while not walk.left.is_empty() {
+    invariant walk.blocks == blocks
+    invariant if owed == 0 { best_score.1 == 0 and best_score.2 == best.size }
+    invariant if can_start and best.is_empty() {
+      not best_score.0
+        and walk.dead_ends.is_empty()
+        and (not walk.draft.order.is_empty()
+          or (from == 0 and walk.left == range_list(0, blocks.size)))
+    }
+
     if walk.advance(from) {
       from = 0
       continue
@@ -45,9 +66,28 @@ type Walk {
   path: List<Step> = [],
   dead_ends: Set<(List<Size>, Tail)> = Set(),
 }
+  claim are_blocks(@blocks, @draft.limits)
+  claim @left.size + @path.size == @blocks.size
+  claim every block in @left { block < @blocks.size }
+  claim every depth, step in @path { step.block < @blocks.size and step.at + depth < @blocks.size }
+  claim every method {
+    identical(@draft.limits, old @draft.limits) and @blocks == old @blocks
+  }
 
 // Places the first block of `left[from..]` that fits, and doesn't lead to a known dead end.
 fn Walk.advance(edit self, from: Size) -> Bool {
+  claim never panics
+  claim identical(@dead_ends, old @dead_ends)
+  claim if @dead_ends.is_empty() {
+    if result {
+      not @draft.order.is_empty()
+    } else {
+      @draft.order == old @draft.order and @left == old @left and every at in from..@left.size {
+        not @draft.limits.allow(@draft.order + @blocks[@left[at]])
+      }
+    }
+  }
+
   start = @draft.order.size
   for at in from..@left.size {
     if not @draft.place(@blocks[@left[at]]) { continue }
@@ -61,20 +101,28 @@ fn Walk.advance(edit self, from: Size) -> Bool {
 
 // Backs out of a dead end, and returns where in `left` to try next, or none if that was everything.
 fn Walk.retreat(edit self) -> Size? {
+  claim never panics
+
   @dead_ends.add((@left, @draft.tail()))
   (try @undo()).at + 1
 }
 
 fn Walk.undo(edit self) -> Step? {
+  claim never panics
+
   step = try @path.pop()
   @draft.cut_to(step.start)
   @left.insert(step.at, step.block)
   step
 }
 
-// Units that are left out count against an order, since those are the fewer to add up.
-fn Walk.score(self, owed: Size) -> (Bool, Int, Int) {
-  lost = @left.sum(block => @blocks[block].size)
-  lost_owed = @left.sum(block => if block < owed { @blocks[block].size } else { 0 })
-  (@draft.is_closed(), -lost_owed, -lost)
+// Owed units that are left out count against an order, since those are the fewer to add up.
+fn Walk.score(self, owed: Size) -> (Bool, i128, Int) {
+  claim never panics
+  claim result.0 == @draft.is_closed()
+    and (owed > 0 or result.1 == 0)
+    and result.2 == @draft.order.size
+
+  lost_owed = @left.sum(block => i128(if block < owed { @blocks[block].size } else { 0 }))
+  (@draft.is_closed(), -lost_owed, @draft.order.size)
 }
