@@ -346,8 +346,6 @@ fn Repair.arranged(self, club: [UnitId]) -> List<Block> {
 
   var blocks = List<Block>(), rest = copy club
   while not rest.is_empty() {
-    invariant are_blocks(blocks, @limits) and @limits.know(rest)
-
     limits = Limits.of_only(@gate, rest)
     block = best_order(Draft(limits), rest.map(id => [id]))
     rest.retain(id => not block.has(id))

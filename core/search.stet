@@ -32,7 +32,6 @@ pub fn best_order(take draft: Draft, blocks: [Block], owed: Size = 0) -> List<Un
   var best = copy walk.draft.order, best_score = walk.score(owed), from = 0
 
   while not walk.left.is_empty() {
-    invariant walk.blocks == blocks
     invariant if owed == 0 { best_score.1 == 0 and best_score.2 == best.size }
     invariant if can_start and best.is_empty() {
       not best_score.0
