@@ -465,3 +465,10 @@ test "an excused float stays with its club if another of the club's is parked be
   for news in [News.missing, :ready] { parade.report(0, news) }
   expect parade.board().running_order == [0, 1, 2, 3, 4]
 }
+
+test "a club that has set off changes its own order to keep its closing float" {
+  var parade = lined_up(sketch("MFM1FC"))
+  expect parade.march(1) == [0]
+  for news in [News.withdrawn, :cleared] { parade.report(3, news) }
+  expect parade.march() == [2, 1, 4]
+}

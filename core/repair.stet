@@ -92,6 +92,14 @@ fn Repair.mended(self, order: [UnitId]) -> List<UnitId> {
   claim @limits.allow(result)
 
   (current, others) = @runs(order)
+
+  // The runs part the closing float from its club, which may have to change its order for it.
+  closing = @gate.closing()
+  if others == [[closing]] and @roll[closing].club == @current_club {
+    whole = best_order(Draft(@limits), order.map(id => [id]))
+    if whole.size == order.size { return whole }
+  }
+
   rest_of_current = best_order(Draft(@limits), current.map(id => [id]))
   @searched(rest_of_current, others.flat_map(run => @arranged(run)))
 }
