@@ -472,3 +472,45 @@ test "a club that has set off changes its own order to keep its closing float" {
   for news in [News.withdrawn, :cleared] { parade.report(3, news) }
   expect parade.march() == [2, 1, 4]
 }
+
+test "a latecomer that can't go later goes no earlier than it has to" {
+  var parade = lined_up(sketch("W W B W R F"))
+  parade.report(2, :missing)
+  parade.report(3, :withdrawn)
+  parade.report(2, :ready)
+  expect parade.march() == [0, 2, 1, 4, 5]
+}
+
+test "a deadlock is ended by a vehicle, and doesn't part walkers from their float" {
+  var parade = lined_up(sketch("WM FFF2"))
+  parade.line_up("0", [3, 1, 2])
+  expect parade.march() == [3, 0, 1, 2, 4]
+}
+
+test "a club keeps its own order if the closing float's club is its spacer" {
+  var parade = thinned(sketch("FRFR FM"), gone: [2])
+  expect parade.march() == [0, 1, 3, 4, 5]
+}
+
+test "a closing club that has to be split keeps what it can beside the closing float" {
+  var parade = thinned(sketch("F M1FRF"), gone: [2])
+  expect parade.march() == [1, 0, 3, 4]
+}
+
+test "the closing float's club isn't split to make room for another club's unit" {
+  var parade = thinned(sketch("C1C1FM FF"), gone: [2])
+  expect parade.march() == [0, 1] and parade.board().withdrawn == [2, 3]
+  parade.report(3, :cleared)
+  expect parade.march() == [4, 5]
+}
+
+test "the closing float's club isn't parted for a float that can't go between them" {
+  var behind = lined_up(sketch("R FW B WC"))
+  behind.line_up("0", [5, 1])
+  expect behind.board().running_order == [0, 4, 5]
+
+  var wrecked = thinned(sketch("W C1 F MWC2"), gone: [2])
+  wrecked.line_up("0", [3, 2])
+  wrecked.report(0, :missing)
+  expect wrecked.board().running_order == [3, 4, 5]
+}

@@ -180,16 +180,17 @@ fn Repair.with_part(self, order: [UnitId], blocks: [Block], awaits_news: Bool) -
   claim never panics
   claim if result is some(found) { @limits.allow(found) }
 
-  var pieces = List<Block>()
+  var pieces = List<Block>(), is_untried = false
   for block in blocks {
     club = @roll[block[0]].club
     ahead = @clubs_ahead(order, club)
     is_deadlocked = ahead.has(club)
     if not is_deadlocked and (awaits_news or not ahead.is_empty()) {
-      pieces.push(block)
+      if not @belongs_at_end(order, block) { pieces.push(block) }
       continue
     }
 
+    if block.size > 1 or @belongs_at_end(order, block) { is_untried = true }
     var part = Block()
     for id in block {
       pieces.push([id])
@@ -204,7 +205,6 @@ fn Repair.with_part(self, order: [UnitId], blocks: [Block], awaits_news: Bool) -
   }
 
   // A unit may still fit with a spacer from further back in its club, or if others are moved.
-  is_untried = pieces.size > blocks.size or blocks.any(block => @belongs_at_end(order, block))
   if is_untried and not awaits_news { @reordered(order, pieces) } else { none }
 }
 

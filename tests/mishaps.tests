@@ -230,7 +230,9 @@ fn World.has_place(self, id: UnitId, board: Board) -> Bool {
     return @has_room_for(block, board.running_order)
   }
 
-  others = @runs(unplaced.filter(other => not club.has(other)))
+  // The closing float's club would have to be split to lend its units.
+  others =
+    @runs(unplaced.filter(other => not club.has(other) and @club(other) != @club(@closing())))
   @has_room_for([id], board.running_order, spare: club.map(mate => [mate]) + others)
 }
 
