@@ -514,3 +514,18 @@ test "the closing float's club isn't parted for a float that can't go between th
   wrecked.report(0, :missing)
   expect wrecked.board().running_order == [3, 4, 5]
 }
+
+test "a club isn't split for a deadlock that its part wouldn't end" {
+  var parade = lined_up(sketch("W M FF FC1F1 C"))
+  for id in [0, 1] { parade.report(id, :missing) }
+  parade.line_up("0", [1, 2, 4, 3, 7])
+  parade.report(1, :ready)
+  expect parade.march() == []
+  parade.report(0, :ready)
+  expect parade.march().filter(id => id != 0) == [1, 2, 4, 5, 6, 3, 7]
+}
+
+test "a closing club that has to be split sends a part ahead, so that all of it can go" {
+  var parade = thinned(sketch("W CWMF1"), gone: [2])
+  expect parade.march() == [1, 0, 3, 4]
+}

@@ -129,6 +129,9 @@ fn Repair.with_more(self, order: [UnitId], blocks: [Block]) -> List<UnitId>? {
 
 // Whether this is the rest of the closing float's club, which any other place would split.
 fn Repair.belongs_at_end(self, order: [UnitId], block: [UnitId]) -> Bool {
+  proved require @limits.know(order) and not block.is_empty() and @limits.know(block)
+  claim never panics
+
   closing = @gate.closing()
   club = @roll[closing].club
   @roll[block[0]].club == club
@@ -167,9 +170,30 @@ fn Repair.reordered(self, order: [UnitId], blocks: [Block]) -> List<UnitId>? {
   claim if result is some(found) { @limits.allow(found) }
 
   if blocks.is_empty() { return none }
-  (current, others) = @runs(order)
+  (current, runs) = @runs(order)
+
+  // If the closing float's club is split anyway, its part that has a place may have to go earlier.
+  closing = @gate.closing()
+  is_split =
+    blocks.any(block => block[0] != closing and @roll[block[0]].club == @roll[closing].club)
+  others = if is_split { @with_closing_alone(runs) } else { runs }
   shuffled = @searched(current, others + blocks, owed: others.size)
   if shuffled != order { shuffled } else { none }
+}
+
+fn Repair.with_closing_alone(self, runs: [Block]) -> List<Block> {
+  proved require are_blocks(runs, @limits)
+  claim are_blocks(result, @limits)
+  claim never panics
+
+  var blocks = copy runs
+  closing = @gate.closing()
+  if runs.last() is some(last) and last.size > 1 and last.last() == closing {
+    _ = blocks[runs.size - 1].pop()
+    blocks.push([closing])
+  }
+
+  blocks
 }
 
 // The last resort, for when no block fits whole. Returns the order with a part of one. That's only
@@ -198,8 +222,8 @@ fn Repair.with_part(self, order: [UnitId], blocks: [Block], awaits_news: Bool) -
       if @inserted(order, part) is none { _ = part.pop() }
     }
 
-    // Only a vehicle can end a deadlock.
-    if part.any(id => not is_deadlocked or @gate.kinds[id].is_vehicle) {
+    // Only a vehicle that's in another club's way can end a deadlock.
+    if part.any(id => not is_deadlocked or @is_ahead_of_other_club(id)) {
       return @inserted(order, part)
     }
   }
@@ -246,6 +270,21 @@ fn Repair.awaited_by(self, order: [UnitId], club: UnitId) -> UnitId? {
 
 fn Repair.is_behind_other_club(self, order: [UnitId], id: UnitId) -> Bool {
   @blockers(order, id).any(other => @roll[other].club != @roll[id].club)
+}
+
+fn Repair.is_ahead_of_other_club(self, id: UnitId) -> Bool {
+  proved require id < @roll.size
+  claim never panics
+
+  club = @roll[id].club
+  for street in @gate.streets {
+    place = street.find(id) else continue
+    return street[place..].any(
+      other => @roll[other].club != club and @gate.stages[other] is :waiting
+    )
+  }
+
+  false
 }
 
 // Returns the vehicles that are ahead of this unit in its street and have no place in the order.
