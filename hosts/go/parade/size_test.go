@@ -86,6 +86,7 @@ func TestLargeParades(t *testing.T) {
 		}
 		expectEqual(t, len(board.Started)+len(board.Withdrawn), *size)
 		expectEqual(t, board.Started[len(board.Started)-1], UnitID(*size-1))
+		expectGap(t, plan, board.Started)
 
 		// A club that has lost a unit may no longer be able to keep its own horses from its own band.
 		hasLostUnit, hasGone := map[string]bool{}, map[string]bool{}
@@ -93,11 +94,6 @@ func TestLargeParades(t *testing.T) {
 			hasLostUnit[plan.Units[id].Club] = true
 		}
 		for at, id := range board.Started {
-			for _, ahead := range board.Started[max(at-plan.HorseGap, 0):at] {
-				if tooClose(plan.Units[ahead], plan.Units[id]) {
-					t.Errorf("seed %d: units %d and %d are too close", seed, ahead, id)
-				}
-			}
 			club := plan.Units[id].Club
 			if hasGone[club] && plan.Units[board.Started[at-1]].Club != club && !hasLostUnit[club] {
 				t.Errorf("seed %d: club %s is split at unit %d", seed, club, id)
@@ -105,5 +101,56 @@ func TestLargeParades(t *testing.T) {
 			hasGone[club] = true
 		}
 		t.Logf("seed %d: %d withdrawn, slowest %v", seed, len(board.Withdrawn), slowest)
+	}
+}
+
+// With most spacers gone, some searches run to their limit. The parade still has to end safely.
+func TestLargeParadeShortOfSpacers(t *testing.T) {
+	rng := rand.New(rand.NewSource(0))
+	plan := largePlan(rng)
+	p := must(New(plan))
+	defer p.Close()
+
+	withdrawn := 0
+	towAway := func(id UnitID) {
+		withdrawn++
+		if slices.Contains([]Kind{Float, MusicFloat, Carriage}, plan.Units[id].Kind) {
+			report(t, p, Cleared, id)
+		}
+	}
+	for id := range UnitID(*size) {
+		report(t, p, Ready, id)
+	}
+	for id := range UnitID(*size - 1) {
+		if kind := plan.Units[id].Kind; (kind == Walkers || kind == Float) && rng.Intn(10) < 8 {
+			report(t, p, Withdrawn, id)
+			towAway(id)
+		}
+	}
+
+	for range 2 * *size {
+		for _, id := range must(p.Advise()).Withdrawn {
+			towAway(id)
+		}
+		if moving := must(p.Board()).Moving; len(moving) > 0 {
+			report(t, p, PastStart, moving[0])
+		}
+	}
+
+	board := must(p.Board())
+	expectEqual(t, board.IsOver, true)
+	expectEqual(t, len(board.Withdrawn), withdrawn)
+	expectEqual(t, board.Started[len(board.Started)-1], UnitID(*size-1))
+	expectGap(t, plan, board.Started)
+}
+
+func expectGap(t *testing.T, plan Plan, route []UnitID) {
+	t.Helper()
+	for at, id := range route {
+		for _, ahead := range route[max(at-plan.HorseGap, 0):at] {
+			if tooClose(plan.Units[ahead], plan.Units[id]) {
+				t.Errorf("units %d and %d are too close", ahead, id)
+			}
+		}
 	}
 }
