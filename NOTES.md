@@ -5,6 +5,7 @@ SPEC.md is silent on these. Each says what the library does today.
 
 - **What if a unit breaks down after its call, but before the start?** It's released only once. It has to stop and wait, and is later told to *carry on* when there's a safe place. If it never gets going, it's withdrawn, though it was released.
 - **Is it better to split a club, or to send a unit home?** No club is split, or put in another order, to make room for another club's unit. So a band or horses with no safe place left are withdrawn. A club whose own units can't all go in one run is split, and not withdrawn.
+- **If a club has set off, and either one of its units or the closing float can have a place, which goes?** The club's unit does. The closing float is then held, and the marshals have to withdraw it unless a spacer comes.
 - **Who decides to stop waiting?** The marshals do, since the library has no clock. The closing float waits for missing units until they're withdrawn.
 - **What if a unit crosses the start uncalled, or drops out along the route?** Both reports are refused. The marshal at the start has to hold back anyone who wasn't called, and the distance between horses and bands is counted as they cross the start.
 - **What is the route's progress?** The reports of units past the start. A jam on the route stops those, and so stops the calls.
