@@ -529,3 +529,17 @@ test "a closing club that has to be split sends a part ahead, so that all of it 
   var parade = thinned(sketch("W CWMF1"), gone: [2])
   expect parade.march() == [1, 0, 3, 4]
 }
+
+test "a band isn't sent home for riders that nobody has heard from" {
+  var parade = lined_up(sketch("B W RF"), absent: [2])
+  parade.report(1, :withdrawn)
+  expect parade.march() == [0] and parade.board().withdrawn == [1]
+}
+
+test "a band isn't sent home for a closing carriage that nobody has heard from" {
+  var parade = lined_up(sketch("B W C"), absent: [2])
+  parade.report(1, :withdrawn)
+  expect parade.march() == [] and parade.board().withdrawn == [1]
+  parade.report(2, :withdrawn)
+  expect parade.march() == [0]
+}
