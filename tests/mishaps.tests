@@ -113,6 +113,7 @@ fn World.follow_advice(edit self) {
     // Nothing may be left that could still make room for it.
     expect @moving.is_empty() and before.held.all(hold => @lacks_only_room(hold, before))
     expect before.running_order.all(other => @club(other) == @club(@closing()))
+    expect before.running_order.all(other => @presence.get(other) == :ready)
     expect before.held.any(hold => hold.reason == :blocked_by(id))
       or not before.held.any(hold => hold.reason is :blocked_by(_))
     @withdrawn.add(id)
@@ -409,23 +410,40 @@ test "if everybody is on time, the order is the published one" (seed: u32) {
   expect world.route == ids_of(world.plan)
 }
 
-// Mishaps seldom leave a parade short of room, so this one takes out the units that make it.
+// Mishaps seldom leave a parade short of room, so this takes out the units that make it.
+fn World.lose_spacers(edit self, edit rng: random.Rng) {
+  for id in reverse ids_of(@plan) {
+    if @is_gone(id) or not @is_spacer(id) or rng.below(2) == 0 { continue }
+    @happen(id, :withdrawn)
+    if @is_vehicle(id) { @happen(id, :cleared) }
+    while rng.below(2) == 0 {
+      @follow_advice()
+      if @moving.first() is some(first) { @happen(first, :past_start) }
+    }
+  }
+}
+
 test "when spacers drop out, nobody is held or sent home who has a safe place" (seed: u32) {
   var rng = random.new(seed)
   for _ in 0..10 {
     horse_gap = 1 + rng.below(3)
     var world = World(random_plan(edit rng, horse_gap))
     for id in ids_of(world.plan) { world.happen(id, :ready) }
-    for id in reverse ids_of(world.plan) {
-      if world.is_gone(id) or not world.is_spacer(id) or rng.below(2) == 0 { continue }
-      world.happen(id, :withdrawn)
-      if world.is_vehicle(id) { world.happen(id, :cleared) }
-      while rng.below(2) == 0 {
-        world.follow_advice()
-        if world.moving.first() is some(first) { world.happen(first, :past_start) }
-      }
+    world.lose_spacers(edit rng)
+    world.finish()
+  }
+}
+
+test "when spacers drop out, nobody is sent home for a unit that may never come" (seed: u32) {
+  var rng = random.new(seed)
+  for _ in 0..5 {
+    horse_gap = 1 + rng.below(3)
+    var world = World(random_plan(edit rng, horse_gap))
+    for id in ids_of(world.plan) {
+      if rng.below(4) > 0 { world.happen(id, :ready) }
     }
 
+    world.lose_spacers(edit rng)
     world.finish()
   }
 }
