@@ -28,6 +28,7 @@ SPEC.md is silent on these. Each says what the library does today.
 - A latecomer goes beside its own club if it can. Otherwise it goes behind those who are standing by, and no earlier than its published place. If that isn't safe it goes later, or else earlier, or else other clubs are moved.
 - A club's own order changes only if it's no longer safe, or when a unit rejoins it.
 - A club that can't keep its own horses from its own band is split at once, and so is one that's parked on both sides of another. One that fits nowhere as a whole, in its own order, is split only when nobody is missing or stuck any more.
+- Nobody is withdrawn for lack of room until each unit that still has a place is ready. One that hasn't reported by then is taken to be missing.
 - Units with no safe place are withdrawn one at a time, beginning with one that blocks a street. The rest wait until it's cleared, since a vehicle behind it may make room for them.
 - The closing float's club waits until no other club's unit is held. Another unit goes between it and the closing float only if that unit was stopped on its way, if a vehicle is parked behind one of the club's that's still taking part, or if the club has to be split as above.
 - A vehicle behind the closing float is held until it's moved or withdrawn.

@@ -360,9 +360,13 @@ export fn Parade.advise(edit self) -> Advice {
     }
 
     due = @due()
-    if due.any(id => @roll[id].presence is :expected) {
+    stranded = @stranded()
+
+    // Nobody is sent home to keep room for a unit that may not be there.
+    wanted = if stranded is none { due } else { @lineup.order }
+    if wanted.any(id => @roll[id].presence is :expected) {
       // Their turn has come, so from now on they're missing.
-      for id in due {
+      for id in wanted {
         if @roll[id].presence is :expected { @roll[id].presence = :missing }
       }
     } else if due.first() is some(next)
@@ -371,7 +375,7 @@ export fn Parade.advise(edit self) -> Advice {
       move_off.push(Call { unit: next, is_resumed: @gate.released[next] })
       @gate.call(next)
       @called.push(next)
-    } else if @stranded() is some(id) {
+    } else if stranded is some(id) {
       @gate.withdraw(id)
       withdrawn.push(id)
     } else {
