@@ -543,3 +543,32 @@ test "a band isn't sent home for a closing carriage that nobody has heard from" 
   parade.report(2, :withdrawn)
   expect parade.march() == [0]
 }
+
+test "a carriage that stalls for a moment goes back into its club, and isn't sent home" {
+  var parade = lined_up(sketch("F1CF1 M2"))
+  expect parade.march(1) == [0]
+  for news in [News.broken_down, :ready] { parade.report(1, news) }
+  expect parade.march() == [1, 2, 3]
+}
+
+test "a club that has set off is put together again when its spacer is back" {
+  var parade = lined_up(sketch("RWB W F"))
+  expect parade.calls() == [0]
+  parade.report(1, :missing)
+  expect parade.advise().move_off == [] and parade.board().running_order == [3, 2, 4]
+  parade.report(1, :ready)
+  expect parade.march() == [0, 1, 2, 3, 4]
+}
+
+test "a club is put together again when its excused spacer comes in time" {
+  var parade = lined_up(sketch("W W RWB W W F"))
+  for news in [News.missing, :excused, :ready] { parade.report(3, news) }
+  expect parade.march() == [0, 1, 2, 3, 4, 5, 6, 7]
+}
+
+test "a club is put together again when the float that parted it is moved" {
+  var parade = lined_up(sketch("W FF WF F1"))
+  parade.line_up("0", [1, 4, 2])
+  parade.line_up("2", [4])
+  expect parade.march() == [0, 1, 2, 3, 4, 5]
+}
