@@ -572,3 +572,24 @@ test "a club is put together again when the float that parted it is moved" {
   parade.line_up("2", [4])
   expect parade.march() == [0, 1, 2, 3, 4, 5]
 }
+
+test "a carriage goes inside its club, even if the one that's parked behind it has no place" {
+  var parade = lined_up(sketch("WMWCWC W M1"))
+  parade.report(0, :missing)
+  parade.report(6, :withdrawn)
+  parade.report(0, :ready)
+  expect parade.board().running_order == [0, 1, 2, 3, 4, 7]
+}
+
+test "a carriage that stalls gets its place back, with the spacers that are parked behind it" {
+  var parade = lined_up(sketch("FCW FW M1", horse_gap: 3))
+  expect parade.march(1) == [0]
+  for news in [News.broken_down, :ready] { parade.report(1, news) }
+  expect parade.march() == [1, 2, 3, 4, 5]
+}
+
+test "a club's units that have places are joined, even while another of them is blocked" {
+  var parade = thinned(sketch("RWW MM1F2F1 C1RF1", horse_gap: 2), gone: [5])
+  parade.report(1, :withdrawn)
+  expect parade.board().running_order == [0, 2, 8, 9]
+}

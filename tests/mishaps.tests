@@ -163,6 +163,44 @@ fn World.check_board(edit self) {
   split = Set.of(@plan.units.map(unit => unit.club)).keys().filter(club => @is_split(club, board))
   if split.filter(club => not @split.has(club)) is [club] { expect @may_be_split(club, board) }
   @split = split
+  for club in split { expect not @could_be_joined(club, board) }
+}
+
+// Whether a club is in pieces, though it could go in one run, in its published order, without
+// anybody else being moved. That's judged after every step, whatever first split the club.
+fn World.could_be_joined(self, club: Str, board: Board) -> Bool {
+  var order = copy board.running_order
+  if board.held.any(hold => hold.unit == @closing() and hold.reason is not :no_safe_place) {
+    order.push(@closing())
+  }
+
+  // Until waiting can't help any more, the units that lack room stay with one another.
+  can_wait = board.held.any(hold => not @lacks_only_room(hold, board))
+  unplaced = board.held
+    .filter(hold => if can_wait {
+      @lacks_only_room(hold, board)
+    } else {
+      hold.reason is :no_safe_place
+    })
+    .map(hold => hold.unit)
+
+  units = @members(club).filter(id => order.has(id) or unplaced.has(id))
+  first = units.first() else return false
+  rest = order.filter(id => not units.has(id))
+  is_first = @is_being_called(first)
+  runs = @runs(order)
+  is_joined =
+    (if is_first { runs.first_items(1) } else { runs[..] }).any(run => run.sorted() == units)
+
+  not is_joined and any at in 0..=rest.size {
+    is_place = if at == 0 {
+      is_first or rest.first_items(1).all(id => not @is_being_called(id))
+    } else {
+      not is_first and (at == rest.size or @club(rest[at - 1]) != @club(rest[at]))
+    }
+
+    is_place and is_safe(@plan, @streets, @route + @moving, rest[..at] + units + rest[at..])
+  }
 }
 
 fn World.members(self, club: Str) -> List<UnitId> {
@@ -445,5 +483,22 @@ test "when spacers drop out, nobody is sent home for a unit that may never come"
 
     world.lose_spacers(edit rng)
     world.finish()
+  }
+}
+
+test "a breakdown that's over before anybody moves costs no place and splits no club" (seed: u32) {
+  var rng = random.new(seed)
+  horse_gap = 1 + rng.below(3)
+  var world = World(random_plan(edit rng, horse_gap))
+  for id in ids_of(world.plan) { world.happen(id, :ready) }
+  for next in ids_of(world.plan) {
+    for id in world.parade.board().running_order.first_items(4) {
+      var stalled = copy world
+      for news in [News.broken_down, :ready] { stalled.happen(id, news) }
+      expect stalled.parade.board().held == [] and stalled.split == []
+    }
+
+    world.follow_advice()
+    world.happen(next, :past_start)
   }
 }
