@@ -26,7 +26,9 @@ SPEC.md is silent on these. Each says what the library does today.
 - A vehicle that's missing, or stopped on its way, blocks its street until it's cleared. One that's stuck between its street and the start doesn't block other streets.
 - A club waits for all of its units that aren't excused or withdrawn. The club that's being called goes on without one that drops out, which follows between two later clubs.
 - A latecomer goes beside its own club if it can. Otherwise it goes behind those who are standing by, and no earlier than its published place. If that isn't safe it goes later, or else earlier, or else other clubs are moved.
-- A club's own order changes only if it's no longer safe, or when a unit rejoins it.
+- A club that's split, or whose unit comes back, is put together as soon as it fits in one run, in its published order if that's safe. Other clubs are moved for that only if it's the club that's being called.
+- The running order goes back to the published one whenever that's safe for all who can go, and gives a unit a place or ends a split. The club that's being called stays first.
+- Otherwise, a club's own order changes only if it's no longer safe, or when a unit rejoins it.
 - A club that can't keep its own horses from its own band is split at once, and so is one that's parked on both sides of another. One that fits nowhere as a whole, in its own order, is split only when nobody is missing or stuck any more.
 - Nobody is withdrawn for lack of room until each unit that still has a place is ready. One that hasn't reported by then is taken to be missing.
 - Units with no safe place are withdrawn one at a time, beginning with one that blocks a street. The rest wait until it's cleared, since a vehicle behind it may make room for them.

@@ -61,14 +61,57 @@ fn Repair.lineup(self, previous: [UnitId]) -> Lineup {
   waiting = @gate.units_at(:waiting)
 
   // Room is kept for the closing float even while it's held.
-  free = Set.of(waiting.filter(id => not holds.has(id) or id == @gate.closing()))
-  var order = @mended(previous.filter(id => free.has(id)))
+  closing = @gate.closing()
+  free = waiting.filter(id => not holds.has(id) or id == closing)
+  free_set = Set.of(free)
+  var order = @mended(previous.filter(id => free_set.has(id)))
+  if free.has(closing) and not order.has(closing) and @inserted(order, [closing]) is some(closed) {
+    order = closed
+  }
+
   loop {
-    blocks = @blocks_of(order, free.difference(Set.of(order)).keys().sorted())
+    if @with_club_joined(order, free) is some(joined) {
+      order = joined
+      continue
+    }
+
+    placed = Set.of(order)
+    blocks = @blocks_of(order, free.filter(id => not placed.has(id)))
     order = (@with_more(order, blocks) else @with_part(order, blocks, awaits_news)) else break
   }
 
+  // A mishap that's over may have left changes that no single step above undoes.
+  published = @as_published(free)
+  if @is_safe(published) and @is_better(published, order) { order = published }
   @listed(order, holds)
+}
+
+// Moves the current club's units to the front of those that are in the plan's order.
+fn Repair.as_published(self, units: [UnitId]) -> List<UnitId> {
+  proved require @limits.know(units)
+  claim never panics
+  claim @limits.know(result)
+
+  units.filter(id => @roll[id].club == @current_club)
+    + units.filter(id => @roll[id].club != @current_club)
+}
+
+fn Repair.is_safe(self, order: [UnitId]) -> Bool {
+  proved require @limits.know(order)
+  claim never panics
+  claim result == @limits.allow(order)
+
+  var draft = Draft(@limits)
+  draft.place(order)
+}
+
+// Whether a new order keeps everybody's place, and has either more units or fewer splits.
+fn Repair.is_better(self, new: [UnitId], order: [UnitId]) -> Bool {
+  proved require @limits.know(new) and @limits.know(order)
+  claim never panics
+
+  Set.of(new).has_all(Set.of(order))
+    and (new.size > order.size or @club_starts(new).size < @club_starts(order).size)
 }
 
 // Sorts the waiting units into those that have a place and those that are held.
@@ -102,6 +145,76 @@ fn Repair.mended(self, order: [UnitId]) -> List<UnitId> {
 
   rest_of_current = best_order(Draft(@limits), current.map(id => [id]))
   @searched(rest_of_current, others.flat_map(run => @arranged(run)))
+}
+
+// Returns a better order in which a club that's in pieces is back together, or none if there's no
+// such club. Its `free` units that have no place count as a piece, so this is how they rejoin it.
+fn Repair.with_club_joined(self, order: [UnitId], free: [UnitId]) -> List<UnitId>? {
+  proved require @limits.allow(order) and @limits.know(free)
+  claim never panics
+  claim if result is some(found) { @limits.allow(found) }
+
+  placed = Set.of(order)
+  starts = @club_starts(order)
+  units = free.filter(id => placed.has(id) or @may_rejoin(order, id))
+  for members in units.chunks_by(id => @roll[id].club) {
+    club = @roll[members[0]].club
+    pieces = starts.count(id => @roll[id].club == club)
+      + (if club == @current_club { 1 } else { 0 })
+      + (if members.all(id => placed.has(id)) { 0 } else { 1 })
+
+    if pieces < 2 { continue }
+    if @joined(order, members) is some(found) { return found }
+
+    // A vehicle may fit into its club even though the one behind it doesn't.
+    front = members.filter(id => placed.has(id) or @blockers(order, id).is_empty())
+    if front.size < members.size and @joined(order, front) is some(found) { return found }
+  }
+
+  none
+}
+
+// Whether a unit with no place can get out of its street, and needn't wait for one that can't.
+fn Repair.may_rejoin(self, order: [UnitId], id: UnitId) -> Bool {
+  club = @roll[id].club
+  not @is_behind_other_club(order, id)
+    and (club == @current_club or @awaited_by(order, club) is none)
+}
+
+// Returns the order with these units of one club in one run, if that makes it better.
+fn Repair.joined(self, order: [UnitId], members: [UnitId]) -> List<UnitId>? {
+  proved require @limits.know(order) and @limits.know(members)
+  claim never panics
+  claim if result is some(found) { @limits.allow(found) }
+
+  club = @roll[try members.first()].club
+  rest = order.filter(id => not members.has(id))
+  joined = if club == @current_club {
+    @mended(members + rest)
+  } else {
+    // Nobody else is moved, since a search for each club that stays split would slow every report.
+    at = try order.find_where(id => members.has(id))
+    if order[at] == @gate.closing() { return none }
+    [block] = @arranged(members) else return none
+    in_place = order[..at] + block + order[at..].filter(id => not members.has(id))
+    if @is_safe(in_place) { in_place } else { try @inserted(rest, block) }
+  }
+
+  if @is_better(joined, order) { joined } else { none }
+}
+
+// Returns the units that follow one of another club.
+fn Repair.club_starts(self, order: [UnitId]) -> List<UnitId> {
+  proved require @limits.know(order)
+  claim never panics
+  claim @limits.know(result)
+
+  var starts = List<UnitId>()
+  for at, id in order {
+    if @roll[id].club != @club_before(order, at) { starts.push(id) }
+  }
+
+  starts
 }
 
 // Returns the order with more of the blocks in it, or none if there's no room. Nobody that's in it
