@@ -593,3 +593,10 @@ test "a club's units that have places are joined, even while another of them is 
   parade.report(1, :withdrawn)
   expect parade.board().running_order == [0, 2, 8, 9]
 }
+
+test "a club doesn't wait for a place for its excused band" {
+  var parade = lined_up(sketch("R W BW F"), absent: [1])
+  expect parade.march() == [0]
+  parade.report(2, :excused)
+  expect parade.march() == [3, 2]
+}
