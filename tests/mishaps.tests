@@ -259,14 +259,16 @@ fn World.is_true(self, hold: Hold, board: Board) -> Bool {
 }
 
 // Whether some order has room for a unit that's held, beside everybody who has a place now. Until
-// waiting can't help any more, that has to be with its club.
+// waiting can't help any more, that has to be with its club, which may leave its excused units.
 fn World.has_place(self, id: UnitId, board: Board) -> Bool {
   unplaced = board.held.filter(hold => @lacks_only_room(hold, board)).map(hold => hold.unit)
   club = unplaced.filter(other => @club(other) == @club(id))
   if unplaced.size < board.held.size {
     var block = copy club
     if @members(@club(id)).has(@closing()) { block.push_unique(@closing()) }
+    awaited = block.filter(other => not @excused.has(other) or other == @closing())
     return @has_room_for(block, board.running_order)
+      or (not @excused.has(id) and @has_room_for(awaited, board.running_order))
   }
 
   // The closing float's club would have to be split to lend its units.
@@ -500,5 +502,20 @@ test "a breakdown that's over before anybody moves costs no place and splits no 
 
     world.follow_advice()
     world.happen(next, :past_start)
+  }
+}
+
+test "when spacers are late, no club waits for its excused units" (seed: u32) {
+  var rng = random.new(seed)
+  for _ in 0..5 {
+    horse_gap = 1 + rng.below(3)
+    var world = World(random_plan(edit rng, horse_gap))
+    for id in ids_of(world.plan) {
+      is_late = world.is_spacer(id) and rng.below(3) == 0
+      world.happen(id, if is_late { :missing } else { :ready })
+      if rng.below(3) == 0 { world.happen(id, :excused) }
+    }
+
+    world.finish()
   }
 }
