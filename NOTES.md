@@ -24,7 +24,7 @@ SPEC.md is silent on these. Each says what the library does today.
 - Every band counts as loud, and so does a music float. A carriage counts as horses. Walking groups, bands and riders can pass a stuck vehicle.
 - A band or horses are called only once the units that keep them apart are past the start.
 - A vehicle that's missing, or stopped on its way, blocks its street until it's cleared. One that's stuck between its street and the start doesn't block other streets.
-- A club waits for all of its units that aren't excused or withdrawn. The club that's being called goes on without one that drops out, which follows between two later clubs.
+- A club waits for all of its units that aren't excused or withdrawn. If it has no place with its excused units, it goes without them. The club that's being called goes on without one that drops out, which follows between two later clubs.
 - A latecomer goes beside its own club if it can. Otherwise it goes behind those who are standing by, and no earlier than its published place. If that isn't safe it goes later, or else earlier, or else other clubs are moved.
 - A club that's split, or whose unit comes back, is put together as soon as it fits in one run, in its published order if that's safe. Other clubs are moved for that only if it's the club that's being called.
 - The running order goes back to the published one whenever that's safe for all who can go, and gives a unit a place or ends a split. The club that's being called stays first.

@@ -600,3 +600,11 @@ test "a club doesn't wait for a place for its excused band" {
   parade.report(2, :excused)
   expect parade.march() == [3, 2]
 }
+
+test "a club that goes without its excused units isn't bound by the order that they needed" {
+  var parade = lined_up(sketch("CCF1M2FR W B F1"), absent: [2, 4])
+  for id in [0, 1, 3, 4] { parade.report(id, :excused) }
+  expect parade.march() == [6, 7]
+  parade.report(2, :ready)
+  expect parade.march().sorted() == [0, 1, 2, 3, 5]
+}

@@ -77,7 +77,10 @@ fn Repair.lineup(self, previous: [UnitId]) -> Lineup {
 
     placed = Set.of(order)
     blocks = @blocks_of(order, free.filter(id => not placed.has(id)))
-    order = (@with_more(order, blocks) else @with_part(order, blocks, awaits_news)) else break
+    longer = @with_more(order, blocks)
+      else @with_more(order, @without_excused(blocks))
+      else @with_part(order, blocks, awaits_news)
+    order = longer else break
   }
 
   // A mishap that's over may have left changes that no single step above undoes.
@@ -238,6 +241,21 @@ fn Repair.with_more(self, order: [UnitId], blocks: [Block]) -> List<UnitId>? {
   }
 
   @reordered(order, others)
+}
+
+// Returns what's left of each block that has excused units, if that can go in one run.
+fn Repair.without_excused(self, blocks: [Block]) -> List<Block> {
+  proved require are_blocks(blocks, @limits)
+  claim never panics
+  claim are_blocks(result, @limits)
+
+  var parts = List<Block>()
+  for block in blocks {
+    awaited = block.filter(id => @roll[id].is_awaited).sorted()
+    if awaited.size < block.size and @arranged(awaited) is [part] { parts.push(part) }
+  }
+
+  parts
 }
 
 // Whether this is the rest of the closing float's club, which any other place would split.
