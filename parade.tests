@@ -608,3 +608,10 @@ test "a club that goes without its excused units isn't bound by the order that t
   parade.report(2, :ready)
   expect parade.march().sorted() == [0, 1, 2, 3, 5]
 }
+
+test "a closing club that can never be whole sends its band ahead while there's a spacer" {
+  var parade = thinned(sketch("R W BWC2"), gone: [3])
+  parade.report(0, :missing)
+  for news in [News.missing, :ready] { parade.report(2, news) }
+  expect parade.march() == [2, 1]
+}
