@@ -265,7 +265,10 @@ fn World.has_place(self, id: UnitId, board: Board) -> Bool {
   club = unplaced.filter(other => @club(other) == @club(id))
   if unplaced.size < board.held.size {
     var block = copy club
-    if @members(@club(id)).has(@closing()) { block.push_unique(@closing()) }
+    if @members(@club(id)).has(@closing()) and @may_lead_closing(club) {
+      block.push_unique(@closing())
+    }
+
     awaited = block.filter(other => not @excused.has(other) or other == @closing())
     return @has_room_for(block, board.running_order)
       or (not @excused.has(id) and @has_room_for(awaited, board.running_order))
@@ -275,6 +278,12 @@ fn World.has_place(self, id: UnitId, board: Board) -> Bool {
   others =
     @runs(unplaced.filter(other => not club.has(other) and @club(other) != @club(@closing())))
   @has_room_for([id], board.running_order, spare: club.map(mate => [mate]) + others)
+}
+
+// Whether the units could go with the closing float in some order, if nobody else were there.
+fn World.may_lead_closing(self, units: [UnitId]) -> Bool {
+  streets = @streets.map(street => street.filter(id => units.has(id)))
+  has_order(@plan, streets, [], (units + [@closing()]).map(id => [id]), [])
 }
 
 fn World.runs(self, units: [UnitId]) -> List<List<UnitId>> {
@@ -484,6 +493,28 @@ test "when spacers drop out, nobody is sent home for a unit that may never come"
     }
 
     world.lose_spacers(edit rng)
+    world.finish()
+  }
+}
+
+test "when the closing club loses its spacers, none of it is held that has a place" (seed: u32) {
+  var rng = random.new(seed)
+  for _ in 0..10 {
+    horse_gap = 1 + rng.below(2)
+    var plan = random_plan(edit rng, horse_gap)
+    first = max(plan.units.size - 4, 0)
+    for id in first..plan.units.size { plan.units[id].club = plan.units[first].club }
+
+    var world = World(plan)
+    for id in ids_of(plan) {
+      if first <= id < world.closing() and world.is_spacer(id) {
+        world.happen(id, :withdrawn)
+        if world.is_vehicle(id) { world.happen(id, :cleared) }
+      } else {
+        world.happen(id, if rng.below(3) > 0 { :ready } else { :missing })
+      }
+    }
+
     world.finish()
   }
 }
