@@ -258,7 +258,8 @@ fn Repair.without_excused(self, blocks: [Block]) -> List<Block> {
   parts
 }
 
-// Whether this is the rest of the closing float's club, which any other place would split.
+// Whether this is the rest of the closing float's club, which could be whole at the end, and which
+// any other place would split.
 fn Repair.belongs_at_end(self, order: [UnitId], block: [UnitId]) -> Bool {
   proved require @limits.know(order) and not block.is_empty() and @limits.know(block)
   claim never panics
@@ -270,6 +271,7 @@ fn Repair.belongs_at_end(self, order: [UnitId], block: [UnitId]) -> Bool {
     and @gate.stages[closing] is :waiting
     and not @parts_closing_club()
     and order.all(id => id == closing or @roll[id].club != club)
+    and @arranged(block + [closing]).size == 1
 }
 
 // Returns the order with the club and its closing float at the end, if that leaves nobody out. Any
