@@ -615,3 +615,17 @@ test "a closing club that can never be whole sends its band ahead while there's 
   for news in [News.missing, :ready] { parade.report(2, news) }
   expect parade.march() == [2, 1]
 }
+
+test "a stall costs no place when a club had changed its own order" {
+  var parade = thinned(sketch("FM2BW F2B WFCF2", horse_gap: 2), gone: [6])
+  before = parade.board()
+  for news in [News.broken_down, :ready] { parade.report(5, news) }
+  expect before.held == [] and parade.board() == before
+}
+
+test "a stall costs no place when the closing club had been split" {
+  var parade = thinned(sketch("CWB F1RF1"), gone: [3])
+  before = parade.board()
+  for news in [News.broken_down, :ready] { parade.report(0, news) }
+  expect before.held == [] and parade.board() == before
+}
