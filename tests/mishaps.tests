@@ -550,3 +550,28 @@ test "when spacers are late, no club waits for its excused units" (seed: u32) {
     world.finish()
   }
 }
+
+// Has some units stall and get going again, with no call in between. A place that someone else was
+// given meanwhile isn't taken back, but otherwise everybody has to keep theirs.
+fn World.stall(edit self, units: [UnitId]) {
+  before = @parade.board().running_order
+  for id in units { @happen(id, :broken_down) }
+  for id in units { @happen(id, :ready) }
+  after = @parade.board().running_order
+  expect before.all(id => after.has(id)) or after.any(id => not before.has(id))
+}
+
+test "a stall costs no place, however the order was repaired before" (seed: u32) {
+  var rng = random.new(seed)
+  for _ in 0..5 {
+    horse_gap = 1 + rng.below(3)
+    var world = World(random_plan(edit rng, horse_gap))
+    for id in ids_of(world.plan) { world.happen(id, :ready) }
+    world.lose_spacers(edit rng)
+    order = world.parade.board().running_order
+    for id in order {
+      var stalled = copy world
+      stalled.stall([id, pick(edit rng, order)])
+    }
+  }
+}
