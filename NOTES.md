@@ -27,7 +27,7 @@ SPEC.md is silent on these. Each says what the library does today.
 - A club waits for all of its units that aren't excused or withdrawn. If it has no place with its excused units, it goes without them. The club that's being called goes on without one that drops out, which follows between two later clubs.
 - A latecomer goes beside its own club if it can. Otherwise it goes behind those who are standing by, and no earlier than its published place. If that isn't safe it goes later, or else earlier, or else other clubs are moved.
 - A club that's split, or whose unit comes back, is put together as soon as it fits in one run, in its published order if that's safe. Other clubs are moved for that only if it's the club that's being called.
-- The running order goes back to the published one whenever that's safe for all who can go, and gives a unit a place or ends a split. The club that's being called stays first.
+- The running order goes back to an earlier one if that's safe, takes nobody's place, and gives a unit one or ends a split. That's the published order, with the club that's being called first, or the order from before a mishap that's over, if nobody has been called, stopped or withdrawn since.
 - Otherwise, a club's own order changes only if it's no longer safe, or when a unit rejoins it.
 - A club that can't keep its own horses from its own band is split at once, and so is one that's parked on both sides of another. One that fits nowhere as a whole, in its own order, is split only when nobody is missing or stuck any more.
 - Nobody is withdrawn for lack of room until each unit that still has a place is ready. One that hasn't reported by then is taken to be missing.

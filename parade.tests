@@ -629,3 +629,12 @@ test "a stall costs no place when the closing club had been split" {
   for news in [News.broken_down, :ready] { parade.report(0, news) }
   expect before.held == [] and parade.board() == before
 }
+
+test "a carriage that's mended while its club is being called gets its published place back" {
+  var parade = lined_up(sketch("FWCW FW M1", horse_gap: 3))
+  expect parade.march(1) == [0]
+  parade.report(2, :broken_down)
+  expect parade.march(1) == [1]
+  parade.report(2, :ready)
+  expect parade.march() == [2, 3, 4, 5, 6]
+}

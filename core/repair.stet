@@ -9,34 +9,49 @@ import ./search { Block, are_blocks, best_order }
 
 pub data Hold { unit: UnitId, reason: Reason }
 
-// Each unit that's still to be called is in one of the lists.
+// The orders that one set of waiting units has had, by who was held for news at the time.
+data Memory { waiting: List<UnitId> = [], orders: Map<List<UnitId>, List<UnitId>> = Map() }
+
+// Each unit that's still to be called is in `order` or `held`.
 pub data Lineup {
   order: List<UnitId>,
   held: List<Hold>,
   // Whether anyone is held until the marshals have more news.
   awaits_news: Bool,
+  // What to go back to when a mishap is over.
+  memory: Memory = Memory {},
 }
 
 // Whether each unit that's still to be called is listed, and only such units are held.
 pub spec fn Lineup.accounts_for(self, gate: Gate) -> Bool {
   (every id in @order { id < gate.kinds.size })
+    and @remembers_only(gate.kinds.size)
     and (every hold in @held { gate.stages.get(hold.unit) == :waiting })
     and every id, stage in gate.stages {
       if stage is :waiting { @order.has(id) or @held.any(hold => hold.unit == id) }
     }
 }
 
+// Whether the memory has only units of a plan of this size.
+pub spec fn Lineup.remembers_only(self, size: Size) -> Bool {
+  every _, order in @memory.orders {
+    every id in order { id < size }
+  }
+}
+
 // Brings the lineup up to date. `called` is every call so far, oldest first.
 pub fn Lineup.repair(edit self, gate: Gate, roll: [Entry], called: [UnitId], standing_by: Size) {
   proved require roll.size == gate.kinds.size
   proved require every id in called { id < gate.kinds.size }
+  proved require @remembers_only(gate.kinds.size)
   claim @accounts_for(gate)
   claim never panics
 
   latest = called.last_where(id => gate.stages[id] is :moving | :started)
   current_club = latest.map(id => roll[id].club)
   limits = Limits.after_calls(gate)
-  self = Repair { gate, roll, limits, current_club, standing_by }.lineup(@order)
+  memory = replace(edit @memory, Memory {})
+  self = Repair { gate, roll, limits, current_club, standing_by }.lineup(@order, memory)
 }
 
 type Repair {
@@ -52,13 +67,18 @@ type Repair {
 
 // Returns a lineup that's as close to the previous order as the news allows. A unit that hasn't
 // reported yet keeps its place, since most aren't due for hours.
-fn Repair.lineup(self, previous: [UnitId]) -> Lineup {
+fn Repair.lineup(self, previous: [UnitId], take memory: Memory) -> Lineup {
+  proved require every _, order in memory.orders { @limits.know(order) }
   claim never panics
   claim result.accounts_for(@gate)
 
   holds = holds.find(@gate, @roll, @current_club)
   awaits_news = not holds.is_empty()
   waiting = @gate.units_at(:waiting)
+
+  if memory.waiting != waiting { memory = Memory { waiting } }
+  held = waiting.filter(id => holds.has(id))
+  remembered = memory.orders.get(held) else []
 
   // Room is kept for the closing float even while it's held.
   closing = @gate.closing()
@@ -77,26 +97,30 @@ fn Repair.lineup(self, previous: [UnitId]) -> Lineup {
 
     placed = Set.of(order)
     blocks = @blocks_of(order, free.filter(id => not placed.has(id)))
-    longer = @with_more(order, blocks)
+    better = @with_more(order, blocks)
       else @with_more(order, @without_excused(blocks))
       else @with_part(order, blocks, awaits_news)
-    order = longer else break
+      else @restored(order, free, remembered)
+    order = better else break
   }
 
-  // A mishap that's over may have left changes that no single step above undoes.
-  published = @as_published(free)
-  if @is_safe(published) and @is_better(published, order) { order = published }
-  @listed(order, holds)
+  lineup = @listed(order, holds)
+  memory.orders[held] = order
+  Lineup { ..lineup, memory }
 }
 
-// Moves the current club's units to the front of those that are in the plan's order.
-fn Repair.as_published(self, units: [UnitId]) -> List<UnitId> {
-  proved require @limits.know(units)
+// Returns the order that these units last had, or else their published one, if that's safe and
+// better. A mishap that's over may have left changes that no other step undoes.
+fn Repair.restored(self, order: [UnitId], free: [UnitId], remembered: [UnitId]) -> List<UnitId>? {
+  proved require @limits.know(order) and @limits.know(free) and @limits.know(remembered)
   claim never panics
-  claim @limits.know(result)
+  claim if result is some(found) { @limits.allow(found) }
 
-  units.filter(id => @roll[id].club == @current_club)
-    + units.filter(id => @roll[id].club != @current_club)
+  if @is_safe(remembered) and @is_better(remembered, order) { return remembered }
+
+  current = free.filter(id => @roll[id].club == @current_club)
+  published = current + free.filter(id => @roll[id].club != @current_club)
+  if @is_safe(published) and @is_better(published, order) { published } else { none }
 }
 
 fn Repair.is_safe(self, order: [UnitId]) -> Bool {

@@ -41,6 +41,8 @@ type World {
   is_open: Bool = false,
   // The clubs that the last board showed as split.
   split: List<Text> = [],
+  // The clubs that have been split since the last call. A stall may hide that for a while.
+  were_split: Set<Text> = Set(),
 }
 
 // Each step is logged, so that a parade that fails can be written out as a plain test.
@@ -126,6 +128,7 @@ fn World.follow_advice(edit self) {
     if @is_vehicle(id) { expect @streets.any(street => street.first() == id) }
     if id == @closing() { expect ids_of(@plan)[..id].all(other => @is_gone(other)) }
     @calls.push(id)
+    @were_split = Set.of(@split)
     @moving.push(id)
   }
 
@@ -161,7 +164,11 @@ fn World.check_board(edit self) {
   }
 
   split = Set.of(@plan.units.map(unit => unit.club)).keys().filter(club => @is_split(club, board))
-  if split.filter(club => not @split.has(club)) is [club] { expect @may_be_split(club, board) }
+  if split.filter(club => not @split.has(club)) is [club] and not @were_split.has(club) {
+    expect @may_be_split(club, board)
+  }
+
+  @were_split.extend(split)
   @split = split
   for club in split { expect not @could_be_joined(club, board) }
 }
