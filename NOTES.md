@@ -3,11 +3,14 @@
 ## Open questions
 SPEC.md is silent on these. Each says what the library does today.
 
+- **Should spacers be kept back for units that are held?** They aren't: whoever can go is called, though that may use up the last walking groups and floats. So horses or a band that were on time can be withdrawn because their club, or a vehicle ahead of them, was late. With a gap of 2, take a float, a music float parked behind it, two walking groups, riders and the closing float. If the first float comes after the riders have gone, the music float is withdrawn. In random parades of 300 with a gap of 3, where one unit in ten was a little late and everybody came, about one parade in eight lost a unit like this. Keeping spacers back would instead move punctual clubs, or stop the parade, for a unit that may never come.
+- **What if a vehicle breaks down between its street and the start?** Once it's cleared, the library can't tell it from one that was towed away, so it isn't told to carry on until it's lined up again. For that, list a spare street in the plan, and line it up there alone. The alternative is another kind of report, for a vehicle that has left its street on its way to the start.
+- **How long may a report take, to save a unit's place?** The search gives up after 20,000 dead ends, which keeps a report well under a second. So it can miss an order that needs a spacer from far ahead. With a gap of 1, take a band, walkers, 20 bands, walkers, riders and the closing float. If the second walkers are withdrawn, so are the riders, though the first could have been moved.
 - **What if a unit breaks down after its call, but before the start?** It's released only once. It has to stop and wait, and is later told to *carry on* when there's a safe place. If it never gets going, it's withdrawn, though it was released.
 - **Is it better to split a club, or to send a unit home?** No club is split, or put in another order, to make room for another club's unit. So a band or horses with no safe place left are withdrawn. A club whose own units can't all go in one run is split, and not withdrawn.
 - **If a club has set off, and either one of its units or the closing float can have a place, which goes?** The club's unit does. The closing float is then held, and the marshals have to withdraw it unless a spacer comes.
 - **Who decides to stop waiting?** The marshals do, since the library has no clock. The closing float waits for missing units until they're withdrawn.
-- **What if a unit crosses the start uncalled, or drops out along the route?** Both reports are refused. The marshal at the start has to hold back anyone who wasn't called, and the distance between horses and bands is counted as they cross the start.
+- **What if a unit crosses the start uncalled, or drops out along the route?** Both reports are refused. So is the crossing of a called unit that has since been reported as missing or broken down, even by mistake, and a band may then be called straight behind its horses. The marshal at the start has to hold back anyone who isn't on the board as moving, and the distance between horses and bands is counted as they cross the start.
 - **What is the route's progress?** The reports of units past the start. A jam on the route stops those, and so stops the calls.
 - **May the closing float be withdrawn?** Yes, but only by name. The parade then ends without it.
 
@@ -17,12 +20,12 @@ SPEC.md is silent on these. Each says what the library does today.
 3. Nobody is released twice, and nobody is forgotten: when the parade is over, each unit has crossed the start once or is reported as withdrawn.
 4. The closing float goes last.
 5. Only units that are ready are called, and no more are on their way to the start than the plan allows.
-6. A club that's late goes later as a whole, and a latecomer never costs another unit its place in the parade, unless that makes room for the closing float.
+6. A club that's late goes later as a whole. When a latecomer turns up, nobody in the running order is left out for it, unless that makes room for the closing float. Waiting for it can cost a unit its place, which is the first open question.
 
 ## Other rules
 - A plan is refused unless it ends with a vehicle, lists each club in one run, keeps horses and bands apart, parks each vehicle in a listed street and lets at least one unit move. Names of clubs and streets are compared exactly.
 - Every band counts as loud, and so does a music float. A carriage counts as horses. Walking groups, bands and riders can pass a stuck vehicle.
-- A band or horses are called only once the units that keep them apart are past the start.
+- A band or horses are called only once the units that keep them apart are past the start. One that overtakes the horses on the way there no longer counts, which can cost a band its place.
 - A vehicle that's missing, or stopped on its way, blocks its street until it's cleared. One that's stuck between its street and the start doesn't block other streets.
 - A club waits for all of its units that aren't excused or withdrawn. If it has no place with its excused units, it goes without them. The club that's being called goes on without one that drops out, which follows between two later clubs.
 - A latecomer goes beside its own club if it can. Otherwise it goes behind those who are standing by, and no earlier than its published place. If that isn't safe it goes later, or else earlier, or else other clubs are moved.
@@ -33,5 +36,6 @@ SPEC.md is silent on these. Each says what the library does today.
 - Nobody is withdrawn for lack of room until each unit that still has a place is ready. One that hasn't reported by then is taken to be missing.
 - Units with no safe place are withdrawn one at a time, beginning with one that blocks a street. The rest wait until it's cleared, since a vehicle behind it may make room for them.
 - The closing float's club waits until no other club's unit is held. Another unit goes between it and the closing float only if that unit was stopped on its way, if a vehicle is parked behind one of the club's that's still taking part, or if the club has to be split as above.
+- A unit that stalls doesn't get its place back if another has been given it meanwhile.
 - A vehicle behind the closing float is held until it's moved or withdrawn.
 - `Ready` for a unit that's past the start is ignored. Withdrawal is final.
