@@ -638,3 +638,10 @@ test "a carriage that's mended while its club is being called gets its published
   parade.report(2, :ready)
   expect parade.march() == [2, 3, 4, 5, 6]
 }
+
+test "a club that loses a spacer keeps its turn, if it's safe in another order of its own" {
+  var parade = lined_up(sketch("W RWBW W W F", stand_by: 2))
+  expect parade.calls() == [0]
+  parade.report(2, :withdrawn)
+  expect parade.march() == [0, 1, 4, 3, 5, 6, 7]
+}
