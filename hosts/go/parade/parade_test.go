@@ -123,6 +123,13 @@ func TestBadPlans(t *testing.T) {
 	expectEqual(t, err.Error(), "bad plan: the street Severinstraße is listed twice")
 }
 
+func TestNegativeGapIsNamed(t *testing.T) {
+	plan := smallPlan()
+	plan.HorseGap = -1
+	_, err := New(plan)
+	expectEqual(t, err.Error(), "bad plan: HorseGap has to be from 0 to 72057594037927936")
+}
+
 func TestBadReportsLeaveTheParadeUsable(t *testing.T) {
 	p := must(New(smallPlan()))
 	defer p.Close()
