@@ -2,6 +2,8 @@ package parade
 
 import (
 	"errors"
+	"fmt"
+	"math"
 	"reflect"
 	"sync"
 	"testing"
@@ -128,6 +130,39 @@ func TestNegativeGapIsNamed(t *testing.T) {
 	plan.HorseGap = -1
 	_, err := New(plan)
 	expectEqual(t, err.Error(), "bad plan: HorseGap has to be from 0 to 72057594037927936")
+}
+
+func TestEveryCountIsAcceptedOrToldItsRange(t *testing.T) {
+	const largest = 1 << 56
+	for field, least := range map[string]int{"HorseGap": 0, "MaxMoving": 1, "StandBy": 0} {
+		for _, count := range []int{math.MinInt, -1, least, largest, largest + 1, math.MaxInt} {
+			plan := Plan{Units: []Unit{{Kind: Float, Street: "Ring"}}, Streets: []string{"Ring"}, MaxMoving: 1}
+			reflect.ValueOf(&plan).Elem().FieldByName(field).SetInt(int64(count))
+			p, err := New(plan)
+			if least <= count && count <= largest {
+				report(t, must(p, err), Ready, 0)
+				expectEqual(t, must(p.Advise()).MoveOff, []Call{{Unit: 0}})
+				p.Close()
+			} else {
+				expectError(t, err, ErrBadPlan)
+				expectEqual(t, err.Error(), fmt.Sprintf("bad plan: %s has to be from %d to %d", field, least, largest))
+			}
+		}
+	}
+}
+
+func TestEveryOtherBadValueIsNamed(t *testing.T) {
+	for message, spoil := range map[string]func(*Plan){
+		"unit 2 has an unknown Kind":  func(plan *Plan) { plan.Units[2].Kind = Carriage + 1 },
+		"unit 1's Club isn't UTF-8":   func(plan *Plan) { plan.Units[1].Club = "\xff" },
+		"unit 0's Street isn't UTF-8": func(plan *Plan) { plan.Units[0].Street = "\xff" },
+		"Streets[1] isn't UTF-8":      func(plan *Plan) { plan.Streets = append(plan.Streets, "\xff") },
+	} {
+		plan := smallPlan()
+		spoil(&plan)
+		_, err := New(plan)
+		expectEqual(t, err.Error(), "bad plan: "+message)
+	}
 }
 
 func TestBadReportsLeaveTheParadeUsable(t *testing.T) {
