@@ -23,7 +23,7 @@ SPEC.md is silent on these. Each says what the library does today.
 6. A club that's late goes later as a whole. When a latecomer turns up, nobody in the running order is left out for it, unless that makes room for the closing float. Waiting for it can cost a unit its place, which is the first open question.
 
 ## Other rules
-- A plan is refused unless it ends with a vehicle, lists each club in one run, keeps horses and bands apart, parks each vehicle in a listed street and lets at least one unit move. Names of clubs and streets are compared exactly.
+- A plan is refused unless it ends with a vehicle, lists each club in one run, keeps horses and bands apart, parks each vehicle in a listed street and lets at least one unit move. `HorseGap` and `StandBy` have to be from 0 to 2^56, and `MaxMoving` from 1. The refusal of any other count names the field and its range. Names of clubs and streets are compared exactly.
 - Every band counts as loud, and so does a music float. A carriage counts as horses. Walking groups, bands and riders can pass a stuck vehicle.
 - A band or horses are called only once the units that keep them apart are past the start. One that overtakes the horses on the way there no longer counts, which can cost a band its place.
 - A vehicle that's missing, or stopped on its way, blocks its street until it's cleared. One that's stuck between its street and the start doesn't block other streets.

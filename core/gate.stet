@@ -90,6 +90,7 @@ pub type Gate {
 
 pub fn Gate.new(plan: Plan) -> Gate {
   proved require every at, name in plan.streets { not plan.streets[..at].has(name) }
+  proved require plan.has_valid_counts()
   require plan.units.size > 0
   claim result.kinds == plan.units.map(unit => unit.kind)
   claim result.horse_gap == plan.horse_gap and result.max_moving == plan.max_moving

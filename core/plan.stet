@@ -20,22 +20,31 @@ pub data Unit {
   street: Text = "",
 }
 
+// The counts are plain Ints, so that `check` can say which one is out of range.
 pub data Plan {
   // The running order, which ends with the closing float. The vehicles in each street are parked in
   // this order too.
   units: List<Unit>,
   streets: List<Text>,
   // How many units have to be between horses and a band.
-  horse_gap: Size,
+  horse_gap: Int,
   // How many units may be on their way to the start at once.
-  max_moving: Size,
+  max_moving: Int,
   // How many units are told to stand by.
-  stand_by: Size,
+  stand_by: Int,
+}
+
+// A plan's counts, by their names in Go.
+pub table Count | field: Str  | least: Int {
+  horse_gap     | "HorseGap"  | 0
+  max_moving    | "MaxMoving" | 1
+  stand_by      | "StandBy"   | 0
 }
 
 pub type PlanError =
   | no_closing_float
   | nobody_may_move
+  | out_of_range(Count)
   | repeated_street(Text)
   | unknown_street(UnitId)
   | club_apart(UnitId)
@@ -46,6 +55,7 @@ PlanError is Shown {
     match self {
       :no_closing_float => "the last unit has to be a vehicle, the closing float"
       :nobody_may_move => "at least one unit has to be allowed to move at a time"
+      :out_of_range(count) => "{count.field} has to be from {count.least} to {Size.largest()}"
       :repeated_street(name) => "the street {name} is listed twice"
       :unknown_street(id) => "unit {id} isn't parked in one of the plan's streets"
       :club_apart(id) => "unit {id} is apart from the rest of its club"
@@ -69,9 +79,14 @@ pub fn Plan.check(self) fails PlanError {
     @units.size > 0 and every at, name in @streets { not @streets[..at].has(name) }
   }
 
+  claim if succeeds { @has_valid_counts() }
+
   closing = @units.last() else fail :no_closing_float
   if not closing.kind.is_vehicle { fail :no_closing_float }
   if @max_moving == 0 { fail :nobody_may_move }
+  check_range(:horse_gap, @horse_gap)
+  check_range(:max_moving, @max_moving)
+  check_range(:stand_by, @stand_by)
 
   for at, name in @streets {
     if @streets[..at].has(name) { fail :repeated_street(name) }
@@ -85,6 +100,14 @@ pub fn Plan.check(self) fails PlanError {
       if clash(@units[ahead].kind, unit.kind) { fail :too_close(ahead, id) }
     }
   }
+}
+
+fn check_range(count: Count, value: Int) fails PlanError {
+  if not count.least <= value <= Size.largest() { fail :out_of_range(count) }
+}
+
+pub spec fn Plan.has_valid_counts(self) -> Bool {
+  0 <= @horse_gap <= 1 << 56 and 1 <= @max_moving <= 1 << 56 and 0 <= @stand_by <= 1 << 56
 }
 
 // Returns each unit's club, as the id of the club's first unit. A unit with no club is its own.

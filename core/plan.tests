@@ -35,3 +35,10 @@ test "a club is listed in one run, but units with no club go anywhere" {
 test "vehicles are parked in running order" {
   expect sketch("F1 W C0 F1 F0").parking() == [[2, 4], [0, 3], []]
 }
+
+test "a count that's out of range is named" {
+  bad = each(-1, Size.largest() + 1)
+  expect Plan { ..sketch("F"), horse_gap: bad }.check() fails :out_of_range(:horse_gap)
+  expect Plan { ..sketch("F"), max_moving: bad }.check() fails :out_of_range(:max_moving)
+  expect Plan { ..sketch("F"), stand_by: bad }.check() fails :out_of_range(:stand_by)
+}

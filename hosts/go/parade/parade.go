@@ -30,6 +30,9 @@ type Parade struct {
 
 // New checks a plan, and returns a parade in which nobody is ready yet. Close it when it's over.
 func New(plan Plan) (*Parade, error) {
+	if err := checkValues(plan); err != nil {
+		return nil, err
+	}
 	var pins runtime.Pinner
 	defer pins.Unpin()
 	input := planToC(&pins, plan)
@@ -39,10 +42,6 @@ func New(plan Plan) (*Parade, error) {
 	err := p.locked(func() error {
 		var result C.parade_ParadeOrPlanError
 		status := C.parade_try_Parade_new(p.heap, &input, &result)
-		if status == C.parade_PANICKED {
-			// This is how the library refuses a negative count, an unknown kind or bad UTF-8.
-			return fmt.Errorf("%w: %s", ErrBadPlan, C.GoString(C.parade_stopped()))
-		}
 		if err := check(status); err != nil {
 			return err
 		}
@@ -61,6 +60,26 @@ func New(plan Plan) (*Parade, error) {
 		return nil, err
 	}
 	return p, nil
+}
+
+// checkValues refuses what the library's types can't hold. It would stop without saying where.
+func checkValues(plan Plan) error {
+	for id, unit := range plan.Units {
+		switch {
+		case unit.Kind > lastKind:
+			return fmt.Errorf("%w: unit %d has an unknown Kind", ErrBadPlan, id)
+		case !utf8.ValidString(unit.Club):
+			return fmt.Errorf("%w: unit %d's Club isn't UTF-8", ErrBadPlan, id)
+		case !utf8.ValidString(unit.Street):
+			return fmt.Errorf("%w: unit %d's Street isn't UTF-8", ErrBadPlan, id)
+		}
+	}
+	for at, name := range plan.Streets {
+		if !utf8.ValidString(name) {
+			return fmt.Errorf("%w: Streets[%d] isn't UTF-8", ErrBadPlan, at)
+		}
+	}
+	return nil
 }
 
 // Close frees the parade's memory. It's harmless to call it again.

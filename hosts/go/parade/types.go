@@ -18,6 +18,8 @@ const (
 	Float      Kind = C.parade_Kind_float
 	MusicFloat Kind = C.parade_Kind_music_float // A vehicle with a band.
 	Carriage   Kind = C.parade_Kind_carriage    // A vehicle with horses.
+
+	lastKind = Carriage
 )
 
 // Unit is one float, band or group.
