@@ -645,3 +645,24 @@ test "a club that loses a spacer keeps its turn, if it's safe in another order o
   parade.report(2, :withdrawn)
   expect parade.march() == [0, 1, 4, 3, 5, 6, 7]
 }
+
+test "a float that stalls after it has left its street is told to carry on" {
+  var parade = lined_up(sketch("F W F1", stand_by: 2))
+  expect parade.calls() == [0]
+  for news in [News.cleared, :broken_down] { parade.report(0, news) }
+  expect parade.calls() == [1]
+  parade.report(0, :ready)
+  expect parade.calls() == []
+  parade.report(1, :past_start)
+  expect parade.advise().move_off == [Call { unit: 0, is_resumed: true }]
+  expect parade.march() == [0, 2]
+}
+
+test "a float that's cleared again while it's stopped has to be lined up" {
+  var parade = lined_up(sketch("F W F1", stand_by: 2))
+  expect parade.calls() == [0]
+  for news in [News.cleared, :broken_down, :cleared, :ready] { parade.report(0, news) }
+  expect parade.march() == [1] and parade.board().held == [Hold { unit: 0, reason: :not_parked }]
+  parade.line_up("0", [0])
+  expect parade.march() == [0, 2]
+}
