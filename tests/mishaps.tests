@@ -34,6 +34,8 @@ type World {
   presence: Map<UnitId, News> = Map(),
   excused: Set<UnitId> = Set(),
   withdrawn: Set<UnitId> = Set(),
+  // The vehicles that drove out of their streets under a call, and haven't been put anywhere since.
+  driven_out: Set<UnitId> = Set(),
   // Every call so far, oldest first.
   calls: List<UnitId> = [],
   moving: List<UnitId> = [],
@@ -63,11 +65,12 @@ fn World.club(self, id: UnitId) -> Str { @plan.units[id].club }
 fn World.closing(self) -> UnitId { @plan.units.size - 1 }
 
 fn World.is_unparked(self, id: UnitId) -> Bool {
-  @is_vehicle(id) and not @streets.any(street => street.has(id))
+  @is_vehicle(id) and not @driven_out.has(id) and not @streets.any(street => street.has(id))
 }
 
 fn World.leave_street(edit self, id: UnitId) {
   for edit street in @streets { street.retain(other => other != id) }
+  @driven_out.retain(other => other != id)
 }
 
 // Reports something that has really happened, so it mustn't be refused.
@@ -81,7 +84,10 @@ fn World.happen(edit self, id: UnitId, news: News) {
   match news {
     :ready | :missing | :broken_down => @presence[id] = news
     :withdrawn => @withdrawn.add(id)
-    :cleared => @leave_street(id)
+    :cleared => {
+      @leave_street(id)
+      if @moving.has(id) { @driven_out.add(id) }
+    }
     :excused => @excused.add(id)
     :past_start => {
       kind = @plan.units[id].kind
@@ -125,7 +131,10 @@ fn World.follow_advice(edit self) {
     id = call.unit
     expect @presence.get(id) == :ready and not @is_gone(id) and not @moving.has(id)
     expect call.is_resumed == @calls.has(id)
-    if @is_vehicle(id) { expect @streets.any(street => street.first() == id) }
+    if @is_vehicle(id) {
+      expect @driven_out.has(id) or @streets.any(street => street.first() == id)
+    }
+
     if id == @closing() { expect ids_of(@plan)[..id].all(other => @is_gone(other)) }
     @calls.push(id)
     @were_split = Set.of(@split)
@@ -581,4 +590,22 @@ test "a stall costs no place, however the order was repaired before" (seed: u32)
       stalled.stall([id, pick(edit rng, order)])
     }
   }
+}
+
+test "a vehicle that stops on its way needs lining up only if it was towed" (seed: u32) {
+  var rng = random.new(seed)
+  horse_gap = rng.below(3)
+  var world = World(random_plan(edit rng, horse_gap))
+  for id in ids_of(world.plan) { world.happen(id, :ready) }
+  for _ in ids_of(world.plan) {
+    world.follow_advice()
+    id = world.moving.first() else break
+    for _ in 0..if world.is_vehicle(id) { rng.below(5) } else { 0 } {
+      world.happen(id, pick(edit rng, [News.cleared, :broken_down, :ready]))
+    }
+
+    if world.moving.has(id) { world.happen(id, :past_start) }
+  }
+
+  world.finish()
 }
