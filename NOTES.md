@@ -4,7 +4,6 @@
 SPEC.md is silent on these. Each says what the library does today.
 
 - **Should spacers be kept back for units that are held?** They aren't: whoever can go is called, though that may use up the last walking groups and floats. So horses or a band that were on time can be withdrawn because their club, or a vehicle ahead of them, was late. With a gap of 2, take a float, a music float parked behind it, two walking groups, riders and the closing float. If the first float comes after the riders have gone, the music float is withdrawn. In random parades of 300 with a gap of 3, where one unit in ten was a little late and everybody came, about one parade in eight lost a unit like this. Keeping spacers back would instead move punctual clubs, or stop the parade, for a unit that may never come.
-- **What if a vehicle breaks down between its street and the start?** Once it's cleared, the library can't tell it from one that was towed away, so it isn't told to carry on until it's lined up again. For that, list a spare street in the plan, and line it up there alone. The alternative is another kind of report, for a vehicle that has left its street on its way to the start.
 - **How long may a report take, to save a unit's place?** The search gives up after 20,000 dead ends, which keeps a report well under a second. So it can miss an order that needs a spacer from far ahead. With a gap of 1, take a band, walkers, 20 bands, walkers, riders and the closing float. If the second walkers are withdrawn, so are the riders, though the first could have been moved.
 - **What if a unit breaks down after its call, but before the start?** It's released only once. It has to stop and wait, and is later told to *carry on* when there's a safe place. If it never gets going, it's withdrawn, though it was released.
 - **Is it better to split a club, or to send a unit home?** No club is split, or put in another order, to make room for another club's unit. So a band or horses with no safe place left are withdrawn. A club whose own units can't all go in one run is split, and not withdrawn.
@@ -26,7 +25,7 @@ SPEC.md is silent on these. Each says what the library does today.
 - A plan is refused unless it ends with a vehicle, lists each club in one run, keeps horses and bands apart, parks each vehicle in a listed street and lets at least one unit move. `HorseGap` and `StandBy` have to be from 0 to 2^56, and `MaxMoving` from 1. The refusal of any other count names the field and its range. Names of clubs and streets are compared exactly.
 - Every band counts as loud, and so does a music float. A carriage counts as horses. Walking groups, bands and riders can pass a stuck vehicle.
 - A band or horses are called only once the units that keep them apart are past the start. One that overtakes the horses on the way there no longer counts, which can cost a band its place.
-- A vehicle that's missing, or stopped on its way, blocks its street until it's cleared. One that's stuck between its street and the start doesn't block other streets.
+- A vehicle that's missing, or stopped on its way, blocks its street until it's cleared. One that has left for the start and is stuck on the way blocks no street. If it's lined up again, it stands in that street like any other.
 - A club waits for all of its units that aren't excused or withdrawn. If it has no place with its excused units, it goes without them. The club that's being called goes on without one that drops out, which follows between two later clubs.
 - A latecomer goes beside its own club if it can. Otherwise it goes behind those who are standing by, and no earlier than its published place. If that isn't safe it goes later, or else earlier, or else other clubs are moved.
 - A club that's split, or whose unit comes back, is put together as soon as it fits in one run, in its published order if that's safe. Other clubs are moved for that only if it's the club that's being called.

@@ -15,8 +15,8 @@ pub type News =
   | past_start
   // It won't take part. A vehicle still blocks its street until it's cleared.
   | withdrawn
-  // The vehicle isn't in any side street: it has left, been towed away or not come yet. It can't be
-  // called until it's lined up again.
+  // The vehicle isn't in any side street. If its call stands, it has left for the start. Otherwise
+  // it has been towed away or hasn't come yet, and can't be called until it's lined up again.
   | cleared
   // Its club needn't wait for it. It may still follow later.
   | excused
@@ -104,6 +104,12 @@ pub type Parade {
       if entry.presence is :ready { (old @roll)[id].presence is :ready }
     }
   }
+  // **Way out.** Only a report says that a vehicle has left for the start.
+  claim every pub method except [report] {
+    every id, has_left in @gate.has_left {
+      if has_left { (old @gate.has_left)[id] }
+    }
+  }
 
 export fn Parade.new(plan: Plan) -> Parade fails PlanError {
   claim never panics
@@ -123,6 +129,10 @@ export fn Parade.new(plan: Plan) -> Parade fails PlanError {
     every id, stage in result.gate.stages {
       stage is :waiting and not result.gate.released[id] and result.roll[id].presence is :expected
     }
+  }
+
+  claim if succeeds {
+    every has_left in result.gate.has_left { not has_left }
   }
 
   plan.check()
@@ -177,6 +187,15 @@ export fn Parade.report(edit self, unit: Int, news: News) fails Refusal {
       and news is :past_start | :cleared
       and (old @gate.stages)[unit] is not :started {
     every street in @gate.streets { not street.has(unit) }
+  }
+
+  // **Way out.** A vehicle has left for the start if its call stood when it was last cleared.
+  claim every id, has_left in @gate.has_left {
+    if succeeds and id == unit and news is :cleared {
+      has_left == ((old @gate.stages)[id] is :moving)
+    } else {
+      has_left == (old @gate.has_left)[id] or @gate.stages[id] is :started
+    }
   }
 
   id = @known(unit)
@@ -308,10 +327,10 @@ export fn Parade.advise(edit self) -> Advice {
   // **Ready.**
   claim every call in result.move_off { (old @roll)[call.unit].presence is :ready }
 
-  // **Way out.** A vehicle that's called is the first in its street.
+  // **Way out.** A vehicle that's called is the first in its street, or has left it already.
   claim every call in result.move_off {
     if @gate.kinds[call.unit].is_vehicle {
-      any street in @gate.streets { street.first() == call.unit }
+      (old @gate.has_left)[call.unit] or any street in @gate.streets { street.first() == call.unit }
     }
   }
 

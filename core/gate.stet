@@ -20,8 +20,11 @@ pub type Gate {
   // The vehicles in each street, beginning at the way out. A withdrawn one stays until it's
   // cleared.
   pub readonly streets: List<List<UnitId>>,
+  // Whether each vehicle has left for the start, and hasn't been towed or lined up since.
+  pub readonly has_left: List<Bool>,
 }
   claim @stages.size == @kinds.size and @released.size == @kinds.size and @kinds.size > 0
+  claim @has_left.size == @kinds.size
   claim every id in @moving { id < @kinds.size and @stages[id] is :moving }
   claim every id in @route { id < @kinds.size and @stages[id] is :started }
   claim every street in @streets {
@@ -46,6 +49,9 @@ pub type Gate {
     every other in 0..at {
       every id in street { not @streets[other].has(id) }
     }
+  }
+  claim every street in @streets {
+    every id in street { not @has_left[id] }
   }
   // **Way out.** No vehicle stands ahead of one that's been called.
   claim every street in @streets {
@@ -82,6 +88,11 @@ pub type Gate {
   }
   claim every pub method except [call] { @released == old @released }
   claim every pub method except [cross_start] { @route == old @route }
+  claim every pub method except [clear] {
+    every id, has_left in @has_left {
+      if has_left { (old @has_left)[id] }
+    }
+  }
   claim every pub method {
     every id, stage in old @stages {
       if stage is :started | :withdrawn { @stages[id] == stage }
@@ -96,6 +107,7 @@ pub fn Gate.new(plan: Plan) -> Gate {
   claim result.horse_gap == plan.horse_gap and result.max_moving == plan.max_moving
   claim plan.is_parked_as(result.streets)
   claim every id, stage in result.stages { stage is :waiting and not result.released[id] }
+  claim every has_left in result.has_left { not has_left }
 
   Gate {
     kinds: plan.units.map(unit => unit.kind),
@@ -104,6 +116,7 @@ pub fn Gate.new(plan: Plan) -> Gate {
     stages: List.filled(plan.units.size, Stage.waiting),
     released: List.filled(plan.units.size, false),
     streets: plan.parking(),
+    has_left: List.filled(plan.units.size, false),
   }
 }
 
@@ -128,9 +141,10 @@ pub fn Gate.units_at(self, stage: Stage) -> List<UnitId> {
   ids
 }
 
-// Whether this is a vehicle that isn't in any street, so nobody knows what's in its way.
+// Whether this is a vehicle that's neither in a street nor on the way to the start, so nobody knows
+// what's in its way.
 pub fn Gate.is_unparked(self, id: UnitId) -> Bool {
-  @kinds[id].is_vehicle and not @streets.any(street => street.has(id))
+  @kinds[id].is_vehicle and not @has_left[id] and not @streets.any(street => street.has(id))
 }
 
 fn Gate.has_way_out(self, id: UnitId) -> Bool {
@@ -186,7 +200,7 @@ pub fn Gate.cross_start(edit self, id: UnitId) {
   @clear(id)
 }
 
-// Takes a moving unit back into waiting. It's taken to be still in its street.
+// Takes a moving unit back into waiting. It's taken to be still in its street, unless it has left.
 pub fn Gate.halt(edit self, id: UnitId) {
   require id < @kinds.size and @stages[id] is :moving
   claim @stages[id] is :waiting and @streets == old @streets
@@ -204,12 +218,18 @@ pub fn Gate.withdraw(edit self, id: UnitId) {
   @moving.retain(other => other != id)
 }
 
-// Records that a vehicle isn't in any street.
+// Records that a vehicle isn't in any street. If its call stands, it has left for the start.
 pub fn Gate.clear(edit self, id: UnitId) {
+  require id < @kinds.size
+  claim every other, has_left in @has_left {
+    has_left == if other == id { @stages[id] is :moving } else { (old @has_left)[other] }
+  }
+
   claim @stages == old @stages and @moving == old @moving
   claim @streets == (old @streets).map(street => street.filter(other => other != id))
 
   @streets = @streets.map(street => street.filter(other => other != id))
+  @has_left[id] = @stages[id] is :moving
 }
 
 // Records which vehicles stand in a street, beginning at the way out.
@@ -223,6 +243,7 @@ pub fn Gate.line_up(edit self, street: Size, vehicles: [UnitId]) {
     if other != street { @streets[other] == parked.filter(id => not vehicles.has(id)) }
   }
 
+  @has_left = List.filled_by(@kinds.size, id => @has_left[id] and not vehicles.has(id))
   @streets = @streets.map(parked => parked.filter(id => not vehicles.has(id)))
   @streets[street] = vehicles
 }

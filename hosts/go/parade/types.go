@@ -49,7 +49,7 @@ const (
 	BrokenDown News = C.parade_News_broken_down // If it was called, it must wait for a new call.
 	PastStart  News = C.parade_News_past_start
 	Withdrawn  News = C.parade_News_withdrawn // A vehicle still blocks its street until it's Cleared.
-	Cleared    News = C.parade_News_cleared   // The vehicle isn't in any side street.
+	Cleared    News = C.parade_News_cleared   // It isn't in any side street. If its call stands, it has left for the start.
 	Excused    News = C.parade_News_excused   // Its club needn't wait for it. It may still follow later.
 
 	lastNews = Excused
@@ -75,7 +75,7 @@ type Reason uint8
 const (
 	IsMissing    Reason = C.parade_Reason_missing
 	IsBrokenDown Reason = C.parade_Reason_broken_down
-	IsNotParked  Reason = C.parade_Reason_not_parked    // It was Cleared, and needs a LineUp.
+	IsNotParked  Reason = C.parade_Reason_not_parked    // It was Cleared with no standing call, and needs a LineUp.
 	IsBlocked    Reason = C.parade_Reason_blocked_by    // Hold.Cause is ahead of it in its street.
 	ClubWaits    Reason = C.parade_Reason_waiting_for   // Its club is waiting for Hold.Cause.
 	NoSafePlace  Reason = C.parade_Reason_no_safe_place // It would put horses too close to a band.
