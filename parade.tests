@@ -666,3 +666,25 @@ test "a float that's cleared again while it's stopped has to be lined up" {
   parade.line_up("0", [0])
   expect parade.march() == [0, 2]
 }
+
+test "the closing float has the last place, and not an uncalled unit of its own club" {
+  var parade = lined_up(sketch("WRWM", stand_by: 2))
+  expect parade.calls() == [0]
+  parade.report(2, :withdrawn)
+  expect parade.advise().withdrawn == []
+  parade.report(0, :past_start)
+  advice = parade.advise()
+  expect advice.withdrawn == [1] and advice.move_off == [Call { unit: 3, is_resumed: false }]
+}
+
+test "the closing float has the last place, whichever club has set off" {
+  var parade = lined_up(sketch("WR W M"))
+  expect parade.calls() == [0]
+  parade.report(2, :withdrawn)
+  expect parade.march() == [0, 3] and parade.board().withdrawn == [1, 2]
+}
+
+test "the closing float has the last place, however many units would take it" {
+  var parade = thinned(sketch("R ".repeat(30) + "W M"), gone: [30])
+  expect parade.march() == [31]
+}
