@@ -278,6 +278,13 @@ fn World.is_true(self, hold: Hold, board: Board) -> Bool {
 // waiting can't help any more, that has to be with its club, which may leave its excused units.
 fn World.has_place(self, id: UnitId, board: Board) -> Bool {
   unplaced = board.held.filter(hold => @lacks_only_room(hold, board)).map(hold => hold.unit)
+
+  // In the end, the closing float needn't leave room for anybody who hasn't been called.
+  if id == @closing() and unplaced.size == board.held.size {
+    uncalled: List<List<UnitId>> = (board.running_order + unplaced).map(other => [other])
+    return has_order(@plan, @streets, @route + @moving, [[id]], uncalled)
+  }
+
   club = unplaced.filter(other => @club(other) == @club(id))
   if unplaced.size < board.held.size {
     var block = copy club
@@ -608,4 +615,23 @@ test "a vehicle that stops on its way needs lining up only if it was towed" (see
   }
 
   world.finish()
+}
+
+test "the closing float has a place if any unit that's still uncalled could give it one" (
+  seed: u32,
+) {
+  var rng = random.new(seed)
+  for _ in 0..10 {
+    horse_gap = 1 + rng.below(3)
+    var world = World(random_plan(edit rng, horse_gap))
+    if world.is_spacer(world.closing()) { continue }
+    for id in ids_of(world.plan) { world.happen(id, :ready) }
+    for id in 0..rng.below(world.plan.units.size) {
+      world.follow_advice()
+      world.happen(id, :past_start)
+    }
+
+    world.lose_spacers(edit rng)
+    world.finish()
+  }
 }
