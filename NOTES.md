@@ -7,7 +7,7 @@ SPEC.md is silent on these. Each says what the library does today.
 - **How long may a report take, to save a unit's place?** The search gives up after 20,000 dead ends, which keeps a report well under a second. So it can miss an order that needs a spacer from far ahead. With a gap of 1, take a band, walkers, 20 bands, walkers, riders and the closing float. If the second walkers are withdrawn, so are the riders, though the first could have been moved.
 - **What if a unit breaks down after its call, but before the start?** It's released only once. It has to stop and wait, and is later told to *carry on* when there's a safe place. If it never gets going, it's withdrawn, though it was released.
 - **Is it better to split a club, or to send a unit home?** No club is split, or put in another order, to make room for another club's unit. So a band or horses with no safe place left are withdrawn. A club whose own units can't all go in one run is split, and not withdrawn.
-- **If a club has set off, and either one of its units or the closing float can have a place, which goes?** The club's unit does. The closing float is then held, and the marshals have to withdraw it unless a spacer comes.
+- **Does the closing float also go before a unit of another club that has set off?** The ticket only names its own club. It does, since the parade would otherwise end without it, and it already goes before the clubs that haven't set off.
 - **Who decides to stop waiting?** The marshals do, since the library has no clock. The closing float waits for missing units until they're withdrawn.
 - **What if a unit crosses the start uncalled, or drops out along the route?** Both reports are refused. So is the crossing of a called unit that has since been reported as missing or broken down, even by mistake, and a band may then be called straight behind its horses. The marshal at the start has to hold back anyone who isn't on the board as moving, and the distance between horses and bands is counted as they cross the start.
 - **What is the route's progress?** The reports of units past the start. A jam on the route stops those, and so stops the calls.
@@ -32,6 +32,7 @@ SPEC.md is silent on these. Each says what the library does today.
 - The running order goes back to an earlier one if that's safe, takes nobody's place, and gives a unit one or ends a split. That's the published order, with the club that's being called first, or the order from before a mishap that's over, if nobody has been called, stopped or withdrawn since.
 - Otherwise, a club's own order changes only if it's no longer safe, or when a unit rejoins it.
 - A club that can't keep its own horses from its own band is split at once, and so is one that's parked on both sides of another. One that fits nowhere as a whole, in its own order, is split only when nobody is missing or stuck any more.
+- If either the closing float or a unit that hasn't been called can have a place, the closing float has it. The unit is withdrawn like any with no safe place.
 - Nobody is withdrawn for lack of room until each unit that still has a place is ready. One that hasn't reported by then is taken to be missing.
 - Units with no safe place are withdrawn one at a time, beginning with one that blocks a street. The rest wait until it's cleared, since a vehicle behind it may make room for them.
 - The closing float's club waits until no other club's unit is held. Another unit goes between it and the closing float only if that unit was stopped on its way, if a vehicle is parked behind one of the club's that's still taking part, or if the club has to be split as above.

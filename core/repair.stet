@@ -3,7 +3,7 @@
 import ./draft { Draft, Limits }
 import ./gate { Gate }
 import ./holds { Reason }
-import ./plan { UnitId }
+import ./plan { UnitId, clash }
 import ./roll { Entry }
 import ./search { Block, are_blocks, best_order }
 
@@ -101,6 +101,7 @@ fn Repair.lineup(self, previous: [UnitId], take memory: Memory) -> Lineup {
       else @with_more(order, @without_excused(blocks))
       else @with_part(order, blocks, awaits_news)
       else @restored(order, free, remembered)
+      else if awaits_news { none } else { @with_closing_float(order) }
     order = better else break
   }
 
@@ -387,6 +388,28 @@ fn Repair.with_part(self, order: [UnitId], blocks: [Block], awaits_news: Bool) -
 
   // A unit may still fit with a spacer from further back in its club, or if others are moved.
   if is_untried and not awaits_news { @reordered(order, pieces) } else { none }
+}
+
+// Returns the order with the closing float in it, and without the last few units that it has to be
+// kept from. That may be units of a club that has set off, so it's only done when nothing else
+// helps.
+fn Repair.with_closing_float(self, order: [UnitId]) -> List<UnitId>? {
+  proved require @limits.know(order)
+  claim never panics
+  claim if result is some(found) { @limits.allow(found) }
+
+  closing = @gate.closing()
+  if order.has(closing) or @gate.stages[closing] is not :waiting { return none }
+
+  var rest = copy order, draft = Draft(@limits)
+  while rest.find_last_where(id => clash(@gate.kinds[id], @gate.kinds[closing])) is some(at) {
+    _ = rest.remove(at)
+    draft.cut_to(0)
+    for id in rest { _ = draft.place([id]) }
+    if draft.place([closing]) { return draft.order }
+  }
+
+  none
 }
 
 // Returns the clubs that have to leave before this one can, directly or through others.

@@ -278,13 +278,6 @@ fn World.is_true(self, hold: Hold, board: Board) -> Bool {
 // waiting can't help any more, that has to be with its club, which may leave its excused units.
 fn World.has_place(self, id: UnitId, board: Board) -> Bool {
   unplaced = board.held.filter(hold => @lacks_only_room(hold, board)).map(hold => hold.unit)
-
-  // In the end, the closing float needn't leave room for anybody who hasn't been called.
-  if id == @closing() and unplaced.size == board.held.size {
-    uncalled: List<List<UnitId>> = (board.running_order + unplaced).map(other => [other])
-    return has_order(@plan, @streets, @route + @moving, [[id]], uncalled)
-  }
-
   club = unplaced.filter(other => @club(other) == @club(id))
   if unplaced.size < board.held.size {
     var block = copy club
@@ -297,10 +290,29 @@ fn World.has_place(self, id: UnitId, board: Board) -> Bool {
       or (not @excused.has(id) and @has_room_for(awaited, board.running_order))
   }
 
+  if id == @closing() and @could_close(board.running_order) { return true }
+
   // The closing float's club would have to be split to lend its units.
   others =
     @runs(unplaced.filter(other => not club.has(other) and @club(other) != @club(@closing())))
   @has_room_for([id], board.running_order, spare: club.map(mate => [mate]) + others)
+}
+
+// Whether the closing float has a place if any of the clubs in the order go without their horses or
+// bands, or don't go at all.
+fn World.could_close(self, order: [UnitId]) -> Bool {
+  kind = @plan.units[@closing()].kind
+  runs = @runs(order).flat_map(run => {
+    [run, run.filter(id => not are_too_close(@plan.units[id].kind, kind))]
+  })
+
+  count = if order.first_items(1).any(id => @is_being_called(id)) { 2 } else { 0 }
+  firsts: List<List<UnitId>> = if count == 0 { [[]] } else { copy runs[..count] }
+  spare = runs[count..].filter(run => not run.is_empty())
+  firsts.any(first => {
+    is_safe(@plan, @streets, @route + @moving, first)
+      and has_order(@plan, @streets, @route + @moving + first, [[@closing()]], spare)
+  })
 }
 
 // Whether the units could go with the closing float in some order, if nobody else were there.
@@ -617,9 +629,7 @@ test "a vehicle that stops on its way needs lining up only if it was towed" (see
   world.finish()
 }
 
-test "the closing float has a place if any unit that's still uncalled could give it one" (
-  seed: u32,
-) {
+test "the closing float has a place if leaving out uncalled units would give it one" (seed: u32) {
   var rng = random.new(seed)
   for _ in 0..10 {
     horse_gap = 1 + rng.below(3)
