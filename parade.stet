@@ -1,5 +1,6 @@
 // Calls the units of a carnival parade out of their side streets.
 
+import ./core/effort { Effort }
 import ./core/gate { Gate }
 import ./core/plan { Plan, PlanError, UnitId }
 import ./core/repair { Hold, Lineup }
@@ -219,7 +220,8 @@ export fn Parade.report(edit self, unit: Int, news: News) fails Refusal {
     :excused => @roll[id].is_awaited = false
   }
 
-  @lineup.repair(@gate, @roll, @called, @standing_by)
+  var effort = Effort()
+  @lineup.repair(edit effort, @gate, @roll, @called, @standing_by)
 }
 
 // Whether a report could be right.
@@ -271,7 +273,8 @@ export fn Parade.line_up(edit self, street: Str, vehicles: [Int]) fails Refusal 
   // A vehicle that was only forgotten would no longer hold back those behind it.
   if @gate.streets[at].first_where(id => not ids.has(id)) is some(id) { fail :left_out(id) }
   @gate.line_up(at, ids)
-  @lineup.repair(@gate, @roll, @called, @standing_by)
+  var effort = Effort()
+  @lineup.repair(edit effort, @gate, @roll, @called, @standing_by)
 }
 
 // Whether a street could really stand like this.
@@ -349,7 +352,7 @@ export fn Parade.advise(edit self) -> Advice {
   // While anyone is on their way, there may yet be room.
   claim result.withdrawn.is_empty() or (old @gate.moving).is_empty()
 
-  var move_off = List<Call>(), withdrawn = List<UnitId>()
+  var move_off = List<Call>(), withdrawn = List<UnitId>(), effort = Effort()
   loop {
     invariant @gate.released.size == (old @gate.released).size and @roll.size == (old @roll).size
     invariant every id, was in old @gate.released {
@@ -401,7 +404,7 @@ export fn Parade.advise(edit self) -> Advice {
       break
     }
 
-    @lineup.repair(@gate, @roll, @called, @standing_by)
+    @lineup.repair(edit effort, @gate, @roll, @called, @standing_by)
   }
 
   @standing_by = min(@stand_by, @lineup.order.size)

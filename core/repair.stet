@@ -1,6 +1,7 @@
 // Repairs the running order. This only proposes, and the gate decides whether a call is safe.
 
 import ./draft { Draft, Limits }
+import ./effort { Effort }
 import ./gate { Gate }
 import ./holds { Reason }
 import ./plan { UnitId, clash }
@@ -40,7 +41,14 @@ pub spec fn Lineup.remembers_only(self, size: Size) -> Bool {
 }
 
 // Brings the lineup up to date. `called` is every call so far, oldest first.
-pub fn Lineup.repair(edit self, gate: Gate, roll: [Entry], called: [UnitId], standing_by: Size) {
+pub fn Lineup.repair(
+  edit self,
+  edit effort: Effort,
+  gate: Gate,
+  roll: [Entry],
+  called: [UnitId],
+  standing_by: Size,
+) {
   proved require roll.size == gate.kinds.size
   proved require every id in called { id < gate.kinds.size }
   proved require @remembers_only(gate.kinds.size)
@@ -51,7 +59,8 @@ pub fn Lineup.repair(edit self, gate: Gate, roll: [Entry], called: [UnitId], sta
   current_club = latest.map(id => roll[id].club)
   limits = Limits.after_calls(gate)
   memory = replace(edit @memory, Memory {})
-  self = Repair { gate, roll, limits, current_club, standing_by }.lineup(@order, memory)
+  self =
+    Repair { gate, roll, limits, current_club, standing_by }.lineup(edit effort, @order, memory)
 }
 
 type Repair {
@@ -67,7 +76,7 @@ type Repair {
 
 // Returns a lineup that's as close to the previous order as the news allows. A unit that hasn't
 // reported yet keeps its place, since most aren't due for hours.
-fn Repair.lineup(self, previous: [UnitId], take memory: Memory) -> Lineup {
+fn Repair.lineup(self, edit effort: Effort, previous: [UnitId], take memory: Memory) -> Lineup {
   proved require every _, order in memory.orders { @limits.know(order) }
   claim never panics
   claim result.accounts_for(@gate)
@@ -84,22 +93,23 @@ fn Repair.lineup(self, previous: [UnitId], take memory: Memory) -> Lineup {
   closing = @gate.closing()
   free = waiting.filter(id => not holds.has(id) or id == closing)
   free_set = Set.of(free)
-  var order = @mended(previous.filter(id => free_set.has(id)))
+  var order = @mended(edit effort, previous.filter(id => free_set.has(id)))
   if free.has(closing) and not order.has(closing) and @inserted(order, [closing]) is some(closed) {
     order = closed
   }
 
-  loop {
-    if @with_club_joined(order, free) is some(joined) {
+  while not (effort.is_spent() and @can_wait(order)) {
+    effort.spend(free.size)
+    if @with_club_joined(edit effort, order, free) is some(joined) {
       order = joined
       continue
     }
 
     placed = Set.of(order)
-    blocks = @blocks_of(order, free.filter(id => not placed.has(id)))
-    better = @with_more(order, blocks)
-      else @with_more(order, @without_excused(blocks))
-      else @with_part(order, blocks, awaits_news)
+    blocks = @blocks_of(edit effort, order, free.filter(id => not placed.has(id)))
+    better = @with_more(edit effort, order, blocks)
+      else @with_more(edit effort, order, @without_excused(edit effort, blocks))
+      else @with_part(edit effort, order, blocks, awaits_news)
       else @restored(order, free, remembered)
       else if awaits_news { none } else { @with_closing_float(order) }
     order = better else break
@@ -108,6 +118,15 @@ fn Repair.lineup(self, previous: [UnitId], take memory: Memory) -> Lineup {
   lineup = @listed(order, holds)
   memory.orders[held] = order
   Lineup { ..lineup, memory }
+}
+
+// Whether the parade has enough to go on with, so that a later repair can improve this order.
+// Nobody is sent home meanwhile.
+fn Repair.can_wait(self, order: [UnitId]) -> Bool {
+  proved require @limits.know(order)
+  claim never panics
+
+  not @gate.moving.is_empty() or order.any(id => @roll[id].club != @roll[@gate.closing()].club)
 }
 
 // Returns the order that these units last had, or else their published one, if that's safe and
@@ -157,7 +176,7 @@ fn Repair.listed(self, order: [UnitId], holds: Map<UnitId, Reason>) -> Lineup {
 }
 
 // Makes an order safe again after units have dropped out of it. That may leave more of them out.
-fn Repair.mended(self, order: [UnitId]) -> List<UnitId> {
+fn Repair.mended(self, edit effort: Effort, order: [UnitId]) -> List<UnitId> {
   proved require @limits.know(order)
   claim never panics
   claim @limits.allow(result)
@@ -167,17 +186,22 @@ fn Repair.mended(self, order: [UnitId]) -> List<UnitId> {
   // The runs part the closing float from its club, which may have to change its order for it.
   closing = @gate.closing()
   if others == [[closing]] and @roll[closing].club == @current_club {
-    whole = best_order(Draft(@limits), order.map(id => [id]))
+    whole = best_order(edit effort, Draft(@limits), order.map(id => [id]))
     if whole.size == order.size { return whole }
   }
 
-  rest_of_current = best_order(Draft(@limits), current.map(id => [id]))
-  @searched(rest_of_current, others.flat_map(run => @arranged(run)))
+  rest_of_current = best_order(edit effort, Draft(@limits), current.map(id => [id]))
+  @searched(edit effort, rest_of_current, others.flat_map(run => @arranged(edit effort, run)))
 }
 
 // Returns a better order in which a club that's in pieces is back together, or none if there's no
 // such club. Its `free` units that have no place count as a piece, so this is how they rejoin it.
-fn Repair.with_club_joined(self, order: [UnitId], free: [UnitId]) -> List<UnitId>? {
+fn Repair.with_club_joined(
+  self,
+  edit effort: Effort,
+  order: [UnitId],
+  free: [UnitId],
+) -> List<UnitId>? {
   proved require @limits.allow(order) and @limits.know(free)
   claim never panics
   claim if result is some(found) { @limits.allow(found) }
@@ -192,11 +216,14 @@ fn Repair.with_club_joined(self, order: [UnitId], free: [UnitId]) -> List<UnitId
       + (if members.all(id => placed.has(id)) { 0 } else { 1 })
 
     if pieces < 2 { continue }
-    if @joined(order, members) is some(found) { return found }
+    effort.spend(free.size)
+    if @joined(edit effort, order, members) is some(found) { return found }
 
     // A vehicle may fit into its club even though the one behind it doesn't.
     front = members.filter(id => placed.has(id) or @blockers(order, id).is_empty())
-    if front.size < members.size and @joined(order, front) is some(found) { return found }
+    if front.size < members.size and @joined(edit effort, order, front) is some(found) {
+      return found
+    }
   }
 
   none
@@ -210,7 +237,7 @@ fn Repair.may_rejoin(self, order: [UnitId], id: UnitId) -> Bool {
 }
 
 // Returns the order with these units of one club in one run, if that makes it better.
-fn Repair.joined(self, order: [UnitId], members: [UnitId]) -> List<UnitId>? {
+fn Repair.joined(self, edit effort: Effort, order: [UnitId], members: [UnitId]) -> List<UnitId>? {
   proved require @limits.know(order) and @limits.know(members)
   claim never panics
   claim if result is some(found) { @limits.allow(found) }
@@ -218,12 +245,12 @@ fn Repair.joined(self, order: [UnitId], members: [UnitId]) -> List<UnitId>? {
   club = @roll[try members.first()].club
   rest = order.filter(id => not members.has(id))
   joined = if club == @current_club {
-    @mended(members + rest)
+    @mended(edit effort, members + rest)
   } else {
     // Nobody else is moved, since a search for each club that stays split would slow every report.
     at = try order.find_where(id => members.has(id))
     if order[at] == @gate.closing() { return none }
-    [block] = @arranged(members) else return none
+    [block] = @arranged(edit effort, members) else return none
     in_place = order[..at] + block + order[at..].filter(id => not members.has(id))
     if @is_safe(in_place) { in_place } else { try @inserted(rest, block) }
   }
@@ -247,29 +274,30 @@ fn Repair.club_starts(self, order: [UnitId]) -> List<UnitId> {
 
 // Returns the order with more of the blocks in it, or none if there's no room. Nobody that's in it
 // is left out for them, unless it's for the closing float.
-fn Repair.with_more(self, order: [UnitId], blocks: [Block]) -> List<UnitId>? {
+fn Repair.with_more(self, edit effort: Effort, order: [UnitId], blocks: [Block]) -> List<UnitId>? {
   proved require are_blocks(blocks, @limits)
   proved require @limits.allow(order)
   claim never panics
   claim if result is some(found) { @limits.allow(found) }
 
-  last = blocks.first_where(block => @belongs_at_end(order, block))
+  last = blocks.first_where(block => @belongs_at_end(edit effort, order, block))
   others = blocks.filter(block => block != last)
   var longer = copy order
   for block in others {
+    effort.spend(order.size)
     if @inserted(longer, block) is some(found) { longer = found }
   }
 
   if longer.size > order.size { return longer }
-  if last is some(block) and @with_closing_club(order, block, others) is some(found) {
+  if last is some(block) and @with_closing_club(edit effort, order, block, others) is some(found) {
     return found
   }
 
-  @reordered(order, others)
+  @reordered(edit effort, order, others)
 }
 
 // Returns what's left of each block that has excused units, if that can go in one run.
-fn Repair.without_excused(self, blocks: [Block]) -> List<Block> {
+fn Repair.without_excused(self, edit effort: Effort, blocks: [Block]) -> List<Block> {
   proved require are_blocks(blocks, @limits)
   claim never panics
   claim are_blocks(result, @limits)
@@ -277,7 +305,7 @@ fn Repair.without_excused(self, blocks: [Block]) -> List<Block> {
   var parts = List<Block>()
   for block in blocks {
     awaited = block.filter(id => @roll[id].is_awaited).sorted()
-    if awaited.size < block.size and @arranged(awaited) is [part] { parts.push(part) }
+    if awaited.size < block.size and @arranged(edit effort, awaited) is [part] { parts.push(part) }
   }
 
   parts
@@ -285,7 +313,7 @@ fn Repair.without_excused(self, blocks: [Block]) -> List<Block> {
 
 // Whether this is the rest of the closing float's club, which could be whole at the end, and which
 // any other place would split.
-fn Repair.belongs_at_end(self, order: [UnitId], block: [UnitId]) -> Bool {
+fn Repair.belongs_at_end(self, edit effort: Effort, order: [UnitId], block: [UnitId]) -> Bool {
   proved require @limits.know(order) and not block.is_empty() and @limits.know(block)
   claim never panics
 
@@ -296,13 +324,14 @@ fn Repair.belongs_at_end(self, order: [UnitId], block: [UnitId]) -> Bool {
     and @gate.stages[closing] is :waiting
     and not @parts_closing_club()
     and order.all(id => id == closing or @roll[id].club != club)
-    and @arranged(block + [closing]).size == 1
+    and @arranged(edit effort, block + [closing]).size == 1
 }
 
 // Returns the order with the club and its closing float at the end, if that leaves nobody out. Any
 // of the other blocks may be added too.
 fn Repair.with_closing_club(
   self,
+  edit effort: Effort,
   order: [UnitId],
   club: [UnitId],
   blocks: [Block],
@@ -316,12 +345,13 @@ fn Repair.with_closing_club(
   closing = @gate.closing()
   (current, others) = @runs(order[..order.find(closing) else order.size])
   owed = others + [club + [closing]]
-  shuffled = @searched(current, owed + blocks.filter(block => block != [closing]), owed.size)
+  shuffled =
+    @searched(edit effort, current, owed + blocks.filter(block => block != [closing]), owed.size)
   if Set.of(shuffled).has_all(Set.of(order + club)) { shuffled } else { none }
 }
 
 // Returns the order with more of the blocks in it, if moving its clubs makes room for them.
-fn Repair.reordered(self, order: [UnitId], blocks: [Block]) -> List<UnitId>? {
+fn Repair.reordered(self, edit effort: Effort, order: [UnitId], blocks: [Block]) -> List<UnitId>? {
   proved require are_blocks(blocks, @limits)
   proved require @limits.allow(order)
   claim never panics
@@ -335,7 +365,7 @@ fn Repair.reordered(self, order: [UnitId], blocks: [Block]) -> List<UnitId>? {
   is_split =
     blocks.any(block => block[0] != closing and @roll[block[0]].club == @roll[closing].club)
   others = if is_split { @with_closing_alone(runs) } else { runs }
-  shuffled = @searched(current, others + blocks, owed: others.size)
+  shuffled = @searched(edit effort, current, others + blocks, owed: others.size)
   if shuffled != order { shuffled } else { none }
 }
 
@@ -356,7 +386,13 @@ fn Repair.with_closing_alone(self, runs: [Block]) -> List<Block> {
 
 // The last resort, for when no block fits whole. Returns the order with a part of one. That's only
 // done once waiting can't help: no spacer is still to come, or clubs block one another's way out.
-fn Repair.with_part(self, order: [UnitId], blocks: [Block], awaits_news: Bool) -> List<UnitId>? {
+fn Repair.with_part(
+  self,
+  edit effort: Effort,
+  order: [UnitId],
+  blocks: [Block],
+  awaits_news: Bool,
+) -> List<UnitId>? {
   proved require are_blocks(blocks, @limits)
   proved require @limits.allow(order)
   claim never panics
@@ -366,15 +402,17 @@ fn Repair.with_part(self, order: [UnitId], blocks: [Block], awaits_news: Bool) -
   for block in blocks {
     club = @roll[block[0]].club
     ahead = @clubs_ahead(order, club)
+    for _ in 0..=ahead.size { effort.spend(@roll.size) }
     is_deadlocked = ahead.has(club)
     if not is_deadlocked and (awaits_news or not ahead.is_empty()) {
-      if not @belongs_at_end(order, block) { pieces.push(block) }
+      if not @belongs_at_end(edit effort, order, block) { pieces.push(block) }
       continue
     }
 
-    if block.size > 1 or @belongs_at_end(order, block) { is_untried = true }
+    if block.size > 1 or @belongs_at_end(edit effort, order, block) { is_untried = true }
     var part = Block()
     for id in block {
+      effort.spend(order.size)
       pieces.push([id])
       part.push(id)
       if @inserted(order, part) is none { _ = part.pop() }
@@ -387,7 +425,7 @@ fn Repair.with_part(self, order: [UnitId], blocks: [Block], awaits_news: Bool) -
   }
 
   // A unit may still fit with a spacer from further back in its club, or if others are moved.
-  if is_untried and not awaits_news { @reordered(order, pieces) } else { none }
+  if is_untried and not awaits_news { @reordered(edit effort, order, pieces) } else { none }
 }
 
 // Returns the order with the closing float in it, and without the last few units that it has to be
@@ -498,7 +536,13 @@ fn Repair.why_left_out(self, order: [UnitId], id: UnitId) -> Reason {
 }
 
 // Returns `first`, which has to be safe, and then the best order of the blocks.
-fn Repair.searched(self, first: [UnitId], blocks: [Block], owed: Size = 0) -> List<UnitId> {
+fn Repair.searched(
+  self,
+  edit effort: Effort,
+  first: [UnitId],
+  blocks: [Block],
+  owed: Size = 0,
+) -> List<UnitId> {
   proved require are_blocks(blocks, @limits)
   proved require @limits.allow(first)
   claim never panics
@@ -506,7 +550,7 @@ fn Repair.searched(self, first: [UnitId], blocks: [Block], owed: Size = 0) -> Li
 
   var draft = Draft(@limits)
   if not draft.place(first) { panic("the rest of the current club was found to be safe") }
-  best_order(draft, blocks, owed)
+  best_order(edit effort, draft, blocks, owed)
 }
 
 // Cuts an order between its clubs, into what's left of the current club and the other runs.
@@ -552,7 +596,7 @@ fn Repair.club_before(self, order: [UnitId], at: Size) -> UnitId? {
 
 // Makes blocks of units that are in the plan's order. The closing float comes first and alone, so
 // that the others are fitted around it. Those that their clubs go without come last.
-fn Repair.blocks_of(self, order: [UnitId], units: [UnitId]) -> List<Block> {
+fn Repair.blocks_of(self, edit effort: Effort, order: [UnitId], units: [UnitId]) -> List<Block> {
   proved require @limits.know(units)
   claim are_blocks(result, @limits)
   claim never panics
@@ -560,13 +604,13 @@ fn Repair.blocks_of(self, order: [UnitId], units: [UnitId]) -> List<Block> {
   closing = @gate.closing()
   stragglers = units.filter(id => id != closing and @is_left_behind(order, id))
   others = units.filter(id => id != closing and not stragglers.has(id))
-  var blocks = others.chunks_by(id => @roll[id].club).flat_map(club => @arranged(club))
+  var blocks = others.chunks_by(id => @roll[id].club).flat_map(club => @arranged(edit effort, club))
   if units.has(closing) { blocks.insert(0, [closing]) }
   blocks + stragglers.map(id => [id])
 }
 
 // Returns a club's units as one block if some order of them is safe, and otherwise as several.
-fn Repair.arranged(self, club: [UnitId]) -> List<Block> {
+fn Repair.arranged(self, edit effort: Effort, club: [UnitId]) -> List<Block> {
   proved require @limits.know(club)
   claim are_blocks(result, @limits)
   claim never panics
@@ -574,7 +618,7 @@ fn Repair.arranged(self, club: [UnitId]) -> List<Block> {
   var blocks = List<Block>(), rest = copy club
   while not rest.is_empty() {
     limits = Limits.of_only(@gate, rest)
-    block = best_order(Draft(limits), rest.map(id => [id]))
+    block = best_order(edit effort, Draft(limits), rest.map(id => [id]))
     rest.retain(id => not block.has(id))
     blocks.push(block)
   }
@@ -591,8 +635,12 @@ fn Repair.inserted(self, order: [UnitId], block: [UnitId]) -> List<UnitId>? {
 
   var draft = Draft(@limits)
   for at in @places_for(order, block[0]) {
-    longer = order[..at] + block + order[at..]
-    if draft.place(longer) { return longer }
+    // Neighboring places share most of what goes before them, so that stays in the draft.
+    draft.cut_to(at)
+    if draft.place(order[draft.order.size..at]) and draft.place(block) {
+      if draft.place(order[at..]) { return draft.order }
+      draft.cut_to(at)
+    }
   }
 
   none

@@ -1,6 +1,7 @@
 // Searches for a safe order of blocks, which stays as close to the given one as it can.
 
 import ./draft { Draft, Limits, Tail }
+import ./effort { Effort }
 import ./plan { UnitId }
 
 // Units that go in one run, in this order.
@@ -12,13 +13,22 @@ pub spec fn are_blocks(blocks: [Block], limits: Limits) -> Bool {
 }
 
 // The number of orders grows exponentially, and the marshals need an answer at once. This is enough
-// to try every order of the last ten blocks or so. A search that runs out returns its best so far.
+// to try every order of the last ten blocks or so. A search that runs out of these, or of the
+// call's effort, returns its best so far.
 const max_dead_ends = 20_000
+
+// The effort of remembering a dead end, apart from looking at the blocks that are left.
+const dead_end_steps = 20
 
 // Returns the best order that begins with the draft's. Best means that it has the closing float,
 // then the most units from the first `owed` blocks, and then the most units. Among equals, it's the
 // one that keeps to the given order for longest.
-pub fn best_order(take draft: Draft, blocks: [Block], owed: Size = 0) -> List<UnitId> {
+pub fn best_order(
+  edit effort: Effort,
+  take draft: Draft,
+  blocks: [Block],
+  owed: Size = 0,
+) -> List<UnitId> {
   spec can_start = owed == 0
     and (old draft).order.is_empty()
     and any block in blocks { (old draft).limits.allow(block) }
@@ -28,6 +38,7 @@ pub fn best_order(take draft: Draft, blocks: [Block], owed: Size = 0) -> List<Un
   claim draft.limits.allow(result)
   claim if can_start { not result.is_empty() }
 
+  limit = effort.limit()
   var walk = Walk { draft, blocks, left: List.filled_by(blocks.size, at => at) }
   var best = copy walk.draft.order, best_score = walk.score(owed), from = 0
 
@@ -47,7 +58,9 @@ pub fn best_order(take draft: Draft, blocks: [Block], owed: Size = 0) -> List<Un
 
     score = walk.score(owed)
     if score > best_score { (best, best_score) = (walk.draft.order, score) }
-    if walk.dead_ends.size >= max_dead_ends { return best }
+    effort.spend(dead_end_steps)
+    effort.spend(walk.left.size)
+    if walk.dead_ends.size >= max_dead_ends or effort.has_reached(limit) { return best }
     from = walk.retreat() else return best
   }
 

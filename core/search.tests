@@ -16,7 +16,8 @@ fn best(text: Str, horse_gap: Size = 1, owed: Size = 0) -> List<UnitId> {
   plan = sketch(text, horse_gap)
   gate = Gate(plan)
   limits = Limits.after_calls(gate)
-  best_order(Draft(limits), blocks_of(plan), owed)
+  var effort = Effort()
+  best_order(edit effort, Draft(limits), blocks_of(plan), owed)
 }
 
 test "an order that's safe stays as it is" { expect best("RW BF W C F") == [0, 1, 2, 3, 4, 5, 6] }
