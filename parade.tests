@@ -688,3 +688,25 @@ test "the closing float has the last place, however many units would take it" {
   var parade = thinned(sketch("R ".repeat(30) + "W M"), gone: [30])
   expect parade.march() == [31]
 }
+
+test "a club changes its own order to save another club's unit" {
+  var parade = thinned(sketch("FR WW MF", horse_gap: 2, stand_by: 2), gone: [3])
+  expect parade.march() == [1, 0, 2, 4, 5]
+}
+
+test "a club changes its own order to keep another club together" {
+  var parade = thinned(sketch("F1R FMF1", stand_by: 2), gone: [2])
+  expect parade.march() == [1, 0, 3, 4]
+}
+
+test "a club that has set off changes its own order to save another club's unit" {
+  var parade = lined_up(sketch("WFR WW MF", horse_gap: 2))
+  expect parade.calls() == [0]
+  parade.report(4, :withdrawn)
+  expect parade.march() == [0, 2, 1, 3, 5, 6]
+}
+
+test "a club changes its own order however much of the parade is behind it" {
+  var parade = thinned(sketch("FR WW " + "M ".repeat(30) + "F", horse_gap: 2), gone: [3])
+  expect parade.march() == [1, 0, 2] + List.filled_by(31, at => at + 4)
+}
