@@ -26,25 +26,34 @@ pub fn is_safe(plan: Plan, streets: [List<UnitId>], line: [UnitId], units: [Unit
   every at, id in units { may_follow(plan, streets, line + units[..at], id) }
 }
 
-// Whether some safe order has all of the `needed` blocks, with the help of any of the `spare` ones.
+// Whether some safe order goes on with the units of `first`, and has all of the `needed` blocks, with
+// the help of any of the `spare` ones. A block goes in one run, but in any order of its own.
 pub fn has_order(
   plan: Plan,
   streets: [List<UnitId>],
   line: [UnitId],
   needed: [List<UnitId>],
   spare: [List<UnitId>],
+  first: [UnitId] = [],
 ) -> Bool {
-  var lines: List<List<UnitId>> = [copy line], seen = Set<(List<UnitId>, List<UnitId>)>()
-  while lines.pop() is some(next) {
-    if needed.all(block => next.has(block[0])) { return true }
-    for block in spare + needed {
-      if not is_safe(plan, streets, next, block) { continue }
+  // Each line comes with what's left of the block that it ends in.
+  var lines: List<(List<UnitId>, List<UnitId>)> = [(copy line, copy first)]
+  var seen = Set<(List<UnitId>, List<Kind>, List<UnitId>)>()
+  while lines.pop() is some((next, open)) {
+    if open.is_empty() and needed.all(block => next.has(block[0])) { return true }
+    blocks: List<List<UnitId>> = if open.is_empty() { spare + needed } else { [open] }
+    for block in reverse blocks {
+      for id in reverse block {
+        if not may_follow(plan, streets, next, id) { continue }
 
-      // All that matters for the rest is who has gone, and who went last.
-      longer = next + block
-      key = (longer.sorted(), copy longer.last_items(plan.horse_gap))
-      if not seen.has(key) { lines.push(longer) }
-      seen.add(key)
+        // All that matters for the rest is who has gone, and what went last.
+        longer = next + [id]
+        rest = block.filter(other => other != id)
+        tail = longer.last_items(plan.horse_gap).map(other => plan.units[other].kind)
+        key = (longer.sorted(), tail, copy rest)
+        if not seen.has(key) { lines.push((longer, rest)) }
+        seen.add(key)
+      }
     }
   }
 

@@ -234,15 +234,14 @@ fn World.is_split(self, club: Str, board: Board) -> Bool {
 fn World.may_be_split(self, club: Str, board: Board) -> Bool {
   members = @members(club)
   if members.any(id => @calls.has(id) or @excused.has(id)) { return true }
-  if @is_parked_apart(club) or not is_safe(@plan, [], [], members) { return true }
+  own_streets = @streets.map(street => street.filter(id => members.has(id)))
+  if @is_parked_apart(club) or not has_order(@plan, own_streets, [], [members], []) { return true }
 
   may_be_deadlocked = @streets.any(street => not street.is_sorted())
   can_wait = board.held.any(hold => not @lacks_only_room(hold, board))
   if can_wait and not may_be_deadlocked { return false }
 
-  // Room that another club made by changing its own order may have come too late.
-  others = board.running_order.filter(id => not members.has(id))
-  @runs(others).any(run => not run.is_sorted()) or not @has_room_for(members, others)
+  not @has_room_for(members, board.running_order.filter(id => not members.has(id)))
 }
 
 // Whether another club's vehicle has to leave between two of this club's.
@@ -309,10 +308,7 @@ fn World.could_close(self, order: [UnitId]) -> Bool {
   count = if order.first_items(1).any(id => @is_being_called(id)) { 2 } else { 0 }
   firsts: List<List<UnitId>> = if count == 0 { [[]] } else { copy runs[..count] }
   spare = runs[count..].filter(run => not run.is_empty())
-  firsts.any(first => {
-    is_safe(@plan, @streets, @route + @moving, first)
-      and has_order(@plan, @streets, @route + @moving + first, [[@closing()]], spare)
-  })
+  firsts.any(first => has_order(@plan, @streets, @route + @moving, [[@closing()]], spare, first))
 }
 
 // Whether the units could go with the closing float in some order, if nobody else were there.
@@ -329,7 +325,7 @@ fn World.lacks_only_room(self, hold: Hold, board: Board) -> Bool {
   @first_cause(hold, board)?.reason == :no_safe_place
 }
 
-// Clubs may be moved to make room, but not split or put in another order. The one that's being
+// Clubs may be moved or put in another order to make room, but not split. The one that's being
 // called goes first, and room is kept for the closing float even while it's held.
 fn World.has_room_for(self, block: [UnitId], order: [UnitId], spare: [List<UnitId>] = []) -> Bool {
   closing = @closing()
@@ -338,8 +334,7 @@ fn World.has_room_for(self, block: [UnitId], order: [UnitId], spare: [List<UnitI
 
   var later = copy others[current.size..]
   if not @is_gone(closing) and not block.has(closing) { later.push(closing) }
-  is_safe(@plan, @streets, @route + @moving, current)
-    and has_order(@plan, @streets, @route + @moving + current, @runs(later) + [copy block], spare)
+  has_order(@plan, @streets, @route + @moving, @runs(later) + [copy block], spare, current)
 }
 
 fn World.is_being_called(self, id: UnitId) -> Bool {
