@@ -352,7 +352,7 @@ fn thinned(plan: Plan, gone: [Int]) -> Parade {
 
 test "nobody is sent home while a moving unit may still make room" {
   var parade = thinned(sketch("CW MWMWF", stand_by: 1), gone: [1, 4])
-  expect parade.march() == [0, 3, 5, 2, 6] and parade.board().withdrawn == [1, 4]
+  expect parade.march() == [0, 3, 2, 5, 6] and parade.board().withdrawn == [1, 4]
 }
 
 test "a dead end close behind a band doesn't rule out the same clubs in another order" {
@@ -433,12 +433,20 @@ test "other clubs are moved to keep the closing float's club together" {
 }
 
 test "the closing float's club isn't split while a spacer may still come" {
-  var parade = lined_up(sketch("WWR W W BF", horse_gap: 2))
+  var parade = lined_up(sketch("FFC W W BF", horse_gap: 2))
   for id in [5, 3, 4] { parade.report(id, :missing) }
   parade.report(5, :ready)
   expect parade.march() == [0, 1, 2]
   for id in [3, 4] { parade.report(id, :ready) }
   expect parade.march() == [3, 4, 5, 6]
+}
+
+test "a club changes its own order so that a band doesn't depend on missing spacers" {
+  var parade = lined_up(sketch("WWR W W BF", horse_gap: 2))
+  for id in [3, 4] { parade.report(id, :missing) }
+  expect parade.march() == [2, 0, 1]
+  for id in [3, 4] { parade.report(id, :withdrawn) }
+  expect parade.march() == [5, 6]
 }
 
 test "a club stays whole if the closing float's club is its spacer, and is parked behind it" {
@@ -574,11 +582,19 @@ test "a club is put together again when the float that parted it is moved" {
 }
 
 test "a carriage goes inside its club, even if the one that's parked behind it has no place" {
-  var parade = lined_up(sketch("WMWCWC W M1"))
+  var parade = lined_up(sketch("BMFCFC W M1"))
   parade.report(0, :missing)
   parade.report(6, :withdrawn)
   parade.report(0, :ready)
   expect parade.board().running_order == [0, 1, 2, 3, 4, 7]
+}
+
+test "a club puts its walkers where they give both of its carriages a place" {
+  var parade = lined_up(sketch("WMWCWC W M1"))
+  parade.report(0, :missing)
+  parade.report(6, :withdrawn)
+  parade.report(0, :ready)
+  expect parade.board().running_order == [1, 0, 3, 5, 2, 4, 7]
 }
 
 test "a carriage that stalls gets its place back, with the spacers that are parked behind it" {
@@ -588,17 +604,19 @@ test "a carriage that stalls gets its place back, with the spacers that are park
   expect parade.march() == [1, 2, 3, 4, 5]
 }
 
-test "a club's units that have places are joined, even while another of them is blocked" {
+test "a club that has lost its spacers changes its order, so that others can get out" {
   var parade = thinned(sketch("RWW MM1F2F1 C1RF1", horse_gap: 2), gone: [5])
   parade.report(1, :withdrawn)
-  expect parade.board().running_order == [0, 2, 8, 9]
+  expect parade.board().running_order == [3, 4, 6, 2, 0, 7, 8, 9]
 }
 
 test "a club doesn't wait for a place for its excused band" {
-  var parade = lined_up(sketch("R W BW F"), absent: [1])
+  var parade = lined_up(sketch("R WW BW F", horse_gap: 2), absent: [1])
   expect parade.march() == [0]
-  parade.report(2, :excused)
-  expect parade.march() == [3, 2]
+  parade.report(3, :excused)
+  expect parade.march() == [4]
+  parade.report(1, :ready)
+  expect parade.march() == [1, 2, 3, 5]
 }
 
 test "a club that goes without its excused units isn't bound by the order that they needed" {

@@ -7,11 +7,11 @@ import ./plan { Kind, UnitId, clash }
 // What an order has to keep to.
 pub type Limits {
   pub readonly kinds: [Kind],
-  horse_gap: Size,
+  pub readonly horse_gap: Size,
   // For each vehicle, the one that has to leave its street just before it.
-  ahead: List<UnitId?>,
+  pub readonly ahead: List<UnitId?>,
   // The units that the order follows.
-  called: List<UnitId>,
+  pub readonly called: List<UnitId>,
 }
   claim @kinds.size > 0 and @ahead.size == @kinds.size
   claim every id in @called { id < @kinds.size }
@@ -65,6 +65,16 @@ fn vehicles_ahead(gate: Gate, is_in_the_way: fn(UnitId) -> Bool) -> List<UnitId?
   // The closing float keeps its place whatever is ahead of it, since that has to go first anyway.
   ahead[gate.closing()] = none
   ahead
+}
+
+pub fn Limits.closing(self) -> UnitId { @kinds.size - 1 }
+
+// Whether this vehicle is parked just behind or just ahead of one of the others.
+pub fn Limits.is_queued(self, id: UnitId, others: [UnitId]) -> Bool {
+  proved require id < @kinds.size and @know(others)
+  claim never panics
+
+  others.any(other => @ahead[id] == other or @ahead[other] == id)
 }
 
 // Whether each unit of the order may go behind those before it.

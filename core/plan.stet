@@ -9,6 +9,9 @@ pub table Kind | is_vehicle: Bool | has_horses: Bool | has_band: Bool {
   carriage     | true             | true             | false
 }
 
+// Whether a unit may go beside both horses and bands.
+pub fn Kind.is_spacer(self) -> Bool { not @has_horses and not @has_band }
+
 // A unit's position in the plan, counted from 0.
 pub type UnitId = Size
 

@@ -7,6 +7,7 @@ import ./holds { Reason }
 import ./plan { UnitId, clash }
 import ./roll { Entry }
 import ./search { Block, are_blocks, best_order }
+import ./shuffle
 
 pub data Hold { unit: UnitId, reason: Reason }
 
@@ -111,7 +112,8 @@ fn Repair.lineup(self, edit effort: Effort, previous: [UnitId], take memory: Mem
       else @with_more(edit effort, order, @without_excused(edit effort, blocks))
       else @with_part(edit effort, order, blocks, awaits_news)
       else @restored(order, free, remembered)
-      else if awaits_news { none } else { @with_closing_float(order) }
+      else @with_own_order(order)
+      else if awaits_news { none } else { @with_closing_float(edit effort, order) }
     order = better else break
   }
 
@@ -141,6 +143,25 @@ fn Repair.restored(self, order: [UnitId], free: [UnitId], remembered: [UnitId]) 
   current = free.filter(id => @roll[id].club == @current_club)
   published = current + free.filter(id => @roll[id].club != @current_club)
   if @is_safe(published) and @is_better(published, order) { published } else { none }
+}
+
+// Returns the order with a club back in its published order, if it needn't differ any more.
+fn Repair.with_own_order(self, order: [UnitId]) -> List<UnitId>? {
+  proved require @limits.know(order)
+  claim never panics
+  claim if result is some(found) { @limits.allow(found) }
+
+  var runs = order.chunks_by(id => @roll[id].club).map(run => copy run)
+  for at in 0..runs.size {
+    if runs[at].is_sorted() { continue }
+    published = runs[at].sorted()
+    changed = replace(edit runs[at], published)
+    found = runs.flat_map(run => run)
+    if @is_safe(found) { return found }
+    runs[at] = changed
+  }
+
+  none
 }
 
 fn Repair.is_safe(self, order: [UnitId]) -> Bool {
@@ -191,7 +212,10 @@ fn Repair.mended(self, edit effort: Effort, order: [UnitId]) -> List<UnitId> {
   }
 
   rest_of_current = best_order(edit effort, Draft(@limits), current.map(id => [id]))
-  @searched(edit effort, rest_of_current, others.flat_map(run => @arranged(edit effort, run)))
+  blocks = others.flat_map(run => @arranged(edit effort, run))
+  best = @searched(edit effort, rest_of_current, blocks)
+  if best.size == order.size { return best }
+  shuffle.find(edit effort, @limits, current, blocks) else best
 }
 
 // Returns a better order in which a club that's in pieces is back together, or none if there's no
@@ -252,7 +276,13 @@ fn Repair.joined(self, edit effort: Effort, order: [UnitId], members: [UnitId]) 
     if order[at] == @gate.closing() { return none }
     [block] = @arranged(edit effort, members) else return none
     in_place = order[..at] + block + order[at..].filter(id => not members.has(id))
-    if @is_safe(in_place) { in_place } else { try @inserted(rest, block) }
+    (current, runs) = @runs(rest)
+    if @is_safe(in_place) {
+      in_place
+    } else {
+      @inserted(rest, block)
+        else try shuffle.find_in_place(edit effort, @limits, current, runs, block)
+    }
   }
 
   if @is_better(joined, order) { joined } else { none }
@@ -347,10 +377,12 @@ fn Repair.with_closing_club(
   owed = others + [club + [closing]]
   shuffled =
     @searched(edit effort, current, owed + blocks.filter(block => block != [closing]), owed.size)
-  if Set.of(shuffled).has_all(Set.of(order + club)) { shuffled } else { none }
+  if Set.of(shuffled).has_all(Set.of(order + club)) { return shuffled }
+  shuffle.find(edit effort, @limits, current, owed)
 }
 
-// Returns the order with more of the blocks in it, if moving its clubs makes room for them.
+// Returns the order with more of the blocks in it, if moving its clubs or changing their own
+// orders makes room for them.
 fn Repair.reordered(self, edit effort: Effort, order: [UnitId], blocks: [Block]) -> List<UnitId>? {
   proved require are_blocks(blocks, @limits)
   proved require @limits.allow(order)
@@ -366,7 +398,41 @@ fn Repair.reordered(self, edit effort: Effort, order: [UnitId], blocks: [Block])
     blocks.any(block => block[0] != closing and @roll[block[0]].club == @roll[closing].club)
   others = if is_split { @with_closing_alone(runs) } else { runs }
   shuffled = @searched(edit effort, current, others + blocks, owed: others.size)
-  if shuffled != order { shuffled } else { none }
+  if shuffled != order { return shuffled }
+  @inside_own_club(edit effort, current, others, blocks)
+    else shuffle.find(edit effort, @limits, current, others, extras: blocks)
+}
+
+// Returns an order of the runs in which one of the blocks has joined the rest of its club.
+fn Repair.inside_own_club(
+  self,
+  edit effort: Effort,
+  current: [UnitId],
+  others: [Block],
+  blocks: [Block],
+) -> List<UnitId>? {
+  proved require @limits.know(current)
+    and are_blocks(others, @limits)
+    and are_blocks(blocks, @limits)
+  claim never panics
+  claim if result is some(found) { @limits.allow(found) }
+
+  for block in blocks {
+    club = @roll[block[0]].club
+    var first = copy current, runs = copy others
+    if club == @current_club and not block.has(@gate.closing()) {
+      first = (first + block).sorted()
+    } else {
+      at = runs.find_where(run => @roll[run[0]].club == club) else continue
+      runs[at].extend(block)
+      runs[at].sort()
+    }
+
+    if shuffle.find(edit effort, @limits, first, runs) is some(found) { return found }
+    if effort.is_spent() { break }
+  }
+
+  none
 }
 
 fn Repair.with_closing_alone(self, runs: [Block]) -> List<Block> {
@@ -431,7 +497,7 @@ fn Repair.with_part(
 // Returns the order with the closing float in it, and without the last few units that it has to be
 // kept from. That may be units of a club that has set off, so it's only done when nothing else
 // helps.
-fn Repair.with_closing_float(self, order: [UnitId]) -> List<UnitId>? {
+fn Repair.with_closing_float(self, edit effort: Effort, order: [UnitId]) -> List<UnitId>? {
   proved require @limits.know(order)
   claim never panics
   claim if result is some(found) { @limits.allow(found) }
@@ -439,12 +505,18 @@ fn Repair.with_closing_float(self, order: [UnitId]) -> List<UnitId>? {
   closing = @gate.closing()
   if order.has(closing) or @gate.stages[closing] is not :waiting { return none }
 
+  // A vehicle that's left out would block any spacers behind it, so that's tried last.
+  rivals = order.filter(id => clash(@gate.kinds[id], @gate.kinds[closing])).reversed()
   var rest = copy order, draft = Draft(@limits)
-  while rest.find_last_where(id => clash(@gate.kinds[id], @gate.kinds[closing])) is some(at) {
-    _ = rest.remove(at)
+  for rival in rivals.sorted_by(id => @behind(id).any(other => @gate.kinds[other].is_spacer())) {
+    rest.retain(id => id != rival)
     draft.cut_to(0)
     for id in rest { _ = draft.place([id]) }
-    if draft.place([closing]) { return draft.order }
+    closed = draft.order[..] + [closing]
+    if draft.place([closing]) { return closed }
+    if effort.is_spent() { continue }
+    (current, others) = @runs(closed)
+    if shuffle.find(edit effort, @limits, current, others) is some(found) { return found }
   }
 
   none
@@ -494,15 +566,20 @@ fn Repair.is_ahead_of_other_club(self, id: UnitId) -> Bool {
   proved require id < @roll.size
   claim never panics
 
-  club = @roll[id].club
+  @behind(id).any(other => @roll[other].club != @roll[id].club)
+}
+
+// Returns the vehicles that are behind this unit in its street and are still to be called.
+fn Repair.behind(self, id: UnitId) -> List<UnitId> {
+  claim never panics
+  claim @limits.know(result)
+
   for street in @gate.streets {
     place = street.find(id) else continue
-    return street[place..].any(
-      other => @roll[other].club != club and @gate.stages[other] is :waiting
-    )
+    return street[place + 1..].filter(other => @gate.stages[other] is :waiting)
   }
 
-  false
+  []
 }
 
 // Returns the vehicles that are ahead of this unit in its street and have no place in the order.

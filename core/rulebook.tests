@@ -26,8 +26,8 @@ pub fn is_safe(plan: Plan, streets: [List<UnitId>], line: [UnitId], units: [Unit
   every at, id in units { may_follow(plan, streets, line + units[..at], id) }
 }
 
-// Whether some safe order goes on with the units of `first`, and has all of the `needed` blocks, with
-// the help of any of the `spare` ones. A block goes in one run, but in any order of its own.
+// Whether some safe order goes on with the units of `first`, and has all of the `needed` blocks,
+// with the help of any of the `spare` ones. A block goes in one run, but in any order of its own.
 pub fn has_order(
   plan: Plan,
   streets: [List<UnitId>],

@@ -15,10 +15,10 @@ pub spec fn are_blocks(blocks: [Block], limits: Limits) -> Bool {
 // The number of orders grows exponentially, and the marshals need an answer at once. This is enough
 // to try every order of the last ten blocks or so. A search that runs out of these, or of the
 // call's effort, returns its best so far.
-const max_dead_ends = 20_000
+pub const max_dead_ends = 20_000
 
 // The effort of remembering a dead end, apart from looking at the blocks that are left.
-const dead_end_steps = 20
+pub const dead_end_steps = 20
 
 // Returns the best order that begins with the draft's. Best means that it has the closing float,
 // then the most units from the first `owed` blocks, and then the most units. Among equals, it's the

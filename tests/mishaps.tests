@@ -295,6 +295,13 @@ fn World.has_place(self, id: UnitId, board: Board) -> Bool {
   others =
     @runs(unplaced.filter(other => not club.has(other) and @club(other) != @club(@closing())))
   @has_room_for([id], board.running_order, spare: club.map(mate => [mate]) + others)
+    or @has_room_in_club(id, board.running_order)
+}
+
+// Whether a unit could go somewhere in its own club's run.
+fn World.has_room_in_club(self, id: UnitId, order: [UnitId]) -> Bool {
+  at = order.find_where(other => @club(other) == @club(id)) else return false
+  @has_room_for([], order[..at] + [id] + order[at..])
 }
 
 // Whether the closing float has a place if any of the clubs in the order go without their horses or
@@ -334,7 +341,8 @@ fn World.has_room_for(self, block: [UnitId], order: [UnitId], spare: [List<UnitI
 
   var later = copy others[current.size..]
   if not @is_gone(closing) and not block.has(closing) { later.push(closing) }
-  has_order(@plan, @streets, @route + @moving, @runs(later) + [copy block], spare, current)
+  needed = (@runs(later) + [copy block]).filter(run => not run.is_empty())
+  has_order(@plan, @streets, @route + @moving, needed, spare, current)
 }
 
 fn World.is_being_called(self, id: UnitId) -> Bool {
