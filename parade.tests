@@ -728,3 +728,8 @@ test "a club changes its own order however much of the parade is behind it" {
   var parade = thinned(sketch("FR WW " + "M ".repeat(30) + "F", horse_gap: 2), gone: [3])
   expect parade.march() == [1, 0, 2] + List.filled_by(31, at => at + 4)
 }
+
+test "a spacer is fetched from far ahead" {
+  var parade = thinned(sketch("B W " + "B ".repeat(20) + "W R F", stand_by: 2), gone: [22])
+  expect parade.march() == [0] + List.filled_by(20, at => at + 2) + [1, 23, 24]
+}
