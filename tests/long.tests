@@ -1,0 +1,63 @@
+// Runs random parades that are too long for the search to try every order, and have few spacers.
+
+import random
+import ../core/plan { Kind, Plan, Unit, UnitId }
+import ../core/rulebook { are_too_close, is_safe }
+import ../parade { Parade }
+
+// Horses or bands come in long rows, with no more spacers between them than they need.
+fn tight_plan(edit rng: random.Rng, size: Size) -> Plan {
+  horse_gap = 1 + rng.below(3)
+  club_size = 1 + rng.below(3)
+  var units = List<Unit>(), club = 0, has_horses = rng.below(2) == 0
+  while units.size < size {
+    if rng.below(20) == 0 { has_horses = not has_horses }
+    row = if has_horses {
+      [Kind.riders, :riders, :carriage]
+    } else {
+      [Kind.band, :band, :music_float]
+    }
+
+    var kind = row[rng.below(3)]
+    if units.last_items(horse_gap).any(unit => are_too_close(unit.kind, kind)) {
+      kind = [Kind.walkers, :float][rng.below(2)]
+    }
+
+    if rng.below(club_size) == 0 { club += 1 }
+    units.push(Unit { kind, club: "{club}", street: "{rng.below(3)}" })
+  }
+
+  units.push(Unit { kind: :float, club: "closing", street: "0" })
+  streets: List<Text> = ["0", "1", "2", "spare"]
+  Plan { units, streets, horse_gap, max_moving: 1 + rng.below(3), stand_by: rng.below(4) }
+}
+
+fn ids_of(plan: Plan) -> List<UnitId> { List.filled_by(plan.units.size, id => id) }
+
+test "a club that drops out is replaced by one like it, from anywhere in the order" (seed: u32) {
+  var rng = random.new(seed)
+  var plan = tight_plan(edit rng, 70)
+  lost = rng.choice(plan.units.filter(unit => unit.kind is :walkers | :float))?.club else return
+  if lost == "closing" { return }
+
+  // Both clubs can leave at any time, so that the twin could take the other's place.
+  for edit unit in plan.units {
+    if unit.club == lost { unit.street = "spare" }
+  }
+
+  twin = plan.units.filter(unit => unit.club == lost).map(unit => Unit { ..unit, club: "twin" })
+  plans = ids_of(plan)
+    .filter(at => at == 0 or plan.units[at - 1].club != plan.units[at].club)
+    .map(at => Plan { ..plan, units: plan.units[..at] + twin + plan.units[at..] })
+    .filter(longer => is_safe(longer, [], [], ids_of(longer)))
+
+  plan = rng.choice(plans) else return
+  var parade = Parade(plan)
+  for id, unit in plan.units {
+    if unit.club != lost { continue }
+    parade.report(id, :withdrawn)
+    if unit.kind.is_vehicle { parade.report(id, :cleared) }
+  }
+
+  expect parade.board().held == []
+}
