@@ -17,9 +17,9 @@ pub fn Effort.new() -> Effort { Effort {} }
 pub fn Effort.spend(edit self, steps: Size) { @steps.add_capped(steps) }
 
 // Returns the count at which a search that begins now has to give up. It gets a quarter of what's
-// left, since others may follow.
-pub fn Effort.limit(self) -> Size {
-  @steps.plus_capped(max((search_steps - @steps) / 4, least_share))
+// left, since others may follow, unless it wants less.
+pub fn Effort.limit(self, wanted: Size = search_steps) -> Size {
+  @steps.plus_capped(max(min((search_steps - @steps) / 4, wanted), least_share))
 }
 
 pub fn Effort.has_reached(self, limit: Size) -> Bool { @steps >= limit }

@@ -15,7 +15,7 @@ pub spec fn are_blocks(blocks: [Block], limits: Limits) -> Bool {
 // The number of orders grows exponentially, and the marshals need an answer at once. This is enough
 // to try every order of the last ten blocks or so. A search that runs out of these, or of the
 // call's effort, returns its best so far.
-pub const max_dead_ends = 20_000
+const max_dead_ends = 20_000
 
 // The effort of remembering a dead end, apart from looking at the blocks that are left.
 pub const dead_end_steps = 20

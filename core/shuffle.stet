@@ -4,11 +4,17 @@
 import ./draft { Draft, Limits }
 import ./effort { Effort }
 import ./plan { UnitId }
-import ./search { Block, are_blocks, dead_end_steps, max_dead_ends }
-import ./ways { Ends, Wait, Way, all_ways, shorter }
+import ./search { Block, are_blocks, dead_end_steps }
+import ./ways { Ends, Wait, Way, all_ways, given_way, shorter }
+
+// About as much work as the other search does before it gives up.
+const full_search_steps = 600_000
+
+// The effort of making a run.
+const run_steps = 20
 
 // Returns a safe order that begins with the units of `first`, and has all of the `blocks`. If there
-// are `extras`, it has at least one of them too.
+// are `extras`, it has at least one of them too. It's as close to the given order as was found.
 pub fn find(
   edit effort: Effort,
   limits: Limits,
@@ -20,9 +26,14 @@ pub fn find(
   claim never panics
   claim if result is some(found) { limits.allow(found) }
 
-  shuffle = Shuffle(edit effort, limits, first, blocks, extras)
-  line = shuffle.nearby(edit effort) else try shuffle.searched(edit effort)
-  shuffle.units(line)
+  may_move = not effort.is_spent()
+  var shuffle = Shuffle(edit effort, limits, first, blocks, extras)
+  if shuffle.nearby(edit effort, may_move) is some(line) { return shuffle.units(line) }
+  if shuffle.add_ways(edit effort) and shuffle.nearby(edit effort, may_move) is some(line) {
+    return shuffle.units(line)
+  }
+
+  shuffle.units(try shuffle.far(edit effort))
 }
 
 // Does the same for one extra block, without moving any of the others.
@@ -37,18 +48,23 @@ pub fn find_in_place(
   claim never panics
   claim if result is some(found) { limits.allow(found) }
 
-  shuffle = Shuffle(edit effort, limits, first, blocks, [extra])
-  shuffle.units(try shuffle.nearby(edit effort))
+  var shuffle = Shuffle(edit effort, limits, first, blocks, [extra])
+  _ = shuffle.add_ways(edit effort)
+  shuffle.units(try shuffle.nearby(edit effort, may_move: false))
 }
 
 // A block, with the orders that it may go in.
 data Run {
+  units: Block,
   ways: List<Way>,
+  // Whether it's parked behind a vehicle that can't go before it. Then it has no ways.
+  is_stuck: Bool,
   // The runs that have a vehicle just ahead of one of its own.
   follows: List<Size>,
-  // Its first unit, which says where it was published.
-  leader: UnitId,
   has_closing: Bool,
+  // What it uses up if it goes when it isn't needed. A run of spacers costs the most, and one that
+  // doesn't let a vehicle out even more.
+  cost: (Bool, Bool, Size),
 }
 
 // Returns the wait behind the run if it goes in the best of its ways, or none if it can't go yet.
@@ -60,9 +76,11 @@ fn Run.follow(self, wait: Wait) -> Wait? {
 
 // A line is a list of runs, by their positions in `runs`. Run 0 goes before every line, and isn't
 // listed in it. The runs from `needed` on are the extras.
-type Shuffle { limits: read Limits, runs: List<Run>, needed: Size }
+type Shuffle { limits: read Limits, runs: List<Run>, needed: Size, start: Wait }
   claim 1 <= @needed <= @runs.size
-  claim every run in @runs { are_below(run.follows, @runs.size) }
+  claim every run in @runs {
+    are_below(run.follows, @runs.size) and @limits.know(run.units)
+  }
 
 spec fn are_below(line: [Size], count: Size) -> Bool {
   every at in line { at < count }
@@ -81,27 +99,36 @@ fn Shuffle.new(
 
   all: List<Block> = [copy first] + blocks + extras
   var run_of = List<Size?>.filled(limits.kinds.size, none)
+  var is_ahead = List.filled(limits.kinds.size, false)
   for at, block in all {
-    for id in block { run_of[id] = at }
+    effort.spend(run_steps)
+    for id in block {
+      run_of[id] = at
+      if limits.ahead[id] is some(vehicle) { is_ahead[vehicle] = true }
+    }
   }
 
-  effort.spend(limits.kinds.size)
   var runs = List<Run>()
   for at, block in all {
     ahead = block.filter_map(id => limits.ahead[id]).map(vehicle => run_of[vehicle])
     is_stuck = ahead.has(none) or (at == 0 and ahead.any(other => other != 0))
+    spacers = block.count(id => limits.kinds[id].is_spacer())
     runs.push(Run {
-      ways: if is_stuck { [] } else { all_ways(edit effort, limits, block) },
+      units: block,
+      ways: if is_stuck { [] } else { given_way(limits, block) },
+      is_stuck,
       follows: ahead.filter_map(other => other).filter(other => other != at and other != 0),
-      leader: block.first() else 0,
       has_closing: block.has(limits.closing()),
+      cost: (
+        spacers == block.size,
+        spacers == block.size and not block.any(id => is_ahead[id]),
+        spacers,
+      ),
     })
   }
 
-  Shuffle { limits, runs, needed: blocks.size + 1 }
+  Shuffle { limits, runs, needed: blocks.size + 1, start: Ends.of(limits, limits.called).leaves }
 }
-
-fn Shuffle.wait_at_start(self) -> Wait { Ends.of(@limits, @limits.called).leaves }
 
 fn range(from: Size, to: Size) -> List<Size> {
   claim result.size == max(to - from, 0)
@@ -110,82 +137,210 @@ fn range(from: Size, to: Size) -> List<Size> {
   List.filled_by(max(to - from, 0), at => from + at)
 }
 
-// Returns the needed runs as they were given, with one of the extras if there are any.
-fn Shuffle.nearby(self, edit effort: Effort) -> List<Size>? {
+// Lets each run go in any order of its own. Returns false if that's no other than it had.
+fn Shuffle.add_ways(edit self, edit effort: Effort) -> Bool {
   claim never panics
 
-  line = range(1, @needed)
-  if @needed == @runs.size {
-    return if @can_go(edit effort, line, none) { line } else { none }
+  var has_more = false
+  for at in 0..@runs.size {
+    if @runs[at].is_stuck { continue }
+    ways = all_ways(edit effort, @limits, @runs[at].units)
+    if ways.size > @runs[at].ways.size { has_more = true }
+    @runs[at].ways = ways
   }
 
-  for extra in @needed..@runs.size {
-    if not @can_go(edit effort, line, extra) { continue }
-    home = line.find_where(at => @runs[at].leader > @runs[extra].leader) else line.size
-    for place in range(home, line.size + 1) + range(0, home).reversed() {
-      longer = line[..place] + [extra] + line[place..]
-      if @can_go(edit effort, longer, none) { return longer }
+  has_more
+}
+
+// Returns the extras that are worth trying alone, which is one of each sort, or just none if no
+// extra is wanted.
+fn Shuffle.choices(self) -> List<Size?> {
+  claim never panics
+  claim every choice in result { (choice else 0) < @runs.size }
+
+  if @needed == @runs.size { return [none] }
+  var choices = List<Size?>(), sorts = Set<(List<Ends>, List<Size>, Bool)>()
+  for at in @needed..@runs.size {
+    run = @runs[at]
+    if run.ways.is_empty() or run.follows.any(other => other >= @needed) { continue }
+    sort = (run.ways.map(way => way.ends), copy run.follows, run.has_closing)
+    if not sorts.has(sort) { choices.push(at) }
+    sorts.add(sort)
+  }
+
+  choices
+}
+
+// Returns a line in which at most one run has been moved. This tries every such line, however long
+// that takes, unless the call's effort was spent before it began.
+fn Shuffle.nearby(self, edit effort: Effort, may_move: Bool) -> List<Size>? {
+  claim never panics
+  claim if result is some(line) { are_below(line, @runs.size) }
+
+  given = range(1, @needed)
+  for extra in @choices() {
+    if @can_go(edit effort, given, extra, none) {
+      return @with_run(edit effort, given, extra, none)
+    }
+
+    if not may_move { continue }
+
+    // Those at the back are tried first, since those at the front are standing by.
+    for place, moved in reverse given {
+      rest = given[..place] + given[place + 1..]
+      if not @can_go(edit effort, rest, extra, moved) { continue }
+      return @with_run(edit effort, try @with_run(edit effort, rest, extra, moved), moved, none)
     }
   }
 
   none
 }
 
-// Whether the line can go as it is, with the `loose` run somewhere in it.
-fn Shuffle.can_go(self, edit effort: Effort, line: [Size], loose: Size?) -> Bool {
+// Returns the line with the run in it, if there is one, and still room for the `loose` one. It goes
+// at its published place if it can, or else later, or else earlier.
+fn Shuffle.with_run(
+  self,
+  edit effort: Effort,
+  line: [Size],
+  run: Size?,
+  loose: Size?,
+) -> List<Size>? {
+  proved require are_below(line, @runs.size)
+    and (run else 0) < @runs.size
+    and (loose else 0) < @runs.size
+  claim never panics
+  claim if result is some(longer) { are_below(longer, @runs.size) }
+
+  added = run else return copy line
+  home = line.find_where(at => @runs[at].units > @runs[added].units) else line.size
+  for place in range(home, line.size) + [line.size] + range(0, home).reversed() {
+    longer = line[..place] + [added] + line[place..]
+    if @can_go(edit effort, longer, loose, none) { return longer }
+  }
+
+  none
+}
+
+// A set of loose runs has a bit for each of the two. No set has the third bit.
+const both: u8 = 3
+const not_yet: u8 = 4
+
+// Whether the line can go as it is, with up to two loose runs anywhere in it. It goes along the
+// line once, and keeps the shortest wait for each set of loose runs that may have gone by then.
+fn Shuffle.can_go(self, edit effort: Effort, line: [Size], one: Size?, other: Size?) -> Bool {
+  proved require are_below(line, @runs.size)
+    and (one else 0) < @runs.size
+    and (other else 0) < @runs.size
   claim never panics
 
-  effort.spend(line.size)
-  var is_gone = List.filled(@runs.size, false)
+  // For each run, the loose ones that it takes for it to have gone.
+  var gone_with = List<u8>.filled(@runs.size, not_yet), first_set = both
+  loose = [(u8(1), one), (u8(2), other)]
+  for (bit, run) in loose {
+    at = run else continue
+    gone_with[at] = bit
+    first_set &= ~bit
+  }
 
-  // The wait so far, while the loose run is still to go and once it has gone.
-  var before = @runs[0].follow(@wait_at_start()), after: Wait? = none
-  if loose is none { swap(edit before, edit after) }
+  var waits: [Wait?; 4] = [none; 4]
+  waits[first_set] = @runs[0].follow(@start)
   for place in 0..=line.size {
-    if loose is some(at) and before is some(wait) {
-      run = @runs[at]
-      if run.follows.all(other => is_gone[other]) and (place == line.size or not run.has_closing) {
-        after = shorter(after, run.follow(wait))
+    effort.spend(waits.size)
+    for set in 0..both {
+      wait = waits[set] else continue
+      for (bit, run) in loose {
+        at = run else continue
+        is_last = place == line.size and (set | bit) == both
+        if (set & bit) == 0 and @runs[at].is_free(gone_with, set, is_last) {
+          waits[set | bit] = shorter(waits[set | bit], @runs[at].follow(wait))
+        }
       }
     }
 
     at = line.get(place) else break
-    run = @runs[at]
-    if run.has_closing and place < line.size - 1 { return false }
-    if not run.follows.all(other => is_gone[other] or other == loose) { return false }
-    if run.has_closing or run.follows.any(other => other == loose) { before = none }
-    if before is some(wait) { before = run.follow(wait) }
-    if after is some(wait) { after = run.follow(wait) }
-    is_gone[at] = true
+    for set in 0..=both {
+      wait = waits[set] else continue
+      is_last = place == line.size - 1 and set == both
+      waits[set] = if @runs[at].is_free(gone_with, set, is_last) {
+        @runs[at].follow(wait)
+      } else {
+        none
+      }
+    }
+
+    if waits.all(wait => wait is none) { return false }
+    gone_with[at] = 0
   }
 
-  after is not none
+  waits[both] is not none
+}
+
+// Whether the run can get out of its streets, and doesn't bring the closing float too soon.
+fn Run.is_free(self, gone_with: [u8], set: u8, is_last: Bool) -> Bool {
+  proved require are_below(@follows, gone_with.size)
+  claim never panics
+
+  (is_last or not @has_closing) and @follows.all(at => (gone_with[at] & ~set) == 0)
+}
+
+// Returns a line in which any of the runs may have been moved, unless it has to give up.
+fn Shuffle.far(self, edit effort: Effort) -> List<Size>? {
+  claim never panics
+  claim if result is some(line) { are_below(line, @runs.size) }
+
+  limit = effort.limit(full_search_steps)
+  spare = max(@runs.size - @needed - 1, 0)
+  if @searched(edit effort, range(1, @runs.size), spare, limit) is some(line) { return line }
+  if not effort.has_reached(limit) { return none }
+
+  // That search only gets to change the last ten runs or so. So try saving the spacers for where
+  // they're needed, over a longer and longer end of the line.
+  for extra in @choices() {
+    given = range(1, @needed) + [extra].filter_map(at => at)
+    var kept = given.size
+    while kept > 0 and not effort.is_spent() {
+      kept = max(kept - max(given.size - kept, 16), 0)
+      thrifty = given[..kept] + given[kept..].sorted_by(at => @runs[at].cost)
+      if @searched(edit effort, thrifty, 0, effort.limit(0)) is some(line) { return line }
+    }
+  }
+
+  none
 }
 
 // A run that the search has placed: where it was among those that were left, and the wait before
 // it.
 data Step { run: Size, at: Size, wait: Wait }
 
-// Tries every line, beginning with the closest to the given one, until it has to give up.
-fn Shuffle.searched(self, edit effort: Effort) -> List<Size>? {
+// Tries every line that leaves out no more than `spare` extras, beginning with the closest to the
+// given one, until the effort reaches the limit.
+fn Shuffle.searched(
+  self,
+  edit effort: Effort,
+  given: [Size],
+  spare: Size,
+  limit: Size,
+) -> List<Size>? {
+  proved require are_below(given, @runs.size)
   claim never panics
+  claim if result is some(line) { are_below(line, @runs.size) }
 
-  limit = effort.limit()
-  var wait = try @runs[0].follow(@wait_at_start())
-  var left = range(1, @runs.size), path = List<Step>(), from = 0
+  var wait = try @runs[0].follow(@start)
+  var left = copy given, path = List<Step>(), from = 0
   var dead_ends = Set<(List<Size>, Wait)>()
-  while not @is_enough(left) {
-    if @next(left, from, wait) is some((at, later)) {
+  while not @may_leave_out(left, spare) {
+    if @next(left, from, wait, spare) is some((at, later)) {
+      effort.spend(at)
       path.push(Step { run: left.remove(at), at, wait })
       (wait, from) = (later, 0)
       if dead_ends.is_empty() or not dead_ends.has((copy left, wait)) { continue }
     } else {
-      effort.spend(dead_end_steps)
       dead_ends.add((copy left, wait))
     }
 
+    effort.spend(dead_end_steps)
     effort.spend(left.size)
-    if dead_ends.size >= max_dead_ends or effort.has_reached(limit) { return none }
+    if effort.has_reached(limit) { return none }
     step = try path.pop()
     left.insert(step.at, step.run)
     (wait, from) = (step.wait, step.at + 1)
@@ -194,20 +349,23 @@ fn Shuffle.searched(self, edit effort: Effort) -> List<Size>? {
   path.map(step => step.run)
 }
 
-// Whether a line may end without these runs.
-fn Shuffle.is_enough(self, left: [Size]) -> Bool {
-  left.all(at => at >= @needed) and (left.is_empty() or left.size < @runs.size - @needed)
+fn Shuffle.may_leave_out(self, left: [Size], spare: Size) -> Bool {
+  left.size <= spare and left.all(at => at >= @needed)
 }
 
 // Returns the place of the first run in `left[from..]` that can go next, and the wait behind it.
-fn Shuffle.next(self, left: [Size], from: Size, wait: Wait) -> (Size, Wait)? {
+fn Shuffle.next(self, left: [Size], from: Int, wait: Wait, spare: Size) -> (Size, Wait)? {
+  proved require are_below(left, @runs.size) and from >= 0
   claim never panics
+  claim if result is some((at, _)) { at < left.size }
 
   for at in from..left.size {
     run = @runs[left[at]]
     later = run.follow(wait) else continue
     if run.follows.any(other => left.has(other)) { continue }
-    if not run.has_closing or @is_enough(left[..at] + left[at + 1..]) { return (at, later) }
+    if not run.has_closing or @may_leave_out(left[..at] + left[at + 1..], spare) {
+      return (at, later)
+    }
   }
 
   none
@@ -220,7 +378,7 @@ fn Shuffle.units(self, line: [Size]) -> List<UnitId>? {
   claim if result is some(found) { @limits.allow(found) }
 
   all = [0] + line
-  var order = List<UnitId>(), wait = @wait_at_start()
+  var order = List<UnitId>(), wait = @start
   for place, at in all {
     ways = @runs[at].ways
     way = try ways.first_where(way => {
