@@ -143,7 +143,7 @@ export fn Parade.new(plan: Plan) -> Parade fails PlanError {
     roll: roll.of_plan(plan),
     street_names: plan.streets,
     stand_by: plan.stand_by,
-    lineup: Lineup { order, held: [], awaits_news: false },
+    lineup: Lineup { order, held: [], awaits_news: false, full: order },
   }
 }
 

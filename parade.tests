@@ -733,3 +733,11 @@ test "a spacer is fetched from far ahead" {
   var parade = thinned(sketch("B W " + "B ".repeat(20) + "W R F", stand_by: 2), gone: [22])
   expect parade.march() == [0] + List.filled_by(20, at => at + 2) + [1, 23, 24]
 }
+
+test "a spacer from far behind is fetched once the wreck in its way is gone" {
+  var parade = lined_up(
+    sketch("M0 M2 F0 F2 " + "R ".repeat(20) + "F0 " + "C0 R ".repeat(20) + "F1", horse_gap: 2)
+  )
+  for news in [News.withdrawn, :cleared] { parade.report(2, news) }
+  expect parade.board().held == []
+}

@@ -1,5 +1,7 @@
 // Repairs the running order. This only proposes, and the gate decides whether a call is safe.
 
+part room
+
 import ./draft { Draft, Limits }
 import ./effort { Effort }
 import ./gate { Gate }
@@ -20,6 +22,8 @@ pub data Lineup {
   held: List<Hold>,
   // Whether anyone is held until the marshals have more news.
   awaits_news: Bool,
+  // The order that there would be if all the held units came.
+  full: List<UnitId>,
   // What to go back to when a mishap is over.
   memory: Memory = Memory {},
 }
@@ -60,8 +64,7 @@ pub fn Lineup.repair(
   current_club = latest.map(id => roll[id].club)
   limits = Limits.after_calls(gate)
   memory = replace(edit @memory, Memory {})
-  self =
-    Repair { gate, roll, limits, current_club, standing_by }.lineup(edit effort, @order, memory)
+  self = Repair { gate, roll, limits, current_club, standing_by }.lineup(edit effort, self, memory)
 }
 
 type Repair {
@@ -77,7 +80,7 @@ type Repair {
 
 // Returns a lineup that's as close to the previous order as the news allows. A unit that hasn't
 // reported yet keeps its place, since most aren't due for hours.
-fn Repair.lineup(self, edit effort: Effort, previous: [UnitId], take memory: Memory) -> Lineup {
+fn Repair.lineup(self, edit effort: Effort, previous: Lineup, take memory: Memory) -> Lineup {
   proved require every _, order in memory.orders { @limits.know(order) }
   claim never panics
   claim result.accounts_for(@gate)
@@ -88,13 +91,62 @@ fn Repair.lineup(self, edit effort: Effort, previous: [UnitId], take memory: Mem
 
   if memory.waiting != waiting { memory = Memory { waiting } }
   held = waiting.filter(id => holds.has(id))
-  remembered = memory.orders.get(held) else []
 
   // Room is kept for the closing float even while it's held.
+  free = waiting.filter(id => not holds.has(id) or id == @gate.closing())
+  var earlier: List<List<UnitId>> = [memory.orders.get(held) else []]
+  of_all = only(previous.full, free)
+  if not awaits_news or @is_complete(of_all, free) { earlier.push(of_all) }
+  order = @improved(edit effort, previous.order, free, awaits_news, earlier)
+
+  var full = copy order
+  if awaits_news {
+    gate = with_streets_clear(@gate)
+    all_came = Repair { ..self, gate, limits: Limits.after_calls(gate) }
+    full = all_came.full_order(edit effort, order, previous.full)
+  }
+
+  lineup = @listed(order, holds)
+  memory.orders[held] = order
+  Lineup { ..lineup, full, memory }
+}
+
+// Returns those of the line's units that are among the others, in the line's order.
+fn only(line: [UnitId], units: [UnitId]) -> List<UnitId> {
+  claim every id in result { units.has(id) }
+  claim never panics
+
+  set = Set.of(units)
+  line.filter(id => set.has(id))
+}
+
+// Whether the order has all of the units, with no club in pieces.
+fn Repair.is_complete(self, order: [UnitId], units: [UnitId]) -> Bool {
+  proved require @limits.know(order)
+  claim never panics
+
+  clubs = @club_starts(order).map(id => @roll[id].club)
+  order.size == units.size
+    and Set.of(clubs).size == clubs.size
+    and not clubs.any(club => club == @current_club)
+}
+
+// Returns an order of as many of the `free` units as there's room for, which is as close to the
+// previous one as it can be. It may go back to one of the `earlier` ones.
+fn Repair.improved(
+  self,
+  edit effort: Effort,
+  previous: [UnitId],
+  free: [UnitId],
+  awaits_news: Bool,
+  earlier: [List<UnitId>] = [],
+) -> List<UnitId> {
+  proved require @limits.know(free) and every order in earlier { @limits.know(order) }
+  claim never panics
+  claim @limits.allow(result)
+
   closing = @gate.closing()
-  free = waiting.filter(id => not holds.has(id) or id == closing)
-  free_set = Set.of(free)
-  var order = @mended(edit effort, previous.filter(id => free_set.has(id)))
+  var order = @mended(edit effort, only(previous, free))
   if free.has(closing) and not order.has(closing) and @inserted(order, [closing]) is some(closed) {
     order = closed
   }
@@ -111,15 +163,14 @@ fn Repair.lineup(self, edit effort: Effort, previous: [UnitId], take memory: Mem
     better = @with_more(edit effort, order, blocks)
       else @with_more(edit effort, order, @without_excused(edit effort, blocks))
       else @with_part(edit effort, order, blocks, awaits_news)
-      else @restored(order, free, remembered)
+      else @restored(order, free, earlier)
+      else @afresh(edit effort, order, free)
       else @with_own_order(order)
       else if awaits_news { none } else { @with_closing_float(edit effort, order) }
-    order = better else break
+    order = better else return order
   }
 
-  lineup = @listed(order, holds)
-  memory.orders[held] = order
-  Lineup { ..lineup, memory }
+  @restored(order, free, earlier) else order
 }
 
 // Whether the parade has enough to go on with, so that a later repair can improve this order.
@@ -131,18 +182,46 @@ fn Repair.can_wait(self, order: [UnitId]) -> Bool {
   not @gate.moving.is_empty() or order.any(id => @roll[id].club != @roll[@gate.closing()].club)
 }
 
-// Returns the order that these units last had, or else their published one, if that's safe and
+// Returns an earlier order of these units, or else their published one, if that's safe and
 // better. A mishap that's over may have left changes that no other step undoes.
-fn Repair.restored(self, order: [UnitId], free: [UnitId], remembered: [UnitId]) -> List<UnitId>? {
-  proved require @limits.know(order) and @limits.know(free) and @limits.know(remembered)
+fn Repair.restored(
+  self,
+  order: [UnitId],
+  free: [UnitId],
+  earlier: [List<UnitId>],
+) -> List<UnitId>? {
+  proved require @limits.know(order) and @limits.know(free)
+  proved require every other in earlier { @limits.know(other) }
   claim never panics
   claim if result is some(found) { @limits.allow(found) }
 
-  if @is_safe(remembered) and @is_better(remembered, order) { return remembered }
+  for other in earlier {
+    if @is_safe(other) and @is_better(other, order) { return other }
+  }
 
-  current = free.filter(id => @roll[id].club == @current_club)
-  published = current + free.filter(id => @roll[id].club != @current_club)
+  published = @current_first(free)
   if @is_safe(published) and @is_better(published, order) { published } else { none }
+}
+
+// Returns an order of all the units that begins afresh from the published one, if there is one.
+fn Repair.afresh(self, edit effort: Effort, order: [UnitId], free: [UnitId]) -> List<UnitId>? {
+  proved require @limits.know(free)
+  claim never panics
+  claim if result is some(found) { @limits.allow(found) }
+
+  if order.size >= free.size { return none }
+  (current, others) = @runs(@current_first(free))
+  shuffle.find(edit effort, @limits, current, others)
+}
+
+// Puts the club that's being called before the others.
+fn Repair.current_first(self, units: [UnitId]) -> List<UnitId> {
+  proved require @limits.know(units)
+  claim never panics
+  claim @limits.know(result)
+
+  units.filter(id => @roll[id].club == @current_club)
+    + units.filter(id => @roll[id].club != @current_club)
 }
 
 // Returns the order with a club back in its published order, if it needn't differ any more.
@@ -193,7 +272,12 @@ fn Repair.listed(self, order: [UnitId], holds: Map<UnitId, Reason>) -> Lineup {
     .filter(id => not placed.has(id))
     .map(id => Hold { unit: id, reason: holds.get(id) else @why_left_out(order, id) })
 
-  Lineup { order: order.filter(id => placed.has(id)), held, awaits_news: not holds.is_empty() }
+  Lineup {
+    order: order.filter(id => placed.has(id)),
+    held,
+    awaits_news: not holds.is_empty(),
+    full: [],
+  }
 }
 
 // Makes an order safe again after units have dropped out of it. That may leave more of them out.
