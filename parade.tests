@@ -741,3 +741,26 @@ test "a spacer from far behind is fetched once the wreck in its way is gone" {
   for news in [News.withdrawn, :cleared] { parade.report(2, news) }
   expect parade.board().held == []
 }
+
+test "spacers are kept for a music float that's stuck behind a latecomer" {
+  var parade = lined_up(sketch("F M W W R F1", horse_gap: 2, stand_by: 2), absent: [0])
+  expect parade.march() == [2, 4, 3]
+  parade.report(0, :ready)
+  expect parade.march() == [0, 1, 5]
+}
+
+test "nobody is called while the only spacer is kept for latecomers" {
+  var parade = lined_up(sketch("R W B F", stand_by: 2), absent: [0, 2])
+  expect parade.march() == []
+  parade.report(2, :ready)
+  expect parade.march() == [2, 1]
+  parade.report(0, :ready)
+  expect parade.march() == [0, 3]
+}
+
+test "no room is kept for a unit that's excused or withdrawn" {
+  var parade = lined_up(sketch("R W B F", stand_by: 2), absent: [0, 2])
+  expect parade.calls() == []
+  parade.report(0, each(News.excused, News.withdrawn))
+  expect parade.calls() == [1]
+}
