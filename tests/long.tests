@@ -61,3 +61,29 @@ test "a club that drops out is replaced by one like it, from anywhere in the ord
 
   expect parade.board().held == []
 }
+
+test "lateness alone sends nobody home, however few spacers there are" (seed: u32) {
+  var rng = random.new(seed)
+  plan = tight_plan(edit rng, 40)
+  var parade = Parade(plan), late = List<UnitId>()
+  odds = 2 + rng.below(12)
+  for id in ids_of(plan) {
+    if rng.below(odds) == 0 { late.push(id) } else { parade.report(id, :ready) }
+  }
+
+  rng.shuffle(edit late)
+  loop {
+    expect parade.advise().withdrawn == []
+    moving = parade.board().moving
+    if moving.first() is some(id) and (late.is_empty() or rng.below(8) > 0) {
+      parade.report(id, :past_start)
+    } else {
+      parade.report(late.pop() else break, :ready)
+    }
+  }
+
+  route = parade.board().started
+  expect route.sorted() == ids_of(plan)
+  expect route.chunks_by(id => plan.units[id].club).size
+    == plan.units.chunks_by(unit => unit.club).size
+}

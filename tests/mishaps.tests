@@ -479,13 +479,15 @@ test "with a gap, a club that has no horses or band stays together" (seed: u32) 
   }
 }
 
-test "with no gap, clubs stay together and everybody goes, however late they are" (seed: u32) {
+test "clubs stay together and everybody goes, however late they are" (seed: u32) {
   var rng = random.new(seed)
-  world = run_late(edit rng, 0)
-  expect world.withdrawn.is_empty()
-  var clubs = world.route.map(id => world.plan.units[id].club)
-  clubs.dedup()
-  expect clubs.size == Set.of(clubs).size
+  for horse_gap in 0..4 {
+    world = run_late(edit rng, horse_gap)
+    expect world.withdrawn.is_empty()
+    var clubs = world.route.map(id => world.plan.units[id].club)
+    clubs.dedup()
+    expect clubs.size == Set.of(clubs).size
+  }
 }
 
 test "if everybody is on time, the order is the published one" (seed: u32) {

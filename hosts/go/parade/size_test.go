@@ -11,6 +11,8 @@ import (
 
 var size = flag.Int("units", 300, "the size of the large parades, by default about that of Rose Monday")
 
+var lateParades = flag.Int64("late", 20, "how many parades to run in which everybody comes in the end")
+
 func tooClose(a, b Unit) bool {
 	horses := func(unit Unit) bool { return unit.Kind == Riders || unit.Kind == Carriage }
 	band := func(unit Unit) bool { return unit.Kind == Band || unit.Kind == MusicFloat }
@@ -101,6 +103,39 @@ func TestLargeParades(t *testing.T) {
 			hasGone[club] = true
 		}
 		t.Logf("seed %d: %d withdrawn, slowest %v", seed, len(board.Withdrawn), slowest)
+	}
+}
+
+// One unit in ten is a little late, and everybody comes.
+func TestLatenessSendsNobodyHome(t *testing.T) {
+	for seed := range *lateParades {
+		rng := rand.New(rand.NewSource(seed))
+		p := must(New(largePlan(rng)))
+		defer p.Close()
+
+		arrivals := map[int][]UnitID{}
+		for id := range UnitID(*size) {
+			if rng.Intn(10) > 0 {
+				report(t, p, Ready, id)
+			} else {
+				at := int(id) + rng.Intn(30)
+				arrivals[at] = append(arrivals[at], id)
+			}
+		}
+		for tick := range 3 * *size {
+			for _, id := range arrivals[tick] {
+				report(t, p, Ready, id)
+				must(p.Advise())
+			}
+			must(p.Advise())
+			if moving := must(p.Board()).Moving; len(moving) > 0 {
+				report(t, p, PastStart, moving[0])
+			}
+		}
+
+		if board := must(p.Board()); len(board.Started) != *size {
+			t.Errorf("seed %d: %v withdrawn, and %+v held", seed, board.Withdrawn, board.Held)
+		}
 	}
 }
 
