@@ -137,13 +137,12 @@ export fn Parade.new(plan: Plan) -> Parade fails PlanError {
   }
 
   plan.check()
-  order = List<UnitId>.filled_by(plan.units.size, id => id)
   Parade {
     gate: Gate(plan),
     roll: roll.of_plan(plan),
     street_names: plan.streets,
     stand_by: plan.stand_by,
-    lineup: Lineup { order, held: [], awaits_news: false, full: order },
+    lineup: Lineup.published(plan.units.size),
   }
 }
 
@@ -381,6 +380,7 @@ export fn Parade.advise(edit self) -> Advice {
         and not withdrawn[..at].has(id)
     }
 
+    @lineup.announce()
     due = @due()
     stranded = @stranded()
 

@@ -162,6 +162,7 @@ test "others are moved to make room for a latecomer" {
 
 test "a latecomer doesn't take the place of a unit that was on time" {
   var parade = lined_up(sketch("BB W W R F"), absent: [0, 1])
+  for id in [0, 1] { parade.report(id, :excused) }
   parade.report(3, :withdrawn)
   expect parade.calls() == [2]
   for id in [0, 1] { parade.report(id, :ready) }
@@ -752,6 +753,7 @@ test "spacers are kept for a music float that's stuck behind a latecomer" {
 test "nobody is called while the only spacer is kept for latecomers" {
   var parade = lined_up(sketch("R W B F", stand_by: 2), absent: [0, 2])
   expect parade.march() == []
+  expect parade.board().held[1] == Hold { unit: 1, reason: :kept_for(0) }
   parade.report(2, :ready)
   expect parade.march() == [2, 1]
   parade.report(0, :ready)
@@ -763,4 +765,67 @@ test "no room is kept for a unit that's excused or withdrawn" {
   expect parade.calls() == []
   parade.report(0, each(News.excused, News.withdrawn))
   expect parade.calls() == [1]
+}
+
+test "a club changes its own order to keep room for a latecomer" {
+  var parade = lined_up(sketch("B W WR F"), absent: [0])
+  parade.report(1, :withdrawn)
+  expect parade.march() == [3, 2]
+  parade.report(0, :ready)
+  expect parade.march() == [0, 4]
+}
+
+test "a club that has set off goes on, even at the cost of a held unit's place" {
+  var parade = lined_up(sketch("WBW R F"))
+  expect parade.march(1) == [0]
+  parade.report(1, :missing)
+  expect parade.march() == [2, 3]
+}
+
+test "the board names the latecomer that would lose its place" {
+  var parade = lined_up(sketch("R R W B F"), absent: [1, 3])
+  expect parade.march() == [0]
+  expect parade.board().held[1] == Hold { unit: 2, reason: :kept_for(1) }
+}
+
+test "room is kept for a music float that's behind a wreck" {
+  var parade = lined_up(sketch("F M W R F1"))
+  parade.report(0, :withdrawn)
+  expect parade.march() == [3, 2]
+  parade.report(0, :cleared)
+  expect parade.march() == [1, 4]
+}
+
+test "a club that was kept back has its turn again if the mishap is over before any advice" {
+  var parade = lined_up(sketch("R W B F", stand_by: 2))
+  parade.report(0, :missing)
+  expect parade.board().running_order == [2, 1, 3]
+  parade.report(0, :ready)
+  expect parade.march() == [0, 1, 2, 3]
+}
+
+test "a club that has been told to stand by out of turn keeps that turn" {
+  var parade = lined_up(sketch("W R W B F", stand_by: 1), absent: [1])
+  expect parade.calls() == [0]
+  parade.report(1, :missing)
+  expect parade.advise().stand_by == [3]
+  parade.report(1, :ready)
+  expect parade.march() == [0, 3, 2, 1, 4]
+}
+
+test "the closing float has the last place even while somebody else is missing" {
+  var parade = lined_up(sketch("B WR W M"), absent: [0])
+  expect parade.calls() == [1]
+  parade.report(3, :withdrawn)
+  expect parade.march() == [1]
+  parade.report(0, :ready)
+  expect parade.march() == [0, 4] and parade.board().withdrawn == [2, 3]
+}
+
+test "no club goes out of turn if the closing float would then need a missing spacer" {
+  var parade = lined_up(sketch("R W W M", horse_gap: 2), absent: [2])
+  parade.report(2, :missing)
+  expect parade.march() == [] and parade.board().held[1] == Hold { unit: 1, reason: :kept_for(0) }
+  parade.report(2, :withdrawn)
+  expect parade.march() == [1, 3]
 }

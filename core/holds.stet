@@ -16,6 +16,8 @@ pub type Reason =
   | waiting_for(UnitId)
   // No order was found that would keep horses and bands apart.
   | no_safe_place
+  // If it went now, there'd be no safe place left for this held unit.
+  | kept_for(UnitId)
 
 // Returns the reason for each unit that's held. `current_club` is the one that's being called,
 // which goes on without a unit that drops out, since waiting would stop the parade.

@@ -6,7 +6,7 @@ import ./draft { Draft, Limits }
 import ./effort { Effort }
 import ./gate { Gate }
 import ./holds { Reason }
-import ./plan { UnitId, clash }
+import ./plan { Kind, UnitId, clash }
 import ./roll { Entry }
 import ./search { Block, are_blocks, best_order }
 import ./shuffle
@@ -22,11 +22,26 @@ pub data Lineup {
   held: List<Hold>,
   // Whether anyone is held until the marshals have more news.
   awaits_news: Bool,
+  // The order that the next repair begins from. It has the clubs that are kept back, and no club
+  // has gone ahead of its turn in it, so that a mishap that's over before any advice leaves no
+  // trace.
+  base: List<UnitId>,
+  // What that becomes once advice has said who's next.
+  advised_base: List<UnitId>,
   // The order that there would be if all the held units came.
   full: List<UnitId>,
   // What to go back to when a mishap is over.
   memory: Memory = Memory {},
 }
+
+// The lineup before there's any news.
+pub fn Lineup.published(size: Size) -> Lineup {
+  order = List<UnitId>.filled_by(size, id => id)
+  Lineup { order, held: [], awaits_news: false, base: order, advised_base: order, full: order }
+}
+
+// Holds later repairs to the club that's now first, since the marshals are about to hear of it.
+pub fn Lineup.announce(edit self) { @base = @advised_base }
 
 // Whether each unit that's still to be called is listed, and only such units are held.
 pub spec fn Lineup.accounts_for(self, gate: Gate) -> Bool {
@@ -97,18 +112,25 @@ fn Repair.lineup(self, edit effort: Effort, previous: Lineup, take memory: Memor
   var earlier: List<List<UnitId>> = [memory.orders.get(held) else []]
   of_all = only(previous.full, free)
   if not awaits_news or @is_complete(of_all, free) { earlier.push(of_all) }
-  order = @improved(edit effort, previous.order, free, awaits_news, earlier)
+  var order = @improved(edit effort, previous.base, free, awaits_news, earlier)
 
-  var full = copy order
+  var turn = Turn.as_planned(order, order)
   if awaits_news {
     gate = with_streets_clear(@gate)
     all_came = Repair { ..self, gate, limits: Limits.after_calls(gate) }
     full = all_came.full_order(edit effort, order, previous.full)
+
+    // Even if everybody came, somebody would have to give way to the closing float.
+    if only(order, full).size < order.size {
+      order = @improved(edit effort, order, only(free, full), awaits_news)
+    }
+
+    turn = @turn(edit effort, all_came, order, full, holds)
   }
 
-  lineup = @listed(order, holds)
+  lineup = @listed(order, turn, holds)
   memory.orders[held] = order
-  Lineup { ..lineup, full, memory }
+  Lineup { ..lineup, memory }
 }
 
 // Returns those of the line's units that are among the others, in the line's order.
@@ -230,7 +252,7 @@ fn Repair.with_own_order(self, order: [UnitId]) -> List<UnitId>? {
   claim never panics
   claim if result is some(found) { @limits.allow(found) }
 
-  var runs = order.chunks_by(id => @roll[id].club).map(run => copy run)
+  var runs = @by_club(order)
   for at in 0..runs.size {
     if runs[at].is_sorted() { continue }
     published = runs[at].sorted()
@@ -262,21 +284,31 @@ fn Repair.is_better(self, new: [UnitId], order: [UnitId]) -> Bool {
 }
 
 // Sorts the waiting units into those that have a place and those that are held.
-fn Repair.listed(self, order: [UnitId], holds: Map<UnitId, Reason>) -> Lineup {
-  proved require @limits.know(order)
+fn Repair.listed(self, order: [UnitId], turn: Turn, holds: Map<UnitId, Reason>) -> Lineup {
+  proved require @limits.know(order) and @limits.know(turn.order)
   claim never panics
   claim result.accounts_for(@gate)
 
-  placed = Set.of(order.filter(id => not holds.has(id)))
-  held = @gate.units_at(:waiting)
-    .filter(id => not placed.has(id))
-    .map(id => Hold { unit: id, reason: holds.get(id) else @why_left_out(order, id) })
+  placed = Set.of(turn.order.filter(id => not holds.has(id)))
+  kept_back = order.filter(id => not placed.has(id))
+  leaving = turn.order + kept_back
+  held = @gate.units_at(:waiting).filter(id => not placed.has(id)).map(id => {
+    reason = if turn.kept_for is some(other) and kept_back.has(id) {
+      holds.get(id) else :kept_for(other)
+    } else {
+      holds.get(id) else @why_left_out(leaving, id)
+    }
+
+    Hold { unit: id, reason }
+  })
 
   Lineup {
-    order: order.filter(id => placed.has(id)),
+    order: turn.order.filter(id => placed.has(id)),
     held,
     awaits_news: not holds.is_empty(),
-    full: [],
+    base: order.filter(id => not holds.has(id)),
+    advised_base: turn.base.filter(id => not holds.has(id)),
+    full: turn.full,
   }
 }
 

@@ -26,14 +26,21 @@ pub fn find(
   claim never panics
   claim if result is some(found) { limits.allow(found) }
 
-  may_move = not effort.is_spent()
-  var shuffle = Shuffle(edit effort, limits, first, blocks, extras)
-  if shuffle.nearby(edit effort, may_move) is some(line) { return shuffle.units(line) }
-  if shuffle.add_ways(edit effort) and shuffle.nearby(edit effort, may_move) is some(line) {
-    return shuffle.units(line)
-  }
+  Shuffle(edit effort, limits, first, blocks, extras).solved(edit effort, may_change_first: true)
+}
 
-  shuffle.units(try shuffle.far(edit effort))
+// Does the same behind units that have to go just as they're given.
+pub fn find_behind(
+  edit effort: Effort,
+  limits: Limits,
+  first: [UnitId],
+  blocks: [Block],
+) -> List<UnitId>? {
+  proved require limits.know(first) and are_blocks(blocks, limits)
+  claim never panics
+  claim if result is some(found) { limits.allow(found) }
+
+  Shuffle(edit effort, limits, first, blocks, []).solved(edit effort, may_change_first: false)
 }
 
 // Does the same for one extra block, without moving any of the others.
@@ -49,7 +56,7 @@ pub fn find_in_place(
   claim if result is some(found) { limits.allow(found) }
 
   var shuffle = Shuffle(edit effort, limits, first, blocks, [extra])
-  _ = shuffle.add_ways(edit effort)
+  _ = shuffle.add_ways(edit effort, may_change_first: true)
   shuffle.units(try shuffle.nearby(edit effort, may_move: false))
 }
 
@@ -137,13 +144,27 @@ fn range(from: Size, to: Size) -> List<Size> {
   List.filled_by(max(to - from, 0), at => from + at)
 }
 
+// Tries the smallest changes first, and moves a club sooner than it changes one's own order.
+fn Shuffle.solved(take self, edit effort: Effort, may_change_first: Bool) -> List<UnitId>? {
+  claim never panics
+  claim if result is some(found) { (old self).limits.allow(found) }
+
+  may_move = not effort.is_spent()
+  if @nearby(edit effort, may_move) is some(line) { return @units(line) }
+  if @add_ways(edit effort, may_change_first) and @nearby(edit effort, may_move) is some(line) {
+    return @units(line)
+  }
+
+  @units(try @far(edit effort))
+}
+
 // Lets each run go in any order of its own. Returns false if that's no other than it had.
-fn Shuffle.add_ways(edit self, edit effort: Effort) -> Bool {
+fn Shuffle.add_ways(edit self, edit effort: Effort, may_change_first: Bool) -> Bool {
   claim never panics
 
   var has_more = false
   for at in 0..@runs.size {
-    if @runs[at].is_stuck { continue }
+    if @runs[at].is_stuck or (at == 0 and not may_change_first) { continue }
     ways = all_ways(edit effort, @limits, @runs[at].units)
     if ways.size > @runs[at].ways.size { has_more = true }
     @runs[at].ways = ways

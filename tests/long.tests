@@ -87,3 +87,22 @@ test "lateness alone sends nobody home, however few spacers there are" (seed: u3
   expect route.chunks_by(id => plan.units[id].club).size
     == plan.units.chunks_by(unit => unit.club).size
 }
+
+test "while there are spacers to spare, a latecomer holds nobody up" (seed: u32) {
+  var rng = random.new(seed)
+  var plan = tight_plan(edit rng, 40)
+  late = rng.choice(plan.units.filter(unit => unit.kind is :band | :riders))?.club else return
+  if plan.units.any(unit => unit.club == late and unit.kind is not :band | :riders) { return }
+  for spare in 0..plan.horse_gap {
+    plan.units.insert(40, Unit { kind: :walkers, club: "spare {spare}" })
+  }
+
+  var parade = Parade(plan)
+  punctual = ids_of(plan).filter(id => plan.units[id].club != late)
+  for id in punctual { parade.report(id, :ready) }
+  for id in punctual.filter(id => id < 40) {
+    _ = parade.advise()
+    expect parade.board().moving.first() == id
+    parade.report(id, :past_start)
+  }
+}

@@ -185,6 +185,9 @@ fn World.check_board(edit self) {
 // Whether a club is in pieces, though it could go in one run, in its published order, without
 // anybody else being moved. That's judged after every step, whatever first split the club.
 fn World.could_be_joined(self, club: Str, board: Board) -> Bool {
+  // The board doesn't show the places of those who are kept back.
+  if not kept_back(board).is_empty() { return false }
+
   var order = copy board.running_order
   if board.held.any(hold => hold.unit == @closing() and hold.reason is not :no_safe_place) {
     order.push(@closing())
@@ -202,6 +205,10 @@ fn World.could_be_joined(self, club: Str, board: Board) -> Bool {
 
   units = @members(club).filter(id => order.has(id) or unplaced.has(id))
   first = units.first() else return false
+
+  // Room is kept for the closing float even while it's waiting for a spacer.
+  if can_wait and not order.has(@closing()) and @gives_way_to_closing(units, board) { return false }
+
   rest = order.filter(id => not units.has(id))
   is_first = @is_being_called(first)
   runs = @runs(order)
@@ -237,11 +244,29 @@ fn World.may_be_split(self, club: Str, board: Board) -> Bool {
   own_streets = @streets.map(street => street.filter(id => members.has(id)))
   if @is_parked_apart(club) or not has_order(@plan, own_streets, [], [members], []) { return true }
 
+  if @gives_way_to_closing(members, board) { return true }
+
   may_be_deadlocked = @streets.any(street => not street.is_sorted())
   can_wait = board.held.any(hold => not @lacks_only_room(hold, board))
   if can_wait and not may_be_deadlocked { return false }
 
   not @has_room_for(members, board.running_order.filter(id => not members.has(id)))
+}
+
+// Whether one of the units is left out, and may have had to be for the closing float's sake.
+fn World.gives_way_to_closing(self, units: [UnitId], board: Board) -> Bool {
+  closing = @plan.units[@closing()].kind
+  left_out = units.filter(id => board.held.has(Hold { unit: id, reason: :no_safe_place }))
+  left_out.any(id => are_too_close(@plan.units[id].kind, closing)) and not @could_all_go()
+}
+
+// Whether everybody could go, with each club in one run, if they all came and the wrecks were gone.
+fn World.could_all_go(self, first: [UnitId] = []) -> Bool {
+  waiting = ids_of(@plan).filter(id => not @is_gone(id) and not @moving.has(id))
+  streets = @streets.map(street => street.filter(id => waiting.has(id) and id != @closing()))
+  current = if first.is_empty() { waiting.filter(id => @is_being_called(id)) } else { copy first }
+  others = @runs(waiting.filter(id => not current.has(id)))
+  has_order(@plan, streets, @route + @moving, others, [], current)
 }
 
 // Whether another club's vehicle has to leave between two of this club's.
@@ -269,6 +294,8 @@ fn World.is_true(self, hold: Hold, board: Board) -> Bool {
     :waiting_for(mate) => @club(mate) == @club(id)
       and board.held.any(other => other.unit == mate)
       and not @excused.has(mate)
+    :kept_for(other) => not @excused.has(other)
+      and board.held.any(held => held.unit == other and held.reason is not :kept_for(_))
     :no_safe_place => @plan.horse_gap > 0 and not @has_place(id, board)
   }
 }
@@ -285,8 +312,8 @@ fn World.has_place(self, id: UnitId, board: Board) -> Bool {
     }
 
     awaited = block.filter(other => not @excused.has(other) or other == @closing())
-    return @has_room_for(block, board.running_order)
-      or (not @excused.has(id) and @has_room_for(awaited, board.running_order))
+    order = @with_kept_back(board)
+    return @has_room_for(block, order) or (not @excused.has(id) and @has_room_for(awaited, order))
   }
 
   if id == @closing() and @could_close(board.running_order) { return true }
@@ -363,6 +390,17 @@ fn World.first_cause(self, hold: Hold, board: Board) -> Hold? {
   none
 }
 
+// Returns the running order, with those who are kept back before the closing float's club.
+fn World.with_kept_back(self, board: Board) -> List<UnitId> {
+  order = board.running_order
+  end = order.find_last_where(id => @club(id) != @club(@closing())).map(at => at + 1) else 0
+  order[..end] + kept_back(board) + order[end..]
+}
+
+fn kept_back(board: Board) -> List<UnitId> {
+  board.held.filter(hold => hold.reason is :kept_for(_)).map(hold => hold.unit)
+}
+
 // Has a late unit turn up, which mustn't cost anyone a place.
 fn World.arrive(edit self, id: UnitId) {
   before = @parade.board().running_order
@@ -377,7 +415,8 @@ fn World.arrive(edit self, id: UnitId) {
     and not @is_gone(closing)
     and not after.held.any(hold => hold.unit == closing and hold.reason is :no_safe_place)
 
-  expect before.all(other => after.running_order.has(other)) or may_be_for_closing
+  expect before.all(other => after.running_order.has(other) or kept_back(after).has(other))
+    or may_be_for_closing
 }
 
 fn World.suffer_mishap(edit self, edit rng: random.Rng) {
@@ -448,6 +487,19 @@ test "whatever goes wrong, the rules hold and the parade ends" (seed: u32) {
   world.finish()
 }
 
+// Where lateness is the only mishap, the parade waits to keep room only if no club could go.
+fn World.check_kept_back(self) {
+  board = @parade.board()
+  if kept_back(board).is_empty() or board.running_order.any(id => @club(id) != @club(@closing())) {
+    return
+  }
+
+  // A club may also wait so as not to take the place of a closing float with horses or a band.
+  for club in @runs(kept_back(board)) {
+    expect not @could_all_go(first: club) or not @is_spacer(@closing())
+  }
+}
+
 // Runs a parade whose units all come, but in any order.
 fn run_late(edit rng: random.Rng, horse_gap: Size) -> World {
   var world = World(random_plan(edit rng, horse_gap))
@@ -456,9 +508,11 @@ fn run_late(edit rng: random.Rng, horse_gap: Size) -> World {
   for id in arrivals {
     if not world.is_gone(id) { world.arrive(id) }
     world.follow_advice()
+    world.check_kept_back()
     while rng.below(2) == 0 and world.moving.first() is some(first) {
       world.happen(first, :past_start)
       world.follow_advice()
+      world.check_kept_back()
     }
   }
 

@@ -73,7 +73,7 @@ func adviceFromC(advice C.parade_Advice) Advice {
 
 func holdFromC(hold C.parade_Hold) Hold {
 	result := Hold{Unit: UnitID(hold.unit), Reason: Reason(hold.reason.kind), Cause: UnitID(hold.unit)}
-	if result.Reason == IsBlocked || result.Reason == ClubWaits {
+	if result.Reason == IsBlocked || result.Reason == ClubWaits || result.Reason == IsKeptBack {
 		result.Cause = UnitID(*(*C.int64_t)(unsafe.Pointer(&hold.reason.anon0)))
 	}
 	return result

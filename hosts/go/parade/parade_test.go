@@ -96,6 +96,16 @@ func TestNoSafePlace(t *testing.T) {
 	expectEqual(t, must(p.Advise()), Advice{MoveOff: []Call{{Unit: 3}}, Withdrawn: []UnitID{2}})
 }
 
+func TestKeptBack(t *testing.T) {
+	plan := smallPlan()
+	plan.Units[0].Club = ""
+	p := must(New(plan))
+	defer p.Close()
+	report(t, p, Ready, 1, 3)
+	expectEqual(t, must(p.Advise()).MoveOff, nil)
+	expectEqual(t, must(p.Board()).Held, []Hold{{0, IsMissing, 0}, {1, IsKeptBack, 0}, {2, IsMissing, 2}})
+}
+
 func TestLineUp(t *testing.T) {
 	p := must(New(smallPlan()))
 	defer p.Close()

@@ -79,6 +79,7 @@ const (
 	IsBlocked    Reason = C.parade_Reason_blocked_by    // Hold.Cause is ahead of it in its street.
 	ClubWaits    Reason = C.parade_Reason_waiting_for   // Its club is waiting for Hold.Cause.
 	NoSafePlace  Reason = C.parade_Reason_no_safe_place // It would put horses too close to a band.
+	IsKeptBack   Reason = C.parade_Reason_kept_for      // Room is being kept for Hold.Cause, which is held too.
 )
 
 // Hold is a unit that's out of the running order for now.
