@@ -98,7 +98,8 @@ fn Repair.turn(
   first = clubs[0]
   has_set_off = @roll[first[0]].club == @current_club
   for club in @one_of_each(if has_set_off { clubs[..1] } else { clubs[..] }) {
-    found = all_came.led_by(edit effort, club, full) else continue
+    may_search = club == first or not effort.is_spent()
+    found = all_came.led_by(edit effort, club, full, may_search) else continue
     chosen = found.first_items(club.size)
     if order.starts_with(chosen) { return Turn.as_planned(order, found) }
 
@@ -222,7 +223,13 @@ fn Repair.all_runs(self, order: [UnitId]) -> List<Block> {
 }
 
 // Returns an order of the same units that begins with the club, in its given order if it can.
-fn Repair.led_by(self, edit effort: Effort, club: [UnitId], full: [UnitId]) -> List<UnitId>? {
+fn Repair.led_by(
+  self,
+  edit effort: Effort,
+  club: [UnitId],
+  full: [UnitId],
+  may_search: Bool,
+) -> List<UnitId>? {
   proved require not club.is_empty() and @limits.know(club) and @limits.know(full)
   claim never panics
   claim if result is some(found) { @limits.know(found) }
@@ -232,7 +239,7 @@ fn Repair.led_by(self, edit effort: Effort, club: [UnitId], full: [UnitId]) -> L
 
   // The club that the full order begins with can always go, without any search.
   is_first = full.first_items(club.size).sorted() == club.sorted()
-  if effort.is_spent() {
+  if not may_search {
     return if is_first { copy full } else { none }
   }
 

@@ -189,3 +189,22 @@ func expectGap(t *testing.T, plan Plan, route []UnitID) {
 		}
 	}
 }
+
+// The calls in one advice share its effort, and so many of them mustn't make a latecomer count more.
+func TestLatecomerHoldsNobodyUpInOneLongAdvice(t *testing.T) {
+	plan := Plan{Units: make([]Unit, 300), Streets: []string{"Ring"}, HorseGap: 3, MaxMoving: 300}
+	plan.Units[0].Kind = Riders
+	for id := 4; id < 296; id++ {
+		plan.Units[id].Kind = []Kind{Band, Walkers}[id%2]
+	}
+	plan.Units[299] = Unit{Kind: Float, Street: "Ring"}
+	p := must(New(plan))
+	defer p.Close()
+	for id := UnitID(1); id < 300; id++ {
+		report(t, p, Ready, id)
+	}
+
+	calls := must(p.Advise()).MoveOff
+	expectEqual(t, len(calls), 298)
+	expectEqual(t, slices.IsSortedFunc(calls, func(a, b Call) int { return int(a.Unit - b.Unit) }), true)
+}
