@@ -181,7 +181,7 @@ fn Repair.improved(
     }
 
     placed = Set.of(order)
-    blocks = @blocks_of(edit effort, order, free.filter(id => not placed.has(id)))
+    blocks = @blocks_of(edit effort, placed, free.filter(id => not placed.has(id)))
     better = @with_more(edit effort, order, blocks)
       else @with_more(edit effort, order, @without_excused(edit effort, blocks))
       else @with_part(edit effort, order, blocks, awaits_news)
@@ -292,11 +292,12 @@ fn Repair.listed(self, order: [UnitId], turn: Turn, holds: Map<UnitId, Reason>) 
   placed = Set.of(turn.order.filter(id => not holds.has(id)))
   kept_back = order.filter(id => not placed.has(id))
   leaving = turn.order + kept_back
+  leaving_set = Set.of(leaving)
   held = @gate.units_at(:waiting).filter(id => not placed.has(id)).map(id => {
     reason = if turn.kept_for is some(other) and kept_back.has(id) {
       holds.get(id) else :kept_for(other)
     } else {
-      holds.get(id) else @why_left_out(leaving, id)
+      holds.get(id) else @why_left_out(leaving, leaving_set, id)
     }
 
     Hold { unit: id, reason }
@@ -348,7 +349,7 @@ fn Repair.with_club_joined(
 
   placed = Set.of(order)
   starts = @club_starts(order)
-  units = free.filter(id => placed.has(id) or @may_rejoin(order, id))
+  units = free.filter(id => placed.has(id) or @may_rejoin(placed, id))
   for members in units.chunks_by(id => @roll[id].club) {
     club = @roll[members[0]].club
     pieces = starts.count(id => @roll[id].club == club)
@@ -360,7 +361,7 @@ fn Repair.with_club_joined(
     if @joined(edit effort, order, members) is some(found) { return found }
 
     // A vehicle may fit into its club even though the one behind it doesn't.
-    front = members.filter(id => placed.has(id) or @blockers(order, id).is_empty())
+    front = members.filter(id => placed.has(id) or @blockers(placed, id).is_empty())
     if front.size < members.size and @joined(edit effort, order, front) is some(found) {
       return found
     }
@@ -370,10 +371,10 @@ fn Repair.with_club_joined(
 }
 
 // Whether a unit with no place can get out of its street, and needn't wait for one that can't.
-fn Repair.may_rejoin(self, order: [UnitId], id: UnitId) -> Bool {
+fn Repair.may_rejoin(self, placed: Set<UnitId>, id: UnitId) -> Bool {
   club = @roll[id].club
-  not @is_behind_other_club(order, id)
-    and (club == @current_club or @awaited_by(order, club) is none)
+  not @is_behind_other_club(placed, id)
+    and (club == @current_club or @awaited_by(placed, club) is none)
 }
 
 // Returns the order with these units of one club in one run, if that makes it better.
@@ -515,8 +516,10 @@ fn Repair.reordered(self, edit effort: Effort, order: [UnitId], blocks: [Block])
   others = if is_split { @with_closing_alone(runs) } else { runs }
   shuffled = @searched(edit effort, current, others + blocks, owed: others.size)
   if shuffled != order { return shuffled }
-  @inside_own_club(edit effort, current, others, blocks)
-    else shuffle.find(edit effort, @limits, current, others, extras: blocks)
+
+  // This is tried first so that it has effort left, though a place inside its own club is better.
+  apart = shuffle.find(edit effort, @limits, current, others, extras: blocks)
+  @inside_own_club(edit effort, current, others, blocks) else apart
 }
 
 // Returns an order of the runs in which one of the blocks has joined the rest of its club.
@@ -580,10 +583,11 @@ fn Repair.with_part(
   claim never panics
   claim if result is some(found) { @limits.allow(found) }
 
+  placed = Set.of(order)
   var pieces = List<Block>(), is_untried = false
   for block in blocks {
     club = @roll[block[0]].club
-    ahead = @clubs_ahead(order, club)
+    ahead = @clubs_ahead(placed, club)
     for _ in 0..=ahead.size { effort.spend(@roll.size) }
     is_deadlocked = ahead.has(club)
     if not is_deadlocked and (awaits_news or not ahead.is_empty()) {
@@ -639,14 +643,14 @@ fn Repair.with_closing_float(self, edit effort: Effort, order: [UnitId]) -> List
 }
 
 // Returns the clubs that have to leave before this one can, directly or through others.
-fn Repair.clubs_ahead(self, order: [UnitId], club: UnitId) -> Set<UnitId> {
+fn Repair.clubs_ahead(self, placed: Set<UnitId>, club: UnitId) -> Set<UnitId> {
   claim never panics
 
   var ahead = Set<UnitId>(), to_visit: List<UnitId> = [club]
   while to_visit.pop() is some(behind) {
-    for id in @left_out_of(order, behind) {
-      if behind == club and @is_left_behind(order, id) { continue }
-      for other in @blockers(order, id).map(vehicle => @roll[vehicle].club) {
+    for id in @left_out_of(placed, behind) {
+      if behind == club and @is_left_behind(placed, id) { continue }
+      for other in @blockers(placed, id).map(vehicle => @roll[vehicle].club) {
         if other == behind or ahead.has(other) { continue }
         ahead.add(other)
         to_visit.push(other)
@@ -657,25 +661,25 @@ fn Repair.clubs_ahead(self, order: [UnitId], club: UnitId) -> Set<UnitId> {
   ahead
 }
 
-fn Repair.left_out_of(self, order: [UnitId], club: UnitId) -> List<UnitId> {
-  @gate.units_at(:waiting).filter(id => @roll[id].club == club and not order.has(id))
+fn Repair.left_out_of(self, placed: Set<UnitId>, club: UnitId) -> List<UnitId> {
+  @gate.units_at(:waiting).filter(id => @roll[id].club == club and not placed.has(id))
 }
 
 // Whether the unit's club goes without it, because it's excused and can't get out of its street.
-fn Repair.is_left_behind(self, order: [UnitId], id: UnitId) -> Bool {
+fn Repair.is_left_behind(self, placed: Set<UnitId>, id: UnitId) -> Bool {
   not @roll[id].is_awaited
-    and @is_behind_other_club(order, id)
-    and @awaited_by(order, @roll[id].club) is none
+    and @is_behind_other_club(placed, id)
+    and @awaited_by(placed, @roll[id].club) is none
 }
 
 // Returns a vehicle that the club has to wait for, because another club's is in its way.
-fn Repair.awaited_by(self, order: [UnitId], club: UnitId) -> UnitId? {
-  @left_out_of(order, club)
-    .first_where(id => @roll[id].is_awaited and @is_behind_other_club(order, id))
+fn Repair.awaited_by(self, placed: Set<UnitId>, club: UnitId) -> UnitId? {
+  @left_out_of(placed, club)
+    .first_where(id => @roll[id].is_awaited and @is_behind_other_club(placed, id))
 }
 
-fn Repair.is_behind_other_club(self, order: [UnitId], id: UnitId) -> Bool {
-  @blockers(order, id).any(other => @roll[other].club != @roll[id].club)
+fn Repair.is_behind_other_club(self, placed: Set<UnitId>, id: UnitId) -> Bool {
+  @ahead_of(id).any(other => @roll[other].club != @roll[id].club and @stays(placed, other))
 }
 
 fn Repair.is_ahead_of_other_club(self, id: UnitId) -> Bool {
@@ -699,29 +703,38 @@ fn Repair.behind(self, id: UnitId) -> List<UnitId> {
 }
 
 // Returns the vehicles that are ahead of this unit in its street and have no place in the order.
-fn Repair.blockers(self, order: [UnitId], id: UnitId) -> List<UnitId> {
+fn Repair.blockers(self, placed: Set<UnitId>, id: UnitId) -> List<UnitId> {
+  @ahead_of(id).filter(other => @stays(placed, other))
+}
+
+fn Repair.stays(self, placed: Set<UnitId>, vehicle: UnitId) -> Bool {
+  @gate.stages[vehicle] is not :moving and not placed.has(vehicle)
+}
+
+fn Repair.ahead_of(self, id: UnitId) -> [UnitId] {
+  claim never panics
+  claim @limits.know(result)
+
   for street in @gate.streets {
     place = street.find(id) else continue
-    return street[..place].filter(
-      other => @gate.stages[other] is not :moving and not order.has(other)
-    )
+    return street[..place]
   }
 
   []
 }
 
-fn Repair.why_left_out(self, order: [UnitId], id: UnitId) -> Reason {
+fn Repair.why_left_out(self, order: [UnitId], placed: Set<UnitId>, id: UnitId) -> Reason {
   proved require @limits.know(order)
   proved require id < @roll.size
   claim never panics
 
-  if @blockers(order, id).first() is some(vehicle) { return :blocked_by(vehicle) }
+  if @blockers(placed, id).first() is some(vehicle) { return :blocked_by(vehicle) }
 
   club = @roll[id].club
-  awaited = @awaited_by(order, club) else return :no_safe_place
+  awaited = @awaited_by(placed, club) else return :no_safe_place
 
   // Waiting won't end a deadlock.
-  if @inserted(order, [id]) is none and @clubs_ahead(order, club).has(club) {
+  if @inserted(order, [id]) is none and @clubs_ahead(placed, club).has(club) {
     return :no_safe_place
   }
 
@@ -789,13 +802,18 @@ fn Repair.club_before(self, order: [UnitId], at: Size) -> UnitId? {
 
 // Makes blocks of units that are in the plan's order. The closing float comes first and alone, so
 // that the others are fitted around it. Those that their clubs go without come last.
-fn Repair.blocks_of(self, edit effort: Effort, order: [UnitId], units: [UnitId]) -> List<Block> {
+fn Repair.blocks_of(
+  self,
+  edit effort: Effort,
+  placed: Set<UnitId>,
+  units: [UnitId],
+) -> List<Block> {
   proved require @limits.know(units)
   claim are_blocks(result, @limits)
   claim never panics
 
   closing = @gate.closing()
-  stragglers = units.filter(id => id != closing and @is_left_behind(order, id))
+  stragglers = units.filter(id => id != closing and @is_left_behind(placed, id))
   others = units.filter(id => id != closing and not stragglers.has(id))
   var blocks = others.chunks_by(id => @roll[id].club).flat_map(club => @arranged(edit effort, club))
   if units.has(closing) { blocks.insert(0, [closing]) }

@@ -64,17 +64,26 @@ func oddPlan(rng *rand.Rand) Plan {
 		kinds = append(kinds, Kind(rng.Intn(int(lastKind)+1)))
 	}
 	club, clubSize := 0, oneOf(rng, 1, 1, 2, 4, 12, 40, 300)
+	rowSize := oneOf(rng, 1, 1, 10, 100) // Long rows of one kind leave few spacers.
+	kind := oneOf(rng, kinds...)
 	for len(plan.Units) < 300 {
-		unit := Unit{oneOf(rng, kinds...), fmt.Sprint(club), oneOf(rng, plan.Streets...)}
+		if rng.Intn(rowSize) == 0 || kind == Walkers || kind == Float {
+			kind = oneOf(rng, kinds...)
+		}
+		unit := Unit{kind, fmt.Sprint(club), oneOf(rng, plan.Streets...)}
 		if len(plan.Units) == 299 {
 			unit.Kind = oneOf(rng, Float, MusicFloat, Carriage)
 		}
 		near := plan.Units[max(len(plan.Units)-plan.HorseGap, 0):]
-		if !slices.ContainsFunc(near, func(other Unit) bool { return tooClose(unit, other) }) {
-			plan.Units = append(plan.Units, unit)
-			if rng.Intn(clubSize) == 0 {
-				club++
+		if slices.ContainsFunc(near, func(other Unit) bool { return tooClose(unit, other) }) {
+			unit.Kind = oneOf(rng, kinds[0], kinds[0], Float)
+			if len(plan.Units) == 299 {
+				unit.Kind = Float
 			}
+		}
+		plan.Units = append(plan.Units, unit)
+		if rng.Intn(clubSize) == 0 {
+			club++
 		}
 	}
 	return plan
@@ -107,10 +116,11 @@ func timeBadDay(t *testing.T, rng *rand.Rand) {
 			hear(id, Ready)
 		}
 	}
-	for _, id := range rng.Perm(299)[:oneOf(rng, 0, *rounds, 3**rounds)%300] {
-		if kind := plan.Units[id].Kind; kind == Walkers || kind == Float {
-			hear(UnitID(id), Withdrawn)
-		}
+	spacers := slices.DeleteFunc(rng.Perm(299), func(id int) bool {
+		return plan.Units[id].Kind != Walkers && plan.Units[id].Kind != Float
+	})
+	for _, id := range spacers[:min(oneOf(rng, 0, 1, *rounds), len(spacers))] {
+		hear(UnitID(id), Withdrawn)
 	}
 	for _, street := range plan.Streets[:min(oneOf(rng, 0, 0, *rounds), len(plan.Streets))] {
 		var vehicles []UnitID
@@ -141,4 +151,37 @@ func timeBadDay(t *testing.T, rng *rand.Rand) {
 	}
 	t.Logf("gap %d, %d moving, %d streets, %s clubs, %v silent: slowest %v",
 		plan.HorseGap, plan.MaxMoving, len(plan.Streets), plan.Units[299].Club, silent, slowest)
+}
+
+// Each carriage is behind a float in a street of its own, so each needs a search of its own.
+func TestManyDifferentUnitsLoseTheirPlacesInUnderASecond(t *testing.T) {
+	for _, count := range []int{50, 70, 99} {
+		plan := Plan{Units: make([]Unit, 300), HorseGap: count + 1, MaxMoving: 300}
+		spacer := 298 - count
+		for id := range spacer - count {
+			plan.Units[id].Kind = Band
+		}
+		for at := range count {
+			street := fmt.Sprint(at)
+			plan.Streets = append(plan.Streets, street)
+			plan.Units[spacer-count+at] = Unit{Kind: Float, Street: street}
+			plan.Units[spacer+1+at] = Unit{Kind: Carriage, Street: street}
+		}
+		plan.Units[299] = Unit{Kind: Float, Street: "0"}
+		p := must(New(plan))
+		defer p.Close()
+		for id := UnitID(1); id < 300; id++ {
+			report(t, p, Ready, id)
+		}
+
+		slowest := max(
+			timed(func() { report(t, p, Withdrawn, UnitID(spacer)) }),
+			timed(func() { must(p.Advise()) }),
+			timed(func() { report(t, p, Ready, 0) }),
+		)
+		if slowest > time.Second {
+			t.Errorf("with %d carriages, a call took %v", count, slowest)
+		}
+		t.Logf("%d carriages: slowest %v", count, slowest)
+	}
 }
