@@ -400,6 +400,12 @@ export fn Parade.advise(edit self) -> Advice {
     } else if stranded is some(id) {
       @gate.withdraw(id)
       withdrawn.push(id)
+
+      // A repair for each of hundreds would take seconds, and the last one found no room for any.
+      if effort.is_spent() and not @gate.is_in_the_way(id) {
+        @lineup.strike(id)
+        continue
+      }
     } else {
       break
     }

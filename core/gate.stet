@@ -147,6 +147,11 @@ pub fn Gate.is_unparked(self, id: UnitId) -> Bool {
   @kinds[id].is_vehicle and not @has_left[id] and not @streets.any(street => street.has(id))
 }
 
+// Whether another vehicle is parked behind this unit.
+pub fn Gate.is_in_the_way(self, id: UnitId) -> Bool {
+  @streets.any(street => street.has(id) and street.last() != id)
+}
+
 fn Gate.has_way_out(self, id: UnitId) -> Bool {
   claim result == every street in @streets {
     every place in 1..street.size { street[place] != id }

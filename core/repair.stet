@@ -43,6 +43,9 @@ pub fn Lineup.published(size: Size) -> Lineup {
 // Holds later repairs to the club that's now first, since the marshals are about to hear of it.
 pub fn Lineup.announce(edit self) { @base = @advised_base }
 
+// Drops a held unit that has been withdrawn, where that changes nothing for the others.
+pub fn Lineup.strike(edit self, id: UnitId) { @held.retain(hold => hold.unit != id) }
+
 // Whether each unit that's still to be called is listed, and only such units are held.
 pub spec fn Lineup.accounts_for(self, gate: Gate) -> Bool {
   (every id in @order { id < gate.kinds.size })
@@ -628,7 +631,9 @@ fn Repair.with_closing_float(self, edit effort: Effort, order: [UnitId]) -> List
   // A vehicle that's left out would block any spacers behind it, so that's tried last.
   rivals = order.filter(id => clash(@gate.kinds[id], @gate.kinds[closing])).reversed()
   var rest = copy order, draft = Draft(@limits)
-  for rival in rivals.sorted_by(id => @behind(id).any(other => @gate.kinds[other].is_spacer())) {
+  for rival in rivals.sorted_by(id => @blocks_spacer(id)) {
+    invariant @limits.know(rest)
+
     rest.retain(id => id != rival)
     draft.cut_to(0)
     for id in rest { _ = draft.place([id]) }
@@ -640,6 +645,12 @@ fn Repair.with_closing_float(self, edit effort: Effort, order: [UnitId]) -> List
   }
 
   none
+}
+
+fn Repair.blocks_spacer(self, id: UnitId) -> Bool {
+  claim never panics
+
+  @behind(id).any(other => @gate.kinds[other].is_spacer())
 }
 
 // Returns the clubs that have to leave before this one can, directly or through others.
@@ -674,8 +685,18 @@ fn Repair.is_left_behind(self, placed: Set<UnitId>, id: UnitId) -> Bool {
 
 // Returns a vehicle that the club has to wait for, because another club's is in its way.
 fn Repair.awaited_by(self, placed: Set<UnitId>, club: UnitId) -> UnitId? {
-  @left_out_of(placed, club)
-    .first_where(id => @roll[id].is_awaited and @is_behind_other_club(placed, id))
+  claim never panics
+
+  var awaited = List<UnitId>()
+  for street in @gate.streets {
+    place = street.find_where(id => @roll[id].club != club and @stays(placed, id)) else continue
+    for id in street[place..] {
+      is_left_out = @roll[id].club == club and @gate.stages[id] is :waiting and not placed.has(id)
+      if is_left_out and @roll[id].is_awaited { awaited.push(id) }
+    }
+  }
+
+  awaited.min()
 }
 
 fn Repair.is_behind_other_club(self, placed: Set<UnitId>, id: UnitId) -> Bool {

@@ -58,8 +58,13 @@ pub fn best_order(
 
     score = walk.score(owed)
     if score > best_score { (best, best_score) = (walk.draft.order, score) }
-    effort.spend(dead_end_steps)
-    effort.spend(walk.left.size)
+
+    // Each look at a block goes back over the gap.
+    for _ in 0..=min(walk.draft.limits.horse_gap, walk.draft.order.size) / 16 {
+      effort.spend(dead_end_steps)
+      effort.spend(walk.left.size)
+    }
+
     if walk.dead_ends.size >= max_dead_ends or effort.has_reached(limit) { return best }
     from = walk.retreat() else return best
   }

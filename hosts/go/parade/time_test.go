@@ -23,21 +23,25 @@ func timed(call func()) time.Duration {
 }
 
 func TestManyAreSentHomeInUnderASecond(t *testing.T) {
-	plan := Plan{Units: make([]Unit, 300), Streets: []string{"Ring"}, HorseGap: 1, MaxMoving: 1}
-	for id := range 298 {
-		plan.Units[id].Kind = Band
-	}
-	plan.Units[299] = Unit{Kind: Carriage, Street: "Ring"}
-	p := must(New(plan))
-	defer p.Close()
-	for id := range UnitID(300) {
-		report(t, p, Ready, id)
-	}
-	report(t, p, Withdrawn, 298)
+	for _, clubSize := range []int{1, 30, 300} {
+		plan := Plan{Units: make([]Unit, 300), HorseGap: 1, MaxMoving: 1}
+		for id := range 300 {
+			plan.Streets = append(plan.Streets, fmt.Sprint(id))
+			plan.Units[id] = Unit{[]Kind{Band, MusicFloat}[id%2], fmt.Sprint(id / clubSize), fmt.Sprint(id)}
+		}
+		plan.Units[298].Kind, plan.Units[299].Kind = Walkers, Carriage
+		p := must(New(plan))
+		defer p.Close()
+		for id := range UnitID(300) {
+			report(t, p, Ready, id)
+		}
+		report(t, p, Withdrawn, 298)
 
-	took := timed(func() { expectEqual(t, len(must(p.Advise()).Withdrawn), 298) })
-	if took > time.Second {
-		t.Errorf("the advice took %v", took)
+		took := timed(func() { expectEqual(t, len(must(p.Advise()).Withdrawn), 298) })
+		if took > time.Second {
+			t.Errorf("with clubs of %d, the advice took %v", clubSize, took)
+		}
+		expectEqual(t, must(p.Board()).Moving, []UnitID{299})
 	}
 }
 
