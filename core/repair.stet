@@ -630,8 +630,9 @@ fn Repair.with_closing_float(self, edit effort: Effort, order: [UnitId]) -> List
 
   // A vehicle that's left out would block any spacers behind it, so that's tried last.
   rivals = order.filter(id => clash(@gate.kinds[id], @gate.kinds[closing])).reversed()
+  blocking = rivals.filter(id => @blocks_spacer(id))
   var rest = copy order, draft = Draft(@limits)
-  for rival in rivals.sorted_by(id => @blocks_spacer(id)) {
+  for rival in rivals.filter(id => not blocking.has(id)) + blocking {
     invariant @limits.know(rest)
 
     rest.retain(id => id != rival)

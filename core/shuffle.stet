@@ -5,7 +5,7 @@ import ./draft { Draft, Limits }
 import ./effort { Effort }
 import ./plan { UnitId }
 import ./search { Block, are_blocks, dead_end_steps }
-import ./ways { Ends, Wait, Way, all_ways, given_way, shorter }
+import ./ways { Ends, Wait, Way, all_ways, are_ways, given_way, shorter }
 
 // About as much work as the other search does before it gives up.
 const full_search_steps = 600_000
@@ -85,9 +85,12 @@ fn Run.follow(self, wait: Wait) -> Wait? {
 // listed in it. The runs from `needed` on are the extras.
 type Shuffle { limits: read Limits, runs: List<Run>, needed: Size, start: Wait }
   claim 1 <= @needed <= @runs.size
-  claim every run in @runs {
-    are_below(run.follows, @runs.size) and @limits.know(run.units)
-  }
+  claim every run in @runs { run.is_valid(@limits, @runs.size) }
+  claim every method { identical(@limits, old @limits) }
+
+spec fn Run.is_valid(self, limits: Limits, count: Size) -> Bool {
+  are_below(@follows, count) and limits.know(@units) and are_ways(@ways, limits)
+}
 
 spec fn are_below(line: [Size], count: Size) -> Bool {
   every at in line { at < count }
@@ -108,8 +111,12 @@ fn Shuffle.new(
   var run_of = List<Size?>.filled(limits.kinds.size, none)
   var is_ahead = List.filled(limits.kinds.size, false)
   for at, block in all {
+    invariant every run in run_of { (run else 0) < all.size }
+
     effort.spend(run_steps)
     for id in block {
+      invariant every run in run_of { (run else 0) < all.size }
+
       run_of[id] = at
       if limits.ahead[id] is some(vehicle) { is_ahead[vehicle] = true }
     }
@@ -117,6 +124,8 @@ fn Shuffle.new(
 
   var runs = List<Run>()
   for at, block in all {
+    invariant every run in runs { run.is_valid(limits, all.size) }
+
     ahead = block.filter_map(id => limits.ahead[id]).map(vehicle => run_of[vehicle])
     is_stuck = ahead.has(none) or (at == 0 and ahead.any(other => other != 0))
     spacers = block.count(id => limits.kinds[id].is_spacer())
@@ -321,12 +330,26 @@ fn Shuffle.far(self, edit effort: Effort) -> List<Size>? {
     var kept = given.size
     while kept > 0 and not effort.is_spent() {
       kept = max(kept - max(given.size - kept, 16), 0)
-      thrifty = given[..kept] + given[kept..].sorted_by(at => @runs[at].cost)
+      thrifty = given[..kept] + @cheapest_first(given[kept..])
       if @searched(edit effort, thrifty, 0, effort.limit(0)) is some(line) { return line }
     }
   }
 
   none
+}
+
+fn Shuffle.cheapest_first(self, line: [Size]) -> List<Size> {
+  proved require are_below(line, @runs.size)
+  claim never panics
+  claim are_below(result, @runs.size)
+
+  var sorted = List<Size>()
+  for run in line {
+    place = sorted.find_where(other => @runs[other].cost > @runs[run].cost) else sorted.size
+    sorted.insert(place, run)
+  }
+
+  sorted
 }
 
 // A run that the search has placed: where it was among those that were left, and the wait before
@@ -350,6 +373,9 @@ fn Shuffle.searched(
   var left = copy given, path = List<Step>(), from = 0
   var dead_ends = Set<(List<Size>, Wait)>()
   while not @may_leave_out(left, spare) {
+    invariant left.size + path.size == given.size and are_below(left, @runs.size)
+    invariant every depth, step in path { step.run < @runs.size and step.at + depth < given.size }
+
     if @next(left, from, wait, spare) is some((at, later)) {
       effort.spend(at)
       path.push(Step { run: left.remove(at), at, wait })
@@ -395,12 +421,15 @@ fn Shuffle.next(self, left: [Size], from: Int, wait: Wait, spare: Size) -> (Size
 // Returns the units of a line that can go. Each run goes in the first of its ways that lets the
 // rest follow.
 fn Shuffle.units(self, line: [Size]) -> List<UnitId>? {
+  proved require are_below(line, @runs.size)
   claim never panics
   claim if result is some(found) { @limits.allow(found) }
 
   all = [0] + line
   var order = List<UnitId>(), wait = @start
   for place, at in all {
+    invariant @limits.know(order)
+
     ways = @runs[at].ways
     way = try ways.first_where(way => {
       ways.size == 1 or @lets_follow(way.ends.follow(wait), all[place + 1..])
@@ -415,6 +444,7 @@ fn Shuffle.units(self, line: [Size]) -> List<UnitId>? {
 }
 
 fn Shuffle.lets_follow(self, start: Wait?, line: [Size]) -> Bool {
+  proved require are_below(line, @runs.size)
   claim never panics
 
   var wait = start else return false

@@ -3,6 +3,7 @@
 import ./draft { Limits }
 import ./effort { Effort }
 import ./plan { Kind, UnitId }
+import ./search { Block, are_blocks }
 
 // How many more units have to go before horses may, and before a band may.
 pub data Wait { horses: Size = 0, band: Size = 0 }
@@ -67,10 +68,16 @@ fn Ends.covers(self, other: Ends) -> Bool {
 // One order of a club's units, which is safe as far as they're concerned.
 pub data Way { units: List<UnitId>, ends: Ends }
 
+// Whether each way has only units of the plan.
+pub spec fn are_ways(ways: [Way], limits: Limits) -> Bool {
+  every way in ways { limits.know(way.units) }
+}
+
 // Returns the club's order as it's given, if that's safe.
 pub fn given_way(limits: Limits, club: [UnitId]) -> List<Way> {
   proved require limits.know(club)
   claim never panics
+  claim are_ways(result, limits)
 
   var wait = Wait {}
   for at, id in club {
@@ -88,6 +95,7 @@ pub fn given_way(limits: Limits, club: [UnitId]) -> List<Way> {
 pub fn all_ways(edit effort: Effort, limits: Limits, club: [UnitId]) -> List<Way> {
   proved require limits.know(club)
   claim never panics
+  claim are_ways(result, limits)
 
   var ways = given_way(limits, club)
   spacers = club.count(id => limits.kinds[id].is_spacer())
@@ -112,32 +120,34 @@ pub fn all_ways(edit effort: Effort, limits: Limits, club: [UnitId]) -> List<Way
 // are left and could go anywhere.
 data Core { units: List<UnitId>, spare: List<UnitId> }
 
+spec fn Core.is_known(self, limits: Limits) -> Bool { limits.know(@units) and limits.know(@spare) }
+
 // Returns the club's safe orders, apart from its spare spacers. There's one for each pair of ends
 // and number of spares.
 fn cores(edit effort: Effort, limits: Limits, club: [UnitId]) -> List<Core> {
   proved require limits.know(club)
   claim never panics
-  claim every core in result { limits.know(core.units) and limits.know(core.spare) }
+  claim every core in result { core.is_known(limits) }
 
-  // Only the vehicles that share a street have to be tried one by one. Parting the other bands, or
-  // the other horses, would gain nothing.
   closing = limits.closing()
   queued = club.filter(id => limits.is_queued(id, club))
   loose = club.filter(id => id != closing and not queued.has(id))
-  groups: List<List<UnitId>> = [
-    loose.filter(id => limits.kinds[id].has_horses),
-    loose.filter(id => limits.kinds[id].has_band),
-  ].filter(group => not group.is_empty()) + queued.map(id => [id])
-
+  groups = groups_of(limits, loose, queued)
   limit = effort.limit()
   var found: List<Core> = [
     Core { units: [], spare: loose.filter(id => limits.kinds[id].is_spacer()) },
   ]
   for _ in groups {
+    invariant every core in found { core.is_known(limits) }
+
     var longer = Map<(List<UnitId>, Ends), Core>()
     for core in found {
+      invariant every _, kept in longer { kept.is_known(limits) }
+
       if effort.has_reached(limit) { return [] }
       for group in groups {
+        invariant every _, kept in longer { kept.is_known(limits) }
+
         effort.spend(1)
         if core.units.has(group[0]) { continue }
         if limits.ahead[group[0]] is some(vehicle)
@@ -162,11 +172,27 @@ fn cores(edit effort: Effort, limits: Limits, club: [UnitId]) -> List<Core> {
   }
 }
 
+// Only the vehicles that are queued in a street have to be tried one by one. Parting the other
+// bands, or the other horses, would gain nothing.
+fn groups_of(limits: Limits, loose: [UnitId], queued: [UnitId]) -> List<Block> {
+  proved require limits.know(loose) and limits.know(queued)
+  claim never panics
+  claim are_blocks(result, limits)
+
+  horses = loose.filter(id => limits.kinds[id].has_horses)
+  bands = loose.filter(id => limits.kinds[id].has_band)
+  var groups = List<Block>()
+  if not horses.is_empty() { groups.push(horses) }
+  if not bands.is_empty() { groups.push(bands) }
+  for id in queued { groups.push([id]) }
+  groups
+}
+
 // Returns the core with the group at its end, or none if there aren't the spacers for that.
 fn Core.with_group(self, limits: Limits, group: [UnitId]) -> Core? {
-  proved require limits.know(@units) and limits.know(@spare) and limits.know(group)
+  proved require @is_known(limits) and limits.know(group)
   claim never panics
-  claim if result is some(core) { limits.know(core.units) and limits.know(core.spare) }
+  claim if result is some(core) { core.is_known(limits) }
 
   needed = Ends.of(limits, @units).leaves.before(limits.kinds[try group.first()])
   if needed > @spare.size { return none }
