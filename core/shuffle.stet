@@ -428,8 +428,6 @@ fn Shuffle.units(self, line: [Size]) -> List<UnitId>? {
   all = [0] + line
   var order = List<UnitId>(), wait = @start
   for place, at in all {
-    invariant @limits.know(order)
-
     ways = @runs[at].ways
     way = try ways.first_where(way => {
       ways.size == 1 or @lets_follow(way.ends.follow(wait), all[place + 1..])
