@@ -829,3 +829,14 @@ test "no club goes out of turn if the closing float would then need a missing sp
   parade.report(2, :withdrawn)
   expect parade.march() == [1, 3]
 }
+
+test "an excused unit gets a place that's left when others give way to the closing float" {
+  var parade = lined_up(sketch("B W W M1M0F1WC0 RR C1", horse_gap: 2))
+  expect parade.march(2) == [0, 1]
+  for (id, news) in [(7, News.cleared), (8, :excused), (2, :withdrawn), (5, :withdrawn)] {
+    parade.report(id, news)
+  }
+
+  parade.line_up("0", [7, 4])
+  expect parade.board().running_order == [6, 7, 8, 9]
+}
