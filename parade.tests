@@ -831,12 +831,23 @@ test "no club goes out of turn if the closing float would then need a missing sp
 }
 
 test "an excused unit gets a place that's left when others give way to the closing float" {
-  var parade = lined_up(sketch("B W W M1M0F1WC0 RR C1", horse_gap: 2))
-  expect parade.march(2) == [0, 1]
-  for (id, news) in [(7, News.cleared), (8, :excused), (2, :withdrawn), (5, :withdrawn)] {
+  var parade = lined_up(sketch("WB W R W C"))
+  expect parade.march(1) == [0]
+  for (id, news) in [(3, News.excused), (2, :withdrawn), (5, :broken_down), (4, :withdrawn)] {
     parade.report(id, news)
   }
 
-  parade.line_up("0", [7, 4])
-  expect parade.board().running_order == [6, 7, 8, 9]
+  expect parade.board().running_order == [3]
+}
+
+test "a club isn't split for the closing float's sake while a wreck is still to be towed" {
+  var parade = lined_up(sketch("RF1 RC0 F2F2BM0 W M2", horse_gap: 2))
+  expect parade.march(2) == [0, 1]
+  for id in [8, 5] { parade.report(id, :withdrawn) }
+  expect parade.march() == []
+  parade.report(5, :cleared)
+  _ = parade.march()
+  parade.report(3, :cleared)
+  _ = parade.march()
+  expect parade.board().started == [0, 1, 4, 6, 7, 9]
 }

@@ -125,9 +125,7 @@ fn Repair.lineup(self, edit effort: Effort, previous: Lineup, take memory: Memor
 
     // Even if everybody came, somebody would have to give way to the closing float.
     if only(order, full).size < order.size {
-      coming = all_came.coming(order)
-      staying = free.filter(id => full.has(id) or not coming.has(id))
-      order = @improved(edit effort, order, staying, awaits_news)
+      order = @improved(edit effort, order, all_came.staying(free, order, full), awaits_news)
     }
 
     turn = @turn(edit effort, all_came, order, full, holds)

@@ -62,6 +62,22 @@ fn Repair.coming(self, order: [UnitId]) -> List<UnitId> {
   })
 }
 
+// Returns the `free` units apart from those that have no place even in the full order. Their clubs
+// wait with them, unless they have set off, since no club is split while there may be news.
+fn Repair.staying(self, free: [UnitId], order: [UnitId], full: [UnitId]) -> List<UnitId> {
+  proved require @limits.know(free)
+  claim never panics
+  claim @limits.know(result)
+
+  lost = @coming(order).filter(id => not full.has(id))
+  clubs = lost.filter(id => @roll[id].is_awaited).map(id => @roll[id].club)
+  free.filter(id => {
+    club = @roll[id].club
+    waits = clubs.has(club) and club != @current_club and id != @gate.closing()
+    not lost.has(id) and not waits
+  })
+}
+
 // Who goes next.
 data Turn {
   // The running order, without anybody who's kept back.

@@ -648,10 +648,10 @@ test "when spacers are late, no club waits for its excused units" (seed: u32) {
 // Has some units stall and get going again, with no call in between. A place that someone else was
 // given meanwhile isn't taken back, but otherwise everybody has to keep theirs.
 fn World.stall(edit self, units: [UnitId]) {
-  before = @parade.board().running_order
+  before = @with_kept_back(@parade.board())
   for id in units { @happen(id, :broken_down) }
   for id in units { @happen(id, :ready) }
-  after = @parade.board().running_order
+  after = @with_kept_back(@parade.board())
   expect before.all(id => after.has(id)) or after.any(id => not before.has(id))
 }
 
