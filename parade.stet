@@ -19,7 +19,7 @@ pub type News =
   // The vehicle isn't in any side street. If its call stands, it has left for the start. Otherwise
   // it has been towed away or hasn't come yet, and can't be called until it's lined up again.
   | cleared
-  // Its club needn't wait for it. It may still follow later.
+  // Its club needn't wait for it, and no room is kept for it. It may still follow later.
   | excused
 
 // Why a report can't be right. A report that's refused changes nothing.

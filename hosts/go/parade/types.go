@@ -50,7 +50,7 @@ const (
 	PastStart  News = C.parade_News_past_start
 	Withdrawn  News = C.parade_News_withdrawn // A vehicle still blocks its street until it's Cleared.
 	Cleared    News = C.parade_News_cleared   // It isn't in any side street. If its call stands, it has left for the start.
-	Excused    News = C.parade_News_excused   // Its club needn't wait for it. It may still follow later.
+	Excused    News = C.parade_News_excused   // Its club needn't wait, and no room is kept. It may still follow later.
 
 	lastNews = Excused
 )
