@@ -208,3 +208,19 @@ func TestLatecomerHoldsNobodyUpInOneLongAdvice(t *testing.T) {
 	expectEqual(t, len(calls), 298)
 	expectEqual(t, slices.IsSortedFunc(calls, func(a, b Call) int { return int(a.Unit - b.Unit) }), true)
 }
+
+func TestSpacerIsFetchedFromTheFarEnd(t *testing.T) {
+	plan := Plan{Units: make([]Unit, 300), Streets: []string{"Ring"}, HorseGap: 1, MaxMoving: 1}
+	for id := range 297 {
+		plan.Units[id].Kind = Band
+	}
+	plan.Units[1].Kind, plan.Units[298].Kind = Walkers, Riders
+	plan.Units[299] = Unit{Kind: Float, Street: "Ring"}
+	p := must(New(plan))
+	defer p.Close()
+	report(t, p, Withdrawn, 297)
+
+	board := must(p.Board())
+	expectEqual(t, board.Held, nil)
+	expectEqual(t, board.RunningOrder[295:], []UnitID{296, 1, 298, 299})
+}
