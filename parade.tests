@@ -665,6 +665,21 @@ test "a club that loses a spacer keeps its turn, if it's safe in another order o
   expect parade.march() == [0, 1, 4, 3, 5, 6, 7]
 }
 
+test "a club keeps its turn in another order, even if its wreck splits another club" {
+  var parade = lined_up(sketch("W RFBW W W BFR F1", stand_by: 2))
+  parade.report(8, :excused)
+  expect parade.calls() == [0]
+  parade.report(2, :withdrawn)
+  expect parade.board().running_order[..3] == [1, 4, 3]
+}
+
+test "a club that has to be split keeps its turn for its first part" {
+  var parade = lined_up(sketch("W RWB W W F", stand_by: 2))
+  expect parade.calls() == [0]
+  parade.report(2, :withdrawn)
+  expect parade.march() == [0, 1, 4, 3, 5, 6]
+}
+
 test "a float that stalls after it has left its street is told to carry on" {
   var parade = lined_up(sketch("F W F1", stand_by: 2))
   expect parade.calls() == [0]
