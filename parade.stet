@@ -386,6 +386,7 @@ export fn Parade.advise(edit self) -> Advice {
 
     // Nobody is sent home to keep room for a unit that may not be there.
     wanted = if stranded is none { due } else { @lineup.order }
+    var changes_little = false
     if wanted.any(id => @roll[id].presence is :expected) {
       // Their turn has come, so from now on they're missing.
       for id in wanted {
@@ -394,27 +395,30 @@ export fn Parade.advise(edit self) -> Advice {
     } else if due.first() is some(next)
         and @roll[next].presence is :ready
         and @gate.may_call(next) {
+      changes_little = due.size > 1 and @is_same_club(move_off.last()?.unit, next)
       move_off.push(Call { unit: next, is_resumed: @gate.released[next] })
       @gate.call(next)
       @called.push(next)
     } else if stranded is some(id) {
       @gate.withdraw(id)
       withdrawn.push(id)
-
-      // A repair for each of hundreds would take seconds, and the last one found no room for any.
-      if effort.is_spent() and not @gate.is_in_the_way(id) {
-        @lineup.strike(id)
-        continue
-      }
+      changes_little = not @gate.is_in_the_way(id)
     } else {
       break
     }
 
-    @lineup.repair(edit effort, @gate, @roll, @called, @standing_by)
+    @lineup.repair(edit effort, @gate, @roll, @called, @standing_by, changes_little)
   }
 
   @standing_by = min(@stand_by, @lineup.order.size)
   Advice { move_off, stand_by: @lineup.order[..@standing_by], withdrawn }
+}
+
+fn Parade.is_same_club(self, one: UnitId?, other: UnitId) -> Bool {
+  claim never panics
+
+  id = one else return false
+  @roll.get(id)?.club == @roll.get(other)?.club
 }
 
 // Returns the units of the club whose turn it is, or nothing if it's nobody's turn.

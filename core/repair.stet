@@ -43,9 +43,6 @@ pub fn Lineup.published(size: Size) -> Lineup {
 // Holds later repairs to the club that's now first, since the marshals are about to hear of it.
 pub fn Lineup.announce(edit self) { @base = @advised_base }
 
-// Drops a held unit that has been withdrawn, where that changes nothing for the others.
-pub fn Lineup.strike(edit self, id: UnitId) { @held.retain(hold => hold.unit != id) }
-
 // Whether each unit that's still to be called is listed, and only such units are held.
 pub spec fn Lineup.accounts_for(self, gate: Gate) -> Bool {
   (every id in @order { id < gate.kinds.size })
@@ -63,7 +60,8 @@ pub spec fn Lineup.remembers_only(self, size: Size) -> Bool {
   }
 }
 
-// Brings the lineup up to date. `called` is every call so far, oldest first.
+// Brings the lineup up to date. `called` is every call so far, oldest first. `changes_little` says
+// that a unit has only been called in the middle of its club, or sent home from in nobody's way.
 pub fn Lineup.repair(
   edit self,
   edit effort: Effort,
@@ -71,6 +69,7 @@ pub fn Lineup.repair(
   roll: [Entry],
   called: [UnitId],
   standing_by: Size,
+  changes_little: Bool = false,
 ) {
   proved require roll.size == gate.kinds.size
   proved require every id in called { id < gate.kinds.size }
@@ -78,11 +77,27 @@ pub fn Lineup.repair(
   claim @accounts_for(gate)
   claim never panics
 
+  // One advice may have hundreds of those, and a full repair for each would take seconds.
+  if changes_little and effort.is_spent() and @strike_gone(gate) { return }
+
   latest = called.last_where(id => gate.stages[id] is :moving | :started)
   current_club = latest.map(id => roll[id].club)
   limits = Limits.after_calls(gate)
   memory = replace(edit @memory, Memory {})
   self = Repair { gate, roll, limits, current_club, standing_by }.lineup(edit effort, self, memory)
+}
+
+// Drops the units that aren't waiting any more, and returns whether all the others are listed.
+fn Lineup.strike_gone(edit self, gate: Gate) -> Bool {
+  proved require @remembers_only(gate.kinds.size)
+  claim never panics
+  claim identical(@memory, old @memory)
+  claim if result { @accounts_for(gate) }
+
+  waiting = gate.units_at(:waiting)
+  @order = only(@order, waiting)
+  @held = @held.filter(hold => waiting.has(hold.unit))
+  waiting.all(id => @order.has(id) or @held.any(hold => hold.unit == id))
 }
 
 type Repair {
