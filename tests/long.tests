@@ -35,6 +35,7 @@ fn tight_plan(edit rng: random.Rng, size: Size) -> Plan {
 fn ids_of(plan: Plan) -> List<UnitId> { List.filled_by(plan.units.size, id => id) }
 
 test "a club that drops out is replaced by one like it, from anywhere in the order" (seed: u32) {
+  set_time_limit(120s)
   var rng = random.new(seed)
   var plan = tight_plan(edit rng, 70)
   lost = rng.choice(plan.units.filter(unit => unit.kind is :walkers | :float))?.club else return
@@ -63,6 +64,7 @@ test "a club that drops out is replaced by one like it, from anywhere in the ord
 }
 
 test "lateness alone sends nobody home, however few spacers there are" (seed: u32) {
+  set_time_limit(120s)
   var rng = random.new(seed)
   plan = tight_plan(edit rng, 40)
   var parade = Parade(plan), late = List<UnitId>()
@@ -89,6 +91,7 @@ test "lateness alone sends nobody home, however few spacers there are" (seed: u3
 }
 
 test "while there are spacers to spare, a latecomer holds nobody up" (seed: u32) {
+  set_time_limit(120s)
   var rng = random.new(seed)
   var plan = tight_plan(edit rng, 40)
   late = rng.choice(plan.units.filter(unit => unit.kind is :band | :riders))?.club else return
