@@ -3,24 +3,32 @@
 ## Open questions
 Each says what the library does today.
 
-- **Does the closing float also go before an uncalled unit of another club that has set off?** The ticket only names its own club. It does, since the parade would otherwise end without it, and it already goes before the clubs that haven't set off.
-- **How much may be staked on a missing spacer?** Room is worked out as if every held unit will come, even an excused walking group or float. So a club may go out of turn though a punctual band then needs a missing spacer, and that band is sent home if the spacer is withdrawn. Two kinds of club are never given the turn like this, so the parade waits instead: one that would leave the closing float needing a missing spacer, and one that's itself held with no safe place.
+- **Are others sent home while a vehicle that advice stopped has no safe place and blocks a street?** Only those that block a street too. The rest wait until it goes or is cleared, as they do for any such vehicle, since one behind it may make room for them.
+- **Is a silent unit taken to be missing while the route is full, if somebody would be sent home for its sake?** No, since it's nobody's turn. Nobody is sent home until it has reported or the route has room.
 
 ## Rules that must always hold
 1. A vehicle is never called while another blocks its way out, even one that has been withdrawn.
-2. Horses and bands always have the required number of units between them, whatever happens to the units that are on their way to the start.
+2. Horses and a band are never too close unnoticed. The warnings are exactly the pairs that are too close on the route, and after any advice no standing call can add one, in whatever order the moving units cross. Without `DroppedOut`, `Rejoin` and `CrossedAnyway`, there's never a warning or a stop.
 3. Nobody is released twice, and nobody is forgotten: when the parade is over, each unit has crossed the start once or is reported as withdrawn.
-4. The closing float goes last.
-5. Only units that are ready are called, and no more are on their way to the start than the plan allows.
-6. A club that's late goes later as a whole, and a latecomer never costs another unit its place in the parade, unless that makes room for the closing float.
-7. Lateness alone sends nobody home, at any size. That's if everybody comes in the end, nobody is excused, withdrawn or stalls, the streets stand as planned and units cross as they're called.
-8. Keeping room never stops the parade for good. Once every held unit has come or been withdrawn, and the streets are clear, it goes on.
+4. The closing float goes last, and nobody is ever behind it on the route.
+5. Only units that are ready are called, and no more are on their way to the start than the plan allows. Nobody is called while those on the route and those moving number `MaxOnRoute` or more, unless that's 0.
+6. A club that's late goes later as a whole, and a latecomer never costs another unit its place in the parade, unless that makes room for the closing float. That's about who is called: a unit that crosses anyway is taken where it is.
+7. Lateness alone sends nobody home, at any size. That's if everybody comes in the end, nobody is excused, withdrawn or stalls, the streets stand as planned, and units cross as they're called and keep their places on the route.
+8. Keeping room never stops the parade for good. Once every held unit has come or been withdrawn, the streets are clear and the route has room, it goes on.
+9. Advice never sends home a unit that advice has stopped.
 
 ## Other rules
-- A plan is refused unless it ends with a vehicle, lists each club in one run, keeps horses and bands apart, parks each vehicle in a listed street and lets at least one unit move. `HorseGap` and `StandBy` have to be from 0 to 2^56, and `MaxMoving` from 1. The refusal of any other count names the field and its range. Names of clubs and streets are compared exactly.
-- The route's progress is the reports of units past the start. A jam on the route stops those, and so stops the calls.
+- A plan is refused unless it ends with a vehicle, lists each club in one run, keeps horses and bands apart, parks each vehicle in a listed street and lets at least one unit move. `HorseGap`, `StandBy` and `MaxOnRoute` have to be from 0 to 2^56, and `MaxMoving` from 1. The refusal of any other count names the field and its range. Names of clubs and streets are compared exactly.
+- The route is the units that are past the start and haven't finished or dropped out, from the head back. Only they count in the gap. The finished and the dropped out still count as started, and are listed in the order that they left the route.
+- `Finished`, `DroppedOut`, `Rejoin` and `CrossedAnyway` state facts, so they're taken even if they break the gap or the parade is over. Each is harmless twice in a row.
+- `Finished` also finishes everybody ahead on the route, and is refused unless the unit is on the route or has finished. `DroppedOut` is refused unless it's on the route or has dropped out.
+- `Rejoin` puts a unit that's on the route or has dropped out directly behind another that's on the route. It's refused if anybody would then be behind the closing float, so that float itself can only rejoin at the end.
+- A unit that crosses anyway leaves its street, joins the end of the route and is never called afterwards. Its club gains no turn, even if the unit had once been called. It's refused for a withdrawn unit, and for the closing float while anybody else has yet to cross or be withdrawn. For a unit that's moving or started, it means `PastStart`.
+- Warnings are ordered by the place of the unit ahead, and then of the one behind. They hold nobody up.
+- Advice stops each moving unit that would be too close if it crossed next, in the order of their calls. Until that advice, its call stands. It's then treated as if it had stalled and were ready again. With no safe place, it's held until one comes up or the marshals withdraw it, even if it has been called again in between. Other units are sent home without waiting for anybody to finish.
+- While the route is full, it's nobody's turn, so nobody is taken to be missing. No call is stopped for that.
 - A unit that stops after its call has to wait, and is later told to carry on when there's a safe place. If it never gets going, it's withdrawn, though it was released.
-- A crossing is refused unless the unit's call stands, even if it was reported missing or broken down by mistake. So is a unit's dropping out along the route. The gap is counted as units cross the start.
+- `PastStart` is refused unless the unit's call stands, even if it was reported missing or broken down by mistake. `Missing`, `BrokenDown` and `Withdrawn` are refused for a unit that's past the start.
 - Only the marshals decide to stop waiting. They may withdraw the closing float too, and the parade then ends without it.
 - Every band counts as loud, and so does a music float. A carriage counts as horses. Walking groups, bands and riders can pass a stuck vehicle.
 - A band or horses are called only once the units that keep them apart are past the start. One that overtakes the horses on the way there no longer counts, which can cost a band its place.
@@ -28,13 +36,14 @@ Each says what the library does today.
 - A club waits for all of its units that aren't excused or withdrawn. If it has no place with its excused units, it goes without them. The club that's being called goes on without one that drops out, which follows between two later clubs.
 - Room is kept for each held unit that isn't excused, for its club to go whole. That supposes that wrecks will be towed away, and that a vehicle that isn't parked will have a free way out. If only one of two units could have a place, the one that's in the running order keeps it.
 - A club that would use up that room changes its own order if that helps, and otherwise waits while the first club that can go goes. It gets its turn back if the mishap is over before any advice. If no club can go, they're all shown as kept back for the same unit.
+- Room is worked out as if every held unit will come, even an excused walking group or float. So a club may go out of turn though a punctual band then needs a missing spacer, and that band is sent home if the spacer is withdrawn. Two kinds of club are never given the turn like this, so the parade waits instead: one that would leave the closing float needing a missing spacer, and one that's itself held with no safe place.
 - A latecomer goes beside its own club if it can. Otherwise it goes behind those who are standing by, and no earlier than its published place. If that isn't safe it goes later, or else earlier, or else other clubs are moved.
 - A club that's split, or whose unit comes back, is put together as soon as it fits in one run, in its published order if that's safe. Other clubs are moved for that only if it's the club that's being called.
 - The running order goes back to an earlier one if that's safe, takes nobody's place, and gives a unit one or ends a split. That's the published order, with the club that's being called first, the order that was kept for when the held units came, or the order from before a mishap that's over, if nobody has been called, stopped or withdrawn since.
 - A club's own order changes if it's no longer safe, or if that gives any unit a place or keeps any club whole, and moving clubs doesn't. That covers the uncalled units of a club that has set off, and doesn't wait for spacers that are missing. The club goes back to its published order as soon as that's safe.
 - No club is split to make room for another club's unit, so a band or horses with no safe place left are withdrawn. A club whose own units can't all go in one run is split, and not withdrawn.
 - A club that can't keep its own horses from its own band is split at once, and so is one that's parked on both sides of another. One that fits nowhere as a whole is split only when nobody is missing or stuck any more.
-- If either the closing float or a unit that hasn't been called can have a place, the closing float has it. The unit is withdrawn like any with no safe place. While a spacer that would let both go may still come, a club that has set off goes on.
+- If either the closing float or a unit that hasn't been called can have a place, the closing float has it, whichever club has set off. The unit is withdrawn like any with no safe place. While a spacer that would let both go may still come, a club that has set off goes on.
 - Nobody is withdrawn for lack of room until each unit that still has a place is ready. One that hasn't reported by then is taken to be missing.
 - Units with no safe place are withdrawn one at a time, beginning with one that blocks a street. The rest wait until it's cleared, since a vehicle behind it may make room for them.
 - The closing float's club waits until no other club's unit is held. Another unit goes between it and the closing float only if that unit was stopped on its way, if a vehicle is parked behind one of the club's that's still taking part, or if the club has to be split as above.
