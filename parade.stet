@@ -175,10 +175,10 @@ export fn Parade.report(edit self, unit: Int, news: News) fails Refusal {
       == (news is :withdrawn or (old @gate.stages)[unit] is :withdrawn)
   }
 
-  // The route is what was reported, and a vehicle leaves its street only when it's reported to.
-  claim if succeeds and news is :past_start { @gate.route.has(unit) }
-  claim @gate.route == old @gate.route
-    or (news is :past_start and @gate.route == old @gate.route + [unit])
+  // A unit starts, and a vehicle leaves its street, only when it's reported to.
+  claim if succeeds and news is :past_start { @gate.started.has(unit) }
+  claim @gate.started == old @gate.started
+    or (news is :past_start and @gate.started == old @gate.started + [unit])
   claim @gate.streets == old @gate.streets
     or (news is :past_start | :cleared
       and @gate.streets == (old @gate.streets).map(street => street.filter(id => id != unit)))
@@ -241,7 +241,7 @@ spec fn Parade.accepts(self, unit: Int, news: News) -> Bool {
 export fn Parade.line_up(edit self, street: Str, vehicles: [Int]) fails Refusal {
   claim never panics
   claim if fails { identical(self, old self) }
-  claim @gate.route == old @gate.route and @gate.moving == old @gate.moving
+  claim @gate.started == old @gate.started and @gate.moving == old @gate.moving
   claim fails == not (old self).accepts_street(street, vehicles)
   claim @gate.stages == old @gate.stages and @roll == old @roll
 
@@ -311,7 +311,7 @@ export fn Parade.advise(edit self) -> Advice {
 
   // The calls are the ones that the gate allowed, so its rules hold for them.
   claim @gate.moving == old @gate.moving + result.move_off.map(call => call.unit)
-  claim @gate.route == old @gate.route and @gate.streets == old @gate.streets
+  claim @gate.started == old @gate.started and @gate.streets == old @gate.streets
 
   // **Once.** A unit is released by its first call, and never again.
   claim every call in result.move_off {
@@ -456,7 +456,7 @@ fn Parade.stranded(self) -> UnitId? {
 // Shows where everybody is, without calling anyone.
 export fn Parade.board(self) -> Board {
   claim never panics
-  claim result.started == @gate.route and result.moving == @gate.moving
+  claim result.started == @gate.started and result.moving == @gate.moving
 
   // **Nobody is forgotten.**
   claim result.is_over
@@ -473,7 +473,7 @@ export fn Parade.board(self) -> Board {
   }
 
   Board {
-    started: @gate.route,
+    started: @gate.started,
     moving: @gate.moving,
     running_order: @lineup.order,
     held: @lineup.held,

@@ -16,7 +16,7 @@ pub type Gate {
   // The units on their way to the start, in the order that they were called.
   pub readonly moving: List<UnitId> = [],
   // The units past the start, in the order that they crossed it.
-  pub readonly route: List<UnitId> = [],
+  pub readonly started: List<UnitId> = [],
   // The vehicles in each street, beginning at the way out. A withdrawn one stays until it's
   // cleared.
   pub readonly streets: List<List<UnitId>>,
@@ -26,7 +26,7 @@ pub type Gate {
   claim @stages.size == @kinds.size and @released.size == @kinds.size and @kinds.size > 0
   claim @has_left.size == @kinds.size
   claim every id in @moving { id < @kinds.size and @stages[id] is :moving }
-  claim every id in @route { id < @kinds.size and @stages[id] is :started }
+  claim every id in @started { id < @kinds.size and @stages[id] is :started }
   claim every street in @streets {
     every id in street { id < @kinds.size }
   }
@@ -34,10 +34,10 @@ pub type Gate {
     if stage is :moving { @moving.has(id) }
   }
   claim every id, stage in @stages {
-    if stage is :started { @route.has(id) }
+    if stage is :started { @started.has(id) }
   }
   // **Once.** Nobody crosses the start twice, or without having been released.
-  claim every j, id in @route { not @route[..j].has(id) }
+  claim every j, id in @started { not @started[..j].has(id) }
   claim every id, stage in @stages {
     if stage is :moving | :started { @released[id] }
   }
@@ -58,14 +58,14 @@ pub type Gate {
     every place in 1..street.size { not @moving.has(street[place]) }
   }
   // **Horses.** The gap holds on the route, and will hold whichever moving unit crosses next.
-  claim every j, behind in @route {
+  claim every j, behind in @started {
     every i in 0..j {
-      if clash(@kinds[@route[i]], @kinds[behind]) { j - i > @horse_gap }
+      if clash(@kinds[@started[i]], @kinds[behind]) { j - i > @horse_gap }
     }
   }
   claim every id in @moving {
-    every i, ahead in @route {
-      if clash(@kinds[ahead], @kinds[id]) { @route.size - i > @horse_gap }
+    every i, ahead in @started {
+      if clash(@kinds[ahead], @kinds[id]) { @started.size - i > @horse_gap }
     }
   }
   claim every a in @moving {
@@ -77,8 +77,8 @@ pub type Gate {
   claim if @stages[@kinds.size - 1] is :moving | :started {
     every id in 0..@kinds.size - 1 { @stages[id] is :started | :withdrawn }
   }
-  claim every i, id in @route {
-    if id == @kinds.size - 1 { i == @route.size - 1 }
+  claim every i, id in @started {
+    if id == @kinds.size - 1 { i == @started.size - 1 }
   }
   // **Pace.**
   claim @moving.size <= @max_moving
@@ -87,7 +87,7 @@ pub type Gate {
     @kinds == old @kinds and @horse_gap == old @horse_gap and @max_moving == old @max_moving
   }
   claim every pub method except [call] { @released == old @released }
-  claim every pub method except [cross_start] { @route == old @route }
+  claim every pub method except [cross_start] { @started == old @started }
   claim every pub method except [clear] {
     every id, has_left in @has_left {
       if has_left { (old @has_left)[id] }
@@ -168,8 +168,8 @@ fn Gate.keeps_gap(self, id: UnitId) -> Bool {
 
   if @horse_gap == 0 { return true }
   if @moving.any(other => clash(@kinds[other], @kinds[id])) { return false }
-  every i in max(@route.size - @horse_gap, 0)..@route.size {
-    not clash(@kinds[@route[i]], @kinds[id])
+  every i in max(@started.size - @horse_gap, 0)..@started.size {
+    not clash(@kinds[@started[i]], @kinds[id])
   }
 }
 
@@ -196,12 +196,12 @@ pub fn Gate.call(edit self, id: UnitId) {
 // Records that a moving unit has crossed the start, and so has left its street.
 pub fn Gate.cross_start(edit self, id: UnitId) {
   require id < @kinds.size and @stages[id] is :moving
-  claim @route == old @route + [id]
+  claim @started == old @started + [id]
   claim @streets == (old @streets).map(street => street.filter(other => other != id))
 
   @stages[id] = :started
   @moving.retain(other => other != id)
-  @route.push(id)
+  @started.push(id)
   @clear(id)
 }
 
