@@ -21,6 +21,8 @@ pub type News =
   | cleared
   // Its club needn't wait for it, and no room is kept for it. It may still follow later.
   | excused
+  // It has reached the end of the route, and so has everybody ahead of it.
+  | finished
 
 // Why a report can't be right. A report that's refused changes nothing.
 pub type Refusal =
@@ -33,6 +35,7 @@ pub type Refusal =
   | listed_twice(UnitId)
   | left_out(UnitId)
   | called_but_blocked(UnitId)
+  | not_on_route(UnitId)
 
 Refusal is Shown {
   fn text(self) -> Text {
@@ -46,6 +49,7 @@ Refusal is Shown {
       :listed_twice(id) => "unit {id} is listed twice"
       :left_out(id) => "unit {id} is in that street too, unless it's reported as cleared"
       :called_but_blocked(id) => "unit {id} has been called, so report it as stuck first"
+      :not_on_route(id) => "unit {id} isn't on the route"
     }
   }
 }
@@ -67,7 +71,7 @@ pub data Advice {
   withdrawn: List<UnitId>,
 }
 
-// Where everybody is. Each unit is in one of the lists.
+// Where everybody is. Each unit is in one of the first five lists.
 pub data Board {
   // Past the start, in the order that they crossed it.
   started: List<UnitId>,
@@ -78,6 +82,10 @@ pub data Board {
   // Out of the running order for now.
   held: List<Hold>,
   withdrawn: List<UnitId>,
+  // Each unit that has started is in one of these too. The route is listed from its head back, and
+  // the others in the order that they left it.
+  route: List<UnitId>,
+  finished: List<UnitId>,
   is_over: Bool,
 }
 
@@ -163,7 +171,7 @@ export fn Parade.report(edit self, unit: Int, news: News) fails Refusal {
     (@roll[unit].presence is :ready) == match news {
       :ready => true
       :missing | :broken_down => false
-      :past_start | :withdrawn | :cleared | :excused => (old @roll)[unit].presence is :ready
+      else => (old @roll)[unit].presence is :ready
     }
   }
 
@@ -217,6 +225,8 @@ export fn Parade.report(edit self, unit: Int, news: News) fails Refusal {
     :cleared if not @gate.kinds[id].is_vehicle => fail :not_a_vehicle(id)
     :cleared => @gate.clear(id)
     :excused => @roll[id].is_awaited = false
+    :finished if @gate.finished.has(id) => {}
+    :finished => @gate.finish(@place_on_route(id))
   }
 
   var effort = Effort()
@@ -233,6 +243,7 @@ spec fn Parade.accepts(self, unit: Int, news: News) -> Bool {
     :withdrawn => stage is not :started
     :cleared => @gate.kinds[unit] is :float | :music_float | :carriage
     :excused => true
+    :finished => @gate.route.has(unit) or @gate.finished.has(unit)
   }
 }
 
@@ -291,6 +302,10 @@ spec fn Parade.accepts_street(self, street: Str, vehicles: [Int]) -> Bool {
 fn Parade.known(self, unit: Int) -> UnitId fails Refusal {
   if not 0 <= unit < @gate.kinds.size { fail :unknown_unit(unit) }
   unit
+}
+
+fn Parade.place_on_route(self, id: UnitId) -> Size fails Refusal {
+  @gate.route.find(id) else fail :not_on_route(id)
 }
 
 fn note(edit gate: Gate, edit entry: Entry, id: UnitId, presence: Presence) fails Refusal {
@@ -457,6 +472,7 @@ fn Parade.stranded(self) -> UnitId? {
 export fn Parade.board(self) -> Board {
   claim never panics
   claim result.started == @gate.started and result.moving == @gate.moving
+  claim result.route == @gate.route and result.finished == @gate.finished
 
   // **Nobody is forgotten.**
   claim result.is_over
@@ -478,6 +494,8 @@ export fn Parade.board(self) -> Board {
     running_order: @lineup.order,
     held: @lineup.held,
     withdrawn: @gate.units_at(:withdrawn),
+    route: @gate.route,
+    finished: @gate.finished,
     is_over: @gate.stages.all(stage => stage is :started | :withdrawn),
   }
 }

@@ -82,6 +82,7 @@ test "news that's repeated changes nothing" {
   var parade = lined_up(sketch("F F F"))
   _ = parade.advise()
   news = each(News.all)
+  if news is :finished { parade.report(0, :past_start) }
   parade.report(0, news)
   once = copy parade
   parade.report(0, news)
@@ -865,4 +866,33 @@ test "a club isn't split for the closing float's sake while a wreck is still to 
   parade.report(3, :cleared)
   _ = parade.march()
   expect parade.board().started == [0, 1, 4, 6, 7, 9]
+}
+
+test "a unit finishes with everybody ahead of it, and they still count as started" {
+  var parade = lined_up(sketch("W W W F"))
+  _ = parade.march()
+  for id in [1, 1, 0] { parade.report(id, :finished) }
+  board = parade.board()
+  expect board.finished == [0, 1] and board.route == [2, 3]
+  expect board.started == [0, 1, 2, 3] and board.is_over
+
+  parade.report(0, :ready)
+  parade.report(0, :past_start)
+  expect parade.report(0, each(News.missing, :broken_down, :withdrawn)) fails :already_started(0)
+  expect parade.board() == board
+}
+
+test "only a unit that has started can finish" {
+  var parade = lined_up(sketch("W W W F"))
+  expect parade.calls() == [0]
+  parade.report(1, :withdrawn)
+  id = each(0..3)
+  expect parade.report(id, :finished) fails :not_on_route(id)
+}
+
+test "horses that have finished keep no band waiting" {
+  var parade = lined_up(sketch("R W B F"), absent: [1])
+  expect parade.march() == [0]
+  parade.report(0, :finished)
+  expect parade.calls() == [2]
 }

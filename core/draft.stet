@@ -22,7 +22,7 @@ pub fn Limits.after_calls(gate: Gate) -> Limits {
   claim result.kinds == gate.kinds
 
   ahead = vehicles_ahead(gate, id => gate.stages.get(id) != :moving)
-  Limits { kinds: gate.kinds, horse_gap: gate.horse_gap, ahead, called: gate.started + gate.moving }
+  Limits { kinds: gate.kinds, horse_gap: gate.horse_gap, ahead, called: gate.route + gate.moving }
 }
 
 // The limits in a parade that has no other units than these.

@@ -17,6 +17,9 @@ pub type Gate {
   pub readonly moving: List<UnitId> = [],
   // The units past the start, in the order that they crossed it.
   pub readonly started: List<UnitId> = [],
+  // Those of them that are still in the parade, from the head back. Only they count in the gap.
+  pub readonly route: List<UnitId> = [],
+  pub readonly finished: List<UnitId> = [],
   // The vehicles in each street, beginning at the way out. A withdrawn one stays until it's
   // cleared.
   pub readonly streets: List<List<UnitId>>,
@@ -27,6 +30,8 @@ pub type Gate {
   claim @has_left.size == @kinds.size
   claim every id in @moving { id < @kinds.size and @stages[id] is :moving }
   claim every id in @started { id < @kinds.size and @stages[id] is :started }
+  claim every id in @route { id < @kinds.size and @stages[id] is :started }
+  claim every id in @finished { id < @kinds.size and @stages[id] is :started }
   claim every street in @streets {
     every id in street { id < @kinds.size }
   }
@@ -34,8 +39,9 @@ pub type Gate {
     if stage is :moving { @moving.has(id) }
   }
   claim every id, stage in @stages {
-    if stage is :started { @started.has(id) }
+    if stage is :started { @started.has(id) and (@route.has(id) or @finished.has(id)) }
   }
+  claim every j, id in @route { not @route[..j].has(id) and not @finished.has(id) }
   // **Once.** Nobody crosses the start twice, or without having been released.
   claim every j, id in @started { not @started[..j].has(id) }
   claim every id, stage in @stages {
@@ -58,14 +64,14 @@ pub type Gate {
     every place in 1..street.size { not @moving.has(street[place]) }
   }
   // **Horses.** The gap holds on the route, and will hold whichever moving unit crosses next.
-  claim every j, behind in @started {
+  claim every j, behind in @route {
     every i in 0..j {
-      if clash(@kinds[@started[i]], @kinds[behind]) { j - i > @horse_gap }
+      if clash(@kinds[@route[i]], @kinds[behind]) { j - i > @horse_gap }
     }
   }
   claim every id in @moving {
-    every i, ahead in @started {
-      if clash(@kinds[ahead], @kinds[id]) { @started.size - i > @horse_gap }
+    every i, ahead in @route {
+      if clash(@kinds[ahead], @kinds[id]) { @route.size - i > @horse_gap }
     }
   }
   claim every a in @moving {
@@ -80,6 +86,9 @@ pub type Gate {
   claim every i, id in @started {
     if id == @kinds.size - 1 { i == @started.size - 1 }
   }
+  claim every i, id in @route {
+    if id == @kinds.size - 1 { i == @route.size - 1 }
+  }
   // **Pace.**
   claim @moving.size <= @max_moving
   // Nothing that has happened is ever undone.
@@ -88,6 +97,8 @@ pub type Gate {
   }
   claim every pub method except [call] { @released == old @released }
   claim every pub method except [cross_start] { @started == old @started }
+  claim every pub method except [cross_start, finish] { @route == old @route }
+  claim every pub method except [finish] { @finished == old @finished }
   claim every pub method except [clear] {
     every id, has_left in @has_left {
       if has_left { (old @has_left)[id] }
@@ -160,7 +171,7 @@ fn Gate.has_way_out(self, id: UnitId) -> Bool {
   @streets.all(street => street.is_empty() or not street[1..].has(id))
 }
 
-// Only units past the start count toward the gap, since one that's moving may still break down or
+// Only units on the route count toward the gap, since one that's moving may still break down or
 // be overtaken.
 fn Gate.keeps_gap(self, id: UnitId) -> Bool {
   proved require id < @kinds.size
@@ -168,8 +179,8 @@ fn Gate.keeps_gap(self, id: UnitId) -> Bool {
 
   if @horse_gap == 0 { return true }
   if @moving.any(other => clash(@kinds[other], @kinds[id])) { return false }
-  every i in max(@started.size - @horse_gap, 0)..@started.size {
-    not clash(@kinds[@started[i]], @kinds[id])
+  every i in max(@route.size - @horse_gap, 0)..@route.size {
+    not clash(@kinds[@route[i]], @kinds[id])
   }
 }
 
@@ -196,13 +207,24 @@ pub fn Gate.call(edit self, id: UnitId) {
 // Records that a moving unit has crossed the start, and so has left its street.
 pub fn Gate.cross_start(edit self, id: UnitId) {
   require id < @kinds.size and @stages[id] is :moving
-  claim @started == old @started + [id]
+  claim @started == old @started + [id] and @route == old @route + [id]
   claim @streets == (old @streets).map(street => street.filter(other => other != id))
 
   @stages[id] = :started
   @moving.retain(other => other != id)
   @started.push(id)
+  @route.push(id)
   @clear(id)
+}
+
+// Records that the units up to this place on the route have reached its end.
+pub fn Gate.finish(edit self, place: Size) {
+  require place < @route.size
+  claim @finished == old @finished + (old @route)[..=place] and @route == (old @route)[place + 1..]
+  claim @stages == old @stages and @moving == old @moving and @streets == old @streets
+
+  @finished.extend(@route[..=place])
+  @route.remove_range(0, place + 1)
 }
 
 // Takes a moving unit back into waiting. It's taken to be still in its street, unless it has left.

@@ -39,7 +39,9 @@ type World {
   // Every call so far, oldest first.
   calls: List<UnitId> = [],
   moving: List<UnitId> = [],
+  started: List<UnitId> = [],
   route: List<UnitId> = [],
+  finished: List<UnitId> = [],
   is_open: Bool = false,
   // The clubs that the last board showed as split.
   split: List<Text> = [],
@@ -57,7 +59,7 @@ fn World.new(plan: Plan) -> World {
 }
 
 fn ids_of(plan: Plan) -> List<UnitId> { List.filled_by(plan.units.size, id => id) }
-fn World.is_gone(self, id: UnitId) -> Bool { @route.has(id) or @withdrawn.has(id) }
+fn World.is_gone(self, id: UnitId) -> Bool { @started.has(id) or @withdrawn.has(id) }
 fn World.is_vehicle(self, id: UnitId) -> Bool { @plan.units[id].kind.is_vehicle }
 fn World.is_spacer(self, id: UnitId) -> Bool { @plan.units[id].kind is :walkers | :float }
 fn World.is_stuck(self, id: UnitId) -> Bool { @presence.get(id) is some(:missing | :broken_down) }
@@ -93,9 +95,11 @@ fn World.happen(edit self, id: UnitId, news: News) {
       kind = @plan.units[id].kind
       near = @route.last_items(@plan.horse_gap)
       expect not near.any(other => are_too_close(@plan.units[other].kind, kind))
+      @started.push(id)
       @route.push(id)
       @leave_street(id)
     }
+    :finished => while @route.has(id) { @finished.push(@route.remove(0)) }
   }
 
   @check_board()
@@ -158,11 +162,12 @@ fn World.follow_advice(edit self) {
 fn World.check_board(edit self) {
   board = @parade.board()
   Log.line("  order {board.running_order}, held {board.held.map(hold => (hold.unit, hold.reason))}")
-  expect board.started == @route
+  expect board.started == @started
     and board.moving == @moving
     and Set.of(board.withdrawn) == @withdrawn
+  expect board.route == @route and board.finished == @finished
   listed =
-    @route + @moving + board.running_order + board.held.map(hold => hold.unit) + board.withdrawn
+    @started + @moving + board.running_order + board.held.map(hold => hold.unit) + board.withdrawn
   expect listed.sorted() == ids_of(@plan)
 
   expect is_safe(@plan, @streets, @route + @moving, board.running_order)
@@ -232,7 +237,7 @@ fn World.members(self, club: Str) -> List<UnitId> {
 
 fn World.is_split(self, club: Str, board: Board) -> Bool {
   members = @members(club)
-  line = @route + @moving + board.running_order
+  line = @started + @moving + board.running_order
   runs = @runs(line).filter(run => @club(run[0]) == club)
   runs.size > 1 or (runs is [run] and run.size < members.size and run != [@closing()])
 }
@@ -373,7 +378,7 @@ fn World.has_room_for(self, block: [UnitId], order: [UnitId], spare: [List<UnitI
 }
 
 fn World.is_being_called(self, id: UnitId) -> Bool {
-  latest = @calls.last_where(other => @moving.has(other) or @route.has(other)) else return false
+  latest = @calls.last_where(other => @moving.has(other) or @started.has(other)) else return false
   @club(latest) == @club(id)
 }
 
@@ -421,7 +426,7 @@ fn World.arrive(edit self, id: UnitId) {
 
 fn World.suffer_mishap(edit self, edit rng: random.Rng) {
   id = rng.below(@plan.units.size)
-  if @route.has(id) { return }
+  if @started.has(id) { return }
   match rng.below(10) {
     0 if @is_vehicle(id) => @happen(id, :cleared)
     1 if @is_vehicle(id) and not @moving.has(id) => {
@@ -464,7 +469,7 @@ fn World.finish(edit self) {
   }
 
   expect @parade.board().is_over
-  expect (@route + @withdrawn.keys()).sorted() == ids_of(@plan)
+  expect (@started + @withdrawn.keys()).sorted() == ids_of(@plan)
 }
 
 test "whatever goes wrong, the rules hold and the parade ends" (seed: u32) {
@@ -485,6 +490,33 @@ test "whatever goes wrong, the rules hold and the parade ends" (seed: u32) {
   }
 
   world.finish()
+}
+
+fn World.suffer_on_route(edit self, edit rng: random.Rng) {
+  id = rng.choice(@route) else return
+  @happen(id, :finished)
+}
+
+test "whatever happens along the route, the rules hold and the parade ends" (seed: u32) {
+  var rng = random.new(seed)
+  for _ in 0..5 {
+    horse_gap = rng.below(4)
+    var world = World(random_plan(edit rng, horse_gap))
+    for id in ids_of(world.plan) {
+      if rng.below(10) > 0 { world.happen(id, :ready) }
+    }
+
+    for _ in 0..rng.below(60) {
+      if rng.below(3) > 0 { world.follow_advice() }
+      match rng.below(6) {
+        0 => world.suffer_mishap(edit rng)
+        1 | 2 => world.suffer_on_route(edit rng)
+        else => if rng.choice(world.moving) is some(id) { world.happen(id, :past_start) }
+      }
+    }
+
+    world.finish()
+  }
 }
 
 // Where lateness is the only mishap, the parade waits to keep room only if no club could go.
@@ -526,7 +558,7 @@ test "with a gap, a club that has no horses or band stays together" (seed: u32) 
   for _ in 0..10 {
     horse_gap = 1 + rng.below(3)
     world = run_late(edit rng, horse_gap)
-    for run in world.runs(world.route) {
+    for run in world.runs(world.started) {
       club = ids_of(world.plan).filter(id => world.club(id) == world.club(run[0]))
       if club.all(id => world.is_spacer(id)) { expect run == club }
     }
@@ -538,7 +570,7 @@ test "clubs stay together and everybody goes, however late they are" (seed: u32)
   for horse_gap in 0..4 {
     world = run_late(edit rng, horse_gap)
     expect world.withdrawn.is_empty()
-    var clubs = world.route.map(id => world.plan.units[id].club)
+    var clubs = world.started.map(id => world.plan.units[id].club)
     clubs.dedup()
     expect clubs.size == Set.of(clubs).size
   }
@@ -550,7 +582,7 @@ test "if everybody is on time, the order is the published one" (seed: u32) {
   var world = World(random_plan(edit rng, horse_gap))
   for id in ids_of(world.plan) { world.happen(id, :ready) }
   world.finish()
-  expect world.route == ids_of(world.plan)
+  expect world.started == ids_of(world.plan)
 }
 
 // Mishaps seldom leave a parade short of room, so this takes out the units that make it.

@@ -86,6 +86,8 @@ func boardFromC(board C.parade_Board) Board {
 		RunningOrder: idsFromC(board.running_order),
 		Held:         convert(unsafe.Slice(board.held.data, board.held.size), holdFromC),
 		Withdrawn:    idsFromC(board.withdrawn),
+		Route:        idsFromC(board.route),
+		Finished:     idsFromC(board.finished),
 		IsOver:       bool(board.is_over),
 	}
 }

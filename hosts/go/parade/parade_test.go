@@ -68,7 +68,29 @@ func TestAdviceAndBoard(t *testing.T) {
 	expectEqual(t, must(p.Advise()).MoveOff, []Call{{Unit: 1, IsResumed: true}})
 	expectEqual(t, must(p.Board()), Board{
 		Started: []UnitID{0}, Moving: []UnitID{1}, RunningOrder: []UnitID{3}, Withdrawn: []UnitID{2},
+		Route: []UnitID{0},
 	})
+}
+
+// marched returns a small parade in which the first few units have crossed the start.
+func marched(t *testing.T, count UnitID) *Parade {
+	p := must(New(smallPlan()))
+	t.Cleanup(p.Close)
+	report(t, p, Ready, 0, 1, 2, 3)
+	for id := range count {
+		must(p.Advise())
+		report(t, p, PastStart, id)
+	}
+	return p
+}
+
+func TestFinished(t *testing.T) {
+	p := marched(t, 3)
+	report(t, p, Finished, 1)
+	board := must(p.Board())
+	expectEqual(t, board.Finished, []UnitID{0, 1})
+	expectEqual(t, board.Route, []UnitID{2})
+	expectEqual(t, p.Report(3, Finished).Error(), "report refused: unit 3 isn't on the route")
 }
 
 func TestHolds(t *testing.T) {

@@ -51,8 +51,9 @@ const (
 	Withdrawn  News = C.parade_News_withdrawn // A vehicle still blocks its street until it's Cleared.
 	Cleared    News = C.parade_News_cleared   // It isn't in any side street. If its call stands, it has left for the start.
 	Excused    News = C.parade_News_excused   // Its club needn't wait, and no room is kept. It may still follow later.
+	Finished   News = C.parade_News_finished  // It has reached the end, and so has everybody ahead of it on the route.
 
-	lastNews = Excused
+	lastNews = Finished
 )
 
 // Call is an order to go to the start.
@@ -89,14 +90,19 @@ type Hold struct {
 	Cause  UnitID // The unit that holds it up, or else the unit itself.
 }
 
-// Board says where everybody is. Each unit is in one of its lists.
+// Board says where everybody is. Each unit is in one of its first five lists.
 type Board struct {
 	Started      []UnitID // In the order that they crossed the start.
 	Moving       []UnitID
 	RunningOrder []UnitID // Still to be called.
 	Held         []Hold
 	Withdrawn    []UnitID
-	IsOver       bool
+
+	// Each unit that has started is in one of these too.
+	Route    []UnitID // From the head back.
+	Finished []UnitID
+
+	IsOver bool
 }
 
 // Test for these with errors.Is. The error's text has the details.
