@@ -1,7 +1,7 @@
 // Calls the units of a carnival parade out of their side streets.
 
 import ./core/effort { Effort }
-import ./core/gate { Gate }
+import ./core/gate { Gate, Pair }
 import ./core/plan { Plan, PlanError, UnitId }
 import ./core/repair { Hold, Lineup }
 import ./core/roll { Entry, Presence }
@@ -23,6 +23,8 @@ pub type News =
   | excused
   // It has reached the end of the route, and so has everybody ahead of it.
   | finished
+  // It has left the route before the end, so it no longer counts in the gap.
+  | dropped_out
 
 // Why a report can't be right. A report that's refused changes nothing.
 pub type Refusal =
@@ -69,6 +71,8 @@ pub data Advice {
   stand_by: List<UnitId>,
   // Who has just been withdrawn, because no safe place is left before the closing float.
   withdrawn: List<UnitId>,
+  // The horses and bands that are too close on the route, from its head back.
+  too_close: List<Pair>,
 }
 
 // Where everybody is. Each unit is in one of the first five lists.
@@ -86,6 +90,9 @@ pub data Board {
   // the others in the order that they left it.
   route: List<UnitId>,
   finished: List<UnitId>,
+  dropped_out: List<UnitId>,
+  // The same warnings as in advice.
+  too_close: List<Pair>,
   is_over: Bool,
 }
 
@@ -227,6 +234,8 @@ export fn Parade.report(edit self, unit: Int, news: News) fails Refusal {
     :excused => @roll[id].is_awaited = false
     :finished if @gate.finished.has(id) => {}
     :finished => @gate.finish(@place_on_route(id))
+    :dropped_out if @gate.dropped_out.has(id) => {}
+    :dropped_out => @gate.drop_out(@place_on_route(id))
   }
 
   var effort = Effort()
@@ -244,6 +253,7 @@ spec fn Parade.accepts(self, unit: Int, news: News) -> Bool {
     :cleared => @gate.kinds[unit] is :float | :music_float | :carriage
     :excused => true
     :finished => @gate.route.has(unit) or @gate.finished.has(unit)
+    :dropped_out => @gate.route.has(unit) or @gate.dropped_out.has(unit)
   }
 }
 
@@ -327,6 +337,9 @@ export fn Parade.advise(edit self) -> Advice {
   // The calls are the ones that the gate allowed, so its rules hold for them.
   claim @gate.moving == old @gate.moving + result.move_off.map(call => call.unit)
   claim @gate.started == old @gate.started and @gate.streets == old @gate.streets
+
+  // **Horses.**
+  claim @gate.route == old @gate.route and @gate.are_warnings(result.too_close)
 
   // **Once.** A unit is released by its first call, and never again.
   claim every call in result.move_off {
@@ -426,7 +439,12 @@ export fn Parade.advise(edit self) -> Advice {
   }
 
   @standing_by = min(@stand_by, @lineup.order.size)
-  Advice { move_off, stand_by: @lineup.order[..@standing_by], withdrawn }
+  Advice {
+    move_off,
+    stand_by: @lineup.order[..@standing_by],
+    withdrawn,
+    too_close: @gate.too_close(),
+  }
 }
 
 fn Parade.is_same_club(self, one: UnitId?, other: UnitId) -> Bool {
@@ -473,6 +491,10 @@ export fn Parade.board(self) -> Board {
   claim never panics
   claim result.started == @gate.started and result.moving == @gate.moving
   claim result.route == @gate.route and result.finished == @gate.finished
+  claim result.dropped_out == @gate.dropped_out
+
+  // **Horses.**
+  claim @gate.are_warnings(result.too_close)
 
   // **Nobody is forgotten.**
   claim result.is_over
@@ -496,6 +518,8 @@ export fn Parade.board(self) -> Board {
     withdrawn: @gate.units_at(:withdrawn),
     route: @gate.route,
     finished: @gate.finished,
+    dropped_out: @gate.dropped_out,
+    too_close: @gate.too_close(),
     is_over: @gate.stages.all(stage => stage is :started | :withdrawn),
   }
 }

@@ -82,7 +82,7 @@ test "news that's repeated changes nothing" {
   var parade = lined_up(sketch("F F F"))
   _ = parade.advise()
   news = each(News.all)
-  if news is :finished { parade.report(0, :past_start) }
+  if news is :finished | :dropped_out { parade.report(0, :past_start) }
   parade.report(0, news)
   once = copy parade
   parade.report(0, news)
@@ -882,12 +882,12 @@ test "a unit finishes with everybody ahead of it, and they still count as starte
   expect parade.board() == board
 }
 
-test "only a unit that has started can finish" {
+test "only a unit that has started can finish or drop out" {
   var parade = lined_up(sketch("W W W F"))
   expect parade.calls() == [0]
   parade.report(1, :withdrawn)
   id = each(0..3)
-  expect parade.report(id, :finished) fails :not_on_route(id)
+  expect parade.report(id, each(News.finished, :dropped_out)) fails :not_on_route(id)
 }
 
 test "horses that have finished keep no band waiting" {
@@ -895,4 +895,50 @@ test "horses that have finished keep no band waiting" {
   expect parade.march() == [0]
   parade.report(0, :finished)
   expect parade.calls() == [2]
+}
+
+// Returns the board's warnings, which advice has to give too.
+fn Parade.warnings(self) -> List<(UnitId, UnitId)> {
+  var asked = copy self
+  expect asked.advise().too_close == @board().too_close
+  @board().too_close.map(pair => (pair.ahead, pair.behind))
+}
+
+test "every pair that's too close is warned of, until one of them leaves the route" {
+  var parade = lined_up(sketch("RR W W B M", horse_gap: 2, stand_by: 2))
+  expect parade.march().size == 6 and parade.warnings() == []
+  parade.report(2, :dropped_out)
+  expect parade.warnings() == [(1, 4)]
+  parade.report(3, :dropped_out)
+  expect parade.warnings() == [(0, 4), (1, 4), (1, 5)]
+  parade.report(0, :finished)
+  expect parade.warnings() == [(1, 4), (1, 5)]
+  parade.report(4, :finished)
+
+  board = parade.board()
+  expect board.finished == [0, 1, 4] and board.dropped_out == [2, 3] and board.route == [5]
+  expect parade.warnings() == []
+  expect parade.report(2, :finished) fails :not_on_route(2)
+  expect parade.report(0, :dropped_out) fails :not_on_route(0)
+}
+
+test "a warning holds nobody up" {
+  var parade = lined_up(sketch("B W R R F"))
+  expect parade.march(3) == [0, 1, 2]
+  parade.report(1, :dropped_out)
+  expect parade.march() == [3, 4] and parade.warnings() == [(0, 2)]
+}
+
+test "horses that have dropped out keep no band waiting" {
+  var parade = lined_up(sketch("R W B F", stand_by: 2), absent: [1])
+  expect parade.march() == [0]
+  parade.report(0, :dropped_out)
+  expect parade.calls() == [2]
+}
+
+test "a spacer that has dropped out doesn't count for the next call" {
+  var parade = lined_up(sketch("R W B W F"))
+  expect parade.march(2) == [0, 1]
+  parade.report(1, :dropped_out)
+  expect parade.march() == [3, 2, 4] and parade.warnings() == []
 }

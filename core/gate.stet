@@ -5,6 +5,9 @@ import ./plan { Kind, Plan, UnitId, clash }
 
 pub type Stage = waiting | moving | started | withdrawn
 
+// Horses and a band that have too few units between them on the route.
+pub data Pair { ahead: UnitId, behind: UnitId }
+
 pub type Gate {
   // The last unit is the closing float.
   pub readonly kinds: List<Kind>,
@@ -20,6 +23,7 @@ pub type Gate {
   // Those of them that are still in the parade, from the head back. Only they count in the gap.
   pub readonly route: List<UnitId> = [],
   pub readonly finished: List<UnitId> = [],
+  pub readonly dropped_out: List<UnitId> = [],
   // The vehicles in each street, beginning at the way out. A withdrawn one stays until it's
   // cleared.
   pub readonly streets: List<List<UnitId>>,
@@ -32,6 +36,7 @@ pub type Gate {
   claim every id in @started { id < @kinds.size and @stages[id] is :started }
   claim every id in @route { id < @kinds.size and @stages[id] is :started }
   claim every id in @finished { id < @kinds.size and @stages[id] is :started }
+  claim every id in @dropped_out { id < @kinds.size and @stages[id] is :started }
   claim every street in @streets {
     every id in street { id < @kinds.size }
   }
@@ -39,8 +44,11 @@ pub type Gate {
     if stage is :moving { @moving.has(id) }
   }
   claim every id, stage in @stages {
-    if stage is :started { @started.has(id) and (@route.has(id) or @finished.has(id)) }
+    if stage is :started { @started.has(id) }
   }
+  // Each unit that has started is on the route, has finished or has dropped out.
+  claim every id in @started { @route.has(id) or @finished.has(id) or @dropped_out.has(id) }
+  claim every id in @dropped_out { not @route.has(id) and not @finished.has(id) }
   claim every j, id in @route { not @route[..j].has(id) and not @finished.has(id) }
   // **Once.** Nobody crosses the start twice, or without having been released.
   claim every j, id in @started { not @started[..j].has(id) }
@@ -63,16 +71,12 @@ pub type Gate {
   claim every street in @streets {
     every place in 1..street.size { not @moving.has(street[place]) }
   }
-  // **Horses.** The gap holds on the route, and will hold whichever moving unit crosses next.
-  claim every j, behind in @route {
-    every i in 0..j {
-      if clash(@kinds[@route[i]], @kinds[behind]) { j - i > @horse_gap }
-    }
+  // **Horses.** Only a mishap on the route breaks the gap, or makes a standing call unsafe.
+  claim every pub method except [drop_out] {
+    if (old self).has_safe_calls() { @has_safe_calls() }
   }
-  claim every id in @moving {
-    every i, ahead in @route {
-      if clash(@kinds[ahead], @kinds[id]) { @route.size - i > @horse_gap }
-    }
+  claim every pub method except [drop_out] {
+    if (old self).has_safe_calls() and (old self).has_safe_route() { @has_safe_route() }
   }
   claim every a in @moving {
     every b in @moving {
@@ -97,8 +101,9 @@ pub type Gate {
   }
   claim every pub method except [call] { @released == old @released }
   claim every pub method except [cross_start] { @started == old @started }
-  claim every pub method except [cross_start, finish] { @route == old @route }
+  claim every pub method except [cross_start, finish, drop_out] { @route == old @route }
   claim every pub method except [finish] { @finished == old @finished }
+  claim every pub method except [drop_out] { @dropped_out == old @dropped_out }
   claim every pub method except [clear] {
     every id, has_left in @has_left {
       if has_left { (old @has_left)[id] }
@@ -109,6 +114,47 @@ pub type Gate {
       if stage is :started | :withdrawn { @stages[id] == stage }
     }
   }
+
+// Whether these places on the route have horses and a band, with too few units between them.
+pub spec fn Gate.is_too_close(self, i: Int, j: Int) -> Bool {
+  0 <= i < j < @route.size
+    and clash(@kinds[@route[i]], @kinds[@route[j]])
+    and j - i - 1 < @horse_gap
+}
+
+pub spec fn Gate.has_safe_route(self) -> Bool {
+  every j in 0..@route.size {
+    every i in 0..j { not @is_too_close(i, j) }
+  }
+}
+
+// Whether the unit would be far enough from everybody on the route if it crossed next.
+pub spec fn Gate.could_cross(self, id: UnitId) -> Bool {
+  id < @kinds.size and every i, ahead in @route {
+    if clash(@kinds[ahead], @kinds[id]) { @route.size - i > @horse_gap }
+  }
+}
+
+pub spec fn Gate.has_safe_calls(self) -> Bool {
+  every id in @moving { @could_cross(id) }
+}
+
+// Whether these are just the pairs that are too close, in the order of their places.
+pub spec fn Gate.are_warnings(self, pairs: [Pair]) -> Bool {
+  (every pair in pairs { @is_too_close(@place(pair.ahead), @place(pair.behind)) })
+    and (every j, behind in @route {
+      every i, ahead in @route {
+        if @is_too_close(i, j) { pairs.has(Pair { ahead, behind }) }
+      }
+    })
+    and every at in 1..pairs.size { @is_before(pairs[at - 1], pairs[at]) }
+}
+
+spec fn Gate.is_before(self, a: Pair, b: Pair) -> Bool {
+  @place(a.ahead) < @place(b.ahead) or (a.ahead == b.ahead and @place(a.behind) < @place(b.behind))
+}
+
+spec fn Gate.place(self, id: UnitId) -> Int { @route.find(id) else -1 }
 
 pub fn Gate.new(plan: Plan) -> Gate {
   proved require every at, name in plan.streets { not plan.streets[..at].has(name) }
@@ -150,6 +196,23 @@ pub fn Gate.units_at(self, stage: Stage) -> List<UnitId> {
   }
 
   ids
+}
+
+// Returns the warnings.
+pub fn Gate.too_close(self) -> List<Pair> {
+  claim never panics
+  claim @are_warnings(result)
+
+  var pairs = List<Pair>()
+  for i, ahead in @route {
+    if @kinds[ahead].is_spacer() { continue }
+    for j in i + 1..min(i + 1 + @horse_gap, @route.size) {
+      behind = @route[j]
+      if clash(@kinds[ahead], @kinds[behind]) { pairs.push(Pair { ahead, behind }) }
+    }
+  }
+
+  pairs
 }
 
 // Whether this is a vehicle that's neither in a street nor on the way to the start, so nobody knows
@@ -225,6 +288,16 @@ pub fn Gate.finish(edit self, place: Size) {
 
   @finished.extend(@route[..=place])
   @route.remove_range(0, place + 1)
+}
+
+// Records that the unit at this place has left the route, so that those behind it close up.
+pub fn Gate.drop_out(edit self, place: Size) {
+  require place < @route.size
+  claim @dropped_out == old @dropped_out + [(old @route)[place]]
+  claim @route == (old @route)[..place] + (old @route)[place + 1..]
+  claim @stages == old @stages and @moving == old @moving and @streets == old @streets
+
+  @dropped_out.push(@route.remove(place))
 }
 
 // Takes a moving unit back into waiting. It's taken to be still in its street, unless it has left.

@@ -2,6 +2,7 @@
 // only from what was reported and advised, and check the rules against that.
 
 import random
+import ../core/gate { Pair }
 import ../core/plan { Kind, Plan, Unit, UnitId }
 import ../core/repair { Hold }
 import ../core/rulebook { are_too_close, has_order, is_safe }
@@ -42,6 +43,7 @@ type World {
   started: List<UnitId> = [],
   route: List<UnitId> = [],
   finished: List<UnitId> = [],
+  dropped_out: List<UnitId> = [],
   is_open: Bool = false,
   // The clubs that the last board showed as split.
   split: List<Text> = [],
@@ -68,6 +70,21 @@ fn World.closing(self) -> UnitId { @plan.units.size - 1 }
 
 fn World.is_unparked(self, id: UnitId) -> Bool {
   @is_vehicle(id) and not @driven_out.has(id) and not @streets.any(street => street.has(id))
+}
+
+// Returns the horses and bands that would have too few units between them in this line.
+fn World.too_close(self, line: [UnitId]) -> List<Pair> {
+  var pairs = List<Pair>()
+  for at, ahead in line {
+    for between, behind in line[at + 1..] {
+      if between < @plan.horse_gap
+          and are_too_close(@plan.units[ahead].kind, @plan.units[behind].kind) {
+        pairs.push(Pair { ahead, behind })
+      }
+    }
+  }
+
+  pairs
 }
 
 fn World.leave_street(edit self, id: UnitId) {
@@ -100,6 +117,10 @@ fn World.happen(edit self, id: UnitId, news: News) {
       @leave_street(id)
     }
     :finished => while @route.has(id) { @finished.push(@route.remove(0)) }
+    :dropped_out => {
+      @route.retain(other => other != id)
+      @dropped_out.push_unique(id)
+    }
   }
 
   @check_board()
@@ -118,6 +139,7 @@ fn World.follow_advice(edit self) {
   advice = @parade.advise()
   Log.line("{advice}")
   @is_open = true
+  expect advice.too_close == @too_close(@route)
   for id in advice.withdrawn {
     expect not @is_gone(id) and not @is_spacer(id)
     expect before.held.has(Hold { unit: id, reason: :no_safe_place })
@@ -165,7 +187,8 @@ fn World.check_board(edit self) {
   expect board.started == @started
     and board.moving == @moving
     and Set.of(board.withdrawn) == @withdrawn
-  expect board.route == @route and board.finished == @finished
+  expect board.route == @route and board.finished == @finished and board.dropped_out == @dropped_out
+  expect board.too_close == @too_close(@route)
   listed =
     @started + @moving + board.running_order + board.held.map(hold => hold.unit) + board.withdrawn
   expect listed.sorted() == ids_of(@plan)
@@ -494,7 +517,7 @@ test "whatever goes wrong, the rules hold and the parade ends" (seed: u32) {
 
 fn World.suffer_on_route(edit self, edit rng: random.Rng) {
   id = rng.choice(@route) else return
-  @happen(id, :finished)
+  @happen(id, if @moving.is_empty() and rng.below(3) > 0 { :dropped_out } else { :finished })
 }
 
 test "whatever happens along the route, the rules hold and the parade ends" (seed: u32) {

@@ -60,6 +60,10 @@ func idsFromC(ids C.parade_IntList) []UnitID {
 	return convert(unsafe.Slice(ids.data, ids.size), func(id C.int64_t) UnitID { return UnitID(id) })
 }
 
+func pairFromC(pair C.parade_Pair) Pair {
+	return Pair{Ahead: UnitID(pair.ahead), Behind: UnitID(pair.behind)}
+}
+
 func adviceFromC(advice C.parade_Advice) Advice {
 	calls := unsafe.Slice(advice.move_off.data, advice.move_off.size)
 	return Advice{
@@ -68,6 +72,7 @@ func adviceFromC(advice C.parade_Advice) Advice {
 		}),
 		StandBy:   idsFromC(advice.stand_by),
 		Withdrawn: idsFromC(advice.withdrawn),
+		TooClose:  convert(unsafe.Slice(advice.too_close.data, advice.too_close.size), pairFromC),
 	}
 }
 
@@ -88,6 +93,8 @@ func boardFromC(board C.parade_Board) Board {
 		Withdrawn:    idsFromC(board.withdrawn),
 		Route:        idsFromC(board.route),
 		Finished:     idsFromC(board.finished),
+		DroppedOut:   idsFromC(board.dropped_out),
+		TooClose:     convert(unsafe.Slice(board.too_close.data, board.too_close.size), pairFromC),
 		IsOver:       bool(board.is_over),
 	}
 }

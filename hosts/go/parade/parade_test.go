@@ -93,6 +93,17 @@ func TestFinished(t *testing.T) {
 	expectEqual(t, p.Report(3, Finished).Error(), "report refused: unit 3 isn't on the route")
 }
 
+func TestDroppedOut(t *testing.T) {
+	p := marched(t, 4)
+	report(t, p, DroppedOut, 1)
+	warnings := []Pair{{Ahead: 0, Behind: 2}}
+	expectEqual(t, must(p.Advise()), Advice{TooClose: warnings})
+	expectEqual(t, must(p.Board()), Board{
+		Started: []UnitID{0, 1, 2, 3}, Route: []UnitID{0, 2, 3}, DroppedOut: []UnitID{1},
+		TooClose: warnings, IsOver: true,
+	})
+}
+
 func TestHolds(t *testing.T) {
 	p := must(New(smallPlan()))
 	defer p.Close()

@@ -48,12 +48,13 @@ const (
 	Missing    News = C.parade_News_missing     // If it was called, it must wait for a new call.
 	BrokenDown News = C.parade_News_broken_down // If it was called, it must wait for a new call.
 	PastStart  News = C.parade_News_past_start
-	Withdrawn  News = C.parade_News_withdrawn // A vehicle still blocks its street until it's Cleared.
-	Cleared    News = C.parade_News_cleared   // It isn't in any side street. If its call stands, it has left for the start.
-	Excused    News = C.parade_News_excused   // Its club needn't wait, and no room is kept. It may still follow later.
-	Finished   News = C.parade_News_finished  // It has reached the end, and so has everybody ahead of it on the route.
+	Withdrawn  News = C.parade_News_withdrawn   // A vehicle still blocks its street until it's Cleared.
+	Cleared    News = C.parade_News_cleared     // It isn't in any side street. If its call stands, it has left for the start.
+	Excused    News = C.parade_News_excused     // Its club needn't wait, and no room is kept. It may still follow later.
+	Finished   News = C.parade_News_finished    // It has reached the end, and so has everybody ahead of it on the route.
+	DroppedOut News = C.parade_News_dropped_out // It has left the route, and no longer counts in the gap.
 
-	lastNews = Finished
+	lastNews = DroppedOut
 )
 
 // Call is an order to go to the start.
@@ -62,12 +63,16 @@ type Call struct {
 	IsResumed bool // The unit was released earlier and stopped on its way. It may now carry on.
 }
 
+// Pair is horses and a band that have too few units between them on the route.
+type Pair struct{ Ahead, Behind UnitID }
+
 // Advice is what to radio out.
 type Advice struct {
 	MoveOff []Call   // In this order. A call isn't repeated in later advice.
 	StandBy []UnitID // This replaces the list in earlier advice.
 	// Who has just been withdrawn, because no safe place is left before the closing float.
 	Withdrawn []UnitID
+	TooClose  []Pair // Ordered by the place of the one ahead, and then of the one behind.
 }
 
 // Reason says why a unit is out of the running order.
@@ -99,10 +104,12 @@ type Board struct {
 	Withdrawn    []UnitID
 
 	// Each unit that has started is in one of these too.
-	Route    []UnitID // From the head back.
-	Finished []UnitID
+	Route      []UnitID // From the head back.
+	Finished   []UnitID
+	DroppedOut []UnitID
 
-	IsOver bool
+	TooClose []Pair // As in Advice.
+	IsOver   bool
 }
 
 // Test for these with errors.Is. The error's text has the details.
