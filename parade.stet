@@ -65,6 +65,9 @@ pub data Call {
 
 // What to radio out.
 pub data Advice {
+  // Who has to stop and wait for a new call, because it would now be too close to horses or a band
+  // if it crossed next. They're in the order of their calls.
+  stop: List<UnitId>,
   // Who should move off now, in this order. A call isn't repeated in later advice.
   move_off: List<Call>,
   // Who is next. This replaces the list in earlier advice.
@@ -107,6 +110,8 @@ pub type Parade {
   lineup: Lineup,
   // Every call so far, oldest first.
   called: List<UnitId> = [],
+  // Everybody that advice has ever stopped. It leaves them for the marshals to withdraw.
+  stopped: List<UnitId> = [],
 }
   claim @roll.size == @gate.kinds.size and @street_names.size == @gate.streets.size
   claim every id in @called { id < @gate.kinds.size }
@@ -114,6 +119,7 @@ pub type Parade {
   claim every pub method { @street_names == old @street_names }
   // **Once.** Only advice releases a unit.
   claim every pub method except [advise] { @gate.released == old @gate.released }
+  claim every pub method except [advise] { @stopped == old @stopped }
   // **Ready.** Only a report marks a unit as ready.
   claim every pub method except [report] {
     every id, entry in @roll {
@@ -329,17 +335,22 @@ fn note(edit gate: Gate, edit entry: Entry, id: UnitId, presence: Presence) fail
   entry.presence = presence
 }
 
-// Calls everybody who can go now. The first advice opens the parade, and after that, ask again
-// after every report.
+// Stops the calls that aren't safe any more, and calls everybody who can go now. The first advice
+// opens the parade, and after that, ask again after every report.
 export fn Parade.advise(edit self) -> Advice {
   claim never panics
 
   // The calls are the ones that the gate allowed, so its rules hold for them.
-  claim @gate.moving == old @gate.moving + result.move_off.map(call => call.unit)
+  claim @gate.moving
+    == (old @gate.moving).filter(id => not result.stop.has(id))
+      + result.move_off.map(call => call.unit)
   claim @gate.started == old @gate.started and @gate.streets == old @gate.streets
 
-  // **Horses.**
+  // **Horses.** Just the unsafe calls are stopped, and none of them is made again at once.
   claim @gate.route == old @gate.route and @gate.are_warnings(result.too_close)
+  claim result.stop == (old @gate.moving).filter(id => not (old @gate).could_cross(id))
+  claim @gate.has_safe_calls()
+  claim every id in result.stop { @gate.stages[id] is :waiting }
 
   // **Once.** A unit is released by its first call, and never again.
   claim every call in result.move_off {
@@ -376,10 +387,24 @@ export fn Parade.advise(edit self) -> Advice {
       and not result.withdrawn[..at].has(id)
   }
 
+  // So is a unit that advice has ever stopped.
+  claim @stopped == old @stopped + result.stop
+  claim every id in result.withdrawn { not @stopped.has(id) }
+
   // While anyone is on their way, there may yet be room.
-  claim result.withdrawn.is_empty() or (old @gate.moving).is_empty()
+  claim result.withdrawn.is_empty() or every id in old @gate.moving { result.stop.has(id) }
 
   var move_off = List<Call>(), withdrawn = List<UnitId>(), effort = Effort()
+  stop = @gate.halt_unsafe()
+  if not stop.is_empty() {
+    // They get their new places just as if they had stalled, and were now ready again.
+    var stalled = copy @roll
+    for id in stop { stalled[id].presence = :broken_down }
+    @lineup.repair(edit effort, @gate, stalled, @called, @standing_by)
+    @lineup.repair(edit effort, @gate, @roll, @called, @standing_by)
+    @stopped.extend(stop)
+  }
+
   loop {
     invariant @gate.released.size == (old @gate.released).size and @roll.size == (old @roll).size
     invariant every id, was in old @gate.released {
@@ -399,7 +424,7 @@ export fn Parade.advise(edit self) -> Advice {
     }
 
     invariant every id, stage in @gate.stages {
-      if stage is :waiting { (old @gate.stages)[id] is :waiting }
+      if stage is :waiting { (old @gate.stages)[id] is :waiting or stop.has(id) }
     }
 
     invariant every at, id in withdrawn {
@@ -413,7 +438,7 @@ export fn Parade.advise(edit self) -> Advice {
     stranded = @stranded()
 
     // Nobody is sent home to keep room for a unit that may not be there.
-    wanted = if stranded is none { due } else { @lineup.order }
+    wanted = if stranded.is_empty() { due } else { @lineup.order }
     var changes_little = false
     if wanted.any(id => @roll[id].presence is :expected) {
       // Their turn has come, so from now on they're missing.
@@ -427,7 +452,7 @@ export fn Parade.advise(edit self) -> Advice {
       move_off.push(Call { unit: next, is_resumed: @gate.released[next] })
       @gate.call(next)
       @called.push(next)
-    } else if stranded is some(id) {
+    } else if stranded.first_where(id => not @stopped.has(id)) is some(id) {
       @gate.withdraw(id)
       withdrawn.push(id)
       changes_little = not @gate.is_in_the_way(id)
@@ -440,6 +465,7 @@ export fn Parade.advise(edit self) -> Advice {
 
   @standing_by = min(@stand_by, @lineup.order.size)
   Advice {
+    stop,
     move_off,
     stand_by: @lineup.order[..@standing_by],
     withdrawn,
@@ -470,20 +496,22 @@ fn Parade.due(self) -> List<UnitId> {
   run
 }
 
-// Returns a unit that has no safe place, once nothing is left that could give it one.
-fn Parade.stranded(self) -> UnitId? {
-  claim if result is some(id) { id < @gate.kinds.size - 1 and @gate.stages[id] is :waiting }
+// Returns the units with no safe place that are next to be sent home, once nothing is left in the
+// streets that could give them one.
+fn Parade.stranded(self) -> List<UnitId> {
+  claim every id in result { id < @gate.kinds.size - 1 and @gate.stages[id] is :waiting }
 
   closing = @gate.closing()
-  if @lineup.awaits_news or not @gate.moving.is_empty() { return none }
-  if @lineup.order.any(id => @roll[id].club != @roll[closing].club) { return none }
+  if @lineup.awaits_news or not @gate.moving.is_empty() { return [] }
+  if @lineup.order.any(id => @roll[id].club != @roll[closing].club) { return [] }
   unplaced = @lineup.held
     .filter(hold => hold.reason is :no_safe_place and hold.unit != closing)
     .map(hold => hold.unit)
 
   // One that blocks a street goes first, since those behind it may make room for the rest.
-  unplaced.first_where(id => @lineup.held.any(hold => hold.reason == :blocked_by(id)))
-    else unplaced.first()
+  reasons = Set.of(@lineup.held.map(hold => hold.reason))
+  blocking = unplaced.filter(id => reasons.has(:blocked_by(id)))
+  if blocking.is_empty() { unplaced } else { blocking }
 }
 
 // Shows where everybody is, without calling anyone.

@@ -942,3 +942,99 @@ test "a spacer that has dropped out doesn't count for the next call" {
   parade.report(1, :dropped_out)
   expect parade.march() == [3, 2, 4] and parade.warnings() == []
 }
+
+// Returns a parade in which 0 and 1 have crossed, 2 has been called, and then 1 has dropped out.
+fn closing_up(text: Str, absent: [Int] = []) -> Parade {
+  var parade = lined_up(sketch(text, stand_by: 2), absent)
+  expect parade.march(2) == [0, 1] and parade.calls() == [2]
+  parade.report(1, :dropped_out)
+  parade
+}
+
+test "a call that's no longer safe is stopped, and the unit goes later" {
+  var parade = closing_up("R W B W F")
+  expect parade.board().moving == [2]
+  advice = parade.advise()
+  expect advice.stop == [2] and advice.move_off == [Call { unit: 3, is_resumed: false }]
+  expect parade.report(2, :past_start) fails :not_called(2)
+
+  parade.report(3, :past_start)
+  expect parade.advise().move_off == [Call { unit: 2, is_resumed: true }]
+  _ = parade.march()
+  expect parade.board().route == [0, 3, 2, 4] and parade.warnings() == []
+}
+
+test "a unit that crosses before it's stopped is warned of" {
+  var parade = closing_up("R W B W F")
+  parade.report(2, :past_start)
+  advice = parade.advise()
+  expect advice.stop == [] and advice.too_close == [Pair { ahead: 0, behind: 2 }]
+  expect advice.move_off == [Call { unit: 3, is_resumed: false }]
+}
+
+test "a stopped unit with no safe place is held until one comes up" {
+  var parade = closing_up("R W B F")
+  advice = parade.advise()
+  expect advice.stop == [2] and advice.move_off == [] and advice.withdrawn == []
+  expect parade.advise() == Advice { ..advice, stop: [] }
+  expect parade.board().held == [Hold { unit: 2, reason: :no_safe_place }]
+
+  parade.report(0, :finished)
+  expect parade.advise().move_off == [Call { unit: 2, is_resumed: true }]
+  expect parade.march() == [2, 3]
+}
+
+test "only the marshals send a stopped unit home, even after it has been called again" {
+  var parade = closing_up("R W B W F")
+  expect parade.march(1) == [3] and parade.calls() == [2]
+  parade.report(2, :broken_down)
+  parade.report(3, :dropped_out)
+  parade.report(2, :ready)
+  expect parade.march() == [] and parade.board().withdrawn == []
+  parade.report(2, :withdrawn)
+  expect parade.march() == [4]
+}
+
+test "several units are stopped in the order of their calls, and a safe one goes on" {
+  var parade = lined_up(sketch("R W B B W F", max_moving: 3))
+  parade.report(2, :missing)
+  expect parade.march(2) == [0, 1] and parade.calls() == [3, 4]
+  parade.report(2, :ready)
+  expect parade.calls() == [2]
+  parade.report(1, :dropped_out)
+  expect parade.advise().stop == [3, 2] and parade.board().moving == [4]
+}
+
+test "others are sent home beside a stopped unit, without waiting for anybody to finish" {
+  var parade = closing_up("R W B B F")
+  advice = parade.advise()
+  expect advice.stop == [2] and advice.withdrawn == [3]
+}
+
+test "a band isn't sent home while a spacer is stuck behind a stopped music float" {
+  var parade = closing_up("R W M B F F1")
+  expect parade.march() == [] and parade.board().withdrawn == []
+  for news in [News.withdrawn, :cleared] { parade.report(2, news) }
+  expect parade.march() == [4, 3, 5]
+}
+
+test "a stopped band doesn't wait for riders that nobody has heard from" {
+  var parade = closing_up("R W B W RF", absent: [4])
+  parade.report(3, :withdrawn)
+  expect parade.advise().stop == [2]
+  parade.report(0, :finished)
+  expect parade.calls() == [2]
+}
+
+test "a stopped music float that had left its street needs no lining up" {
+  var parade = closing_up("R W M F F1")
+  parade.report(2, :cleared)
+  expect parade.march() == [3, 2, 4]
+}
+
+test "the closing float is stopped like any other" {
+  var parade = closing_up("R W M")
+  expect parade.advise().stop == [2] and not parade.board().is_over
+  parade.report(0, :dropped_out)
+  expect parade.march() == [2]
+}

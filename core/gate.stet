@@ -242,6 +242,14 @@ fn Gate.keeps_gap(self, id: UnitId) -> Bool {
 
   if @horse_gap == 0 { return true }
   if @moving.any(other => clash(@kinds[other], @kinds[id])) { return false }
+  @is_clear_of_route(id)
+}
+
+fn Gate.is_clear_of_route(self, id: UnitId) -> Bool {
+  proved require id < @kinds.size
+  claim never panics
+  claim result == @could_cross(id)
+
   every i in max(@route.size - @horse_gap, 0)..@route.size {
     not clash(@kinds[@route[i]], @kinds[id])
   }
@@ -307,6 +315,22 @@ pub fn Gate.halt(edit self, id: UnitId) {
 
   @stages[id] = :waiting
   @moving.retain(other => other != id)
+}
+
+// Halts the moving units that would be too close if they crossed next, and returns them.
+pub fn Gate.halt_unsafe(edit self) -> List<UnitId> {
+  claim never panics
+  claim result == (old @moving).filter(id => not (old self).could_cross(id))
+  claim @moving == (old @moving).filter(id => not result.has(id)) and @has_safe_calls()
+  claim @streets == old @streets and @has_left == old @has_left
+  claim every id, stage in old @stages {
+    @stages[id] == if result.has(id) { :waiting } else { stage }
+  }
+
+  halted = @moving.filter(id => not @is_clear_of_route(id))
+  @moving.retain(id => not halted.has(id))
+  for id in halted { @stages[id] = :waiting }
+  halted
 }
 
 // Takes a unit out of the parade for good. A vehicle still blocks its street.

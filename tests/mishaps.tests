@@ -6,7 +6,7 @@ import ../core/gate { Pair }
 import ../core/plan { Kind, Plan, Unit, UnitId }
 import ../core/repair { Hold }
 import ../core/rulebook { are_too_close, has_order, is_safe }
-import ../parade { Board, News, Parade }
+import ../parade { Advice, Board, News, Parade }
 
 const street_names: List<Text> = ["Ring", "Wall", "Gasse"]
 
@@ -44,6 +44,11 @@ type World {
   route: List<UnitId> = [],
   finished: List<UnitId> = [],
   dropped_out: List<UnitId> = [],
+  // Everybody that advice has stopped.
+  stopped: Set<UnitId> = Set(),
+  // Whether there has been a report that can break the gap, ever and since the last advice.
+  was_upset: Bool = false,
+  is_upset: Bool = false,
   is_open: Bool = false,
   // The clubs that the last board showed as split.
   split: List<Text> = [],
@@ -87,6 +92,8 @@ fn World.too_close(self, line: [UnitId]) -> List<Pair> {
   pairs
 }
 
+fn World.could_cross(self, id: UnitId) -> Bool { @too_close(@route + [id]) == @too_close(@route) }
+
 fn World.leave_street(edit self, id: UnitId) {
   for edit street in @streets { street.retain(other => other != id) }
   @driven_out.retain(other => other != id)
@@ -109,9 +116,7 @@ fn World.happen(edit self, id: UnitId, news: News) {
     }
     :excused => @excused.add(id)
     :past_start => {
-      kind = @plan.units[id].kind
-      near = @route.last_items(@plan.horse_gap)
-      expect not near.any(other => are_too_close(@plan.units[other].kind, kind))
+      expect @could_cross(id) or @is_upset
       @started.push(id)
       @route.push(id)
       @leave_street(id)
@@ -120,6 +125,7 @@ fn World.happen(edit self, id: UnitId, news: News) {
     :dropped_out => {
       @route.retain(other => other != id)
       @dropped_out.push_unique(id)
+      (@was_upset, @is_upset) = (true, true)
     }
   }
 
@@ -135,13 +141,29 @@ fn World.park(edit self, id: UnitId, street: Size, place: Size) {
 }
 
 fn World.follow_advice(edit self) {
-  before = @parade.board()
+  stop = @moving.filter(id => not @could_cross(id))
+  var stalled = copy @parade
+  for news in [News.broken_down, :ready] {
+    for id in stop { stalled.report(id, news) }
+  }
+
+  before = stalled.board()
   advice = @parade.advise()
   Log.line("{advice}")
-  @is_open = true
+  expect advice.stop == stop and (@was_upset or (stop == [] and advice.too_close == []))
+  @moving.retain(id => not stop.has(id))
+  @stopped.extend(stop)
+  (@is_open, @is_upset) = (true, false)
+
+  // A stop is just like a stall that's over, unless that would send the unit home.
+  if stop.size == 1 {
+    expect stalled.advise() == Advice { ..advice, stop: [] }
+      or stalled.board().withdrawn.has(stop[0])
+  }
+
   expect advice.too_close == @too_close(@route)
   for id in advice.withdrawn {
-    expect not @is_gone(id) and not @is_spacer(id)
+    expect not @is_gone(id) and not @is_spacer(id) and not @stopped.has(id)
     expect before.held.has(Hold { unit: id, reason: :no_safe_place })
 
     // Nothing may be left that could still make room for it.
@@ -175,7 +197,7 @@ fn World.follow_advice(edit self) {
 
   // A service only asks after a report, so one advice has to say everything.
   again = @parade.advise()
-  expect again.move_off == [] and again.withdrawn == [] and again.stand_by == advice.stand_by
+  expect again == Advice { ..advice, stop: [], move_off: [], withdrawn: [] }
 
   // The parade never stands still unless the board says who it's waiting for.
   expect board.is_over or not @moving.is_empty() or not board.held.is_empty()
@@ -485,6 +507,10 @@ fn World.finish(edit self) {
       @happen(id, :cleared)
     } else if board.held.first_where(hold => hold.reason == :blocked_by(closing)) is some(hold) {
       @park(hold.unit, 0, 0)
+    } else if board.held.first_where(
+      hold => @stopped.has(hold.unit) and hold.reason is :no_safe_place
+    ) is some(hold) {
+      @happen(hold.unit, :withdrawn)
     } else {
       expect board.held.any(hold => hold.unit == closing and hold.reason is :no_safe_place)
       @happen(closing, :withdrawn)
@@ -517,7 +543,7 @@ test "whatever goes wrong, the rules hold and the parade ends" (seed: u32) {
 
 fn World.suffer_on_route(edit self, edit rng: random.Rng) {
   id = rng.choice(@route) else return
-  @happen(id, if @moving.is_empty() and rng.below(3) > 0 { :dropped_out } else { :finished })
+  @happen(id, if rng.below(3) > 0 { :dropped_out } else { :finished })
 }
 
 test "whatever happens along the route, the rules hold and the parade ends" (seed: u32) {

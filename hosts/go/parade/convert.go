@@ -67,6 +67,7 @@ func pairFromC(pair C.parade_Pair) Pair {
 func adviceFromC(advice C.parade_Advice) Advice {
 	calls := unsafe.Slice(advice.move_off.data, advice.move_off.size)
 	return Advice{
+		Stop: idsFromC(advice.stop),
 		MoveOff: convert(calls, func(call C.parade_Call) Call {
 			return Call{Unit: UnitID(call.unit), IsResumed: bool(call.is_resumed)}
 		}),

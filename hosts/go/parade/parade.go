@@ -122,8 +122,8 @@ func (p *Parade) LineUp(street string, vehicles []UnitID) error {
 	})
 }
 
-// Advise calls everybody who can go now. The first advice opens the parade, and after that, ask
-// again after every report.
+// Advise stops the calls that aren't safe any more, and calls everybody who can go now. The first
+// advice opens the parade, and after that, ask again after every report.
 func (p *Parade) Advise() (advice Advice, err error) {
 	err = p.locked(func() error {
 		var result C.parade_Advice

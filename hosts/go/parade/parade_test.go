@@ -104,6 +104,13 @@ func TestDroppedOut(t *testing.T) {
 	})
 }
 
+func TestStop(t *testing.T) {
+	p := marched(t, 2)
+	expectEqual(t, must(p.Advise()).MoveOff, []Call{{Unit: 2}})
+	report(t, p, DroppedOut, 1)
+	expectEqual(t, must(p.Advise()), Advice{Stop: []UnitID{2}, StandBy: []UnitID{3}})
+}
+
 func TestHolds(t *testing.T) {
 	p := must(New(smallPlan()))
 	defer p.Close()

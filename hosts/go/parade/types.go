@@ -68,6 +68,8 @@ type Pair struct{ Ahead, Behind UnitID }
 
 // Advice is what to radio out.
 type Advice struct {
+	// Who must stop and wait for a new call, because it would now be too close if it crossed next.
+	Stop    []UnitID
 	MoveOff []Call   // In this order. A call isn't repeated in later advice.
 	StandBy []UnitID // This replaces the list in earlier advice.
 	// Who has just been withdrawn, because no safe place is left before the closing float.
