@@ -38,6 +38,8 @@ pub type Refusal =
   | left_out(UnitId)
   | called_but_blocked(UnitId)
   | not_on_route(UnitId)
+  | behind_itself(UnitId)
+  | closing_float_not_last
 
 Refusal is Shown {
   fn text(self) -> Text {
@@ -52,6 +54,8 @@ Refusal is Shown {
       :left_out(id) => "unit {id} is in that street too, unless it's reported as cleared"
       :called_but_blocked(id) => "unit {id} has been called, so report it as stuck first"
       :not_on_route(id) => "unit {id} isn't on the route"
+      :behind_itself(id) => "unit {id} can't be behind itself"
+      :closing_float_not_last => "nobody may be behind the closing float"
     }
   }
 }
@@ -313,6 +317,49 @@ spec fn Parade.accepts_street(self, street: Str, vehicles: [Int]) -> Bool {
       and (place == 0 or @gate.stages[id] is not :moving)
       and not vehicles[..place].has(id)
   }
+}
+
+// Takes in that a unit, which is on the route or has dropped out, is now directly behind another
+// that's on the route. It's harmless to repeat.
+export fn Parade.rejoin(edit self, unit: Int, behind: Int) fails Refusal {
+  claim never panics
+  claim if fails { identical(self, old self) }
+  claim fails == not (old self).accepts_rejoin(unit, behind)
+  claim @gate.started == old @gate.started and @gate.finished == old @gate.finished
+  claim @gate.stages == old @gate.stages and @roll == old @roll
+  claim @gate.moving == old @gate.moving and @gate.streets == old @gate.streets
+
+  // The unit is where it was reported to be, and the others keep their order.
+  claim if succeeds {
+    any place in 1..@gate.route.size {
+      @gate.route[place - 1] == behind and @gate.route[place] == unit
+    }
+  }
+
+  claim @gate.route.filter(id => id != unit) == (old @gate.route).filter(id => id != unit)
+  claim if succeeds {
+    @gate.dropped_out == (old @gate.dropped_out).filter(id => id != unit)
+  }
+
+  id = @known(unit)
+  ahead = @known(behind)
+  if not @gate.route.has(id) and not @gate.dropped_out.has(id) { fail :not_on_route(id) }
+  if not @gate.route.has(ahead) { fail :not_on_route(ahead) }
+  if id == ahead { fail :behind_itself(id) }
+  if not @gate.keeps_closing_last(id, ahead) { fail :closing_float_not_last }
+  @gate.rejoin(id, ahead)
+  var effort = Effort()
+  @lineup.repair(edit effort, @gate, @roll, @called, @standing_by)
+}
+
+// Whether one unit could really be directly behind the other.
+spec fn Parade.accepts_rejoin(self, unit: Int, behind: Int) -> Bool {
+  closing = @gate.kinds.size - 1
+  place = @gate.route.find_where(id => id == behind) else return false
+  (@gate.route.has(unit) or @gate.dropped_out.has(unit))
+    and unit != behind
+    and behind != closing
+    and (unit != closing or every id in @gate.route[place + 1..] { id == closing })
 }
 
 fn Parade.known(self, unit: Int) -> UnitId fails Refusal {

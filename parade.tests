@@ -1038,3 +1038,72 @@ test "the closing float is stopped like any other" {
   parade.report(0, :dropped_out)
   expect parade.march() == [2]
 }
+
+test "a unit that has dropped out rejoins to mend the gap, even when the parade is over" {
+  var parade = lined_up(sketch("R W B F", stand_by: 2))
+  expect parade.march() == [0, 1, 2, 3] and parade.board().is_over
+  parade.report(1, :dropped_out)
+  expect parade.board().route == [0, 2, 3] and parade.warnings() == [(0, 2)]
+  expect parade.board().is_over
+  expect parade.rejoin(1, behind: 3) fails :closing_float_not_last
+  expect parade.rejoin(3, behind: 0) fails :closing_float_not_last
+  expect parade.rejoin(2, behind: 1) fails :not_on_route(1)
+
+  for _ in 0..2 {
+    parade.rejoin(1, behind: 0)
+    board = parade.board()
+    expect board.route == [0, 1, 2, 3] and board.dropped_out == [] and board.is_over
+    expect parade.warnings() == []
+  }
+}
+
+test "a rejoin that can't be right is refused" {
+  var parade = lined_up(sketch("W W W W W F"))
+  expect parade.march(3) == [0, 1, 2] and parade.calls() == [3]
+  parade.report(0, :finished)
+  parade.report(5, :withdrawn)
+
+  expect parade.rejoin(-1, behind: 1) fails :unknown_unit(-1)
+  expect parade.rejoin(1, behind: 6) fails :unknown_unit(6)
+  expect parade.rejoin(1, behind: 1) fails :behind_itself(1)
+  off = each(0, 3, 4, 5)
+  expect parade.rejoin(off, behind: 1) fails :not_on_route(off)
+  expect parade.rejoin(1, behind: off) fails :not_on_route(off)
+}
+
+test "a unit on the route moves forward or back, even if that breaks the gap" {
+  var parade = lined_up(sketch("R W W B F"))
+  _ = parade.march()
+  parade.rejoin(3, behind: 0)
+  expect parade.board().route == [0, 3, 1, 2, 4] and parade.warnings() == [(0, 3)]
+  parade.rejoin(0, behind: 2)
+  expect parade.board().route == [3, 1, 2, 0, 4] and parade.warnings() == []
+  expect parade.board().started == [0, 1, 2, 3, 4]
+}
+
+test "the closing float rejoins only at the end" {
+  var parade = lined_up(sketch("W W F"))
+  _ = parade.march()
+  parade.report(2, :dropped_out)
+  parade.rejoin(0, behind: 1)
+  expect parade.rejoin(2, behind: 1) fails :closing_float_not_last
+  for _ in 0..2 { parade.rejoin(2, behind: 0) }
+  expect parade.board().route == [1, 0, 2]
+}
+
+test "a rejoin saves a call before advice, and gives a stopped unit its place after it" {
+  var parade = closing_up("R W B F")
+  is_stopped = each(false, true)
+  if is_stopped { expect parade.advise().stop == [2] }
+  parade.rejoin(1, behind: 0)
+  advice = parade.advise()
+  expect advice.stop == [] and advice.move_off.size == if is_stopped { 1 } else { 0 }
+  expect parade.march() == [2, 3]
+}
+
+test "horses that fall back to the end of the route stop a band" {
+  var parade = lined_up(sketch("R W B W F"))
+  expect parade.march(2) == [0, 1] and parade.calls() == [2]
+  parade.rejoin(0, behind: 1)
+  expect parade.advise().stop == [2] and parade.march() == [3, 2, 4]
+}

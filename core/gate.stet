@@ -72,10 +72,10 @@ pub type Gate {
     every place in 1..street.size { not @moving.has(street[place]) }
   }
   // **Horses.** Only a mishap on the route breaks the gap, or makes a standing call unsafe.
-  claim every pub method except [drop_out] {
+  claim every pub method except [drop_out, rejoin] {
     if (old self).has_safe_calls() { @has_safe_calls() }
   }
-  claim every pub method except [drop_out] {
+  claim every pub method except [drop_out, rejoin] {
     if (old self).has_safe_calls() and (old self).has_safe_route() { @has_safe_route() }
   }
   claim every a in @moving {
@@ -101,9 +101,9 @@ pub type Gate {
   }
   claim every pub method except [call] { @released == old @released }
   claim every pub method except [cross_start] { @started == old @started }
-  claim every pub method except [cross_start, finish, drop_out] { @route == old @route }
+  claim every pub method except [cross_start, finish, drop_out, rejoin] { @route == old @route }
   claim every pub method except [finish] { @finished == old @finished }
-  claim every pub method except [drop_out] { @dropped_out == old @dropped_out }
+  claim every pub method except [drop_out, rejoin] { @dropped_out == old @dropped_out }
   claim every pub method except [clear] {
     every id, has_left in @has_left {
       if has_left { (old @has_left)[id] }
@@ -306,6 +306,27 @@ pub fn Gate.drop_out(edit self, place: Size) {
   claim @stages == old @stages and @moving == old @moving and @streets == old @streets
 
   @dropped_out.push(@route.remove(place))
+}
+
+// Records that a unit is now directly behind another on the route.
+pub fn Gate.rejoin(edit self, id: UnitId, ahead: UnitId) {
+  proved require (@route.has(id) or @dropped_out.has(id)) and @route.has(ahead) and id != ahead
+  proved require @keeps_closing_last(id, ahead)
+  claim never panics
+  claim @dropped_out == (old @dropped_out).filter(other => other != id)
+  claim @route.filter(other => other != id) == (old @route).filter(other => other != id)
+  claim any place in 1..@route.size { @route[place - 1] == ahead and @route[place] == id }
+  claim @stages == old @stages and @moving == old @moving and @streets == old @streets
+
+  @dropped_out.retain(other => other != id)
+  @route.retain(other => other != id)
+  place = @route.find(ahead) else panic("the unit ahead is on the route")
+  @route.insert(place + 1, id)
+}
+
+// Whether nobody would be behind the closing float if one unit were directly behind the other.
+pub fn Gate.keeps_closing_last(self, id: UnitId, ahead: UnitId) -> Bool {
+  ahead != @closing() and (id != @closing() or @route.last_where(other => other != id) == ahead)
 }
 
 // Takes a moving unit back into waiting. It's taken to be still in its street, unless it has left.

@@ -140,6 +140,24 @@ fn World.park(edit self, id: UnitId, street: Size, place: Size) {
   @check_board()
 }
 
+fn World.rejoin(edit self, id: UnitId, ahead: UnitId) {
+  Log.line("{id} rejoins behind {ahead}")
+  route = @route
+    .filter(other => other != id)
+    .flat_map(other => if other == ahead { [ahead, id][..] } else { [other][..] })
+
+  if id == ahead or (route.has(@closing()) and route.last() != @closing()) {
+    expect @parade.rejoin(id, ahead) fails _
+  } else {
+    @parade.rejoin(id, ahead)
+    @route = route
+    @dropped_out.retain(other => other != id)
+    (@was_upset, @is_upset) = (true, true)
+  }
+
+  @check_board()
+}
+
 fn World.follow_advice(edit self) {
   stop = @moving.filter(id => not @could_cross(id))
   var stalled = copy @parade
@@ -543,7 +561,11 @@ test "whatever goes wrong, the rules hold and the parade ends" (seed: u32) {
 
 fn World.suffer_on_route(edit self, edit rng: random.Rng) {
   id = rng.choice(@route) else return
-  @happen(id, if rng.below(3) > 0 { :dropped_out } else { :finished })
+  match rng.below(5) {
+    0 => @happen(id, :finished)
+    1 | 2 => @happen(id, :dropped_out)
+    else => @rejoin(pick(edit rng, @route + @dropped_out), id)
+  }
 }
 
 test "whatever happens along the route, the rules hold and the parade ends" (seed: u32) {

@@ -122,6 +122,16 @@ func (p *Parade) LineUp(street string, vehicles []UnitID) error {
 	})
 }
 
+// Rejoin takes in that a unit, which is on the route or has dropped out, is now directly behind
+// another that's on the route. It's harmless to repeat.
+func (p *Parade) Rejoin(unit, behind UnitID) error {
+	return p.locked(func() error {
+		var result C.parade_NothingOrRefusal
+		status := C.parade_try_Parade_rejoin(p.heap, &p.handle, C.int64_t(unit), C.int64_t(behind), &result)
+		return p.refusal(status, &result)
+	})
+}
+
 // Advise stops the calls that aren't safe any more, and calls everybody who can go now. The first
 // advice opens the parade, and after that, ask again after every report.
 func (p *Parade) Advise() (advice Advice, err error) {

@@ -111,6 +111,16 @@ func TestStop(t *testing.T) {
 	expectEqual(t, must(p.Advise()), Advice{Stop: []UnitID{2}, StandBy: []UnitID{3}})
 }
 
+func TestRejoin(t *testing.T) {
+	p := marched(t, 4)
+	report(t, p, DroppedOut, 1)
+	expectError(t, p.Rejoin(1, -1), ErrRefused)
+	expectEqual(t, p.Rejoin(1, 3).Error(), "report refused: nobody may be behind the closing float")
+	expectError(t, p.Rejoin(1, 0), nil)
+	everybody := []UnitID{0, 1, 2, 3}
+	expectEqual(t, must(p.Board()), Board{Started: everybody, Route: everybody, IsOver: true})
+}
+
 func TestHolds(t *testing.T) {
 	p := must(New(smallPlan()))
 	defer p.Close()
