@@ -25,6 +25,8 @@ pub type News =
   | finished
   // It has left the route before the end, so it no longer counts in the gap.
   | dropped_out
+  // It has crossed the start without a standing call. If it had one, this means `past_start`.
+  | crossed_anyway
 
 // Why a report can't be right. A report that's refused changes nothing.
 pub type Refusal =
@@ -112,7 +114,7 @@ pub type Parade {
   standing_by: Size = 0,
   // This is repaired after every change.
   lineup: Lineup,
-  // Every call so far, oldest first.
+  // Every call so far, oldest first, apart from those to units that went on to cross anyway.
   called: List<UnitId> = [],
   // Everybody that advice has ever stopped. It leaves them for the marshals to withdraw.
   stopped: List<UnitId> = [],
@@ -201,15 +203,15 @@ export fn Parade.report(edit self, unit: Int, news: News) fails Refusal {
   }
 
   // A unit starts, and a vehicle leaves its street, only when it's reported to.
-  claim if succeeds and news is :past_start { @gate.started.has(unit) }
+  claim if succeeds and news is :past_start | :crossed_anyway { @gate.started.has(unit) }
   claim @gate.started == old @gate.started
-    or (news is :past_start and @gate.started == old @gate.started + [unit])
+    or (news is :past_start | :crossed_anyway and @gate.started == old @gate.started + [unit])
   claim @gate.streets == old @gate.streets
-    or (news is :past_start | :cleared
+    or (news is :past_start | :crossed_anyway | :cleared
       and @gate.streets == (old @gate.streets).map(street => street.filter(id => id != unit)))
 
   claim if succeeds
-      and news is :past_start | :cleared
+      and news is :past_start | :crossed_anyway | :cleared
       and (old @gate.stages)[unit] is not :started {
     every street in @gate.streets { not street.has(unit) }
   }
@@ -231,7 +233,14 @@ export fn Parade.report(edit self, unit: Int, news: News) fails Refusal {
     :ready => note(edit @gate, edit @roll[id], id, :ready)
     :missing => note(edit @gate, edit @roll[id], id, :missing)
     :broken_down => note(edit @gate, edit @roll[id], id, :broken_down)
-    :past_start => match stage {
+    :crossed_anyway if stage is :waiting => {
+      if @gate.is_too_soon(id) { fail :closing_float_not_last }
+      @gate.cross_anyway(id)
+
+      // A call that it once had would now give its club the turn.
+      @called.retain(other => other != id)
+    }
+    :past_start | :crossed_anyway => match stage {
       :waiting => fail :not_called(id)
       :moving => @gate.cross_start(id)
       :started => {}
@@ -264,6 +273,9 @@ spec fn Parade.accepts(self, unit: Int, news: News) -> Bool {
     :excused => true
     :finished => @gate.route.has(unit) or @gate.finished.has(unit)
     :dropped_out => @gate.route.has(unit) or @gate.dropped_out.has(unit)
+    :crossed_anyway => stage is not :withdrawn
+      and (unit < @gate.kinds.size - 1
+        or every other in @gate.stages[..unit] { other is :started | :withdrawn })
   }
 }
 

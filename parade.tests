@@ -1107,3 +1107,71 @@ test "horses that fall back to the end of the route stop a band" {
   parade.rejoin(0, behind: 1)
   expect parade.advise().stop == [2] and parade.march() == [3, 2, 4]
 }
+
+test "horses that cross anyway stop the band that's on its way" {
+  var parade = lined_up(sketch("R W B W F", stand_by: 2))
+  expect parade.calls() == [0]
+  parade.report(0, :missing)
+  expect parade.march(1) == [1] and parade.calls() == [2]
+  expect parade.report(0, :past_start) fails :not_called(0)
+  parade.report(0, :crossed_anyway)
+  advice = parade.advise()
+  expect advice.stop == [2] and advice.move_off == [Call { unit: 3, is_resumed: false }]
+  _ = parade.march()
+  expect parade.board().route == [1, 0, 3, 2, 4]
+}
+
+test "a unit that crosses anyway is never called, and its club gains no turn" {
+  var parade = lined_up(sketch("WW W FW F", stand_by: 2))
+  expect parade.calls() == [0]
+  expect parade.report(5, :crossed_anyway) fails :closing_float_not_last
+  for _ in 0..2 {
+    parade.report(3, :crossed_anyway)
+    expect parade.calls() == []
+  }
+
+  expect parade.march() == [0, 1, 2, 4, 5] and parade.board().route == [3, 0, 1, 2, 4, 5]
+}
+
+test "a club gains no turn by a unit that crosses after its call was stopped" {
+  var parade = lined_up(sketch("WW W W F", stand_by: 2))
+  expect parade.calls() == [0]
+  parade.report(0, :broken_down)
+  expect parade.board().running_order == [2, 3, 4]
+  parade.report(0, :crossed_anyway)
+  expect parade.march() == [2, 3, 1, 4]
+}
+
+test "a vehicle that crosses anyway leaves its street, whatever held it" {
+  var parade = lined_up(sketch("F F F F1"))
+  parade.report(0, :broken_down)
+  parade.report(1, each(News.ready, :missing, :broken_down, :cleared))
+  parade.report(1, :crossed_anyway)
+  expect parade.march() == [] and parade.board().held[1] == Hold { unit: 2, reason: :blocked_by(0) }
+  parade.report(0, :ready)
+  expect parade.march() == [0, 2, 3]
+}
+
+test "crossing anyway means past the start for a unit that's moving or has started" {
+  var parade = lined_up(sketch("WW W F"))
+  expect parade.calls() == [0]
+  var usual = copy parade
+  usual.report(0, :past_start)
+  parade.report(0, :crossed_anyway)
+  expect parade == usual
+
+  parade.report(0, each(News.finished, :dropped_out))
+  parade.report(0, :crossed_anyway)
+  expect parade.board().route == [] and parade.board().started == [0]
+}
+
+test "the closing float may cross anyway once the others have gone, even beside horses" {
+  var parade = lined_up(sketch("R W M"))
+  expect parade.calls() == [0]
+  parade.report(1, :withdrawn)
+  expect parade.report(1, :crossed_anyway) fails :already_withdrawn(1)
+  expect parade.report(2, :crossed_anyway) fails :closing_float_not_last
+  parade.report(0, :past_start)
+  parade.report(2, :crossed_anyway)
+  expect parade.board().is_over and parade.warnings() == [(0, 2)]
+}

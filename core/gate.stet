@@ -50,10 +50,13 @@ pub type Gate {
   claim every id in @started { @route.has(id) or @finished.has(id) or @dropped_out.has(id) }
   claim every id in @dropped_out { not @route.has(id) and not @finished.has(id) }
   claim every j, id in @route { not @route[..j].has(id) and not @finished.has(id) }
-  // **Once.** Nobody crosses the start twice, or without having been released.
+  // **Once.** Nobody crosses the start twice, or unreleased unless that's what was reported.
   claim every j, id in @started { not @started[..j].has(id) }
   claim every id, stage in @stages {
-    if stage is :moving | :started { @released[id] }
+    if stage is :moving { @released[id] }
+  }
+  claim every pub method except [cross_anyway] {
+    every id in @started { @released[id] or (old @started).has(id) }
   }
   // No vehicle stands in two places.
   claim every street in @streets {
@@ -72,10 +75,10 @@ pub type Gate {
     every place in 1..street.size { not @moving.has(street[place]) }
   }
   // **Horses.** Only a mishap on the route breaks the gap, or makes a standing call unsafe.
-  claim every pub method except [drop_out, rejoin] {
+  claim every pub method except [cross_anyway, drop_out, rejoin] {
     if (old self).has_safe_calls() { @has_safe_calls() }
   }
-  claim every pub method except [drop_out, rejoin] {
+  claim every pub method except [cross_anyway, drop_out, rejoin] {
     if (old self).has_safe_calls() and (old self).has_safe_route() { @has_safe_route() }
   }
   claim every a in @moving {
@@ -100,8 +103,10 @@ pub type Gate {
     @kinds == old @kinds and @horse_gap == old @horse_gap and @max_moving == old @max_moving
   }
   claim every pub method except [call] { @released == old @released }
-  claim every pub method except [cross_start] { @started == old @started }
-  claim every pub method except [cross_start, finish, drop_out, rejoin] { @route == old @route }
+  claim every pub method except [cross_start, cross_anyway] { @started == old @started }
+  claim every pub method except [cross_start, cross_anyway, finish, drop_out, rejoin] {
+    @route == old @route
+  }
   claim every pub method except [finish] { @finished == old @finished }
   claim every pub method except [drop_out, rejoin] { @dropped_out == old @dropped_out }
   claim every pub method except [clear] {
@@ -261,7 +266,12 @@ pub fn Gate.may_call(self, id: UnitId) -> Bool {
     and not @is_unparked(id)
     and @has_way_out(id)
     and @keeps_gap(id)
-    and (id != @closing() or every other in 0..id { @is_done(other) })
+    and not @is_too_soon(id)
+}
+
+// Whether this is the closing float, and somebody else has yet to cross or be withdrawn.
+pub fn Gate.is_too_soon(self, id: UnitId) -> Bool {
+  id == @closing() and not every other in 0..id { @is_done(other) }
 }
 
 // Sends a unit to the start.
@@ -281,6 +291,19 @@ pub fn Gate.cross_start(edit self, id: UnitId) {
   claim @started == old @started + [id] and @route == old @route + [id]
   claim @streets == (old @streets).map(street => street.filter(other => other != id))
 
+  @join_route(id)
+}
+
+// Records that a unit has crossed the start without a standing call, whatever was in its way.
+pub fn Gate.cross_anyway(edit self, id: UnitId) {
+  proved require id < @kinds.size and @stages[id] is :waiting and not @is_too_soon(id)
+  claim @started == old @started + [id] and @route == old @route + [id]
+  claim @streets == (old @streets).map(street => street.filter(other => other != id))
+
+  @join_route(id)
+}
+
+inline fn Gate.join_route(edit self, id: UnitId) {
   @stages[id] = :started
   @moving.retain(other => other != id)
   @started.push(id)

@@ -60,8 +60,9 @@ pub spec fn Lineup.remembers_only(self, size: Size) -> Bool {
   }
 }
 
-// Brings the lineup up to date. `called` is every call so far, oldest first. `changes_little` says
-// that a unit has only been called in the middle of its club, or sent home from in nobody's way.
+// Brings the lineup up to date. `called` is the calls that count for the turn, oldest first.
+// `changes_little` says that a unit has only been called in the middle of its club, or sent home
+// from in nobody's way.
 pub fn Lineup.repair(
   edit self,
   edit effort: Effort,

@@ -44,6 +44,8 @@ type World {
   route: List<UnitId> = [],
   finished: List<UnitId> = [],
   dropped_out: List<UnitId> = [],
+  // Those that crossed without a standing call. They don't count as part of their clubs.
+  strays: Set<UnitId> = Set(),
   // Everybody that advice has stopped.
   stopped: Set<UnitId> = Set(),
   // Whether there has been a report that can break the gap, ever and since the last advice.
@@ -103,7 +105,12 @@ fn World.leave_street(edit self, id: UnitId) {
 fn World.happen(edit self, id: UnitId, news: News) {
   Log.line("{id} {news}")
   @parade.report(id, news)
-  if news is :missing | :broken_down | :past_start | :withdrawn {
+  if news is :crossed_anyway and not @moving.has(id) {
+    @strays.add(id)
+    (@was_upset, @is_upset) = (true, true)
+  }
+
+  if news is :missing | :broken_down | :past_start | :crossed_anyway | :withdrawn {
     @moving.retain(other => other != id)
   }
 
@@ -115,7 +122,7 @@ fn World.happen(edit self, id: UnitId, news: News) {
       if @moving.has(id) { @driven_out.add(id) }
     }
     :excused => @excused.add(id)
-    :past_start => {
+    :past_start | :crossed_anyway => {
       expect @could_cross(id) or @is_upset
       @started.push(id)
       @route.push(id)
@@ -295,12 +302,12 @@ fn World.could_be_joined(self, club: Str, board: Board) -> Bool {
 }
 
 fn World.members(self, club: Str) -> List<UnitId> {
-  ids_of(@plan).filter(id => @club(id) == club and not @withdrawn.has(id))
+  ids_of(@plan).filter(id => @club(id) == club and not @withdrawn.has(id) and not @strays.has(id))
 }
 
 fn World.is_split(self, club: Str, board: Board) -> Bool {
   members = @members(club)
-  line = @started + @moving + board.running_order
+  line = @started.filter(id => not @strays.has(id)) + @moving + board.running_order
   runs = @runs(line).filter(run => @club(run[0]) == club)
   runs.size > 1 or (runs is [run] and run.size < members.size and run != [@closing()])
 }
@@ -441,7 +448,10 @@ fn World.has_room_for(self, block: [UnitId], order: [UnitId], spare: [List<UnitI
 }
 
 fn World.is_being_called(self, id: UnitId) -> Bool {
-  latest = @calls.last_where(other => @moving.has(other) or @started.has(other)) else return false
+  latest = @calls.last_where(other => {
+    @moving.has(other) or (@started.has(other) and not @strays.has(other))
+  }) else return false
+
   @club(latest) == @club(id)
 }
 
@@ -568,6 +578,16 @@ fn World.suffer_on_route(edit self, edit rng: random.Rng) {
   }
 }
 
+fn World.slip_across(edit self, id: UnitId) {
+  if @started.has(id) { return }
+  if @withdrawn.has(id)
+      or (id == @closing() and not ids_of(@plan)[..id].all(other => @is_gone(other))) {
+    expect @parade.report(id, :crossed_anyway) fails _
+  } else {
+    @happen(id, :crossed_anyway)
+  }
+}
+
 test "whatever happens along the route, the rules hold and the parade ends" (seed: u32) {
   var rng = random.new(seed)
   for _ in 0..5 {
@@ -579,9 +599,10 @@ test "whatever happens along the route, the rules hold and the parade ends" (see
 
     for _ in 0..rng.below(60) {
       if rng.below(3) > 0 { world.follow_advice() }
-      match rng.below(6) {
-        0 => world.suffer_mishap(edit rng)
-        1 | 2 => world.suffer_on_route(edit rng)
+      match rng.below(12) {
+        0 | 1 => world.suffer_mishap(edit rng)
+        2 => world.slip_across(rng.below(world.plan.units.size))
+        3..=6 => world.suffer_on_route(edit rng)
         else => if rng.choice(world.moving) is some(id) { world.happen(id, :past_start) }
       }
     }

@@ -121,6 +121,13 @@ func TestRejoin(t *testing.T) {
 	expectEqual(t, must(p.Board()), Board{Started: everybody, Route: everybody, IsOver: true})
 }
 
+func TestCrossedAnyway(t *testing.T) {
+	p := marched(t, 1)
+	expectError(t, p.Report(3, CrossedAnyway), ErrRefused)
+	report(t, p, CrossedAnyway, 2)
+	expectEqual(t, must(p.Advise()).TooClose, []Pair{{Ahead: 0, Behind: 2}})
+}
+
 func TestHolds(t *testing.T) {
 	p := must(New(smallPlan()))
 	defer p.Close()

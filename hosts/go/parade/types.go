@@ -44,17 +44,18 @@ type Plan struct {
 type News uint8
 
 const (
-	Ready      News = C.parade_News_ready
-	Missing    News = C.parade_News_missing     // If it was called, it must wait for a new call.
-	BrokenDown News = C.parade_News_broken_down // If it was called, it must wait for a new call.
-	PastStart  News = C.parade_News_past_start
-	Withdrawn  News = C.parade_News_withdrawn   // A vehicle still blocks its street until it's Cleared.
-	Cleared    News = C.parade_News_cleared     // It isn't in any side street. If its call stands, it has left for the start.
-	Excused    News = C.parade_News_excused     // Its club needn't wait, and no room is kept. It may still follow later.
-	Finished   News = C.parade_News_finished    // It has reached the end, and so has everybody ahead of it on the route.
-	DroppedOut News = C.parade_News_dropped_out // It has left the route, and no longer counts in the gap.
+	Ready         News = C.parade_News_ready
+	Missing       News = C.parade_News_missing     // If it was called, it must wait for a new call.
+	BrokenDown    News = C.parade_News_broken_down // If it was called, it must wait for a new call.
+	PastStart     News = C.parade_News_past_start
+	Withdrawn     News = C.parade_News_withdrawn      // A vehicle still blocks its street until it's Cleared.
+	Cleared       News = C.parade_News_cleared        // It isn't in any side street. If its call stands, it has left for the start.
+	Excused       News = C.parade_News_excused        // Its club needn't wait, and no room is kept. It may still follow later.
+	Finished      News = C.parade_News_finished       // It has reached the end, and so has everybody ahead of it on the route.
+	DroppedOut    News = C.parade_News_dropped_out    // It has left the route, and no longer counts in the gap.
+	CrossedAnyway News = C.parade_News_crossed_anyway // It has crossed the start without a standing call.
 
-	lastNews = DroppedOut
+	lastNews = CrossedAnyway
 )
 
 // Call is an order to go to the start.
