@@ -145,6 +145,7 @@ export fn Parade.new(plan: Plan) -> Parade fails PlanError {
     result.gate.kinds == plan.units.map(unit => unit.kind)
       and result.gate.horse_gap == plan.horse_gap
       and result.gate.max_moving == plan.max_moving
+      and result.gate.max_on_route == plan.max_on_route
   }
 
   // **Way out.** The streets begin as the plan has them.
@@ -424,6 +425,11 @@ export fn Parade.advise(edit self) -> Advice {
     every earlier in result.move_off[..at] { earlier.unit != call.unit }
   }
 
+  // **Pace.**
+  claim if @gate.max_on_route > 0 and not result.move_off.is_empty() {
+    @gate.route.size + @gate.moving.size <= @gate.max_on_route
+  }
+
   // **Ready.**
   claim every call in result.move_off { (old @roll)[call.unit].presence is :ready }
 
@@ -500,6 +506,9 @@ export fn Parade.advise(edit self) -> Advice {
     wanted = if stranded.is_empty() { due } else { @lineup.order }
     var changes_little = false
     if wanted.any(id => @roll[id].presence is :expected) {
+      // While the route is full, it's nobody's turn.
+      if not @gate.has_room() { break }
+
       // Their turn has come, so from now on they're missing.
       for id in wanted {
         if @roll[id].presence is :expected { @roll[id].presence = :missing }

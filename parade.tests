@@ -1175,3 +1175,41 @@ test "the closing float may cross anyway once the others have gone, even beside 
   parade.report(2, :crossed_anyway)
   expect parade.board().is_over and parade.warnings() == [(0, 2)]
 }
+
+test "nobody is called or missed while the route is full" {
+  plan = Plan { ..sketch("W W W W F", max_moving: 2, stand_by: 2), max_on_route: 3 }
+  var parade = lined_up(plan, absent: [3])
+  expect parade.calls() == [0, 1]
+  parade.report(0, :past_start)
+  expect parade.calls() == [2]
+  expect parade.march() == [1, 2]
+  expect parade.board().running_order == [3, 4] and parade.board().held == []
+  parade.report(3, :ready)
+  expect parade.calls() == []
+
+  parade.report(1, :finished)
+  expect parade.board().route == [2] and parade.calls() == [3]
+  expect parade.report(3, :finished) fails :not_on_route(3)
+  expect parade.report(0, :dropped_out) fails :not_on_route(0)
+}
+
+test "no call is stopped because the route is too full, and a drop-out makes room" {
+  var parade = lined_up(Plan { ..sketch("W W W F"), max_on_route: 1 })
+  expect parade.calls() == [0]
+  parade.report(2, :crossed_anyway)
+  expect parade.advise().stop == [] and parade.march() == [0]
+  parade.report(2, :dropped_out)
+  expect parade.calls() == []
+  parade.report(0, :dropped_out)
+  expect parade.calls() == [1]
+}
+
+test "a band is sent home while the route is full, but nobody is missed for its sake" {
+  var parade = lined_up(Plan { ..sketch("R W B F"), max_on_route: 1 }, absent: [3])
+  expect parade.march() == [0]
+  parade.report(1, :withdrawn)
+  expect parade.advise().withdrawn == [] and parade.board().running_order == [3]
+  parade.report(3, :ready)
+  advice = parade.advise()
+  expect advice.withdrawn == [2] and advice.move_off == []
+}

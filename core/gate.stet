@@ -13,6 +13,8 @@ pub type Gate {
   pub readonly kinds: List<Kind>,
   pub readonly horse_gap: Size,
   pub readonly max_moving: Size,
+  // 0 means that there's no limit.
+  pub readonly max_on_route: Size,
   pub readonly stages: List<Stage>,
   // Whether each unit has had its order to move off.
   pub readonly released: List<Bool>,
@@ -100,7 +102,10 @@ pub type Gate {
   claim @moving.size <= @max_moving
   // Nothing that has happened is ever undone.
   claim every pub method {
-    @kinds == old @kinds and @horse_gap == old @horse_gap and @max_moving == old @max_moving
+    @kinds == old @kinds
+      and @horse_gap == old @horse_gap
+      and @max_moving == old @max_moving
+      and @max_on_route == old @max_on_route
   }
   claim every pub method except [call] { @released == old @released }
   claim every pub method except [cross_start, cross_anyway] { @started == old @started }
@@ -167,6 +172,7 @@ pub fn Gate.new(plan: Plan) -> Gate {
   require plan.units.size > 0
   claim result.kinds == plan.units.map(unit => unit.kind)
   claim result.horse_gap == plan.horse_gap and result.max_moving == plan.max_moving
+  claim result.max_on_route == plan.max_on_route
   claim plan.is_parked_as(result.streets)
   claim every id, stage in result.stages { stage is :waiting and not result.released[id] }
   claim every has_left in result.has_left { not has_left }
@@ -175,6 +181,7 @@ pub fn Gate.new(plan: Plan) -> Gate {
     kinds: plan.units.map(unit => unit.kind),
     horse_gap: plan.horse_gap,
     max_moving: plan.max_moving,
+    max_on_route: plan.max_on_route,
     stages: List.filled(plan.units.size, Stage.waiting),
     released: List.filled(plan.units.size, false),
     streets: plan.parking(),
@@ -184,7 +191,9 @@ pub fn Gate.new(plan: Plan) -> Gate {
 
 pub fn Gate.closing(self) -> UnitId { @kinds.size - 1 }
 
-pub fn Gate.has_room(self) -> Bool { @moving.size < @max_moving }
+pub fn Gate.has_room(self) -> Bool {
+  @moving.size < @max_moving and (@max_on_route == 0 or @route.size + @moving.size < @max_on_route)
+}
 
 // Whether the unit has crossed the start or been withdrawn.
 pub fn Gate.is_done(self, id: UnitId) -> Bool { @stages[id] is :started | :withdrawn }

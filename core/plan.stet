@@ -35,13 +35,16 @@ pub data Plan {
   max_moving: Int,
   // How many units are told to stand by.
   stand_by: Int,
+  // Nobody is called while this many are on the route or moving. 0 means that there's no limit.
+  max_on_route: Int = 0,
 }
 
 // A plan's counts, by their names in Go.
-pub table Count | field: Str  | least: Int {
-  horse_gap     | "HorseGap"  | 0
-  max_moving    | "MaxMoving" | 1
-  stand_by      | "StandBy"   | 0
+pub table Count | field: Str   | least: Int {
+  horse_gap     | "HorseGap"   | 0
+  max_moving    | "MaxMoving"  | 1
+  stand_by      | "StandBy"    | 0
+  max_on_route  | "MaxOnRoute" | 0
 }
 
 pub type PlanError =
@@ -90,6 +93,7 @@ pub fn Plan.check(self) fails PlanError {
   check_range(:horse_gap, @horse_gap)
   check_range(:max_moving, @max_moving)
   check_range(:stand_by, @stand_by)
+  check_range(:max_on_route, @max_on_route)
 
   for at, name in @streets {
     if @streets[..at].has(name) { fail :repeated_street(name) }
@@ -110,7 +114,10 @@ fn check_range(count: Count, value: Int) fails PlanError {
 }
 
 pub spec fn Plan.has_valid_counts(self) -> Bool {
-  0 <= @horse_gap <= 1 << 56 and 1 <= @max_moving <= 1 << 56 and 0 <= @stand_by <= 1 << 56
+  0 <= @horse_gap <= 1 << 56
+    and 1 <= @max_moving <= 1 << 56
+    and 0 <= @stand_by <= 1 << 56
+    and 0 <= @max_on_route <= 1 << 56
 }
 
 // Returns each unit's club, as the id of the club's first unit. A unit with no club is its own.

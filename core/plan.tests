@@ -41,4 +41,5 @@ test "a count that's out of range is named" {
   expect Plan { ..sketch("F"), horse_gap: bad }.check() fails :out_of_range(:horse_gap)
   expect Plan { ..sketch("F"), max_moving: bad }.check() fails :out_of_range(:max_moving)
   expect Plan { ..sketch("F"), stand_by: bad }.check() fails :out_of_range(:stand_by)
+  expect Plan { ..sketch("F"), max_on_route: bad }.check() fails :out_of_range(:max_on_route)
 }

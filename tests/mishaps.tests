@@ -62,6 +62,7 @@ type World {
 fn World.new(plan: Plan) -> World {
   units = plan.units.map(unit => "{unit.club}:{unit.kind}:{unit.street}")
   Log.line("gap {plan.horse_gap}, {plan.max_moving} moving, {plan.stand_by} by: {units}")
+  Log.line("at most {plan.max_on_route} on the route")
   vehicles = ids_of(plan).filter(id => plan.units[id].kind.is_vehicle)
   streets = street_names.map(name => vehicles.filter(id => plan.units[id].street == name))
   World { plan, parade: Parade(plan), streets }
@@ -74,6 +75,8 @@ fn World.is_spacer(self, id: UnitId) -> Bool { @plan.units[id].kind is :walkers 
 fn World.is_stuck(self, id: UnitId) -> Bool { @presence.get(id) is some(:missing | :broken_down) }
 fn World.club(self, id: UnitId) -> Str { @plan.units[id].club }
 fn World.closing(self) -> UnitId { @plan.units.size - 1 }
+
+fn World.is_full(self) -> Bool { 0 < @plan.max_on_route <= @route.size + @moving.size }
 
 fn World.is_unparked(self, id: UnitId) -> Bool {
   @is_vehicle(id) and not @driven_out.has(id) and not @streets.any(street => street.has(id))
@@ -178,6 +181,7 @@ fn World.follow_advice(edit self) {
   expect advice.stop == stop and (@was_upset or (stop == [] and advice.too_close == []))
   @moving.retain(id => not stop.has(id))
   @stopped.extend(stop)
+  was_full = @is_full()
   (@is_open, @is_upset) = (true, false)
 
   // A stop is just like a stall that's over, unless that would send the unit home.
@@ -209,6 +213,7 @@ fn World.follow_advice(edit self) {
     }
 
     if id == @closing() { expect ids_of(@plan)[..id].all(other => @is_gone(other)) }
+    expect not @is_full()
     @calls.push(id)
     @were_split = Set.of(@split)
     @moving.push(id)
@@ -224,8 +229,13 @@ fn World.follow_advice(edit self) {
   again = @parade.advise()
   expect again == Advice { ..advice, stop: [], move_off: [], withdrawn: [] }
 
-  // The parade never stands still unless the board says who it's waiting for.
-  expect board.is_over or not @moving.is_empty() or not board.held.is_empty()
+  // The parade never stands still unless the route is full, or the board says who it's waiting for.
+  expect board.is_over or not @moving.is_empty() or not board.held.is_empty() or @is_full()
+
+  // While the route is full, it's nobody's turn to be missed.
+  if was_full {
+    expect board.held.all(hold => hold.reason is not :missing or before.held.has(hold))
+  }
 }
 
 fn World.check_board(edit self) {
@@ -526,6 +536,8 @@ fn World.finish(edit self) {
 
     if @moving.first() is some(id) {
       @happen(id, :past_start)
+    } else if @is_full() {
+      @happen(@route[0], :finished)
     } else if board.held.first_where(hold => hold.reason is :missing | :broken_down) is some(hold) {
       @arrive(hold.unit)
     } else if board.held.first_where(hold => hold.reason is :not_parked) is some(hold) {
@@ -592,7 +604,8 @@ test "whatever happens along the route, the rules hold and the parade ends" (see
   var rng = random.new(seed)
   for _ in 0..5 {
     horse_gap = rng.below(4)
-    var world = World(random_plan(edit rng, horse_gap))
+    max_on_route = rng.below(2) * rng.below(8)
+    var world = World(Plan { ..random_plan(edit rng, horse_gap), max_on_route })
     for id in ids_of(world.plan) {
       if rng.below(10) > 0 { world.happen(id, :ready) }
     }
@@ -665,6 +678,33 @@ test "clubs stay together and everybody goes, however late they are" (seed: u32)
     var clubs = world.started.map(id => world.plan.units[id].club)
     clubs.dedup()
     expect clubs.size == Set.of(clubs).size
+  }
+}
+
+test "lateness sends nobody home and splits no club, however short the route is" (seed: u32) {
+  var rng = random.new(seed)
+  for horse_gap in 1..4 {
+    max_on_route = 1 + rng.below(6)
+    var world = World(Plan { ..random_plan(edit rng, horse_gap), max_on_route })
+    var arrivals = ids_of(world.plan)
+    rng.shuffle(edit arrivals)
+    for id in arrivals {
+      world.arrive(id)
+      world.follow_advice()
+      while rng.below(3) > 0 {
+        if world.moving.first() is some(first) {
+          world.happen(first, :past_start)
+        } else {
+          world.happen(rng.choice(world.route) else break, :finished)
+        }
+
+        world.follow_advice()
+      }
+    }
+
+    world.finish()
+    expect world.withdrawn.is_empty()
+    expect world.runs(world.started).size == world.runs(ids_of(world.plan)).size
   }
 }
 

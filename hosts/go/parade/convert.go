@@ -45,9 +45,10 @@ func planToC(pins *runtime.Pinner, plan Plan) C.parade_Plan {
 	streets := convert(plan.Streets, func(name string) C.parade_Text { return textToC(pins, name) })
 
 	result := C.parade_Plan{
-		horse_gap:  C.int64_t(plan.HorseGap),
-		max_moving: C.int64_t(plan.MaxMoving),
-		stand_by:   C.int64_t(plan.StandBy),
+		horse_gap:    C.int64_t(plan.HorseGap),
+		max_moving:   C.int64_t(plan.MaxMoving),
+		stand_by:     C.int64_t(plan.StandBy),
+		max_on_route: C.int64_t(plan.MaxOnRoute),
 	}
 	result.units.data, result.units.size = pinned(pins, units)
 	result.streets.data, result.streets.size = pinned(pins, streets)

@@ -128,6 +128,15 @@ func TestCrossedAnyway(t *testing.T) {
 	expectEqual(t, must(p.Advise()).TooClose, []Pair{{Ahead: 0, Behind: 2}})
 }
 
+func TestMaxOnRoute(t *testing.T) {
+	plan := smallPlan()
+	plan.MaxOnRoute = 1
+	p := must(New(plan))
+	defer p.Close()
+	report(t, p, Ready, 0, 1, 2, 3)
+	expectEqual(t, must(p.Advise()).MoveOff, []Call{{Unit: 0}})
+}
+
 func TestHolds(t *testing.T) {
 	p := must(New(smallPlan()))
 	defer p.Close()
@@ -201,7 +210,7 @@ func TestNegativeGapIsNamed(t *testing.T) {
 
 func TestEveryCountIsAcceptedOrToldItsRange(t *testing.T) {
 	const largest = 1 << 56
-	for field, least := range map[string]int{"HorseGap": 0, "MaxMoving": 1, "StandBy": 0} {
+	for field, least := range map[string]int{"HorseGap": 0, "MaxMoving": 1, "StandBy": 0, "MaxOnRoute": 0} {
 		for _, count := range []int{math.MinInt, -1, least, largest, largest + 1, math.MaxInt} {
 			plan := Plan{Units: []Unit{{Kind: Float, Street: "Ring"}}, Streets: []string{"Ring"}, MaxMoving: 1}
 			reflect.ValueOf(&plan).Elem().FieldByName(field).SetInt(int64(count))

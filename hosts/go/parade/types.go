@@ -38,6 +38,8 @@ type Plan struct {
 	HorseGap  int // How many units have to be between horses and a band.
 	MaxMoving int // How many units may be on their way to the start at once.
 	StandBy   int // How many units are told to stand by.
+	// Nobody is called while this many units are on the route or moving. 0 means no limit.
+	MaxOnRoute int
 }
 
 // News is what a marshal can radio in about a unit.
