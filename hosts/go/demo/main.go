@@ -1,5 +1,6 @@
 // Demo runs a small Rose Monday parade, in which a band is late, a float breaks down and a school
-// never comes. It prints what goes over the radio.
+// never comes. The float later drops out on the route, and the marshals mend the gap that it leaves.
+// It prints what goes over the radio.
 package main
 
 import (
@@ -26,7 +27,7 @@ var units = []struct {
 	{"Prince's float", parade.Unit{Kind: parade.Float, Club: "Prince", Street: "Kartäuserwall"}},
 }
 
-const redBand, bakers, school parade.UnitID = 3, 4, 6
+const redBand, bakers, school, clowns parade.UnitID = 3, 4, 6, 7
 
 type message struct {
 	unit parade.UnitID
@@ -40,6 +41,7 @@ var mishaps = map[int][]message{
 	2: {{redBand, parade.Ready, "has turned up"}},
 	4: {{bakers, parade.Ready, "is mended"}},
 	7: {{school, parade.Withdrawn, "isn't coming"}},
+	8: {{bakers, parade.DroppedOut, "has dropped out"}},
 }
 
 func main() {
@@ -65,6 +67,8 @@ func main() {
 		board, err := p.Board()
 		check(err)
 		if board.IsOver {
+			fmt.Println("On the route:", names(board.Route))
+			fmt.Println("Dropped out:", names(board.DroppedOut))
 			fmt.Println("Marched:", names(board.Started))
 			fmt.Println("Withdrawn:", names(board.Withdrawn))
 			return
@@ -77,7 +81,21 @@ func main() {
 		for _, mishap := range mishaps[len(board.Started)+1] {
 			hear(p, mishap)
 		}
+		mendGap(p)
 	}
+}
+
+// mendGap is what these marshals do about a warning: they have the clowns go in between.
+func mendGap(p *parade.Parade) {
+	board, err := p.Board()
+	check(err)
+	if len(board.TooClose) == 0 {
+		return
+	}
+	ahead := board.TooClose[0].Ahead
+	fmt.Println(units[clowns].name, "is now behind", units[ahead].name)
+	check(p.Rejoin(clowns, ahead))
+	advise(p)
 }
 
 // hear is all that a service does with a radio message: it reports it, and asks for advice.
@@ -90,6 +108,12 @@ func hear(p *parade.Parade, m message) {
 func advise(p *parade.Parade) {
 	advice, err := p.Advise()
 	check(err)
+	for _, id := range advice.Stop {
+		fmt.Println("  > stop:", units[id].name)
+	}
+	for _, pair := range advice.TooClose {
+		fmt.Println("  > too close:", units[pair.Ahead].name, "and", units[pair.Behind].name)
+	}
 	for _, id := range advice.Withdrawn {
 		fmt.Println("  > no safe place, withdrawn:", units[id].name)
 	}
