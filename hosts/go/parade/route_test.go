@@ -1,0 +1,115 @@
+package parade
+
+import (
+	"fmt"
+	"math/rand"
+	"slices"
+	"testing"
+	"time"
+)
+
+// closePairs returns the horses and bands that have too few units between them on the route.
+func closePairs(plan Plan, route []UnitID) (pairs []Pair) {
+	for at, ahead := range route {
+		for between, behind := range route[at+1:] {
+			if between < plan.HorseGap && tooClose(plan.Units[ahead], plan.Units[behind]) {
+				pairs = append(pairs, Pair{ahead, behind})
+			}
+		}
+	}
+	return pairs
+}
+
+// Units drop out, rejoin, finish and slip across, in plans of any shape with 300 units.
+func TestBadDaysOnTheRoute(t *testing.T) {
+	for day := *firstDay; day < *firstDay+*days; day++ {
+		t.Run(fmt.Sprint("day ", day), func(t *testing.T) { runBadRoute(t, rand.New(rand.NewSource(day))) })
+	}
+}
+
+func runBadRoute(t *testing.T, rng *rand.Rand) {
+	plan := oddPlan(rng)
+	plan.MaxOnRoute = oneOf(rng, 0, 0, 100)
+	p := must(New(plan))
+	defer p.Close()
+
+	var slowest time.Duration
+	call := func(what string, call func()) {
+		slowest = max(slowest, timed(call))
+		if slowest > time.Second {
+			t.Fatalf("%s took %v", what, slowest)
+		}
+	}
+	hear := func(id UnitID, news News) { call("a report", func() { report(t, p, news, id) }) }
+
+	for id := range UnitID(300) {
+		hear(id, Ready)
+	}
+	for id := range UnitID(1 + rng.Intn(280)) {
+		hear(id, CrossedAnyway)
+	}
+
+	for range *rounds {
+		var advice Advice
+		call("an advice", func() { advice = must(p.Advise()) })
+		board := must(p.Board())
+		expectEqual(t, advice.TooClose, closePairs(plan, board.Route))
+		crossing := slices.Clone(board.Moving)
+		rng.Shuffle(len(crossing), func(i, j int) { crossing[i], crossing[j] = crossing[j], crossing[i] })
+		expectEqual(t, closePairs(plan, append(slices.Clone(board.Route), crossing...)), advice.TooClose)
+		if len(board.Route) < 2 {
+			break
+		}
+
+		// Only the end of the route matters to those who are still to come.
+		last := board.Route[len(board.Route)-1]
+		switch stray, choice := UnitID(rng.Intn(299)), rng.Intn(8); {
+		case choice == 0:
+			hear(oneOf(rng, board.Route...), Finished)
+		case choice < 3:
+			hear(last, DroppedOut)
+		case choice < 5 && last != 299:
+			unit := oneOf(rng, append(board.DroppedOut, board.Route[:len(board.Route)-1]...)...)
+			if unit != 299 {
+				call("a rejoin", func() { expectError(t, p.Rejoin(unit, last), nil) })
+			}
+		case choice < 7 && !slices.Contains(board.Withdrawn, stray):
+			hear(stray, CrossedAnyway)
+		case len(crossing) > 0:
+			hear(crossing[0], PastStart)
+		}
+	}
+	t.Logf("gap %d, %d moving, %d streets: slowest %v", plan.HorseGap, plan.MaxMoving, len(plan.Streets), slowest)
+}
+
+func TestManyAreStoppedInUnderASecond(t *testing.T) {
+	for _, clubSize := range []int{1, 30, 300} {
+		plan := Plan{Units: make([]Unit, 300), HorseGap: 1, MaxMoving: 300}
+		for id := range 300 {
+			plan.Streets = append(plan.Streets, fmt.Sprint(id))
+			plan.Units[id] = Unit{[]Kind{Band, MusicFloat}[id%2], fmt.Sprint(id / clubSize), fmt.Sprint(id)}
+		}
+		plan.Units[0].Kind, plan.Units[1].Kind, plan.Units[299].Kind = Riders, Walkers, Float
+		p := must(New(plan))
+		defer p.Close()
+		for id := range UnitID(300) {
+			report(t, p, Ready, id)
+		}
+		must(p.Advise())
+		report(t, p, PastStart, 0, 1)
+		must(p.Advise())
+		bands := must(p.Board()).Moving
+		expectEqual(t, len(bands), 297)
+
+		slowest := max(
+			timed(func() { report(t, p, DroppedOut, 1) }),
+			timed(func() { expectEqual(t, must(p.Advise()), Advice{Stop: bands}) }),
+			timed(func() { report(t, p, Finished, 0) }),
+			timed(func() { expectEqual(t, len(must(p.Advise()).MoveOff), 297) }),
+		)
+		if slowest > time.Second {
+			t.Errorf("with clubs of %d, a call took %v", clubSize, slowest)
+		}
+		t.Logf("clubs of %d: slowest %v", clubSize, slowest)
+	}
+}
