@@ -126,6 +126,16 @@ pub type Parade {
   // **Once.** Only advice releases a unit.
   claim every pub method except [advise] { @gate.released == old @gate.released }
   claim every pub method except [advise] { @stopped == old @stopped }
+  // **Route.** Only what's reported changes it.
+  claim every pub method except [report, rejoin] {
+    @gate.route == old @gate.route
+      and @gate.finished == old @gate.finished
+      and @gate.dropped_out == old @gate.dropped_out
+  }
+  // **Horses.** Nor does anything else make a call unsafe.
+  claim every pub method except [report, rejoin] {
+    if (old @gate).has_safe_calls() { @gate.has_safe_calls() }
+  }
   // **Ready.** Only a report marks a unit as ready.
   claim every pub method except [report] {
     every id, entry in @roll {
@@ -162,6 +172,10 @@ export fn Parade.new(plan: Plan) -> Parade fails PlanError {
 
   claim if succeeds {
     every has_left in result.gate.has_left { not has_left }
+  }
+
+  claim if succeeds {
+    result.gate.has_safe_route() and result.gate.has_safe_calls()
   }
 
   plan.check()
@@ -226,6 +240,24 @@ export fn Parade.report(edit self, unit: Int, news: News) fails Refusal {
     }
   }
 
+  // **Route.**
+  claim if succeeds { follows_route(old @gate, @gate, unit, news) }
+
+  // **Horses.** While the calls are safe, as they are after advice, only a drop-out or a crossing
+  // with no call can change that, or bring a warning. So the moving units may cross in any order.
+  spec is_upset =
+    news is :dropped_out or (news is :crossed_anyway and (old @gate.stages).get(unit) == :waiting)
+
+  claim if (old @gate).has_safe_calls() and not is_upset {
+    @gate.has_safe_calls() and (@gate.has_safe_route() or not (old @gate).has_safe_route())
+  }
+
+  claim if (old @gate).has_safe_calls() and not is_upset and news is not :finished {
+    every j in 0..@gate.route.size {
+      every i in 0..j { @gate.is_too_close(i, j) == (old @gate).is_too_close(i, j) }
+    }
+  }
+
   id = @known(unit)
   stage = @gate.stages[id]
   match news {
@@ -260,6 +292,28 @@ export fn Parade.report(edit self, unit: Int, news: News) fails Refusal {
 
   var effort = Effort()
   @lineup.repair(edit effort, @gate, @roll, @called, @standing_by)
+}
+
+// Whether the route, the finished and the dropped out have changed just as a report says.
+spec fn follows_route(before: Gate, after: Gate, unit: Int, news: News) -> Bool {
+  place = before.route.find_where(id => id == unit)
+  if news is :finished and place is some(at) {
+    after.route == before.route[at + 1..]
+      and after.finished == before.finished + before.route[..=at]
+      and after.dropped_out == before.dropped_out
+  } else if news is :dropped_out and place is some(at) {
+    after.route == before.route[..at] + before.route[at + 1..]
+      and after.finished == before.finished
+      and after.dropped_out == before.dropped_out + [before.route[at]]
+  } else {
+    (if after.started == before.started {
+      after.route == before.route
+    } else {
+      after.route == before.route + [unit]
+    })
+      and after.finished == before.finished
+      and after.dropped_out == before.dropped_out
+  }
 }
 
 // Whether a report could be right.
@@ -369,7 +423,8 @@ export fn Parade.rejoin(edit self, unit: Int, behind: Int) fails Refusal {
 spec fn Parade.accepts_rejoin(self, unit: Int, behind: Int) -> Bool {
   closing = @gate.kinds.size - 1
   place = @gate.route.find_where(id => id == behind) else return false
-  (@gate.route.has(unit) or @gate.dropped_out.has(unit))
+  0 <= unit <= closing
+    and (@gate.route.has(unit) or @gate.dropped_out.has(unit))
     and unit != behind
     and behind != closing
     and (unit != closing or every id in @gate.route[place + 1..] { id == closing })
@@ -411,6 +466,8 @@ export fn Parade.advise(edit self) -> Advice {
   claim result.stop == (old @gate.moving).filter(id => not (old @gate).could_cross(id))
   claim @gate.has_safe_calls()
   claim every id in result.stop { @gate.stages[id] is :waiting }
+  claim if (old @gate).has_safe_calls() { result.stop.is_empty() }
+  claim if (old @gate).has_safe_route() { result.too_close.is_empty() }
 
   // **Once.** A unit is released by its first call, and never again.
   claim every call in result.move_off {
@@ -460,19 +517,11 @@ export fn Parade.advise(edit self) -> Advice {
   claim result.withdrawn.is_empty() or every id in old @gate.moving { result.stop.has(id) }
 
   var move_off = List<Call>(), withdrawn = List<UnitId>(), effort = Effort()
-  stop = @gate.halt_unsafe()
-  if not stop.is_empty() {
-    // They get their new places just as if they had stalled, and were now ready again.
-    var stalled = copy @roll
-    for id in stop { stalled[id].presence = :broken_down }
-    @lineup.repair(edit effort, @gate, stalled, @called, @standing_by)
-    @lineup.repair(edit effort, @gate, @roll, @called, @standing_by)
-    @stopped.extend(stop)
-  }
-
+  stop = @stop_calls(edit effort)
+  spec before = @gate
   loop {
-    invariant @gate.released.size == (old @gate.released).size and @roll.size == (old @roll).size
-    invariant every id, was in old @gate.released {
+    invariant @gate.released.size == before.released.size and @roll.size == (old @roll).size
+    invariant every id, was in before.released {
       if @gate.stages[id] is :waiting { @gate.released[id] == was }
     }
 
@@ -485,18 +534,30 @@ export fn Parade.advise(edit self) -> Advice {
     }
 
     invariant every id, stage in @gate.stages {
-      withdrawn.has(id) == (stage is :withdrawn and (old @gate.stages)[id] is not :withdrawn)
+      withdrawn.has(id) == (stage is :withdrawn and before.stages[id] is not :withdrawn)
     }
 
     invariant every id, stage in @gate.stages {
-      if stage is :waiting { (old @gate.stages)[id] is :waiting or stop.has(id) }
+      if stage is :waiting { before.stages[id] is :waiting }
     }
 
     invariant every at, id in withdrawn {
-      id < @gate.kinds.size - 1
-        and (old @gate.stages)[id] is :waiting
-        and not withdrawn[..at].has(id)
+      id < @gate.kinds.size - 1 and before.stages[id] is :waiting and not withdrawn[..at].has(id)
     }
+
+    invariant @gate.moving == before.moving + move_off.map(call => call.unit)
+    invariant every at, call in move_off {
+      @gate.stages[call.unit] is :moving
+        and every earlier in move_off[..at] { earlier.unit != call.unit }
+    }
+
+    invariant if @gate.max_on_route > 0 and not move_off.is_empty() {
+      @gate.route.size + @gate.moving.size <= @gate.max_on_route
+    }
+
+    invariant @gate.has_safe_calls()
+    invariant withdrawn.is_empty() or before.moving.is_empty()
+    invariant every id in withdrawn { not @stopped.has(id) }
 
     @lineup.announce()
     due = @due()
@@ -531,6 +592,11 @@ export fn Parade.advise(edit self) -> Advice {
     @lineup.repair(edit effort, @gate, @roll, @called, @standing_by, changes_little)
   }
 
+  prove every id in stop {
+    not @gate.could_cross(id) and @stopped.has(id) and not withdrawn.has(id)
+  }
+
+  prove every id in stop { @gate.stages[id] is not :moving }
   @standing_by = min(@stand_by, @lineup.order.size)
   Advice {
     stop,
@@ -539,6 +605,34 @@ export fn Parade.advise(edit self) -> Advice {
     withdrawn,
     too_close: @gate.too_close(),
   }
+}
+
+// Stops the calls that aren't safe any more, and returns whose they were.
+fn Parade.stop_calls(edit self, edit effort: Effort) -> List<UnitId> {
+  claim never panics
+  claim result == (old @gate.moving).filter(id => not (old @gate).could_cross(id))
+  claim @gate.moving == (old @gate.moving).filter(id => not result.has(id))
+    and @gate.has_safe_calls()
+  claim every id, stage in old @gate.stages {
+    @gate.stages[id] == if result.has(id) { :waiting } else { stage }
+  }
+
+  claim every id in result { (old @gate.stages).get(id) == :moving }
+  claim @stopped == old @stopped + result
+  claim every id in result {
+    id < @gate.kinds.size and @gate.stages[id] is :waiting and not @gate.could_cross(id)
+  }
+
+  stop = @gate.halt_unsafe()
+  if stop.is_empty() { return stop }
+
+  // They get their new places just as if they had stalled, and were now ready again.
+  var stalled = copy @roll
+  for id in stop { stalled[id].presence = :broken_down }
+  @lineup.repair(edit effort, @gate, stalled, @called, @standing_by)
+  @lineup.repair(edit effort, @gate, @roll, @called, @standing_by)
+  @stopped.extend(stop)
+  stop
 }
 
 fn Parade.is_same_club(self, one: UnitId?, other: UnitId) -> Bool {
@@ -568,6 +662,7 @@ fn Parade.due(self) -> List<UnitId> {
 // streets that could give them one.
 fn Parade.stranded(self) -> List<UnitId> {
   claim every id in result { id < @gate.kinds.size - 1 and @gate.stages[id] is :waiting }
+  claim result.is_empty() or @gate.moving.is_empty()
 
   closing = @gate.closing()
   if @lineup.awaits_news or not @gate.moving.is_empty() { return [] }
@@ -595,6 +690,11 @@ export fn Parade.board(self) -> Board {
   // **Nobody is forgotten.**
   claim result.is_over
     == every id in 0..@gate.kinds.size { result.started.has(id) or result.withdrawn.has(id) }
+
+  claim every id in 0..@gate.kinds.size {
+    [result.route, result.finished, result.dropped_out].count(list => list.has(id))
+      == if result.started.has(id) { 1 } else { 0 }
+  }
 
   claim every id in result.withdrawn { not result.started.has(id) }
   claim every id, stage in @gate.stages { result.withdrawn.has(id) == (stage is :withdrawn) }

@@ -151,17 +151,31 @@ pub spec fn Gate.has_safe_calls(self) -> Bool {
 
 // Whether these are just the pairs that are too close, in the order of their places.
 pub spec fn Gate.are_warnings(self, pairs: [Pair]) -> Bool {
-  (every pair in pairs { @is_too_close(@place(pair.ahead), @place(pair.behind)) })
+  @are_warnings_before(pairs, @route.size, 0)
+}
+
+// The same for the pairs that come before the one at these places.
+spec fn Gate.are_warnings_before(self, pairs: [Pair], end_i: Int, end_j: Int) -> Bool {
+  (every pair in pairs {
+    @is_too_close(@place(pair.ahead), @place(pair.behind))
+      and is_before(@place(pair.ahead), @place(pair.behind), end_i, end_j)
+  })
     and (every j, behind in @route {
       every i, ahead in @route {
-        if @is_too_close(i, j) { pairs.has(Pair { ahead, behind }) }
+        if @is_too_close(i, j) and is_before(i, j, end_i, end_j) {
+          pairs.has(Pair { ahead, behind })
+        }
       }
     })
     and every at in 1..pairs.size { @is_before(pairs[at - 1], pairs[at]) }
 }
 
+spec fn is_before(i: Int, j: Int, other_i: Int, other_j: Int) -> Bool {
+  i < other_i or (i == other_i and j < other_j)
+}
+
 spec fn Gate.is_before(self, a: Pair, b: Pair) -> Bool {
-  @place(a.ahead) < @place(b.ahead) or (a.ahead == b.ahead and @place(a.behind) < @place(b.behind))
+  is_before(@place(a.ahead), @place(a.behind), @place(b.ahead), @place(b.behind))
 }
 
 spec fn Gate.place(self, id: UnitId) -> Int { @route.find(id) else -1 }
@@ -176,6 +190,7 @@ pub fn Gate.new(plan: Plan) -> Gate {
   claim plan.is_parked_as(result.streets)
   claim every id, stage in result.stages { stage is :waiting and not result.released[id] }
   claim every has_left in result.has_left { not has_left }
+  claim result.route == [] and result.moving == []
 
   Gate {
     kinds: plan.units.map(unit => unit.kind),
@@ -216,12 +231,18 @@ pub fn Gate.units_at(self, stage: Stage) -> List<UnitId> {
 pub fn Gate.too_close(self) -> List<Pair> {
   claim never panics
   claim @are_warnings(result)
+  claim if @has_safe_route() { result.is_empty() }
 
   var pairs = List<Pair>()
   for i, ahead in @route {
+    invariant @are_warnings_before(pairs, i, 0)
+
     if @kinds[ahead].is_spacer() { continue }
     for j in i + 1..min(i + 1 + @horse_gap, @route.size) {
+      invariant @are_warnings_before(pairs, i, j)
+
       behind = @route[j]
+      prove @place(ahead) == i and @place(behind) == j
       if clash(@kinds[ahead], @kinds[behind]) { pairs.push(Pair { ahead, behind }) }
     }
   }
@@ -287,6 +308,10 @@ pub fn Gate.is_too_soon(self, id: UnitId) -> Bool {
 pub fn Gate.call(edit self, id: UnitId) {
   proved require id < @kinds.size and @may_call(id)
   claim @moving == old @moving + [id] and @streets == old @streets
+  claim every other, stage in old @stages {
+    @stages[other] == if other == id { :moving } else { stage }
+  }
+
   claim every other, was in old @released { @released[other] == (was or other == id) }
 
   @stages[id] = :moving
@@ -312,7 +337,9 @@ pub fn Gate.cross_anyway(edit self, id: UnitId) {
   @join_route(id)
 }
 
-inline fn Gate.join_route(edit self, id: UnitId) {
+fn Gate.join_route(edit self, id: UnitId) {
+  proved require id < @kinds.size and not @is_done(id) and not @is_too_soon(id)
+
   @stages[id] = :started
   @moving.retain(other => other != id)
   @started.push(id)
@@ -353,6 +380,11 @@ pub fn Gate.rejoin(edit self, id: UnitId, ahead: UnitId) {
   @dropped_out.retain(other => other != id)
   @route.retain(other => other != id)
   place = @route.find(ahead) else panic("the unit ahead is on the route")
+  prove every i, other in @route {
+    if other == @closing() { i == @route.size - 1 }
+  }
+
+  prove if id == @closing() { place == @route.size - 1 }
   @route.insert(place + 1, id)
 }
 
@@ -376,6 +408,10 @@ pub fn Gate.halt_unsafe(edit self) -> List<UnitId> {
   claim result == (old @moving).filter(id => not (old self).could_cross(id))
   claim @moving == (old @moving).filter(id => not result.has(id)) and @has_safe_calls()
   claim @streets == old @streets and @has_left == old @has_left
+  claim every id in result {
+    id < @kinds.size and (old @stages)[id] is :moving and not @could_cross(id)
+  }
+
   claim every id, stage in old @stages {
     @stages[id] == if result.has(id) { :waiting } else { stage }
   }
