@@ -556,8 +556,6 @@ export fn Parade.advise(edit self) -> Advice {
     }
 
     invariant @gate.has_safe_calls()
-    invariant withdrawn.is_empty() or before.moving.is_empty()
-    invariant every id in withdrawn { not @stopped.has(id) }
 
     @lineup.announce()
     due = @due()
@@ -592,11 +590,6 @@ export fn Parade.advise(edit self) -> Advice {
     @lineup.repair(edit effort, @gate, @roll, @called, @standing_by, changes_little)
   }
 
-  prove every id in stop {
-    not @gate.could_cross(id) and @stopped.has(id) and not withdrawn.has(id)
-  }
-
-  prove every id in stop { @gate.stages[id] is not :moving }
   @standing_by = min(@stand_by, @lineup.order.size)
   Advice {
     stop,

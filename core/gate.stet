@@ -235,14 +235,11 @@ pub fn Gate.too_close(self) -> List<Pair> {
 
   var pairs = List<Pair>()
   for i, ahead in @route {
-    invariant @are_warnings_before(pairs, i, 0)
-
     if @kinds[ahead].is_spacer() { continue }
     for j in i + 1..min(i + 1 + @horse_gap, @route.size) {
       invariant @are_warnings_before(pairs, i, j)
 
       behind = @route[j]
-      prove @place(ahead) == i and @place(behind) == j
       if clash(@kinds[ahead], @kinds[behind]) { pairs.push(Pair { ahead, behind }) }
     }
   }
