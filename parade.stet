@@ -266,6 +266,10 @@ export fn Parade.report(edit self, unit: Int, news: News) fails Refusal {
     :ready => note(edit @gate, edit @roll[id], id, :ready)
     :missing => note(edit @gate, edit @roll[id], id, :missing)
     :broken_down => note(edit @gate, edit @roll[id], id, :broken_down)
+    // A repair may pick another order that's just as good, so a repeat of these doesn't get one.
+    :finished if @gate.finished.has(id) => return
+    :dropped_out if @gate.dropped_out.has(id) => return
+    :crossed_anyway if stage is :started => return
     :crossed_anyway if stage is :waiting => {
       if @gate.is_too_soon(id) { fail :closing_float_not_last }
       @gate.cross_anyway(id)
@@ -284,9 +288,7 @@ export fn Parade.report(edit self, unit: Int, news: News) fails Refusal {
     :cleared if not @gate.kinds[id].is_vehicle => fail :not_a_vehicle(id)
     :cleared => @gate.clear(id)
     :excused => @roll[id].is_awaited = false
-    :finished if @gate.finished.has(id) => {}
     :finished => @gate.finish(@place_on_route(id))
-    :dropped_out if @gate.dropped_out.has(id) => {}
     :dropped_out => @gate.drop_out(@place_on_route(id))
   }
 
@@ -414,6 +416,9 @@ export fn Parade.rejoin(edit self, unit: Int, behind: Int) fails Refusal {
   if not @gate.route.has(ahead) { fail :not_on_route(ahead) }
   if id == ahead { fail :behind_itself(id) }
   if not @gate.keeps_closing_last(id, ahead) { fail :closing_float_not_last }
+
+  // As in `report`, a repeat gets no repair.
+  if @place_on_route(ahead) + 1 == @gate.route.find(id) { return }
   @gate.rejoin(id, ahead)
   var effort = Effort()
   @lineup.repair(edit effort, @gate, @roll, @called, @standing_by)

@@ -1213,3 +1213,31 @@ test "a band is sent home while the route is full, but nobody is missed for its 
   advice = parade.advise()
   expect advice.withdrawn == [2] and advice.move_off == []
 }
+
+// The repairs of this parade go back and forth between two orders.
+test "a repeated report about the route changes nothing, even where a repair would" {
+  plan = Plan { ..sketch("CF1 RCRWM1 F2 WB F", max_moving: 3, stand_by: 2), max_on_route: 3 }
+  var parade = lined_up(plan)
+  expect parade.calls() == [0, 1, 2]
+  for id in [2, 0] { parade.report(id, :past_start) }
+  parade.report(2, :finished)
+  parade.report(0, :dropped_out)
+  expect parade.calls() == [3, 4]
+  parade.report(4, :broken_down)
+  expect parade.calls() == [5]
+  parade.report(10, :missing)
+  parade.report(5, :past_start)
+  parade.rejoin(0, behind: 5)
+  parade.report(5, :dropped_out)
+
+  once = copy parade
+  for (id, news) in [(5, News.dropped_out), (2, :finished), (0, :crossed_anyway)] {
+    parade.report(id, news)
+    expect parade == once
+  }
+
+  parade.rejoin(5, behind: 0)
+  rejoined = copy parade
+  parade.rejoin(5, behind: 0)
+  expect parade == rejoined
+}

@@ -108,6 +108,12 @@ fn World.leave_street(edit self, id: UnitId) {
 fn World.happen(edit self, id: UnitId, news: News) {
   Log.line("{id} {news}")
   @parade.report(id, news)
+  if news is :finished | :dropped_out | :crossed_anyway {
+    var twice = copy @parade
+    twice.report(id, news)
+    expect twice == @parade
+  }
+
   if news is :crossed_anyway and not @moving.has(id) {
     @strays.add(id)
     (@was_upset, @is_upset) = (true, true)
@@ -160,6 +166,9 @@ fn World.rejoin(edit self, id: UnitId, ahead: UnitId) {
     expect @parade.rejoin(id, ahead) fails _
   } else {
     @parade.rejoin(id, ahead)
+    var twice = copy @parade
+    twice.rejoin(id, ahead)
+    expect twice == @parade
     @route = route
     @dropped_out.retain(other => other != id)
     (@was_upset, @is_upset) = (true, true)

@@ -4,6 +4,7 @@ import (
 	"fmt"
 	"math/rand"
 	"slices"
+	"sync"
 	"testing"
 	"time"
 )
@@ -112,4 +113,36 @@ func TestManyAreStoppedInUnderASecond(t *testing.T) {
 		}
 		t.Logf("clubs of %d: slowest %v", clubSize, slowest)
 	}
+}
+
+// Each radio keeps taking its own spacer out from between horses and a band, and putting it back.
+func TestManyRadiosMendTheirGaps(t *testing.T) {
+	const radioCount = 8
+	plan := Plan{Streets: []string{"Ring"}, HorseGap: 1, MaxMoving: 1}
+	for range radioCount {
+		plan.Units = append(plan.Units, Unit{Kind: Riders}, Unit{}, Unit{Kind: Band}, Unit{})
+	}
+	plan.Units = append(plan.Units, Unit{Kind: Float, Street: "Ring"})
+	p := must(New(plan))
+	defer p.Close()
+	for id := range UnitID(len(plan.Units)) {
+		report(t, p, CrossedAnyway, id)
+	}
+	before := must(p.Board())
+
+	var radios sync.WaitGroup
+	for radio := range UnitID(radioCount) {
+		radios.Add(1)
+		go func() {
+			defer radios.Done()
+			riders, spacer, band := 4*radio, 4*radio+1, 4*radio+2
+			for range 50 {
+				report(t, p, DroppedOut, spacer)
+				expectEqual(t, slices.Contains(must(p.Advise()).TooClose, Pair{riders, band}), true)
+				expectError(t, p.Rejoin(spacer, riders), nil)
+			}
+		}()
+	}
+	radios.Wait()
+	expectEqual(t, must(p.Board()), before)
 }
