@@ -259,6 +259,8 @@ export fn Parade.report(edit self, unit: Int, news: News) fails Refusal {
   }
 
   id = @known(unit)
+  if @is_repeat(id, news) { return }
+
   stage = @gate.stages[id]
   match news {
     // This may be an old message that was overtaken by the one from the start.
@@ -266,10 +268,6 @@ export fn Parade.report(edit self, unit: Int, news: News) fails Refusal {
     :ready => note(edit @gate, edit @roll[id], id, :ready)
     :missing => note(edit @gate, edit @roll[id], id, :missing)
     :broken_down => note(edit @gate, edit @roll[id], id, :broken_down)
-    // A repair may pick another order that's just as good, so a repeat of these doesn't get one.
-    :finished if @gate.finished.has(id) => return
-    :dropped_out if @gate.dropped_out.has(id) => return
-    :crossed_anyway if stage is :started => return
     :crossed_anyway if stage is :waiting => {
       if @gate.is_too_soon(id) { fail :closing_float_not_last }
       @gate.cross_anyway(id)
@@ -294,6 +292,17 @@ export fn Parade.report(edit self, unit: Int, news: News) fails Refusal {
 
   var effort = Effort()
   @lineup.repair(edit effort, @gate, @roll, @called, @standing_by)
+}
+
+// Whether this is news of the route that's known already. It gets no repair, since that may pick
+// another order that's just as good.
+fn Parade.is_repeat(self, id: UnitId, news: News) -> Bool {
+  match news {
+    :finished => @gate.finished.has(id)
+    :dropped_out => @gate.dropped_out.has(id)
+    :crossed_anyway => @gate.stages[id] is :started
+    else => false
+  }
 }
 
 // Whether the route, the finished and the dropped out have changed just as a report says.
