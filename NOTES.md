@@ -3,8 +3,7 @@
 ## Open questions
 Each says what the library does today.
 
-- **Are others sent home while a vehicle that advice stopped has no safe place and blocks a street?** Only those that block a street too. The rest wait until it goes or is cleared, as they do for any such vehicle, since one behind it may make room for them.
-- **Is a silent unit taken to be missing while the route is full, if somebody would be sent home for its sake?** No, since it's nobody's turn. Nobody is sent home until it has reported or the route has room.
+- **Can a unit be reinstated once the closing float has been called?** Not while that call stands, or once the float has crossed the start. The ticket makes no exception, but the unit would have to follow it, against rule 4. If the float is still on its way, the marshals can stop it, report it as `Missing` and then reinstate the unit. Advice often calls it just as it sends a unit home.
 
 ## Rules that must always hold
 1. A vehicle is never called while another blocks its way out, even one that has been withdrawn.
@@ -15,7 +14,8 @@ Each says what the library does today.
 6. A club that's late goes later as a whole, and a latecomer never costs another unit its place in the parade, unless that makes room for the closing float. That's about who is called: a unit that crosses anyway is taken where it is.
 7. Lateness alone sends nobody home, at any size. That's if everybody comes in the end, nobody is excused, withdrawn or stalls, the streets stand as planned, and units cross as they're called and keep their places on the route.
 8. Keeping room never stops the parade for good. Once every held unit has come or been withdrawn, the streets are clear and the route has room, it goes on.
-9. Advice never sends home a unit that advice has stopped.
+9. Advice never sends home a unit that advice has stopped, even after a new call or a `Reinstated`.
+10. A unit stops being withdrawn only by a `Reinstated` that names it, and isn't called until it has reported `Ready` since.
 
 ## Other rules
 - A plan is refused unless it ends with a vehicle, lists each club in one run, keeps horses and bands apart, parks each vehicle in a listed street and lets at least one unit move. `HorseGap`, `StandBy` and `MaxOnRoute` have to be from 0 to 2^56, and `MaxMoving` from 1. The refusal of any other count names the field and its range. Names of clubs and streets are compared exactly.
@@ -26,7 +26,7 @@ Each says what the library does today.
 - A unit that crosses anyway leaves its street, joins the end of the route and is never called afterwards. Its club gains no turn, even if the unit had once been called. It's refused for a withdrawn unit, and for the closing float while anybody else has yet to cross or be withdrawn. For a unit that's moving or started, it means `PastStart`.
 - Warnings are ordered by the place of the unit ahead, and then of the one behind. They hold nobody up.
 - Advice stops each moving unit that would be too close if it crossed next, in the order of their calls. Until that advice, its call stands. It's then treated as if it had stalled and were ready again. With no safe place, it's held until one comes up or the marshals withdraw it, even if it has been called again in between. Other units are sent home without waiting for anybody to finish.
-- While the route is full, it's nobody's turn, so nobody is taken to be missing. No call is stopped for that.
+- While the route is full, it's nobody's turn, so nobody is taken to be missing. No call is stopped for that. If somebody would be sent home for a silent unit's sake, nobody is until it has reported or the route has room.
 - A unit that stops after its call has to wait, and is later told to carry on when there's a safe place. If it never gets going, it's withdrawn, though it was released.
 - `PastStart` is refused unless the unit's call stands, even if it was reported missing or broken down by mistake. `Missing`, `BrokenDown` and `Withdrawn` are refused for a unit that's past the start.
 - Only the marshals decide to stop waiting. They may withdraw the closing float too, and the parade then ends without it.
@@ -39,14 +39,16 @@ Each says what the library does today.
 - Room is worked out as if every held unit will come, even an excused walking group or float. So a club may go out of turn though a punctual band then needs a missing spacer, and that band is sent home if the spacer is withdrawn. Two kinds of club are never given the turn like this, so the parade waits instead: one that would leave the closing float needing a missing spacer, and one that's itself held with no safe place.
 - A latecomer goes beside its own club if it can. Otherwise it goes behind those who are standing by, and no earlier than its published place. If that isn't safe it goes later, or else earlier, or else other clubs are moved.
 - A club that's split, or whose unit comes back, is put together as soon as it fits in one run, in its published order if that's safe. Other clubs are moved for that only if it's the club that's being called.
-- The running order goes back to an earlier one if that's safe, takes nobody's place, and gives a unit one or ends a split. That's the published order, with the club that's being called first, the order that was kept for when the held units came, or the order from before a mishap that's over, if nobody has been called, stopped or withdrawn since.
+- The running order goes back to an earlier one if that's safe, takes nobody's place, and gives a unit one or ends a split. That's the published order, with the club that's being called first, the order that was kept for when the held units came, or the order from before a mishap that's over, if nobody has been called, stopped, withdrawn or reinstated since.
 - A club's own order changes if it's no longer safe, or if that gives any unit a place or keeps any club whole, and moving clubs doesn't. That covers the uncalled units of a club that has set off, and doesn't wait for spacers that are missing. The club goes back to its published order as soon as that's safe.
 - No club is split to make room for another club's unit, so a band or horses with no safe place left are withdrawn. A club whose own units can't all go in one run is split, and not withdrawn.
 - A club that can't keep its own horses from its own band is split at once, and so is one that's parked on both sides of another. One that fits nowhere as a whole is split only when nobody is missing or stuck any more.
 - If either the closing float or a unit that hasn't been called can have a place, the closing float has it, whichever club has set off. The unit is withdrawn like any with no safe place. While a spacer that would let both go may still come, a club that has set off goes on.
 - Nobody is withdrawn for lack of room until each unit that still has a place is ready. One that hasn't reported by then is taken to be missing.
-- Units with no safe place are withdrawn one at a time, beginning with one that blocks a street. The rest wait until it's cleared, since a vehicle behind it may make room for them.
-- The closing float's club waits until no other club's unit is held. Another unit goes between it and the closing float only if that unit was stopped on its way, if a vehicle is parked behind one of the club's that's still taking part, or if the club has to be split as above.
+- Units with no safe place are withdrawn one at a time, beginning with one that blocks a street. The rest wait until it's cleared, since a vehicle behind it may make room for them. If advice has stopped that vehicle, it stays, and only others that block a street are sent home until it goes or is cleared.
+- The closing float's club waits until no other club's unit is held. Another unit goes between it and the closing float only if that unit was stopped on its way or reinstated after the club set off, if a vehicle is parked behind one of the club's that's still taking part, or if the club has to be split as above.
 - A unit that stalls doesn't get its place back if another has been given it meanwhile.
 - A vehicle behind the closing float is held until it's moved or withdrawn.
-- `Ready` for a unit that's past the start is ignored. Withdrawal is final.
+- `Ready` for a unit that's past the start is ignored.
+- `Reinstated` takes back a withdrawal, whether by the marshals or by advice. The unit is held as missing whatever it had reported, and is then a latecomer like any other. It stays excused if it was, a vehicle is wherever the reports left it, and if it had been called, its next call has `IsResumed` set. For a unit that isn't withdrawn it changes nothing, not even the running order.
+- A parade that ended without its closing float is no longer over once anybody is reinstated.
