@@ -27,6 +27,8 @@ pub type News =
   | dropped_out
   // It has crossed the start without a standing call. If it had one, this means `past_start`.
   | crossed_anyway
+  // It was withdrawn, but takes part after all. It's missing until it reports that it's ready.
+  | reinstated
 
 // Why a report can't be right. A report that's refused changes nothing.
 pub type Refusal =
@@ -200,11 +202,12 @@ export fn Parade.report(edit self, unit: Int, news: News) fails Refusal {
     if id != unit { @gate.stages[id] == stage and @roll[id] == (old @roll)[id] }
   }
 
-  // **Ready.** A unit is ready from a report that it is, until one that it can't go.
+  // **Ready.** A unit is ready from a report that it is, until one that it can't go or is back.
   claim if succeeds and @gate.stages[unit] is not :started {
     (@roll[unit].presence is :ready) == match news {
       :ready => true
       :missing | :broken_down => false
+      :reinstated if (old @gate.stages)[unit] is :withdrawn => false
       else => (old @roll)[unit].presence is :ready
     }
   }
@@ -214,7 +217,8 @@ export fn Parade.report(edit self, unit: Int, news: News) fails Refusal {
   // **Withdrawn.**
   claim if succeeds {
     (@gate.stages[unit] is :withdrawn)
-      == (news is :withdrawn or (old @gate.stages)[unit] is :withdrawn)
+      == (news is :withdrawn
+        or ((old @gate.stages)[unit] is :withdrawn and news is not :reinstated))
   }
 
   // A unit starts, and a vehicle leaves its street, only when it's reported to.
@@ -288,19 +292,25 @@ export fn Parade.report(edit self, unit: Int, news: News) fails Refusal {
     :excused => @roll[id].is_awaited = false
     :finished => @gate.finish(@place_on_route(id))
     :dropped_out => @gate.drop_out(@place_on_route(id))
+    :reinstated if @gate.is_closed() => fail :closing_float_not_last
+    :reinstated => {
+      @gate.reinstate(id)
+      @roll[id].presence = :missing
+    }
   }
 
   var effort = Effort()
   @lineup.repair(edit effort, @gate, @roll, @called, @standing_by)
 }
 
-// Whether this is news of the route that's known already. It gets no repair, since that may pick
-// another order that's just as good.
+// Whether this is news of the route, or that a unit takes part, that's known already. It gets no
+// repair, since that may pick another order that's just as good.
 fn Parade.is_repeat(self, id: UnitId, news: News) -> Bool {
   match news {
     :finished => @gate.finished.has(id)
     :dropped_out => @gate.dropped_out.has(id)
     :crossed_anyway => @gate.stages[id] is :started
+    :reinstated => @gate.stages[id] is not :withdrawn
     else => false
   }
 }
@@ -342,6 +352,8 @@ spec fn Parade.accepts(self, unit: Int, news: News) -> Bool {
     :crossed_anyway => stage is not :withdrawn
       and (unit < @gate.kinds.size - 1
         or every other in @gate.stages[..unit] { other is :started | :withdrawn })
+    :reinstated =>
+      stage is not :withdrawn or @gate.stages[@gate.kinds.size - 1] is :waiting | :withdrawn
   }
 }
 

@@ -1,3 +1,4 @@
+import ./core/holds { Reason }
 import ./core/sketch { sketch }
 
 // Returns a parade in which everybody is ready, apart from the given units.
@@ -83,6 +84,7 @@ test "news that's repeated changes nothing" {
   _ = parade.advise()
   news = each(News.all)
   if news is :finished | :dropped_out { parade.report(0, :past_start) }
+  if news is :reinstated { parade.report(0, :withdrawn) }
   parade.report(0, news)
   once = copy parade
   parade.report(0, news)
@@ -1215,7 +1217,7 @@ test "a band is sent home while the route is full, but nobody is missed for its 
 }
 
 // The repairs of this parade go back and forth between two orders.
-test "a repeated report about the route changes nothing, even where a repair would" {
+test "a repeat about the route or a needless reinstatement changes nothing, where a repair would" {
   plan = Plan { ..sketch("CF1 RCRWM1 F2 WB F", max_moving: 3, stand_by: 2), max_on_route: 3 }
   var parade = lined_up(plan)
   expect parade.calls() == [0, 1, 2]
@@ -1236,8 +1238,194 @@ test "a repeated report about the route changes nothing, even where a repair wou
     expect parade == once
   }
 
+  for id in 0..plan.units.size {
+    parade.report(id, :reinstated)
+    expect parade == once
+  }
+
   parade.rejoin(5, behind: 0)
   rejoined = copy parade
   parade.rejoin(5, behind: 0)
   expect parade == rejoined
+}
+
+// Reports something and asks for advice, as a service does. Returns the calls.
+fn Parade.hear(edit self, id: UnitId, news: News) -> List<Call> {
+  @report(id, news)
+  @advise().move_off
+}
+
+fn Parade.reason(self, id: UnitId) -> Reason? {
+  @board().held.first_where(hold => hold.unit == id)?.reason
+}
+
+// Lets everybody go who can, and returns the route.
+fn Parade.final_route(edit self) -> List<UnitId> {
+  _ = @march()
+  @board().route
+}
+
+test "a withdrawal that's taken back before the parade opens costs no place" {
+  var parade = lined_up(sketch("W W W F", stand_by: 2))
+  for news in [News.withdrawn, :reinstated] { parade.report(1, news) }
+  board = parade.board()
+  expect board.withdrawn == [] and board.running_order == [0, 2, 3]
+  expect board.held == [Hold { unit: 1, reason: :missing }]
+
+  parade.report(1, :ready)
+  expect parade.final_route() == [0, 1, 2, 3]
+}
+
+test "a reinstated unit is missing, whatever it had reported" {
+  var parade = lined_up(sketch("W F"), absent: [0])
+  if each(false, true) { parade.report(0, each(News.ready, :missing, :broken_down)) }
+  for news in [News.withdrawn, :reinstated] { parade.report(0, news) }
+  expect parade.calls() == [] and parade.reason(0) == :missing
+}
+
+test "a club waits for its reinstated unit" {
+  var parade = lined_up(sketch("W WW W F", stand_by: 2))
+  expect parade.calls() == [0]
+  for news in [News.withdrawn, :reinstated] { expect parade.hear(2, news) == [] }
+  expect parade.reason(2) == :missing and parade.reason(1) == :waiting_for(2)
+  expect parade.hear(0, :past_start) == [Call { unit: 3, is_resumed: false }]
+  expect parade.hear(2, :ready) == [] and parade.final_route() == [0, 3, 1, 2, 4]
+}
+
+test "a club doesn't wait for a reinstated unit that has been excused" {
+  var parade = lined_up(sketch("W WW W F", stand_by: 2))
+  expect parade.calls() == [0]
+  for news in each(
+    [News.excused, :withdrawn, :reinstated],
+    [News.withdrawn, :excused, :reinstated],
+  ) {
+    expect parade.hear(2, news) == []
+  }
+
+  expect parade.board().held == [Hold { unit: 2, reason: :missing }]
+  expect parade.hear(0, :past_start) == [Call { unit: 1, is_resumed: false }]
+}
+
+test "a reinstated vehicle keeps its place in its street, and carries on" {
+  var parade = lined_up(sketch("F F W F", stand_by: 2))
+  expect parade.calls() == [0]
+  expect parade.hear(0, :withdrawn) == [Call { unit: 2, is_resumed: false }]
+  expect parade.reason(1) == :blocked_by(0)
+  for news in [News.reinstated, :reinstated, :ready] { expect parade.hear(0, news) == [] }
+  expect parade.hear(2, :past_start) == [Call { unit: 0, is_resumed: true }]
+  expect parade.final_route() == [2, 0, 1, 3]
+}
+
+test "a reinstated vehicle that was towed away has to be lined up" {
+  var parade = lined_up(sketch("W F W F", stand_by: 2))
+  expect parade.calls() == [0]
+  for news in [News.withdrawn, :cleared] { expect parade.hear(1, news) == [] }
+  expect parade.hear(0, :past_start) == [Call { unit: 2, is_resumed: false }]
+  for news in [News.reinstated, :ready] { expect parade.hear(1, news) == [] }
+  expect parade.reason(1) == :not_parked
+
+  parade.line_up(parade.street_names[0], [1, 3])
+  expect parade.calls() == []
+  expect parade.hear(2, :past_start) == [Call { unit: 1, is_resumed: false }]
+  expect parade.final_route() == [0, 2, 1, 3]
+}
+
+test "a reinstated vehicle that had left for the start needs no lining up" {
+  var parade = lined_up(sketch("F W W F", stand_by: 2))
+  expect parade.calls() == [0] and parade.hear(0, :cleared) == []
+  expect parade.hear(0, :withdrawn) == [Call { unit: 1, is_resumed: false }]
+  for news in [News.reinstated, :ready] { expect parade.hear(0, news) == [] }
+  expect parade.hear(1, :past_start) == [Call { unit: 2, is_resumed: false }]
+  expect parade.hear(2, :past_start) == [Call { unit: 0, is_resumed: true }]
+  expect parade.final_route() == [1, 2, 0, 3]
+}
+
+test "a reinstated unit is sent home again, unless its spacer is back too" {
+  var parade = lined_up(sketch("R W M F", stand_by: 2))
+  expect parade.march(1) == [0] and parade.calls() == [1]
+  parade.report(1, :withdrawn)
+  expect parade.advise().withdrawn == [2] and parade.reason(3) == :blocked_by(2)
+  expect parade.hear(2, :reinstated) == [] and parade.reason(2) == :missing
+  parade.report(2, :ready)
+  expect parade.advise().withdrawn == [2] and parade.board().withdrawn == [1, 2]
+
+  for id in [1, 2] { expect parade.hear(id, :reinstated) == [] }
+  expect parade.hear(2, :ready) == []
+  expect parade.hear(1, :ready) == [Call { unit: 1, is_resumed: true }]
+  expect parade.final_route() == [0, 1, 2, 3]
+  expect parade.board().withdrawn == [] and parade.warnings() == []
+}
+
+test "reinstating a unit that isn't withdrawn changes nothing" {
+  var parade = lined_up(sketch("W W W W F", stand_by: 2))
+  expect parade.march(1) == [0] and parade.calls() == [1]
+  before = copy parade
+  for id in 0..3 {
+    expect parade.hear(id, :reinstated) == [] and parade == before
+  }
+
+  expect parade.report(5, :reinstated) fails :unknown_unit(5)
+  expect parade == before
+  expect parade.hear(1, :past_start) == [Call { unit: 2, is_resumed: false }]
+}
+
+test "room is kept for a reinstated unit, unless it has been excused" {
+  var parade = lined_up(sketch("B W C", stand_by: 2))
+  for news in [News.withdrawn, :reinstated] { parade.report(0, news) }
+  expect parade.calls() == [] and parade.reason(1) == :kept_for(0)
+  if each(false, true) {
+    expect parade.hear(0, :excused) == [Call { unit: 1, is_resumed: false }]
+  } else {
+    parade.report(0, :ready)
+    expect parade.final_route() == [0, 1, 2]
+  }
+}
+
+test "nobody is reinstated once the closing float is on its way, or has gone" {
+  var parade = lined_up(sketch("W W F"))
+  parade.report(1, :withdrawn)
+  expect parade.march(1) == [0] and parade.calls() == [2]
+  if each(false, true) { parade.report(2, :past_start) }
+  if parade.board().is_over { parade.report(2, each(News.ready, :finished, :dropped_out)) }
+
+  before = copy parade
+  expect parade.report(1, :reinstated) fails :closing_float_not_last
+  for id in [0, 2] { parade.report(id, :reinstated) }
+  expect parade == before
+}
+
+test "a closing float that has stopped on its way waits for a reinstated unit" {
+  var parade = lined_up(sketch("W F"))
+  parade.report(0, :withdrawn)
+  expect parade.calls() == [1] and parade.hear(1, :missing) == []
+  expect parade.hear(0, :reinstated) == [] and parade.hear(1, :ready) == []
+  expect parade.report(1, :crossed_anyway) fails :closing_float_not_last
+  expect parade.hear(0, :ready) == [Call { unit: 0, is_resumed: false }]
+  expect parade.hear(0, :past_start) == [Call { unit: 1, is_resumed: true }]
+}
+
+test "a parade that ended without its closing float goes on when somebody is reinstated" {
+  var parade = lined_up(sketch("W W F"))
+  for id in [1, 2] { parade.report(id, :withdrawn) }
+  expect parade.march() == [0] and parade.board().is_over
+  for id in [1, 2] {
+    expect parade.hear(id, :reinstated) == [] and not parade.board().is_over
+    parade.report(id, :ready)
+    expect parade.march() == [id] and parade.board().is_over
+  }
+}
+
+test "a unit that's reinstated after the closing float's club set off goes before that float" {
+  var parade = lined_up(sketch("W WWF"))
+  parade.report(0, :withdrawn)
+  expect parade.calls() == [1]
+  for news in [News.reinstated, :ready] { expect parade.hear(0, news) == [] }
+  expect parade.final_route() == [1, 2, 0, 3]
+}
+
+test "a unit that advice has stopped isn't sent home after it's reinstated" {
+  var parade = closing_up("R W B F")
+  expect parade.advise().stop == [2]
+  for news in [News.withdrawn, :reinstated, :ready] { parade.report(2, news) }
+  expect parade.march() == [] and parade.reason(2) == :no_safe_place
 }

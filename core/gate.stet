@@ -100,7 +100,7 @@ pub type Gate {
   }
   // **Pace.**
   claim @moving.size <= @max_moving
-  // Nothing that has happened is ever undone.
+  // Nothing that has happened is ever undone, apart from a withdrawal.
   claim every pub method {
     @kinds == old @kinds
       and @horse_gap == old @horse_gap
@@ -119,7 +119,7 @@ pub type Gate {
       if has_left { (old @has_left)[id] }
     }
   }
-  claim every pub method {
+  claim every pub method except [reinstate] {
     every id, stage in old @stages {
       if stage is :started | :withdrawn { @stages[id] == stage }
     }
@@ -301,6 +301,9 @@ pub fn Gate.is_too_soon(self, id: UnitId) -> Bool {
   id == @closing() and not every other in 0..id { @is_done(other) }
 }
 
+// Whether the closing float is on its way or past the start, so that nobody else can go any more.
+pub fn Gate.is_closed(self) -> Bool { @stages[@closing()] is :moving | :started }
+
 // Sends a unit to the start.
 pub fn Gate.call(edit self, id: UnitId) {
   proved require id < @kinds.size and @may_call(id)
@@ -419,13 +422,25 @@ pub fn Gate.halt_unsafe(edit self) -> List<UnitId> {
   halted
 }
 
-// Takes a unit out of the parade for good. A vehicle still blocks its street.
+// Takes a unit out of the parade. A vehicle still blocks its street.
 pub fn Gate.withdraw(edit self, id: UnitId) {
   require id < @kinds.size and @stages[id] is not :started
   claim @stages[id] is :withdrawn and @streets == old @streets
 
   @stages[id] = :withdrawn
   @moving.retain(other => other != id)
+}
+
+// Takes a withdrawn unit back into waiting. A vehicle stays wherever it is.
+pub fn Gate.reinstate(edit self, id: UnitId) {
+  proved require id < @kinds.size and @stages[id] is :withdrawn and not @is_closed()
+  claim every other, stage in old @stages {
+    @stages[other] == if other == id { :waiting } else { stage }
+  }
+
+  claim @moving == old @moving and @streets == old @streets and @has_left == old @has_left
+
+  @stages[id] = :waiting
 }
 
 // Records that a vehicle isn't in any street. If its call stands, it has left for the start.

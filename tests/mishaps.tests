@@ -108,7 +108,7 @@ fn World.leave_street(edit self, id: UnitId) {
 fn World.happen(edit self, id: UnitId, news: News) {
   Log.line("{id} {news}")
   @parade.report(id, news)
-  if news is :finished | :dropped_out | :crossed_anyway {
+  if news is :finished | :dropped_out | :crossed_anyway | :reinstated {
     var twice = copy @parade
     twice.report(id, news)
     expect twice == @parade
@@ -126,6 +126,10 @@ fn World.happen(edit self, id: UnitId, news: News) {
   match news {
     :ready | :missing | :broken_down => @presence[id] = news
     :withdrawn => @withdrawn.add(id)
+    :reinstated => if @withdrawn.has(id) {
+      @withdrawn.retain(other => other != id)
+      @presence[id] = :missing
+    }
     :cleared => {
       @leave_street(id)
       if @moving.has(id) { @driven_out.add(id) }
