@@ -84,6 +84,24 @@ func marched(t *testing.T, count UnitID) *Parade {
 	return p
 }
 
+func TestReinstated(t *testing.T) {
+	p := marched(t, 1)
+	report(t, p, Withdrawn, 1)
+	report(t, p, Reinstated, 0, 1, 1)
+	board := must(p.Board())
+	expectEqual(t, board.Withdrawn, nil)
+	expectEqual(t, board.Held[0], Hold{Unit: 1, Reason: IsMissing, Cause: 1})
+	expectEqual(t, must(p.Advise()).MoveOff, nil)
+	report(t, p, Ready, 1)
+	expectEqual(t, must(p.Advise()).MoveOff, []Call{{Unit: 1, IsResumed: true}})
+	expectEqual(t, p.Report(4, Reinstated).Error(), "report refused: the plan has no unit 4")
+
+	report(t, p, PastStart, 1)
+	report(t, p, Withdrawn, 2)
+	expectEqual(t, must(p.Advise()).MoveOff, []Call{{Unit: 3}})
+	expectEqual(t, p.Report(2, Reinstated).Error(), "report refused: nobody may be behind the closing float")
+}
+
 func TestFinished(t *testing.T) {
 	p := marched(t, 3)
 	report(t, p, Finished, 1)

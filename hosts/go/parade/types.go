@@ -56,8 +56,9 @@ const (
 	Finished      News = C.parade_News_finished       // It has reached the end, and so has everybody ahead of it on the route.
 	DroppedOut    News = C.parade_News_dropped_out    // It has left the route, and no longer counts in the gap.
 	CrossedAnyway News = C.parade_News_crossed_anyway // It has crossed the start without a standing call.
+	Reinstated    News = C.parade_News_reinstated     // It was withdrawn, but takes part after all. It's missing until it's Ready.
 
-	lastNews = CrossedAnyway
+	lastNews = Reinstated
 )
 
 // Call is an order to go to the start.
