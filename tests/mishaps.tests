@@ -881,3 +881,46 @@ test "the closing float has a place if leaving out uncalled units would give it 
     world.finish()
   }
 }
+
+fn World.is_closed(self) -> Bool { @moving.has(@closing()) or @started.has(@closing()) }
+
+fn World.reinstate(edit self, id: UnitId) {
+  before = copy @parade
+  if not @withdrawn.has(id) {
+    @happen(id, :reinstated)
+    expect @parade == before
+  } else if @is_closed() {
+    expect @parade.report(id, :reinstated) fails :closing_float_not_last
+  } else {
+    @happen(id, :reinstated)
+    expect @parade.board().held.has(Hold { unit: id, reason: :missing })
+  }
+}
+
+test "whoever is withdrawn and reinstated, the rules hold and the parade ends" (seed: u32) {
+  var rng = random.new(seed)
+  for _ in 0..5 {
+    horse_gap = rng.below(4)
+    max_on_route = rng.below(2) * rng.below(8)
+    var world = World(Plan { ..random_plan(edit rng, horse_gap), max_on_route })
+    for id in ids_of(world.plan) {
+      if rng.below(10) > 0 { world.happen(id, :ready) }
+    }
+
+    for _ in 0..rng.below(60) {
+      if rng.below(3) > 0 { world.follow_advice() }
+      id = rng.below(world.plan.units.size)
+      match rng.below(14) {
+        0..=2 => world.suffer_mishap(edit rng)
+        3 => world.slip_across(id)
+        4 => world.suffer_on_route(edit rng)
+        5 | 6 => if not world.started.has(id) { world.happen(id, :withdrawn) }
+        7 => world.reinstate(id)
+        8 | 9 => world.reinstate(rng.choice(world.withdrawn.keys()) else id)
+        else => if rng.choice(world.moving) is some(next) { world.happen(next, :past_start) }
+      }
+    }
+
+    world.finish()
+  }
+}
