@@ -4,6 +4,10 @@
 Each says what the library does today.
 
 - **Can a unit be reinstated once the closing float has been called?** Not while that call stands, or once the float has crossed the start. The ticket makes no exception, but the unit would have to follow it, against rule 4. If the float is still on its way, the marshals can stop it, report it as `Missing` and then reinstate the unit. Advice often calls it just as it sends a unit home.
+- **Does a club wait for a reinstated unit if that would cost somebody a place?** No. The ticket says that it waits, but rule 6 comes first, so the library excuses that unit. In `RWB F` with 0 and 1 withdrawn, the band would otherwise wait for the reinstated riders, lose its place to them and be sent home.
+- **May old answers change to mend two rare breaches of rule 6?** They're left, since old logs have to replay. They happen with any latecomer, and need withdrawals too. Both examples have a gap of 2.
+  - `BW F WM FM1 M2WWC2`, with two moving, 0 missing and 5, 9 and 1 withdrawn: 8 is called early to keep room for 0, and 4 ends up with no place.
+  - `C1WF1 M2 MW WF2RRRF2`, with 5 to 9 withdrawn, 7 cleared, 0 and 1 past the start and 2 late: 2 makes room for 4, which goes while 10 waits for 3 to be towed away, and 10 is sent home.
 
 ## Rules that must always hold
 1. A vehicle is never called while another blocks its way out, even one that has been withdrawn.
@@ -50,5 +54,5 @@ Each says what the library does today.
 - A unit that stalls doesn't get its place back if another has been given it meanwhile.
 - A vehicle behind the closing float is held until it's moved or withdrawn.
 - `Ready` for a unit that's past the start is ignored.
-- `Reinstated` takes back a withdrawal, whether by the marshals or by advice. The unit is held as missing whatever it had reported, and is then a latecomer like any other. It stays excused if it was, a vehicle is wherever the reports left it, and if it had been called, its next call has `IsResumed` set. For a unit that isn't withdrawn it changes nothing, not even the running order.
+- `Reinstated` takes back a withdrawal, whether by the marshals or by advice. The unit is held as missing whatever it had reported, and is then a latecomer like any other. It stays excused if it was, and is excused if its club's waiting would leave a unit that has a place without one, even if everybody came at once, unless that makes room for the closing float. A vehicle is wherever the reports left it, and if it had been called, its next call has `IsResumed` set. For a unit that isn't withdrawn it changes nothing, not even the running order.
 - A parade that ended without its closing float is no longer over once anybody is reinstated.

@@ -293,14 +293,28 @@ export fn Parade.report(edit self, unit: Int, news: News) fails Refusal {
     :finished => @gate.finish(@place_on_route(id))
     :dropped_out => @gate.drop_out(@place_on_route(id))
     :reinstated if @gate.is_closed() => fail :closing_float_not_last
-    :reinstated => {
-      @gate.reinstate(id)
-      @roll[id].presence = :missing
-    }
+    :reinstated => return @reinstate(id)
   }
 
   var effort = Effort()
   @lineup.repair(edit effort, @gate, @roll, @called, @standing_by)
+}
+
+// Takes a withdrawn unit back as a latecomer. Its club gives up its places to wait for it, unless
+// that would cost somebody a place for good, which a latecomer never may. Then it's excused.
+fn Parade.reinstate(edit self, id: UnitId) {
+  proved require id < @gate.kinds.size and @gate.stages[id] is :withdrawn and not @gate.is_closed()
+
+  @gate.reinstate(id)
+  @roll[id].presence = :missing
+  before = copy @lineup
+  var effort = Effort()
+  @lineup.repair(edit effort, @gate, @roll, @called, @standing_by)
+  if @lineup.costs_a_place(edit effort, before, @gate, @roll, @called, @standing_by) {
+    @roll[id].is_awaited = false
+    @lineup = before
+    @lineup.repair(edit effort, @gate, @roll, @called, @standing_by)
+  }
 }
 
 // Whether this is news of the route, or that a unit takes part, that's known already. It gets no

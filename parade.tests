@@ -1429,3 +1429,38 @@ test "a unit that advice has stopped isn't sent home after it's reinstated" {
   for news in [News.withdrawn, :reinstated, :ready] { parade.report(2, news) }
   expect parade.march() == [] and parade.reason(2) == :no_safe_place
 }
+
+test "a club doesn't wait for a reinstated unit that would take the place of one of its own" {
+  var parade = lined_up(sketch("RWB F"))
+  for id in [0, 1] { parade.report(id, :withdrawn) }
+  parade.report(0, :reinstated)
+  expect parade.board().running_order == [2, 3] and parade.reason(0) == :missing
+  parade.report(0, :ready)
+  expect parade.final_route() == [2, 3] and parade.board().withdrawn == [0, 1]
+}
+
+test "a club doesn't wait for a reinstated unit if another would take its place meanwhile" {
+  var parade = lined_up(sketch("RR W B F"))
+  for id in [1, 2] { parade.report(id, :withdrawn) }
+  expect parade.board().running_order == [0, 4] and parade.reason(3) == :no_safe_place
+  parade.report(1, :reinstated)
+  expect parade.board().running_order == [0, 4]
+  parade.report(1, :ready)
+  expect parade.final_route() == [0, 1, 4] and parade.board().withdrawn == [2, 3]
+}
+
+test "a club waits for a reinstated unit that has no place, if that costs nobody else one" {
+  var parade = lined_up(sketch("RWB F"))
+  for id in [1, 2] { parade.report(id, :withdrawn) }
+  parade.report(2, :reinstated)
+  expect parade.calls() == [] and parade.reason(0) == :waiting_for(2)
+  parade.report(2, :ready)
+  expect parade.final_route() == [0, 3]
+}
+
+test "an uncalled unit gives way to a reinstated closing float" {
+  var parade = lined_up(sketch("B W C"))
+  for id in [1, 2] { parade.report(id, :withdrawn) }
+  for news in [News.reinstated, :ready] { parade.report(2, news) }
+  expect parade.final_route() == [2] and parade.board().withdrawn == [0, 1]
+}

@@ -81,11 +81,14 @@ pub fn Lineup.repair(
   // One advice may have hundreds of those, and a full repair for each would take seconds.
   if changes_little and effort.is_spent() and @strike_gone(gate) { return }
 
-  latest = called.last_where(id => gate.stages[id] is :moving | :started)
-  current_club = latest.map(id => roll[id].club)
+  current_club = club_being_called(gate, roll, called)
   limits = Limits.after_calls(gate)
   memory = replace(edit @memory, Memory {})
   self = Repair { gate, roll, limits, current_club, standing_by }.lineup(edit effort, self, memory)
+}
+
+fn club_being_called(gate: Gate, roll: [Entry], called: [UnitId]) -> UnitId? {
+  called.last_where(id => gate.stages[id] is :moving | :started).map(id => roll[id].club)
 }
 
 // Drops the units that aren't waiting any more, and returns whether all the others are listed.

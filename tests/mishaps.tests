@@ -64,7 +64,7 @@ fn World.new(plan: Plan) -> World {
   Log.line("gap {plan.horse_gap}, {plan.max_moving} moving, {plan.stand_by} by: {units}")
   Log.line("at most {plan.max_on_route} on the route")
   vehicles = ids_of(plan).filter(id => plan.units[id].kind.is_vehicle)
-  streets = street_names.map(name => vehicles.filter(id => plan.units[id].street == name))
+  streets = plan.streets.map(name => vehicles.filter(id => plan.units[id].street == name))
   World { plan, parade: Parade(plan), streets }
 }
 
@@ -129,6 +129,11 @@ fn World.happen(edit self, id: UnitId, news: News) {
     :reinstated => if @withdrawn.has(id) {
       @withdrawn.retain(other => other != id)
       @presence[id] = :missing
+      if @is_left_by_club(id) and not @excused.has(id) {
+        // The library may only excuse it where somebody has to lose out.
+        expect not @could_all_go()
+        @excused.add(id)
+      }
     }
     :cleared => {
       @leave_street(id)
@@ -152,11 +157,17 @@ fn World.happen(edit self, id: UnitId, news: News) {
   @check_board()
 }
 
+// Whether a club that hasn't set off is to go without this held unit.
+fn World.is_left_by_club(self, id: UnitId) -> Bool {
+  not @is_being_called(id)
+    and @with_kept_back(@parade.board()).any(other => @club(other) == @club(id))
+}
+
 fn World.park(edit self, id: UnitId, street: Size, place: Size) {
   @leave_street(id)
   @streets[street].insert(min(place, @streets[street].size), id)
-  Log.line("{street_names[street]} is {@streets[street]}")
-  @parade.line_up(street_names[street], @streets[street].map(vehicle => Int(vehicle)))
+  Log.line("{@plan.streets[street]} is {@streets[street]}")
+  @parade.line_up(@plan.streets[street], @streets[street].map(vehicle => Int(vehicle)))
   @check_board()
 }
 
@@ -922,5 +933,32 @@ test "whoever is withdrawn and reinstated, the rules hold and the parade ends" (
     }
 
     world.finish()
+  }
+}
+
+test "a reinstated unit costs nobody a place, however soon it's ready" (seed: u32) {
+  var rng = random.new(seed)
+  for _ in 0..10 {
+    horse_gap = 1 + rng.below(3)
+    var world = World(Plan { ..random_plan(edit rng, horse_gap), streets: street_names + ["Hof"] })
+    for id in ids_of(world.plan) {
+      world.happen(id, if id < world.closing() and rng.below(4) == 0 { :withdrawn } else { :ready })
+    }
+
+    world.lose_spacers(edit rng)
+    placed = world.parade.board().running_order
+    id = rng.choice(world.withdrawn.keys()) else continue
+
+    // Otherwise somebody might have to make room for the closing float.
+    if not placed.has(world.closing()) { continue }
+
+    // Towing a wreck may cost a place too, and so may parking a vehicle in another's way.
+    var without = copy world
+    without.finish()
+    world.reinstate(id)
+    if world.is_unparked(id) { world.park(id, street_names.size, 0) }
+    if rng.below(2) == 0 { world.arrive(id) }
+    world.finish()
+    expect placed.all(other => world.started.has(other) or not without.started.has(other))
   }
 }
