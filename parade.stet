@@ -144,6 +144,12 @@ pub type Parade {
       if entry.presence is :ready { (old @roll)[id].presence is :ready }
     }
   }
+  // **Withdrawn.** Only a report takes a withdrawal back.
+  claim every pub method except [report] {
+    every id, stage in old @gate.stages {
+      if stage is :withdrawn { @gate.stages[id] is :withdrawn }
+    }
+  }
   // **Way out.** Only a report says that a vehicle has left for the start.
   claim every pub method except [report] {
     every id, has_left in @gate.has_left {
@@ -219,6 +225,14 @@ export fn Parade.report(edit self, unit: Int, news: News) fails Refusal {
     (@gate.stages[unit] is :withdrawn)
       == (news is :withdrawn
         or ((old @gate.stages)[unit] is :withdrawn and news is not :reinstated))
+  }
+
+  claim if succeeds and news is :reinstated {
+    if (old @gate.stages)[unit] is :withdrawn {
+      @gate.stages[unit] is :waiting and @roll[unit].presence is :missing
+    } else {
+      identical(self, old self)
+    }
   }
 
   // A unit starts, and a vehicle leaves its street, only when it's reported to.
