@@ -3,7 +3,7 @@
 ## Open questions
 Each says what the library does today.
 
-- **Can a unit be reinstated once the closing float has been called?** Not while that call stands, or once the float has crossed the start. The ticket makes no exception, but the unit would have to follow it, against rule 4. If the float is still on its way, the marshals can stop it, report it as `Missing` and then reinstate the unit. Advice often calls it just as it sends a unit home.
+- **Can a unit be reinstated once the closing float has been called?** Not while that call stands, or once the float has crossed the start. The ticket makes no exception, but the unit would have to follow it, against rule 4. If the float is still on its way, the marshals can stop it, report it as `Missing` and then reinstate the unit. The advice that sends a unit home often calls the closing float too.
 - **Does a club wait for a reinstated unit if that would cost somebody a place?** No. The ticket says that it waits, but rule 6 comes first, so the library excuses that unit. In `RWB F` with 0 and 1 withdrawn, the band would otherwise wait for the reinstated riders, lose its place to them and be sent home.
 - **May old answers change to mend two rare breaches of rule 6?** They're left, since old logs have to replay. They happen with any latecomer, and need withdrawals too. Both examples have a gap of 2.
   - `BW F WM FM1 M2WWC2`, with two moving, 0 missing and 5, 9 and 1 withdrawn: 8 is called early to keep room for 0, and 4 ends up with no place.
