@@ -1464,3 +1464,11 @@ test "an uncalled unit gives way to a reinstated closing float" {
   for news in [News.reinstated, :ready] { parade.report(2, news) }
   expect parade.final_route() == [2] and parade.board().withdrawn == [0, 1]
 }
+
+test "a reinstated closing float isn't excused for the sake of a unit that has to give way to it" {
+  var parade = lined_up(sketch("BWC"))
+  for id in [1, 2] { parade.report(id, :withdrawn) }
+  expect parade.board().running_order == [0]
+  expect parade.hear(2, :reinstated) == [] and parade.reason(0) == :waiting_for(2)
+  expect parade.hear(2, :ready) == [Call { unit: 2, is_resumed: false }]
+}
