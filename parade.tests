@@ -1472,3 +1472,49 @@ test "a reinstated closing float isn't excused for the sake of a unit that has t
   expect parade.hear(2, :reinstated) == [] and parade.reason(0) == :waiting_for(2)
   expect parade.hear(2, :ready) == [Call { unit: 2, is_resumed: false }]
 }
+
+test "horses that were sent home and ride on behind a band are warned of" {
+  var parade = lined_up(sketch("B W R F", stand_by: 2))
+  expect parade.march(1) == [0] and parade.calls() == [1]
+  expect parade.hear(1, :withdrawn) == [Call { unit: 3, is_resumed: false }]
+  expect parade.board().withdrawn == [1, 2]
+
+  expect parade.hear(2, :crossed_anyway) == [] and parade.warnings() == [(0, 2)]
+  board = parade.board()
+  expect board.route == [0, 2] and board.withdrawn == [1] and board.moving == [3]
+
+  parade.report(3, :past_start)
+  before = copy parade
+  expect parade.report(1, :crossed_anyway) fails :closing_float_not_last
+  expect parade == before
+}
+
+test "withdrawn horses that cross anyway stop the closing music float" {
+  var parade = lined_up(sketch("W R W M", stand_by: 2))
+  parade.report(1, :withdrawn)
+  expect parade.march(2) == [0, 2] and parade.calls() == [3]
+  parade.report(1, :crossed_anyway)
+  expect parade.board().route == [0, 2, 1]
+  expect parade.advise().stop == [3] and parade.reason(3) == :no_safe_place
+
+  parade.rejoin(1, behind: 0)
+  expect parade.advise().move_off == [Call { unit: 3, is_resumed: true }]
+  expect parade.final_route() == [0, 1, 2, 3]
+  expect parade.board().withdrawn == [] and parade.warnings() == []
+}
+
+test "a withdrawn vehicle that crosses anyway leaves its street" {
+  var parade = lined_up(sketch("F F F1"))
+  expect parade.hear(0, :withdrawn) == [] and parade.reason(1) == :blocked_by(0)
+  parade.report(0, :crossed_anyway)
+  expect parade.final_route() == [0, 1, 2]
+}
+
+test "a withdrawn closing float may cross anyway only once the others have gone" {
+  var parade = lined_up(sketch("W W F"))
+  for id in [1, 2] { parade.report(id, :withdrawn) }
+  expect parade.report(2, :crossed_anyway) fails :closing_float_not_last
+  expect parade.march() == [0] and parade.board().is_over
+  for id in [1, 2] { parade.report(id, :crossed_anyway) }
+  expect parade.board().route == [0, 1, 2] and parade.board().is_over
+}
