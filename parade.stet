@@ -235,6 +235,15 @@ export fn Parade.report(edit self, unit: Int, news: News) fails Refusal {
     }
   }
 
+  // **Horses.** Whoever is reported to have crossed ahead of the closing float is on the route.
+  spec closing = (old @gate.kinds).size - 1
+  claim if news is :crossed_anyway
+      and 0 <= unit < closing
+      and not (old @gate.started).has(unit)
+      and not (old @gate.started).has(closing) {
+    succeeds and @gate.route == old @gate.route + [unit]
+  }
+
   // A unit starts, and a vehicle leaves its street, only when it's reported to.
   claim if succeeds and news is :past_start | :crossed_anyway { @gate.started.has(unit) }
   claim @gate.started == old @gate.started
