@@ -19,7 +19,8 @@ Each says what the library does today.
 7. Lateness alone sends nobody home, at any size. That's if everybody comes in the end, nobody is excused, withdrawn or stalls, the streets stand as planned, and units cross as they're called and keep their places on the route.
 8. Keeping room never stops the parade for good. Once every held unit has come or been withdrawn, the streets are clear and the route has room, it goes on.
 9. Advice never sends home a unit that advice has stopped, even after a new call or a `Reinstated`.
-10. A unit stops being withdrawn only by a `Reinstated` that names it, and isn't called until it has reported `Ready` since.
+10. A unit stops being withdrawn only by a `Reinstated` or `CrossedAnyway` that names it. One that's reinstated isn't called until it has reported `Ready` since.
+11. A unit that's reported to have crossed ahead of the closing float joins the route and counts in the warnings, even if it was withdrawn.
 
 ## Other rules
 - A plan is refused unless it ends with a vehicle, lists each club in one run, keeps horses and bands apart, parks each vehicle in a listed street and lets at least one unit move. `HorseGap`, `StandBy` and `MaxOnRoute` have to be from 0 to 2^56, and `MaxMoving` from 1. The refusal of any other count names the field and its range. Names of clubs and streets are compared exactly.
@@ -27,7 +28,7 @@ Each says what the library does today.
 - `Finished`, `DroppedOut`, `Rejoin` and `CrossedAnyway` state facts, so they're taken even if they break the gap or the parade is over. One that says nothing new changes nothing, not even the running order.
 - `Finished` also finishes everybody ahead on the route, and is refused unless the unit is on the route or has finished. `DroppedOut` is refused unless it's on the route or has dropped out.
 - `Rejoin` puts a unit that's on the route or has dropped out directly behind another that's on the route. It's refused if anybody would then be behind the closing float, so that float itself can only rejoin at the end.
-- A unit that crosses anyway leaves its street, joins the end of the route and is never called afterwards. Its club gains no turn, even if the unit had once been called. It's refused for a withdrawn unit, and for the closing float while anybody else has yet to cross or be withdrawn. For a unit that's moving or started, it means `PastStart`.
+- A unit that crosses anyway leaves its street, joins the end of the route and is never called afterwards. Its club gains no turn, even if the unit had once been called. That goes for a withdrawn unit too, even while the closing float is moving. It's refused once the closing float has crossed, and for that float while anybody else has yet to cross or be withdrawn. For a unit that's moving or started, it means `PastStart`.
 - Warnings are ordered by the place of the unit ahead, and then of the one behind. They hold nobody up.
 - Advice stops each moving unit that would be too close if it crossed next, in the order of their calls. Until that advice, its call stands. It's then treated as if it had stalled and were ready again. With no safe place, it's held until one comes up or the marshals withdraw it, even if it has been called again in between. Other units are sent home without waiting for anybody to finish.
 - While the route is full, it's nobody's turn, so nobody is taken to be missing. No call is stopped for that. If somebody would be sent home for a silent unit's sake, nobody is until it has reported or the route has room.

@@ -25,7 +25,8 @@ pub type News =
   | finished
   // It has left the route before the end, so it no longer counts in the gap.
   | dropped_out
-  // It has crossed the start without a standing call. If it had one, this means `past_start`.
+  // It has crossed the start without a standing call, even if it was withdrawn. If it had a call,
+  // this means `past_start`.
   | crossed_anyway
   // It was withdrawn, but takes part after all. It's missing until it reports that it's ready.
   | reinstated
@@ -224,7 +225,7 @@ export fn Parade.report(edit self, unit: Int, news: News) fails Refusal {
   claim if succeeds {
     (@gate.stages[unit] is :withdrawn)
       == (news is :withdrawn
-        or ((old @gate.stages)[unit] is :withdrawn and news is not :reinstated))
+        or ((old @gate.stages)[unit] is :withdrawn and news is not :reinstated | :crossed_anyway))
   }
 
   claim if succeeds and news is :reinstated {
@@ -272,8 +273,8 @@ export fn Parade.report(edit self, unit: Int, news: News) fails Refusal {
 
   // **Horses.** While the calls are safe, as they are after advice, only a drop-out or a crossing
   // with no call can change that, or bring a warning. So the moving units may cross in any order.
-  spec is_upset =
-    news is :dropped_out or (news is :crossed_anyway and (old @gate.stages).get(unit) == :waiting)
+  spec is_upset = news is :dropped_out
+    or (news is :crossed_anyway and (old @gate.stages).get(unit) is some(:waiting | :withdrawn))
 
   claim if (old @gate).has_safe_calls() and not is_upset {
     @gate.has_safe_calls() and (@gate.has_safe_route() or not (old @gate).has_safe_route())
@@ -295,8 +296,8 @@ export fn Parade.report(edit self, unit: Int, news: News) fails Refusal {
     :ready => note(edit @gate, edit @roll[id], id, :ready)
     :missing => note(edit @gate, edit @roll[id], id, :missing)
     :broken_down => note(edit @gate, edit @roll[id], id, :broken_down)
-    :crossed_anyway if stage is :waiting => {
-      if @gate.is_too_soon(id) { fail :closing_float_not_last }
+    :crossed_anyway if stage is :waiting | :withdrawn => {
+      if not @gate.may_join(id) { fail :closing_float_not_last }
       @gate.cross_anyway(id)
 
       // A call that it once had would now give its club the turn.
@@ -386,7 +387,7 @@ spec fn Parade.accepts(self, unit: Int, news: News) -> Bool {
     :excused => true
     :finished => @gate.route.has(unit) or @gate.finished.has(unit)
     :dropped_out => @gate.route.has(unit) or @gate.dropped_out.has(unit)
-    :crossed_anyway => stage is not :withdrawn
+    :crossed_anyway => (stage is :started or @gate.stages[@gate.kinds.size - 1] is not :started)
       and (unit < @gate.kinds.size - 1
         or every other in @gate.stages[..unit] { other is :started | :withdrawn })
     :reinstated =>

@@ -1171,7 +1171,6 @@ test "the closing float may cross anyway once the others have gone, even beside 
   var parade = lined_up(sketch("R W M"))
   expect parade.calls() == [0]
   parade.report(1, :withdrawn)
-  expect parade.report(1, :crossed_anyway) fails :already_withdrawn(1)
   expect parade.report(2, :crossed_anyway) fails :closing_float_not_last
   parade.report(0, :past_start)
   parade.report(2, :crossed_anyway)

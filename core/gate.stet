@@ -119,7 +119,7 @@ pub type Gate {
       if has_left { (old @has_left)[id] }
     }
   }
-  claim every pub method except [reinstate] {
+  claim every pub method except [reinstate, cross_anyway] {
     every id, stage in old @stages {
       if stage is :started | :withdrawn { @stages[id] == stage }
     }
@@ -297,7 +297,7 @@ pub fn Gate.may_call(self, id: UnitId) -> Bool {
 }
 
 // Whether this is the closing float, and somebody else has yet to cross or be withdrawn.
-pub fn Gate.is_too_soon(self, id: UnitId) -> Bool {
+fn Gate.is_too_soon(self, id: UnitId) -> Bool {
   id == @closing() and not every other in 0..id { @is_done(other) }
 }
 
@@ -328,17 +328,27 @@ pub fn Gate.cross_start(edit self, id: UnitId) {
   @join_route(id)
 }
 
-// Records that a unit has crossed the start without a standing call, whatever was in its way.
+// Whether the closing float would still be last if this unit crossed now.
+pub fn Gate.may_join(self, id: UnitId) -> Bool {
+  @stages[@closing()] is not :started and not @is_too_soon(id)
+}
+
+// Records that a unit has crossed the start without a standing call, whatever was in its way, and
+// even if it was withdrawn.
 pub fn Gate.cross_anyway(edit self, id: UnitId) {
-  proved require id < @kinds.size and @stages[id] is :waiting and not @is_too_soon(id)
+  proved require id < @kinds.size and @stages[id] is :waiting | :withdrawn and @may_join(id)
   claim @started == old @started + [id] and @route == old @route + [id]
+  claim every other, stage in old @stages {
+    @stages[other] == if other == id { :started } else { stage }
+  }
+
   claim @streets == (old @streets).map(street => street.filter(other => other != id))
 
   @join_route(id)
 }
 
 fn Gate.join_route(edit self, id: UnitId) {
-  proved require id < @kinds.size and not @is_done(id) and not @is_too_soon(id)
+  proved require id < @kinds.size and @stages[id] is not :started and @may_join(id)
 
   @stages[id] = :started
   @moving.retain(other => other != id)

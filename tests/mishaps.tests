@@ -142,6 +142,7 @@ fn World.happen(edit self, id: UnitId, news: News) {
     :excused => @excused.add(id)
     :past_start | :crossed_anyway => {
       expect @could_cross(id) or @is_upset
+      @withdrawn.retain(other => other != id)
       @started.push(id)
       @route.push(id)
       @leave_street(id)
@@ -616,7 +617,7 @@ fn World.suffer_on_route(edit self, edit rng: random.Rng) {
 
 fn World.slip_across(edit self, id: UnitId) {
   if @started.has(id) { return }
-  if @withdrawn.has(id)
+  if @started.has(@closing())
       or (id == @closing() and not ids_of(@plan)[..id].all(other => @is_gone(other))) {
     expect @parade.report(id, :crossed_anyway) fails _
   } else {

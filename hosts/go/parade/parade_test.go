@@ -146,6 +146,16 @@ func TestCrossedAnyway(t *testing.T) {
 	expectEqual(t, must(p.Advise()).TooClose, []Pair{{Ahead: 0, Behind: 2}})
 }
 
+func TestCrossedAnywayAfterBeingSentHome(t *testing.T) {
+	p := marched(t, 1)
+	report(t, p, Withdrawn, 1)
+	report(t, p, Cleared, 1)
+	expectEqual(t, must(p.Advise()).Withdrawn, []UnitID{2})
+	report(t, p, CrossedAnyway, 2)
+	expectEqual(t, must(p.Advise()).TooClose, []Pair{{Ahead: 0, Behind: 2}})
+	expectEqual(t, must(p.Board()).Withdrawn, []UnitID{1})
+}
+
 func TestMaxOnRoute(t *testing.T) {
 	plan := smallPlan()
 	plan.MaxOnRoute = 1

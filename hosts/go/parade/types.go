@@ -55,7 +55,7 @@ const (
 	Excused       News = C.parade_News_excused        // Its club needn't wait, and no room is kept. It may still follow later.
 	Finished      News = C.parade_News_finished       // It has reached the end, and so has everybody ahead of it on the route.
 	DroppedOut    News = C.parade_News_dropped_out    // It has left the route, and no longer counts in the gap.
-	CrossedAnyway News = C.parade_News_crossed_anyway // It has crossed the start without a standing call.
+	CrossedAnyway News = C.parade_News_crossed_anyway // It has crossed the start without a standing call, even if it was withdrawn.
 	Reinstated    News = C.parade_News_reinstated     // It was withdrawn, but takes part after all. It's missing until it's Ready.
 
 	lastNews = Reinstated
