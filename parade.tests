@@ -1517,3 +1517,22 @@ test "a withdrawn closing float may cross anyway only once the others have gone"
   for id in [1, 2] { parade.report(id, :crossed_anyway) }
   expect parade.board().route == [0, 1, 2] and parade.board().is_over
 }
+
+test "the same news, heard twice, calls nobody new" {
+  var parade = lined_up(sketch("BWC F1WR RR C", max_moving: 3, stand_by: 2))
+  for id in [0, 1] { parade.report(id, :missing) }
+  parade.report(2, :withdrawn)
+  expect parade.calls().has(5)
+  _ = parade.hear(5, :missing)
+  once = parade.board()
+  parade.report(5, :missing)
+  expect parade.board() == once and parade.calls() == []
+}
+
+test "a street that's reported twice leaves the board as it was" {
+  var parade = lined_up(sketch("BM1 BM2 M2W B F F2 R F2", horse_gap: 2, max_moving: 3))
+  parade.line_up("2", [8, 10, 4, 3])
+  once = copy parade
+  parade.line_up("2", [8, 10, 4, 3])
+  expect parade == once
+}
