@@ -204,6 +204,10 @@ export fn Parade.report(edit self, unit: Int, news: News) fails Refusal {
   claim fails == not (old self).accepts(unit, news)
   claim every id in @gate.moving { (old @gate.moving).has(id) }
 
+  // **Repeats.** Whatever a report says is known afterwards, and what's known changes nothing.
+  claim if succeeds { @is_repeat(unit, news) }
+  claim if succeeds and (old self).is_repeat(unit, news) { identical(self, old self) }
+
   // A report is about one unit, and leaves the others as they were.
   claim every id, stage in old @gate.stages {
     if id != unit { @gate.stages[id] == stage and @roll[id] == (old @roll)[id] }
@@ -403,6 +407,9 @@ export fn Parade.line_up(edit self, street: Str, vehicles: [Int]) fails Refusal 
   claim @gate.started == old @gate.started and @gate.moving == old @gate.moving
   claim fails == not (old self).accepts_street(street, vehicles)
   claim @gate.stages == old @gate.stages and @roll == old @roll
+
+  // **Repeats.**
+  claim if @gate.streets == old @gate.streets { identical(self, old self) }
 
   // **Way out.** The street stands as it was given, and the others only lose those vehicles.
   claim if succeeds and @street_names.find_where(name => name == street) is some(given) {

@@ -108,11 +108,7 @@ fn World.leave_street(edit self, id: UnitId) {
 fn World.happen(edit self, id: UnitId, news: News) {
   Log.line("{id} {news}")
   @parade.report(id, news)
-  if news is :finished | :dropped_out | :crossed_anyway | :reinstated {
-    var twice = copy @parade
-    twice.report(id, news)
-    expect twice == @parade
-  }
+  @check_repeat(id, news)
 
   if news is :crossed_anyway and not @moving.has(id) {
     @strays.add(id)
@@ -158,6 +154,20 @@ fn World.happen(edit self, id: UnitId, news: News) {
   @check_board()
 }
 
+// A report that's heard twice changes nothing, whether or not there's advice in between.
+fn World.check_repeat(self, id: UnitId, news: News) {
+  var once = copy @parade
+  for _ in 0..2 {
+    var twice = copy once
+    twice.report(id, news)
+    expect twice == once
+
+    // A unit that's sent home can't report, and a stop gives `cleared` another meaning.
+    advice = once.advise()
+    if advice.withdrawn.has(id) or (news is :cleared and advice.stop.has(id)) { break }
+  }
+}
+
 // Whether a club that hasn't set off is to go without this held unit.
 fn World.is_left_by_club(self, id: UnitId) -> Bool {
   not @is_being_called(id)
@@ -168,7 +178,11 @@ fn World.park(edit self, id: UnitId, street: Size, place: Size) {
   @leave_street(id)
   @streets[street].insert(min(place, @streets[street].size), id)
   Log.line("{@plan.streets[street]} is {@streets[street]}")
-  @parade.line_up(@plan.streets[street], @streets[street].map(vehicle => Int(vehicle)))
+  vehicles = @streets[street].map(vehicle => Int(vehicle))
+  @parade.line_up(@plan.streets[street], vehicles)
+  var twice = copy @parade
+  twice.line_up(@plan.streets[street], vehicles)
+  expect twice == @parade
   @check_board()
 }
 
