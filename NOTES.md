@@ -25,7 +25,8 @@ Each says what the library does today.
 ## Other rules
 - A plan is refused unless it ends with a vehicle, lists each club in one run, keeps horses and bands apart, parks each vehicle in a listed street and lets at least one unit move. `HorseGap`, `StandBy` and `MaxOnRoute` have to be from 0 to 2^56, and `MaxMoving` from 1. The refusal of any other count names the field and its range. Names of clubs and streets are compared exactly.
 - The route is the units that are past the start and haven't finished or dropped out, from the head back. Only they count in the gap. The finished and the dropped out still count as started, and are listed in the order that they left the route.
-- `Finished`, `DroppedOut`, `Rejoin` and `CrossedAnyway` state facts, so they're taken even if they break the gap or the parade is over. One that says nothing new changes nothing, not even the running order.
+- `Finished`, `DroppedOut`, `Rejoin` and `CrossedAnyway` state facts, so they're taken even if they break the gap or the parade is over.
+- A report, `LineUp` or `Rejoin` that says nothing new changes nothing, not even the running order. A second `Cleared` does say something new if the vehicle was called or stopped in between.
 - `Finished` also finishes everybody ahead on the route, and is refused unless the unit is on the route or has finished. `DroppedOut` is refused unless it's on the route or has dropped out.
 - `Rejoin` puts a unit that's on the route or has dropped out directly behind another that's on the route. It's refused if anybody would then be behind the closing float, so that float itself can only rejoin at the end.
 - A unit that crosses anyway leaves its street, joins the end of the route and is never called afterwards. Its club gains no turn, even if the unit had once been called. That goes for a withdrawn unit too, even while the closing float is moving. It's refused once the closing float has crossed, and for that float while anybody else has yet to cross or be withdrawn. For a unit that's moving or started, it means `PastStart`.

@@ -295,8 +295,6 @@ export fn Parade.report(edit self, unit: Int, news: News) fails Refusal {
 
   stage = @gate.stages[id]
   match news {
-    // This may be an old message that was overtaken by the one from the start.
-    :ready if stage is :started => {}
     :ready => note(edit @gate, edit @roll[id], id, :ready)
     :missing => note(edit @gate, edit @roll[id], id, :missing)
     :broken_down => note(edit @gate, edit @roll[id], id, :broken_down)
@@ -307,12 +305,9 @@ export fn Parade.report(edit self, unit: Int, news: News) fails Refusal {
       // A call that it once had would now give its club the turn.
       @called.retain(other => other != id)
     }
-    :past_start | :crossed_anyway => match stage {
-      :waiting => fail :not_called(id)
-      :moving => @gate.cross_start(id)
-      :started => {}
-      :withdrawn => fail :already_withdrawn(id)
-    }
+    :past_start if stage is :waiting => fail :not_called(id)
+    :past_start if stage is :withdrawn => fail :already_withdrawn(id)
+    :past_start | :crossed_anyway => @gate.cross_start(id)
     :withdrawn if stage is :started => fail :already_started(id)
     :withdrawn => @gate.withdraw(id)
     :cleared if not @gate.kinds[id].is_vehicle => fail :not_a_vehicle(id)
@@ -345,15 +340,27 @@ fn Parade.reinstate(edit self, id: UnitId) {
   }
 }
 
-// Whether this is news of the route, or that a unit takes part, that's known already. It gets no
-// repair, since that may pick another order that's just as good.
+// Whether this news is known already. It then gets no repair, since that may pick another order
+// that's just as good.
 fn Parade.is_repeat(self, id: UnitId, news: News) -> Bool {
+  proved require id < @gate.kinds.size
+  claim never panics
+
+  stage = @gate.stages[id]
+  presence = @roll[id].presence
   match news {
+    // This may be an old message that was overtaken by the one from the start.
+    :ready if stage is :started => true
+    :ready => stage is not :withdrawn and presence is :ready
+    :missing => stage is :waiting and presence is :missing
+    :broken_down => stage is :waiting and presence is :broken_down
+    :past_start | :crossed_anyway => stage is :started
+    :withdrawn => stage is :withdrawn
+    :cleared => @gate.is_cleared(id)
+    :excused => not @roll[id].is_awaited
     :finished => @gate.finished.has(id)
     :dropped_out => @gate.dropped_out.has(id)
-    :crossed_anyway => @gate.stages[id] is :started
-    :reinstated => @gate.stages[id] is not :withdrawn
-    else => false
+    :reinstated => stage is not :withdrawn
   }
 }
 
@@ -437,6 +444,9 @@ export fn Parade.line_up(edit self, street: Str, vehicles: [Int]) fails Refusal 
 
   // A vehicle that was only forgotten would no longer hold back those behind it.
   if @gate.streets[at].first_where(id => not ids.has(id)) is some(id) { fail :left_out(id) }
+
+  // As in `report`, a repeat gets no repair.
+  if @gate.streets[at] == ids { return }
   @gate.line_up(at, ids)
   var effort = Effort()
   @lineup.repair(edit effort, @gate, @roll, @called, @standing_by)

@@ -253,6 +253,13 @@ pub fn Gate.is_unparked(self, id: UnitId) -> Bool {
   @kinds[id].is_vehicle and not @has_left[id] and not @streets.any(street => street.has(id))
 }
 
+// Whether this is a vehicle that `clear` would leave as it is.
+pub fn Gate.is_cleared(self, id: UnitId) -> Bool {
+  @kinds[id].is_vehicle
+    and @has_left[id] == (@stages[id] is :moving)
+    and not @streets.any(street => street.has(id))
+}
+
 // Whether another vehicle is parked behind this unit.
 pub fn Gate.is_in_the_way(self, id: UnitId) -> Bool {
   @streets.any(street => street.has(id) and street.last() != id)
