@@ -1536,3 +1536,17 @@ test "a street that's reported twice leaves the board as it was" {
   parade.line_up("2", [8, 10, 4, 3])
   expect parade == once
 }
+
+test "lining up two streets splits no club that could go whole" {
+  var parade = lined_up(sketch("F1F FF1 F F1 F", stand_by: 2))
+  streets: List<(Text, List<Int>)> = [("0", [2, 1, 4, 6]), ("1", [3, 5, 0])]
+  for at in each([0, 1], [1, 0]) { parade.line_up(streets[at].0, streets[at].1) }
+  expect parade.final_route() == [2, 3, 5, 0, 1, 4, 6]
+}
+
+test "other clubs are moved to keep one whole, whichever street is reported first" {
+  var parade = lined_up(sketch("F1 FF1 FFF2 F1F2 F", stand_by: 2))
+  streets: List<(Text, List<Int>)> = [("1", [6, 0, 2]), ("2", [7, 5])]
+  for at in each([0, 1], [1, 0]) { parade.line_up(streets[at].0, streets[at].1) }
+  expect parade.final_route() == [6, 7, 0, 1, 2, 3, 4, 5, 8]
+}
