@@ -44,7 +44,7 @@ Each says what the library does today.
 - A club that would use up that room changes its own order if that helps, and otherwise waits while the first club that can go goes. It gets its turn back if the mishap is over before any advice. If no club can go, they're all shown as kept back for the same unit.
 - Room is worked out as if every held unit will come, even an excused walking group or float. So a club may go out of turn though a punctual band then needs a missing spacer, and that band is sent home if the spacer is withdrawn. Two kinds of club are never given the turn like this, so the parade waits instead: one that would leave the closing float needing a missing spacer, and one that's itself held with no safe place.
 - A latecomer goes beside its own club if it can. Otherwise it goes behind those who are standing by, and no earlier than its published place. If that isn't safe it goes later, or else earlier, or else other clubs are moved.
-- A club that's split, or whose unit comes back, is put together as soon as it fits in one run, in its published order if that's safe. Other clubs are moved for that only if it's the club that's being called.
+- A club that's split, or whose unit comes back, is put together as soon as it fits in one run, in its published order if that's safe. Other clubs are moved for that only if it's the club that's being called, or if no club has set off, nobody is held for news and every club can then go whole.
 - The running order goes back to an earlier one if that's safe, takes nobody's place, and gives a unit one or ends a split. That's the published order, with the club that's being called first, the order that was kept for when the held units came, or the order from before a mishap that's over, if nobody has been called, stopped, withdrawn or reinstated since.
 - A club's own order changes if it's no longer safe, or if that gives any unit a place or keeps any club whole, and moving clubs doesn't. That covers the uncalled units of a club that has set off, and doesn't wait for spacers that are missing. The club goes back to its published order as soon as that's safe.
 - No club is split to make room for another club's unit, so a band or horses with no safe place left are withdrawn. A club whose own units can't all go in one run is split, and not withdrawn.

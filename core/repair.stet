@@ -136,6 +136,11 @@ fn Repair.lineup(self, edit effort: Effort, previous: Lineup, take memory: Memor
   if not awaits_news or @is_complete(of_all, free) { earlier.push(of_all) }
   var order = @improved(edit effort, previous.base, free, awaits_news, earlier)
 
+  // Until somebody has been called, any club may be moved to mend a split.
+  if not awaits_news and @current_club is none and not @is_complete(order, free) {
+    order = shuffle.find(edit effort, @limits, [], @by_club(free)) else order
+  }
+
   var turn = Turn.as_planned(order, order)
   if awaits_news {
     gate = with_streets_clear(@gate)
