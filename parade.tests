@@ -1550,3 +1550,49 @@ test "other clubs are moved to keep one whole, whichever street is reported firs
   for at in each([0, 1], [1, 0]) { parade.line_up(streets[at].0, streets[at].1) }
   expect parade.final_route() == [6, 7, 0, 1, 2, 3, 4, 5, 8]
 }
+
+test "an excused latecomer doesn't take the place of a band that's waiting for a spacer" {
+  var parade = lined_up(sketch("R R W W B F", horse_gap: 2, stand_by: 2), absent: [2])
+  for news in [News.missing, :excused] { parade.report(1, news) }
+  expect parade.march() == [0, 3]
+  expect parade.hear(1, :ready) == [] and parade.reason(1) == :kept_for(4)
+  if each(false, true) {
+    parade.report(2, :ready)
+    expect parade.final_route() == [0, 3, 2, 4, 5] and parade.board().withdrawn == [1]
+  } else {
+    parade.report(2, :withdrawn)
+    expect parade.final_route() == [0, 3, 1, 5] and parade.board().withdrawn == [2, 4]
+  }
+}
+
+test "an excused latecomer doesn't take the place of riders who wait for their float" {
+  var parade = lined_up(sketch("B W RF", stand_by: 2))
+  for news in [News.missing, :excused] { parade.report(0, news) }
+  expect parade.calls() == [1]
+  for (id, news) in [(3, News.broken_down), (1, :past_start), (0, :ready)] {
+    expect parade.hear(id, news) == []
+  }
+
+  parade.report(3, :ready)
+  expect parade.final_route() == [1, 2, 3] and parade.board().withdrawn == [0]
+}
+
+test "the closing club's spacer isn't called while another club is kept back" {
+  var parade = lined_up(sketch("BW F WM FM1 M2WWC2", horse_gap: 2, max_moving: 2, stand_by: 2))
+  parade.report(0, :missing)
+  for id in [5, 9, 1] { parade.report(id, :withdrawn) }
+  _ = parade.march()
+  parade.report(0, :ready)
+  expect parade.final_route().sorted() == [0, 2, 3, 4, 6, 7, 8, 10]
+}
+
+test "riders keep their place while a float that a latecomer displaced is towed away" {
+  var parade = lined_up(sketch("C1WF1 M2 MW WF2RRRF2", horse_gap: 2, stand_by: 2))
+  expect parade.march(1) == [0] and parade.calls() == [1]
+  _ = parade.hear(2, :missing)
+  for id in 5..=9 { _ = parade.hear(id, :withdrawn) }
+  for (id, news) in [(7, News.cleared), (1, :past_start), (2, :ready)] { _ = parade.hear(id, news) }
+  expect parade.march() == [2]
+  parade.report(3, :cleared)
+  expect parade.final_route() == [0, 1, 2, 10, 11]
+}
