@@ -5,9 +5,8 @@ Each says what the library does today.
 
 - **Can a unit be reinstated once the closing float has been called?** Not while that call stands, or once the float has crossed the start. The ticket makes no exception, but the unit would have to follow it, against rule 4. If the float is still on its way, the marshals can stop it, report it as `Missing` and then reinstate the unit. The advice that sends a unit home often calls the closing float too.
 - **Does a club wait for a reinstated unit if that would cost somebody a place?** No. The ticket says that it waits, but rule 6 comes first, so the library excuses that unit. In `RWB F` with 0 and 1 withdrawn, the band would otherwise wait for the reinstated riders, lose its place to them and be sent home.
-- **May old answers change to mend two rare breaches of rule 6?** They're left, since old logs have to replay. They happen with any latecomer, and need withdrawals too. Both examples have a gap of 2.
-  - `BW F WM FM1 M2WWC2`, with two moving, 0 missing and 5, 9 and 1 withdrawn: 8 is called early to keep room for 0, and 4 ends up with no place.
-  - `C1WF1 M2 MW WF2RRRF2`, with 5 to 9 withdrawn, 7 cleared, 0 and 1 past the start and 2 late: 2 makes room for 4, which goes while 10 waits for 3 to be towed away, and 10 is sent home.
+- **Should a late vehicle be towed away if it would cost those behind it their places?** It isn't. If a called vehicle stalls and the spacer that was moving behind it crosses first, the vehicle still goes when it's ready, since it's in the way. In `M BM F1 C F1F1MM1` with two moving, 2 stalls and 3 crosses, and the carriage, 4, is sent home. The marshals can withdraw 2 and clear it instead.
+- **Who gives way if a spacer is withdrawn while a club is waiting for a latecomer?** The unit that's in the running order keeps its place, though the other might have won had its club been there. In `CW BBF1` with 3 missing and then 1 withdrawn, 0 goes and both bands are sent home.
 
 ## Rules that must always hold
 1. A vehicle is never called while another blocks its way out, even one that has been withdrawn.
@@ -16,7 +15,7 @@ Each says what the library does today.
 4. The closing float goes last, and nobody is ever behind it on the route.
 5. Only units that are ready are called, and no more are on their way to the start than the plan allows. Nobody is called while those on the route and those moving number `MaxOnRoute` or more, unless that's 0.
 6. A club that's late goes later as a whole, and a latecomer never costs another unit its place in the parade, unless that makes room for the closing float. That's about who is called: a unit that crosses anyway is taken where it is.
-7. Lateness alone sends nobody home, at any size. That's if everybody comes in the end, nobody is excused, withdrawn or stalls, the streets stand as planned, and units cross as they're called and keep their places on the route.
+7. Lateness alone sends nobody home, at any size. That's if everybody comes in the end, nobody is excused, withdrawn, stalls or goes missing after its club has set off, the streets stand as planned, and units cross as they're called and keep their places on the route.
 8. Keeping room never stops the parade for good. Once every held unit has come or been withdrawn, the streets are clear and the route has room, it goes on.
 9. Advice never sends home a unit that advice has stopped, even after a new call or a `Reinstated`.
 10. A unit stops being withdrawn only by a `Reinstated` or `CrossedAnyway` that names it. One that's reinstated isn't called until it has reported `Ready` since.
@@ -39,8 +38,10 @@ Each says what the library does today.
 - Every band counts as loud, and so does a music float. A carriage counts as horses. Walking groups, bands and riders can pass a stuck vehicle.
 - A band or horses are called only once the units that keep them apart are past the start. One that overtakes the horses on the way there no longer counts, which can cost a band its place.
 - A vehicle that's missing, or stopped on its way, blocks its street until it's cleared. One that has left for the start and is stuck on the way blocks no street. If it's lined up again, it stands in that street like any other.
-- A club waits for all of its units that aren't excused or withdrawn. If it has no place with its excused units, it goes without them. The club that's being called goes on without one that drops out, which follows between two later clubs.
-- Room is kept for each held unit that isn't excused, for its club to go whole. That supposes that wrecks will be towed away, and that a vehicle that isn't parked will have a free way out. If only one of two units could have a place, the one that's in the running order keeps it.
+- A club waits for all of its units that aren't excused or withdrawn. If it has no place with its excused units, it goes without them. The club that's being called goes on without one that drops out, which follows between two later clubs and may lose its place. If going on would cost anybody else a place, the rest of that club is kept back like any other.
+- Room is kept for each held unit that isn't excused, for its club to go whole. That supposes that wrecks will be towed away, and that a vehicle that isn't parked will have a free way out.
+- If only one of two units could have a place, an excused one gives way to one that isn't, even if that's held. Otherwise a unit for which room was kept has it, unless it's missing or broken down itself, and between two of those, the one that's in the running order. An excused vehicle counts as unexcused if one that isn't, other than the closing float, is parked behind it. The unit that gives way is shown as kept back for the other, until that has the place or is withdrawn.
+- Excusing a spacer can cost a punctual unit its place, since its club then goes without it.
 - A club that would use up that room changes its own order if that helps, and otherwise waits while the first club that can go goes. It gets its turn back if the mishap is over before any advice. If no club can go, they're all shown as kept back for the same unit.
 - Room is worked out as if every held unit will come, even an excused walking group or float. So a club may go out of turn though a punctual band then needs a missing spacer, and that band is sent home if the spacer is withdrawn. Two kinds of club are never given the turn like this, so the parade waits instead: one that would leave the closing float needing a missing spacer, and one that's itself held with no safe place.
 - A latecomer goes beside its own club if it can. Otherwise it goes behind those who are standing by, and no earlier than its published place. If that isn't safe it goes later, or else earlier, or else other clubs are moved.

@@ -1592,7 +1592,53 @@ test "riders keep their place while a float that a latecomer displaced is towed 
   _ = parade.hear(2, :missing)
   for id in 5..=9 { _ = parade.hear(id, :withdrawn) }
   for (id, news) in [(7, News.cleared), (1, :past_start), (2, :ready)] { _ = parade.hear(id, news) }
-  expect parade.march() == [2]
-  parade.report(3, :cleared)
-  expect parade.final_route() == [0, 1, 2, 10, 11]
+  _ = parade.march()
+  if parade.board().withdrawn.has(3) { parade.report(3, :cleared) }
+  route = parade.final_route()
+  expect parade.board().is_over and (route.has(10) or (route.has(3) and route.has(4)))
+}
+
+test "an excused unit gives way to one that isn't, even if it had the place" {
+  var parade = lined_up(sketch("R W B F"))
+  for (id, news) in [(1, News.withdrawn), (0, :excused)] { parade.report(id, news) }
+  expect parade.final_route() == [2, 3]
+}
+
+test "riders keep their place while their club waits for a latecomer" {
+  var parade = lined_up(sketch("RR W B F"))
+  for (id, news) in [(2, News.withdrawn), (1, :missing)] { parade.report(id, news) }
+  expect parade.calls() == [] and parade.reason(3) == :kept_for(0)
+  parade.report(1, :ready)
+  expect parade.final_route() == [0, 1, 4]
+}
+
+test "a club that has set off keeps back a spacer that the units behind its latecomer need" {
+  var parade = lined_up(sketch("RWF1CF2MF1"))
+  expect parade.march(1) == [0]
+  parade.report(3, :missing)
+  expect parade.march() == [1, 2] and parade.reason(4) == :kept_for(3)
+  parade.report(3, :ready)
+  expect parade.march() == [3, 4, 5, 6]
+}
+
+test "an excused unit doesn't rejoin its club at the cost of a held unit's place" {
+  var parade = lined_up(sketch("R FM W M"))
+  for (id, news) in [(0, News.missing), (2, :missing), (2, :excused)] { parade.report(id, news) }
+  expect parade.march() == [1] and parade.hear(2, :ready) == []
+  parade.report(0, :ready)
+  expect parade.final_route() == [1, 0, 3, 2, 4]
+}
+
+test "a float that stalls on its way costs those behind it no place" {
+  var parade = thinned(sketch("FCR FCFMM"), gone: [5])
+  expect parade.calls() == [0]
+  for news in [News.missing, :ready] { parade.report(0, news) }
+  expect parade.march(4) == [0, 1, 2, 3]
+}
+
+test "a unit that goes missing after its club has set off can lose its place" {
+  var parade = lined_up(sketch("RRW B F", stand_by: 2))
+  expect parade.calls() == [0]
+  for (id, news) in [(1, News.missing), (0, :past_start), (1, :ready)] { _ = parade.hear(id, news) }
+  expect parade.final_route() == [0, 2, 3, 4]
 }

@@ -1,6 +1,6 @@
 // Repairs the running order. This only proposes, and the gate decides whether a call is safe.
 
-part room
+part precedence, room
 
 import ./draft { Draft, Limits }
 import ./effort { Effort }
@@ -30,6 +30,8 @@ pub data Lineup {
   advised_base: List<UnitId>,
   // The order that there would be if all the held units came.
   full: List<UnitId>,
+  // The units whose places aren't given to others, unless they're late themselves.
+  promised: List<UnitId> = [],
   // What to go back to when a mishap is over.
   memory: Memory = Memory {},
 }
@@ -37,7 +39,15 @@ pub data Lineup {
 // The lineup before there's any news.
 pub fn Lineup.published(size: Size) -> Lineup {
   order = List<UnitId>.filled_by(size, id => id)
-  Lineup { order, held: [], awaits_news: false, base: order, advised_base: order, full: order }
+  Lineup {
+    order,
+    held: [],
+    awaits_news: false,
+    base: order,
+    advised_base: order,
+    full: order,
+    promised: order,
+  }
 }
 
 // Holds later repairs to the club that's now first, since the marshals are about to hear of it.
@@ -122,7 +132,7 @@ fn Repair.lineup(self, edit effort: Effort, previous: Lineup, take memory: Memor
   claim never panics
   claim result.accounts_for(@gate)
 
-  holds = holds.find(@gate, @roll, @current_club)
+  var holds = holds.find(@gate, @roll, @current_club)
   awaits_news = not holds.is_empty()
   waiting = @gate.units_at(:waiting)
 
@@ -141,23 +151,36 @@ fn Repair.lineup(self, edit effort: Effort, previous: Lineup, take memory: Memor
     order = shuffle.find(edit effort, @limits, [], @by_club(free)) else order
   }
 
+  if not awaits_news { order = @by_precedence(edit effort, order, free, previous) }
   var turn = Turn.as_planned(order, order)
   if awaits_news {
     gate = with_streets_clear(@gate)
     all_came = Repair { ..self, gate, limits: Limits.after_calls(gate) }
-    full = all_came.full_order(edit effort, order, previous.full)
+    first_come = all_came.full_order(edit effort, order, previous.full)
+    full = all_came.by_precedence(edit effort, first_come, all_came.coming(order), previous)
+    saved = full.filter(id => @roll[id].is_awaited and not first_come.has(id))
 
-    // Even if everybody came, somebody would have to give way to the closing float.
+    // Even if everybody came, somebody would have to give way, to those or to the closing float.
+    offered = copy order
     if only(order, full).size < order.size {
-      order = @improved(edit effort, order, all_came.staying(free, order, full), awaits_news)
+      var staying = all_came.staying(free, order, full)
+
+      // A club doesn't give up its places to wait for a unit that has been turned away.
+      if not saved.is_empty() { staying = only(free, staying + only(previous.base, full)) }
+      order = @improved(edit effort, order, staying, awaits_news)
     }
 
     turn = @turn(edit effort, all_came, order, full, holds)
+    if saved.first_where(id => not offered.has(id) and not order.has(id)) is some(owner) {
+      for id in offered {
+        if not order.has(id) and not holds.has(id) { holds[id] = :kept_for(owner) }
+      }
+    }
   }
 
   lineup = @listed(order, turn, holds)
   memory.orders[held] = order
-  Lineup { ..lineup, memory }
+  Lineup { ..lineup, promised: @promised(turn.full, only(previous.promised, held)), memory }
 }
 
 // Returns those of the line's units that are among the others, in the line's order.

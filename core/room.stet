@@ -35,6 +35,13 @@ pub fn Lineup.costs_a_place(
 
   if Set.of(@base).has_all(Set.of(before.base)) { return false }
 
+  // Somebody else would step into a place that was given up, if it weren't kept back.
+  if @held.any(hold => {
+    hold.reason is :kept_for(other) and before.base.has(other) and not @full.has(hold.unit)
+  }) {
+    return true
+  }
+
   clear = with_streets_clear(gate)
   current_club = club_being_called(gate, roll, called)
   limits = Limits.after_calls(clear)
@@ -84,8 +91,19 @@ fn Repair.coming(self, order: [UnitId]) -> List<UnitId> {
   waiting = @gate.units_at(:waiting)
   wanted =
     Set.of(waiting.filter(id => @roll[id].is_awaited or placed.has(id) or id == @gate.closing()))
-  waiting.filter(id => {
-    wanted.has(id) or @gate.kinds[id].is_spacer() or @behind(id).any(other => wanted.has(other))
+  @needed_for(wanted, waiting)
+}
+
+// Returns the units that are wanted, and any others that are spacers or in the way of those.
+fn Repair.needed_for(self, wanted: Set<UnitId>, units: [UnitId]) -> List<UnitId> {
+  proved require @limits.know(units)
+  claim never panics
+  claim @limits.know(result)
+
+  units.filter(id => {
+    wanted.has(id)
+      or @gate.kinds[id].is_spacer()
+      or @behind(id).any(other => wanted.has(other) and other != @gate.closing())
   })
 }
 
@@ -137,12 +155,18 @@ fn Repair.turn(
   clubs = @clubs_in_turn(order, holds)
   if owed.is_empty() or clubs.is_empty() { return Turn.as_planned(order, full) }
 
-  // A club that has set off goes on, though it may have to change its order.
   first = clubs[0]
-  has_set_off = @roll[first[0]].club == @current_club
-  for club in @one_of_each(if has_set_off { clubs[..1] } else { clubs[..] }) {
+  for club in @one_of_each(clubs) {
+    has_set_off = club == first and @roll[first[0]].club == @current_club
     may_search = club == first or not effort.is_spent()
-    found = all_came.led_by(edit effort, club, full, may_search) else continue
+    found = all_came.led_by(edit effort, club, full, may_search) else {
+      if has_set_off and all_came.may_go_on(edit effort, club, full) {
+        return Turn.as_planned(order, full)
+      }
+
+      continue
+    }
+
     chosen = found.first_items(club.size)
     if order.starts_with(chosen) { return Turn.as_planned(order, found) }
 
@@ -157,13 +181,27 @@ fn Repair.turn(
     }
   }
 
-  if has_set_off { return Turn.as_planned(order, full) }
+  // The closing float's club only waits for the others as long as that float is with it.
+  last = @followed_by(edit effort, [], @closing_run(order, first, holds))
   Turn {
-    order: @followed_by(edit effort, [], @closing_run(order, first, holds)),
+    order: if last.has(closing) { last } else { [] },
     base: order,
     full,
     kept_for: all_came.loser(edit effort, first, order, full, owed),
   }
+}
+
+// Whether the next unit of a club that has set off could go at no cost but to its own latecomers.
+fn Repair.may_go_on(self, edit effort: Effort, club: [UnitId], full: [UnitId]) -> Bool {
+  proved require not club.is_empty() and @limits.know(club) and @limits.know(full)
+  claim never panics
+
+  wanted = full.filter(id => {
+    is_own_latecomer = @roll[id].club == @current_club and @is_late(id)
+    not is_own_latecomer or @gate.kinds[id].is_spacer() or id == @gate.closing()
+  })
+
+  @led_by(edit effort, club[..1], @needed_for(Set.of(wanted), full), may_search: true) is not none
 }
 
 // Returns the clubs in the order, apart from the closing float's if that waits anyway.
@@ -174,7 +212,10 @@ fn Repair.clubs_in_turn(self, order: [UnitId], holds: Map<UnitId, Reason>) -> Li
 
   closing = @gate.closing()
   clubs = @by_club(order).filter(club => not club.has(closing))
-  if clubs.is_empty() and holds.has(closing) {
+  is_under_way = @roll[closing].club == @current_club
+    and holds.all((id, _) => @roll.get(id)?.club == @current_club)
+
+  if clubs.is_empty() and (holds.has(closing) or is_under_way) {
     @by_club(order.filter(id => id != closing))
   } else {
     clubs

@@ -335,6 +335,10 @@ fn World.could_be_joined(self, club: Str, board: Board) -> Bool {
 
   rest = order.filter(id => not units.has(id))
   is_first = @is_being_called(first)
+
+  // The rest of a club that has set off goes later if it would otherwise cost a held unit a place.
+  if is_first and can_wait and not @could_all_go() { return false }
+
   runs = @runs(order)
   is_joined =
     (if is_first { runs.first_items(1) } else { runs[..] }).any(run => run.sorted() == units)
