@@ -1642,3 +1642,31 @@ test "a unit that goes missing after its club has set off can lose its place" {
   for (id, news) in [(1, News.missing), (0, :past_start), (1, :ready)] { _ = parade.hear(id, news) }
   expect parade.final_route() == [0, 2, 3, 4]
 }
+
+test "two withdrawals that are taken back in time cost no place, in either order" {
+  var parade = lined_up(sketch("W RWB F", stand_by: 2))
+  expect parade.calls() == [0]
+  for id in [1, 2] { _ = parade.hear(id, :withdrawn) }
+  for id in each([1, 2], [2, 1]) { _ = parade.hear(id, :reinstated) }
+  for (id, news) in [(2, News.ready), (0, :past_start), (1, :ready)] { _ = parade.hear(id, news) }
+  expect parade.final_route() == [0, 1, 2, 3, 4]
+}
+
+test "a withdrawal that's taken back splits no club" {
+  var parade = lined_up(sketch("F1 RC1 WBM2", stand_by: 2))
+  for news in [News.withdrawn, :reinstated] { parade.report(3, news) }
+  _ = parade.march()
+  parade.report(3, :ready)
+  expect parade.final_route() == [0, 1, 2, 3, 4, 5]
+}
+
+test "a club waits for its reinstated unit as soon as that costs nobody a place" {
+  var parade = lined_up(sketch("W RWB F", stand_by: 2))
+  for id in [1, 2] { parade.report(id, :withdrawn) }
+  expect parade.calls() == [0]
+  expect parade.hear(1, :reinstated) == [] and parade.board().running_order == [3, 4]
+  is_excused = each(false, true)
+  if is_excused { parade.report(1, :excused) }
+  for news in [News.reinstated, :ready] { parade.report(2, news) }
+  expect parade.reason(3) == if is_excused { none } else { some(:waiting_for(1)) }
+}
