@@ -35,6 +35,9 @@ type World {
   presence: Map<UnitId, News> = Map(),
   excused: Set<UnitId> = Set(),
   withdrawn: Set<UnitId> = Set(),
+  reinstated: Set<UnitId> = Set(),
+  // Those of them that their clubs have been seen to go without, though nobody excused them.
+  left_behind: Set<UnitId> = Set(),
   // The vehicles that drove out of their streets under a call, and haven't been put anywhere since.
   driven_out: Set<UnitId> = Set(),
   // Every call so far, oldest first.
@@ -125,11 +128,7 @@ fn World.happen(edit self, id: UnitId, news: News) {
     :reinstated => if @withdrawn.has(id) {
       @withdrawn.retain(other => other != id)
       @presence[id] = :missing
-      if @is_left_by_club(id) and not @excused.has(id) {
-        // The library may only excuse it where somebody has to lose out.
-        expect not @could_all_go()
-        @excused.add(id)
-      }
+      @reinstated.add(id)
     }
     :cleared => {
       @leave_street(id)
@@ -296,6 +295,14 @@ fn World.check_board(edit self) {
     expect @first_cause(hold, board) is not none
   }
 
+  // The library may only excuse a unit for as long as somebody has to lose out.
+  for id in @reinstated {
+    if @is_stuck(id) and not @is_gone(id) and not @excused.has(id) and @is_left_by_club(id) {
+      expect not @could_all_go()
+      @left_behind.add(id)
+    }
+  }
+
   split = Set.of(@plan.units.map(unit => unit.club)).keys().filter(club => @is_split(club, board))
   if split.filter(club => not @split.has(club)) is [club] and not @were_split.has(club) {
     expect @may_be_split(club, board)
@@ -368,7 +375,7 @@ fn World.is_split(self, club: Str, board: Board) -> Bool {
 // Whether NOTES.md allows a club to be split now.
 fn World.may_be_split(self, club: Str, board: Board) -> Bool {
   members = @members(club)
-  if members.any(id => @calls.has(id) or @excused.has(id)) { return true }
+  if members.any(id => @calls.has(id) or @excused.has(id) or @left_behind.has(id)) { return true }
   own_streets = @streets.map(street => street.filter(id => members.has(id)))
   if @is_parked_apart(club) or not has_order(@plan, own_streets, [], [members], []) { return true }
 

@@ -27,7 +27,14 @@ fn tight_plan(edit rng: random.Rng) -> Plan {
 }
 
 // A parade in which everybody is ready at first. Once it's open, advice follows each report.
-type Day { plan: Plan, parade: Parade, is_open: Bool = false, late: List<UnitId> = [] }
+type Day {
+  plan: Plan,
+  parade: Parade,
+  is_open: Bool = false,
+  late: List<UnitId> = [],
+  // Everybody that advice has called or sent home.
+  advised: List<UnitId> = [],
+}
 
 fn Day.new(plan: Plan) -> Day {
   Log.line(
@@ -51,13 +58,19 @@ fn Day.hear(edit self, id: UnitId, news: News) {
   Log.line("{id} {news}")
   @parade.report(id, news)
   if news is :missing { @late.push_unique(id) }
-  if @is_open { _ = @parade.advise() }
+  if @is_open { @advise() }
+}
+
+fn Day.advise(edit self) {
+  advice = @parade.advise()
+  Log.line("{advice}")
+  @advised += advice.move_off.map(call => call.unit) + advice.withdrawn
+  @is_open = true
 }
 
 // Opens the parade, and lets the next unit cross if there is one.
 fn Day.cross(edit self) -> Bool {
-  if not @is_open { Log.line("{@parade.advise()}") }
-  @is_open = true
+  if not @is_open { @advise() }
   @hear(@parade.board().moving.first() else return false, :past_start)
   true
 }
@@ -128,5 +141,45 @@ test "a unit that has a place and is never late takes part, if everybody comes" 
 
     started = day.finish(edit rng)
     expect placed.all(id => started.has(id) or day.late.has(id))
+  }
+}
+
+fn Day.split_clubs(self) -> List<Text> {
+  var clubs = @parade.board().started.map(id => @plan.units[id].club)
+  clubs.dedup()
+  clubs.filter(club => clubs.count(other => other == club) > 1)
+}
+
+test "withdrawals that are all taken back in time are no worse than being missing" (seed: u32) {
+  var rng = random.new(seed)
+  for _ in 0..30 {
+    var mistaken = Day(tight_plan(edit rng))
+    for id in mistaken.remaining() {
+      if rng.below(10) == 0 { mistaken.hear(id, :missing) }
+    }
+
+    while rng.below(2) == 0 and mistaken.cross() {}
+    var units = mistaken.remaining().filter(_ => rng.below(3) == 0)
+    var missed = copy mistaken
+    advised = copy mistaken.advised
+    rng.shuffle(edit units)
+    for id in units {
+      mistaken.hear(id, :withdrawn)
+      missed.hear(id, :missing)
+    }
+
+    rng.shuffle(edit units)
+    for id in units {
+      if mistaken.advised == advised { mistaken.hear(id, :reinstated) }
+    }
+
+    // That's unless advice has called somebody or sent them home meanwhile.
+    if mistaken.advised != advised or missed.advised != advised { continue }
+
+    mistaken.late = missed.late
+    var same_rng = copy rng
+    started = mistaken.finish(edit same_rng)
+    expect missed.finish(edit rng).all(id => started.has(id))
+    expect mistaken.split_clubs().all(club => missed.split_clubs().has(club))
   }
 }
