@@ -3,8 +3,7 @@
 ## Open questions
 Each says what the library does today.
 
-- **Can a unit be reinstated once the closing float has been called?** Not while that call stands, or once the float has crossed the start. The ticket makes no exception, but the unit would have to follow it, against rule 4. If the float is still on its way, the marshals can stop it, report it as `Missing` and then reinstate the unit. The advice that sends a unit home often calls the closing float too.
-- **Does a club wait for a reinstated unit if that would cost somebody a place?** No. The ticket says that it waits, but rule 6 comes first, so the library excuses that unit. In `RWB F` with 0 and 1 withdrawn, the band would otherwise wait for the reinstated riders, lose its place to them and be sent home.
+- **Who has a place that another unit was given during a mistaken withdrawal?** While anybody else is still withdrawn, that unit keeps it, since rule 6 comes first. In `RWB F` with 1 and then 0 withdrawn, the band goes and the reinstated riders don't, though they would have if they had only been missing. Once every withdrawal has been taken back in time, the places are as after `Missing`.
 - **Should a late vehicle be towed away if it would cost those behind it their places?** It isn't. If a called vehicle stalls and the spacer that was moving behind it crosses first, the vehicle still goes when it's ready, since it's in the way. In `M BM F1 C F1F1MM1` with two moving, 2 stalls and 3 crosses, and the carriage, 4, is sent home. The marshals can withdraw 2 and clear it instead.
 - **Who gives way if a spacer is withdrawn while a club is waiting for a latecomer?** The unit that's in the running order keeps its place, though the other might have won had its club been there. In `CW BBF1` with 3 missing and then 1 withdrawn, 0 goes and both bands are sent home.
 
@@ -57,5 +56,7 @@ Each says what the library does today.
 - A unit that stalls doesn't get its place back if another has been given it meanwhile.
 - A vehicle behind the closing float is held until it's moved or withdrawn.
 - `Ready` for a unit that's past the start is ignored.
-- `Reinstated` takes back a withdrawal, whether by the marshals or by advice. The unit is held as missing whatever it had reported, and is then a latecomer like any other. It stays excused if it was, and is excused if its club's waiting would leave a unit that has a place without one, even if everybody came at once, unless that makes room for the closing float. A vehicle is wherever the reports left it, and if it had been called, its next call has `IsResumed` set. For a unit that isn't withdrawn it changes nothing, not even the running order.
+- `Reinstated` takes back a withdrawal, whether by the marshals or by advice. The unit is held as missing whatever it had reported, and is then a latecomer like any other. A vehicle is wherever the reports left it, and if it had been called, its next call has `IsResumed` set. It's refused while the closing float is moving, or once that has crossed. For a unit that isn't withdrawn it changes nothing, not even the running order.
+- If advice has called, stopped and sent home nobody since the marshals withdrew a unit, `Reinstated` repairs the running order from before that withdrawal, as if the unit had been missing. Where shuffled streets or other withdrawals have left too little room for everybody, several units that go missing one by one can, rarely, end in another order than those that are taken back together.
+- A reinstated unit stays excused if the marshals excused it. Otherwise it counts as excused for as long as its club would give up a place by waiting, and the reinstated unit or one with no place would be first in line for it, unless that makes room for the closing float. That's judged again after each report.
 - A parade that ended without its closing float is no longer over once anybody is reinstated.

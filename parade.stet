@@ -3,7 +3,7 @@
 import ./core/effort { Effort }
 import ./core/gate { Gate, Pair }
 import ./core/plan { Plan, PlanError, UnitId }
-import ./core/repair { Hold, Lineup }
+import ./core/repair { Checkpoint, Hold, Lineup, are_checkpoints }
 import ./core/roll { Entry, Presence }
 
 // What a marshal can radio in about a unit.
@@ -121,10 +121,13 @@ pub type Parade {
   called: List<UnitId> = [],
   // Everybody that advice has ever stopped. It leaves them for the marshals to withdraw.
   stopped: List<UnitId> = [],
+  // One for each withdrawal since advice last called, stopped or withdrew anybody, oldest first.
+  checkpoints: List<Checkpoint> = [],
 }
   claim @roll.size == @gate.kinds.size and @street_names.size == @gate.streets.size
   claim every id in @called { id < @gate.kinds.size }
   claim @lineup.accounts_for(@gate)
+  claim are_checkpoints(@checkpoints, @gate.kinds.size)
   claim every pub method { @street_names == old @street_names }
   // **Once.** Only advice releases a unit.
   claim every pub method except [advise] { @gate.released == old @gate.released }
@@ -309,7 +312,10 @@ export fn Parade.report(edit self, unit: Int, news: News) fails Refusal {
     :past_start if stage is :withdrawn => fail :already_withdrawn(id)
     :past_start | :crossed_anyway => @gate.cross_start(id)
     :withdrawn if stage is :started => fail :already_started(id)
-    :withdrawn => @gate.withdraw(id)
+    :withdrawn => {
+      @gate.withdraw(id)
+      @checkpoints.push(Checkpoint { unit: id, lineup: @lineup })
+    }
     :cleared if not @gate.kinds[id].is_vehicle => fail :not_a_vehicle(id)
     :cleared => @gate.clear(id)
     :excused => @roll[id].is_awaited = false
@@ -323,21 +329,12 @@ export fn Parade.report(edit self, unit: Int, news: News) fails Refusal {
   @lineup.repair(edit effort, @gate, @roll, @called, @standing_by)
 }
 
-// Takes a withdrawn unit back as a latecomer. Its club gives up its places to wait for it, unless
-// that would cost somebody a place for good, which a latecomer never may. Then it's excused.
 fn Parade.reinstate(edit self, id: UnitId) {
   proved require id < @gate.kinds.size and @gate.stages[id] is :withdrawn and not @gate.is_closed()
 
   @gate.reinstate(id)
   @roll[id].presence = :missing
-  before = copy @lineup
-  var effort = Effort()
-  @lineup.repair(edit effort, @gate, @roll, @called, @standing_by)
-  if @lineup.costs_a_place(edit effort, before, @gate, @roll, @called, @standing_by) {
-    @roll[id].is_awaited = false
-    @lineup = before
-    @lineup.repair(edit effort, @gate, @roll, @called, @standing_by)
-  }
+  @lineup.reinstate(edit @checkpoints, id, @gate, @roll, @called, @standing_by)
 }
 
 // Whether this news is known already. It then gets no repair, since that may pick another order
@@ -671,6 +668,7 @@ export fn Parade.advise(edit self) -> Advice {
     @lineup.repair(edit effort, @gate, @roll, @called, @standing_by, changes_little)
   }
 
+  if not (stop.is_empty() and move_off.is_empty() and withdrawn.is_empty()) { @checkpoints.clear() }
   @standing_by = min(@stand_by, @lineup.order.size)
   Advice {
     stop,

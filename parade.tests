@@ -1670,3 +1670,22 @@ test "a club waits for its reinstated unit as soon as that costs nobody a place"
   for news in [News.reinstated, :ready] { parade.report(2, news) }
   expect parade.reason(3) == if is_excused { none } else { some(:waiting_for(1)) }
 }
+
+test "a club waits for a reinstated unit if it would have waited for a missing one" {
+  var parade = lined_up(sketch("RR W B F"))
+  parade.report(2, :withdrawn)
+  for news in each([News.missing, :missing], [News.withdrawn, :reinstated]) {
+    parade.report(1, news)
+  }
+
+  expect parade.calls() == [] and parade.reason(0) == :waiting_for(1)
+  parade.report(1, :ready)
+  expect parade.final_route() == [0, 1, 4]
+}
+
+test "a place that was given during a withdrawal is kept while anybody is still withdrawn" {
+  var parade = lined_up(sketch("RWB F"))
+  for id in [1, 0] { parade.report(id, :withdrawn) }
+  for news in [News.reinstated, :ready] { parade.report(0, news) }
+  expect parade.final_route() == [2, 3]
+}

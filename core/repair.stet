@@ -1,6 +1,6 @@
 // Repairs the running order. This only proposes, and the gate decides whether a call is safe.
 
-part precedence, room
+part comeback, precedence, room
 
 import ./draft { Draft, Limits }
 import ./effort { Effort }
@@ -32,6 +32,8 @@ pub data Lineup {
   full: List<UnitId>,
   // The units whose places aren't given to others, unless they're late themselves.
   promised: List<UnitId> = [],
+  // The reinstated units whose clubs don't wait for them, since that would cost somebody a place.
+  excused: List<UnitId> = [],
   // What to go back to when a mishap is over.
   memory: Memory = Memory {},
 }
@@ -91,10 +93,45 @@ pub fn Lineup.repair(
   // One advice may have hundreds of those, and a full repair for each would take seconds.
   if changes_little and effort.is_spent() and @strike_gone(gate) { return }
 
+  @excused.retain(id => gate.stages.get(id) == :waiting)
+  if @excused.is_empty() {
+    return @repair_once(edit effort, gate, roll, called, standing_by)
+  }
+
+  // Each of those is waited for again as soon as that costs nobody a place.
+  previous = copy self
+  @repair_once(edit effort, gate, previous.excusing(roll), called, standing_by)
+  for id in previous.excused {
+    if effort.is_spent() { break }
+    var waiting = Lineup { ..previous, excused: @excused.filter(other => other != id) }
+    entries = waiting.excusing(roll)
+    waiting.repair_once(edit effort, gate, entries, called, standing_by)
+    if not waiting.costs_a_place(edit effort, self, gate, roll, called, standing_by) {
+      self = waiting
+    }
+  }
+}
+
+fn Lineup.repair_once(
+  edit self,
+  edit effort: Effort,
+  gate: Gate,
+  roll: [Entry],
+  called: [UnitId],
+  standing_by: Size,
+) {
+  proved require roll.size == gate.kinds.size
+  proved require every id in called { id < gate.kinds.size }
+  proved require @remembers_only(gate.kinds.size)
+  claim @accounts_for(gate)
+  claim never panics
+
   current_club = club_being_called(gate, roll, called)
   limits = Limits.after_calls(gate)
   memory = replace(edit @memory, Memory {})
+  excused = replace(edit @excused, [])
   self = Repair { gate, roll, limits, current_club, standing_by }.lineup(edit effort, self, memory)
+  @excused = excused
 }
 
 fn club_being_called(gate: Gate, roll: [Entry], called: [UnitId]) -> UnitId? {
@@ -180,7 +217,8 @@ fn Repair.lineup(self, edit effort: Effort, previous: Lineup, take memory: Memor
 
   lineup = @listed(order, turn, holds)
   memory.orders[held] = order
-  Lineup { ..lineup, promised: @promised(turn.full, only(previous.promised, held)), memory }
+  promised = @promised(turn.full, only(previous.promised, held))
+  Lineup { ..lineup, promised, memory }
 }
 
 // Returns those of the line's units that are among the others, in the line's order.

@@ -18,40 +18,6 @@ fn with_streets_clear(take gate: Gate) -> Gate {
   gate
 }
 
-// Whether a unit that had a place `before` has lost it, and wouldn't get one back if all the held
-// units came now. That doesn't count if it makes room for the closing float.
-pub fn Lineup.costs_a_place(
-  self,
-  edit effort: Effort,
-  before: Lineup,
-  gate: Gate,
-  roll: [Entry],
-  called: [UnitId],
-  standing_by: Size,
-) -> Bool {
-  proved require roll.size == gate.kinds.size
-  proved require every id in called { id < gate.kinds.size }
-  claim never panics
-
-  if Set.of(@base).has_all(Set.of(before.base)) { return false }
-
-  // Somebody else would step into a place that was given up, if it weren't kept back.
-  if @held.any(hold => {
-    hold.reason is :kept_for(other) and before.base.has(other) and not @full.has(hold.unit)
-  }) {
-    return true
-  }
-
-  clear = with_streets_clear(gate)
-  current_club = club_being_called(gate, roll, called)
-  limits = Limits.after_calls(clear)
-  all_came = Repair { gate: clear, roll, limits, current_club, standing_by }
-  coming = all_came.coming(before.base + @base)
-  order = all_came.improved(edit effort, @base, coming, awaits_news: false, [only(@full, coming)])
-  is_for_closing = order.has(gate.closing()) and not before.full.has(gate.closing())
-  not is_for_closing and not Set.of(order).has_all(Set.of(before.base))
-}
-
 // Returns an order with as many of the held units as there's room for. Everybody in `order` keeps
 // a place, as they would if the others came, unless that leaves none for the closing float.
 fn Repair.full_order(

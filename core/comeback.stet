@@ -1,0 +1,110 @@
+// Takes a withdrawn unit back as a latecomer. Its club gives up its places to wait for it, unless
+// that would cost somebody a place, which a latecomer never may. For that long it counts as
+// excused.
+
+part of repair
+
+// The lineup from before a withdrawal.
+pub data Checkpoint { unit: UnitId, lineup: Lineup }
+
+pub spec fn are_checkpoints(checkpoints: [Checkpoint], size: Size) -> Bool {
+  every checkpoint in checkpoints { checkpoint.lineup.remembers_only(size) }
+}
+
+// Brings the lineup up to date once a withdrawn unit is waiting again. If the unit has a
+// checkpoint, that's used up, and the repair begins there as if it had only been missing.
+pub fn Lineup.reinstate(
+  edit self,
+  edit checkpoints: List<Checkpoint>,
+  id: UnitId,
+  gate: Gate,
+  roll: [Entry],
+  called: [UnitId],
+  standing_by: Size,
+) {
+  proved require roll.size == gate.kinds.size
+  proved require every other in called { other < gate.kinds.size }
+  proved require @remembers_only(gate.kinds.size) and are_checkpoints(checkpoints, gate.kinds.size)
+  claim @accounts_for(gate) and are_checkpoints(checkpoints, gate.kinds.size)
+  claim never panics
+
+  var effort = Effort()
+  if checkpoints.find_where(checkpoint => checkpoint.unit == id) is some(at) {
+    var rewound = checkpoints.remove(at).lineup
+
+    // Later withdrawals now go back as far, so it doesn't matter which is taken back first.
+    for edit later in checkpoints[at..] { later.lineup = rewound }
+    rewound.repair(edit effort, gate, roll, called, standing_by)
+
+    // A place that was given meanwhile is only taken back once every withdrawal has been.
+    is_costly = if at < checkpoints.size {
+      rewound.costs_a_place(edit effort, self, gate, roll, called, standing_by)
+    } else {
+      gate.stages.has(:withdrawn) and rewound.leaves_out(self, gate.closing())
+    }
+
+    if not is_costly {
+      self = rewound
+      return
+    }
+  }
+
+  before = copy self
+  @repair(edit effort, gate, roll, called, standing_by)
+  if @costs_a_place(edit effort, before, gate, roll, called, standing_by) {
+    self = before
+    @excused.push(id)
+    @repair(edit effort, gate, roll, called, standing_by)
+  }
+}
+
+// Returns the roll as it is with the units that count as excused for now.
+fn Lineup.excusing(self, roll: [Entry]) -> List<Entry> {
+  claim result.size == roll.size
+  claim never panics
+
+  List.filled_by(roll.size, id => {
+    Entry { ..roll[id], is_awaited: roll[id].is_awaited and not @excused.has(id) }
+  })
+}
+
+// Whether a unit that had a place `before` has no room now, and not for the closing float's sake.
+fn Lineup.leaves_out(self, before: Lineup, closing: UnitId) -> Bool {
+  claim never panics
+
+  is_for_closing = @full.has(closing) and not before.full.has(closing)
+  not is_for_closing and not Set.of(@base + @full).has_all(Set.of(before.base))
+}
+
+// Whether a unit that had a place `before` has given it up, and somebody else would be first in
+// line for it, now or if all the held units came. That doesn't count if it's the closing float.
+fn Lineup.costs_a_place(
+  self,
+  edit effort: Effort,
+  before: Lineup,
+  gate: Gate,
+  roll: [Entry],
+  called: [UnitId],
+  standing_by: Size,
+) -> Bool {
+  proved require roll.size == gate.kinds.size
+  proved require every id in called { id < gate.kinds.size }
+  claim never panics
+
+  if Set.of(@base).has_all(Set.of(before.base)) { return false }
+  is_contested = @held.any(hold => {
+    hold.reason is :kept_for(owner) and before.base.has(owner) and not @full.has(hold.unit)
+  })
+
+  if is_contested or @leaves_out(before, gate.closing()) { return true }
+
+  clear = with_streets_clear(gate)
+  current_club = club_being_called(gate, roll, called)
+  limits = Limits.after_calls(clear)
+  entries = @excusing(roll)
+  all_came = Repair { gate: clear, roll: entries, limits, current_club, standing_by }
+  coming = all_came.coming(before.base + @base)
+  order = all_came.improved(edit effort, @base, coming, awaits_news: false, [only(@full, coming)])
+  is_for_closing = order.has(gate.closing()) and not before.full.has(gate.closing())
+  not is_for_closing and not Set.of(order).has_all(Set.of(before.base))
+}
