@@ -1689,3 +1689,34 @@ test "a place that was given during a withdrawal is kept while anybody is still 
   for news in [News.reinstated, :ready] { parade.report(0, news) }
   expect parade.final_route() == [2, 3]
 }
+
+// Follows the causes from a hold, and returns the unit where they end, or none for a circle.
+fn Parade.first_cause(self, id: UnitId) -> UnitId? {
+  var cause = id
+  for _ in 0..=@board().held.size {
+    some(:blocked_by(next) | :waiting_for(next) | :kept_for(next)) =
+      @reason(cause) else return cause
+    cause = next
+  }
+
+  none
+}
+
+test "a float that could end a deadlock is called, or its hold leads to the missing spacer" {
+  var parade = lined_up(sketch("BFBB MFF W C", horse_gap: 2, max_moving: 2, stand_by: 2))
+  parade.line_up("0", [5, 6, 1, 4, 8])
+  for (id, news) in [(5, News.crossed_anyway), (7, :missing), (3, :crossed_anyway)] {
+    parade.report(id, news)
+  }
+
+  expect parade.calls().has(6) or parade.first_cause(6) == 7
+}
+
+test "the closing float doesn't wait for a float that's parked behind it" {
+  var parade = lined_up(sketch("WFF"))
+  parade.line_up("0", [2, 1])
+  expect parade.calls() == [] and parade.reason(1) == :blocked_by(2)
+  expect parade.first_cause(0) == 2
+  parade.line_up("0", [1, 2])
+  expect parade.final_route() == [0, 1, 2]
+}
