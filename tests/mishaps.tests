@@ -292,7 +292,7 @@ fn World.check_board(edit self) {
   for id in board.running_order { expect not @is_stuck(id) and not @is_unparked(id) }
   for hold in board.held {
     expect @is_true(hold, board)
-    expect @first_cause(hold, board) is not none
+    expect not is_in_circle(hold, board)
   }
 
   // The library may only excuse a unit for as long as somebody has to lose out.
@@ -526,6 +526,17 @@ fn World.first_cause(self, hold: Hold, board: Board) -> Hold? {
   }
 
   none
+}
+
+// Whether the causes that the board gives never end.
+fn is_in_circle(hold: Hold, board: Board) -> Bool {
+  var cause = copy hold
+  for _ in board.held {
+    :blocked_by(next) | :waiting_for(next) | :kept_for(next) = cause.reason else return false
+    cause = board.held.first_where(other => other.unit == next) else return false
+  }
+
+  true
 }
 
 // Returns the running order, with those who are kept back before the closing float's club.
@@ -931,6 +942,30 @@ fn World.reinstate(edit self, id: UnitId) {
   } else {
     @happen(id, :reinstated)
     expect @parade.board().held.has(Hold { unit: id, reason: :missing })
+  }
+}
+
+test "however the streets stand and whoever is gone, the reasons lead somewhere" (seed: u32) {
+  var rng = random.new(seed)
+  for _ in 0..10 {
+    horse_gap = 1 + rng.below(2)
+    var world = World(random_plan(edit rng, horse_gap))
+    var ids = ids_of(world.plan)
+    rng.shuffle(edit ids)
+    for id in ids {
+      if world.is_vehicle(id) { world.park(id, 0, rng.below(ids.size)) }
+    }
+
+    for id in ids {
+      match rng.below(8) {
+        0 => world.slip_across(id)
+        1 => world.happen(id, :withdrawn)
+        2 => world.happen(id, :missing)
+        else => world.happen(id, :ready)
+      }
+    }
+
+    world.finish()
   }
 }
 
