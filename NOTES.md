@@ -6,6 +6,7 @@ Each says what the library does today.
 - **Who has a place that another unit was given during a mistaken withdrawal?** While anybody else is still withdrawn, that unit keeps it, since rule 6 comes first. In `RWB F` with 1 and then 0 withdrawn, the band goes and the reinstated riders don't, though they would have if they had only been missing. Once every withdrawal has been taken back in time, the places are as after `Missing`.
 - **Should a late vehicle be towed away if it would cost those behind it their places?** It isn't. If a called vehicle stalls and the spacer that was moving behind it crosses first, the vehicle still goes when it's ready, since it's in the way. In `M BM F1 C F1F1MM1` with two moving, 2 stalls and 3 crosses, and the carriage, 4, is sent home. The marshals can withdraw 2 and clear it instead.
 - **Who gives way if a spacer is withdrawn while a club is waiting for a latecomer?** The unit that's in the running order keeps its place, though the other might have won had its club been there. In `CW BBF1` with 3 missing and then 1 withdrawn, 0 goes and both bands are sent home.
+- **Should other clubs be moved to keep one whole, if another has to be split anyway?** They aren't, since the ticket only asks for it if all can go whole. So shuffled streets that split one club can, rarely, split a second that needn't be.
 
 ## Rules that must always hold
 1. A vehicle is never called while another blocks its way out, even one that has been withdrawn.
@@ -19,6 +20,7 @@ Each says what the library does today.
 9. Advice never sends home a unit that advice has stopped, even after a new call or a `Reinstated`.
 10. A unit stops being withdrawn only by a `Reinstated` or `CrossedAnyway` that names it. One that's reinstated isn't called until it has reported `Ready` since.
 11. A unit that's reported to have crossed ahead of the closing float joins the route and counts in the warnings, even if it was withdrawn.
+12. Following the causes from any hold never leads round a circle of units.
 
 ## Other rules
 - A plan is refused unless it ends with a vehicle, lists each club in one run, keeps horses and bands apart, parks each vehicle in a listed street and lets at least one unit move. `HorseGap`, `StandBy` and `MaxOnRoute` have to be from 0 to 2^56, and `MaxMoving` from 1. The refusal of any other count names the field and its range. Names of clubs and streets are compared exactly.
@@ -54,7 +56,8 @@ Each says what the library does today.
 - Units with no safe place are withdrawn one at a time, beginning with one that blocks a street. The rest wait until it's cleared, since a vehicle behind it may make room for them. If advice has stopped that vehicle, it stays, and only others that block a street are sent home until it goes or is cleared.
 - The closing float's club waits until no other club's unit is held. Another unit goes between it and the closing float only if that unit was stopped on its way or reinstated after the club set off, if a vehicle is parked behind one of the club's that's still taking part, or if the club has to be split as above.
 - A unit that stalls doesn't get its place back if another has been given it meanwhile.
-- A vehicle behind the closing float is held until it's moved or withdrawn.
+- A vehicle behind the closing float is held until it's moved or withdrawn. The closing float is never shown as held up by it, even through other units. It's in the running order, or else has no safe place for now.
+- If other reasons would go in a circle, one of those units is shown as kept back for a held unit outside it, or else as having no safe place.
 - `Ready` for a unit that's past the start is ignored.
 - `Reinstated` takes back a withdrawal, whether by the marshals or by advice. The unit is held as missing whatever it had reported, and is then a latecomer like any other. A vehicle is wherever the reports left it, and if it had been called, its next call has `IsResumed` set. It's refused while the closing float is moving, or once that has crossed. For a unit that isn't withdrawn it changes nothing, not even the running order.
 - If advice has called, stopped and sent home nobody since the marshals withdrew a unit, `Reinstated` repairs the running order from before that withdrawal, as if the unit had been missing. Where shuffled streets or other withdrawals have left too little room for everybody, several units that go missing one by one can, rarely, end in another order than those that are taken back together.

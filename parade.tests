@@ -1720,3 +1720,16 @@ test "the closing float doesn't wait for a float that's parked behind it" {
   parade.line_up("0", [1, 2])
   expect parade.final_route() == [0, 1, 2]
 }
+
+test "a club that has set off lets a stalled float out first, if its own carriage is behind it" {
+  var parade = lined_up(sketch("C W M2 W BF1C2C1 F1 M1", max_moving: 3))
+  for news in [News.broken_down, :cleared] { parade.report(0, news) }
+  expect parade.calls() == [1, 2, 3]
+  expect parade.hear(1, :past_start).size == 1
+  for (id, news) in [(2, News.broken_down), (3, :past_start), (4, :past_start)] {
+    expect parade.hear(id, news) == []
+  }
+
+  parade.report(2, :ready)
+  expect parade.board().running_order == [2, 5, 6, 7, 8, 9]
+}

@@ -40,7 +40,7 @@ pub fn Lineup.reinstate(
     is_costly = if at < checkpoints.size {
       rewound.costs_a_place(edit effort, self, gate, roll, called, standing_by)
     } else {
-      gate.stages.has(:withdrawn) and rewound.leaves_out(self, gate.closing())
+      gate.stages.has(:withdrawn) and rewound.leaves_out(self, roll, gate.closing())
     }
 
     if not is_costly {
@@ -68,12 +68,14 @@ fn Lineup.excusing(self, roll: [Entry]) -> List<Entry> {
   })
 }
 
-// Whether a unit that had a place `before` has no room now, and not for the closing float's sake.
-fn Lineup.leaves_out(self, before: Lineup, closing: UnitId) -> Bool {
+// Whether an unexcused unit that had a place `before` has no room now, and not for the closing
+// float's sake.
+fn Lineup.leaves_out(self, before: Lineup, roll: [Entry], closing: UnitId) -> Bool {
   claim never panics
 
+  awaited = before.base.filter(id => roll.get(id)?.is_awaited == true)
   is_for_closing = @full.has(closing) and not before.full.has(closing)
-  not is_for_closing and not Set.of(@base + @full).has_all(Set.of(before.base))
+  not is_for_closing and not Set.of(@base + @full).has_all(Set.of(awaited))
 }
 
 // Whether a unit that had a place `before` has given it up, and somebody else would be first in
@@ -96,7 +98,7 @@ fn Lineup.costs_a_place(
     hold.reason is :kept_for(owner) and before.base.has(owner) and not @full.has(hold.unit)
   })
 
-  if is_contested or @leaves_out(before, gate.closing()) { return true }
+  if is_contested or @leaves_out(before, roll, gate.closing()) { return true }
 
   clear = with_streets_clear(gate)
   current_club = club_being_called(gate, roll, called)

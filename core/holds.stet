@@ -40,7 +40,12 @@ pub fn find(gate: Gate, roll: [Entry], current_club: UnitId?) -> Map<UnitId, Rea
   loop {
     count = holds.size
     hold_blocked(edit holds, gate)
-    hold_clubs(edit holds, waiting.filter(id => roll[id].club != current_club), roll)
+    hold_clubs(
+      edit holds,
+      waiting.filter(id => roll[id].club != current_club),
+      roll,
+      gate.closing(),
+    )
     if holds.size == count { return holds }
   }
 }
@@ -49,6 +54,7 @@ fn hold_blocked(edit holds: Map<UnitId, Reason>, gate: Gate) {
   for street in gate.streets {
     place = street.find_where(id => stays_put(id, gate, holds)) else continue
     for id in street[place + 1..] {
+      if id == gate.closing() and leads_to(holds, street[place], id) { continue }
       if gate.stages[id] is :waiting and not holds.has(id) {
         holds[id] = :blocked_by(street[place])
       }
@@ -60,15 +66,68 @@ fn stays_put(vehicle: UnitId, gate: Gate, holds: Map<UnitId, Reason>) -> Bool {
   holds.has(vehicle) or gate.stages[vehicle] is :withdrawn or vehicle == gate.closing()
 }
 
-fn hold_clubs(edit holds: Map<UnitId, Reason>, units: [UnitId], roll: [Entry]) {
+fn hold_clubs(edit holds: Map<UnitId, Reason>, units: [UnitId], roll: [Entry], closing: UnitId) {
   var awaited = Map<UnitId, UnitId>()
   for id in units {
     if holds.has(id) and roll[id].is_awaited { _ = awaited.get_or_insert(roll[id].club, id) }
   }
 
   for id in units {
-    if awaited.get(roll[id].club) is some(other) and not holds.has(id) {
+    if awaited.get(roll[id].club) is some(other) and not holds.has(id) and id != closing {
       holds[id] = :waiting_for(other)
     }
   }
+
+  // The closing float doesn't wait for a unit that it holds up itself.
+  if holds.has(closing) or not units.has(closing) { return }
+  other = units.first_where(id => {
+    roll[id].club == roll[closing].club
+      and roll[id].is_awaited
+      and holds.has(id)
+      and not leads_to(holds, id, closing)
+  }) else return
+
+  holds[closing] = :waiting_for(other)
+}
+
+// Changes a reason in each circle of causes, which would leave the marshals with nothing to mend.
+// The closing float in one has no place as things stand. Any other comes of keeping room for the
+// units that are `awaited`, or of a search that gave up.
+pub fn break_circles(edit holds: Map<UnitId, Reason>, closing: UnitId, awaited: [UnitId]) {
+  claim never panics
+
+  if leads_to(holds, closing, closing) { holds[closing] = :no_safe_place }
+
+  // A street has a front, so each circle has one of these. Room that's kept is the least exact.
+  kept_back = holds.keys().filter(id => holds.get(id) is some(:kept_for(_)))
+  waiting = holds.keys().filter(id => holds.get(id) is some(:waiting_for(_)))
+  for id in kept_back + waiting {
+    if not leads_to(holds, id, id) { continue }
+    outside = awaited.first_where(other => {
+      holds.get(other) is not some(:kept_for(_)) and not leads_to(holds, other, id)
+    })
+
+    holds[id] = if outside is some(other) { :kept_for(other) } else { :no_safe_place }
+  }
+
+  // Room that's kept for a unit which is kept back itself is really for the one behind that.
+  for id in kept_back {
+    while holds.get(id) is some(:kept_for(other)) and holds.get(other) is some(:kept_for(owner)) {
+      holds[id] = :kept_for(owner)
+    }
+  }
+}
+
+// Whether following the causes from one unit's hold comes to the other unit.
+fn leads_to(holds: Map<UnitId, Reason>, from: UnitId, to: UnitId) -> Bool {
+  claim never panics
+
+  var id = from
+  for _ in 0..holds.size {
+    some(:blocked_by(cause) | :waiting_for(cause) | :kept_for(cause)) = holds.get(id) else break
+    if cause == to { return true }
+    id = cause
+  }
+
+  false
 }

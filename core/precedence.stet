@@ -25,10 +25,11 @@ fn Repair.by_precedence(
   // The previous one may have had room for more, behind any units that have stopped on their way.
   stalled = coming.filter(id => @gate.released[id] and not previous.full.has(id))
   kept = stalled + only(previous.full, coming)
-  var best = if kept.size > full.size and @is_better(kept, full) and @is_safe(kept) {
-    kept
-  } else {
-    copy full
+  var best = copy full
+  if only(promised, kept).size > only(promised, full).size
+      and @is_better(kept, full)
+      and @is_safe(kept) {
+    best = @improved(edit effort, kept, coming, awaits_news: false)
   }
 
   for favored in [promised, awaited] {

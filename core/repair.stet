@@ -5,7 +5,7 @@ part comeback, precedence, room
 import ./draft { Draft, Limits }
 import ./effort { Effort }
 import ./gate { Gate }
-import ./holds { Reason }
+import ./holds { Reason, break_circles }
 import ./plan { Kind, UnitId, clash }
 import ./roll { Entry }
 import ./search { Block, are_blocks, best_order }
@@ -196,6 +196,7 @@ fn Repair.lineup(self, edit effort: Effort, previous: Lineup, take memory: Memor
     first_come = all_came.full_order(edit effort, order, previous.full)
     full = all_came.by_precedence(edit effort, first_come, all_came.coming(order), previous)
     saved = full.filter(id => @roll[id].is_awaited and not first_come.has(id))
+    order = @with_rest_of_current(edit effort, order, full, free) else order
 
     // Even if everybody came, somebody would have to give way, to those or to the closing float.
     offered = copy order
@@ -381,15 +382,24 @@ fn Repair.listed(self, order: [UnitId], turn: Turn, holds: Map<UnitId, Reason>) 
   kept_back = order.filter(id => not placed.has(id))
   leaving = turn.order + kept_back
   leaving_set = Set.of(leaving)
-  held = @gate.units_at(:waiting).filter(id => not placed.has(id)).map(id => {
+  left_out = @gate.units_at(:waiting).filter(id => not placed.has(id))
+  var reasons = Map.of(left_out, id => {
     reason = if turn.kept_for is some(other) and kept_back.has(id) {
       holds.get(id) else :kept_for(other)
     } else {
       holds.get(id) else @why_left_out(leaving, leaving_set, id)
     }
 
-    Hold { unit: id, reason }
+    (id, reason)
   })
+
+  break_circles(
+    edit reasons,
+    @gate.closing(),
+    left_out.filter(id => holds.has(id) and @roll[id].is_awaited),
+  )
+  held =
+    left_out.map(id => Hold { unit: id, reason: reasons.get(id) else panic("each has a reason") })
 
   Lineup {
     order: turn.order.filter(id => placed.has(id)),

@@ -81,12 +81,34 @@ fn Repair.staying(self, free: [UnitId], order: [UnitId], full: [UnitId]) -> List
   claim @limits.know(result)
 
   lost = @coming(order).filter(id => not full.has(id))
-  clubs = lost.filter(id => @roll[id].is_awaited).map(id => @roll[id].club)
+  clubs = Set.of(lost.filter(id => @roll[id].is_awaited).map(id => @roll[id].club))
+    .filter(club => not @clubs_ahead(Set(), club).has(club))
+
   free.filter(id => {
     club = @roll[id].club
     waits = clubs.has(club) and club != @current_club and id != @gate.closing()
     not lost.has(id) and not waits
   })
+}
+
+// Returns the order with more of the club that's being called, if that only fits where the full
+// order has it, which is behind another club.
+fn Repair.with_rest_of_current(
+  self,
+  edit effort: Effort,
+  order: [UnitId],
+  full: [UnitId],
+  free: [UnitId],
+) -> List<UnitId>? {
+  proved require @limits.know(order) and @limits.know(full) and @limits.know(free)
+  claim never panics
+  claim if result is some(found) { @limits.allow(found) }
+
+  if @roll[try full.first()].club == @current_club { return none }
+  rest = free.filter(id => @roll[id].club == @current_club and full.has(id) and not order.has(id))
+  if rest.is_empty() { return none }
+  found = @improved(edit effort, only(full, order + rest), free, awaits_news: true)
+  if @is_better(found, order) { found } else { none }
 }
 
 // Who goes next.

@@ -344,7 +344,7 @@ fn World.could_be_joined(self, club: Str, board: Board) -> Bool {
   is_first = @is_being_called(first)
 
   // The rest of a club that has set off goes later if it would otherwise cost a held unit a place.
-  if is_first and can_wait and not @could_all_go() { return false }
+  if is_first and can_wait and not @could_all_go(first: units) { return false }
 
   runs = @runs(order)
   is_joined =
@@ -431,6 +431,12 @@ fn World.is_true(self, hold: Hold, board: Board) -> Bool {
       and not @excused.has(mate)
     :kept_for(other) => not @excused.has(other)
       and board.held.any(held => held.unit == other and held.reason is not :kept_for(_))
+    // It may be behind clubs that are kept back for a vehicle which it holds up itself.
+    :no_safe_place
+      if id == @closing()
+        and not kept_back(board).is_empty()
+        and board.held.any(other => other.reason == :blocked_by(id)) =>
+          not is_safe(@plan, @streets, @route + @moving, board.running_order + [id])
     :no_safe_place => @plan.horse_gap > 0 and not @has_place(id, board)
   }
 }
@@ -950,6 +956,9 @@ test "however the streets stand and whoever is gone, the reasons lead somewhere"
   for _ in 0..10 {
     horse_gap = 1 + rng.below(2)
     var world = World(random_plan(edit rng, horse_gap))
+
+    // If one club has to be split, others aren't moved to keep the next one whole. See NOTES.md.
+    world.were_split = Set.of(world.plan.units.map(unit => unit.club))
     var ids = ids_of(world.plan)
     rng.shuffle(edit ids)
     for id in ids {
