@@ -518,6 +518,8 @@ fn Parade.place_on_route(self, id: UnitId) -> Size fails Refusal {
 }
 
 fn note(edit gate: Gate, edit entry: Entry, id: UnitId, presence: Presence) fails Refusal {
+  proved require id < gate.kinds.size
+
   match gate.stages[id] {
     :started => fail :already_started(id)
     :withdrawn => fail :already_withdrawn(id)

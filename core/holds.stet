@@ -95,6 +95,7 @@ fn hold_clubs(edit holds: Map<UnitId, Reason>, units: [UnitId], roll: [Entry], c
 // units that are `awaited`, or of a search that gave up.
 pub fn break_circles(edit holds: Map<UnitId, Reason>, closing: UnitId, awaited: [UnitId]) {
   claim never panics
+  claim every id, _ in old holds { holds.has(id) }
 
   if leads_to(holds, closing, closing) { holds[closing] = :no_safe_place }
 

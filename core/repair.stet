@@ -189,31 +189,10 @@ fn Repair.lineup(self, edit effort: Effort, previous: Lineup, take memory: Memor
   }
 
   if not awaits_news { order = @by_precedence(edit effort, order, free, previous) }
-  var turn = Turn.as_planned(order, order)
-  if awaits_news {
-    gate = with_streets_clear(@gate)
-    all_came = Repair { ..self, gate, limits: Limits.after_calls(gate) }
-    first_come = all_came.full_order(edit effort, order, previous.full)
-    full = all_came.by_precedence(edit effort, first_come, all_came.coming(order), previous)
-    saved = full.filter(id => @roll[id].is_awaited and not first_come.has(id))
-    order = @with_rest_of_current(edit effort, order, full, free) else order
-
-    // Even if everybody came, somebody would have to give way, to those or to the closing float.
-    offered = copy order
-    if only(order, full).size < order.size {
-      var staying = all_came.staying(free, order, full)
-
-      // A club doesn't give up its places to wait for a unit that has been turned away.
-      if not saved.is_empty() { staying = only(free, staying + only(previous.base, full)) }
-      order = @improved(edit effort, order, staying, awaits_news)
-    }
-
-    turn = @turn(edit effort, all_came, order, full, holds)
-    if saved.first_where(id => not offered.has(id) and not order.has(id)) is some(owner) {
-      for id in offered {
-        if not order.has(id) and not holds.has(id) { holds[id] = :kept_for(owner) }
-      }
-    }
+  turn = if awaits_news {
+    @keep_room(edit effort, edit order, edit holds, free, previous)
+  } else {
+    Turn.as_planned(order, order)
   }
 
   lineup = @listed(order, turn, holds)

@@ -18,6 +18,47 @@ fn with_streets_clear(take gate: Gate) -> Gate {
   gate
 }
 
+// Takes out of the order those who would have no place if all the held units came, and returns who
+// goes next. Those that give way to a held unit are added to the holds.
+fn Repair.keep_room(
+  self,
+  edit effort: Effort,
+  edit order: List<UnitId>,
+  edit holds: Map<UnitId, Reason>,
+  free: [UnitId],
+  previous: Lineup,
+) -> Turn {
+  proved require @limits.know(order) and @limits.know(free)
+  claim never panics
+  claim @limits.know(order) and @limits.know(result.order)
+
+  gate = with_streets_clear(@gate)
+  all_came = Repair { ..self, gate, limits: Limits.after_calls(gate) }
+  first_come = all_came.full_order(edit effort, order, previous.full)
+  full = all_came.by_precedence(edit effort, first_come, all_came.coming(order), previous)
+  saved = full.filter(id => @roll[id].is_awaited and not first_come.has(id))
+  offered = @with_rest_of_current(edit effort, order, full, free) else copy order
+  order = offered
+
+  // Even if everybody came, somebody would have to give way, to those or to the closing float.
+  if only(order, full).size < order.size {
+    var staying = all_came.staying(free, order, full)
+
+    // A club doesn't give up its places to wait for a unit that has been turned away.
+    if not saved.is_empty() { staying = only(free, staying + only(previous.base, full)) }
+    order = @improved(edit effort, order, staying, awaits_news: true)
+  }
+
+  turn = @turn(edit effort, all_came, order, full, holds)
+  if saved.first_where(id => not offered.has(id) and not order.has(id)) is some(owner) {
+    for id in offered {
+      if not order.has(id) and not holds.has(id) { holds[id] = :kept_for(owner) }
+    }
+  }
+
+  turn
+}
+
 // Returns an order with as many of the held units as there's room for. Everybody in `order` keeps
 // a place, as they would if the others came, unless that leaves none for the closing float.
 fn Repair.full_order(
