@@ -6,7 +6,7 @@ Each says what the library does today.
 - **Who has a place that another unit was given during a mistaken withdrawal?** While anybody else is still withdrawn, that unit keeps it, since rule 6 comes first. In `RWB F` with 1 and then 0 withdrawn, the band goes and the reinstated riders don't, though they would have if they had only been missing. Once every withdrawal has been taken back in time, the places are as after `Missing`.
 - **Should a late vehicle be towed away if it would cost those behind it their places?** It isn't. If a called vehicle stalls and the spacer that was moving behind it crosses first, the vehicle still goes when it's ready, since it's in the way. In `M BM F1 C F1F1MM1` with two moving, 2 stalls and 3 crosses, and the carriage, 4, is sent home. The marshals can withdraw 2 and clear it instead.
 - **Who gives way if a spacer is withdrawn while a club is waiting for a latecomer?** The unit that's in the running order keeps its place, though the other might have won had its club been there. In `CW BBF1` with 3 missing and then 1 withdrawn, 0 goes and both bands are sent home.
-- **Should other clubs be moved to keep one whole, if another has to be split anyway?** They aren't, since the ticket only asks for it if all can go whole. So shuffled streets that split one club can, rarely, split a second that needn't be.
+- **Should other clubs be moved to keep one whole, if another has to be split anyway?** They aren't, since the ticket only asks for it if all can go whole. So shuffled streets that split one club can, rarely, split a second that needn't be. And when a club goes out of turn, the board can show another in pieces that is only put together once the first has been called.
 
 ## Rules that must always hold
 1. A vehicle is never called while another blocks its way out, even one that has been withdrawn.

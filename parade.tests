@@ -1733,3 +1733,23 @@ test "a club that has set off lets a stalled float out first, if its own carriag
   parade.report(2, :ready)
   expect parade.board().running_order == [2, 5, 6, 7, 8, 9]
 }
+
+test "a club that goes on without a carriage remembers which spacers those behind it need" {
+  var parade = lined_up(sketch("F1RCFRCWWB F2 M M", horse_gap: 2))
+  expect parade.march(1) == [0] and parade.calls() == [1]
+  parade.report(2, :missing)
+  _ = parade.march()
+  parade.report(2, :ready)
+  expect parade.final_route().size == 12
+}
+
+test "a band has a place if it fits once the club that has set off lets another go first" {
+  var parade = lined_up(sketch("C2 RC1RW F2 B F2F2", horse_gap: 2, max_moving: 3))
+  expect parade.calls() == [0, 1, 2]
+  for (id, news) in [(0, News.broken_down), (1, :past_start), (2, :broken_down), (3, :past_start)] {
+    _ = parade.hear(id, news)
+  }
+
+  parade.report(0, :ready)
+  expect parade.board().running_order == [0, 4, 5, 6, 7, 8]
+}

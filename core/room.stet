@@ -37,8 +37,7 @@ fn Repair.keep_room(
   first_come = all_came.full_order(edit effort, order, previous.full)
   full = all_came.by_precedence(edit effort, first_come, all_came.coming(order), previous)
   saved = full.filter(id => @roll[id].is_awaited and not first_come.has(id))
-  offered = @with_rest_of_current(edit effort, order, full, free) else copy order
-  order = offered
+  offered = copy order
 
   // Even if everybody came, somebody would have to give way, to those or to the closing float.
   if only(order, full).size < order.size {
@@ -49,7 +48,23 @@ fn Repair.keep_room(
     order = @improved(edit effort, order, staying, awaits_news: true)
   }
 
-  turn = @turn(edit effort, all_came, order, full, holds)
+  var turn = @turn(edit effort, all_came, order, full, holds)
+
+  // If the club that's being called can't go on, more may fit than when it had to be first.
+  if @begins_with_current(order) and not @begins_with_current(turn.order) {
+    staying = only(free, all_came.staying(free, order, full) + order)
+    longer = Repair { ..self, current_club: none }.improved(
+      edit effort,
+      turn.base,
+      staying,
+      awaits_news: true,
+    )
+    if longer.size > order.size and @is_better(longer, order) {
+      order = longer
+      turn = @turn(edit effort, all_came, order, turn.full, holds)
+    }
+  }
+
   if saved.first_where(id => not offered.has(id) and not order.has(id)) is some(owner) {
     for id in offered {
       if not order.has(id) and not holds.has(id) { holds[id] = :kept_for(owner) }
@@ -132,24 +147,10 @@ fn Repair.staying(self, free: [UnitId], order: [UnitId], full: [UnitId]) -> List
   })
 }
 
-// Returns the order with more of the club that's being called, if that only fits where the full
-// order has it, which is behind another club.
-fn Repair.with_rest_of_current(
-  self,
-  edit effort: Effort,
-  order: [UnitId],
-  full: [UnitId],
-  free: [UnitId],
-) -> List<UnitId>? {
-  proved require @limits.know(order) and @limits.know(full) and @limits.know(free)
+fn Repair.begins_with_current(self, order: [UnitId]) -> Bool {
   claim never panics
-  claim if result is some(found) { @limits.allow(found) }
 
-  if @roll[try full.first()].club == @current_club { return none }
-  rest = free.filter(id => @roll[id].club == @current_club and full.has(id) and not order.has(id))
-  if rest.is_empty() { return none }
-  found = @improved(edit effort, only(full, order + rest), free, awaits_news: true)
-  if @is_better(found, order) { found } else { none }
+  order.first() is some(id) and @roll.get(id)?.club == @current_club
 }
 
 // Who goes next.
@@ -189,8 +190,8 @@ fn Repair.turn(
     has_set_off = club == first and @roll[first[0]].club == @current_club
     may_search = club == first or not effort.is_spent()
     found = all_came.led_by(edit effort, club, full, may_search) else {
-      if has_set_off and all_came.may_go_on(edit effort, club, full) {
-        return Turn.as_planned(order, full)
+      if has_set_off and all_came.going_on(edit effort, club, full) is some(left) {
+        return Turn.as_planned(order, left)
       }
 
       continue
@@ -220,8 +221,9 @@ fn Repair.turn(
   }
 }
 
-// Whether the next unit of a club that has set off could go at no cost but to its own latecomers.
-fn Repair.may_go_on(self, edit effort: Effort, club: [UnitId], full: [UnitId]) -> Bool {
+// Returns a full order that begins with the next unit of a club that has set off, and leaves out
+// nobody but that club's own late horses and bands.
+fn Repair.going_on(self, edit effort: Effort, club: [UnitId], full: [UnitId]) -> List<UnitId>? {
   proved require not club.is_empty() and @limits.know(club) and @limits.know(full)
   claim never panics
 
@@ -230,7 +232,7 @@ fn Repair.may_go_on(self, edit effort: Effort, club: [UnitId], full: [UnitId]) -
     not is_own_latecomer or @gate.kinds[id].is_spacer() or id == @gate.closing()
   })
 
-  @led_by(edit effort, club[..1], @needed_for(Set.of(wanted), full), may_search: true) is not none
+  @led_by(edit effort, club[..1], @needed_for(Set.of(wanted), full), may_search: true)
 }
 
 // Returns the clubs in the order, apart from the closing float's if that waits anyway.

@@ -59,6 +59,7 @@ type World {
   split: List<Text> = [],
   // The clubs that have been split since the last call. A stall may hide that for a while.
   were_split: Set<Text> = Set(),
+  judges_splits: Bool = true,
 }
 
 // Each step is logged, so that a parade that fails can be written out as a plain test.
@@ -303,6 +304,7 @@ fn World.check_board(edit self) {
     }
   }
 
+  if not @judges_splits { return }
   split = Set.of(@plan.units.map(unit => unit.club)).keys().filter(club => @is_split(club, board))
   if split.filter(club => not @split.has(club)) is [club] and not @were_split.has(club) {
     expect @may_be_split(club, board)
@@ -955,10 +957,9 @@ test "however the streets stand and whoever is gone, the reasons lead somewhere"
   var rng = random.new(seed)
   for _ in 0..10 {
     horse_gap = 1 + rng.below(2)
-    var world = World(random_plan(edit rng, horse_gap))
 
-    // If one club has to be split, others aren't moved to keep the next one whole. See NOTES.md.
-    world.were_split = Set.of(world.plan.units.map(unit => unit.club))
+    // NOTES.md's open questions have two needless splits that such streets can bring.
+    var world = World { ..World(random_plan(edit rng, horse_gap)), judges_splits: false }
     var ids = ids_of(world.plan)
     rng.shuffle(edit ids)
     for id in ids {
