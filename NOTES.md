@@ -7,6 +7,7 @@ Each says what the library does today.
 - **Should a late vehicle be towed away if it would cost those behind it their places?** It isn't. If a called vehicle stalls and the spacer that was moving behind it crosses first, the vehicle still goes when it's ready, since it's in the way. In `M BM F1 C F1F1MM1` with two moving, 2 stalls and 3 crosses, and the carriage, 4, is sent home. The marshals can withdraw 2 and clear it instead.
 - **Who gives way if a spacer is withdrawn while a club is waiting for a latecomer?** The unit that's in the running order keeps its place, though the other might have won had its club been there. In `CW BBF1` with 3 missing and then 1 withdrawn, 0 goes and both bands are sent home.
 - **Should other clubs be moved to keep one whole, if another has to be split anyway?** They aren't, since the ticket only asks for it if all can go whole. So shuffled streets that split one club can, rarely, split a second that needn't be. And when a club goes out of turn, the board can show another in pieces that is only put together once the first has been called.
+- **Should a split be mended before the first call while somebody is missing?** Other clubs are only moved for that once nobody is. So the second review's third bug, in REVIEWS.md, still happens.
 
 ## Rules that must always hold
 1. A vehicle is never called while another blocks its way out, even one that has been withdrawn.
@@ -41,7 +42,7 @@ Each says what the library does today.
 - A vehicle that's missing, or stopped on its way, blocks its street until it's cleared. One that has left for the start and is stuck on the way blocks no street. If it's lined up again, it stands in that street like any other.
 - A club waits for all of its units that aren't excused or withdrawn. If it has no place with its excused units, it goes without them. The club that's being called goes on without one that drops out, which follows between two later clubs and may lose its place. If going on would cost anybody else a place, the rest of that club is kept back like any other.
 - Room is kept for each held unit that isn't excused, for its club to go whole. That supposes that wrecks will be towed away, and that a vehicle that isn't parked will have a free way out.
-- If only one of two units could have a place, an excused one gives way to one that isn't, even if that's held. Otherwise a unit for which room was kept has it, unless it's missing or broken down itself, and between two of those, the one that's in the running order. An excused vehicle counts as unexcused if one that isn't, other than the closing float, is parked behind it. The unit that gives way is shown as kept back for the other, until that has the place or is withdrawn.
+- If only one of two units could have a place, an excused one gives way to one that isn't, even if that's held. Otherwise a unit for which room was kept has it, unless it's missing or broken down itself, and between two of those, the one that's in the running order. While nobody is late, units that a wreck holds up all count as having had room kept. An excused vehicle counts as unexcused if one that isn't, other than the closing float, is parked behind it. The unit that gives way is shown as kept back for the other, until that has the place or is withdrawn.
 - Excusing a spacer can cost a punctual unit its place, since its club then goes without it.
 - A club that would use up that room changes its own order if that helps, and otherwise waits while the first club that can go goes. It gets its turn back if the mishap is over before any advice. If no club can go, they're all shown as kept back for the same unit.
 - Room is worked out as if every held unit will come, even an excused walking group or float. So a club may go out of turn though a punctual band then needs a missing spacer, and that band is sent home if the spacer is withdrawn. Two kinds of club are never given the turn like this, so the parade waits instead: one that would leave the closing float needing a missing spacer, and one that's itself held with no safe place.
@@ -49,7 +50,7 @@ Each says what the library does today.
 - A club that's split, or whose unit comes back, is put together as soon as it fits in one run, in its published order if that's safe. Other clubs are moved for that only if it's the club that's being called, or if no club has set off, nobody is held for news and every club can then go whole.
 - The running order goes back to an earlier one if that's safe, takes nobody's place, and gives a unit one or ends a split. That's the published order, with the club that's being called first, the order that was kept for when the held units came, or the order from before a mishap that's over, if nobody has been called, stopped, withdrawn or reinstated since.
 - A club's own order changes if it's no longer safe, or if that gives any unit a place or keeps any club whole, and moving clubs doesn't. That covers the uncalled units of a club that has set off, and doesn't wait for spacers that are missing. The club goes back to its published order as soon as that's safe.
-- No club is split to make room for another club's unit, so a band or horses with no safe place left are withdrawn. A club whose own units can't all go in one run is split, and not withdrawn.
+- No club is split to make room for another club's unit, apart from one that has set off and is kept back. So a band or horses with no safe place left are withdrawn. A club whose own units can't all go in one run is split, and not withdrawn.
 - A club that can't keep its own horses from its own band is split at once, and so is one that's parked on both sides of another. One that fits nowhere as a whole is split only when nobody is missing or stuck any more.
 - If either the closing float or a unit that hasn't been called can have a place, the closing float has it, whichever club has set off. The unit is withdrawn like any with no safe place. While a spacer that would let both go may still come, a club that has set off goes on.
 - Nobody is withdrawn for lack of room until each unit that still has a place is ready. One that hasn't reported by then is taken to be missing.
@@ -60,6 +61,6 @@ Each says what the library does today.
 - If other reasons would go in a circle, one of those units is shown as kept back for a held unit outside it, or else as having no safe place.
 - `Ready` for a unit that's past the start is ignored.
 - `Reinstated` takes back a withdrawal, whether by the marshals or by advice. The unit is held as missing whatever it had reported, and is then a latecomer like any other. A vehicle is wherever the reports left it, and if it had been called, its next call has `IsResumed` set. It's refused while the closing float is moving, or once that has crossed. For a unit that isn't withdrawn it changes nothing, not even the running order.
-- If advice has called, stopped and sent home nobody since the marshals withdrew a unit, `Reinstated` repairs the running order from before that withdrawal, as if the unit had been missing. Where shuffled streets or other withdrawals have left too little room for everybody, several units that go missing one by one can, rarely, end in another order than those that are taken back together.
+- If advice has called, stopped and sent home nobody since the marshals withdrew a unit, `Reinstated` repairs the running order from before that withdrawal, as if the unit had been missing. That's one repair, where units that go missing one by one get one each. So with shuffled streets, excused units or other withdrawals, the two can rarely differ in who has a place or which club is split.
 - A reinstated unit stays excused if the marshals excused it. Otherwise it counts as excused for as long as its club would give up a place by waiting, and the reinstated unit or one with no place would be first in line for it, unless that makes room for the closing float. That's judged again after each report.
 - A parade that ended without its closing float is no longer over once anybody is reinstated.

@@ -112,6 +112,7 @@ pub fn Lineup.repair(
   }
 }
 
+// Repairs the lineup for just the roll that it's given.
 fn Lineup.repair_once(
   edit self,
   edit effort: Effort,

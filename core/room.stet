@@ -130,7 +130,8 @@ fn Repair.needed_for(self, wanted: Set<UnitId>, units: [UnitId]) -> List<UnitId>
 }
 
 // Returns the `free` units apart from those that have no place even in the full order. Their clubs
-// wait with them, unless they have set off, since no club is split while there may be news.
+// wait with them, since no club is split while there may be news. That's unless they have set off,
+// or are parked on both sides of another, which no news would mend.
 fn Repair.staying(self, free: [UnitId], order: [UnitId], full: [UnitId]) -> List<UnitId> {
   proved require @limits.know(free)
   claim never panics
@@ -235,7 +236,8 @@ fn Repair.going_on(self, edit effort: Effort, club: [UnitId], full: [UnitId]) ->
   @led_by(edit effort, club[..1], @needed_for(Set.of(wanted), full), may_search: true)
 }
 
-// Returns the clubs in the order, apart from the closing float's if that waits anyway.
+// Returns the clubs in the order, apart from the closing float's if that waits anyway or has yet to
+// set off.
 fn Repair.clubs_in_turn(self, order: [UnitId], holds: Map<UnitId, Reason>) -> List<Block> {
   proved require @limits.know(order)
   claim never panics
