@@ -1,21 +1,12 @@
 # Notes
 
-## Open questions
-Each says what the library does today.
-
-- **Who has a place that another unit was given during a mistaken withdrawal?** While anybody else is still withdrawn, that unit keeps it, since rule 6 comes first. In `RWB F` with 1 and then 0 withdrawn, the band goes and the reinstated riders don't, though they would have if they had only been missing. Once every withdrawal has been taken back in time, the places are as after `Missing`.
-- **Should a late vehicle be towed away if it would cost those behind it their places?** It isn't. If a called vehicle stalls and the spacer that was moving behind it crosses first, the vehicle still goes when it's ready, since it's in the way. In `M BM F1 C F1F1MM1` with two moving, 2 stalls and 3 crosses, and the carriage, 4, is sent home. The marshals can withdraw 2 and clear it instead.
-- **Who gives way if a spacer is withdrawn while a club is waiting for a latecomer?** The unit that's in the running order keeps its place, though the other might have won had its club been there. In `CW BBF1` with 3 missing and then 1 withdrawn, 0 goes and both bands are sent home.
-- **Should other clubs be moved to keep one whole, if another has to be split anyway?** They aren't, since the ticket only asks for it if all can go whole. So shuffled streets that split one club can, rarely, split a second that needn't be. And when a club goes out of turn, the board can show another in pieces that is only put together once the first has been called.
-- **Should a split be mended before the first call while somebody is missing?** Other clubs are only moved for that once nobody is. So the second review's third bug, in REVIEWS.md, still happens.
-
 ## Rules that must always hold
 1. A vehicle is never called while another blocks its way out, even one that has been withdrawn.
 2. Horses and a band are never too close unnoticed. The warnings are exactly the pairs that are too close on the route, and after any advice no standing call can add one, in whatever order the moving units cross. Without `DroppedOut`, `Rejoin` and `CrossedAnyway`, there's never a warning or a stop.
 3. Nobody is released twice, and nobody is forgotten: when the parade is over, each unit has crossed the start once or is reported as withdrawn.
 4. The closing float goes last, and nobody is ever behind it on the route.
 5. Only units that are ready are called, and no more are on their way to the start than the plan allows. Nobody is called while those on the route and those moving number `MaxOnRoute` or more, unless that's 0.
-6. A club that's late goes later as a whole, and a latecomer never costs another unit its place in the parade, unless that makes room for the closing float. That's about who is called: a unit that crosses anyway is taken where it is.
+6. A club that's late goes later as a whole, and a latecomer never costs another unit its place in the parade, unless that makes room for the closing float. The exception is a called vehicle that stalls and is overtaken by its spacer. It's in the way, so it still goes when it's ready, even if a unit behind it then has no place. The rule is about who is called: a unit that crosses anyway is taken where it is.
 7. Lateness alone sends nobody home, at any size. That's if everybody comes in the end, nobody is excused, withdrawn, stalls or goes missing after its club has set off, the streets stand as planned, and units cross as they're called and keep their places on the route.
 8. Keeping room never stops the parade for good. Once every held unit has come or been withdrawn, the streets are clear and the route has room, it goes on.
 9. Advice never sends home a unit that advice has stopped, even after a new call or a `Reinstated`.
@@ -43,6 +34,7 @@ Each says what the library does today.
 - A club waits for all of its units that aren't excused or withdrawn. If it has no place with its excused units, it goes without them. The club that's being called goes on without one that drops out, which follows between two later clubs and may lose its place. If going on would cost anybody else a place, the rest of that club is kept back like any other.
 - Room is kept for each held unit that isn't excused, for its club to go whole. That supposes that wrecks will be towed away, and that a vehicle that isn't parked will have a free way out.
 - If only one of two units could have a place, an excused one gives way to one that isn't, even if that's held. Otherwise a unit for which room was kept has it, unless it's missing or broken down itself, and between two of those, the one that's in the running order. While nobody is late, units that a wreck holds up all count as having had room kept. An excused vehicle counts as unexcused if one that isn't, other than the closing float, is parked behind it. The unit that gives way is shown as kept back for the other, until that has the place or is withdrawn.
+- If a spacer is withdrawn while a club is waiting for a latecomer, the unit that's in the running order keeps its place, though one of that club might have won had the club been there.
 - Excusing a spacer can cost a punctual unit its place, since its club then goes without it.
 - A club that would use up that room changes its own order if that helps, and otherwise waits while the first club that can go goes. It gets its turn back if the mishap is over before any advice. If no club can go, they're all shown as kept back for the same unit.
 - Room is worked out as if every held unit will come, even an excused walking group or float. So a club may go out of turn though a punctual band then needs a missing spacer, and that band is sent home if the spacer is withdrawn. Two kinds of club are never given the turn like this, so the parade waits instead: one that would leave the closing float needing a missing spacer, and one that's itself held with no safe place.
@@ -62,5 +54,6 @@ Each says what the library does today.
 - `Ready` for a unit that's past the start is ignored.
 - `Reinstated` takes back a withdrawal, whether by the marshals or by advice. The unit is held as missing whatever it had reported, and is then a latecomer like any other. A vehicle is wherever the reports left it, and if it had been called, its next call has `IsResumed` set. It's refused while the closing float is moving, or once that has crossed. For a unit that isn't withdrawn it changes nothing, not even the running order.
 - If advice has called, stopped and sent home nobody since the marshals withdrew a unit, `Reinstated` repairs the running order from before that withdrawal, as if the unit had been missing. That's one repair, where units that go missing one by one get one each. So with shuffled streets, excused units or other withdrawals, the two can rarely differ in who has a place or which club is split.
+- While anybody else is still withdrawn, a unit keeps a place that it was given during a mistaken withdrawal, since rule 6 comes first. Once every withdrawal has been taken back in time, the places are as after `Missing`.
 - A reinstated unit stays excused if the marshals excused it. Otherwise it counts as excused for as long as its club would give up a place by waiting, and the reinstated unit or one with no place would be first in line for it, unless that makes room for the closing float. That's judged again after each report.
 - A parade that ended without its closing float is no longer over once anybody is reinstated.
