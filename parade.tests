@@ -1753,3 +1753,89 @@ test "a band has a place if it fits once the club that has set off lets another 
   parade.report(0, :ready)
   expect parade.board().running_order == [0, 4, 5, 6, 7, 8]
 }
+
+test "a stalled vehicle that's overtaken by its spacer costs a place, unless it's towed away" {
+  var parade = lined_up(sketch("MF1 CF2", max_moving: 2, stand_by: 2))
+  expect parade.calls() == [0, 1]
+  for (id, news) in [(0, News.broken_down), (1, :past_start)] { _ = parade.hear(id, news) }
+  if each(false, true) {
+    _ = parade.hear(0, :ready)
+    expect parade.final_route() == [1, 0, 3] and parade.board().withdrawn == [2]
+  } else {
+    for news in [News.withdrawn, :cleared] { _ = parade.hear(0, news) }
+    expect parade.final_route() == [1, 2, 3] and parade.board().withdrawn == [0]
+  }
+}
+
+test "a club that's waiting for a latecomer gives way if a spacer is withdrawn meanwhile" {
+  var parade = lined_up(sketch("CW BBF1", stand_by: 2))
+  for (id, news) in [(3, News.missing), (1, :withdrawn), (3, :ready)] { parade.report(id, news) }
+  expect parade.final_route() == [0, 4] and parade.board().withdrawn == [1, 2, 3]
+}
+
+test "an excused vehicle gives way to a unit that isn't excused" {
+  var parade = lined_up(sketch("M W R F1", stand_by: 2))
+  for (id, news) in [(1, News.withdrawn), (0, :excused)] { parade.report(id, news) }
+  expect parade.final_route() == [2, 3] and parade.board().withdrawn == [0, 1]
+}
+
+test "an excused vehicle doesn't give way if an unexcused one is parked behind it" {
+  var parade = lined_up(sketch("M M W R F1", stand_by: 2))
+  for (id, news) in [(2, News.withdrawn), (0, :excused)] { parade.report(id, news) }
+  expect parade.final_route() == [0, 1, 4] and parade.board().withdrawn == [2, 3]
+}
+
+test "a unit stays excused after it has been ready" {
+  var parade = lined_up(sketch("W WW W F", stand_by: 2))
+  for news in [News.missing, :excused, :ready, :missing] { parade.report(2, news) }
+  expect parade.march() == [0, 1, 3]
+  expect parade.board().held == [Hold { unit: 2, reason: :missing }]
+  parade.report(2, :ready)
+  expect parade.final_route() == [0, 1, 3, 2, 4]
+}
+
+test "a vehicle that was moved while it was withdrawn goes from where it stands" {
+  var parade = lined_up(sketch("F F F1 F2", stand_by: 2))
+  parade.report(0, :withdrawn)
+  parade.line_up("1", [2, 0])
+  for news in [News.reinstated, :ready] { parade.report(0, news) }
+  expect parade.final_route() == [1, 2, 0, 3]
+}
+
+test "a club waits for a unit that's reinstated a second time" {
+  var parade = lined_up(sketch("W RWB F", stand_by: 2))
+  expect parade.calls() == [0]
+  for news in [News.withdrawn, :reinstated, :ready, :withdrawn, :reinstated] {
+    expect parade.hear(2, news) == []
+  }
+
+  expect parade.reason(2) == :missing
+  for id in [1, 3] { expect parade.reason(id) == :waiting_for(2) }
+  for (id, news) in [(0, News.past_start), (2, :ready)] { _ = parade.hear(id, news) }
+  expect parade.final_route() == [0, 1, 2, 3, 4]
+}
+
+test "a withdrawn unit that crosses anyway counts on the route, and is no longer withdrawn" {
+  var parade = lined_up(Plan { ..sketch("W W W F", stand_by: 2), max_on_route: 1 })
+  parade.report(1, :withdrawn)
+  expect parade.calls() == [0]
+  expect parade.hear(1, :crossed_anyway) == [] and parade.board().moving == [0]
+
+  before = copy parade
+  expect parade.report(1, :withdrawn) fails :already_started(1)
+  expect parade.hear(1, :reinstated) == [] and parade == before
+
+  expect parade.hear(0, :past_start) == [] and parade.hear(1, :finished) == []
+  expect parade.hear(0, :finished) == [Call { unit: 2, is_resumed: false }]
+  expect parade.board().finished == [1, 0] and parade.board().withdrawn == []
+}
+
+test "while somebody is missing, a wrong line-up that's put right can split the closing club" {
+  var parade = lined_up(sketch("RF M F1RF1 C2RC2F2M2M2", stand_by: 2))
+  parade.report(4, :missing)
+  parade.line_up("2", [6, 9, 8, 10, 11])
+  parade.line_up("2", [6, 8, 9, 10, 11])
+  _ = parade.march()
+  parade.report(4, :ready)
+  expect parade.final_route() == [6, 7, 8, 9, 0, 1, 2, 3, 4, 5, 10, 11]
+}
