@@ -1,6 +1,6 @@
 // Repairs the running order. This only proposes, and the gate decides whether a call is safe.
 
-part comeback, precedence, room
+part comeback, repair/clubs, repair/precedence, repair/room, repair/streets
 
 import ./draft { Draft, Limits }
 import ./effort { Effort }
@@ -211,17 +211,6 @@ fn only(line: [UnitId], units: [UnitId]) -> List<UnitId> {
   line.filter(id => set.has(id))
 }
 
-// Whether the order has all of the units, with no club in pieces.
-fn Repair.is_complete(self, order: [UnitId], units: [UnitId]) -> Bool {
-  proved require @limits.know(order)
-  claim never panics
-
-  clubs = @club_starts(order).map(id => @roll[id].club)
-  order.size == units.size
-    and Set.of(clubs).size == clubs.size
-    and not clubs.any(club => club == @current_club)
-}
-
 // Returns an order of as many of the `free` units as there's room for, which is as close to the
 // previous one as it can be. It may go back to one of the `earlier` ones.
 fn Repair.improved(
@@ -303,16 +292,6 @@ fn Repair.afresh(self, edit effort: Effort, order: [UnitId], free: [UnitId]) -> 
   if order.size >= free.size { return none }
   (current, others) = @runs(@current_first(free))
   shuffle.find(edit effort, @limits, current, others)
-}
-
-// Puts the club that's being called before the others.
-fn Repair.current_first(self, units: [UnitId]) -> List<UnitId> {
-  proved require @limits.know(units)
-  claim never panics
-  claim @limits.know(result)
-
-  units.filter(id => @roll[id].club == @current_club)
-    + units.filter(id => @roll[id].club != @current_club)
 }
 
 // Returns the order with a club back in its published order, if it needn't differ any more.
@@ -483,20 +462,6 @@ fn Repair.joined(self, edit effort: Effort, order: [UnitId], members: [UnitId]) 
   if @is_better(joined, order) { joined } else { none }
 }
 
-// Returns the units that follow one of another club.
-fn Repair.club_starts(self, order: [UnitId]) -> List<UnitId> {
-  proved require @limits.know(order)
-  claim never panics
-  claim @limits.know(result)
-
-  var starts = List<UnitId>()
-  for at, id in order {
-    if @roll[id].club != @club_before(order, at) { starts.push(id) }
-  }
-
-  starts
-}
-
 // Returns the order with more of the blocks in it, or none if there's no room. Nobody that's in it
 // is left out for them, unless it's for the closing float.
 fn Repair.with_more(self, edit effort: Effort, order: [UnitId], blocks: [Block]) -> List<UnitId>? {
@@ -519,21 +484,6 @@ fn Repair.with_more(self, edit effort: Effort, order: [UnitId], blocks: [Block])
   }
 
   @reordered(edit effort, order, others)
-}
-
-// Returns what's left of each block that has excused units, if that can go in one run.
-fn Repair.without_excused(self, edit effort: Effort, blocks: [Block]) -> List<Block> {
-  proved require are_blocks(blocks, @limits)
-  claim never panics
-  claim are_blocks(result, @limits)
-
-  var parts = List<Block>()
-  for block in blocks {
-    awaited = block.filter(id => @roll[id].is_awaited).sorted()
-    if awaited.size < block.size and @arranged(edit effort, awaited) is [part] { parts.push(part) }
-  }
-
-  parts
 }
 
 // Whether this is the rest of the closing float's club, which could be whole at the end, and which
@@ -632,21 +582,6 @@ fn Repair.inside_own_club(
   none
 }
 
-fn Repair.with_closing_alone(self, runs: [Block]) -> List<Block> {
-  proved require are_blocks(runs, @limits)
-  claim are_blocks(result, @limits)
-  claim never panics
-
-  var blocks = copy runs
-  closing = @gate.closing()
-  if runs.last() is some(last) and last.size > 1 and last.last() == closing {
-    _ = blocks[runs.size - 1].pop()
-    blocks.push([closing])
-  }
-
-  blocks
-}
-
 // The last resort, for when no block fits whole. Returns the order with a part of one. That's only
 // done once waiting can't help: no spacer is still to come, or clubs block one another's way out.
 fn Repair.with_part(
@@ -723,103 +658,6 @@ fn Repair.with_closing_float(self, edit effort: Effort, order: [UnitId]) -> List
   none
 }
 
-fn Repair.blocks_spacer(self, id: UnitId) -> Bool {
-  claim never panics
-
-  @behind(id).any(other => @gate.kinds[other].is_spacer())
-}
-
-// Returns the clubs that have to leave before this one can, directly or through others.
-fn Repair.clubs_ahead(self, placed: Set<UnitId>, club: UnitId) -> Set<UnitId> {
-  claim never panics
-
-  var ahead = Set<UnitId>(), to_visit: List<UnitId> = [club]
-  while to_visit.pop() is some(behind) {
-    for id in @left_out_of(placed, behind) {
-      if behind == club and @is_left_behind(placed, id) { continue }
-      for other in @blockers(placed, id).map(vehicle => @roll[vehicle].club) {
-        if other == behind or ahead.has(other) { continue }
-        ahead.add(other)
-        to_visit.push(other)
-      }
-    }
-  }
-
-  ahead
-}
-
-fn Repair.left_out_of(self, placed: Set<UnitId>, club: UnitId) -> List<UnitId> {
-  @gate.units_at(:waiting).filter(id => @roll[id].club == club and not placed.has(id))
-}
-
-// Whether the unit's club goes without it, because it's excused and can't get out of its street.
-fn Repair.is_left_behind(self, placed: Set<UnitId>, id: UnitId) -> Bool {
-  not @roll[id].is_awaited
-    and @is_behind_other_club(placed, id)
-    and @awaited_by(placed, @roll[id].club) is none
-}
-
-// Returns a vehicle that the club has to wait for, because another club's is in its way.
-fn Repair.awaited_by(self, placed: Set<UnitId>, club: UnitId) -> UnitId? {
-  claim never panics
-
-  var awaited = List<UnitId>()
-  for street in @gate.streets {
-    place = street.find_where(id => @roll[id].club != club and @stays(placed, id)) else continue
-    for id in street[place..] {
-      is_left_out = @roll[id].club == club and @gate.stages[id] is :waiting and not placed.has(id)
-      if is_left_out and @roll[id].is_awaited { awaited.push(id) }
-    }
-  }
-
-  awaited.min()
-}
-
-fn Repair.is_behind_other_club(self, placed: Set<UnitId>, id: UnitId) -> Bool {
-  @ahead_of(id).any(other => @roll[other].club != @roll[id].club and @stays(placed, other))
-}
-
-fn Repair.is_ahead_of_other_club(self, id: UnitId) -> Bool {
-  proved require id < @roll.size
-  claim never panics
-
-  @behind(id).any(other => @roll[other].club != @roll[id].club)
-}
-
-// Returns the vehicles that are behind this unit in its street and are still to be called.
-fn Repair.behind(self, id: UnitId) -> List<UnitId> {
-  claim never panics
-  claim @limits.know(result)
-
-  for street in @gate.streets {
-    place = street.find(id) else continue
-    return street[place + 1..].filter(other => @gate.stages[other] is :waiting)
-  }
-
-  []
-}
-
-// Returns the vehicles that are ahead of this unit in its street and have no place in the order.
-fn Repair.blockers(self, placed: Set<UnitId>, id: UnitId) -> List<UnitId> {
-  @ahead_of(id).filter(other => @stays(placed, other))
-}
-
-fn Repair.stays(self, placed: Set<UnitId>, vehicle: UnitId) -> Bool {
-  @gate.stages[vehicle] is not :moving and not placed.has(vehicle)
-}
-
-fn Repair.ahead_of(self, id: UnitId) -> [UnitId] {
-  claim never panics
-  claim @limits.know(result)
-
-  for street in @gate.streets {
-    place = street.find(id) else continue
-    return street[..place]
-  }
-
-  []
-}
-
 fn Repair.why_left_out(self, order: [UnitId], placed: Set<UnitId>, id: UnitId) -> Reason {
   proved require @limits.know(order)
   proved require id < @roll.size
@@ -854,84 +692,6 @@ fn Repair.searched(
   var draft = Draft(@limits)
   if not draft.place(first) { panic("the rest of the current club was found to be safe") }
   best_order(edit effort, draft, blocks, owed)
-}
-
-// Cuts an order between its clubs, into what's left of the current club and the other runs.
-fn Repair.runs(self, order: [UnitId]) -> (Block, List<Block>) {
-  proved require @limits.know(order)
-  claim are_blocks(result.1, @limits)
-  claim never panics
-  claim result.0.is_prefix_of(order)
-
-  var current = Block(), others = List<Block>()
-  for at, id in order {
-    invariant current.is_prefix_of(order) and (current.size == at or not others.is_empty())
-
-    if @is_between_clubs(order, at) { others.push([]) }
-    if others.is_empty() { current.push(id) } else { others[others.size - 1].push(id) }
-  }
-
-  (current, others)
-}
-
-// Whether another club's units could go just before `order[at]`.
-fn Repair.is_between_clubs(self, order: [UnitId], at: Size) -> Bool {
-  next = order.get(at) else return true
-
-  @roll[next].club != @club_before(order, at) or (next == @gate.closing() and @parts_closing_club())
-}
-
-// Whether others may go between the closing float and its club. There's nowhere else for them once
-// that club is on its way, or if they're parked behind one of its vehicles.
-fn Repair.parts_closing_club(self) -> Bool {
-  club = @roll[@gate.closing()].club
-  club == @current_club or @gate.streets.any(street => {
-    first =
-      street.find_where(id => @roll[id].club == club and not @gate.is_done(id)) else return false
-    street[first] != @gate.closing()
-      and street[first..].any(id => @roll[id].club != club and @gate.stages[id] is :waiting)
-  })
-}
-
-fn Repair.club_before(self, order: [UnitId], at: Size) -> UnitId? {
-  if at == 0 { @current_club } else { @roll[order[at - 1]].club }
-}
-
-// Makes blocks of units that are in the plan's order. The closing float comes first and alone, so
-// that the others are fitted around it. Those that their clubs go without come last.
-fn Repair.blocks_of(
-  self,
-  edit effort: Effort,
-  placed: Set<UnitId>,
-  units: [UnitId],
-) -> List<Block> {
-  proved require @limits.know(units)
-  claim are_blocks(result, @limits)
-  claim never panics
-
-  closing = @gate.closing()
-  stragglers = units.filter(id => id != closing and @is_left_behind(placed, id))
-  others = units.filter(id => id != closing and not stragglers.has(id))
-  var blocks = others.chunks_by(id => @roll[id].club).flat_map(club => @arranged(edit effort, club))
-  if units.has(closing) { blocks.insert(0, [closing]) }
-  blocks + stragglers.map(id => [id])
-}
-
-// Returns a club's units as one block if some order of them is safe, and otherwise as several.
-fn Repair.arranged(self, edit effort: Effort, club: [UnitId]) -> List<Block> {
-  proved require @limits.know(club)
-  claim are_blocks(result, @limits)
-  claim never panics
-
-  var blocks = List<Block>(), rest = copy club
-  while not rest.is_empty() {
-    limits = Limits.of_only(@gate, rest)
-    block = best_order(edit effort, Draft(limits), rest.map(id => [id]))
-    rest.retain(id => not block.has(id))
-    blocks.push(block)
-  }
-
-  blocks
 }
 
 // Returns the order with the block in the best place that's safe, without moving anyone else.
@@ -977,4 +737,37 @@ fn Repair.places_for(self, order: [UnitId], late: UnitId) -> List<Size> {
     else panic("the end of the order is a place")
 
   beside_club + places[fair..] + places[..fair].reversed()
+}
+
+// Returns the waiting units, apart from excused horses and bands that have no place. Those would
+// only take up room, unless somebody else can't leave before them.
+fn Repair.coming(self, order: [UnitId]) -> List<UnitId> {
+  claim never panics
+  claim @limits.know(result)
+
+  placed = Set.of(order)
+  waiting = @gate.units_at(:waiting)
+  wanted =
+    Set.of(waiting.filter(id => @roll[id].is_awaited or placed.has(id) or id == @gate.closing()))
+  @needed_for(wanted, waiting)
+}
+
+// Returns the units that are wanted, and any others that are spacers or in the way of those.
+fn Repair.needed_for(self, wanted: Set<UnitId>, units: [UnitId]) -> List<UnitId> {
+  proved require @limits.know(units)
+  claim never panics
+  claim @limits.know(result)
+
+  units.filter(id => {
+    wanted.has(id)
+      or @gate.kinds[id].is_spacer()
+      or @behind(id).any(other => wanted.has(other) and other != @gate.closing())
+  })
+}
+
+fn Repair.is_late(self, id: UnitId) -> Bool {
+  proved require id < @roll.size
+  claim never panics
+
+  @roll[id].presence is :missing | :broken_down
 }

@@ -103,32 +103,6 @@ fn Repair.full_order(
   @improved(edit effort, order, coming, awaits_news: false)
 }
 
-// Returns the waiting units, apart from excused horses and bands that have no place. Those would
-// only take up room, unless somebody else can't leave before them.
-fn Repair.coming(self, order: [UnitId]) -> List<UnitId> {
-  claim never panics
-  claim @limits.know(result)
-
-  placed = Set.of(order)
-  waiting = @gate.units_at(:waiting)
-  wanted =
-    Set.of(waiting.filter(id => @roll[id].is_awaited or placed.has(id) or id == @gate.closing()))
-  @needed_for(wanted, waiting)
-}
-
-// Returns the units that are wanted, and any others that are spacers or in the way of those.
-fn Repair.needed_for(self, wanted: Set<UnitId>, units: [UnitId]) -> List<UnitId> {
-  proved require @limits.know(units)
-  claim never panics
-  claim @limits.know(result)
-
-  units.filter(id => {
-    wanted.has(id)
-      or @gate.kinds[id].is_spacer()
-      or @behind(id).any(other => wanted.has(other) and other != @gate.closing())
-  })
-}
-
 // Returns the `free` units apart from those that have no place even in the full order. Their clubs
 // wait with them, since no club is split while there may be news. That's unless they have set off,
 // or are parked on both sides of another, which no news would mend.
@@ -146,12 +120,6 @@ fn Repair.staying(self, free: [UnitId], order: [UnitId], full: [UnitId]) -> List
     waits = clubs.has(club) and club != @current_club and id != @gate.closing()
     not lost.has(id) and not waits
   })
-}
-
-fn Repair.begins_with_current(self, order: [UnitId]) -> Bool {
-  claim never panics
-
-  order.first() is some(id) and @roll.get(id)?.club == @current_club
 }
 
 // Who goes next.
@@ -319,24 +287,6 @@ fn Repair.closing_run(self, order: [UnitId], first: [UnitId], holds: Map<UnitId,
   run = @by_club(order).first_where(club => club.has(closing)) else return []
   waits = not holds.has(closing) and first.all(id => @roll[id].club != @roll[closing].club)
   if waits { run } else { [closing] }
-}
-
-fn Repair.by_club(self, order: [UnitId]) -> List<Block> {
-  proved require @limits.know(order)
-  claim never panics
-  claim are_blocks(result, @limits)
-
-  order.chunks_by(id => @roll[id].club).map(run => copy run)
-}
-
-// Cuts an order between its clubs, where the current one has no more claim to go first.
-fn Repair.all_runs(self, order: [UnitId]) -> List<Block> {
-  proved require @limits.know(order)
-  claim never panics
-  claim are_blocks(result, @limits)
-
-  (current, others) = @runs(order)
-  if current.is_empty() { others } else { [current] + others }
 }
 
 // Returns an order of the same units that begins with the club, in its given order if it can.

@@ -75,10 +75,3 @@ fn Repair.promised(self, full: [UnitId], still_held: [UnitId]) -> List<UnitId> {
   if @gate.units_at(:waiting).any(id => @is_late(id)) { return full }
   full + still_held.filter(id => not full.has(id))
 }
-
-fn Repair.is_late(self, id: UnitId) -> Bool {
-  proved require id < @roll.size
-  claim never panics
-
-  @roll[id].presence is :missing | :broken_down
-}
