@@ -1,6 +1,7 @@
 // Repairs the running order. This only proposes, and the gate decides whether a call is safe.
 
-part comeback, repair/clubs, repair/precedence, repair/room, repair/streets
+part comeback, repair/clubs, repair/improve, repair/placing, repair/precedence, repair/room
+part repair/streets
 
 import ./draft { Draft, Limits }
 import ./effort { Effort }
@@ -211,108 +212,6 @@ fn only(line: [UnitId], units: [UnitId]) -> List<UnitId> {
   line.filter(id => set.has(id))
 }
 
-// Returns an order of as many of the `free` units as there's room for, which is as close to the
-// previous one as it can be. It may go back to one of the `earlier` ones.
-fn Repair.improved(
-  self,
-  edit effort: Effort,
-  previous: [UnitId],
-  free: [UnitId],
-  awaits_news: Bool,
-  earlier: [List<UnitId>] = [],
-) -> List<UnitId> {
-  proved require @limits.know(free) and every order in earlier { @limits.know(order) }
-  claim never panics
-  claim @limits.allow(result)
-
-  closing = @gate.closing()
-  var order = @mended(edit effort, only(previous, free))
-  if free.has(closing) and not order.has(closing) and @inserted(order, [closing]) is some(closed) {
-    order = closed
-  }
-
-  while not (effort.is_spent() and @can_wait(order)) {
-    effort.spend(free.size)
-    if @with_club_joined(edit effort, order, free) is some(joined) {
-      order = joined
-      continue
-    }
-
-    placed = Set.of(order)
-    blocks = @blocks_of(edit effort, placed, free.filter(id => not placed.has(id)))
-    better = @with_more(edit effort, order, blocks)
-      else @with_more(edit effort, order, @without_excused(edit effort, blocks))
-      else @with_part(edit effort, order, blocks, awaits_news)
-      else @restored(order, free, earlier)
-      else @afresh(edit effort, order, free)
-      else @with_own_order(order)
-      else if awaits_news { none } else { @with_closing_float(edit effort, order) }
-    order = better else return order
-  }
-
-  @restored(order, free, earlier) else order
-}
-
-// Whether the parade has enough to go on with, so that a later repair can improve this order.
-// Nobody is sent home meanwhile.
-fn Repair.can_wait(self, order: [UnitId]) -> Bool {
-  proved require @limits.know(order)
-  claim never panics
-
-  not @gate.moving.is_empty() or order.any(id => @roll[id].club != @roll[@gate.closing()].club)
-}
-
-// Returns an earlier order of these units, or else their published one, if that's safe and
-// better. A mishap that's over may have left changes that no other step undoes.
-fn Repair.restored(
-  self,
-  order: [UnitId],
-  free: [UnitId],
-  earlier: [List<UnitId>],
-) -> List<UnitId>? {
-  proved require @limits.know(order) and @limits.know(free)
-  proved require every other in earlier { @limits.know(other) }
-  claim never panics
-  claim if result is some(found) { @limits.allow(found) }
-
-  for other in earlier {
-    if @is_safe(other) and @is_better(other, order) { return other }
-  }
-
-  published = @current_first(free)
-  if @is_safe(published) and @is_better(published, order) { published } else { none }
-}
-
-// Returns an order of all the units that begins afresh from the published one, if there is one.
-fn Repair.afresh(self, edit effort: Effort, order: [UnitId], free: [UnitId]) -> List<UnitId>? {
-  proved require @limits.know(free)
-  claim never panics
-  claim if result is some(found) { @limits.allow(found) }
-
-  if order.size >= free.size { return none }
-  (current, others) = @runs(@current_first(free))
-  shuffle.find(edit effort, @limits, current, others)
-}
-
-// Returns the order with a club back in its published order, if it needn't differ any more.
-fn Repair.with_own_order(self, order: [UnitId]) -> List<UnitId>? {
-  proved require @limits.know(order)
-  claim never panics
-  claim if result is some(found) { @limits.allow(found) }
-
-  var runs = @by_club(order)
-  for at in 0..runs.size {
-    if runs[at].is_sorted() { continue }
-    published = runs[at].sorted()
-    changed = replace(edit runs[at], published)
-    found = runs.flat_map(run => run)
-    if @is_safe(found) { return found }
-    runs[at] = changed
-  }
-
-  none
-}
-
 fn Repair.is_safe(self, order: [UnitId]) -> Bool {
   proved require @limits.know(order)
   claim never panics
@@ -370,294 +269,6 @@ fn Repair.listed(self, order: [UnitId], turn: Turn, holds: Map<UnitId, Reason>) 
   }
 }
 
-// Makes an order safe again after units have dropped out of it. That may leave more of them out.
-fn Repair.mended(self, edit effort: Effort, order: [UnitId]) -> List<UnitId> {
-  proved require @limits.know(order)
-  claim never panics
-  claim @limits.allow(result)
-
-  (current, others) = @runs(order)
-
-  // The runs part the closing float from its club, which may have to change its order for it.
-  closing = @gate.closing()
-  if others == [[closing]] and @roll[closing].club == @current_club {
-    whole = best_order(edit effort, Draft(@limits), order.map(id => [id]))
-    if whole.size == order.size { return whole }
-  }
-
-  rest_of_current = best_order(edit effort, Draft(@limits), current.map(id => [id]))
-  blocks = others.flat_map(run => @arranged(edit effort, run))
-  best = @searched(edit effort, rest_of_current, blocks)
-  if best.size == order.size { return best }
-  shuffle.find(edit effort, @limits, current, blocks) else best
-}
-
-// Returns a better order in which a club that's in pieces is back together, or none if there's no
-// such club. Its `free` units that have no place count as a piece, so this is how they rejoin it.
-fn Repair.with_club_joined(
-  self,
-  edit effort: Effort,
-  order: [UnitId],
-  free: [UnitId],
-) -> List<UnitId>? {
-  proved require @limits.allow(order) and @limits.know(free)
-  claim never panics
-  claim if result is some(found) { @limits.allow(found) }
-
-  placed = Set.of(order)
-  starts = @club_starts(order)
-  units = free.filter(id => placed.has(id) or @may_rejoin(placed, id))
-  for members in units.chunks_by(id => @roll[id].club) {
-    club = @roll[members[0]].club
-    pieces = starts.count(id => @roll[id].club == club)
-      + (if club == @current_club { 1 } else { 0 })
-      + (if members.all(id => placed.has(id)) { 0 } else { 1 })
-
-    if pieces < 2 { continue }
-    effort.spend(free.size)
-    if @joined(edit effort, order, members) is some(found) { return found }
-
-    // A vehicle may fit into its club even though the one behind it doesn't.
-    front = members.filter(id => placed.has(id) or @blockers(placed, id).is_empty())
-    if front.size < members.size and @joined(edit effort, order, front) is some(found) {
-      return found
-    }
-  }
-
-  none
-}
-
-// Whether a unit with no place can get out of its street, and needn't wait for one that can't.
-fn Repair.may_rejoin(self, placed: Set<UnitId>, id: UnitId) -> Bool {
-  club = @roll[id].club
-  not @is_behind_other_club(placed, id)
-    and (club == @current_club or @awaited_by(placed, club) is none)
-}
-
-// Returns the order with these units of one club in one run, if that makes it better.
-fn Repair.joined(self, edit effort: Effort, order: [UnitId], members: [UnitId]) -> List<UnitId>? {
-  proved require @limits.know(order) and @limits.know(members)
-  claim never panics
-  claim if result is some(found) { @limits.allow(found) }
-
-  club = @roll[try members.first()].club
-  rest = order.filter(id => not members.has(id))
-  joined = if club == @current_club {
-    @mended(edit effort, members + rest)
-  } else {
-    // Nobody else is moved, since a search for each club that stays split would slow every report.
-    at = try order.find_where(id => members.has(id))
-    if order[at] == @gate.closing() { return none }
-    [block] = @arranged(edit effort, members) else return none
-    in_place = order[..at] + block + order[at..].filter(id => not members.has(id))
-    (current, runs) = @runs(rest)
-    if @is_safe(in_place) {
-      in_place
-    } else {
-      @inserted(rest, block)
-        else try shuffle.find_in_place(edit effort, @limits, current, runs, block)
-    }
-  }
-
-  if @is_better(joined, order) { joined } else { none }
-}
-
-// Returns the order with more of the blocks in it, or none if there's no room. Nobody that's in it
-// is left out for them, unless it's for the closing float.
-fn Repair.with_more(self, edit effort: Effort, order: [UnitId], blocks: [Block]) -> List<UnitId>? {
-  proved require are_blocks(blocks, @limits)
-  proved require @limits.allow(order)
-  claim never panics
-  claim if result is some(found) { @limits.allow(found) }
-
-  last = blocks.first_where(block => @belongs_at_end(edit effort, order, block))
-  others = blocks.filter(block => block != last)
-  var longer = copy order
-  for block in others {
-    effort.spend(order.size)
-    if @inserted(longer, block) is some(found) { longer = found }
-  }
-
-  if longer.size > order.size { return longer }
-  if last is some(block) and @with_closing_club(edit effort, order, block, others) is some(found) {
-    return found
-  }
-
-  @reordered(edit effort, order, others)
-}
-
-// Whether this is the rest of the closing float's club, which could be whole at the end, and which
-// any other place would split.
-fn Repair.belongs_at_end(self, edit effort: Effort, order: [UnitId], block: [UnitId]) -> Bool {
-  proved require @limits.know(order) and not block.is_empty() and @limits.know(block)
-  claim never panics
-
-  closing = @gate.closing()
-  club = @roll[closing].club
-  @roll[block[0]].club == club
-    and block[0] != closing
-    and @gate.stages[closing] is :waiting
-    and not @parts_closing_club()
-    and order.all(id => id == closing or @roll[id].club != club)
-    and @arranged(edit effort, block + [closing]).size == 1
-}
-
-// Returns the order with the club and its closing float at the end, if that leaves nobody out. Any
-// of the other blocks may be added too.
-fn Repair.with_closing_club(
-  self,
-  edit effort: Effort,
-  order: [UnitId],
-  club: [UnitId],
-  blocks: [Block],
-) -> List<UnitId>? {
-  proved require are_blocks(blocks, @limits)
-  proved require @limits.know(club)
-  proved require @limits.allow(order)
-  claim never panics
-  claim if result is some(found) { @limits.allow(found) }
-
-  closing = @gate.closing()
-  (current, others) = @runs(order[..order.find(closing) else order.size])
-  owed = others + [club + [closing]]
-  shuffled =
-    @searched(edit effort, current, owed + blocks.filter(block => block != [closing]), owed.size)
-  if Set.of(shuffled).has_all(Set.of(order + club)) { return shuffled }
-  shuffle.find(edit effort, @limits, current, owed)
-}
-
-// Returns the order with more of the blocks in it, if moving its clubs or changing their own
-// orders makes room for them.
-fn Repair.reordered(self, edit effort: Effort, order: [UnitId], blocks: [Block]) -> List<UnitId>? {
-  proved require are_blocks(blocks, @limits)
-  proved require @limits.allow(order)
-  claim never panics
-  claim if result is some(found) { @limits.allow(found) }
-
-  if blocks.is_empty() { return none }
-  (current, runs) = @runs(order)
-
-  // If the closing float's club is split anyway, its part that has a place may have to go earlier.
-  closing = @gate.closing()
-  is_split =
-    blocks.any(block => block[0] != closing and @roll[block[0]].club == @roll[closing].club)
-  others = if is_split { @with_closing_alone(runs) } else { runs }
-  shuffled = @searched(edit effort, current, others + blocks, owed: others.size)
-  if shuffled != order { return shuffled }
-
-  // This is tried first so that it has effort left, though a place inside its own club is better.
-  apart = shuffle.find(edit effort, @limits, current, others, extras: blocks)
-  @inside_own_club(edit effort, current, others, blocks) else apart
-}
-
-// Returns an order of the runs in which one of the blocks has joined the rest of its club.
-fn Repair.inside_own_club(
-  self,
-  edit effort: Effort,
-  current: [UnitId],
-  others: [Block],
-  blocks: [Block],
-) -> List<UnitId>? {
-  proved require @limits.know(current)
-    and are_blocks(others, @limits)
-    and are_blocks(blocks, @limits)
-  claim never panics
-  claim if result is some(found) { @limits.allow(found) }
-
-  for block in blocks {
-    club = @roll[block[0]].club
-    var first = copy current, runs = copy others
-    if club == @current_club and not block.has(@gate.closing()) {
-      first = (first + block).sorted()
-    } else {
-      at = runs.find_where(run => @roll[run[0]].club == club) else continue
-      runs[at].extend(block)
-      runs[at].sort()
-    }
-
-    if shuffle.find(edit effort, @limits, first, runs) is some(found) { return found }
-    if effort.is_spent() { break }
-  }
-
-  none
-}
-
-// The last resort, for when no block fits whole. Returns the order with a part of one. That's only
-// done once waiting can't help: no spacer is still to come, or clubs block one another's way out.
-fn Repair.with_part(
-  self,
-  edit effort: Effort,
-  order: [UnitId],
-  blocks: [Block],
-  awaits_news: Bool,
-) -> List<UnitId>? {
-  proved require are_blocks(blocks, @limits)
-  proved require @limits.allow(order)
-  claim never panics
-  claim if result is some(found) { @limits.allow(found) }
-
-  placed = Set.of(order)
-  var pieces = List<Block>(), is_untried = false
-  for block in blocks {
-    club = @roll[block[0]].club
-    ahead = @clubs_ahead(placed, club)
-    for _ in 0..=ahead.size { effort.spend(@roll.size) }
-    is_deadlocked = ahead.has(club)
-    if not is_deadlocked and (awaits_news or not ahead.is_empty()) {
-      if not @belongs_at_end(edit effort, order, block) { pieces.push(block) }
-      continue
-    }
-
-    if block.size > 1 or @belongs_at_end(edit effort, order, block) { is_untried = true }
-    var part = Block()
-    for id in block {
-      effort.spend(order.size)
-      pieces.push([id])
-      part.push(id)
-      if @inserted(order, part) is none { _ = part.pop() }
-    }
-
-    // Only a vehicle that's in another club's way can end a deadlock.
-    if part.any(id => not is_deadlocked or @is_ahead_of_other_club(id)) {
-      return @inserted(order, part)
-    }
-  }
-
-  // A unit may still fit with a spacer from further back in its club, or if others are moved.
-  if is_untried and not awaits_news { @reordered(edit effort, order, pieces) } else { none }
-}
-
-// Returns the order with the closing float in it, and without the last few units that it has to be
-// kept from. That may be units of a club that has set off, so it's only done when nothing else
-// helps.
-fn Repair.with_closing_float(self, edit effort: Effort, order: [UnitId]) -> List<UnitId>? {
-  proved require @limits.know(order)
-  claim never panics
-  claim if result is some(found) { @limits.allow(found) }
-
-  closing = @gate.closing()
-  if order.has(closing) or @gate.stages[closing] is not :waiting { return none }
-
-  // A vehicle that's left out would block any spacers behind it, so that's tried last.
-  rivals = order.filter(id => clash(@gate.kinds[id], @gate.kinds[closing])).reversed()
-  blocking = rivals.filter(id => @blocks_spacer(id))
-  var rest = copy order, draft = Draft(@limits)
-  for rival in rivals.filter(id => not blocking.has(id)) + blocking {
-    invariant @limits.know(rest)
-
-    rest.retain(id => id != rival)
-    draft.cut_to(0)
-    for id in rest { _ = draft.place([id]) }
-    closed = draft.order[..] + [closing]
-    if draft.place([closing]) { return closed }
-    if effort.is_spent() { continue }
-    (current, others) = @runs(closed)
-    if shuffle.find(edit effort, @limits, current, others) is some(found) { return found }
-  }
-
-  none
-}
-
 fn Repair.why_left_out(self, order: [UnitId], placed: Set<UnitId>, id: UnitId) -> Reason {
   proved require @limits.know(order)
   proved require id < @roll.size
@@ -692,51 +303,6 @@ fn Repair.searched(
   var draft = Draft(@limits)
   if not draft.place(first) { panic("the rest of the current club was found to be safe") }
   best_order(edit effort, draft, blocks, owed)
-}
-
-// Returns the order with the block in the best place that's safe, without moving anyone else.
-fn Repair.inserted(self, order: [UnitId], block: [UnitId]) -> List<UnitId>? {
-  proved require @limits.know(order)
-  proved require not block.is_empty() and @limits.know(block)
-  claim never panics
-  claim if result is some(found) { @limits.allow(found) }
-
-  var draft = Draft(@limits)
-  for at in @places_for(order, block[0]) {
-    // Neighboring places share most of what goes before them, so that stays in the draft.
-    draft.cut_to(at)
-    if draft.place(order[draft.order.size..at]) and draft.place(block) {
-      if draft.place(order[at..]) { return draft.order }
-      draft.cut_to(at)
-    }
-  }
-
-  none
-}
-
-// Returns the places where a latecomer could go, best first. The best is beside its own club. Next
-// is ahead of those that were published behind it, but behind those who are standing by. After that
-// come the later places, and then the earlier ones.
-fn Repair.places_for(self, order: [UnitId], late: UnitId) -> List<Size> {
-  proved require @limits.know(order)
-  proved require late < @roll.size
-  claim every at in result { at <= order.size }
-  claim never panics
-
-  club = @roll[late].club
-  places = List<Size>.filled_by(order.size + 1, at => at).filter(at => {
-    // Nothing can follow the closing float, so its club's run ends just before it.
-    @is_between_clubs(order, at) or (order[at] == @gate.closing() and @roll[order[at]].club == club)
-  })
-
-  beside_club = places.filter(at => {
-    @club_before(order, at) == club or (at < order.size and @roll[order[at]].club == club)
-  })
-
-  fair = places.find_where(at => at == order.size or (at >= @standing_by and order[at] > late))
-    else panic("the end of the order is a place")
-
-  beside_club + places[fair..] + places[..fair].reversed()
 }
 
 // Returns the waiting units, apart from excused horses and bands that have no place. Those would
