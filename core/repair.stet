@@ -1,7 +1,7 @@
 // Repairs the running order. This only proposes, and the gate decides whether a call is safe.
 
 part comeback, repair/clubs, repair/improve, repair/placing, repair/precedence, repair/room
-part repair/streets
+part repair/streets, repair/turn
 
 import ./draft { Draft, Limits }
 import ./effort { Effort }
@@ -264,7 +264,7 @@ fn Repair.listed(self, order: [UnitId], turn: Turn, holds: Map<UnitId, Reason>) 
     held,
     awaits_news: not holds.is_empty(),
     base: order.filter(id => not holds.has(id)),
-    advised_base: turn.base.filter(id => not holds.has(id)),
+    advised_base: turn.with_kept_back.filter(id => not holds.has(id)),
     full: turn.full,
   }
 }
