@@ -20,7 +20,7 @@ pub type Reason =
   | kept_for(UnitId)
 
 // Returns the reason for each unit that's held. `current_club` is the one that's being called,
-// which goes on without a unit that drops out, since waiting would stop the parade.
+// which goes on without a unit that's held, since waiting would stop the parade.
 pub fn find(gate: Gate, roll: [Entry], current_club: UnitId?) -> Map<UnitId, Reason> {
   proved require roll.size == gate.kinds.size
   claim never panics
@@ -90,37 +90,8 @@ fn hold_clubs(edit holds: Map<UnitId, Reason>, units: [UnitId], roll: [Entry], c
   holds[closing] = :waiting_for(other)
 }
 
-// Changes a reason in each circle of causes, which would leave the marshals with nothing to mend.
-// The closing float in one has no place as things stand. Any other comes of keeping room for the
-// units that are `awaited`, or of a search that gave up.
-pub fn break_circles(edit holds: Map<UnitId, Reason>, closing: UnitId, awaited: [UnitId]) {
-  claim never panics
-  claim every id, _ in old holds { holds.has(id) }
-
-  if leads_to(holds, closing, closing) { holds[closing] = :no_safe_place }
-
-  // A street has a front, so each circle has one of these. Room that's kept is the least exact.
-  kept_back = holds.keys().filter(id => holds.get(id) is some(:kept_for(_)))
-  waiting = holds.keys().filter(id => holds.get(id) is some(:waiting_for(_)))
-  for id in kept_back + waiting {
-    if not leads_to(holds, id, id) { continue }
-    outside = awaited.first_where(other => {
-      holds.get(other) is not some(:kept_for(_)) and not leads_to(holds, other, id)
-    })
-
-    holds[id] = if outside is some(other) { :kept_for(other) } else { :no_safe_place }
-  }
-
-  // Room that's kept for a unit which is kept back itself is really for the one behind that.
-  for id in kept_back {
-    while holds.get(id) is some(:kept_for(other)) and holds.get(other) is some(:kept_for(owner)) {
-      holds[id] = :kept_for(owner)
-    }
-  }
-}
-
 // Whether following the causes from one unit's hold comes to the other unit.
-fn leads_to(holds: Map<UnitId, Reason>, from: UnitId, to: UnitId) -> Bool {
+pub fn leads_to(holds: Map<UnitId, Reason>, from: UnitId, to: UnitId) -> Bool {
   claim never panics
 
   var id = from

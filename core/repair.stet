@@ -1,12 +1,12 @@
 // Repairs the running order. This only proposes, and the gate decides whether a call is safe.
 
-part comeback, repair/clubs, repair/improve, repair/placing, repair/precedence, repair/room
-part repair/streets, repair/turn
+part comeback, repair/clubs, repair/improve, repair/placing, repair/precedence, repair/reasons
+part repair/room, repair/streets, repair/turn
 
 import ./draft { Draft, Limits }
 import ./effort { Effort }
 import ./gate { Gate }
-import ./holds { Reason, break_circles }
+import ./holds { Reason, leads_to }
 import ./plan { Kind, UnitId, clash }
 import ./roll { Entry }
 import ./search { Block, are_blocks, best_order }
@@ -171,7 +171,7 @@ fn Repair.lineup(self, edit effort: Effort, previous: Lineup, take memory: Memor
   claim never panics
   claim result.accounts_for(@gate)
 
-  var holds = holds.find(@gate, @roll, @current_club)
+  holds = holds.find(@gate, @roll, @current_club)
   awaits_news = not holds.is_empty()
   waiting = @gate.units_at(:waiting)
 
@@ -191,15 +191,15 @@ fn Repair.lineup(self, edit effort: Effort, previous: Lineup, take memory: Memor
   }
 
   if not awaits_news { order = @by_precedence(edit effort, order, free, previous) }
-  turn = if awaits_news {
-    @keep_room(edit effort, edit order, edit holds, free, previous)
+  proposal = if awaits_news {
+    @keep_room(edit effort, order, holds, free, previous)
   } else {
-    Turn.as_planned(order, order)
+    Proposal { order, turn: Turn.as_planned(order, order) }
   }
 
-  lineup = @listed(order, turn, holds)
-  memory.orders[held] = order
-  promised = @promised(turn.full, only(previous.promised, held))
+  lineup = @listed(proposal, holds)
+  memory.orders[held] = proposal.order
+  promised = @promised(proposal.turn.full, only(previous.promised, held))
   Lineup { ..lineup, promised, memory }
 }
 
@@ -230,61 +230,33 @@ fn Repair.is_better(self, new: [UnitId], order: [UnitId]) -> Bool {
     and (new.size > order.size or @club_starts(new).size < @club_starts(order).size)
 }
 
+// What a repair comes up with. Its orders may have the closing float even while that's held.
+data Proposal {
+  // Everybody who has a place, before any club goes out of turn or is kept back.
+  order: List<UnitId>,
+  turn: Turn,
+  displaced: Displaced? = none,
+}
+
+spec fn Proposal.is_known(self, limits: Limits) -> Bool {
+  limits.know(@order) and limits.know(@turn.order)
+}
+
 // Sorts the waiting units into those that have a place and those that are held.
-fn Repair.listed(self, order: [UnitId], turn: Turn, holds: Map<UnitId, Reason>) -> Lineup {
-  proved require @limits.know(order) and @limits.know(turn.order)
+fn Repair.listed(self, proposal: Proposal, holds: Map<UnitId, Reason>) -> Lineup {
+  proved require proposal.is_known(@limits)
   claim never panics
   claim result.accounts_for(@gate)
 
-  placed = Set.of(turn.order.filter(id => not holds.has(id)))
-  kept_back = order.filter(id => not placed.has(id))
-  leaving = turn.order + kept_back
-  leaving_set = Set.of(leaving)
-  left_out = @gate.units_at(:waiting).filter(id => not placed.has(id))
-  var reasons = Map.of(left_out, id => {
-    reason = if turn.kept_for is some(other) and kept_back.has(id) {
-      holds.get(id) else :kept_for(other)
-    } else {
-      holds.get(id) else @why_left_out(leaving, leaving_set, id)
-    }
-
-    (id, reason)
-  })
-
-  break_circles(
-    edit reasons,
-    @gate.closing(),
-    left_out.filter(id => holds.has(id) and @roll[id].is_awaited),
-  )
-  held =
-    left_out.map(id => Hold { unit: id, reason: reasons.get(id) else panic("each has a reason") })
-
+  order = proposal.turn.order.filter(id => not holds.has(id))
   Lineup {
-    order: turn.order.filter(id => placed.has(id)),
-    held,
+    order,
+    held: @held(Set.of(order), holds, proposal),
     awaits_news: not holds.is_empty(),
-    base: order.filter(id => not holds.has(id)),
-    advised_base: turn.with_kept_back.filter(id => not holds.has(id)),
-    full: turn.full,
+    base: proposal.order.filter(id => not holds.has(id)),
+    advised_base: proposal.turn.with_kept_back.filter(id => not holds.has(id)),
+    full: proposal.turn.full,
   }
-}
-
-fn Repair.why_left_out(self, order: [UnitId], placed: Set<UnitId>, id: UnitId) -> Reason {
-  proved require @limits.know(order)
-  proved require id < @roll.size
-  claim never panics
-
-  if @blockers(placed, id).first() is some(vehicle) { return :blocked_by(vehicle) }
-
-  club = @roll[id].club
-  awaited = @awaited_by(placed, club) else return :no_safe_place
-
-  // Waiting won't end a deadlock.
-  if @inserted(order, [id]) is none and @clubs_ahead(placed, club).has(club) {
-    return :no_safe_place
-  }
-
-  :waiting_for(awaited)
 }
 
 // Returns `first`, which has to be safe, and then the best order of the blocks.

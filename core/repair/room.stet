@@ -18,60 +18,123 @@ fn with_streets_clear(take gate: Gate) -> Gate {
   gate
 }
 
-// Takes out of the order those who would have no place if all the held units came, and returns who
-// goes next. Those that give way to a held unit are added to the holds.
+// Begins from the `first_come` order, which has as many of the `free` units as fit, and makes it
+// leave room for the held ones. First it settles who has a place, and then who goes next.
 fn Repair.keep_room(
   self,
   edit effort: Effort,
-  edit order: List<UnitId>,
-  edit holds: Map<UnitId, Reason>,
+  first_come: [UnitId],
+  holds: Map<UnitId, Reason>,
   free: [UnitId],
   previous: Lineup,
-) -> Turn {
-  proved require @limits.know(order) and @limits.know(free)
+) -> Proposal {
+  proved require @limits.know(first_come) and @limits.know(free)
   claim never panics
-  claim @limits.know(order) and @limits.know(result.order)
+  claim result.is_known(@limits)
 
   gate = with_streets_clear(@gate)
   all_came = Repair { ..self, gate, limits: Limits.after_calls(gate) }
-  first_come = all_came.full_order(edit effort, order, previous.full)
-  full = all_came.by_precedence(edit effort, first_come, all_came.coming(order), previous)
-  saved = full.filter(id => @roll[id].is_awaited and not first_come.has(id))
-  offered = copy order
+  room = Room(edit effort, self, all_came, first_come, free, previous)
 
-  // Even if everybody came, somebody would have to give way, to those or to the closing float.
-  if only(order, full).size < order.size {
-    var staying = all_came.staying(free, order, full)
-
-    // A club doesn't give up its places to wait for a unit that has been turned away.
-    if not saved.is_empty() { staying = only(free, staying + only(previous.base, full)) }
-    order = @improved(edit effort, order, staying, awaits_news: true)
+  var order = room.fitted(edit effort, first_come, previous.base)
+  var turn = @turn(edit effort, all_came, order, room.full, holds)
+  if room.refilled(edit effort, order, turn) is some(longer) {
+    order = longer
+    turn = @turn(edit effort, all_came, order, turn.full, holds)
   }
 
-  var turn = @turn(edit effort, all_came, order, full, holds)
+  Proposal { order, turn, displaced: room.displaced(first_come, order) }
+}
 
-  // If the club that's being called can't go on, more may fit than when it had to be first.
-  if @begins_with_current(order) and not @begins_with_current(turn.order) {
-    staying = only(free, all_came.staying(free, order, full) + order)
-    longer = Repair { ..self, current_club: none }.improved(
-      edit effort,
-      turn.with_kept_back,
-      staying,
-      awaits_news: true,
-    )
-    if longer.size > order.size and @is_better(longer, order) {
-      order = longer
-      turn = @turn(edit effort, all_came, order, turn.full, holds)
-    }
-  }
+// Who would have a place if all the held units came.
+type Room {
+  // The parade as it stands, and as it would then.
+  now: read Repair,
+  all_came: read Repair,
+  free: [UnitId],
+  full: List<UnitId>,
+  // The unexcused units that are only in the full order because others gave way to them.
+  claimants: List<UnitId>,
+}
+  claim @all_came.gate.kinds == @now.gate.kinds
+  claim @now.limits.know(@free) and @now.limits.know(@full)
 
-  if saved.first_where(id => not offered.has(id) and not order.has(id)) is some(owner) {
-    for id in offered {
-      if not order.has(id) and not holds.has(id) { holds[id] = :kept_for(owner) }
-    }
-  }
+fn Room.new(
+  edit effort: Effort,
+  now: Repair,
+  all_came: Repair,
+  first_come: [UnitId],
+  free: [UnitId],
+  previous: Lineup,
+) -> Room {
+  proved require all_came.gate.kinds == now.gate.kinds
+  proved require now.limits.know(first_come) and now.limits.know(free)
+  claim never panics
+  claim identical(result.now, now)
 
-  turn
+  with_held = all_came.full_order(edit effort, first_come, previous.full)
+  full = all_came.by_precedence(edit effort, with_held, all_came.coming(first_come), previous)
+  claimants = full.filter(id => now.roll[id].is_awaited and not with_held.has(id))
+  Room { now, all_came, free, full, claimants }
+}
+
+// Returns the order without those who have no place in the full one. Even if everybody came, they
+// would have to give way, to a claimant or to the closing float.
+fn Room.fitted(self, edit effort: Effort, order: [UnitId], previous: [UnitId]) -> List<UnitId> {
+  proved require @now.limits.know(order)
+  claim never panics
+  claim @now.limits.know(result)
+
+  if only(order, @full).size == order.size { return order }
+  var units = @without_losers(order)
+
+  // A club doesn't give up its `previous` places to wait for a unit that has been turned away.
+  if not @claimants.is_empty() { units = only(@free, units + only(previous, @full)) }
+  @now.improved(edit effort, order, units, awaits_news: true)
+}
+
+// Returns an order with more units in it, if the club that's being called has lost the turn. Any
+// order had to begin with that club, and more may fit now that it needn't.
+fn Room.refilled(self, edit effort: Effort, order: [UnitId], turn: Turn) -> List<UnitId>? {
+  proved require @now.limits.know(order)
+  claim never panics
+  claim if result is some(found) { @now.limits.know(found) }
+
+  if not @now.begins_with_current(order) or @now.begins_with_current(turn.order) { return none }
+  units = only(@free, @without_losers(order) + order)
+  any_club_first = Repair { ..@now, current_club: none }
+  longer = any_club_first.improved(edit effort, turn.with_kept_back, units, awaits_news: true)
+  if longer.size > order.size and @now.is_better(longer, order) { longer } else { none }
+}
+
+// Returns the free units apart from those that have no place even in the full order. Their clubs
+// wait with them, since no club is split while there may be news. That's unless they have set off,
+// or are parked on both sides of another, which no news would mend.
+fn Room.without_losers(self, order: [UnitId]) -> List<UnitId> {
+  claim never panics
+  claim @now.limits.know(result)
+
+  losers = @all_came.coming(order).filter(id => not @full.has(id))
+  clubs = Set.of(losers.filter(id => @now.roll[id].is_awaited).map(id => @now.roll[id].club))
+    .filter(club => not @all_came.clubs_ahead(Set(), club).has(club))
+
+  @free.filter(id => {
+    club = @now.roll[id].club
+    waits = clubs.has(club) and club != @now.current_club and id != @now.gate.closing()
+    not losers.has(id) and not waits
+  })
+}
+
+// Some units that would have had places, and the claimant that they gave way to.
+data Displaced { units: List<UnitId>, claimant: UnitId }
+
+// Returns who has been taken out of the first-come order, if that's for a claimant that can't go
+// yet.
+fn Room.displaced(self, first_come: [UnitId], order: [UnitId]) -> Displaced? {
+  claim never panics
+
+  claimant = try @claimants.first_where(id => not first_come.has(id) and not order.has(id))
+  Displaced { units: first_come.filter(id => not order.has(id)), claimant }
 }
 
 // Returns an order with as many of the held units as there's room for. Everybody in `order` keeps
@@ -101,23 +164,4 @@ fn Repair.full_order(
   }
 
   @improved(edit effort, order, coming, awaits_news: false)
-}
-
-// Returns the `free` units apart from those that have no place even in the full order. Their clubs
-// wait with them, since no club is split while there may be news. That's unless they have set off,
-// or are parked on both sides of another, which no news would mend.
-fn Repair.staying(self, free: [UnitId], order: [UnitId], full: [UnitId]) -> List<UnitId> {
-  proved require @limits.know(free)
-  claim never panics
-  claim @limits.know(result)
-
-  lost = @coming(order).filter(id => not full.has(id))
-  clubs = Set.of(lost.filter(id => @roll[id].is_awaited).map(id => @roll[id].club))
-    .filter(club => not @clubs_ahead(Set(), club).has(club))
-
-  free.filter(id => {
-    club = @roll[id].club
-    waits = clubs.has(club) and club != @current_club and id != @gate.closing()
-    not lost.has(id) and not waits
-  })
 }
