@@ -2,8 +2,9 @@
 
 import ./core/effort { Effort }
 import ./core/gate { Gate, Pair }
+import ./core/holds { Hold }
+import ./core/lineup { Checkpoint, Lineup, are_checkpoints }
 import ./core/plan { Plan, PlanError, UnitId }
-import ./core/repair { Checkpoint, Hold, Lineup, are_checkpoints }
 import ./core/roll { Entry, Presence }
 
 // What a marshal can radio in about a unit.

@@ -2,7 +2,7 @@
 // that would cost somebody a place, which a latecomer never may. For that long it counts as
 // excused.
 
-part of repair
+part of lineup
 
 // The lineup from before a withdrawal.
 pub data Checkpoint { unit: UnitId, lineup: Lineup }
@@ -100,13 +100,12 @@ fn Lineup.costs_a_place(
 
   if is_contested or @leaves_out(before, roll, gate.closing()) { return true }
 
-  clear = with_streets_clear(gate)
-  current_club = club_being_called(gate, roll, called)
-  limits = Limits.after_calls(clear)
   entries = @excusing(roll)
-  all_came = Repair { gate: clear, roll: entries, limits, current_club, standing_by }
-  coming = all_came.coming(before.base + @base)
-  order = all_came.improved(edit effort, @base, coming, awaits_news: false, [only(@full, coming)])
+  order = Repair(gate, entries, called, standing_by).if_all_came(all_came => {
+    coming = all_came.coming(before.base + @base)
+    all_came.improved(edit effort, @base, coming, awaits_news: false, [only(@full, coming)])
+  })
+
   is_for_closing = order.has(gate.closing()) and not before.full.has(gate.closing())
   not is_for_closing and not Set.of(order).has_all(Set.of(before.base))
 }

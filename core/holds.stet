@@ -19,6 +19,8 @@ pub type Reason =
   // If it went now, there'd be no safe place left for this held unit.
   | kept_for(UnitId)
 
+pub data Hold { unit: UnitId, reason: Reason }
+
 // Returns the reason for each unit that's held. `current_club` is the one that's being called,
 // which goes on without a unit that's held, since waiting would stop the parade.
 pub fn find(gate: Gate, roll: [Entry], current_club: UnitId?) -> Map<UnitId, Reason> {

@@ -3,8 +3,8 @@
 
 import random
 import ../core/gate { Pair }
+import ../core/holds { Hold }
 import ../core/plan { Kind, Plan, Unit, UnitId }
-import ../core/repair { Hold }
 import ../core/rulebook { are_too_close, has_order, is_safe }
 import ../parade { Advice, Board, News, Parade }
 

@@ -69,7 +69,7 @@ fn Repair.favoring(
 
 // Returns the units that have room in the full order. While only wrecks hold anybody up, those
 // that are `still_held` keep their claims too, and whoever is free first has the place.
-fn Repair.promised(self, full: [UnitId], still_held: [UnitId]) -> List<UnitId> {
+pub fn Repair.promised(self, full: [UnitId], still_held: [UnitId]) -> List<UnitId> {
   claim never panics
 
   if @gate.units_at(:waiting).any(id => @is_late(id)) { return full }

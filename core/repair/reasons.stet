@@ -9,7 +9,7 @@
 part of repair
 
 // Returns a hold for each waiting unit that isn't `placed` in the running order.
-fn Repair.held(
+pub fn Repair.held(
   self,
   placed: Set<UnitId>,
   holds: Map<UnitId, Reason>,

@@ -4,8 +4,13 @@
 
 part of repair
 
-// Returns the gate as it would be if the wrecks had been towed away, and nobody were parked behind
-// the closing float.
+// Does some work on the parade as it would be if all the held units came. That supposes that the
+// wrecks have been towed away, and that nobody is parked behind the closing float.
+pub fn Repair.if_all_came<T: Owned>(self, work: fn(Repair) -> T) -> T {
+  gate = with_streets_clear(@gate)
+  work(Repair { ..self, gate, limits: Limits.after_calls(gate) })
+}
+
 fn with_streets_clear(take gate: Gate) -> Gate {
   claim result.kinds == (old gate).kinds
   claim never panics
@@ -23,19 +28,18 @@ fn with_streets_clear(take gate: Gate) -> Gate {
 fn Repair.keep_room(
   self,
   edit effort: Effort,
+  all_came: Repair,
   first_come: [UnitId],
   holds: Map<UnitId, Reason>,
   free: [UnitId],
   previous: Lineup,
 ) -> Proposal {
+  proved require all_came.gate.kinds == @gate.kinds
   proved require @limits.know(first_come) and @limits.know(free)
   claim never panics
   claim result.is_known(@limits)
 
-  gate = with_streets_clear(@gate)
-  all_came = Repair { ..self, gate, limits: Limits.after_calls(gate) }
   room = Room(edit effort, self, all_came, first_come, free, previous)
-
   var order = room.fitted(edit effort, first_come, previous.base)
   var turn = @turn(edit effort, all_came, order, room.full, holds)
   if room.refilled(edit effort, order, turn) is some(longer) {

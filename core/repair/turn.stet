@@ -4,7 +4,7 @@
 part of repair
 
 // Who goes next.
-data Turn {
+pub data Turn {
   // The running order, which begins with the club that has the turn.
   order: List<UnitId>,
   // The same with those who are kept back.
