@@ -5,7 +5,7 @@ import ./core/gate { Gate, Pair }
 import ./core/holds { Hold }
 import ./core/lineup { Checkpoint, Lineup, are_checkpoints }
 import ./core/plan { Plan, PlanError, UnitId }
-import ./core/roll { Entry, Presence }
+import ./core/roll { Presence, Roll }
 
 // What a marshal can radio in about a unit.
 pub type News =
@@ -111,25 +111,22 @@ pub data Board {
 
 pub type Parade {
   gate: Gate,
-  roll: List<Entry>,
+  roll: Roll,
   street_names: List<Text>,
   stand_by: Size,
-  // How many units the last advice told to stand by.
-  standing_by: Size = 0,
   // This is repaired after every change.
   lineup: Lineup,
-  // Every call so far, oldest first, apart from those to units that went on to cross anyway.
-  called: List<UnitId> = [],
   // Everybody that advice has ever stopped. It leaves them for the marshals to withdraw.
   stopped: List<UnitId> = [],
   // One for each withdrawal since advice last called, stopped or withdrew anybody, oldest first.
   checkpoints: List<Checkpoint> = [],
 }
-  claim @roll.size == @gate.kinds.size and @street_names.size == @gate.streets.size
-  claim every id in @called { id < @gate.kinds.size }
+  claim @roll.matches(@gate) and @street_names.size == @gate.streets.size
   claim @lineup.accounts_for(@gate)
   claim are_checkpoints(@checkpoints, @gate.kinds.size)
-  claim every pub method { @street_names == old @street_names }
+  claim every pub method {
+    @street_names == old @street_names and @roll.clubs == old @roll.clubs
+  }
   // **Once.** Only advice releases a unit.
   claim every pub method except [advise] { @gate.released == old @gate.released }
   claim every pub method except [advise] { @stopped == old @stopped }
@@ -145,8 +142,8 @@ pub type Parade {
   }
   // **Ready.** Only a report marks a unit as ready.
   claim every pub method except [report] {
-    every id, entry in @roll {
-      if entry.presence is :ready { (old @roll)[id].presence is :ready }
+    every id, presence in @roll.presence {
+      if presence is :ready { (old @roll.presence)[id] is :ready }
     }
   }
   // **Withdrawn.** Only a report takes a withdrawal back.
@@ -179,7 +176,7 @@ export fn Parade.new(plan: Plan) -> Parade fails PlanError {
   // Nobody is ready, released or withdrawn yet.
   claim if succeeds {
     every id, stage in result.gate.stages {
-      stage is :waiting and not result.gate.released[id] and result.roll[id].presence is :expected
+      stage is :waiting and not result.gate.released[id] and result.roll.presence[id] is :expected
     }
   }
 
@@ -194,7 +191,7 @@ export fn Parade.new(plan: Plan) -> Parade fails PlanError {
   plan.check()
   Parade {
     gate: Gate(plan),
-    roll: roll.of_plan(plan),
+    roll: Roll(plan),
     street_names: plan.streets,
     stand_by: plan.stand_by,
     lineup: Lineup.published(plan.units.size),
@@ -214,16 +211,20 @@ export fn Parade.report(edit self, unit: Int, news: News) fails Refusal {
 
   // A report is about one unit, and leaves the others as they were.
   claim every id, stage in old @gate.stages {
-    if id != unit { @gate.stages[id] == stage and @roll[id] == (old @roll)[id] }
+    if id != unit {
+      @gate.stages[id] == stage
+        and @roll.presence[id] == (old @roll.presence)[id]
+        and @roll.excused.has(id) == (old @roll.excused).has(id)
+    }
   }
 
   // **Ready.** A unit is ready from a report that it is, until one that it can't go or is back.
   claim if succeeds and @gate.stages[unit] is not :started {
-    (@roll[unit].presence is :ready) == match news {
+    (@roll.presence[unit] is :ready) == match news {
       :ready => true
       :missing | :broken_down => false
       :reinstated if (old @gate.stages)[unit] is :withdrawn => false
-      else => (old @roll)[unit].presence is :ready
+      else => (old @roll.presence)[unit] is :ready
     }
   }
 
@@ -238,7 +239,7 @@ export fn Parade.report(edit self, unit: Int, news: News) fails Refusal {
 
   claim if succeeds and news is :reinstated {
     if (old @gate.stages)[unit] is :withdrawn {
-      @gate.stages[unit] is :waiting and @roll[unit].presence is :missing
+      @gate.stages[unit] is :waiting and @roll.presence[unit] is :missing
     } else {
       identical(self, old self)
     }
@@ -299,15 +300,15 @@ export fn Parade.report(edit self, unit: Int, news: News) fails Refusal {
 
   stage = @gate.stages[id]
   match news {
-    :ready => note(edit @gate, edit @roll[id], id, :ready)
-    :missing => note(edit @gate, edit @roll[id], id, :missing)
-    :broken_down => note(edit @gate, edit @roll[id], id, :broken_down)
+    :ready => note(edit @gate, edit @roll, id, :ready)
+    :missing => note(edit @gate, edit @roll, id, :missing)
+    :broken_down => note(edit @gate, edit @roll, id, :broken_down)
     :crossed_anyway if stage is :waiting | :withdrawn => {
       if not @gate.may_join(id) { fail :closing_float_not_last }
       @gate.cross_anyway(id)
 
       // A call that it once had would now give its club the turn.
-      @called.retain(other => other != id)
+      @roll.calls.retain(other => other != id)
     }
     :past_start if stage is :waiting => fail :not_called(id)
     :past_start if stage is :withdrawn => fail :already_withdrawn(id)
@@ -319,7 +320,7 @@ export fn Parade.report(edit self, unit: Int, news: News) fails Refusal {
     }
     :cleared if not @gate.kinds[id].is_vehicle => fail :not_a_vehicle(id)
     :cleared => @gate.clear(id)
-    :excused => @roll[id].is_awaited = false
+    :excused => @roll.excused.push(id)
     :finished => @gate.finish(@place_on_route(id))
     :dropped_out => @gate.drop_out(@place_on_route(id))
     :reinstated if @gate.is_closed() => fail :closing_float_not_last
@@ -327,15 +328,15 @@ export fn Parade.report(edit self, unit: Int, news: News) fails Refusal {
   }
 
   var effort = Effort()
-  @lineup.repair(edit effort, @gate, @roll, @called, @standing_by)
+  @lineup.repair(edit effort, @gate, @roll)
 }
 
 fn Parade.reinstate(edit self, id: UnitId) {
   proved require id < @gate.kinds.size and @gate.stages[id] is :withdrawn and not @gate.is_closed()
 
   @gate.reinstate(id)
-  @roll[id].presence = :missing
-  @lineup.reinstate(edit @checkpoints, id, @gate, @roll, @called, @standing_by)
+  @roll.presence[id] = :missing
+  @lineup.reinstate(edit @checkpoints, id, @gate, @roll)
 }
 
 // Whether this news is known already. It then gets no repair, since that may pick another order
@@ -345,7 +346,7 @@ fn Parade.is_repeat(self, id: UnitId, news: News) -> Bool {
   claim never panics
 
   stage = @gate.stages[id]
-  presence = @roll[id].presence
+  presence = @roll.presence[id]
   match news {
     // This may be an old message that was overtaken by the one from the start.
     :ready if stage is :started => true
@@ -355,7 +356,7 @@ fn Parade.is_repeat(self, id: UnitId, news: News) -> Bool {
     :past_start | :crossed_anyway => stage is :started
     :withdrawn => stage is :withdrawn
     :cleared => @gate.is_cleared(id)
-    :excused => not @roll[id].is_awaited
+    :excused => @roll.excused.has(id)
     :finished => @gate.finished.has(id)
     :dropped_out => @gate.dropped_out.has(id)
     :reinstated => stage is not :withdrawn
@@ -447,7 +448,7 @@ export fn Parade.line_up(edit self, street: Str, vehicles: [Int]) fails Refusal 
   if @gate.streets[at] == ids { return }
   @gate.line_up(at, ids)
   var effort = Effort()
-  @lineup.repair(edit effort, @gate, @roll, @called, @standing_by)
+  @lineup.repair(edit effort, @gate, @roll)
 }
 
 // Whether a street could really stand like this.
@@ -495,7 +496,7 @@ export fn Parade.rejoin(edit self, unit: Int, behind: Int) fails Refusal {
   if @place_on_route(ahead) + 1 == @gate.route.find(id) { return }
   @gate.rejoin(id, ahead)
   var effort = Effort()
-  @lineup.repair(edit effort, @gate, @roll, @called, @standing_by)
+  @lineup.repair(edit effort, @gate, @roll)
 }
 
 // Whether one unit could really be directly behind the other.
@@ -518,8 +519,8 @@ fn Parade.place_on_route(self, id: UnitId) -> Size fails Refusal {
   @gate.route.find(id) else fail :not_on_route(id)
 }
 
-fn note(edit gate: Gate, edit entry: Entry, id: UnitId, presence: Presence) fails Refusal {
-  proved require id < gate.kinds.size
+fn note(edit gate: Gate, edit roll: Roll, id: UnitId, presence: Presence) fails Refusal {
+  proved require id < gate.kinds.size and roll.matches(gate)
 
   match gate.stages[id] {
     :started => fail :already_started(id)
@@ -528,7 +529,7 @@ fn note(edit gate: Gate, edit entry: Entry, id: UnitId, presence: Presence) fail
     :moving | :waiting => {}
   }
 
-  entry.presence = presence
+  roll.presence[id] = presence
 }
 
 // Stops the calls that aren't safe any more, and calls everybody who can go now. The first advice
@@ -569,7 +570,7 @@ export fn Parade.advise(edit self) -> Advice {
   }
 
   // **Ready.**
-  claim every call in result.move_off { (old @roll)[call.unit].presence is :ready }
+  claim every call in result.move_off { (old @roll.presence)[call.unit] is :ready }
 
   // **Way out.** A vehicle that's called is the first in its street, or has left it already.
   claim every call in result.move_off {
@@ -601,17 +602,18 @@ export fn Parade.advise(edit self) -> Advice {
   stop = @stop_calls(edit effort)
   spec before = @gate
   loop {
-    invariant @gate.released.size == before.released.size and @roll.size == (old @roll).size
+    invariant @gate.released.size == before.released.size
+      and @roll.presence.size == (old @roll.presence).size
     invariant every id, was in before.released {
       if @gate.stages[id] is :waiting { @gate.released[id] == was }
     }
 
-    invariant every id, entry in @roll {
-      if entry.presence is :ready { (old @roll)[id].presence is :ready }
+    invariant every id, presence in @roll.presence {
+      if presence is :ready { (old @roll.presence)[id] is :ready }
     }
 
     invariant every call in move_off {
-      call.unit < @roll.size and (old @roll)[call.unit].presence is :ready
+      call.unit < @roll.presence.size and (old @roll.presence)[call.unit] is :ready
     }
 
     invariant every id, stage in @gate.stages {
@@ -645,21 +647,21 @@ export fn Parade.advise(edit self) -> Advice {
     // Nobody is sent home to keep room for a unit that may not be there.
     wanted = if stranded.is_empty() { due } else { @lineup.order }
     var changes_little = false
-    if wanted.any(id => @roll[id].presence is :expected) {
+    if wanted.any(id => @roll.presence[id] is :expected) {
       // While the route is full, it's nobody's turn.
       if not @gate.has_room() { break }
 
       // Their turn has come, so from now on they're missing.
       for id in wanted {
-        if @roll[id].presence is :expected { @roll[id].presence = :missing }
+        if @roll.presence[id] is :expected { @roll.presence[id] = :missing }
       }
     } else if due.first() is some(next)
-        and @roll[next].presence is :ready
+        and @roll.presence[next] is :ready
         and @gate.may_call(next) {
       changes_little = due.size > 1 and @is_same_club(move_off.last()?.unit, next)
       move_off.push(Call { unit: next, is_resumed: @gate.released[next] })
       @gate.call(next)
-      @called.push(next)
+      @roll.calls.push(next)
     } else if stranded.first_where(id => not @stopped.has(id)) is some(id) {
       @gate.withdraw(id)
       withdrawn.push(id)
@@ -668,15 +670,15 @@ export fn Parade.advise(edit self) -> Advice {
       break
     }
 
-    @lineup.repair(edit effort, @gate, @roll, @called, @standing_by, changes_little)
+    @lineup.repair(edit effort, @gate, @roll, changes_little)
   }
 
   if not (stop.is_empty() and move_off.is_empty() and withdrawn.is_empty()) { @checkpoints.clear() }
-  @standing_by = min(@stand_by, @lineup.order.size)
+  @roll.standing_by = min(@stand_by, @lineup.order.size)
   Advice {
     stop,
     move_off,
-    stand_by: @lineup.order[..@standing_by],
+    stand_by: @lineup.order[..@roll.standing_by],
     withdrawn,
     too_close: @gate.too_close(),
   }
@@ -703,9 +705,9 @@ fn Parade.stop_calls(edit self, edit effort: Effort) -> List<UnitId> {
 
   // They get their new places just as if they had stalled, and were now ready again.
   var stalled = copy @roll
-  for id in stop { stalled[id].presence = :broken_down }
-  @lineup.repair(edit effort, @gate, stalled, @called, @standing_by)
-  @lineup.repair(edit effort, @gate, @roll, @called, @standing_by)
+  for id in stop { stalled.presence[id] = :broken_down }
+  @lineup.repair(edit effort, @gate, stalled)
+  @lineup.repair(edit effort, @gate, @roll)
   @stopped.extend(stop)
   stop
 }
@@ -714,19 +716,19 @@ fn Parade.is_same_club(self, one: UnitId?, other: UnitId) -> Bool {
   claim never panics
 
   id = one else return false
-  @roll.get(id)?.club == @roll.get(other)?.club
+  @roll.clubs.get(id) == @roll.clubs.get(other)
 }
 
 // Returns the units of the club whose turn it is, or nothing if it's nobody's turn.
 fn Parade.due(self) -> List<UnitId> {
   if not @gate.has_room() { return [] }
   first = @lineup.order.first() else return []
-  club = @roll[first].club
-  end = @lineup.order.find_where(id => @roll[id].club != club) else @lineup.order.size
+  club = @roll.clubs[first]
+  end = @lineup.order.find_where(id => @roll.clubs[id] != club) else @lineup.order.size
   run = @lineup.order[..end]
 
   // If the closing float's club set off now, a latecomer would have to go in the middle of it.
-  if run.has(@gate.closing()) and @lineup.held.any(hold => @roll[hold.unit].club != club) {
+  if run.has(@gate.closing()) and @lineup.held.any(hold => @roll.clubs[hold.unit] != club) {
     return []
   }
 
@@ -741,7 +743,7 @@ fn Parade.stranded(self) -> List<UnitId> {
 
   closing = @gate.closing()
   if @lineup.awaits_news or not @gate.moving.is_empty() { return [] }
-  if @lineup.order.any(id => @roll[id].club != @roll[closing].club) { return [] }
+  if @lineup.order.any(id => @roll.clubs[id] != @roll.clubs[closing]) { return [] }
   unplaced = @lineup.held
     .filter(hold => hold.reason is :no_safe_place and hold.unit != closing)
     .map(hold => hold.unit)

@@ -18,12 +18,9 @@ pub fn Lineup.reinstate(
   edit checkpoints: List<Checkpoint>,
   id: UnitId,
   gate: Gate,
-  roll: [Entry],
-  called: [UnitId],
-  standing_by: Size,
+  roll: Roll,
 ) {
-  proved require roll.size == gate.kinds.size
-  proved require every other in called { other < gate.kinds.size }
+  proved require roll.matches(gate)
   proved require @remembers_only(gate.kinds.size) and are_checkpoints(checkpoints, gate.kinds.size)
   claim @accounts_for(gate) and are_checkpoints(checkpoints, gate.kinds.size)
   claim never panics
@@ -34,11 +31,11 @@ pub fn Lineup.reinstate(
 
     // Later withdrawals now go back as far, so it doesn't matter which is taken back first.
     for edit later in checkpoints[at..] { later.lineup = rewound }
-    rewound.repair(edit effort, gate, roll, called, standing_by)
+    rewound.repair(edit effort, gate, roll)
 
     // A place that was given meanwhile is only taken back once every withdrawal has been.
     is_costly = if at < checkpoints.size {
-      rewound.costs_a_place(edit effort, self, gate, roll, called, standing_by)
+      rewound.costs_a_place(edit effort, self, gate, roll)
     } else {
       gate.stages.has(:withdrawn) and rewound.leaves_out(self, roll, gate.closing())
     }
@@ -50,47 +47,28 @@ pub fn Lineup.reinstate(
   }
 
   before = copy self
-  @repair(edit effort, gate, roll, called, standing_by)
-  if @costs_a_place(edit effort, before, gate, roll, called, standing_by) {
+  @repair(edit effort, gate, roll)
+  if @costs_a_place(edit effort, before, gate, roll) {
     self = before
-    @excused.push(id)
-    @repair(edit effort, gate, roll, called, standing_by)
+    @excused_for_now.push(id)
+    @repair(edit effort, gate, roll)
   }
-}
-
-// Returns the roll as it is with the units that count as excused for now.
-fn Lineup.excusing(self, roll: [Entry]) -> List<Entry> {
-  claim result.size == roll.size
-  claim never panics
-
-  List.filled_by(roll.size, id => {
-    Entry { ..roll[id], is_awaited: roll[id].is_awaited and not @excused.has(id) }
-  })
 }
 
 // Whether an unexcused unit that had a place `before` has no room now, and not for the closing
 // float's sake.
-fn Lineup.leaves_out(self, before: Lineup, roll: [Entry], closing: UnitId) -> Bool {
+fn Lineup.leaves_out(self, before: Lineup, roll: Roll, closing: UnitId) -> Bool {
   claim never panics
 
-  awaited = before.base.filter(id => roll.get(id)?.is_awaited == true)
+  awaited = before.base.filter(id => not roll.excused.has(id))
   is_for_closing = @full.has(closing) and not before.full.has(closing)
   not is_for_closing and not Set.of(@base + @full).has_all(Set.of(awaited))
 }
 
 // Whether a unit that had a place `before` has given it up, and somebody else would be first in
 // line for it, now or if all the held units came. That doesn't count if it's the closing float.
-fn Lineup.costs_a_place(
-  self,
-  edit effort: Effort,
-  before: Lineup,
-  gate: Gate,
-  roll: [Entry],
-  called: [UnitId],
-  standing_by: Size,
-) -> Bool {
-  proved require roll.size == gate.kinds.size
-  proved require every id in called { id < gate.kinds.size }
+fn Lineup.costs_a_place(self, edit effort: Effort, before: Lineup, gate: Gate, roll: Roll) -> Bool {
+  proved require roll.matches(gate)
   claim never panics
 
   if Set.of(@base).has_all(Set.of(before.base)) { return false }
@@ -100,8 +78,7 @@ fn Lineup.costs_a_place(
 
   if is_contested or @leaves_out(before, roll, gate.closing()) { return true }
 
-  entries = @excusing(roll)
-  order = Repair(gate, entries, called, standing_by).if_all_came(all_came => {
+  order = Repair(gate, roll, @excused_for_now).if_all_came(all_came => {
     coming = all_came.coming(before.base + @base)
     all_came.improved(edit effort, @base, coming, awaits_news: false, [only(@full, coming)])
   })

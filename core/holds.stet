@@ -2,7 +2,7 @@
 
 import ./gate { Gate }
 import ./plan { UnitId }
-import ./roll { Entry }
+import ./roll { Roll }
 
 // Why a unit has no place in the running order.
 pub type Reason =
@@ -23,14 +23,19 @@ pub data Hold { unit: UnitId, reason: Reason }
 
 // Returns the reason for each unit that's held. `current_club` is the one that's being called,
 // which goes on without a unit that's held, since waiting would stop the parade.
-pub fn find(gate: Gate, roll: [Entry], current_club: UnitId?) -> Map<UnitId, Reason> {
-  proved require roll.size == gate.kinds.size
+pub fn find(
+  gate: Gate,
+  roll: Roll,
+  excused: Set<UnitId>,
+  current_club: UnitId?,
+) -> Map<UnitId, Reason> {
+  proved require roll.clubs.size == gate.kinds.size and roll.presence.size == gate.kinds.size
   claim never panics
 
   waiting = gate.units_at(:waiting)
   var holds = Map<UnitId, Reason>()
   for id in waiting {
-    match roll[id].presence {
+    match roll.presence[id] {
       :missing => holds[id] = :missing
       :broken_down => holds[id] = :broken_down
       :expected | :ready if gate.is_unparked(id) => holds[id] = :not_parked
@@ -44,8 +49,9 @@ pub fn find(gate: Gate, roll: [Entry], current_club: UnitId?) -> Map<UnitId, Rea
     hold_blocked(edit holds, gate)
     hold_clubs(
       edit holds,
-      waiting.filter(id => roll[id].club != current_club),
+      waiting.filter(id => roll.clubs[id] != current_club),
       roll,
+      excused,
       gate.closing(),
     )
     if holds.size == count { return holds }
@@ -68,14 +74,20 @@ fn stays_put(vehicle: UnitId, gate: Gate, holds: Map<UnitId, Reason>) -> Bool {
   holds.has(vehicle) or gate.stages[vehicle] is :withdrawn or vehicle == gate.closing()
 }
 
-fn hold_clubs(edit holds: Map<UnitId, Reason>, units: [UnitId], roll: [Entry], closing: UnitId) {
+fn hold_clubs(
+  edit holds: Map<UnitId, Reason>,
+  units: [UnitId],
+  roll: Roll,
+  excused: Set<UnitId>,
+  closing: UnitId,
+) {
   var awaited = Map<UnitId, UnitId>()
   for id in units {
-    if holds.has(id) and roll[id].is_awaited { _ = awaited.get_or_insert(roll[id].club, id) }
+    if holds.has(id) and not excused.has(id) { _ = awaited.get_or_insert(roll.clubs[id], id) }
   }
 
   for id in units {
-    if awaited.get(roll[id].club) is some(other) and not holds.has(id) and id != closing {
+    if awaited.get(roll.clubs[id]) is some(other) and not holds.has(id) and id != closing {
       holds[id] = :waiting_for(other)
     }
   }
@@ -83,8 +95,8 @@ fn hold_clubs(edit holds: Map<UnitId, Reason>, units: [UnitId], roll: [Entry], c
   // The closing float doesn't wait for a unit that it holds up itself.
   if holds.has(closing) or not units.has(closing) { return }
   other = units.first_where(id => {
-    roll[id].club == roll[closing].club
-      and roll[id].is_awaited
+    roll.clubs[id] == roll.clubs[closing]
+      and not excused.has(id)
       and holds.has(id)
       and not leads_to(holds, id, closing)
   }) else return

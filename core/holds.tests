@@ -1,12 +1,11 @@
-import ./roll
 import ./sketch { sketch }
 
 // Returns who is held, in the plan's order, when one unit is missing.
 fn held(text: Str, missing: UnitId, current_club: UnitId? = none) -> List<(UnitId, Reason)> {
   plan = sketch(text)
-  var entries = roll.of_plan(plan)
-  entries[missing].presence = :missing
-  find(Gate(plan), entries, current_club)
+  var roll = Roll(plan)
+  roll.presence[missing] = :missing
+  find(Gate(plan), roll, Set(), current_club)
     .map((id, reason) => (id, reason))
     .sorted_by(pair => pair.0)
 }
@@ -33,5 +32,5 @@ test "a withdrawn vehicle holds those behind it, but not its club" {
   plan = sketch("WF F F1")
   var gate = Gate(plan)
   gate.withdraw(1)
-  expect find(gate, roll.of_plan(plan), none) == Map.of_pairs([(2, Reason.blocked_by(1))])
+  expect find(gate, Roll(plan), Set(), none) == Map.of_pairs([(2, Reason.blocked_by(1))])
 }

@@ -8,7 +8,7 @@ import ./gate { Gate }
 import ./holds { Hold }
 import ./plan { UnitId }
 import ./repair { Repair, only }
-import ./roll { Entry }
+import ./roll { Roll }
 
 // Each unit that's still to be called is in `order` or `held`.
 pub type Lineup {
@@ -27,7 +27,8 @@ pub type Lineup {
   // The units whose places aren't given to others, unless they're late themselves.
   pub readonly promised: List<UnitId>,
   // The reinstated units whose clubs don't wait for them, since that would cost somebody a place.
-  excused: List<UnitId> = [],
+  // They aren't in the roll, since they're taken back with the rest of a lineup.
+  excused_for_now: List<UnitId> = [],
   // What to go back to when a mishap is over.
   memory: Memory = Memory {},
 }
@@ -61,20 +62,16 @@ pub spec fn Lineup.remembers_only(self, size: Size) -> Bool {
   }
 }
 
-// Brings the lineup up to date. `called` is the calls that count for the turn, oldest first.
-// `changes_little` says that a unit has only been called in the middle of its club, or sent home
-// from in nobody's way.
+// Brings the lineup up to date. `changes_little` says that a unit has only been called in the
+// middle of its club, or sent home from in nobody's way.
 pub fn Lineup.repair(
   edit self,
   edit effort: Effort,
   gate: Gate,
-  roll: [Entry],
-  called: [UnitId],
-  standing_by: Size,
+  roll: Roll,
   changes_little: Bool = false,
 ) {
-  proved require roll.size == gate.kinds.size
-  proved require every id in called { id < gate.kinds.size }
+  proved require roll.matches(gate)
   proved require @remembers_only(gate.kinds.size)
   claim @accounts_for(gate)
   claim never panics
@@ -82,41 +79,32 @@ pub fn Lineup.repair(
   // One advice may have hundreds of those, and a full repair for each would take seconds.
   if changes_little and effort.is_spent() and @strike_gone(gate) { return }
 
-  @excused.retain(id => gate.stages.get(id) == :waiting)
-  if @excused.is_empty() {
-    return @repair_once(edit effort, gate, roll, called, standing_by)
-  }
+  @excused_for_now.retain(id => gate.stages.get(id) == :waiting)
+  if @excused_for_now.is_empty() { return @repair_once(edit effort, gate, roll) }
 
-  // Each of those is waited for again as soon as that costs nobody a place.
+  // Each of those units is waited for again as soon as that costs nobody a place.
   previous = copy self
-  @repair_once(edit effort, gate, previous.excusing(roll), called, standing_by)
-  for id in previous.excused {
+  @repair_once(edit effort, gate, roll)
+  for id in previous.excused_for_now {
     if effort.is_spent() { break }
-    var waiting = Lineup { ..previous, excused: @excused.filter(other => other != id) }
-    entries = waiting.excusing(roll)
-    waiting.repair_once(edit effort, gate, entries, called, standing_by)
-    if not waiting.costs_a_place(edit effort, self, gate, roll, called, standing_by) {
-      self = waiting
+    var waiting = Lineup {
+      ..previous,
+      excused_for_now: @excused_for_now.filter(other => other != id),
     }
+
+    waiting.repair_once(edit effort, gate, roll)
+    if not waiting.costs_a_place(edit effort, self, gate, roll) { self = waiting }
   }
 }
 
-// Repairs the lineup for just the roll that it's given.
-fn Lineup.repair_once(
-  edit self,
-  edit effort: Effort,
-  gate: Gate,
-  roll: [Entry],
-  called: [UnitId],
-  standing_by: Size,
-) {
-  proved require roll.size == gate.kinds.size
-  proved require every id in called { id < gate.kinds.size }
+// Repairs the lineup, without asking again who has to be excused for now.
+fn Lineup.repair_once(edit self, edit effort: Effort, gate: Gate, roll: Roll) {
+  proved require roll.matches(gate)
   proved require @remembers_only(gate.kinds.size)
   claim @accounts_for(gate)
   claim never panics
 
-  repair = Repair(gate, roll, called, standing_by)
+  repair = Repair(gate, roll, @excused_for_now)
   holds = repair.holds()
   waiting = gate.units_at(:waiting)
   held_for_news = waiting.filter(id => holds.has(id))
@@ -135,7 +123,8 @@ fn Lineup.repair_once(
   @memory.orders[held_for_news] = proposal.order
 }
 
-// Drops the units that aren't waiting any more, and returns whether all the others are listed.
+// Strikes off the units that aren't waiting any more, and returns whether all the others are
+// listed.
 fn Lineup.strike_gone(edit self, gate: Gate) -> Bool {
   proved require @remembers_only(gate.kinds.size)
   claim never panics

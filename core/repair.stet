@@ -10,39 +10,42 @@ import ./gate { Gate }
 import ./holds { Hold, Reason, leads_to }
 import ./lineup { Lineup }
 import ./plan { Kind, UnitId, clash }
-import ./roll { Entry }
+import ./roll { Roll }
 import ./search { Block, are_blocks, best_order }
 import ./shuffle
 
 // All that one repair goes by.
 pub type Repair {
   pub readonly gate: read Gate,
-  roll: [Entry],
+  roll: read Roll,
+  // Everybody who counts as excused in this repair, whether by the marshals or only for now.
+  excused: Set<UnitId>,
   pub readonly limits: Limits,
   // The club that's being called.
   current_club: UnitId?,
-  // How many units at the head of the order have been told to stand by.
-  standing_by: Size,
 }
-  claim @roll.size == @gate.kinds.size and @limits.kinds == @gate.kinds
+  claim @roll.clubs.size == @gate.kinds.size and @roll.presence.size == @gate.kinds.size
+  claim @limits.kinds == @gate.kinds
 
-// `called` is the calls that count for the turn, oldest first.
-pub fn Repair.new(gate: Gate, roll: [Entry], called: [UnitId], standing_by: Size) -> Repair {
-  proved require roll.size == gate.kinds.size
-  proved require every id in called { id < gate.kinds.size }
+pub fn Repair.new(gate: Gate, roll: Roll, excused_for_now: [UnitId]) -> Repair {
+  proved require roll.matches(gate)
   claim never panics
   claim identical(result.gate, gate)
 
-  last = called.last_where(id => gate.stages[id] is :moving | :started)
-  current_club = last.map(id => roll[id].club)
-  Repair { gate, roll, limits: Limits.after_calls(gate), current_club, standing_by }
+  Repair {
+    gate,
+    roll,
+    excused: Set.of(roll.excused + excused_for_now),
+    limits: Limits.after_calls(gate),
+    current_club: roll.current_club(gate),
+  }
 }
 
 // Returns who is held until the marshals have more news, and why.
 pub fn Repair.holds(self) -> Map<UnitId, Reason> {
   claim never panics
 
-  holds.find(@gate, @roll, @current_club)
+  holds.find(@gate, @roll, @excused, @current_club)
 }
 
 // What a repair comes up with. Its orders may have the closing float even while that's held.
@@ -146,8 +149,7 @@ pub fn Repair.coming(self, order: [UnitId]) -> List<UnitId> {
 
   placed = Set.of(order)
   waiting = @gate.units_at(:waiting)
-  wanted =
-    Set.of(waiting.filter(id => @roll[id].is_awaited or placed.has(id) or id == @gate.closing()))
+  wanted = Set.of(waiting.filter(id => @is_awaited(id) or placed.has(id) or id == @gate.closing()))
   @needed_for(wanted, waiting)
 }
 
@@ -165,8 +167,11 @@ fn Repair.needed_for(self, wanted: Set<UnitId>, units: [UnitId]) -> List<UnitId>
 }
 
 fn Repair.is_late(self, id: UnitId) -> Bool {
-  proved require id < @roll.size
+  proved require id < @gate.kinds.size
   claim never panics
 
-  @roll[id].presence is :missing | :broken_down
+  @roll.presence[id] is :missing | :broken_down
 }
+
+// Whether the unit's club waits for it while it's held, and room is kept for it.
+fn Repair.is_awaited(self, id: UnitId) -> Bool { not @excused.has(id) }

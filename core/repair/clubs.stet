@@ -8,7 +8,7 @@ fn Repair.by_club(self, order: [UnitId]) -> List<Block> {
   claim never panics
   claim are_blocks(result, @limits)
 
-  order.chunks_by(id => @roll[id].club).map(run => copy run)
+  order.chunks_by(id => @roll.clubs[id]).map(run => copy run)
 }
 
 // Cuts an order between its clubs, into what's left of the current club and the other runs.
@@ -43,23 +43,24 @@ fn Repair.all_runs(self, order: [UnitId]) -> List<Block> {
 fn Repair.is_between_clubs(self, order: [UnitId], at: Size) -> Bool {
   next = order.get(at) else return true
 
-  @roll[next].club != @club_before(order, at) or (next == @gate.closing() and @parts_closing_club())
+  @roll.clubs[next] != @club_before(order, at)
+    or (next == @gate.closing() and @parts_closing_club())
 }
 
 // Whether others may go between the closing float and its club. There's nowhere else for them once
 // that club is on its way, or if they're parked behind one of its vehicles.
 fn Repair.parts_closing_club(self) -> Bool {
-  club = @roll[@gate.closing()].club
+  club = @roll.clubs[@gate.closing()]
   club == @current_club or @gate.streets.any(street => {
     first =
-      street.find_where(id => @roll[id].club == club and not @gate.is_done(id)) else return false
+      street.find_where(id => @roll.clubs[id] == club and not @gate.is_done(id)) else return false
     street[first] != @gate.closing()
-      and street[first..].any(id => @roll[id].club != club and @gate.stages[id] is :waiting)
+      and street[first..].any(id => @roll.clubs[id] != club and @gate.stages[id] is :waiting)
   })
 }
 
 fn Repair.club_before(self, order: [UnitId], at: Size) -> UnitId? {
-  if at == 0 { @current_club } else { @roll[order[at - 1]].club }
+  if at == 0 { @current_club } else { @roll.clubs[order[at - 1]] }
 }
 
 // Returns the units that follow one of another club.
@@ -70,7 +71,7 @@ fn Repair.club_starts(self, order: [UnitId]) -> List<UnitId> {
 
   var starts = List<UnitId>()
   for at, id in order {
-    if @roll[id].club != @club_before(order, at) { starts.push(id) }
+    if @roll.clubs[id] != @club_before(order, at) { starts.push(id) }
   }
 
   starts
@@ -81,7 +82,7 @@ fn Repair.is_complete(self, order: [UnitId], units: [UnitId]) -> Bool {
   proved require @limits.know(order)
   claim never panics
 
-  clubs = @club_starts(order).map(id => @roll[id].club)
+  clubs = @club_starts(order).map(id => @roll.clubs[id])
   order.size == units.size
     and Set.of(clubs).size == clubs.size
     and not clubs.any(club => club == @current_club)
@@ -93,14 +94,14 @@ fn Repair.current_first(self, units: [UnitId]) -> List<UnitId> {
   claim never panics
   claim @limits.know(result)
 
-  units.filter(id => @roll[id].club == @current_club)
-    + units.filter(id => @roll[id].club != @current_club)
+  units.filter(id => @roll.clubs[id] == @current_club)
+    + units.filter(id => @roll.clubs[id] != @current_club)
 }
 
 fn Repair.begins_with_current(self, order: [UnitId]) -> Bool {
   claim never panics
 
-  order.first() is some(id) and @roll.get(id)?.club == @current_club
+  order.first() is some(id) and @roll.clubs.get(id) == @current_club
 }
 
 fn Repair.with_closing_alone(self, runs: [Block]) -> List<Block> {
@@ -133,7 +134,8 @@ fn Repair.blocks_of(
   closing = @gate.closing()
   stragglers = units.filter(id => id != closing and @is_left_behind(placed, id))
   others = units.filter(id => id != closing and not stragglers.has(id))
-  var blocks = others.chunks_by(id => @roll[id].club).flat_map(club => @arranged(edit effort, club))
+  var blocks =
+    others.chunks_by(id => @roll.clubs[id]).flat_map(club => @arranged(edit effort, club))
   if units.has(closing) { blocks.insert(0, [closing]) }
   blocks + stragglers.map(id => [id])
 }
@@ -146,7 +148,7 @@ fn Repair.without_excused(self, edit effort: Effort, blocks: [Block]) -> List<Bl
 
   var parts = List<Block>()
   for block in blocks {
-    awaited = block.filter(id => @roll[id].is_awaited).sorted()
+    awaited = block.filter(id => @is_awaited(id)).sorted()
     if awaited.size < block.size and @arranged(edit effort, awaited) is [part] { parts.push(part) }
   }
 

@@ -62,7 +62,7 @@ fn Repair.can_wait(self, order: [UnitId]) -> Bool {
   proved require @limits.know(order)
   claim never panics
 
-  not @gate.moving.is_empty() or order.any(id => @roll[id].club != @roll[@gate.closing()].club)
+  not @gate.moving.is_empty() or order.any(id => @roll.clubs[id] != @roll.clubs[@gate.closing()])
 }
 
 // Makes an order safe again without the units that are now held or withdrawn. That may leave more
@@ -76,7 +76,7 @@ fn Repair.mended(self, edit effort: Effort, order: [UnitId]) -> List<UnitId> {
 
   // The runs part the closing float from its club, which may have to change its order for it.
   closing = @gate.closing()
-  if others == [[closing]] and @roll[closing].club == @current_club {
+  if others == [[closing]] and @roll.clubs[closing] == @current_club {
     whole = best_order(edit effort, Draft(@limits), order.map(id => [id]))
     if whole.size == order.size { return whole }
   }
@@ -103,9 +103,9 @@ fn Repair.with_club_joined(
   placed = Set.of(order)
   starts = @club_starts(order)
   units = free.filter(id => placed.has(id) or @may_rejoin(placed, id))
-  for members in units.chunks_by(id => @roll[id].club) {
-    club = @roll[members[0]].club
-    pieces = starts.count(id => @roll[id].club == club)
+  for members in units.chunks_by(id => @roll.clubs[id]) {
+    club = @roll.clubs[members[0]]
+    pieces = starts.count(id => @roll.clubs[id] == club)
       + (if club == @current_club { 1 } else { 0 })
       + (if members.all(id => placed.has(id)) { 0 } else { 1 })
 
@@ -125,7 +125,7 @@ fn Repair.with_club_joined(
 
 // Whether a unit with no place can get out of its street, and needn't wait for one that can't.
 fn Repair.may_rejoin(self, placed: Set<UnitId>, id: UnitId) -> Bool {
-  club = @roll[id].club
+  club = @roll.clubs[id]
   not @is_behind_other_club(placed, id)
     and (club == @current_club or @awaited_by(placed, club) is none)
 }
@@ -136,7 +136,7 @@ fn Repair.joined(self, edit effort: Effort, order: [UnitId], members: [UnitId]) 
   claim never panics
   claim if result is some(found) { @limits.allow(found) }
 
-  club = @roll[try members.first()].club
+  club = @roll.clubs[try members.first()]
   rest = order.filter(id => not members.has(id))
   joined = if club == @current_club {
     @mended(edit effort, members + rest)

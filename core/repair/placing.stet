@@ -33,12 +33,12 @@ fn Repair.belongs_at_end(self, edit effort: Effort, order: [UnitId], block: [Uni
   claim never panics
 
   closing = @gate.closing()
-  club = @roll[closing].club
-  @roll[block[0]].club == club
+  club = @roll.clubs[closing]
+  @roll.clubs[block[0]] == club
     and block[0] != closing
     and @gate.stages[closing] is :waiting
     and not @parts_closing_club()
-    and order.all(id => id == closing or @roll[id].club != club)
+    and order.all(id => id == closing or @roll.clubs[id] != club)
     and @arranged(edit effort, block + [closing]).size == 1
 }
 
@@ -80,7 +80,7 @@ fn Repair.reordered(self, edit effort: Effort, order: [UnitId], blocks: [Block])
   // If the closing float's club is split anyway, its part that has a place may have to go earlier.
   closing = @gate.closing()
   is_split =
-    blocks.any(block => block[0] != closing and @roll[block[0]].club == @roll[closing].club)
+    blocks.any(block => block[0] != closing and @roll.clubs[block[0]] == @roll.clubs[closing])
   others = if is_split { @with_closing_alone(runs) } else { runs }
   shuffled = @searched(edit effort, current, others + blocks, owed: others.size)
   if shuffled != order { return shuffled }
@@ -105,12 +105,12 @@ fn Repair.inside_own_club(
   claim if result is some(found) { @limits.allow(found) }
 
   for block in blocks {
-    club = @roll[block[0]].club
+    club = @roll.clubs[block[0]]
     var first = copy current, runs = copy others
     if club == @current_club and not block.has(@gate.closing()) {
       first = (first + block).sorted()
     } else {
-      at = runs.find_where(run => @roll[run[0]].club == club) else continue
+      at = runs.find_where(run => @roll.clubs[run[0]] == club) else continue
       runs[at].extend(block)
       runs[at].sort()
     }
@@ -139,9 +139,9 @@ fn Repair.with_part(
   placed = Set.of(order)
   var pieces = List<Block>(), is_untried = false
   for block in blocks {
-    club = @roll[block[0]].club
+    club = @roll.clubs[block[0]]
     ahead = @clubs_ahead(placed, club)
-    for _ in 0..=ahead.size { effort.spend(@roll.size) }
+    for _ in 0..=ahead.size { effort.spend(@gate.kinds.size) }
     is_deadlocked = ahead.has(club)
     if not is_deadlocked and (awaits_news or not ahead.is_empty()) {
       if not @belongs_at_end(edit effort, order, block) { pieces.push(block) }
@@ -192,21 +192,22 @@ fn Repair.inserted(self, order: [UnitId], block: [UnitId]) -> List<UnitId>? {
 // come the later places, and then the earlier ones.
 fn Repair.places_for(self, order: [UnitId], late: UnitId) -> List<Size> {
   proved require @limits.know(order)
-  proved require late < @roll.size
+  proved require late < @gate.kinds.size
   claim every at in result { at <= order.size }
   claim never panics
 
-  club = @roll[late].club
+  club = @roll.clubs[late]
   places = List<Size>.filled_by(order.size + 1, at => at).filter(at => {
     // Nothing can follow the closing float, so its club's run ends just before it.
-    @is_between_clubs(order, at) or (order[at] == @gate.closing() and @roll[order[at]].club == club)
+    @is_between_clubs(order, at)
+      or (order[at] == @gate.closing() and @roll.clubs[order[at]] == club)
   })
 
   beside_club = places.filter(at => {
-    @club_before(order, at) == club or (at < order.size and @roll[order[at]].club == club)
+    @club_before(order, at) == club or (at < order.size and @roll.clubs[order[at]] == club)
   })
 
-  fair = places.find_where(at => at == order.size or (at >= @standing_by and order[at] > late))
+  fair = places.find_where(at => at == order.size or (at >= @roll.standing_by and order[at] > late))
     else panic("the end of the order is a place")
 
   beside_club + places[fair..] + places[..fair].reversed()

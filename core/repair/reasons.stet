@@ -36,7 +36,7 @@ pub fn Repair.held(
   })
 
   awaited = left_out.filter(id => {
-    (holds.has(id) or proposal.why_displaced(id) is not none) and @roll[id].is_awaited
+    (holds.has(id) or proposal.why_displaced(id) is not none) and @is_awaited(id)
   })
 
   break_circles(edit reasons, @gate.closing(), awaited)
@@ -61,12 +61,12 @@ fn Proposal.why_kept_back(self, id: UnitId) -> Reason? {
 
 fn Repair.why_left_out(self, order: [UnitId], placed: Set<UnitId>, id: UnitId) -> Reason {
   proved require @limits.know(order)
-  proved require id < @roll.size
+  proved require id < @gate.kinds.size
   claim never panics
 
   if @blockers(placed, id).first() is some(vehicle) { return :blocked_by(vehicle) }
 
-  club = @roll[id].club
+  club = @roll.clubs[id]
   awaited = @awaited_by(placed, club) else return :no_safe_place
 
   // Waiting won't end a deadlock.

@@ -78,7 +78,7 @@ fn Room.new(
 
   with_held = all_came.full_order(edit effort, first_come, previous.full)
   full = all_came.by_precedence(edit effort, with_held, all_came.coming(first_come), previous)
-  claimants = full.filter(id => now.roll[id].is_awaited and not with_held.has(id))
+  claimants = full.filter(id => now.is_awaited(id) and not with_held.has(id))
   Room { now, all_came, free, full, claimants }
 }
 
@@ -119,11 +119,11 @@ fn Room.without_losers(self, order: [UnitId]) -> List<UnitId> {
   claim @now.limits.know(result)
 
   losers = @all_came.coming(order).filter(id => not @full.has(id))
-  clubs = Set.of(losers.filter(id => @now.roll[id].is_awaited).map(id => @now.roll[id].club))
+  clubs = Set.of(losers.filter(id => @now.is_awaited(id)).map(id => @now.roll.clubs[id]))
     .filter(club => not @all_came.clubs_ahead(Set(), club).has(club))
 
   @free.filter(id => {
-    club = @now.roll[id].club
+    club = @now.roll.clubs[id]
     waits = clubs.has(club) and club != @now.current_club and id != @now.gate.closing()
     not losers.has(id) and not waits
   })
@@ -162,8 +162,8 @@ fn Repair.full_order(
   }
 
   placed = Set.of(order)
-  runs = full.chunks_by(id => @roll[id].club).count(run => run.any(id => placed.has(id)))
-  if Set.of(full).has_all(placed) and runs <= order.chunks_by(id => @roll[id].club).size {
+  runs = full.chunks_by(id => @roll.clubs[id]).count(run => run.any(id => placed.has(id)))
+  if Set.of(full).has_all(placed) and runs <= order.chunks_by(id => @roll.clubs[id]).size {
     return full
   }
 

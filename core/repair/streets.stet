@@ -44,14 +44,14 @@ fn Repair.blocks_spacer(self, id: UnitId) -> Bool {
 }
 
 fn Repair.is_behind_other_club(self, placed: Set<UnitId>, id: UnitId) -> Bool {
-  @ahead_of(id).any(other => @roll[other].club != @roll[id].club and @stays(placed, other))
+  @ahead_of(id).any(other => @roll.clubs[other] != @roll.clubs[id] and @stays(placed, other))
 }
 
 fn Repair.is_ahead_of_other_club(self, id: UnitId) -> Bool {
-  proved require id < @roll.size
+  proved require id < @gate.kinds.size
   claim never panics
 
-  @behind(id).any(other => @roll[other].club != @roll[id].club)
+  @behind(id).any(other => @roll.clubs[other] != @roll.clubs[id])
 }
 
 // Returns a vehicle that the club has to wait for, because another club's is in its way.
@@ -60,10 +60,10 @@ fn Repair.awaited_by(self, placed: Set<UnitId>, club: UnitId) -> UnitId? {
 
   var awaited = List<UnitId>()
   for street in @gate.streets {
-    place = street.find_where(id => @roll[id].club != club and @stays(placed, id)) else continue
+    place = street.find_where(id => @roll.clubs[id] != club and @stays(placed, id)) else continue
     for id in street[place..] {
-      is_left_out = @roll[id].club == club and @gate.stages[id] is :waiting and not placed.has(id)
-      if is_left_out and @roll[id].is_awaited { awaited.push(id) }
+      is_left_out = @roll.clubs[id] == club and @gate.stages[id] is :waiting and not placed.has(id)
+      if is_left_out and @is_awaited(id) { awaited.push(id) }
     }
   }
 
@@ -72,9 +72,9 @@ fn Repair.awaited_by(self, placed: Set<UnitId>, club: UnitId) -> UnitId? {
 
 // Whether the unit's club goes without it, because it's excused and can't get out of its street.
 fn Repair.is_left_behind(self, placed: Set<UnitId>, id: UnitId) -> Bool {
-  not @roll[id].is_awaited
+  not @is_awaited(id)
     and @is_behind_other_club(placed, id)
-    and @awaited_by(placed, @roll[id].club) is none
+    and @awaited_by(placed, @roll.clubs[id]) is none
 }
 
 // Returns the clubs that have to leave before this one can, directly or through others.
@@ -85,7 +85,7 @@ fn Repair.clubs_ahead(self, placed: Set<UnitId>, club: UnitId) -> Set<UnitId> {
   while to_visit.pop() is some(behind) {
     for id in @left_out_of(placed, behind) {
       if behind == club and @is_left_behind(placed, id) { continue }
-      for other in @blockers(placed, id).map(vehicle => @roll[vehicle].club) {
+      for other in @blockers(placed, id).map(vehicle => @roll.clubs[vehicle]) {
         if other == behind or ahead.has(other) { continue }
         ahead.add(other)
         to_visit.push(other)
@@ -97,5 +97,5 @@ fn Repair.clubs_ahead(self, placed: Set<UnitId>, club: UnitId) -> Set<UnitId> {
 }
 
 fn Repair.left_out_of(self, placed: Set<UnitId>, club: UnitId) -> List<UnitId> {
-  @gate.units_at(:waiting).filter(id => @roll[id].club == club and not placed.has(id))
+  @gate.units_at(:waiting).filter(id => @roll.clubs[id] == club and not placed.has(id))
 }

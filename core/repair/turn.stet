@@ -34,7 +34,7 @@ fn Repair.turn(
   claim @limits.know(result.order)
 
   placed = Set.of(order)
-  owed = full.filter(id => @roll[id].is_awaited and not placed.has(id))
+  owed = full.filter(id => @is_awaited(id) and not placed.has(id))
   clubs = @clubs_in_turn(order, holds)
   if owed.is_empty() or clubs.is_empty() { return Turn.as_planned(order, full) }
 
@@ -145,8 +145,8 @@ fn Repair.clubs_in_turn(self, order: [UnitId], holds: Map<UnitId, Reason>) -> Li
 
   closing = @gate.closing()
   clubs = @by_club(order).filter(club => not club.has(closing))
-  is_under_way = @roll[closing].club == @current_club
-    and holds.all((id, _) => @roll.get(id)?.club == @current_club)
+  is_under_way = @roll.clubs[closing] == @current_club
+    and holds.all((id, _) => @roll.clubs.get(id) == @current_club)
 
   if clubs.is_empty() and (holds.has(closing) or is_under_way) {
     @by_club(order.filter(id => id != closing))
@@ -195,7 +195,7 @@ fn Repair.led_by(
   }
 
   blocks = @all_runs(rest).flat_map(run => {
-    if @roll[run[0]].club == @roll[club[0]].club { @arranged(edit effort, run) } else { [run] }
+    if @roll.clubs[run[0]] == @roll.clubs[club[0]] { @arranged(edit effort, run) } else { [run] }
   })
 
   found = if is_first { copy full } else { try shuffle.find(edit effort, @limits, club, blocks) }
@@ -215,7 +215,7 @@ fn Repair.without_own_latecomers(
   claim never panics
 
   wanted = full.filter(id => {
-    is_own_latecomer = @roll[id].club == @current_club and @is_late(id)
+    is_own_latecomer = @roll.clubs[id] == @current_club and @is_late(id)
     not is_own_latecomer or @gate.kinds[id].is_spacer() or id == @gate.closing()
   })
 
@@ -266,6 +266,6 @@ fn Repair.closing_run(self, order: [UnitId], first: [UnitId], holds: Map<UnitId,
 
   closing = @gate.closing()
   run = @by_club(order).first_where(club => club.has(closing)) else return []
-  waits = not holds.has(closing) and first.all(id => @roll[id].club != @roll[closing].club)
+  waits = not holds.has(closing) and first.all(id => @roll.clubs[id] != @roll.clubs[closing])
   if waits { run } else { [closing] }
 }
