@@ -61,8 +61,8 @@ fn Lineup.leaves_out(self, before: Lineup, roll: Roll, closing: UnitId) -> Bool 
   claim never panics
 
   awaited = before.base.filter(id => not roll.excused.has(id))
-  is_for_closing = @full.has(closing) and not before.full.has(closing)
-  not is_for_closing and not Set.of(@base + @full).has_all(Set.of(awaited))
+  not Set.of(@base + @full).has_all(Set.of(awaited))
+    and not gains_closing(before.full, @full, closing)
 }
 
 // Whether a unit that had a place `before` has given it up, and somebody else would be first in
@@ -83,6 +83,14 @@ fn Lineup.costs_a_place(self, edit effort: Effort, before: Lineup, gate: Gate, r
     all_came.improved(edit effort, @base, coming, awaits_news: false, [only(@full, coming)])
   })
 
-  is_for_closing = order.has(gate.closing()) and not before.full.has(gate.closing())
-  not is_for_closing and not Set.of(order).has_all(Set.of(before.base))
+  not Set.of(order).has_all(Set.of(before.base))
+    and not gains_closing(before.full, order, gate.closing())
+}
+
+// Whether a change to the full order makes room for the closing float. That's the one thing that a
+// latecomer may cost others their places for.
+fn gains_closing(before: [UnitId], after: [UnitId], closing: UnitId) -> Bool {
+  claim never panics
+
+  after.has(closing) and not before.has(closing)
 }
