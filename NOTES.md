@@ -31,7 +31,7 @@
 - Every band counts as loud, and so does a music float. A carriage counts as horses. Walking groups, bands and riders can pass a stuck vehicle.
 - A band or horses are called only once the units that keep them apart are past the start. One that overtakes the horses on the way there no longer counts, which can cost a band its place.
 - A vehicle that's missing, or stopped on its way, blocks its street until it's cleared. One that has left for the start and is stuck on the way blocks no street. If it's lined up again, it stands in that street like any other.
-- A club waits for all of its units that aren't excused or withdrawn. If it has no place with its excused units, it goes without them. The club that's being called goes on without one that drops out, which follows between two later clubs and may lose its place. If going on would cost anybody else a place, the rest of that club is kept back like any other.
+- A club waits for all of its units that aren't excused or withdrawn. If it has no place with its excused units, it goes without them. The club that's being called goes on without one that's held, which follows between two later clubs and may lose its place. If going on would cost anybody else a place, the rest of that club is kept back like any other.
 - Room is kept for each held unit that isn't excused, for its club to go whole. That supposes that wrecks will be towed away, and that a vehicle that isn't parked will have a free way out.
 - If only one of two units could have a place, an excused one gives way to one that isn't, even if that's held. Otherwise a unit for which room was kept has it, unless it's missing or broken down itself, and between two of those, the one that's in the running order. While nobody is late, units that a wreck holds up all count as having had room kept. An excused vehicle counts as unexcused if one that isn't, other than the closing float, is parked behind it. The unit that gives way is shown as kept back for the other, until that has the place or is withdrawn.
 - If a spacer is withdrawn while a club is waiting for a latecomer, the unit that's in the running order keeps its place, though one of that club might have won had the club been there.

@@ -313,7 +313,7 @@ test "an excused unit rejoins its club if it comes in time" {
   expect parade.board().started[..4].sorted() == [0, 1, 2, 3]
 }
 
-test "a place that the board has shown isn't taken back, even with no advice in between" {
+test "a latecomer doesn't take back a place that's gone to another, even before any advice" {
   var parade = lined_up(sketch("M1 W R F"))
   parade.report(0, :missing)
   parade.report(1, :withdrawn)
@@ -793,7 +793,7 @@ test "a club changes its own order to keep room for a latecomer" {
   expect parade.march() == [0, 4]
 }
 
-test "a club that has set off goes on, even at the cost of a held unit's place" {
+test "a club that has set off goes on, even at the cost of its own latecomer's place" {
   var parade = lined_up(sketch("WBW R F"))
   expect parade.march(1) == [0]
   parade.report(1, :missing)

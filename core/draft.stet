@@ -10,11 +10,11 @@ pub type Limits {
   pub readonly horse_gap: Size,
   // For each vehicle, the one that has to leave its street just before it.
   pub readonly ahead: List<UnitId?>,
-  // The units that the order follows.
-  pub readonly called: List<UnitId>,
+  // The units that the order follows: those on the route, and then those that are moving.
+  pub readonly preceding: List<UnitId>,
 }
   claim @kinds.size > 0 and @ahead.size == @kinds.size
-  claim every id in @called { id < @kinds.size }
+  claim every id in @preceding { id < @kinds.size }
   claim every vehicle in @ahead { (vehicle else 0) < @kinds.size }
 
 // The limits behind the units that have been called.
@@ -22,7 +22,12 @@ pub fn Limits.after_calls(gate: Gate) -> Limits {
   claim result.kinds == gate.kinds
 
   ahead = vehicles_ahead(gate, id => gate.stages.get(id) != :moving)
-  Limits { kinds: gate.kinds, horse_gap: gate.horse_gap, ahead, called: gate.route + gate.moving }
+  Limits {
+    kinds: gate.kinds,
+    horse_gap: gate.horse_gap,
+    ahead,
+    preceding: gate.route + gate.moving,
+  }
 }
 
 // The limits in a parade that has no other units than these.
@@ -42,7 +47,7 @@ pub fn Limits.of_only(gate: Gate, units: [UnitId]) -> Limits {
     }
   }
 
-  Limits { kinds: gate.kinds, horse_gap: gate.horse_gap, ahead, called: [] }
+  Limits { kinds: gate.kinds, horse_gap: gate.horse_gap, ahead, preceding: [] }
 }
 
 fn vehicles_ahead(gate: Gate, is_in_the_way: fn(UnitId) -> Bool) -> List<UnitId?> {
@@ -93,8 +98,8 @@ spec fn Limits.admit(self, before: [UnitId], id: UnitId) -> Bool {
     and not before.has(@kinds.size - 1)
     and (@ahead[id] is none or any other in before { @ahead[id] == other })
     and (every at, other in before { before.size - at > @horse_gap or not @clash(other, id) })
-    and every at, other in @called {
-      @called.size + before.size - at > @horse_gap or not @clash(other, id)
+    and every at, other in @preceding {
+      @preceding.size + before.size - at > @horse_gap or not @clash(other, id)
     }
 }
 
@@ -129,7 +134,7 @@ fn Draft.fits(self, id: UnitId) -> Bool {
 
   gap = @limits.horse_gap
   not @limits.has_clash(@order, gap, id)
-    and not @limits.has_clash(@limits.called, max(gap - @order.size, 0), id)
+    and not @limits.has_clash(@limits.preceding, max(gap - @order.size, 0), id)
 }
 
 // Whether a unit has to be kept from any of the last `count` in the line.

@@ -143,7 +143,7 @@ fn Shuffle.new(
     })
   }
 
-  Shuffle { limits, runs, needed: blocks.size + 1, start: Ends.of(limits, limits.called).leaves }
+  Shuffle { limits, runs, needed: blocks.size + 1, start: Ends.of(limits, limits.preceding).leaves }
 }
 
 fn range(from: Size, to: Size) -> List<Size> {

@@ -34,7 +34,7 @@ fn tight_plan(edit rng: random.Rng, size: Size) -> Plan {
 
 fn ids_of(plan: Plan) -> List<UnitId> { List.filled_by(plan.units.size, id => id) }
 
-test "a club that drops out is replaced by one like it, from anywhere in the order" (seed: u32) {
+test "a club that's withdrawn is replaced by one like it, from anywhere in the order" (seed: u32) {
   set_time_limit(120s)
   var rng = random.new(seed)
   var plan = tight_plan(edit rng, 70)

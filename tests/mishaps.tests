@@ -799,7 +799,7 @@ fn World.lose_spacers(edit self, edit rng: random.Rng) {
   }
 }
 
-test "when spacers drop out, nobody is held or sent home who has a safe place" (seed: u32) {
+test "when spacers are withdrawn, nobody is held or sent home who has a place" (seed: u32) {
   var rng = random.new(seed)
   for _ in 0..10 {
     horse_gap = 1 + rng.below(3)
@@ -810,7 +810,7 @@ test "when spacers drop out, nobody is held or sent home who has a safe place" (
   }
 }
 
-test "when spacers drop out, nobody is sent home for a unit that may never come" (seed: u32) {
+test "when spacers are withdrawn, nobody is sent home for a silent unit" (seed: u32) {
   var rng = random.new(seed)
   for _ in 0..5 {
     horse_gap = 1 + rng.below(3)

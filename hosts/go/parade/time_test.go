@@ -93,7 +93,7 @@ func oddPlan(rng *rand.Rand) Plan {
 	return plan
 }
 
-// On a bad day, any share of the units is silent, the spacers drop out or the streets are shuffled.
+// On a bad day, any share of the units is silent, spacers are withdrawn or the streets are shuffled.
 func TestEveryCallTakesUnderASecond(t *testing.T) {
 	for day := *firstDay; day < *firstDay+*days; day++ {
 		t.Run(fmt.Sprint("day ", day), func(t *testing.T) { timeBadDay(t, rand.New(rand.NewSource(day))) })
