@@ -721,6 +721,8 @@ fn Parade.is_same_club(self, one: UnitId?, other: UnitId) -> Bool {
 
 // Returns the units of the club whose turn it is, or nothing if it's nobody's turn.
 fn Parade.due(self) -> List<UnitId> {
+  claim every id in result { id < @gate.kinds.size }
+
   if not @gate.has_room() { return [] }
   first = @lineup.order.first() else return []
   club = @roll.clubs[first]

@@ -15,6 +15,8 @@ pub data Turn {
   kept_for: UnitId? = none,
 }
 
+spec fn Turn.is_known(self, limits: Limits) -> Bool { limits.know(@order) and limits.know(@full) }
+
 // The turn when nobody is kept back.
 fn Turn.as_planned(order: [UnitId], full: [UnitId]) -> Turn {
   Turn { order, with_kept_back: order, full }
@@ -31,7 +33,7 @@ fn Repair.turn(
 ) -> Turn {
   proved require all_came.gate.kinds == @gate.kinds and @limits.know(order) and @limits.know(full)
   claim never panics
-  claim @limits.know(result.order)
+  claim result.is_known(@limits)
 
   placed = Set.of(order)
   owed = full.filter(id => @is_awaited(id) and not placed.has(id))
@@ -67,7 +69,7 @@ type Choice {
 fn Choice.turn_for(self, edit effort: Effort, club: [UnitId]) -> Turn? {
   proved require not club.is_empty() and @now.limits.know(club)
   claim never panics
-  claim if result is some(turn) { @now.limits.know(turn.order) }
+  claim if result is some(turn) { turn.is_known(@now.limits) }
 
   is_due = club == @due
   has_set_off = is_due and @now.begins_with_current(club)
@@ -93,7 +95,7 @@ fn Choice.turn_at_head(
 ) -> Turn? {
   proved require @now.limits.know(full)
   claim never panics
-  claim if result is some(turn) { @now.limits.know(turn.order) }
+  claim if result is some(turn) { turn.is_known(@now.limits) }
 
   head = full.first_items(club.size)
   if @order.starts_with(head) { return Turn.as_planned(@order, full) }
@@ -111,7 +113,7 @@ fn Choice.turn_at_head(
 // as that float is with it.
 fn Choice.standstill(self, edit effort: Effort, holds: Map<UnitId, Reason>) -> Turn {
   claim never panics
-  claim @now.limits.know(result.order)
+  claim result.is_known(@now.limits)
 
   last = @now.followed_by(edit effort, [], @now.closing_run(@order, @due, holds))
   Turn {
@@ -213,6 +215,7 @@ fn Repair.without_own_latecomers(
 ) -> List<UnitId>? {
   proved require not club.is_empty() and @limits.know(club) and @limits.know(full)
   claim never panics
+  claim if result is some(found) { @limits.know(found) }
 
   wanted = full.filter(id => {
     is_own_latecomer = @roll.clubs[id] == @current_club and @is_late(id)
