@@ -78,11 +78,7 @@ fn Lineup.costs_a_place(self, edit effort: Effort, before: Lineup, gate: Gate, r
 
   if is_contested or @leaves_out(before, roll, gate.closing()) { return true }
 
-  order = Repair(gate, roll, @excused_for_now).if_all_came(all_came => {
-    coming = all_came.coming(before.base + @base)
-    all_came.improved(edit effort, @base, coming, awaits_news: false, [only(@full, coming)])
-  })
-
+  order = Repair(gate, roll, @excused_for_now).foreseen(edit effort, self, before.base)
   not Set.of(order).has_all(Set.of(before.base))
     and not gains_closing(before.full, order, gate.closing())
 }

@@ -143,7 +143,7 @@ fn Repair.searched(
 
 // Returns the waiting units, apart from excused horses and bands that have no place. Those would
 // only take up room, unless somebody else can't leave before them.
-pub fn Repair.coming(self, order: [UnitId]) -> List<UnitId> {
+fn Repair.coming(self, order: [UnitId]) -> List<UnitId> {
   claim never panics
   claim @limits.know(result)
 

@@ -16,7 +16,7 @@ part of repair
 // - `with_own_order` gains no place, so it only tidies an order that can't grow.
 // - `with_closing_float` is the one step that takes places away. So it's last, and isn't taken
 //   while a spacer may still come.
-pub fn Repair.improved(
+fn Repair.improved(
   self,
   edit effort: Effort,
   previous: [UnitId],

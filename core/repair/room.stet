@@ -4,25 +4,6 @@
 
 part of repair
 
-// Does some work on the parade as it would be if all the held units came. That supposes that the
-// wrecks have been towed away, and that nobody is parked behind the closing float.
-pub fn Repair.if_all_came<T: Owned>(self, work: fn(Repair) -> T) -> T {
-  gate = with_streets_clear(@gate)
-  work(Repair { ..self, gate, limits: Limits.after_calls(gate) })
-}
-
-fn with_streets_clear(take gate: Gate) -> Gate {
-  claim result.kinds == (old gate).kinds
-  claim never panics
-
-  parked = gate.streets.flat_map(street => street)
-  for id in parked.filter(id => id == gate.closing() or gate.stages[id] is :withdrawn) {
-    gate.clear(id)
-  }
-
-  gate
-}
-
 // Begins from the `first_come` order, which has as many of the `free` units as fit, and makes it
 // leave room for the held ones. First it settles who has a place, and then who goes next.
 fn Repair.keep_room(
@@ -168,4 +149,40 @@ fn Repair.full_order(
   }
 
   @improved(edit effort, order, coming, awaits_news: false)
+}
+
+// Returns the order that a lineup would be repaired to if all the held units came. The units that
+// `had_places` try for one again, even if they're excused.
+pub fn Repair.foreseen(
+  self,
+  edit effort: Effort,
+  lineup: Lineup,
+  had_places: [UnitId],
+) -> List<UnitId> {
+  claim never panics
+
+  @if_all_came(all_came => {
+    coming = all_came.coming(had_places + lineup.base)
+    earlier = [only(lineup.full, coming)]
+    all_came.improved(edit effort, lineup.base, coming, awaits_news: false, earlier)
+  })
+}
+
+// Does some work on the parade as it would be if all the held units came. That supposes that the
+// wrecks have been towed away, and that nobody is parked behind the closing float.
+fn Repair.if_all_came<T: Owned>(self, work: fn(Repair) -> T) -> T {
+  gate = with_streets_clear(@gate)
+  work(Repair { ..self, gate, limits: Limits.after_calls(gate) })
+}
+
+fn with_streets_clear(take gate: Gate) -> Gate {
+  claim result.kinds == (old gate).kinds
+  claim never panics
+
+  parked = gate.streets.flat_map(street => street)
+  for id in parked.filter(id => id == gate.closing() or gate.stages[id] is :withdrawn) {
+    gate.clear(id)
+  }
+
+  gate
 }
