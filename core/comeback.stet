@@ -20,7 +20,7 @@ pub fn Lineup.reinstate(
   gate: Gate,
   roll: Roll,
 ) {
-  proved require roll.matches(gate)
+  proved require roll.matches(gate) and id < gate.kinds.size
   proved require @remembers_only(gate.kinds.size) and are_checkpoints(checkpoints, gate.kinds.size)
   claim @accounts_for(gate) and are_checkpoints(checkpoints, gate.kinds.size)
   claim never panics
@@ -68,7 +68,7 @@ fn Lineup.leaves_out(self, before: Lineup, roll: Roll, closing: UnitId) -> Bool 
 // Whether a unit that had a place `before` has given it up, and somebody else would be first in
 // line for it, now or if all the held units came. That doesn't count if it's the closing float.
 fn Lineup.costs_a_place(self, edit effort: Effort, before: Lineup, gate: Gate, roll: Roll) -> Bool {
-  proved require roll.matches(gate)
+  proved require roll.matches(gate) and @remembers_only(gate.kinds.size)
   claim never panics
 
   if Set.of(@base).has_all(Set.of(before.base)) { return false }

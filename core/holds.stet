@@ -26,10 +26,11 @@ pub data Hold { unit: UnitId, reason: Reason }
 pub fn find(
   gate: Gate,
   roll: Roll,
-  excused: Set<UnitId>,
+  is_awaited: [Bool],
   current_club: UnitId?,
 ) -> Map<UnitId, Reason> {
   proved require roll.clubs.size == gate.kinds.size and roll.presence.size == gate.kinds.size
+  proved require is_awaited.size == gate.kinds.size
   claim never panics
 
   waiting = gate.units_at(:waiting)
@@ -51,7 +52,7 @@ pub fn find(
       edit holds,
       waiting.filter(id => roll.clubs[id] != current_club),
       roll,
-      excused,
+      is_awaited,
       gate.closing(),
     )
     if holds.size == count { return holds }
@@ -78,12 +79,12 @@ fn hold_clubs(
   edit holds: Map<UnitId, Reason>,
   units: [UnitId],
   roll: Roll,
-  excused: Set<UnitId>,
+  is_awaited: [Bool],
   closing: UnitId,
 ) {
   var awaited = Map<UnitId, UnitId>()
   for id in units {
-    if holds.has(id) and not excused.has(id) { _ = awaited.get_or_insert(roll.clubs[id], id) }
+    if holds.has(id) and is_awaited[id] { _ = awaited.get_or_insert(roll.clubs[id], id) }
   }
 
   for id in units {
@@ -96,7 +97,7 @@ fn hold_clubs(
   if holds.has(closing) or not units.has(closing) { return }
   other = units.first_where(id => {
     roll.clubs[id] == roll.clubs[closing]
-      and not excused.has(id)
+      and is_awaited[id]
       and holds.has(id)
       and not leads_to(holds, id, closing)
   }) else return

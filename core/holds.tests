@@ -5,7 +5,7 @@ fn held(text: Str, missing: UnitId, current_club: UnitId? = none) -> List<(UnitI
   plan = sketch(text)
   var roll = Roll(plan)
   roll.presence[missing] = :missing
-  find(Gate(plan), roll, Set(), current_club)
+  find(Gate(plan), roll, List.filled(plan.units.size, true), current_club)
     .map((id, reason) => (id, reason))
     .sorted_by(pair => pair.0)
 }
@@ -32,5 +32,5 @@ test "a withdrawn vehicle holds those behind it, but not its club" {
   plan = sketch("WF F F1")
   var gate = Gate(plan)
   gate.withdraw(1)
-  expect find(gate, Roll(plan), Set(), none) == Map.of_pairs([(2, Reason.blocked_by(1))])
+  expect find(gate, Roll(plan), [true; 4], none) == Map.of_pairs([(2, Reason.blocked_by(1))])
 }

@@ -55,9 +55,9 @@ pub spec fn Lineup.accounts_for(self, gate: Gate) -> Bool {
     }
 }
 
-// Whether the memory has only units of a plan of this size.
+// Whether the memory and the excused are only units of a plan of this size.
 pub spec fn Lineup.remembers_only(self, size: Size) -> Bool {
-  every _, order in @memory.orders {
+  (every id in @excused_for_now { id < size }) and every _, order in @memory.orders {
     every id in order { id < size }
   }
 }

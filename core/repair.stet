@@ -18,24 +18,27 @@ import ./shuffle
 pub type Repair {
   pub readonly gate: read Gate,
   roll: read Roll,
-  // Everybody who counts as excused in this repair, whether by the marshals or only for now.
-  excused: Set<UnitId>,
+  // Whether each unit's club waits for it, and room is kept for it. That's so unless it's excused,
+  // whether by the marshals or only for now.
+  is_awaited: List<Bool>,
   pub readonly limits: Limits,
   // The club that's being called.
   current_club: UnitId?,
 }
   claim @roll.clubs.size == @gate.kinds.size and @roll.presence.size == @gate.kinds.size
-  claim @limits.kinds == @gate.kinds
+  claim @is_awaited.size == @gate.kinds.size and @limits.kinds == @gate.kinds
 
 pub fn Repair.new(gate: Gate, roll: Roll, excused_for_now: [UnitId]) -> Repair {
-  proved require roll.matches(gate)
+  proved require roll.matches(gate) and every id in excused_for_now { id < gate.kinds.size }
   claim never panics
   claim identical(result.gate, gate)
 
+  var is_awaited = List.filled(gate.kinds.size, true)
+  for id in roll.excused + excused_for_now { is_awaited[id] = false }
   Repair {
     gate,
     roll,
-    excused: Set.of(roll.excused + excused_for_now),
+    is_awaited,
     limits: Limits.after_calls(gate),
     current_club: roll.current_club(gate),
   }
@@ -45,7 +48,7 @@ pub fn Repair.new(gate: Gate, roll: Roll, excused_for_now: [UnitId]) -> Repair {
 pub fn Repair.holds(self) -> Map<UnitId, Reason> {
   claim never panics
 
-  holds.find(@gate, @roll, @excused, @current_club)
+  holds.find(@gate, @roll, @is_awaited, @current_club)
 }
 
 // What a repair comes up with. Its orders may have the closing float even while that's held.
@@ -149,7 +152,7 @@ fn Repair.coming(self, order: [UnitId]) -> List<UnitId> {
 
   placed = Set.of(order)
   waiting = @gate.units_at(:waiting)
-  wanted = Set.of(waiting.filter(id => @is_awaited(id) or placed.has(id) or id == @gate.closing()))
+  wanted = Set.of(waiting.filter(id => @is_awaited[id] or placed.has(id) or id == @gate.closing()))
   @needed_for(wanted, waiting)
 }
 
@@ -172,6 +175,3 @@ fn Repair.is_late(self, id: UnitId) -> Bool {
 
   @roll.presence[id] is :missing | :broken_down
 }
-
-// Whether the unit's club waits for it while it's held, and room is kept for it.
-fn Repair.is_awaited(self, id: UnitId) -> Bool { not @excused.has(id) }

@@ -26,6 +26,7 @@ pub fn Roll.new(plan: Plan) -> Roll {
 pub spec fn Roll.matches(self, gate: Gate) -> Bool {
   @clubs.size == gate.kinds.size
     and @presence.size == gate.kinds.size
+    and (every id in @excused { id < gate.kinds.size })
     and every id in @calls { id < gate.kinds.size }
 }
 

@@ -148,7 +148,7 @@ fn Repair.without_excused(self, edit effort: Effort, blocks: [Block]) -> List<Bl
 
   var parts = List<Block>()
   for block in blocks {
-    awaited = block.filter(id => @is_awaited(id)).sorted()
+    awaited = block.filter(id => @is_awaited[id]).sorted()
     if awaited.size < block.size and @arranged(edit effort, awaited) is [part] { parts.push(part) }
   }
 

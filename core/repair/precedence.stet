@@ -18,7 +18,7 @@ fn Repair.by_precedence(
 
   if full.size >= coming.size { return full }
   closing = @gate.closing()
-  awaited = coming.filter(id => @is_awaited(id) or id == closing)
+  awaited = coming.filter(id => @is_awaited[id] or id == closing)
   had_room = if coming.any(id => @is_late(id)) { previous.full } else { previous.promised }
   promised = awaited.filter(id => id == closing or (had_room.has(id) and not @is_late(id)))
 

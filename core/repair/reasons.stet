@@ -36,7 +36,7 @@ pub fn Repair.held(
   })
 
   awaited = left_out.filter(id => {
-    (holds.has(id) or proposal.why_displaced(id) is not none) and @is_awaited(id)
+    (holds.has(id) or proposal.why_displaced(id) is not none) and @is_awaited[id]
   })
 
   break_circles(edit reasons, @gate.closing(), awaited)

@@ -59,7 +59,7 @@ fn Room.new(
 
   with_held = all_came.full_order(edit effort, first_come, previous.full)
   full = all_came.by_precedence(edit effort, with_held, all_came.coming(first_come), previous)
-  claimants = full.filter(id => now.is_awaited(id) and not with_held.has(id))
+  claimants = full.filter(id => now.is_awaited[id] and not with_held.has(id))
   Room { now, all_came, free, full, claimants }
 }
 
@@ -100,7 +100,7 @@ fn Room.without_losers(self, order: [UnitId]) -> List<UnitId> {
   claim @now.limits.know(result)
 
   losers = @all_came.coming(order).filter(id => not @full.has(id))
-  clubs = Set.of(losers.filter(id => @now.is_awaited(id)).map(id => @now.roll.clubs[id]))
+  clubs = Set.of(losers.filter(id => @now.is_awaited[id]).map(id => @now.roll.clubs[id]))
     .filter(club => not @all_came.clubs_ahead(Set(), club).has(club))
 
   @free.filter(id => {

@@ -63,7 +63,7 @@ fn Repair.awaited_by(self, placed: Set<UnitId>, club: UnitId) -> UnitId? {
     place = street.find_where(id => @roll.clubs[id] != club and @stays(placed, id)) else continue
     for id in street[place..] {
       is_left_out = @roll.clubs[id] == club and @gate.stages[id] is :waiting and not placed.has(id)
-      if is_left_out and @is_awaited(id) { awaited.push(id) }
+      if is_left_out and @is_awaited[id] { awaited.push(id) }
     }
   }
 
@@ -72,7 +72,7 @@ fn Repair.awaited_by(self, placed: Set<UnitId>, club: UnitId) -> UnitId? {
 
 // Whether the unit's club goes without it, because it's excused and can't get out of its street.
 fn Repair.is_left_behind(self, placed: Set<UnitId>, id: UnitId) -> Bool {
-  not @is_awaited(id)
+  not @is_awaited[id]
     and @is_behind_other_club(placed, id)
     and @awaited_by(placed, @roll.clubs[id]) is none
 }

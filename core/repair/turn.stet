@@ -36,7 +36,7 @@ fn Repair.turn(
   claim result.is_known(@limits)
 
   placed = Set.of(order)
-  owed = full.filter(id => @is_awaited(id) and not placed.has(id))
+  owed = full.filter(id => @is_awaited[id] and not placed.has(id))
   clubs = @clubs_in_turn(order, holds)
   if owed.is_empty() or clubs.is_empty() { return Turn.as_planned(order, full) }
 
