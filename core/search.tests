@@ -3,13 +3,7 @@ import ./draft { Limits }
 import ./gate { Gate }
 import ./plan { Plan }
 import ./rulebook { is_safe }
-import ./sketch { sketch }
-
-fn blocks_of(plan: Plan) -> List<Block> {
-  clubs = plan.clubs()
-  ids = List<UnitId>.filled_by(clubs.size, id => id)
-  ids.chunks_by(id => clubs[id]).map(run => copy run)
-}
+import ./sketch { clubs_of, sketch }
 
 // Searches a sketch whose words are the blocks.
 fn best(text: Str, horse_gap: Size = 1, owed: Size = 0) -> List<UnitId> {
@@ -17,7 +11,7 @@ fn best(text: Str, horse_gap: Size = 1, owed: Size = 0) -> List<UnitId> {
   gate = Gate(plan)
   limits = Limits.after_calls(gate)
   var effort = Effort()
-  best_order(edit effort, Draft(limits), blocks_of(plan), owed)
+  best_order(edit effort, Draft(limits), clubs_of(plan), owed)
 }
 
 test "an order that's safe stays as it is" { expect best("RW BF W C F") == [0, 1, 2, 3, 4, 5, 6] }
@@ -80,7 +74,7 @@ test "the search finds what trying every order finds" (seed: u32) {
   text.add(["F", "M", "C"][rng.below(3)])
   horse_gap = 1 + rng.below(3)
   plan = sketch(text, horse_gap)
-  blocks = blocks_of(plan)
+  blocks = clubs_of(plan)
   owed = rng.below(blocks.size)
   owed_units = blocks[..owed].flat_map(block => block)
   expect best(text, horse_gap, owed) == best_of_all(plan, blocks, owed_units, [])

@@ -2,7 +2,7 @@ import random
 import ./gate { Gate }
 import ./plan { Plan }
 import ./rulebook { has_order, is_safe }
-import ./sketch { sketch }
+import ./sketch { clubs_of, runs_of, sketch }
 
 // Returns a plan whose clubs needn't be safe, and its clubs. The last one has the closing float.
 fn random_clubs(edit rng: random.Rng, count: Size, largest: Size) -> (Plan, List<Block>) {
@@ -15,8 +15,7 @@ fn random_clubs(edit rng: random.Rng, count: Size, largest: Size) -> (Plan, List
 
   text.add(["F", "M", "C", " F", " M"][rng.below(5)])
   plan = sketch(text, horse_gap: 1 + rng.below(2))
-  clubs = plan.clubs()
-  (plan, range(0, clubs.size).chunks_by(id => clubs[id]).map(run => copy run))
+  (plan, clubs_of(plan))
 }
 
 test "a few clubs get an order if they have one" (seed: u32) {
@@ -30,7 +29,7 @@ test "a few clubs get an order if they have one" (seed: u32) {
   order = found else return
   expect order.size == plan.units.size and is_safe(plan, gate.streets, [], order)
   expect order[..clubs[0].size].sorted() == clubs[0]
-  expect order.chunks_by(id => plan.units[id].club).size == clubs.size
+  expect runs_of(plan, order).size == clubs.size
 }
 
 // Returns every line that has the block somewhere in it.

@@ -1,6 +1,8 @@
-// A short way to write a plan in a test.
+// A short way to write a plan in a test, and to list its units and clubs.
 
-import ./plan { Kind, Plan, Unit }
+import ./plan { Kind, Plan, Unit, UnitId }
+
+pub const street_names: List<Text> = ["0", "1", "2"]
 
 table kind_of(letter: u8) -> Kind? {
   'W'  => some(:walkers)
@@ -27,5 +29,20 @@ pub fn sketch(text: Str, horse_gap: Size = 1, max_moving: Size = 1, stand_by: Si
     }
   }
 
-  Plan { units, streets: ["0", "1", "2"], horse_gap, max_moving, stand_by }
+  Plan { units, streets: street_names, horse_gap, max_moving, stand_by }
+}
+
+pub fn ids_of(plan: Plan) -> List<UnitId> { List.filled_by(plan.units.size, id => id) }
+
+// Cuts a line of units wherever the club changes.
+pub fn runs_of(plan: Plan, line: [UnitId]) -> List<List<UnitId>> {
+  line.chunks_by(id => plan.units[id].club).map(run => copy run)
+}
+
+pub fn clubs_of(plan: Plan) -> List<List<UnitId>> { runs_of(plan, ids_of(plan)) }
+
+// Returns the clubs that are in more than one run of the line.
+pub fn split_clubs(plan: Plan, line: [UnitId]) -> List<Text> {
+  clubs = runs_of(plan, line).map(run => plan.units[run[0]].club)
+  clubs.filter(club => clubs.count(other => other == club) > 1)
 }

@@ -2,30 +2,13 @@
 // only from what was reported and advised, and check the rules against that.
 
 import random
-import ../core/gate { Pair }
-import ../core/holds { Hold }
-import ../core/plan { Kind, Plan, Unit, UnitId }
-import ../core/rulebook { are_too_close, has_order, is_safe }
-import ../parade { Advice, Board, News, Parade }
-
-const street_names: List<Text> = ["Ring", "Wall", "Gasse"]
-
-fn pick<T: Copy + Owned>(edit rng: random.Rng, items: [T]) -> T { items[rng.below(items.size)] }
-
-fn random_plan(edit rng: random.Rng, horse_gap: Size) -> Plan {
-  size = 1 + rng.below(14)
-  var units = List<Unit>(), club = 0
-  while units.size < size {
-    kind = pick(edit rng, Kind.all)
-    if units.size == size - 1 and not kind.is_vehicle { continue }
-    if units.last_items(horse_gap).any(unit => are_too_close(unit.kind, kind)) { continue }
-    club += rng.below(2)
-    units.push(Unit { kind, club: "{club}", street: pick(edit rng, street_names) })
-  }
-
-  max_moving = 1 + rng.below(4)
-  Plan { units, streets: street_names, horse_gap, max_moving, stand_by: rng.below(4) }
-}
+import ../../core/gate { Pair }
+import ../../core/holds { Hold }
+import ../../core/plan { Plan, UnitId }
+import ../../core/rulebook { are_too_close, has_order, is_safe }
+import ../../core/sketch { clubs_of, ids_of, runs_of, split_clubs, street_names }
+import ../../parade { Advice, Board, News, Parade }
+import ./plans { mixed_plan, pick }
 
 type World {
   plan: Plan,
@@ -72,7 +55,6 @@ fn World.new(plan: Plan) -> World {
   World { plan, parade: Parade(plan), streets }
 }
 
-fn ids_of(plan: Plan) -> List<UnitId> { List.filled_by(plan.units.size, id => id) }
 fn World.is_gone(self, id: UnitId) -> Bool { @started.has(id) or @withdrawn.has(id) }
 fn World.is_vehicle(self, id: UnitId) -> Bool { @plan.units[id].kind.is_vehicle }
 fn World.is_spacer(self, id: UnitId) -> Bool { @plan.units[id].kind is :walkers | :float }
@@ -348,7 +330,7 @@ fn World.could_be_joined(self, club: Str, board: Board) -> Bool {
   // The rest of a club that has set off goes later if it would otherwise cost a held unit a place.
   if is_first and can_wait and not @could_all_go(first: units) { return false }
 
-  runs = @runs(order)
+  runs = runs_of(@plan, order)
   is_joined =
     (if is_first { runs.first_items(1) } else { runs[..] }).any(run => run.sorted() == units)
 
@@ -370,7 +352,7 @@ fn World.members(self, club: Str) -> List<UnitId> {
 fn World.is_split(self, club: Str, board: Board) -> Bool {
   members = @members(club)
   line = @started.filter(id => not @strays.has(id)) + @moving + board.running_order
-  runs = @runs(line).filter(run => @club(run[0]) == club)
+  runs = runs_of(@plan, line).filter(run => @club(run[0]) == club)
   runs.size > 1 or (runs is [run] and run.size < members.size and run != [@closing()])
 }
 
@@ -402,7 +384,7 @@ fn World.could_all_go(self, first: [UnitId] = []) -> Bool {
   waiting = ids_of(@plan).filter(id => not @is_gone(id) and not @moving.has(id))
   streets = @streets.map(street => street.filter(id => waiting.has(id) and id != @closing()))
   current = if first.is_empty() { waiting.filter(id => @is_being_called(id)) } else { copy first }
-  others = @runs(waiting.filter(id => not current.has(id)))
+  others = runs_of(@plan, waiting.filter(id => not current.has(id)))
   has_order(@plan, streets, @route + @moving, others, [], current)
 }
 
@@ -410,7 +392,7 @@ fn World.could_all_go(self, first: [UnitId] = []) -> Bool {
 fn World.is_parked_apart(self, club: Str) -> Bool {
   @streets.any(street => {
     leaving = (street + [@closing()]).filter(id => not @withdrawn.has(id))
-    @runs(leaving).count(run => @club(run[0]) == club) > 1
+    runs_of(@plan, leaving).count(run => @club(run[0]) == club) > 1
   })
 }
 
@@ -462,8 +444,10 @@ fn World.has_place(self, id: UnitId, board: Board) -> Bool {
   if id == @closing() and @could_close(board.running_order) { return true }
 
   // The closing float's club would have to be split to lend its units.
-  others =
-    @runs(unplaced.filter(other => not club.has(other) and @club(other) != @club(@closing())))
+  others = runs_of(
+    @plan,
+    unplaced.filter(other => not club.has(other) and @club(other) != @club(@closing())),
+  )
   @has_room_for([id], board.running_order, spare: club.map(mate => [mate]) + others)
     or @has_room_in_club(id, board.running_order)
 }
@@ -478,7 +462,7 @@ fn World.has_room_in_club(self, id: UnitId, order: [UnitId]) -> Bool {
 // bands, or don't go at all.
 fn World.could_close(self, order: [UnitId]) -> Bool {
   kind = @plan.units[@closing()].kind
-  runs = @runs(order).flat_map(run => {
+  runs = runs_of(@plan, order).flat_map(run => {
     [run, run.filter(id => not are_too_close(@plan.units[id].kind, kind))]
   })
 
@@ -494,10 +478,6 @@ fn World.may_lead_closing(self, units: [UnitId]) -> Bool {
   has_order(@plan, streets, [], (units + [@closing()]).map(id => [id]), [])
 }
 
-fn World.runs(self, units: [UnitId]) -> List<List<UnitId>> {
-  units.chunks_by(id => @club(id)).map(run => copy run)
-}
-
 fn World.lacks_only_room(self, hold: Hold, board: Board) -> Bool {
   @first_cause(hold, board)?.reason == :no_safe_place
 }
@@ -511,7 +491,7 @@ fn World.has_room_for(self, block: [UnitId], order: [UnitId], spare: [List<UnitI
 
   var later = copy others[current.size..]
   if not @is_gone(closing) and not block.has(closing) { later.push(closing) }
-  needed = (@runs(later) + [copy block]).filter(run => not run.is_empty())
+  needed = (runs_of(@plan, later) + [copy block]).filter(run => not run.is_empty())
   has_order(@plan, @streets, @route + @moving, needed, spare, current)
 }
 
@@ -633,7 +613,7 @@ fn World.finish(edit self) {
 test "whatever goes wrong, the rules hold and the parade ends" (seed: u32) {
   var rng = random.new(seed)
   horse_gap = rng.below(4)
-  var world = World(random_plan(edit rng, horse_gap))
+  var world = World(mixed_plan(edit rng, horse_gap))
   for id in ids_of(world.plan) {
     if rng.below(5) > 0 { world.happen(id, :ready) }
   }
@@ -674,7 +654,7 @@ test "whatever happens along the route, the rules hold and the parade ends" (see
   for _ in 0..5 {
     horse_gap = rng.below(4)
     max_on_route = rng.below(2) * rng.below(8)
-    var world = World(Plan { ..random_plan(edit rng, horse_gap), max_on_route })
+    var world = World(Plan { ..mixed_plan(edit rng, horse_gap), max_on_route })
     for id in ids_of(world.plan) {
       if rng.below(10) > 0 { world.happen(id, :ready) }
     }
@@ -701,14 +681,14 @@ fn World.check_kept_back(self) {
   }
 
   // A club may also wait so as not to take the place of a closing float with horses or a band.
-  for club in @runs(kept_back(board)) {
+  for club in runs_of(@plan, kept_back(board)) {
     expect not @could_all_go(first: club) or not @is_spacer(@closing())
   }
 }
 
 // Runs a parade whose units all come, but in any order.
 fn run_late(edit rng: random.Rng, horse_gap: Size) -> World {
-  var world = World(random_plan(edit rng, horse_gap))
+  var world = World(mixed_plan(edit rng, horse_gap))
   var arrivals = ids_of(world.plan)
   rng.shuffle(edit arrivals)
   for id in arrivals {
@@ -732,7 +712,7 @@ test "with a gap, a club that has no horses or band stays together" (seed: u32) 
   for _ in 0..10 {
     horse_gap = 1 + rng.below(3)
     world = run_late(edit rng, horse_gap)
-    for run in world.runs(world.started) {
+    for run in runs_of(world.plan, world.started) {
       club = ids_of(world.plan).filter(id => world.club(id) == world.club(run[0]))
       if club.all(id => world.is_spacer(id)) { expect run == club }
     }
@@ -744,9 +724,7 @@ test "clubs stay together and everybody goes, however late they are" (seed: u32)
   for horse_gap in 0..4 {
     world = run_late(edit rng, horse_gap)
     expect world.withdrawn.is_empty()
-    var clubs = world.started.map(id => world.plan.units[id].club)
-    clubs.dedup()
-    expect clubs.size == Set.of(clubs).size
+    expect split_clubs(world.plan, world.started) == []
   }
 }
 
@@ -754,7 +732,7 @@ test "lateness sends nobody home and splits no club, however short the route is"
   var rng = random.new(seed)
   for horse_gap in 1..4 {
     max_on_route = 1 + rng.below(6)
-    var world = World(Plan { ..random_plan(edit rng, horse_gap), max_on_route })
+    var world = World(Plan { ..mixed_plan(edit rng, horse_gap), max_on_route })
     var arrivals = ids_of(world.plan)
     rng.shuffle(edit arrivals)
     for id in arrivals {
@@ -773,14 +751,14 @@ test "lateness sends nobody home and splits no club, however short the route is"
 
     world.finish()
     expect world.withdrawn.is_empty()
-    expect world.runs(world.started).size == world.runs(ids_of(world.plan)).size
+    expect runs_of(world.plan, world.started).size == clubs_of(world.plan).size
   }
 }
 
 test "if everybody is on time, the order is the published one" (seed: u32) {
   var rng = random.new(seed)
   horse_gap = rng.below(4)
-  var world = World(random_plan(edit rng, horse_gap))
+  var world = World(mixed_plan(edit rng, horse_gap))
   for id in ids_of(world.plan) { world.happen(id, :ready) }
   world.finish()
   expect world.started == ids_of(world.plan)
@@ -803,7 +781,7 @@ test "when spacers are withdrawn, nobody is held or sent home who has a place" (
   var rng = random.new(seed)
   for _ in 0..10 {
     horse_gap = 1 + rng.below(3)
-    var world = World(random_plan(edit rng, horse_gap))
+    var world = World(mixed_plan(edit rng, horse_gap))
     for id in ids_of(world.plan) { world.happen(id, :ready) }
     world.lose_spacers(edit rng)
     world.finish()
@@ -814,7 +792,7 @@ test "when spacers are withdrawn, nobody is sent home for a silent unit" (seed: 
   var rng = random.new(seed)
   for _ in 0..5 {
     horse_gap = 1 + rng.below(3)
-    var world = World(random_plan(edit rng, horse_gap))
+    var world = World(mixed_plan(edit rng, horse_gap))
     for id in ids_of(world.plan) {
       if rng.below(4) > 0 { world.happen(id, :ready) }
     }
@@ -828,7 +806,7 @@ test "when the closing club loses its spacers, none of it is held that has a pla
   var rng = random.new(seed)
   for _ in 0..10 {
     horse_gap = 1 + rng.below(2)
-    var plan = random_plan(edit rng, horse_gap)
+    var plan = mixed_plan(edit rng, horse_gap)
     first = max(plan.units.size - 4, 0)
     for id in first..plan.units.size { plan.units[id].club = plan.units[first].club }
 
@@ -849,7 +827,7 @@ test "when the closing club loses its spacers, none of it is held that has a pla
 test "a breakdown that's over before anybody moves costs no place and splits no club" (seed: u32) {
   var rng = random.new(seed)
   horse_gap = 1 + rng.below(3)
-  var world = World(random_plan(edit rng, horse_gap))
+  var world = World(mixed_plan(edit rng, horse_gap))
   for id in ids_of(world.plan) { world.happen(id, :ready) }
   for next in ids_of(world.plan) {
     for id in world.parade.board().running_order.first_items(4) {
@@ -867,7 +845,7 @@ test "when spacers are late, no club waits for its excused units" (seed: u32) {
   var rng = random.new(seed)
   for _ in 0..5 {
     horse_gap = 1 + rng.below(3)
-    var world = World(random_plan(edit rng, horse_gap))
+    var world = World(mixed_plan(edit rng, horse_gap))
     for id in ids_of(world.plan) {
       is_late = world.is_spacer(id) and rng.below(3) == 0
       world.happen(id, if is_late { :missing } else { :ready })
@@ -892,7 +870,7 @@ test "a stall costs no place, however the order was repaired before" (seed: u32)
   var rng = random.new(seed)
   for _ in 0..5 {
     horse_gap = 1 + rng.below(3)
-    var world = World(random_plan(edit rng, horse_gap))
+    var world = World(mixed_plan(edit rng, horse_gap))
     for id in ids_of(world.plan) { world.happen(id, :ready) }
     world.lose_spacers(edit rng)
     order = world.parade.board().running_order
@@ -906,7 +884,7 @@ test "a stall costs no place, however the order was repaired before" (seed: u32)
 test "a vehicle that stops on its way needs lining up only if it was towed" (seed: u32) {
   var rng = random.new(seed)
   horse_gap = rng.below(3)
-  var world = World(random_plan(edit rng, horse_gap))
+  var world = World(mixed_plan(edit rng, horse_gap))
   for id in ids_of(world.plan) { world.happen(id, :ready) }
   for _ in ids_of(world.plan) {
     world.follow_advice()
@@ -925,7 +903,7 @@ test "the closing float has a place if leaving out uncalled units would give it 
   var rng = random.new(seed)
   for _ in 0..10 {
     horse_gap = 1 + rng.below(3)
-    var world = World(random_plan(edit rng, horse_gap))
+    var world = World(mixed_plan(edit rng, horse_gap))
     if world.is_spacer(world.closing()) { continue }
     for id in ids_of(world.plan) { world.happen(id, :ready) }
     for id in 0..rng.below(world.plan.units.size) {
@@ -959,7 +937,7 @@ test "however the streets stand and whoever is gone, the reasons lead somewhere"
     horse_gap = 1 + rng.below(2)
 
     // NOTES.md's open questions have two needless splits that such streets can bring.
-    var world = World { ..World(random_plan(edit rng, horse_gap)), judges_splits: false }
+    var world = World { ..World(mixed_plan(edit rng, horse_gap)), judges_splits: false }
     var ids = ids_of(world.plan)
     rng.shuffle(edit ids)
     for id in ids {
@@ -984,7 +962,7 @@ test "whoever is withdrawn and reinstated, the rules hold and the parade ends" (
   for _ in 0..5 {
     horse_gap = rng.below(4)
     max_on_route = rng.below(2) * rng.below(8)
-    var world = World(Plan { ..random_plan(edit rng, horse_gap), max_on_route })
+    var world = World(Plan { ..mixed_plan(edit rng, horse_gap), max_on_route })
     for id in ids_of(world.plan) {
       if rng.below(10) > 0 { world.happen(id, :ready) }
     }
@@ -1011,7 +989,7 @@ test "a reinstated unit costs nobody a place, however soon it's ready" (seed: u3
   var rng = random.new(seed)
   for _ in 0..10 {
     horse_gap = 1 + rng.below(3)
-    var world = World(Plan { ..random_plan(edit rng, horse_gap), streets: street_names + ["Hof"] })
+    var world = World(Plan { ..mixed_plan(edit rng, horse_gap), streets: street_names + ["Hof"] })
     for id in ids_of(world.plan) {
       world.happen(id, if id < world.closing() and rng.below(4) == 0 { :withdrawn } else { :ready })
     }

@@ -1,30 +1,10 @@
 // Runs short random parades with no spacer to spare, and checks at the end who has taken part.
 
 import random
-import ../core/plan { Kind, Plan, Unit, UnitId }
-import ../core/rulebook { are_too_close }
-import ../parade { News, Parade }
-
-fn tight_plan(edit rng: random.Rng) -> Plan {
-  size = 4 + rng.below(5)
-  horse_gap = 1 + rng.below(3) / 2
-  var units = List<Unit>(), club = 0
-  while units.size < size {
-    var kind = [Kind.band, :riders, :band, :riders, :music_float, :carriage][rng.below(6)]
-    if units.size == size - 1 {
-      kind = [Kind.float, :float, :music_float, :carriage][rng.below(4)]
-    }
-
-    if units.last_items(horse_gap).any(unit => are_too_close(unit.kind, kind)) {
-      kind = if units.size < size - 1 and rng.below(3) > 0 { :walkers } else { :float }
-    }
-
-    club += rng.below(2)
-    units.push(Unit { kind, club: "{club}", street: "{rng.below(2)}" })
-  }
-
-  Plan { units, streets: ["0", "1"], horse_gap, max_moving: 1, stand_by: 2 }
-}
+import ../../core/plan { Plan, UnitId }
+import ../../core/sketch { split_clubs }
+import ../../parade { News, Parade }
+import ./plans { tight_plan }
 
 // A parade in which everybody is ready at first. Once it's open, advice follows each report.
 type Day {
@@ -144,12 +124,6 @@ test "a unit that has a place and is never late takes part, if everybody comes" 
   }
 }
 
-fn Day.split_clubs(self) -> List<Text> {
-  var clubs = @parade.board().started.map(id => @plan.units[id].club)
-  clubs.dedup()
-  clubs.filter(club => clubs.count(other => other == club) > 1)
-}
-
 test "withdrawals that are all taken back in time are no worse than being missing" (seed: u32) {
   var rng = random.new(seed)
   for _ in 0..30 {
@@ -179,7 +153,8 @@ test "withdrawals that are all taken back in time are no worse than being missin
     mistaken.late = missed.late
     var same_rng = copy rng
     started = mistaken.finish(edit same_rng)
-    expect missed.finish(edit rng).all(id => started.has(id))
-    expect mistaken.split_clubs().all(club => missed.split_clubs().has(club))
+    usual = missed.finish(edit rng)
+    expect usual.all(id => started.has(id))
+    expect split_clubs(missed.plan, started).all(club => split_clubs(missed.plan, usual).has(club))
   }
 }
