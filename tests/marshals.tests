@@ -4,6 +4,7 @@ import ../core/holds { Reason }
 import ../core/plan { Plan, UnitId }
 import ../core/sketch { sketch }
 import ../parade { Call, News, Parade }
+import ./causes { reason_on }
 
 // Returns a parade in which everybody is ready, apart from the given units.
 pub fn lined_up(plan: Plan, absent: [Int] = []) -> Parade {
@@ -64,9 +65,7 @@ pub fn final_route(edit parade: Parade) -> List<UnitId> {
   parade.board().route
 }
 
-pub fn reason(parade: Parade, id: UnitId) -> Reason? {
-  parade.board().held.first_where(hold => hold.unit == id)?.reason
-}
+pub fn reason(parade: Parade, id: UnitId) -> Reason? { reason_on(parade.board(), id) }
 
 // Returns the board's warnings, which advice has to give too.
 pub fn warnings(parade: Parade) -> List<(UnitId, UnitId)> {

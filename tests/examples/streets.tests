@@ -4,19 +4,8 @@ import ../../core/holds { Hold }
 import ../../core/plan { UnitId }
 import ../../core/sketch { sketch }
 import ../../parade { News, Parade }
+import ../causes { causes }
 import ../marshals { calls, final_route, lined_up, march, reason }
-
-// Follows the causes from a hold, and returns the unit where they end, or none for a circle.
-fn first_cause(parade: Parade, id: UnitId) -> UnitId? {
-  var cause = id
-  for _ in 0..=parade.board().held.size {
-    some(:blocked_by(next) | :waiting_for(next) | :kept_for(next)) =
-      reason(parade, cause) else return cause
-    cause = next
-  }
-
-  none
-}
 
 test "a wreck holds up the closing float until it's towed away" {
   var parade = lined_up(sketch("F F"))
@@ -87,7 +76,7 @@ test "the closing float doesn't wait for a float that's parked behind it" {
   var parade = lined_up(sketch("WFF"))
   parade.line_up("0", [2, 1])
   expect calls(edit parade) == [] and reason(parade, 1) == :blocked_by(2)
-  expect first_cause(parade, 0) == 2
+  expect causes(parade.board(), 0)?.last() == 2
   parade.line_up("0", [1, 2])
   expect final_route(edit parade) == [0, 1, 2]
 }
@@ -164,5 +153,5 @@ test "a float that could end a deadlock is called, or its hold leads to the miss
     parade.report(id, news)
   }
 
-  expect calls(edit parade).has(6) or first_cause(parade, 6) == 7
+  expect calls(edit parade).has(6) or causes(parade.board(), 6)?.last() == 7
 }

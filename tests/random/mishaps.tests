@@ -8,6 +8,7 @@ import ../../core/plan { Plan, UnitId }
 import ../../core/rulebook { are_too_close, has_order, is_safe }
 import ../../core/sketch { clubs_of, ids_of, runs_of, split_clubs, street_names }
 import ../../parade { Advice, Board, News, Parade }
+import ../causes { causes, reason_on }
 import ./plans { mixed_plan, pick }
 
 type World {
@@ -275,7 +276,7 @@ fn World.check_board(edit self) {
   for id in board.running_order { expect not @is_stuck(id) and not @is_unparked(id) }
   for hold in board.held {
     expect @is_true(hold, board)
-    expect not is_in_circle(hold, board)
+    expect causes(board, hold.unit) is not none
   }
 
   // The library may only excuse a unit for as long as somebody has to lose out.
@@ -478,8 +479,13 @@ fn World.may_lead_closing(self, units: [UnitId]) -> Bool {
   has_order(@plan, streets, [], (units + [@closing()]).map(id => [id]), [])
 }
 
+// Whether a hold comes down to a unit with no safe place. Room that's kept is a cause in itself,
+// and so is a vehicle behind the closing float, since only the marshals can move it.
 fn World.lacks_only_room(self, hold: Hold, board: Board) -> Bool {
-  @first_cause(hold, board)?.reason == :no_safe_place
+  chain = causes(board, hold.unit) else return false
+  reasons = chain.map(id => reason_on(board, id))
+  reasons[reasons.size - 1] == :no_safe_place
+    and not reasons.any(reason => reason is some(:kept_for(_)) or reason == :blocked_by(@closing()))
 }
 
 // Clubs may be moved or put in another order to make room, but not split. The one that's being
@@ -501,30 +507,6 @@ fn World.is_being_called(self, id: UnitId) -> Bool {
   }) else return false
 
   @club(latest) == @club(id)
-}
-
-// Follows a hold from unit to unit, and returns the last one, or none if they go round in a circle.
-// A vehicle behind the closing float is a cause in itself, since only the marshals can move it.
-fn World.first_cause(self, hold: Hold, board: Board) -> Hold? {
-  var cause = copy hold
-  for _ in board.held {
-    :blocked_by(next) | :waiting_for(next) = cause.reason else return cause
-    if cause.reason == :blocked_by(@closing()) { return cause }
-    cause = board.held.first_where(other => other.unit == next) else return cause
-  }
-
-  none
-}
-
-// Whether the causes that the board gives never end.
-fn is_in_circle(hold: Hold, board: Board) -> Bool {
-  var cause = copy hold
-  for _ in board.held {
-    :blocked_by(next) | :waiting_for(next) | :kept_for(next) = cause.reason else return false
-    cause = board.held.first_where(other => other.unit == next) else return false
-  }
-
-  true
 }
 
 // Returns the running order, with those who are kept back before the closing float's club.
