@@ -1,9 +1,8 @@
 // Vehicles that are towed, moved or parked out of order, and the deadlocks that brings.
 
 import ../../core/holds { Hold }
-import ../../core/plan { UnitId }
 import ../../core/sketch { sketch }
-import ../../parade { News, Parade }
+import ../../parade { News }
 import ../causes { causes }
 import ../marshals { calls, final_route, lined_up, march, reason }
 
