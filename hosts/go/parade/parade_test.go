@@ -1,7 +1,6 @@
 package parade
 
 import (
-	"errors"
 	"fmt"
 	"math"
 	"reflect"
@@ -21,37 +20,6 @@ func smallPlan() Plan {
 		HorseGap:  1,
 		MaxMoving: 2,
 		StandBy:   1,
-	}
-}
-
-// must returns the value of a call that has no reason to fail.
-func must[T any](value T, err error) T {
-	if err != nil {
-		panic(err)
-	}
-	return value
-}
-
-func report(t *testing.T, p *Parade, news News, units ...UnitID) {
-	t.Helper()
-	for _, unit := range units {
-		if err := p.Report(unit, news); err != nil {
-			t.Error(err)
-		}
-	}
-}
-
-func expectEqual[T any](t *testing.T, got, want T) {
-	t.Helper()
-	if !reflect.DeepEqual(got, want) {
-		t.Errorf("got %+v, want %+v", got, want)
-	}
-}
-
-func expectError(t *testing.T, got, want error) {
-	t.Helper()
-	if !errors.Is(got, want) {
-		t.Errorf("got the error %v, want %v", got, want)
 	}
 }
 

@@ -1,65 +1,43 @@
 package parade
 
 import (
-	"fmt"
 	"math/rand"
 	"slices"
 	"sync"
 	"testing"
-	"time"
 )
 
 // Spacers and others are withdrawn and come back, in plans of any shape with 300 units.
-func TestBadDaysWithReinstatements(t *testing.T) {
-	for day := *firstDay; day < *firstDay+*days; day++ {
-		t.Run(fmt.Sprint("day ", day), func(t *testing.T) { timeComebacks(t, rand.New(rand.NewSource(day))) })
-	}
-}
+func TestBadDaysWithReinstatements(t *testing.T) { eachDay(t, timeComebacks) }
 
 func timeComebacks(t *testing.T, rng *rand.Rand) {
 	plan := oddPlan(rng)
-	p := must(New(plan))
-	defer p.Close()
-
-	var slowest time.Duration
-	call := func(what string, call func()) {
-		slowest = max(slowest, timed(call))
-		if slowest > time.Second {
-			t.Fatalf("%s took %v", what, slowest)
-		}
-	}
-	hear := func(id UnitID, news News) { call("a report", func() { report(t, p, news, id) }) }
-
-	for id := range UnitID(300) {
-		hear(id, Ready)
-	}
-	spacers := slices.DeleteFunc(rng.Perm(299), func(id int) bool {
-		return plan.Units[id].Kind != Walkers && plan.Units[id].Kind != Float
-	})
+	day := newBadDay(t, plan)
+	day.hearAllReady()
+	spacers := day.shuffledSpacers(rng)
 	for _, id := range append(rng.Perm(300)[:*rounds], spacers[:min(*rounds, len(spacers))]...) {
-		hear(UnitID(id), Withdrawn)
+		day.hear(UnitID(id), Withdrawn)
 		if isVehicle(plan.Units[id]) && rng.Intn(4) > 0 {
-			hear(UnitID(id), Cleared)
+			day.hear(UnitID(id), Cleared)
 		}
 	}
 
 	for range *rounds {
-		board := must(p.Board())
+		board := day.board()
 		if slices.Contains(board.Moving, 299) {
 			break
 		}
 		id := oneOf(rng, board.Withdrawn...)
-		hear(id, Reinstated)
-		expectEqual(t, slices.Contains(must(p.Board()).Held, Hold{id, IsMissing, id}), true)
+		day.hear(id, Reinstated)
+		expectEqual(t, slices.Contains(day.board().Held, Hold{id, IsMissing, id}), true)
 		if rng.Intn(3) > 0 {
-			hear(id, Ready)
+			day.hear(id, Ready)
 		}
 		if len(board.Moving) > 0 {
-			hear(board.Moving[0], PastStart)
+			day.hear(board.Moving[0], PastStart)
 		}
-		call("an advice", func() { expectEqual(t, must(p.Advise()).TooClose, nil) })
+		expectEqual(t, day.advise().TooClose, nil)
 	}
-	t.Logf("gap %d, %d moving, %d streets: slowest %v", plan.HorseGap, plan.MaxMoving, len(plan.Streets), slowest)
 }
 
 // Each radio keeps withdrawing its own unit and taking that back, while all of them ask for advice.

@@ -9,51 +9,21 @@ import (
 	"time"
 )
 
-// closePairs returns the horses and bands that have too few units between them on the route.
-func closePairs(plan Plan, route []UnitID) (pairs []Pair) {
-	for at, ahead := range route {
-		for between, behind := range route[at+1:] {
-			if between < plan.HorseGap && tooClose(plan.Units[ahead], plan.Units[behind]) {
-				pairs = append(pairs, Pair{ahead, behind})
-			}
-		}
-	}
-	return pairs
-}
-
 // Units drop out, rejoin, finish and slip across, in plans of any shape with 300 units.
-func TestBadDaysOnTheRoute(t *testing.T) {
-	for day := *firstDay; day < *firstDay+*days; day++ {
-		t.Run(fmt.Sprint("day ", day), func(t *testing.T) { runBadRoute(t, rand.New(rand.NewSource(day))) })
-	}
-}
+func TestBadDaysOnTheRoute(t *testing.T) { eachDay(t, runBadRoute) }
 
 func runBadRoute(t *testing.T, rng *rand.Rand) {
 	plan := oddPlan(rng)
 	plan.MaxOnRoute = oneOf(rng, 0, 0, 100)
-	p := must(New(plan))
-	defer p.Close()
-
-	var slowest time.Duration
-	call := func(what string, call func()) {
-		slowest = max(slowest, timed(call))
-		if slowest > time.Second {
-			t.Fatalf("%s took %v", what, slowest)
-		}
-	}
-	hear := func(id UnitID, news News) { call("a report", func() { report(t, p, news, id) }) }
-
-	for id := range UnitID(300) {
-		hear(id, Ready)
-	}
+	day := newBadDay(t, plan)
+	day.hearAllReady()
 	for id := range UnitID(1 + rng.Intn(280)) {
-		hear(id, CrossedAnyway)
+		day.hear(id, CrossedAnyway)
 	}
 
 	for range *rounds {
-		var advice Advice
-		call("an advice", func() { advice = must(p.Advise()) })
-		board := must(p.Board())
+		advice := day.advise()
+		board := day.board()
 		expectEqual(t, advice.TooClose, closePairs(plan, board.Route))
 		crossing := slices.Clone(board.Moving)
 		rng.Shuffle(len(crossing), func(i, j int) { crossing[i], crossing[j] = crossing[j], crossing[i] })
@@ -66,21 +36,22 @@ func runBadRoute(t *testing.T, rng *rand.Rand) {
 		last := board.Route[len(board.Route)-1]
 		switch stray, choice := UnitID(rng.Intn(299)), rng.Intn(8); {
 		case choice == 0:
-			hear(oneOf(rng, board.Route...), Finished)
+			day.hear(oneOf(rng, board.Route...), Finished)
 		case choice < 3:
-			hear(last, DroppedOut)
+			day.hear(last, DroppedOut)
 		case choice < 5 && last != 299:
 			unit := oneOf(rng, append(board.DroppedOut, board.Route[:len(board.Route)-1]...)...)
 			if unit != 299 {
-				call("a rejoin", func() { expectError(t, p.Rejoin(unit, last), nil) })
+				day.call("a rejoin", func() { expectError(t, day.p.Rejoin(unit, last), nil) })
 			}
-		case choice < 7 && !slices.Contains(board.Withdrawn, stray):
-			hear(stray, CrossedAnyway)
+		case choice < 7 && slices.Contains(board.Started, 299) && !slices.Contains(board.Started, stray):
+			expectError(t, day.p.Report(stray, CrossedAnyway), ErrRefused)
+		case choice < 7:
+			day.hear(stray, CrossedAnyway)
 		case len(crossing) > 0:
-			hear(crossing[0], PastStart)
+			day.hear(crossing[0], PastStart)
 		}
 	}
-	t.Logf("gap %d, %d moving, %d streets: slowest %v", plan.HorseGap, plan.MaxMoving, len(plan.Streets), slowest)
 }
 
 func TestManyAreStoppedInUnderASecond(t *testing.T) {

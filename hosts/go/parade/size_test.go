@@ -13,12 +13,6 @@ var size = flag.Int("units", 300, "the size of the large parades, by default abo
 
 var lateParades = flag.Int64("late", 20, "how many parades to run in which everybody comes in the end")
 
-func tooClose(a, b Unit) bool {
-	horses := func(unit Unit) bool { return unit.Kind == Riders || unit.Kind == Carriage }
-	band := func(unit Unit) bool { return unit.Kind == Band || unit.Kind == MusicFloat }
-	return horses(a) && band(b) || band(a) && horses(b)
-}
-
 func largePlan(rng *rand.Rand) Plan {
 	plan := Plan{HorseGap: 3, MaxMoving: 4, StandBy: 6}
 	for street := range 8 {
@@ -76,7 +70,7 @@ func TestLargeParades(t *testing.T) {
 					continue
 				}
 				hear(id, Withdrawn)
-				if slices.Contains([]Kind{Float, MusicFloat, Carriage}, plan.Units[id].Kind) {
+				if isVehicle(plan.Units[id]) {
 					hear(id, Cleared)
 				}
 			}
@@ -88,7 +82,7 @@ func TestLargeParades(t *testing.T) {
 		}
 		expectEqual(t, len(board.Started)+len(board.Withdrawn), *size)
 		expectEqual(t, board.Started[len(board.Started)-1], UnitID(*size-1))
-		expectGap(t, plan, board.Started)
+		expectEqual(t, closePairs(plan, board.Started), nil)
 
 		// A club that has lost a unit may no longer be able to keep its own horses from its own band.
 		hasLostUnit, hasGone := map[string]bool{}, map[string]bool{}
@@ -149,7 +143,7 @@ func TestLargeParadeShortOfSpacers(t *testing.T) {
 	withdrawn := 0
 	towAway := func(id UnitID) {
 		withdrawn++
-		if slices.Contains([]Kind{Float, MusicFloat, Carriage}, plan.Units[id].Kind) {
+		if isVehicle(plan.Units[id]) {
 			report(t, p, Cleared, id)
 		}
 	}
@@ -157,7 +151,7 @@ func TestLargeParadeShortOfSpacers(t *testing.T) {
 		report(t, p, Ready, id)
 	}
 	for id := range UnitID(*size - 1) {
-		if kind := plan.Units[id].Kind; (kind == Walkers || kind == Float) && rng.Intn(10) < 8 {
+		if isSpacer(plan.Units[id]) && rng.Intn(10) < 8 {
 			report(t, p, Withdrawn, id)
 			towAway(id)
 		}
@@ -176,18 +170,7 @@ func TestLargeParadeShortOfSpacers(t *testing.T) {
 	expectEqual(t, board.IsOver, true)
 	expectEqual(t, len(board.Withdrawn), withdrawn)
 	expectEqual(t, board.Started[len(board.Started)-1], UnitID(*size-1))
-	expectGap(t, plan, board.Started)
-}
-
-func expectGap(t *testing.T, plan Plan, route []UnitID) {
-	t.Helper()
-	for at, id := range route {
-		for _, ahead := range route[max(at-plan.HorseGap, 0):at] {
-			if tooClose(plan.Units[ahead], plan.Units[id]) {
-				t.Errorf("units %d and %d are too close", ahead, id)
-			}
-		}
-	}
+	expectEqual(t, closePairs(plan, board.Started), nil)
 }
 
 // The calls in one advice share its effort, and so many of them mustn't make a latecomer count more.

@@ -1,26 +1,12 @@
 package parade
 
 import (
-	"flag"
 	"fmt"
 	"math/rand"
 	"slices"
-	"syscall"
 	"testing"
 	"time"
 )
-
-// timed makes a call, and returns the processor time that it took. A busy machine doesn't add to that.
-func timed(call func()) time.Duration {
-	used := func() time.Duration {
-		var usage syscall.Rusage
-		must(0, syscall.Getrusage(syscall.RUSAGE_SELF, &usage))
-		return time.Duration(usage.Utime.Nano() + usage.Stime.Nano())
-	}
-	before := used()
-	call()
-	return used() - before
-}
 
 func TestManyAreSentHomeInUnderASecond(t *testing.T) {
 	for _, clubSize := range []int{1, 30, 300} {
@@ -45,86 +31,23 @@ func TestManyAreSentHomeInUnderASecond(t *testing.T) {
 	}
 }
 
-var (
-	firstDay = flag.Int64("day", 14, "the seed of the first bad day")
-	days     = flag.Int64("days", 20, "how many bad days to time")
-	rounds   = flag.Int("rounds", 12, "how many reports to time on each, once the parade has opened")
-)
-
-func oneOf[T any](rng *rand.Rand, choices ...T) T { return choices[rng.Intn(len(choices))] }
-
-func isVehicle(unit Unit) bool {
-	return unit.Kind == Float || unit.Kind == MusicFloat || unit.Kind == Carriage
-}
-
-// oddPlan has 300 units, and anything from no clubs to a single one.
-func oddPlan(rng *rand.Rand) Plan {
-	plan := Plan{HorseGap: oneOf(rng, 1, 2, 3, 8, 40), MaxMoving: oneOf(rng, 1, 4, 300), StandBy: 6}
-	for street := range oneOf(rng, 1, 8, 100) {
-		plan.Streets = append(plan.Streets, fmt.Sprint(street))
-	}
-	kinds := []Kind{oneOf(rng, Walkers, Float), oneOf(rng, Band, MusicFloat), oneOf(rng, Riders, Carriage)}
-	for range rng.Intn(8) {
-		kinds = append(kinds, Kind(rng.Intn(int(lastKind)+1)))
-	}
-	club, clubSize := 0, oneOf(rng, 1, 1, 2, 4, 12, 40, 300)
-	rowSize := oneOf(rng, 1, 1, 10, 100) // Long rows of one kind leave few spacers.
-	kind := oneOf(rng, kinds...)
-	for len(plan.Units) < 300 {
-		if rng.Intn(rowSize) == 0 || kind == Walkers || kind == Float {
-			kind = oneOf(rng, kinds...)
-		}
-		unit := Unit{kind, fmt.Sprint(club), oneOf(rng, plan.Streets...)}
-		if len(plan.Units) == 299 {
-			unit.Kind = oneOf(rng, Float, MusicFloat, Carriage)
-		}
-		near := plan.Units[max(len(plan.Units)-plan.HorseGap, 0):]
-		if slices.ContainsFunc(near, func(other Unit) bool { return tooClose(unit, other) }) {
-			unit.Kind = oneOf(rng, kinds[0], kinds[0], Float)
-			if len(plan.Units) == 299 {
-				unit.Kind = Float
-			}
-		}
-		plan.Units = append(plan.Units, unit)
-		if rng.Intn(clubSize) == 0 {
-			club++
-		}
-	}
-	return plan
-}
-
 // On a bad day, any share of the units is silent, spacers are withdrawn or the streets are shuffled.
-func TestEveryCallTakesUnderASecond(t *testing.T) {
-	for day := *firstDay; day < *firstDay+*days; day++ {
-		t.Run(fmt.Sprint("day ", day), func(t *testing.T) { timeBadDay(t, rand.New(rand.NewSource(day))) })
-	}
-}
+func TestEveryCallTakesUnderASecond(t *testing.T) { eachDay(t, timeBadDay) }
 
 func timeBadDay(t *testing.T, rng *rand.Rand) {
 	plan := oddPlan(rng)
-	p := must(New(plan))
-	defer p.Close()
-
-	var slowest time.Duration
-	call := func(what string, call func()) {
-		slowest = max(slowest, timed(call))
-		if slowest > time.Second {
-			t.Fatalf("%s took %v", what, slowest)
-		}
-	}
-	hear := func(id UnitID, news News) { call("a report", func() { report(t, p, news, id) }) }
+	day := newBadDay(t, plan)
 
 	silent := oneOf(rng, 0, 0.02, 0.1, 0.5, 1)
+	t.Logf("%v silent", silent)
 	for id := range UnitID(300) {
 		if rng.Float64() >= silent {
-			hear(id, Ready)
+			day.hear(id, Ready)
 		}
 	}
-	spacers := slices.DeleteFunc(rng.Perm(299), func(id int) bool {
-		return plan.Units[id].Kind != Walkers && plan.Units[id].Kind != Float
-	})
+	spacers := day.shuffledSpacers(rng)
 	for _, id := range spacers[:min(oneOf(rng, 0, 1, *rounds), len(spacers))] {
-		hear(UnitID(id), Withdrawn)
+		day.hear(UnitID(id), Withdrawn)
 	}
 	for _, street := range plan.Streets[:min(oneOf(rng, 0, 0, *rounds), len(plan.Streets))] {
 		var vehicles []UnitID
@@ -136,25 +59,23 @@ func timeBadDay(t *testing.T, rng *rand.Rand) {
 		if plan.Units[299].Street == street {
 			vehicles = append(vehicles, 299)
 		}
-		call("a line-up", func() { expectError(t, p.LineUp(street, vehicles), nil) })
+		day.lineUp(street, vehicles)
 	}
 
 	for range *rounds {
-		call("an advice", func() { must(p.Advise()) })
-		board := must(p.Board())
+		day.advise()
+		board := day.board()
 		held := slices.DeleteFunc(board.Held, func(hold Hold) bool { return hold.Reason != IsMissing })
 		wrecks := slices.DeleteFunc(board.Withdrawn, func(id UnitID) bool { return !isVehicle(plan.Units[id]) })
 		switch choice := rng.Intn(4); {
 		case choice == 0 && len(wrecks) > 0:
-			hear(oneOf(rng, wrecks...), Cleared)
+			day.hear(oneOf(rng, wrecks...), Cleared)
 		case choice > 1 && len(board.Moving) > 0:
-			hear(board.Moving[0], PastStart)
+			day.hear(board.Moving[0], PastStart)
 		case len(held) > 0:
-			hear(oneOf(rng, held...).Unit, oneOf(rng, Ready, Ready, Withdrawn))
+			day.hear(oneOf(rng, held...).Unit, oneOf(rng, Ready, Ready, Withdrawn))
 		}
 	}
-	t.Logf("gap %d, %d moving, %d streets, %s clubs, %v silent: slowest %v",
-		plan.HorseGap, plan.MaxMoving, len(plan.Streets), plan.Units[299].Club, silent, slowest)
 }
 
 // Each carriage is behind a float in a street of its own, so each needs a search of its own.
