@@ -154,3 +154,18 @@ test "a float that could end a deadlock is called, or its hold leads to the miss
 
   expect calls(edit parade).has(6) or causes(parade.board(), 6)?.last() == 7
 }
+
+test "no clubs are moved to keep a second one whole, if one has to be split anyway" {
+  var parade = lined_up(sketch("WBWF C2 F W CW FMF1", horse_gap: 2))
+  parade.line_up("0", [7, 10, 5, 3, 9])
+  expect parade.board().running_order == [4, 6, 7, 8, 0, 1, 2, 10, 5, 3, 9, 11]
+}
+
+test "a club can be in pieces on the board until one that goes out of turn has been called" {
+  var parade = lined_up(sketch("C R F MB W M F R FC", max_moving: 2))
+  parade.line_up("0", [3, 9, 10, 7, 6, 0, 2])
+  expect parade.board().running_order == [3, 4, 5, 1, 9, 8, 10]
+  _ = march(edit parade)
+  parade.line_up("1", [7, 6, 0, 2])
+  expect final_route(edit parade) == [3, 4, 7, 6, 5, 1, 8, 0, 2, 9, 10]
+}

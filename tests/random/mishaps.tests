@@ -106,9 +106,7 @@ test "however the streets stand and whoever is gone, the reasons lead somewhere"
   var rng = random.new(seed)
   for _ in 0..10 {
     horse_gap = 1 + rng.below(2)
-
-    // NOTES.md's open questions have two needless splits that such streets can bring.
-    var world = World(mixed_plan(edit rng, horse_gap), judges_splits: false)
+    var world = World(mixed_plan(edit rng, horse_gap), allows_known_splits: true)
     var ids = ids_of(world.plan)
     rng.shuffle(edit ids)
     for id in ids {

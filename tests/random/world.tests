@@ -42,17 +42,18 @@ pub type World {
   pub readonly split: List<Text> = [],
   // The clubs that have been split since the last call. A stall may hide that for a while.
   were_split: Set<Text> = Set(),
-  judges_splits: Bool,
+  // Whether to let off the two needless splits that README.md lists for shuffled streets.
+  allows_known_splits: Bool,
 }
 
 // Each step is logged, so that a parade that fails can be written out as a plain test.
-pub fn World.new(plan: Plan, judges_splits: Bool = true) -> World {
+pub fn World.new(plan: Plan, allows_known_splits: Bool = false) -> World {
   units = plan.units.map(unit => "{unit.club}:{unit.kind}:{unit.street}")
   Log.line("gap {plan.horse_gap}, {plan.max_moving} moving, {plan.stand_by} by: {units}")
   Log.line("at most {plan.max_on_route} on the route")
   vehicles = ids_of(plan).filter(id => plan.units[id].kind.is_vehicle)
   streets = plan.streets.map(name => vehicles.filter(id => plan.units[id].street == name))
-  World { plan, parade: Parade(plan), streets, judges_splits }
+  World { plan, parade: Parade(plan), streets, allows_known_splits }
 }
 
 pub fn World.is_gone(self, id: UnitId) -> Bool { @started.has(id) or @withdrawn.has(id) }
@@ -374,15 +375,7 @@ fn World.check_board(edit self) {
     }
   }
 
-  if not @judges_splits { return }
-  split = Set.of(@plan.units.map(unit => unit.club)).keys().filter(club => @is_split(club, board))
-  if split.filter(club => not @split.has(club)) is [club] and not @were_split.has(club) {
-    expect @may_be_split(club, board)
-  }
-
-  @were_split.extend(split)
-  @split = split
-  for club in split { expect not @could_be_joined(club, board) }
+  @check_splits(board)
 }
 
 fn World.is_true(self, hold: Hold, board: Board) -> Bool {
@@ -454,6 +447,22 @@ pub fn World.check_kept_back(self) {
 }
 
 // When a club may be split.
+
+fn World.check_splits(edit self, board: Board) {
+  split = Set.of(@plan.units.map(unit => unit.club)).keys().filter(club => @is_split(club, board))
+  if split.filter(club => not @split.has(club)) is [club] and not @were_split.has(club) {
+    // No clubs are moved to keep one whole, if another has to be split anyway.
+    expect (@allows_known_splits and split.size > 1) or @may_be_split(club, board)
+  }
+
+  @were_split.extend(split)
+  @split = split
+
+  // A club that goes out of turn, to keep room for a vehicle behind the closing float, can leave
+  // another in pieces.
+  is_known = @allows_known_splits and board.held.any(hold => hold.reason == :blocked_by(@closing()))
+  for club in split { expect is_known or not @could_be_joined(club, board) }
+}
 
 fn World.is_split(self, club: Str, board: Board) -> Bool {
   members = @members(club)
