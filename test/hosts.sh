@@ -1,7 +1,8 @@
 #!/bin/sh
-# Builds the library for Go, and runs the Go tests and the demo.
+# Builds the library for Go, and runs the Go tests, the demo and the program in README.md.
 set -eu
 
+REPO=$PWD
 stet build parade.stet --lib c -o hosts/go/parade/built
 cd hosts/go
 go vet ./...
@@ -16,3 +17,13 @@ Withdrawn: School" ]
 [ "$(echo "$output" | grep -e 'too close' -e 'On the route')" = "  > too close: Red band and Brewers' dray
 On the route: Blue riders, Blue float, Red dancers, Red band, Clowns, Brewers' dray, \
 Prince's guard, Prince's float" ]
+
+# Prints the block of README.md that's in this language.
+block() { sed -n "/^\`\`\`$1\$/,/^\`\`\`\$/p" "$REPO/README.md" | grep -v '^```'; }
+
+example=$(mktemp -d)
+trap 'rm -rf "$example"' EXIT
+cd "$example"
+eval "$(block sh | grep '^go mod ')"
+block go >main.go
+[ "$(go run .)" = "$(block text)" ]
