@@ -78,7 +78,7 @@ fn Day.finish(edit self, edit rng: random.Rng) -> List<UnitId> {
   @parade.board().started
 }
 
-// NOTES.md says what excusing a spacer can cost.
+// README.md says what excusing a spacer can cost.
 test "excused horses and bands take nobody else's place, however late they all are" (seed: u32) {
   var rng = random.new(seed)
   for _ in 0..30 {
