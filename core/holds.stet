@@ -21,8 +21,8 @@ pub type Reason =
 
 pub data Hold { unit: UnitId, reason: Reason }
 
-// Returns the reason for each unit that's held. `current_club` is the one that's being called,
-// which goes on without a unit that's held, since waiting would stop the parade.
+// Returns the reason for each unit that's held for news. `current_club` is the one that's being
+// called, which goes on without its held units, since waiting would stop the parade.
 pub fn find(
   gate: Gate,
   roll: Roll,

@@ -64,7 +64,7 @@ test "a latecomer doesn't take the place of a unit that was on time" {
   expect parade.board().running_order == [4, 5]
 }
 
-test "a latecomer doesn't take back a place that's gone to another, even before any advice" {
+test "a late music float doesn't take back the place that riders were given, even before advice" {
   var parade = lined_up(sketch("M1 W R F"))
   parade.report(0, :missing)
   parade.report(1, :withdrawn)
